@@ -1,0 +1,55 @@
+// What the treasurer enters. Entries refer to each other by name, and names have to match exactly.
+import time
+import ./money { Money }
+
+// The figures on which the appeal is settled. Replies are kept apart, since they go on arriving.
+pub data Books {
+  purposes: List<Purpose>,
+  wordings: List<Wording>,
+  gifts: List<Gift>,
+  bills: List<Bill> = [],
+  pledges: List<Pledge> = [],
+}
+
+pub data Purpose { name: Text, plan: Plan }
+
+pub type Plan =
+  | going_ahead(cost: Money)  // The whole cost as it now stands, including the bills so far.
+  | canceled
+  | other_fund  // It's outside the appeal, and can only receive transfers.
+
+// The terms on which money was asked for. All of a gift may pay for any of the purposes.
+pub data Wording { name: Text, purposes: List<Text>, if_unused: Clause = :ask_donor }
+
+// What a wording says about money that its purposes don't need. One that's silent is `ask_donor`.
+pub type Clause = ask_donor | refund | transfer(to: Text)
+
+// Money that has been received. An anonymous gift has no donor.
+pub data Gift { id: Text, donor: Text?, amount: Money, wording: Text, received: time.Date? = none }
+
+// Money that has been spent.
+pub data Bill { purpose: Text, amount: Money, paid: time.Date? = none }
+
+// Money that's promised and still to come. What has been paid of a pledge is a Gift.
+pub data Pledge { donor: Text, amount: Money, wording: Text }
+
+// A donor's answer about one gift, or if it names none, about their other gifts. It has no date, so
+// nothing can depend on one.
+pub data Reply { donor: Text, choice: Choice, gift: Text? = none }
+
+pub type Choice =
+  | refund
+  | transfer(to: Text)
+  | split(to: Text, up_to: Money)  // Transfer up to this much, and refund the rest.
+
+pub fn Books.plan_of(self, purpose: Str) -> Plan? {
+  @purposes.first_where(each => each.name == purpose)?.plan
+}
+
+pub fn Books.wording_named(self, name: Str) -> read Wording {
+  @wordings.first_where(each => each.name == name) else panic("the books have been checked")
+}
+
+pub fn Books.billed_for(self, purpose: Str) -> Money {
+  @bills.filter(bill => bill.purpose == purpose).sum(bill => bill.amount)
+}

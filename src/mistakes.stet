@@ -1,0 +1,124 @@
+// Finds entries that can't be right, so that nothing is worked out from a slip of the pen.
+import ./books { Books, Gift, Reply }
+import ./money { Cents, Money }
+
+pub type EntryKind = purpose | wording | gift | bill | pledge | reply
+
+// `position` is the entry's place in the list of its kind, from 0.
+pub data Mistake { kind: EntryKind, position: Size, problem: Problem }
+
+pub type Problem =
+  | repeated_name(Text)
+  | unknown_purpose(Text)
+  | unknown_wording(Text)
+  | outside_appeal(purpose: Text)
+  | no_purposes
+  | cost_below_bills(billed: Money)
+  | total_too_large
+  | unknown_donor(Text)
+  | not_donors_gift(Text)
+  | split_needs_gift
+
+pub fn Problem.message(self) -> Text {
+  match self {
+    :repeated_name(name) => "\"{name}\" has been entered already"
+    :unknown_purpose(name) => "there's no purpose named \"{name}\""
+    :unknown_wording(name) => "there's no wording named \"{name}\""
+    :outside_appeal(name) => "\"{name}\" is outside the appeal, and can only receive transfers"
+    :no_purposes => "a wording has to name a purpose"
+    :cost_below_bills(billed) => "the whole cost can't be less than the bills so far, {billed}"
+    :total_too_large => "the amounts add up to more than {Cents.units(Int.max_value())}"
+    :unknown_donor(name) => "there's no gift from \"{name}\""
+    :not_donors_gift(id) => "this donor has no gift \"{id}\""
+    :split_needs_gift => "this donor has several gifts, so a split has to name one"
+  }
+}
+
+// Fails with the first mistake that it finds.
+pub fn check(books: Books, replies: [Reply]) fails Mistake {
+  check_unique(:purpose, books.purposes.map(purpose => purpose.name))
+  check_unique(:wording, books.wordings.map(wording => wording.name))
+  check_unique(:gift, books.gifts.map(gift => gift.id))
+  check_total(books)
+
+  check_each(:wording, books.wordings, wording => {
+    if wording.purposes.is_empty() { fail Problem.no_purposes }
+    for purpose in wording.purposes { check_in_appeal(books, purpose) }
+    if wording.if_unused is :transfer(to) { check_purpose(books, to) }
+  })
+
+  check_each(:gift, books.gifts, gift => check_wording(books, gift.wording))
+  check_each(:pledge, books.pledges, pledge => check_wording(books, pledge.wording))
+  check_each(:bill, books.bills, bill => check_in_appeal(books, bill.purpose))
+
+  // A cost that's out of date would have money refunded that the work still needs.
+  check_each(:purpose, books.purposes, purpose => {
+    billed = books.billed_for(purpose.name)
+    if purpose.plan is :going_ahead(cost) and cost < billed {
+      fail Problem.cost_below_bills(billed)
+    }
+  })
+
+  gifts_by_donor = books.gifts.group_by(gift => gift.donor)
+  check_each(:reply, replies, reply => {
+    gifts = gifts_by_donor.get(some(reply.donor)) else fail Problem.unknown_donor(reply.donor)
+    check_reply(books, gifts, reply)
+  })
+}
+
+fn check_each<T>(kind: EntryKind, entries: [T], check_entry: fn(T) fails Problem) {
+  for position, entry in entries {
+    check_entry(entry) catch problem { fail Mistake { kind, position, problem } }
+  }
+}
+
+fn check_unique(kind: EntryKind, names: [Text]) {
+  var seen = Set<Text>()
+  check_each(kind, names, name => if not seen.add(name) { fail Problem.repeated_name(name) })
+}
+
+// Every sum that's worked out later is no more than this one, so none of them can overflow.
+fn check_total(books: Books) {
+  var total: Cents = 0
+  check_each(:gift, books.gifts, gift => add_to(edit total, gift.amount))
+  check_each(:bill, books.bills, bill => add_to(edit total, bill.amount))
+  check_each(:pledge, books.pledges, pledge => add_to(edit total, pledge.amount))
+  check_each(:purpose, books.purposes, purpose => {
+    if purpose.plan is :going_ahead(cost) { add_to(edit total, cost) }
+  })
+}
+
+fn add_to(edit total: Cents, amount: Cents) {
+  total = total.checked_add(amount) else fail Problem.total_too_large
+}
+
+fn check_purpose(books: Books, name: Str) {
+  if books.plan_of(name) is none { fail Problem.unknown_purpose(name) }
+}
+
+fn check_in_appeal(books: Books, name: Str) {
+  check_purpose(books, name)
+  if books.plan_of(name) is some(:other_fund) { fail Problem.outside_appeal(name) }
+}
+
+fn check_wording(books: Books, name: Str) {
+  if not books.wordings.any(wording => wording.name == name) { fail Problem.unknown_wording(name) }
+}
+
+// `gifts` are those of the donor who replied.
+fn check_reply(books: Books, gifts: [Gift], reply: Reply) {
+  if reply.gift is some(id) and not gifts.any(gift => gift.id == id) {
+    fail Problem.not_donors_gift(id)
+  }
+
+  match reply.choice {
+    :refund => {}
+    :transfer(to) => check_purpose(books, to)
+    :split(to, _) => {
+      check_purpose(books, to)
+
+      // Otherwise the amount would be taken from each of their gifts.
+      if reply.gift is none and gifts.size > 1 { fail Problem.split_needs_gift }
+    }
+  }
+}

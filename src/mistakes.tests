@@ -1,0 +1,75 @@
+import ./samples { parish }
+
+// Where the mistake is, and what it says, once the sample books have been changed.
+fn found_after(change: fn(edit Books)) -> Text {
+  var books = parish()
+  change(edit books)
+  found(books, [])
+}
+
+fn found_in(take reply: Reply) -> Text { found(parish(), [reply]) }
+
+fn found(books: Books, replies: [Reply]) -> Text {
+  check(books, replies) catch e { return "{e.kind.name} {e.position}: {e.problem.message()}" }
+  "nothing"
+}
+
+test "sound books pass, and so do empty ones" {
+  expect found(parish(), []) == "nothing"
+  expect found(Books { purposes: [], wordings: [], gifts: [] }, []) == "nothing"
+}
+
+test "a name can't be used twice" {
+  expect found_after(books => books.purposes[1].name = "roof")
+    == `purpose 1: "roof" has been entered already`
+  expect found_after(books => books.wordings[3].name = "leaflet")
+    == `wording 3: "leaflet" has been entered already`
+  expect found_after(books => books.gifts[2].id = "G1") == `gift 2: "G1" has been entered already`
+}
+
+test "every name has to refer to something" {
+  expect found_after(books => books.wordings[0].purposes.push("spire"))
+    == `wording 0: there's no purpose named "spire"`
+  expect found_after(books => books.wordings[1].if_unused = :transfer("spire"))
+    == `wording 1: there's no purpose named "spire"`
+  expect found_after(books => books.wordings[1].purposes.clear())
+    == "wording 1: a wording has to name a purpose"
+  expect found_after(books => books.bills[1].purpose = "Kitchen")
+    == `bill 1: there's no purpose named "Kitchen"`
+  expect found_after(books => books.gifts[4].wording = "x")
+    == `gift 4: there's no wording named "x"`
+  expect found_after(books => books.pledges[0].wording = "x")
+    == `pledge 0: there's no wording named "x"`
+}
+
+test "another fund has no bills or gifts here" {
+  message = `"general" is outside the appeal, and can only receive transfers`
+  expect found_after(books => books.bills[0].purpose = "general") == "bill 0: {message}"
+  expect found_after(books => books.wordings[0].purposes.push("general")) == "wording 0: {message}"
+}
+
+test "a cost includes the bills so far" {
+  expect found_after(books => books.purposes[0].plan = :going_ahead(4500)) == "nothing"
+  expect found_after(books => books.purposes[0].plan = :going_ahead(4499.99))
+    == "purpose 0: the whole cost can't be less than the bills so far, 4500.00"
+}
+
+test "amounts that can't be added up are refused" {
+  expect found_after(books => books.bills[1].amount = money.from_cents(Int.max_value()))
+    == "bill 1: the amounts add up to more than 92233720368547758.07"
+}
+
+test "a reply has to be about the donor's own gift, and a real purpose" {
+  expect found_in(Reply { donor: "Ed", choice: :refund }) == `reply 0: there's no gift from "Ed"`
+  expect found_in(Reply { donor: "Bo", choice: :refund, gift: "G1" })
+    == `reply 0: this donor has no gift "G1"`
+  expect found_in(Reply { donor: "Bo", choice: each(:transfer("spire"), :split("spire", 5)) })
+    == `reply 0: there's no purpose named "spire"`
+}
+
+test "a split has to be about just one gift" {
+  expect found_in(Reply { donor: "Bo", choice: :split("roof", 5) }) == "nothing"
+  expect found_in(Reply { donor: "Cy", choice: :split("roof", 5), gift: "G4" }) == "nothing"
+  expect found_in(Reply { donor: "Cy", choice: :split("roof", 5) })
+    == "reply 0: this donor has several gifts, so a split has to name one"
+}
