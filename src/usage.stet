@@ -1,0 +1,86 @@
+// Works out how much of each gift is spent, how much the remaining work needs, and how much is
+// unused. It never sees a reply, so no reply can change anyone's unused part.
+import ./books { Bill, Books, Gift, Wording }
+import ./money { Money }
+import ./sharing { Offer }
+
+// `gifts` and `purposes` are in the order of the books.
+pub data Usage { gifts: List<GiftUsage>, purposes: List<PurposeUsage> }
+
+pub data GiftUsage { spent: Money, reserved: Money, unused: Money }
+
+// `needed` is what gifts haven't yet paid of a purpose that's going ahead. It includes any bills
+// that the parish had to pay from other money.
+pub data PurposeUsage { spent_from_gifts: Money, needed: Money }
+
+// The books have to have passed `mistakes.check`.
+pub fn work_out(books: Books) -> Usage {
+  claim result.gifts.size == books.gifts.size
+  claim every at, part in result.gifts {
+    part.spent + part.reserved + part.unused == books.gifts[at].amount
+  }
+
+  bills = books.bills.map(bill => bill.amount)
+  for_bills = books.gifts.map(gift => offer_for_bills(books, gift))
+  spent = sharing.share(bills, for_bills)
+  purposes = usage_by_purpose(books, sharing.coverage(bills, for_bills))
+
+  for_work = List.filled_by(books.gifts.size, at => {
+    offer_for_work(books, books.gifts[at].wording, books.gifts[at].amount - spent[at])
+  })
+
+  reserved = sharing.share(purposes.map(purpose => purpose.needed), for_work)
+
+  gifts = List.filled_by(books.gifts.size, at => GiftUsage {
+    spent: spent[at],
+    reserved: reserved[at],
+    unused: books.gifts[at].amount - spent[at] - reserved[at],
+  })
+
+  Usage { gifts, purposes }
+}
+
+// Offers an amount toward what the purposes of its wording still need.
+pub fn offer_for_work(books: Books, wording_name: Str, amount: Money) -> Offer {
+  wording = books.wording_named(wording_name)
+  Offer {
+    amount,
+    payable: positions(books.purposes, purpose => wording.purposes.has(purpose.name)),
+  }
+}
+
+fn offer_for_bills(books: Books, gift: Gift) -> Offer {
+  wording = books.wording_named(gift.wording)
+  Offer {
+    amount: gift.amount,
+    payable: positions(books.bills, bill => could_have_paid(gift, wording, bill)),
+  }
+}
+
+fn could_have_paid(gift: Gift, wording: Wording, bill: Bill) -> Bool {
+  came_too_late = gift.received is some(received) and bill.paid is some(paid) and received > paid
+  not came_too_late and wording.purposes.has(bill.purpose)
+}
+
+// `covered` is how much of each bill the gifts paid.
+fn usage_by_purpose(books: Books, covered: [Money]) -> List<PurposeUsage> {
+  books.purposes.map(purpose => {
+    spent_from_gifts =
+      positions(books.bills, bill => bill.purpose == purpose.name).sum(at => covered[at])
+    needed: Money = match purpose.plan {
+      :going_ahead(cost) => cost - spent_from_gifts
+      :canceled | :other_fund => 0
+    }
+
+    PurposeUsage { spent_from_gifts, needed }
+  })
+}
+
+fn positions<T>(items: [T], is_wanted: fn(T) -> Bool) -> List<Size> {
+  var found = List<Size>()
+  for at, item in items {
+    if is_wanted(item) { found.push(at) }
+  }
+
+  found
+}
