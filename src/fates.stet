@@ -1,0 +1,56 @@
+// Decides what becomes of one gift's unused part.
+import ./answers { Answer }
+import ./books { Books, Choice, Gift }
+import ./money { Money }
+
+pub data Fate { returned: Money = 0, transfer: Transfer? = none, wait: Wait? = none }
+
+pub data Transfer { amount: Money, to: Text, allowed_by: Authority }
+pub type Authority = wording | donor
+
+pub data Wait { amount: Money, reason: Reason }
+pub type Reason = no_reply | donor_unknown | replies_disagree | destination_canceled(Text)
+
+pub fn Fate.transferred(self) -> Money { @transfer?.amount else 0 }
+pub fn Fate.waiting(self) -> Money { @wait?.amount else 0 }
+
+pub fn decide(books: Books, gift: Gift, unused: Money, answer: Answer) -> Fate {
+  claim result.returned + result.transferred() + result.waiting() == unused
+
+  if unused == 0 { return Fate {} }
+
+  // No reply overrides this, or a donor who replied before the money moved would get more.
+  clause = books.wording_named(gift.wording).if_unused
+  if clause is :transfer(to) and not is_canceled(books, to) {
+    return Fate { transfer: Transfer { amount: unused, to, allowed_by: :wording } }
+  }
+
+  if gift.donor is none { return waits(unused, :donor_unknown) }
+  match answer {
+    :chose(choice) => follow(books, choice, unused)
+    :disagreeing => waits(unused, :replies_disagree)
+    :silent => if clause is :refund { Fate { returned: unused } } else { waits(unused, :no_reply) }
+  }
+}
+
+fn follow(books: Books, choice: Choice, unused: Money) -> Fate {
+  match choice {
+    :refund => Fate { returned: unused }
+    :transfer(to) => moves(books, unused, to)
+    :split(to, up_to) => {
+      moved = min(up_to, unused)
+      Fate { ..moves(books, moved, to), returned: unused - moved }
+    }
+  }
+}
+
+// A transfer isn't limited to what its purpose needs, or donors would race for the room.
+fn moves(books: Books, amount: Money, to: Str) -> Fate {
+  if amount == 0 { return Fate {} }
+  if is_canceled(books, to) { return waits(amount, :destination_canceled(to)) }
+  Fate { transfer: Transfer { amount, to, allowed_by: :donor } }
+}
+
+fn waits(amount: Money, take reason: Reason) -> Fate { Fate { wait: Wait { amount, reason } } }
+
+fn is_canceled(books: Books, purpose: Str) -> Bool { books.plan_of(purpose) is some(:canceled) }
