@@ -1,0 +1,67 @@
+// The library's entry point: `settle` turns the books and the replies into what's to be done.
+import ./answers
+import ./books { Books, Gift, Reply }
+import ./fates { Fate, Transfer }
+import ./mistakes { Mistake }
+import ./money { Money }
+import ./usage
+
+// `gifts` is in the order of the books.
+pub data Settlement { gifts: List<GiftOutcome> }
+
+// `reserved` is kept for the work that's going ahead, and `fate` covers the unused part.
+pub data GiftOutcome { gift: Gift, spent: Money, reserved: Money, fate: Fate }
+
+pub fn GiftOutcome.returned(self) -> Money { @fate.returned }
+pub fn GiftOutcome.transferred(self) -> Money { @fate.transferred() }
+
+// What the parish keeps for now, either for the remaining work or until there's a decision.
+pub fn GiftOutcome.held(self) -> Money { @reserved + @fate.waiting() }
+
+pub fn settle(books: Books, replies: [Reply]) -> Settlement fails Mistake {
+  claim if succeeds { result.gifts.size == books.gifts.size }
+  claim if succeeds {
+    every at, outcome in result.gifts {
+      outcome.gift == books.gifts[at]
+        and outcome.spent + outcome.returned() + outcome.transferred() + outcome.held()
+          == books.gifts[at].amount
+    }
+  }
+
+  claim if succeeds {
+    every outcome in result.gifts {
+      if outcome.fate.transfer is some(transfer) {
+        is_permitted(transfer, outcome.gift, books, replies)
+      }
+    }
+  }
+
+  mistakes.check(books, replies)
+  used = usage.work_out(books)
+  gifts = List.filled_by(books.gifts.size, at => {
+    gift = books.gifts[at]
+    part = used.gifts[at]
+    fate = fates.decide(books, gift, part.unused, answers.answer_about(gift, replies))
+    GiftOutcome { gift, spent: part.spent, reserved: part.reserved, fate }
+  })
+
+  Settlement { gifts }
+}
+
+// Whether the gift's own wording, or a reply from its own donor, allows this transfer.
+spec fn is_permitted(transfer: Transfer, gift: Gift, books: Books, replies: [Reply]) -> Bool {
+  match transfer.allowed_by {
+    :wording => any wording in books.wordings {
+      wording.name == gift.wording and wording.if_unused == :transfer(transfer.to)
+    }
+    :donor => any reply in replies {
+      gift.donor == some(reply.donor)
+        and (reply.gift is none or reply.gift == some(gift.id))
+        and match reply.choice {
+          :refund => false
+          :transfer(to) => to == transfer.to
+          :split(to, up_to) => to == transfer.to and transfer.amount <= up_to
+        }
+    }
+  }
+}
