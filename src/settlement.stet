@@ -36,6 +36,20 @@ pub fn settle(books: Books, replies: [Reply]) -> Settlement fails Mistake {
     }
   }
 
+  // The lemmas in promises.stet rest on this: replies reach a gift only through its donor's answer.
+  claim if succeeds {
+    every at in 0..books.gifts.size {
+      result.gifts[at].spent == usage.work_out(books).gifts[at].spent
+        and result.gifts[at].reserved == usage.work_out(books).gifts[at].reserved
+        and result.gifts[at].fate == fates.decide(
+          books,
+          books.gifts[at],
+          usage.work_out(books).gifts[at].unused,
+          answers.answer_about(books.gifts[at], replies),
+        )
+    }
+  }
+
   mistakes.check(books, replies)
   used = usage.work_out(books)
   gifts = List.filled_by(books.gifts.size, at => {
