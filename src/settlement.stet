@@ -2,12 +2,17 @@
 import ./answers
 import ./books { Books, Gift, Reply }
 import ./fates { Fate, Transfer }
+import ./funding { PledgeOutcome, PurposeOutcome }
 import ./mistakes { Mistake }
 import ./money { Money }
 import ./usage
 
-// `gifts` is in the order of the books.
-pub data Settlement { gifts: List<GiftOutcome> }
+// Each list is in the order of the books.
+pub data Settlement {
+  gifts: List<GiftOutcome>,
+  pledges: List<PledgeOutcome>,
+  purposes: List<PurposeOutcome>,
+}
 
 // `reserved` is kept for the work that's going ahead, and `fate` covers the unused part.
 pub data GiftOutcome { gift: Gift, spent: Money, reserved: Money, fate: Fate }
@@ -36,6 +41,12 @@ pub fn settle(books: Books, replies: [Reply]) -> Settlement fails Mistake {
     }
   }
 
+  claim if succeeds {
+    result.pledges.size == books.pledges.size and every at, outcome in result.pledges {
+      outcome.pledge == books.pledges[at] and outcome.due <= books.pledges[at].amount
+    }
+  }
+
   // The lemmas in promises.stet rest on this: replies reach a gift only through its donor's answer.
   claim if succeeds {
     every at in 0..books.gifts.size {
@@ -59,7 +70,8 @@ pub fn settle(books: Books, replies: [Reply]) -> Settlement fails Mistake {
     GiftOutcome { gift, spent: part.spent, reserved: part.reserved, fate }
   })
 
-  Settlement { gifts }
+  funded = funding.work_out(books, used, gifts.filter_map(outcome => outcome.fate.transfer))
+  Settlement { gifts, pledges: funded.pledges, purposes: funded.purposes }
 }
 
 // Whether the gift's own wording, or a reply from its own donor, allows this transfer.

@@ -1,0 +1,70 @@
+// Works out how the remaining work will be paid for. Reserved gifts are used first, then transfers,
+// and then pledges, which are reduced to what's left.
+import ./books { Books, Pledge, Purpose }
+import ./fates { Transfer }
+import ./money { Money }
+import ./sharing { Offer }
+import ./usage { Usage, offer_for_work }
+
+// Both lists are in the order of the books.
+pub data Funding { pledges: List<PledgeOutcome>, purposes: List<PurposeOutcome> }
+
+// The donor is still asked for `due`, and is let off `released`.
+pub data PledgeOutcome { pledge: Pledge, due: Money, released: Money }
+
+pub data PurposeOutcome {
+  purpose: Purpose,
+  billed: Money,
+  spent_from_gifts: Money,  // The parish paid the rest of the bills from other money.
+  transferred_in: Money,
+  shortfall: Money,  // What's still to be raised, if every pledge that's due is paid.
+  surplus: Money,    // What was transferred to work that's going ahead, beyond its need.
+}
+
+pub fn work_out(books: Books, used: Usage, transfers: [Transfer]) -> Funding {
+  claim result.pledges.size == books.pledges.size
+  claim every at, outcome in result.pledges {
+    outcome.pledge == books.pledges[at] and outcome.due + outcome.released == outcome.pledge.amount
+  }
+
+  needs = used.purposes.map(purpose => purpose.needed)
+  reserved = List.filled_by(books.gifts.size, at => {
+    offer_for_work(books, books.gifts[at].wording, used.gifts[at].reserved)
+  })
+
+  transferred = List.filled_by(books.purposes.size, at => Offer {
+    amount: total_moved_to(books.purposes[at], transfers),
+    payable: [at],
+  })
+
+  pledged = books.pledges.map(pledge => offer_for_work(books, pledge.wording, pledge.amount))
+
+  transfers_used = sharing.share(needs, transferred, earlier: reserved)
+  due = sharing.share(needs, pledged, earlier: reserved + transferred)
+  covered = sharing.coverage(needs, reserved + transferred + pledged)
+
+  pledges = List.filled_by(books.pledges.size, at => PledgeOutcome {
+    pledge: books.pledges[at],
+    due: due[at],
+    released: books.pledges[at].amount - due[at],
+  })
+
+  purposes = List.filled_by(books.purposes.size, at => {
+    purpose = books.purposes[at]
+    is_going_ahead = purpose.plan is :going_ahead(_)
+    PurposeOutcome {
+      purpose,
+      billed: books.billed_for(purpose.name),
+      spent_from_gifts: used.purposes[at].spent_from_gifts,
+      transferred_in: transferred[at].amount,
+      shortfall: needs[at] - covered[at],
+      surplus: if is_going_ahead { transferred[at].amount - transfers_used[at] } else { 0 },
+    }
+  })
+
+  Funding { pledges, purposes }
+}
+
+fn total_moved_to(purpose: Purpose, transfers: [Transfer]) -> Money {
+  transfers.filter(transfer => transfer.to == purpose.name).sum(transfer => transfer.amount)
+}
