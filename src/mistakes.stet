@@ -2,7 +2,7 @@
 import ./books { Books, Gift, Reply }
 import ./money { Cents, Money }
 
-pub type EntryKind = purpose | wording | gift | bill | pledge | reply
+pub type EntryKind = purpose | wording | gift | bill | pledge | reply | refunded
 
 // `position` is the entry's place in the list of its kind, from 0.
 pub data Mistake { kind: EntryKind, position: Size, problem: Problem }
@@ -18,6 +18,8 @@ pub type Problem =
   | unknown_donor(Text)
   | not_donors_gift(Text)
   | split_needs_gift
+  | unknown_gift(Text)
+  | refund_changed(now: Money)
 
 pub fn Problem.message(self) -> Text {
   match self {
@@ -31,6 +33,9 @@ pub fn Problem.message(self) -> Text {
     :unknown_donor(name) => "there's no gift from \"{name}\""
     :not_donors_gift(id) => "this donor has no gift \"{id}\""
     :split_needs_gift => "this donor has several gifts, so a split has to name one"
+    :unknown_gift(id) => "there's no gift \"{id}\""
+    :refund_changed(now) => "this gift's refund now comes to {now}. Put back the entries that it "
+      + "was paid on, or settle the difference with the donor and correct this amount"
   }
 }
 
@@ -66,7 +71,8 @@ pub fn check(books: Books, replies: [Reply]) fails Mistake {
   })
 }
 
-fn check_each<T>(kind: EntryKind, entries: [T], check_entry: fn(T) fails Problem) {
+// Fails with the first entry's problem, and says which entry that was.
+pub fn check_each<T>(kind: EntryKind, entries: [T], check_entry: fn(T) fails Problem) {
   for position, entry in entries {
     check_entry(entry) catch problem { fail Mistake { kind, position, problem } }
   }
