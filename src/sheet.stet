@@ -1,0 +1,149 @@
+// Reads the treasurer's entries from a CSV sheet, in which each row's first cell says what it is.
+import csv
+import time
+import unicode
+import ./books { Bill, Books, Choice, Clause, Gift, Plan, Pledge, Purpose, Reply, Wording }
+import ./mistakes { EntryKind, Mistake }
+import ./money { Cents, Money }
+import ./refunds { RefundPaid }
+
+pub type Sheet {
+  pub readonly books: Books = Books { purposes: [], wordings: [], gifts: [] },
+  pub readonly replies: List<Reply> = [],
+  pub readonly refunds_paid: List<RefundPaid> = [],
+  // The line that each entry came from.
+  lines: Map<EntryKind, List<Size>> = Map(),
+}
+
+pub data BadLine { line: Size, message: Text }
+data BadRow { message: Text }
+
+table layout(kind: EntryKind) -> Str {
+  :purpose  => "purpose,NAME,COST|canceled|fund"
+  :wording  => "wording,NAME,PURPOSE;PURPOSE...,ask|refund|transfer[,PURPOSE]"
+  :gift     => "gift,ID,[DONOR],AMOUNT,WORDING[,DATE]"
+  :bill     => "bill,PURPOSE,AMOUNT[,DATE]"
+  :pledge   => "pledge,DONOR,AMOUNT,WORDING"
+  :reply    => "reply,DONOR,[GIFT],refund|transfer|split[,PURPOSE[,AMOUNT]]"
+  :refunded => "refunded,GIFT,AMOUNT"
+}
+
+pub fn parse(text: Str) -> Sheet fails BadLine {
+  strict = csv.repair(text, ',', csv.Leniency { quotes: :allow_bare, trim_around_quotes: true })
+  var sheet = Sheet {}, reader = csv.reader(strict, ',')
+  while next_row(edit reader) {
+    sheet.add_row(reader.row, reader.line) catch e {
+      fail BadLine { line: reader.line, message: e.message }
+    }
+  }
+
+  sheet
+}
+
+// Says where a mistake in this sheet's entries is.
+pub fn Sheet.locate(self, mistake: Mistake) -> BadLine {
+  BadLine { line: @lines[mistake.kind][mistake.position], message: mistake.problem.message() }
+}
+
+fn next_row(edit reader: csv.Reader) -> Bool {
+  reader.next() catch e { fail BadLine { line: e.line, message: "{e.kind.message()}" } }
+}
+
+fn Sheet.add_row(edit self, row: [Text], line: Size) {
+  // Otherwise a stray quote in a comment could swallow the entries below it.
+  if row.any(cell => cell.has('\n')) { fail BadRow { message: "a quoted cell runs past its line" } }
+
+  // A spreadsheet pads every row with empty cells, to the width of the longest.
+  var cells = row.map(cell => unicode.trim(cell))
+  while cells.last() is some("") { _ = cells.pop() }
+  first = cells.first() else return
+  if first.starts_with("#") { return }
+
+  kinds = EntryKind.all.map(kind => kind.name).join(", ")
+  kind = EntryKind.from_name(first.lower_ascii())
+    else fail BadRow { message: "a row has to begin with # or one of: {kinds}" }
+  @add_entry(kind, cells[1..])
+  @lines.get_or_insert(kind, []).push(line)
+}
+
+fn Sheet.add_entry(edit self, kind: EntryKind, cells: [Str]) {
+  match (kind, cells) {
+    (:purpose, [name, plan]) if name != "" =>
+      @books.purposes.push(Purpose { name, plan: plan_in(plan) })
+    (:wording, [name, purposes, _, ..]) if name != "" => @books.wordings.push(Wording {
+      name,
+      purposes: purposes.split(';').map(purpose => Text(unicode.trim(purpose))),
+      if_unused: clause_in(cells[2..]),
+    })
+    (:gift, [id, donor, amount, wording, ..]) if id != "" and cells.size <= 5 => @books.gifts.push(
+      Gift {
+        id,
+        donor: unless_blank(donor),
+        amount: amount_in(amount),
+        wording,
+        received: cells.get(4).map(date_in),
+      }
+    )
+    (:bill, [purpose, amount, ..]) if cells.size <= 3 => @books.bills.push(Bill {
+      purpose,
+      amount: amount_in(amount),
+      paid: cells.get(2).map(date_in),
+    })
+    (:pledge, [donor, amount, wording]) if donor != "" =>
+      @books.pledges.push(Pledge { donor, amount: amount_in(amount), wording })
+    (:reply, [donor, gift, _, ..]) =>
+      @replies.push(Reply { donor, gift: unless_blank(gift), choice: choice_in(cells[2..]) })
+    (:refunded, [gift, amount]) =>
+      @refunds_paid.push(RefundPaid { gift, amount: amount_in(amount) })
+    else => fail wrong_layout(kind)
+  }
+}
+
+fn wrong_layout(kind: EntryKind) -> BadRow { BadRow { message: "expected {layout(kind)}" } }
+
+fn unless_blank(cell: Str) -> Text? {
+  if cell == "" { none } else { cell }
+}
+
+fn plan_in(cell: Str) -> Plan {
+  match cell.lower_ascii() {
+    "canceled" | "cancelled" => :canceled
+    "fund" => :other_fund
+    else => if cell[0].is_letter() {
+      fail wrong_layout(:purpose)
+    } else {
+      :going_ahead(amount_in(cell))
+    }
+  }
+}
+
+fn clause_in(cells: [Str]) -> Clause {
+  match (cells[0].lower_ascii(), cells[1..]) {
+    ("ask", []) => :ask_donor
+    ("refund", []) => :refund
+    ("transfer", [to]) => :transfer(to)
+    else => fail wrong_layout(:wording)
+  }
+}
+
+fn choice_in(cells: [Str]) -> Choice {
+  match (cells[0].lower_ascii(), cells[1..]) {
+    ("refund", []) => :refund
+    ("transfer", [to]) => :transfer(to)
+    ("split", [to, up_to]) => :split(to, amount_in(up_to))
+    else => fail wrong_layout(:reply)
+  }
+}
+
+// Three places are refused even if the last is 0, since to many people 1.200 is twelve hundred.
+fn amount_in(cell: Str) -> Money {
+  (whole, places) = cell.cut('.')
+  cents = places else ""
+  is_plain = cents.size <= 2 and (whole + cents).bytes.all(byte => byte.is_digit())
+  if is_plain and Cents.read(cell) is some(amount) { return amount }
+  fail BadRow { message: "\"{cell}\" isn't an amount such as 1200 or 1200.50" }
+}
+
+fn date_in(cell: Str) -> time.Date {
+  time.Date.read(cell) else fail BadRow { message: "\"{cell}\" isn't a date such as 2026-03-31" }
+}

@@ -1,0 +1,73 @@
+import ./samples { parish }
+
+const kitchen: [u8] = embed "../examples/kitchen.csv"
+
+fn refusal(text: Str) -> Text {
+  _ = parse(text) catch e { return "{e.line}: {e.message}" }
+  "none"
+}
+
+test "the example has every kind of row" {
+  sheet = parse(kitchen.utf8_lossy())
+  expect sheet.books == parish()
+  expect sheet.replies == [
+    Reply { donor: "Bo", choice: :refund },
+    Reply { donor: "Cy", choice: :split("ramp", 400), gift: "G3" },
+  ]
+  expect sheet.refunds_paid == [RefundPaid { gift: "G2", amount: 750 }]
+}
+
+test "what a spreadsheet or a typist adds is accepted" {
+  sheet = parse(
+    "\u{feff}Gift, G1 , \"Lee, Ann\" ,12.5,card,2026-03-31,,\r\n,,,\r\n# It said \"help\".\r\n"
+      + "Bill,roof,7,2026-04-01\r\nReply,Bo,,Transfer,roof\r\nPurpose,hall,Cancelled"
+  )
+  received = time.Date.of(2026, 3, 31)
+  expect sheet.books.gifts
+    == [Gift { id: "G1", donor: "Lee, Ann", amount: 12.50, wording: "card", received }]
+  expect sheet.books.bills == [Bill { purpose: "roof", amount: 7, paid: time.Date.of(2026, 4, 1) }]
+  expect sheet.books.purposes == [Purpose { name: "hall", plan: :canceled }]
+  expect sheet.replies == [Reply { donor: "Bo", choice: :transfer("roof") }]
+}
+
+test "an amount that could be misread is refused" {
+  amount = each("-5", "1.200", "1.005", "1e3", "1,200", "$5", ".", "92233720368547758.08")
+  expect refusal("bill,roof,\"{amount}\"")
+    == "1: \"{amount}\" isn't an amount such as 1200 or 1200.50"
+}
+
+test "a comma in an amount can't shift the cells unnoticed" {
+  expect refusal("bill,roof,4,500") == `1: "500" isn't a date such as 2026-03-31`
+  expect refusal("gift,G1,Ann,1,000,card") == `1: "card" isn't a date such as 2026-03-31`
+}
+
+test "a row with the wrong cells is shown its layout" {
+  (kind, cells): (EntryKind, Str) = each(
+    (:purpose, "roof,9,000"),
+    (:purpose, "roof,paused"),
+    (:purpose, ",5"),
+    (:wording, "card,roof"),
+    (:wording, "card,roof,transfer"),
+    (:gift, ",Ann,5,card"),
+    (:gift, "G1,Ann,5,card,2026-03-31,x"),
+    (:bill, "roof"),
+    (:pledge, "Ed,5,000,card"),
+    (:reply, "Bo,refund"),
+    (:reply, "Bo,,refund,5"),
+    (:refunded, "G1"),
+  )
+  expect refusal("\n{kind.name},{cells}") == "2: expected {layout(kind)}"
+}
+
+test "no row is silently skipped" {
+  expect refusal(each("gifts,G1,Ann,5,card", ",gift,G1,Ann,5,card"))
+    == "1: a row has to begin with # or one of: purpose, wording, gift, bill, pledge, reply, refunded"
+  expect refusal("# so,\"far\nbill,roof,5\n# good\"") == "1: a quoted cell runs past its line"
+  expect refusal("\nbill,\"roof,5") == "2: a quote isn't closed"
+}
+
+test "a mistake is traced to its line" {
+  mistake = Mistake { kind: :bill, position: 1, problem: :unknown_purpose("x") }
+  expect parse("bill,roof,5\n\npurpose,roof,9\nbill,x,5").locate(mistake)
+    == BadLine { line: 4, message: `there's no purpose named "x"` }
+}
