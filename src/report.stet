@@ -1,0 +1,120 @@
+// Lays a settlement out as plain text, for the treasurer to act on.
+import unicode { Align }
+import ./books { Gift }
+import ./fates { Authority, Reason }
+import ./funding { PledgeOutcome, PurposeOutcome }
+import ./money { Money }
+import ./refunds { Refund }
+import ./settlement { GiftOutcome, Settlement }
+
+pub fn text(settled: Settlement, refunds: [Refund]) -> Text {
+  sections: List<Text> = [
+    section("Gifts", gift_columns, gift_rows(settled.gifts)),
+    section("Refunds", refund_columns, refunds.map(refund_row)),
+    section("Transfers", transfer_columns, settled.gifts.filter_map(transfer_row)),
+    section("Waiting for a decision", wait_columns, settled.gifts.filter_map(wait_row)),
+    section("Pledges", pledge_columns, settled.pledges.map(pledge_row)),
+    section("Purposes", purpose_columns, settled.purposes.map(purpose_row)),
+  ]
+  sections.join("\n")
+}
+
+data Column { heading: Text, align: Align }
+
+fn words(heading: Str) -> Column { Column { heading, align: :left } }
+fn figures(heading: Str) -> Column { Column { heading, align: :right } }
+
+fn section(title: Str, columns: [Column], rows: [List<Text>]) -> Text {
+  if rows.is_empty() { return "{title}: none\n" }
+  headings: List<List<Text>> = [columns.map(column => column.heading)]
+  "{title}\n" + unicode.format_table(headings + rows, columns.map(column => column.align))
+}
+
+fn shown(amount: Money) -> Text { amount.text().with_commas() }
+
+fn donor_of(gift: Gift) -> Text { gift.donor else "(anonymous)" }
+
+const gift_columns = [words("Gift"), words("Donor")]
+  + ["Amount", "Spent", "Returned", "Transferred", "Held"].map(figures)
+
+fn gift_rows(gifts: [GiftOutcome]) -> List<List<Text>> {
+  var rows = List<List<Text>>(), totals = List.filled(5, money.from_cents(0))
+  for outcome in gifts {
+    gift = outcome.gift
+    parts = [gift.amount, outcome.spent, outcome.returned(), outcome.transferred(), outcome.held()]
+    rows.push([gift.id, donor_of(gift)] + parts.map(shown))
+    for at, part in parts { totals[at] += part }
+  }
+
+  if not rows.is_empty() { rows.push(["Total", ""] + totals.map(shown)) }
+  rows
+}
+
+const refund_columns = [words("Gift"), words("Donor"), figures("Amount"), words("Status")]
+
+fn refund_row(refund: Refund) -> List<Text> {
+  [refund.gift, refund.donor, shown(refund.amount), if refund.is_paid { "paid" } else { "to pay" }]
+}
+
+const transfer_columns = [
+  words("Gift"),
+  words("Donor"),
+  figures("Amount"),
+  words("To"),
+  words("Why"),
+]
+
+fn transfer_row(outcome: GiftOutcome) -> List<Text>? {
+  transfer = try outcome.fate.transfer
+  why = permission(transfer.allowed_by)
+  [outcome.gift.id, donor_of(outcome.gift), shown(transfer.amount), transfer.to, why]
+}
+
+table permission(authority: Authority) -> Str {
+  :wording => "the wording says so, whatever the donor replies"
+  :donor   => "the donor allows it"
+}
+
+const wait_columns = [words("Gift"), words("Donor"), figures("Amount"), words("Why")]
+
+fn wait_row(outcome: GiftOutcome) -> List<Text>? {
+  wait = try outcome.fate.wait
+  [outcome.gift.id, donor_of(outcome.gift), shown(wait.amount), explanation(wait.reason)]
+}
+
+fn explanation(reason: Reason) -> Text {
+  match reason {
+    :no_reply => "the donor hasn't replied"
+    :donor_unknown => "the donor isn't known"
+    :replies_disagree => "the donor's replies disagree"
+    :destination_canceled(purpose) => "the donor chose {purpose}, which is canceled"
+  }
+}
+
+const pledge_columns =
+  [words("Donor"), words("Wording")] + ["Pledged", "Released", "Still due"].map(figures)
+
+fn pledge_row(outcome: PledgeOutcome) -> List<Text> {
+  pledge = outcome.pledge
+  [pledge.donor, pledge.wording] + [pledge.amount, outcome.released, outcome.due].map(shown)
+}
+
+const purpose_columns = [words("Purpose")]
+  + ["Cost", "Bills", "Paid by gifts", "Transfers in", "Shortfall", "Surplus"].map(figures)
+
+fn purpose_row(outcome: PurposeOutcome) -> List<Text> {
+  plan = match outcome.purpose.plan {
+    :going_ahead(cost) => shown(cost)
+    :canceled => "canceled"
+    :other_fund => "other fund"
+  }
+
+  amounts = [
+    outcome.billed,
+    outcome.spent_from_gifts,
+    outcome.transferred_in,
+    outcome.shortfall,
+    outcome.surplus,
+  ]
+  [outcome.purpose.name, plan] + amounts.map(shown)
+}
