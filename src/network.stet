@@ -7,6 +7,8 @@
 pub type Network {
   // For each payer, the costs that it may pay.
   payable: [List<Size>],
+  // For each payer, how many of its first costs are known to be paid in full. They stay that way.
+  paid_up: List<Size>,
   costs: List<Cost>,
 }
 
@@ -23,7 +25,11 @@ type Cost {
 data Move { payer: Size, cost: Size, leaves: Size? }
 
 pub fn Network.new(costs: [Int], payable: [List<Size>]) -> Network {
-  Network { payable, costs: costs.map(amount => Cost { unpaid: amount }) }
+  Network {
+    payable,
+    paid_up: List.filled(payable.size, 0),
+    costs: costs.map(amount => Cost { unpaid: amount }),
+  }
 }
 
 // Pays as much of `amount` as possible, and returns how much that was. Other payers may be moved to
@@ -54,33 +60,51 @@ pub fn Network.scaled(self, factor: Int) -> Network {
 // Searches breadth first for a chain from `first` to an unpaid cost, and returns it last move
 // first.
 fn Network.find_chain(edit self, first: Size) -> List<Move>? {
-  var reached = Map<Size, Move>(), queue = Map<Size, Size?>(), next = 0
+  if @unpaid_cost_of(first) is some(cost) { return [Move { payer: first, cost, leaves: none }] }
+
+  var reached = List<Move?>.filled(@costs.size, none), queue = Map<Size, Size?>(), next = 0
   queue[first] = none
   while next < queue.size {
     payer = queue.key_at(next)
     leaves = queue.value_at(next)
     next += 1
 
-    if @payable[payer].first_where(cost => @costs[cost].unpaid > 0) is some(cost) {
-      return chain_ending_in(Move { payer, cost, leaves }, reached)
-    }
+    for full in @payable[payer] {
+      if reached[full] is not none or @costs[full].is_closed { continue }
+      reached[full] = Move { payer, cost: full, leaves }
+      for other in @costs[full].paid_by.keys() {
+        if @unpaid_cost_of(other) is some(cost) {
+          return chain_ending_in(Move { payer: other, cost, leaves: full }, reached)
+        }
 
-    for cost in @payable[payer] {
-      if @costs[cost].is_closed or reached.has(cost) { continue }
-      reached[cost] = Move { payer, cost, leaves }
-      for other, _ in @costs[cost].paid_by {
-        if not queue.has(other) { queue[other] = cost }
+        if not queue.has(other) { queue[other] = full }
       }
     }
   }
 
-  for cost, _ in reached { @costs[cost].is_closed = true }
+  for cost, move in reached {
+    if move is not none { @costs[cost].is_closed = true }
+  }
+
   none
 }
 
-fn chain_ending_in(last: Move, reached: Map<Size, Move>) -> List<Move> {
+fn Network.unpaid_cost_of(edit self, payer: Size) -> Size? {
+  edit skipped = @paid_up[payer]
+  while @payable[payer].get(skipped) is some(cost) {
+    if @costs[cost].unpaid > 0 { return cost }
+    skipped += 1
+  }
+
+  none
+}
+
+fn chain_ending_in(last: Move, reached: [Move?]) -> List<Move> {
   var chain: List<Move> = [last]
-  while chain[chain.size - 1].leaves is some(cost) { chain.push(reached[cost]) }
+  while chain[chain.size - 1].leaves is some(cost) {
+    chain.push(reached[cost] else panic("a payer is found through a cost that was reached"))
+  }
+
   chain
 }
 

@@ -24,7 +24,11 @@ pub fn share(costs: [Money], offers: [Offer], earlier: [Offer] = []) -> List<Mon
   for _, pool in first { _ = network.pay(pool.payer, pool.cents) }
 
   var shares = List.filled(offers.size, money.from_cents(0))
-  var groups: List<List<Pool>> = if pools.is_empty() { [] } else { [pools.values()] }
+
+  // The order doesn't change any share, but few payments have to be moved if the pools with the
+  // least choice go first.
+  everyone = pools.values().sorted_by(pool => payable[pool.payer].size)
+  var groups: List<List<Pool>> = if everyone.is_empty() { [] } else { [everyone] }
   while groups.pop() is some(group) {
     fraction = average_fraction(network, group)
     if split_at(fraction, network, group) is some((lighter, heavier)) {

@@ -1,0 +1,27 @@
+#!/bin/sh
+# Settles an appeal far larger than a parish's: 10,000 gifts and replies, 1,000 pledges and 500
+# bills, spread over a year. Then it checks the totals, and that the order of replies is ignored.
+set -eu
+
+awk 'function day(n) { return sprintf("2026-%02d-%02d", n % 336 / 28 + 1, n % 28 + 1) }
+BEGIN {
+  split("roof ramp kitchen roof;ramp roof;kitchen roof;ramp;kitchen", names, " ")
+  print "purpose,roof,900000"; print "purpose,ramp,700000"; print "purpose,kitchen,canceled"
+  for (w = 1; w <= 6; w++) print "wording,W" w "," names[w] ",ask"
+  for (i = 0; i < 10000; i++)
+    printf "gift,G%d,D%d,%d.%02d,W%d,%s\n", i, i, i * 37 % 1000, i % 100, i % 6 + 1, day(i * 11)
+  for (i = 0; i < 1000; i++) print "pledge,P" i ",100,W" i % 6 + 1
+  for (i = 0; i < 500; i++) print "bill," names[i % 3 + 1] ",2000.01," day(100 + i % 236)
+}' > books
+awk 'BEGIN { for (i = 0; i < 10000; i++) print "reply,D" i ",," (i % 5 ? "refund" : "transfer,roof") }' \
+  > replies
+
+cat books replies | "$PROGRAM" > forward
+sort -r replies | cat books - | "$PROGRAM" > backward
+cmp forward backward
+
+# In cents: the gifts come to 4,999,950.00 and the bills to 1,000,005.00, and every row adds up.
+sed '/^$/q' forward | tr -d ',.' | awk '
+  NR > 2 && NF > 0 { if ($(NF-4) != $(NF-3) + $(NF-2) + $(NF-1) + $NF) wrong++; rows++ }
+  $1 == "Total" { gifts = $2; spent = $3 }
+  END { exit !(wrong == 0 && rows == 10001 && gifts == 499995000 && spent == 100000500) }'
