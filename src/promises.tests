@@ -119,6 +119,22 @@ test "no group of gifts is charged more than the bills that it could have paid" 
     == settled.purposes.sum(each => each.spent_from_gifts)
 }
 
+test "no group of gifts has more reserved than its own purposes still need" (drawn: Drawn) {
+  settled = drawn.settled()
+  for subset in 0..1 << 5 {
+    group = [0, 1, 2, 3, 4].filter(at => (subset >> at) % 2 == 1)
+    var needed: Money = 0
+    for purpose, outcome in settled.purposes {
+      :going_ahead(cost) = outcome.purpose.plan else continue
+      if group.any(at => drawn.allows(drawn.gifts[at].wording, purpose)) {
+        needed += cost - outcome.spent_from_gifts
+      }
+    }
+
+    expect group.sum(at => settled.gifts[at].reserved) <= needed
+  }
+}
+
 test "nobody bears more than a gift that could have taken their place" (drawn: Drawn) {
   spent = drawn.settled().gifts.map(outcome => outcome.spent.units)
   for a, mine in drawn.gifts {
