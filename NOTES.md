@@ -22,3 +22,25 @@
    rounding to a cent.
 6. Money that the remaining work needs, and may use, isn't given back.
 7. My pledge never goes up, and I'm never asked to pay it for work that was canceled.
+
+## Other rules
+- Odd cents go to the gifts with the largest remainders, and then to those that are listed first.
+- A gift can pay a bill that's dated the day it arrived.
+- Bills that no gift can pay fall on the parish. If their work goes ahead, later gifts and pledges
+  repay them. If it's canceled, they don't.
+- When gifts can't cover every bill, or every purpose, each falls short by the same fraction, as
+  nearly as the wordings allow.
+- A purpose's cost can't be less than its bills so far.
+- A donor may have a refund transferred instead, even if the wording promised it back.
+- If a wording's transfer is to canceled work, the donor is asked instead. If a donor's is, that
+  money waits.
+- A transfer isn't limited to what its purpose needs, and never frees anyone else's gift. Any excess
+  is shown as that purpose's surplus.
+- Transfers do reduce pledges, so what's due can change as replies come in.
+- A pledge is only ever reduced, and never moved. A donor who wants to pledge to something else
+  makes a new pledge. A reply from someone with no gift is refused.
+- A reply that names a gift takes the place of the donor's general reply, for that gift.
+- A split has to name its gift, if the donor has several.
+- An anonymous gift's unused part waits, unless its wording transfers it.
+- Names have to match exactly, and two donors with the same name are one donor.
+- All the amounts together can't exceed 92,233,720,368,547,758.07.
