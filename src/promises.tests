@@ -1,111 +1,7 @@
 // Settles generated appeals, and looks for harm in the result without asking how it was reached.
-import time
-import ./books { Bill, Choice, Clause, Plan, Pledge, Purpose, Wording }
+import ./appeals { Drawn }
+import ./books { Choice }
 import ./money { Money }
-import ./settlement { Settlement }
-
-type Small = Int where 0 <= it <= 200
-type Three = Int where 0 <= it < 3
-type Destination = roof | ramp | kitchen | general
-
-data DrawnWording { names: [Bool; 3], first: Three, promises_refund: Bool, moves_to: Destination? }
-data DrawnGift { cents: Small, wording: Three, day: Three?, is_anonymous: Bool }
-data DrawnBill { cents: Small, purpose: Three, day: Three? }
-data DrawnReply { moves_to: Destination?, up_to: Small? }
-
-// `to_finish` is none for a purpose that's canceled.
-data Drawn {
-  to_finish: [Small?; 3],
-  wordings: [DrawnWording; 3],
-  gifts: [DrawnGift; 5],
-  bills: [DrawnBill; 3],
-  pledges: [(Small, Three); 2],
-  replies: [DrawnReply?; 5],
-}
-
-fn purpose_name(at: Int) -> Text { Destination.all[at].name }
-
-fn date_of(day: Three?) -> time.Date? { time.Date.of(2026, 3, 1 + (try day)) }
-
-fn DrawnWording.wording(self, name: Str) -> Wording {
-  var purposes: List<Text> = [purpose_name(@first)]
-  for at in 0..3 {
-    if @names[at] { purposes.push(purpose_name(at)) }
-  }
-
-  otherwise: Clause = if @promises_refund { :refund } else { :ask_donor }
-  Wording {
-    name,
-    purposes,
-    if_unused: if @moves_to is some(to) { :transfer(to.name) } else { otherwise },
-  }
-}
-
-fn Drawn.books(self) -> Books {
-  var books = Books { purposes: [], wordings: [], gifts: [] }
-  for bill in @bills {
-    amount = money.from_cents(bill.cents)
-    books.bills.push(Bill { purpose: purpose_name(bill.purpose), amount, paid: date_of(bill.day) })
-  }
-
-  for at, to_finish in @to_finish {
-    name = purpose_name(at)
-    plan: Plan = match to_finish {
-      some(cents) => :going_ahead(books.billed_for(name) + money.from_cents(cents))
-      none => :canceled
-    }
-
-    books.purposes.push(Purpose { name, plan })
-  }
-
-  books.purposes.push(Purpose { name: "general", plan: :other_fund })
-  for at, drawn in @wordings { books.wordings.push(drawn.wording("W{at}")) }
-  for at, gift in @gifts {
-    books.gifts.push(Gift {
-      id: "G{at}",
-      donor: if gift.is_anonymous { none } else { "D{at}" },
-      amount: money.from_cents(gift.cents),
-      wording: "W{gift.wording}",
-      received: date_of(gift.day),
-    })
-  }
-
-  for (cents, wording) in @pledges {
-    books.pledges.push(Pledge {
-      donor: "P",
-      amount: money.from_cents(cents),
-      wording: "W{wording}",
-    })
-  }
-
-  books
-}
-
-fn DrawnReply.choice(self) -> Choice {
-  to = @moves_to else return :refund
-  if @up_to is some(cents) { :split(to.name, money.from_cents(cents)) } else { :transfer(to.name) }
-}
-
-fn Drawn.all_replies(self) -> List<Reply> {
-  var replies = List<Reply>()
-  for at, drawn in @replies {
-    if drawn is some(reply) and not @gifts[at].is_anonymous {
-      replies.push(Reply { donor: "D{at}", choice: reply.choice() })
-    }
-  }
-
-  replies
-}
-
-fn Drawn.settled(self) -> Settlement { settle(@books(), @all_replies()) }
-
-fn Drawn.allows(self, wording: Three, purpose: Int) -> Bool {
-  @wordings[wording].first == purpose or @wordings[wording].names[purpose]
-}
-
-fn Drawn.could_pay(self, gift: DrawnGift, bill: DrawnBill) -> Bool {
-  @allows(gift.wording, bill.purpose) and (gift.day else 0) <= (bill.day else 2)
-}
 
 test "no group of gifts is charged more than the bills that it could have paid" (drawn: Drawn) {
   settled = drawn.settled()
@@ -196,10 +92,62 @@ test "what's set aside for the work, with its shortfall, is exactly its cost" (d
 }
 
 test "a donor gets the same as the first to reply and as the last" (drawn: Drawn) {
+  books = drawn.books()
   replies = drawn.all_replies()
+  for at, gift in books.gifts {
+    own = replies.filter(reply => gift.donor == some(reply.donor))
+    last = replies.filter(reply => not own.has(reply)) + own.reversed()
+    expect settle(books, own).gifts[at] == settle(books, last).gifts[at]
+  }
+}
+
+// The choices that count for a gift: those that name it, or else its donor's general ones.
+fn choices_about(gift: Gift, replies: [Reply]) -> List<Choice> {
+  var named = List<Choice>(), general = List<Choice>()
   for reply in replies {
-    at = drawn.books().gifts.find_where(gift => gift.donor == some(reply.donor)) else panic("drawn")
-    last = replies.filter(other => other != reply) + [reply]
-    expect settle(drawn.books(), [reply]).gifts[at] == settle(drawn.books(), last).gifts[at]
+    if gift.donor != some(reply.donor) { continue }
+    if reply.gift is none { general.push_unique(reply.choice) }
+    if reply.gift == some(gift.id) { named.push_unique(reply.choice) }
+  }
+
+  if named.is_empty() { general } else { named }
+}
+
+fn is_open(drawn: Drawn, purpose: Str) -> Bool {
+  drawn.books().purposes.any(each => each.name == purpose and each.plan != :canceled)
+}
+
+test "each unused part goes where its wording or its donor says" (drawn: Drawn) {
+  for at, outcome in drawn.settled().gifts {
+    unused: Money = outcome.gift.amount - outcome.spent - outcome.reserved
+    clause = drawn.books().wordings[drawn.gifts[at].wording].if_unused
+    (returned, moved, to): (Money, Money, Text) = match (
+      clause,
+      choices_about(outcome.gift, drawn.all_replies()),
+    ) {
+      (:transfer(to), _) if is_open(drawn, to) => (0, unused, to)
+      (:refund, []) if outcome.gift.donor is not none => (unused, 0, "")
+      (_, [:refund]) => (unused, 0, "")
+      (_, [:transfer(to)]) => (0, unused, to)
+      (_, [:split(to, up_to)]) => (max(unused - up_to, 0), min(unused, up_to), to)
+      else => (0, 0, "")
+    }
+
+    expect outcome.returned() == returned
+    expect outcome.fate.transfer.map(transfer => (transfer.amount, transfer.to))
+      == if moved > 0 and is_open(drawn, to) { some((moved, to)) } else { none }
+  }
+}
+
+test "all of a donor's gifts together move no more than the donor allowed" (drawn: Drawn) {
+  settled = drawn.settled()
+  for donor, replies in drawn.all_replies().group_by(reply => reply.donor) {
+    if replies.any(reply => reply.choice is :transfer(_)) { continue }
+    allowed = replies.sum(reply => if reply.choice is :split(_, up_to) { up_to.units } else { 0 })
+    moved = settled.gifts
+      .filter(outcome => outcome.gift.donor == some(donor))
+      .filter_map(outcome => outcome.fate.transfer)
+      .filter(transfer => transfer.allowed_by == :donor)
+    expect moved.sum(transfer => transfer.amount.units) <= allowed
   }
 }

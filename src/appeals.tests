@@ -1,0 +1,123 @@
+// Generated appeals with no mistakes in them, for the other modules' tests.
+import time
+import ./books { Bill, Books, Choice, Clause, Gift, Plan, Pledge, Purpose, Reply, Wording }
+import ./money
+import ./settlement { Settlement, settle }
+
+pub type Small = Int where 0 <= it <= 200
+pub type Three = Int where 0 <= it < 3
+pub type Five = Int where 0 <= it < 5
+pub type Destination = roof | ramp | kitchen | general
+
+pub data DrawnWording {
+  names: [Bool; 3],
+  first: Three,
+  promises_refund: Bool,
+  moves_to: Destination?,
+}
+
+pub data DrawnGift { cents: Small, wording: Three, day: Three?, donor: Five? }
+pub data DrawnBill { cents: Small, purpose: Three, day: Three? }
+
+// A reply from the donor of `gift`, which may name that gift or be about all of theirs.
+pub data DrawnReply { gift: Five, names_gift: Bool, moves_to: Destination?, up_to: Small? }
+
+// `to_finish` is none for a purpose that's canceled.
+pub data Drawn {
+  to_finish: [Small?; 3],
+  wordings: [DrawnWording; 3],
+  gifts: [DrawnGift; 5],
+  bills: [DrawnBill; 3],
+  pledges: [(Small, Three); 2],
+  replies: [DrawnReply?; 8],
+}
+
+fn purpose_name(at: Int) -> Text { Destination.all[at].name }
+
+fn date_of(day: Three?) -> time.Date? { time.Date.of(2026, 3, 1 + (try day)) }
+
+fn DrawnWording.wording(self, name: Str) -> Wording {
+  var purposes: List<Text> = [purpose_name(@first)]
+  for at in 0..3 {
+    if @names[at] { purposes.push(purpose_name(at)) }
+  }
+
+  otherwise: Clause = if @promises_refund { :refund } else { :ask_donor }
+  Wording {
+    name,
+    purposes,
+    if_unused: if @moves_to is some(to) { :transfer(to.name) } else { otherwise },
+  }
+}
+
+pub fn Drawn.books(self) -> Books {
+  var books = Books { purposes: [], wordings: [], gifts: [] }
+  for bill in @bills {
+    amount = money.from_cents(bill.cents)
+    books.bills.push(Bill { purpose: purpose_name(bill.purpose), amount, paid: date_of(bill.day) })
+  }
+
+  for at, to_finish in @to_finish {
+    name = purpose_name(at)
+    plan: Plan = match to_finish {
+      some(cents) => :going_ahead(books.billed_for(name) + money.from_cents(cents))
+      none => :canceled
+    }
+
+    books.purposes.push(Purpose { name, plan })
+  }
+
+  books.purposes.push(Purpose { name: "general", plan: :other_fund })
+  for at, drawn in @wordings { books.wordings.push(drawn.wording("W{at}")) }
+  for at, gift in @gifts {
+    books.gifts.push(Gift {
+      id: "G{at}",
+      donor: gift.donor.map(donor => "D{donor}"),
+      amount: money.from_cents(gift.cents),
+      wording: "W{gift.wording}",
+      received: date_of(gift.day),
+    })
+  }
+
+  for (cents, wording) in @pledges {
+    books.pledges.push(Pledge {
+      donor: "P",
+      amount: money.from_cents(cents),
+      wording: "W{wording}",
+    })
+  }
+
+  books
+}
+
+fn DrawnReply.choice(self) -> Choice {
+  to = @moves_to else return :refund
+  if @up_to is some(cents) { :split(to.name, money.from_cents(cents)) } else { :transfer(to.name) }
+}
+
+pub fn Drawn.all_replies(self) -> List<Reply> {
+  var replies = List<Reply>()
+  for drawn in @replies {
+    reply = drawn else continue
+    donor = @gifts[reply.gift].donor else continue
+    has_several = @gifts.count(gift => gift.donor == some(donor)) > 1
+    is_named = reply.names_gift or (has_several and reply.choice() is :split(_, _))
+    replies.push(Reply {
+      donor: "D{donor}",
+      choice: reply.choice(),
+      gift: if is_named { "G{reply.gift}" } else { none },
+    })
+  }
+
+  replies
+}
+
+pub fn Drawn.settled(self) -> Settlement { settle(@books(), @all_replies()) }
+
+pub fn Drawn.allows(self, wording: Three, purpose: Int) -> Bool {
+  @wordings[wording].first == purpose or @wordings[wording].names[purpose]
+}
+
+pub fn Drawn.could_pay(self, gift: DrawnGift, bill: DrawnBill) -> Bool {
+  @allows(gift.wording, bill.purpose) and (gift.day else 0) <= (bill.day else 2)
+}
