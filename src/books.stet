@@ -51,5 +51,8 @@ pub fn Books.wording_named(self, name: Str) -> read Wording {
 }
 
 pub fn Books.billed_for(self, purpose: Str) -> Money {
+  claim result.units
+    == @bills.filter(bill => bill.purpose == purpose).sum(bill => bill.amount.units)
+
   @bills.filter(bill => bill.purpose == purpose).sum(bill => bill.amount)
 }

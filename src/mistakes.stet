@@ -1,6 +1,10 @@
 // Finds entries that can't be right, so that nothing is worked out from a slip of the pen.
 import ./books { Books, Gift, Reply }
 import ./money { Cents, Money }
+import ./soundness {
+  are_sound, billed_cents, has_unique_names, is_in_appeal, is_purpose, is_sound, is_wording,
+  names_real_purposes, total_cents,
+}
 
 pub type EntryKind = purpose | wording | gift | bill | pledge | reply | refunded
 
@@ -41,9 +45,12 @@ pub fn Problem.message(self) -> Text {
 
 // Fails with the first mistake that it finds.
 pub fn check(books: Books, replies: [Reply]) fails Mistake {
+  claim succeeds == (are_sound(books) and every reply in replies { is_sound(reply, books) })
+
   check_unique(:purpose, books.purposes.map(purpose => purpose.name))
   check_unique(:wording, books.wordings.map(wording => wording.name))
   check_unique(:gift, books.gifts.map(gift => gift.id))
+  prove has_unique_names(books)
   check_total(books)
 
   check_each(:wording, books.wordings, wording => {
@@ -52,18 +59,23 @@ pub fn check(books: Books, replies: [Reply]) fails Mistake {
     if wording.if_unused is :transfer(to) { check_purpose(books, to) }
   })
 
+  prove every wording in books.wordings { names_real_purposes(wording, books) }
   check_each(:gift, books.gifts, gift => check_wording(books, gift.wording))
   check_each(:pledge, books.pledges, pledge => check_wording(books, pledge.wording))
   check_each(:bill, books.bills, bill => check_in_appeal(books, bill.purpose))
 
+  prove every bill in books.bills { is_in_appeal(bill.purpose, books) }
+
   // A cost that's out of date would have money refunded that the work still needs.
   check_each(:purpose, books.purposes, purpose => {
     billed = books.billed_for(purpose.name)
+    prove billed.units == billed_cents(purpose.name, books)
     if purpose.plan is :going_ahead(cost) and cost < billed {
       fail Problem.cost_below_bills(billed)
     }
   })
 
+  prove are_sound(books)
   gifts_by_donor = books.gifts.group_by(gift => gift.donor)
   check_each(:reply, replies, reply => {
     gifts = gifts_by_donor.get(some(reply.donor)) else fail Problem.unknown_donor(reply.donor)
@@ -79,12 +91,16 @@ pub fn check_each<T>(kind: EntryKind, entries: [T], check_entry: fn(T) fails Pro
 }
 
 fn check_unique(kind: EntryKind, names: [Text]) {
+  claim succeeds == names.all_distinct(name => name)
+
   var seen = Set<Text>()
   check_each(kind, names, name => if not seen.add(name) { fail Problem.repeated_name(name) })
 }
 
 // Every sum that's worked out later is no more than this one, so none of them can overflow.
 fn check_total(books: Books) {
+  claim succeeds == (total_cents(books) <= Int.max_value())
+
   var total: Cents = 0
   check_each(:gift, books.gifts, gift => add_to(edit total, gift.amount))
   check_each(:bill, books.bills, bill => add_to(edit total, bill.amount))
@@ -99,20 +115,30 @@ fn add_to(edit total: Cents, amount: Cents) {
 }
 
 fn check_purpose(books: Books, name: Str) {
+  claim succeeds == is_purpose(name, books)
+
   if books.plan_of(name) is none { fail Problem.unknown_purpose(name) }
 }
 
 fn check_in_appeal(books: Books, name: Str) {
+  claim if has_unique_names(books) { succeeds == is_in_appeal(name, books) }
+
   check_purpose(books, name)
   if books.plan_of(name) is some(:other_fund) { fail Problem.outside_appeal(name) }
 }
 
 fn check_wording(books: Books, name: Str) {
+  claim succeeds == is_wording(name, books)
+
   if not books.wordings.any(wording => wording.name == name) { fail Problem.unknown_wording(name) }
 }
 
 // `gifts` are those of the donor who replied.
 fn check_reply(books: Books, gifts: [Gift], reply: Reply) {
+  proved require gifts == books.gifts.filter(gift => gift.donor == some(reply.donor))
+  proved require gifts.size > 0
+  claim succeeds == is_sound(reply, books)
+
   if reply.gift is some(id) and not gifts.any(gift => gift.id == id) {
     fail Problem.not_donors_gift(id)
   }

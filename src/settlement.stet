@@ -5,6 +5,7 @@ import ./fates { Fate, Transfer }
 import ./funding { PledgeOutcome, PurposeOutcome }
 import ./mistakes { Mistake }
 import ./money { Money }
+import ./soundness { are_sound, is_sound }
 import ./usage
 
 // Each list is in the order of the books.
@@ -24,6 +25,7 @@ pub fn GiftOutcome.transferred(self) -> Money { @fate.transferred() }
 pub fn GiftOutcome.held(self) -> Money { @reserved + @fate.waiting() }
 
 pub fn settle(books: Books, replies: [Reply]) -> Settlement fails Mistake {
+  claim succeeds == (are_sound(books) and every reply in replies { is_sound(reply, books) })
   claim if succeeds { result.gifts.size == books.gifts.size }
   claim if succeeds {
     every at, outcome in result.gifts {

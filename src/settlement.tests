@@ -20,6 +20,15 @@ test "the canceled kitchen is settled" {
   ]
 }
 
+test "books that come to the largest total are settled, and a cent more is refused" {
+  var books = parish()
+  books.gifts[0].amount = money.from_cents(Int.max_value()) - 25300
+  expect settle(books, []).gifts.sum(outcome => outcome.spent + outcome.reserved) == 11500
+
+  books.gifts[0].amount += 0.01
+  expect settle(books, []) fails Mistake { problem: :total_too_large, .. }
+}
+
 test "nothing is settled from books with a mistake" {
   expect settle(parish(), [Reply { donor: "Zed", choice: :refund }]) fails Mistake {
     kind: :reply,
