@@ -1,7 +1,8 @@
 // The library's entry point: `settle` turns the books and the replies into what's to be done.
 import ./answers
 import ./books { Books, Gift, Reply }
-import ./fates { Fate, Transfer }
+import ./consent { choice_is_followed, refund_is_wanted, transfer_is_permitted, wording_is_kept }
+import ./fates { Fate }
 import ./funding { PledgeOutcome, PurposeOutcome }
 import ./mistakes { Mistake }
 import ./money { Money }
@@ -36,11 +37,19 @@ pub fn settle(books: Books, replies: [Reply]) -> Settlement fails Mistake {
   }
 
   claim if succeeds {
-    every outcome in result.gifts {
-      if outcome.fate.transfer is some(transfer) {
-        is_permitted(transfer, outcome.gift, books, replies)
-      }
-    }
+    every outcome in result.gifts { transfer_is_permitted(outcome, books, replies) }
+  }
+
+  claim if succeeds {
+    every outcome in result.gifts { wording_is_kept(outcome, books, replies) }
+  }
+
+  claim if succeeds {
+    every outcome in result.gifts { choice_is_followed(outcome, books, replies) }
+  }
+
+  claim if succeeds {
+    every outcome in result.gifts { refund_is_wanted(outcome, books, replies) }
   }
 
   claim if succeeds {
@@ -74,22 +83,4 @@ pub fn settle(books: Books, replies: [Reply]) -> Settlement fails Mistake {
 
   funded = funding.work_out(books, used, gifts.filter_map(outcome => outcome.fate.transfer))
   Settlement { gifts, pledges: funded.pledges, purposes: funded.purposes }
-}
-
-// Whether the gift's own wording, or a reply from its own donor, allows this transfer.
-spec fn is_permitted(transfer: Transfer, gift: Gift, books: Books, replies: [Reply]) -> Bool {
-  match transfer.allowed_by {
-    :wording => any wording in books.wordings {
-      wording.name == gift.wording and wording.if_unused == :transfer(transfer.to)
-    }
-    :donor => any reply in replies {
-      gift.donor == some(reply.donor)
-        and (reply.gift is none or reply.gift == some(gift.id))
-        and match reply.choice {
-          :refund => false
-          :transfer(to) => to == transfer.to
-          :split(to, up_to) => to == transfer.to and transfer.amount <= up_to
-        }
-    }
-  }
 }
