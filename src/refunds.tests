@@ -1,3 +1,4 @@
+import ./appeals { Drawn }
 import ./books { Reply }
 import ./samples { parish }
 import ./settlement { settle }
@@ -31,5 +32,38 @@ test "a refund is paid once, for a real gift" {
     kind: :refunded,
     position: 1,
     problem: :repeated_name("G5"),
+  }
+}
+
+test "refunds that are paid as each donor replies come to just what's returned in the end" (
+  drawn: Drawn,
+) {
+  var replies = List<Reply>(), records = List<RefundPaid>()
+  for _, own in drawn.all_replies().group_by(reply => reply.donor) {
+    replies.extend(own)
+    for refund in list(settle(drawn.books(), replies), records) {
+      if refund.donor == own[0].donor { records.push(paid(refund.gift, refund.amount)) }
+    }
+  }
+
+  // What's left was promised by a wording, to donors who never replied.
+  settled = drawn.settled()
+  unpaid = list(settled, records).filter(refund => not refund.is_paid)
+  expect not unpaid.any(refund => replies.any(reply => reply.donor == refund.donor))
+  expect records.sum(record => record.amount) + unpaid.sum(refund => refund.amount)
+    == settled.gifts.sum(outcome => outcome.returned())
+}
+
+test "a paid refund is refused if its donor changes their mind, or if it's out by a cent" {
+  reply = Reply { donor: "Bo", choice: :transfer("roof") }
+  replies: List<Reply> = each([], [reply], [reply, refund_for("Bo")])
+  expect list(settle(parish(), replies), [paid("G2", 750)]) fails Mistake {
+    problem: :refund_changed(0),
+    ..,
+  }
+
+  expect list(settle(parish(), replies), [paid("G5", each(1199.99, 1200.01))]) fails Mistake {
+    problem: :refund_changed(1200),
+    ..,
   }
 }

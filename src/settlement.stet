@@ -28,6 +28,7 @@ pub fn GiftOutcome.held(self) -> Money { @reserved + @fate.waiting() }
 pub fn settle(books: Books, replies: [Reply]) -> Settlement fails Mistake {
   claim succeeds == (are_sound(books) and every reply in replies { is_sound(reply, books) })
   claim if succeeds { result.gifts.size == books.gifts.size }
+  claim if succeeds { result.gifts.all_distinct(outcome => outcome.gift.id) }
   claim if succeeds {
     every at, outcome in result.gifts {
       outcome.gift == books.gifts[at]
