@@ -2,6 +2,9 @@
 //
 // This is a maximum flow, found one payer at a time. The graph library's version won't do, since it
 // can't carry on from earlier payments, and its amounts are too narrow for exact fractions.
+import ./subsets { Subset }
+
+part proofs/network
 
 // Payers and costs are known by their positions.
 pub type Network {
@@ -11,6 +14,9 @@ pub type Network {
   paid_up: List<Size>,
   costs: List<Cost>,
 }
+  // No cost is overpaid, and nobody pays a cost that they may not.
+  claim every cost in @costs { cost.unpaid >= 0 }
+  claim are_allowed(@costs, @payable)
 
 type Cost {
   unpaid: i128,
@@ -24,7 +30,28 @@ type Cost {
 // The chain's first payer leaves none, since it brings new money.
 data Move { payer: Size, cost: Size, leaves: Size? }
 
+// How much more of these costs could be paid, at most, by the payers who may pay no others. That's
+// what is unpaid, and what is being paid by payers who might move elsewhere.
+pub spec fn Network.room(self, subset: Subset) -> Int {
+  opaque
+
+  claim result >= 0
+
+  room_in(@costs, @payable, subset)
+}
+
+pub spec fn Network.has_payers(self, payable: [List<Size>]) -> Bool { @payable == payable }
+
+// Whether the payer may pay no costs but these.
+pub spec fn Network.confines(self, payer: Int, subset: Subset) -> Bool {
+  confined_to(subset, @payable).has(payer)
+}
+
 pub fn Network.new(costs: [Int], payable: [List<Size>]) -> Network {
+  proved require every cost in costs { cost >= 0 }
+  claim result.has_payers(payable)
+  claim every subset: Subset { result.room(subset) == subset.total(costs) }
+
   Network {
     payable,
     paid_up: List.filled(payable.size, 0),
@@ -35,8 +62,20 @@ pub fn Network.new(costs: [Int], payable: [List<Size>]) -> Network {
 // Pays as much of `amount` as possible, and returns how much that was. Other payers may be moved to
 // other costs to make room, but each goes on paying the same total.
 pub fn Network.pay(edit self, payer: Size, amount: i128) -> i128 {
+  claim @payable == old @payable
+  claim if amount >= 0 { 0 <= result <= amount }
+  claim every subset: Subset {
+    @room(subset) == (old self).room(subset) - if @confines(payer, subset) { result } else { 0 }
+  }
+
   var left = amount
   while left > 0 {
+    invariant @payable == old @payable and left <= amount and (amount < 0 or left >= 0)
+    invariant every subset: Subset {
+      @room(subset)
+        == (old self).room(subset) - if @confines(payer, subset) { amount - left } else { 0 }
+    }
+
     chain = @find_chain(payer) else break
     left -= @push(chain, left)
   }
@@ -48,6 +87,8 @@ pub fn Network.has_room_for(edit self, payer: Size) -> Bool { @find_chain(payer)
 
 // The same payments in a unit that's `factor` times smaller, so that fractions can be paid exactly.
 pub fn Network.scaled(self, factor: Int) -> Network {
+  require factor >= 0
+
   var network = copy self
   for edit cost in network.costs {
     cost.unpaid *= factor
@@ -60,21 +101,35 @@ pub fn Network.scaled(self, factor: Int) -> Network {
 // Searches breadth first for a chain from `first` to an unpaid cost, and returns it last move
 // first.
 fn Network.find_chain(edit self, first: Size) -> List<Move>? {
+  claim @payable == old @payable and have_same_payments(@costs, old @costs)
+  claim if result is some(chain) { is_chain(chain, first, @payable) }
+
   if @unpaid_cost_of(first) is some(cost) { return [Move { payer: first, cost, leaves: none }] }
 
   var reached = List<Move?>.filled(@costs.size, none), queue = Map<Size, Size?>(), next = 0
   queue[first] = none
   while next < queue.size {
+    invariant @payable == old @payable and identical(@costs, old @costs)
+    invariant is_search(reached, queue, first, @payable) and reached.size == @costs.size
+
     payer = queue.key_at(next)
     leaves = queue.value_at(next)
     next += 1
 
     for full in @payable[payer] {
+      invariant @payable == old @payable and identical(@costs, old @costs)
+      invariant is_search(reached, queue, first, @payable) and reached.size == @costs.size
+
       if reached[full] is not none or @costs[full].is_closed { continue }
       reached[full] = Move { payer, cost: full, leaves }
       for other in @costs[full].paid_by.keys() {
+        invariant @payable == old @payable and identical(@costs, old @costs)
+        invariant is_search(reached, queue, first, @payable)
+
         if @unpaid_cost_of(other) is some(cost) {
-          return chain_ending_in(Move { payer: other, cost, leaves: full }, reached)
+          chain = chain_ending_in(Move { payer: other, cost, leaves: full }, reached)
+          proof never_doubles_back(chain, reached)
+          return chain
         }
 
         if not queue.has(other) { queue[other] = full }
@@ -90,6 +145,9 @@ fn Network.find_chain(edit self, first: Size) -> List<Move>? {
 }
 
 fn Network.unpaid_cost_of(edit self, payer: Size) -> Size? {
+  claim @payable == old @payable and identical(@costs, old @costs)
+  claim if result is some(cost) { may_pay(payer, cost, @payable) }
+
   edit skipped = @paid_up[payer]
   while @payable[payer].get(skipped) is some(cost) {
     if @costs[cost].unpaid > 0 { return cost }
@@ -100,8 +158,13 @@ fn Network.unpaid_cost_of(edit self, payer: Size) -> Size? {
 }
 
 fn chain_ending_in(last: Move, reached: [Move?]) -> List<Move> {
+  claim result.size > 0 and result[0] == last and result[result.size - 1].leaves is none
+  claim follows(result, reached)
+
   var chain: List<Move> = [last]
   while chain[chain.size - 1].leaves is some(cost) {
+    invariant chain.size > 0 and chain[0] == last and follows(chain, reached)
+
     chain.push(reached[cost] else panic("a payer is found through a cost that was reached"))
   }
 
@@ -110,20 +173,56 @@ fn chain_ending_in(last: Move, reached: [Move?]) -> List<Move> {
 
 // Moves as much along the chain as it can carry, up to `limit`, and returns how much that was.
 fn Network.push(edit self, chain: [Move], limit: i128) -> i128 {
+  spec first = chain[chain.size - 1].payer
+  proved require limit >= 0 and chain.size > 0 and is_chain(chain, first, @payable)
+  claim @payable == old @payable and 0 <= result <= limit
+  claim every subset: Subset {
+    @room(subset) == (old self).room(subset) - if @confines(first, subset) { result } else { 0 }
+  }
+
   var amount = min(limit, @costs[chain[0].cost].unpaid)
-  for move in chain {
+  for at, move in chain {
+    invariant 0 <= amount <= limit and amount <= @costs[chain[0].cost].unpaid
+    invariant every done in 0..at { can_leave(chain[done], amount, @costs, @payable) }
+
     if move.leaves is some(cost) { amount = min(amount, @costs[cost].paid_by[move.payer]) }
   }
 
-  for move in chain {
+  for at, move in chain {
+    invariant @costs.size == old @costs.size and are_allowed(@costs, @payable)
+    invariant every later in at..chain.size { can_leave(chain[later], amount, @costs, @payable) }
+    invariant every cost in 0..@costs.size {
+      @costs[cost].unpaid
+        == (old @costs)[cost].unpaid
+          - (if cost == chain[0].cost { amount } else { 0 })
+          + (if at < chain.size and cost == chain[at].cost { amount } else { 0 })
+    }
+
+    invariant every subset: Subset {
+      room_in(@costs, @payable, subset)
+        == room_in(old @costs, @payable, subset)
+          - if at == chain.size and confined_to(subset, @payable).has(first) { amount } else { 0 }
+    }
+
+    spec before = @costs
     @costs[move.cost].add_payment(move.payer, amount)
-    if move.leaves is some(cost) { @costs[cost].add_payment(move.payer, -amount) }
+    proof after_payment(before, @costs, @payable, move.cost, move.payer, amount)
+    prove every later in at..chain.size { can_leave(chain[later], amount, @costs, @payable) }
+    if move.leaves is some(cost) {
+      prove can_leave(move, amount, @costs, @payable)
+      prove every later in at + 1..chain.size { chain[later].leaves != some(cost) }
+      spec between = @costs
+      @costs[cost].add_payment(move.payer, -amount)
+      proof after_payment(between, @costs, @payable, cost, move.payer, -amount)
+    }
   }
 
   amount
 }
 
 fn Cost.add_payment(edit self, payer: Size, amount: i128) {
+  claim is_paid_more(self, old self, payer, amount)
+
   @unpaid -= amount
   @paid_by.get_or_insert(payer, 0) += amount
   if @paid_by[payer] == 0 { @paid_by.swap_remove(payer) }

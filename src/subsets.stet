@@ -1,0 +1,14 @@
+// A term for claims about sharing. Each rule there is stated for every subset of the costs.
+
+pub spec data Subset { picked: List<Bool> }
+
+pub spec fn Subset.has(self, at: Int) -> Bool { 0 <= at < @picked.size and @picked[at] }
+
+pub spec fn Subset.has_all(self, positions: [Size]) -> Bool {
+  every at in positions { @has(at) }
+}
+
+// The total of the amounts whose positions are in the subset.
+pub spec fn Subset.total(self, amounts: [Int]) -> Int {
+  range_list(0, amounts.size).sum(at => if @has(at) { amounts[at] } else { 0 })
+}
