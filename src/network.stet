@@ -17,6 +17,8 @@ pub type Network {
   // No cost is overpaid, and nobody pays a cost that they may not.
   claim every cost in @costs { cost.unpaid >= 0 }
   claim are_allowed(@costs, @payable)
+  // What searches skip is right to skip.
+  claim are_paid_up(@paid_up, @costs, @payable) and are_rightly_closed(@costs, @payable)
 
 type Cost {
   unpaid: i128,
@@ -38,6 +40,15 @@ pub spec fn Network.room(self, subset: Subset) -> Int {
   claim result >= 0
 
   room_in(@costs, @payable, subset)
+}
+
+// The costs that are known to have no room.
+pub spec fn Network.closed(self) -> Subset {
+  opaque
+
+  claim @room(result) == 0 by { closed_have_no_room(@costs, @payable) }
+
+  closed_in(@costs)
 }
 
 pub spec fn Network.has_payers(self, payable: [List<Size>]) -> Bool { @payable == payable }
@@ -68,8 +79,13 @@ pub fn Network.pay(edit self, payer: Size, amount: i128) -> i128 {
     @room(subset) == (old self).room(subset) - if @confines(payer, subset) { result } else { 0 }
   }
 
+  // It stops short only if there's no room in any cost that the payer may pay.
+  claim if result < amount { @confines(payer, @closed()) }
+  claim @closed().includes((old self).closed())
+
   var left = amount
   while left > 0 {
+    invariant @closed().includes((old self).closed())
     invariant @payable == old @payable and left <= amount and (amount < 0 or left >= 0)
     invariant every subset: Subset {
       @room(subset)
@@ -88,21 +104,35 @@ pub fn Network.has_room_for(edit self, payer: Size) -> Bool { @find_chain(payer)
 // The same payments in a unit that's `factor` times smaller, so that fractions can be paid exactly.
 pub fn Network.scaled(self, factor: Int) -> Network {
   require factor >= 0
+  claim result.payable == @payable
+  claim every subset: Subset { result.room(subset) == factor * @room(subset) }
 
   var network = copy self
-  for edit cost in network.costs {
-    cost.unpaid *= factor
-    for _, edit paid in cost.paid_by { paid *= factor }
+  for at, edit cost in network.costs {
+    invariant every done in 0..at { is_scaled(network.costs[done], @costs[done], factor) }
+    invariant every later in at..@costs.size { identical(network.costs[later], @costs[later]) }
+
+    cost.scale(factor)
   }
 
+  proof after_scaling(@costs, network.costs, @payable, factor)
   network
+}
+
+fn Cost.scale(edit self, factor: Int) {
+  claim is_scaled(self, old self, factor)
+
+  @unpaid *= factor
+  for _, edit paid in @paid_by { paid *= factor }
 }
 
 // Searches breadth first for a chain from `first` to an unpaid cost, and returns it last move
 // first.
 fn Network.find_chain(edit self, first: Size) -> List<Move>? {
   claim @payable == old @payable and have_same_payments(@costs, old @costs)
-  claim if result is some(chain) { is_chain(chain, first, @payable) }
+  claim if result is some(chain) { is_chain(chain, first, @payable) and is_open(chain, @costs) }
+  claim if result is none { @confines(first, @closed()) }
+  claim @closed().includes((old self).closed())
 
   if @unpaid_cost_of(first) is some(cost) { return [Move { payer: first, cost, leaves: none }] }
 
@@ -110,26 +140,30 @@ fn Network.find_chain(edit self, first: Size) -> List<Move>? {
   queue[first] = none
   while next < queue.size {
     invariant @payable == old @payable and identical(@costs, old @costs)
-    invariant is_search(reached, queue, first, @payable) and reached.size == @costs.size
+    invariant is_search(reached, queue, first, @costs, @payable) and 0 <= next <= queue.size
+    invariant has_explored(next, reached, queue, @costs, @payable)
 
     payer = queue.key_at(next)
     leaves = queue.value_at(next)
     next += 1
 
-    for full in @payable[payer] {
+    for at, full in @payable[payer] {
       invariant @payable == old @payable and identical(@costs, old @costs)
-      invariant is_search(reached, queue, first, @payable) and reached.size == @costs.size
+      invariant is_search(reached, queue, first, @costs, @payable)
+      invariant has_explored(next - 1, reached, queue, @costs, @payable)
+      invariant next <= queue.size and queue.key_at(next - 1) == payer
+      invariant is_explored(@payable[payer][..at], reached, @costs)
 
       if reached[full] is not none or @costs[full].is_closed { continue }
       reached[full] = Move { payer, cost: full, leaves }
-      for other in @costs[full].paid_by.keys() {
-        invariant @payable == old @payable and identical(@costs, old @costs)
-        invariant is_search(reached, queue, first, @payable)
+      spec before = queue
+      others = @costs[full].paid_by.keys()
+      for seen, other in others {
+        invariant is_search(reached, queue, first, @costs, @payable) and has_grown(queue, before)
+        invariant every done in 0..seen { queue.has(others[done]) }
 
         if @unpaid_cost_of(other) is some(cost) {
-          chain = chain_ending_in(Move { payer: other, cost, leaves: full }, reached)
-          proof never_doubles_back(chain, reached)
-          return chain
+          return chain_ending_in(Move { payer: other, cost, leaves: full }, reached)
         }
 
         if not queue.has(other) { queue[other] = full }
@@ -138,6 +172,12 @@ fn Network.find_chain(edit self, first: Size) -> List<Move>? {
   }
 
   for cost, move in reached {
+    invariant have_same_payments(@costs, old @costs)
+    invariant every at in 0..@costs.size {
+      @costs[at].is_closed
+        == ((old @costs)[at].is_closed or (at < cost and reached[at] is not none))
+    }
+
     if move is not none { @costs[cost].is_closed = true }
   }
 
@@ -146,7 +186,10 @@ fn Network.find_chain(edit self, first: Size) -> List<Move>? {
 
 fn Network.unpaid_cost_of(edit self, payer: Size) -> Size? {
   claim @payable == old @payable and identical(@costs, old @costs)
-  claim if result is some(cost) { may_pay(payer, cost, @payable) }
+  claim match result {
+    some(cost) => may_pay(payer, cost, @payable) and cost < @costs.size and @costs[cost].unpaid > 0
+    none => has_only_paid_costs(payer, @costs, @payable)
+  }
 
   edit skipped = @paid_up[payer]
   while @payable[payer].get(skipped) is some(cost) {
@@ -160,11 +203,10 @@ fn Network.unpaid_cost_of(edit self, payer: Size) -> Size? {
 fn chain_ending_in(last: Move, reached: [Move?]) -> List<Move> {
   claim result.size > 0 and result[0] == last and result[result.size - 1].leaves is none
   claim follows(result, reached)
+  claim result.all_distinct(move => move.leaves) by { never_doubles_back(result, reached) }
 
   var chain: List<Move> = [last]
   while chain[chain.size - 1].leaves is some(cost) {
-    invariant chain.size > 0 and chain[0] == last and follows(chain, reached)
-
     chain.push(reached[cost] else panic("a payer is found through a cost that was reached"))
   }
 
@@ -175,7 +217,8 @@ fn chain_ending_in(last: Move, reached: [Move?]) -> List<Move> {
 fn Network.push(edit self, chain: [Move], limit: i128) -> i128 {
   spec first = chain[chain.size - 1].payer
   proved require limit >= 0 and chain.size > 0 and is_chain(chain, first, @payable)
-  claim @payable == old @payable and 0 <= result <= limit
+  proved require is_open(chain, @costs)
+  claim @payable == old @payable and 0 <= result <= limit and @closed() == (old self).closed()
   claim every subset: Subset {
     @room(subset) == (old self).room(subset) - if @confines(first, subset) { result } else { 0 }
   }
@@ -189,8 +232,6 @@ fn Network.push(edit self, chain: [Move], limit: i128) -> i128 {
   }
 
   for at, move in chain {
-    invariant @costs.size == old @costs.size and are_allowed(@costs, @payable)
-    invariant every later in at..chain.size { can_leave(chain[later], amount, @costs, @payable) }
     invariant every cost in 0..@costs.size {
       @costs[cost].unpaid
         == (old @costs)[cost].unpaid
@@ -209,7 +250,6 @@ fn Network.push(edit self, chain: [Move], limit: i128) -> i128 {
     proof after_payment(before, @costs, @payable, move.cost, move.payer, amount)
     prove every later in at..chain.size { can_leave(chain[later], amount, @costs, @payable) }
     if move.leaves is some(cost) {
-      prove can_leave(move, amount, @costs, @payable)
       prove every later in at + 1..chain.size { chain[later].leaves != some(cost) }
       spec between = @costs
       @costs[cost].add_payment(move.payer, -amount)

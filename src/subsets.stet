@@ -12,3 +12,9 @@ pub spec fn Subset.has_all(self, positions: [Size]) -> Bool {
 pub spec fn Subset.total(self, amounts: [Int]) -> Int {
   range_list(0, amounts.size).sum(at => if @has(at) { amounts[at] } else { 0 })
 }
+
+pub spec fn Subset.includes(self, other: Subset) -> Bool {
+  every at in 0..other.picked.size {
+    if other.has(at) { @has(at) }
+  }
+}

@@ -57,7 +57,9 @@ proof fn after_payment(
   require every other in 0..costs.size { other == at or identical(costs[other], before[other]) }
   require is_paid_more(costs[at], before[at], payer, amount)
   require are_allowed(before, payable) and before[at].paid(payer) + amount >= 0
+  require are_closed_to_others(before, payable) and (amount <= 0 or not before[at].is_closed)
   claim are_allowed(costs, payable)
+  claim closed_in(costs) == closed_in(before) and are_closed_to_others(costs, payable)
   claim every subset: Subset {
     room_in(costs, payable, subset)
       == room_in(before, payable, subset)
@@ -83,13 +85,19 @@ spec fn is_chain(chain: [Move], first: Size, payable: [List<Size>]) -> Bool {
     and chain.all_distinct(move => move.leaves)
 }
 
+// Each move that a search has found can be made, and no payer in its queue has an unpaid cost.
 spec fn is_search(
   reached: [Move?],
   queue: Map<Size, Size?>,
   first: Size,
+  costs: [Cost],
   payable: [List<Size>],
 ) -> Bool {
-  (every payer, leaves in queue { leaves is not none or payer == first })
+  reached.size == costs.size
+    and queue.has(first)
+    and (every payer, leaves in queue {
+      has_only_paid_costs(payer, costs, payable) and (leaves is not none or payer == first)
+    })
     and every cost, found in reached {
       if found is some(move) {
         move.cost == cost
@@ -109,23 +117,133 @@ spec fn follows(chain: [Move], reached: [Move?]) -> Bool {
 proof fn never_doubles_back(chain: [Move], reached: [Move?]) {
   require chain.size > 0 and chain[chain.size - 1].leaves is none and follows(chain, reached)
   claim chain.all_distinct(move => move.leaves)
+}
 
-  prove every later in 0..chain.size {
-    every earlier in 0..later { chain[earlier].leaves != chain[later].leaves }
-  } by {
-    leave_different_costs(chain, reached, earlier, later)
+// Why searches may skip what they do.
+
+spec fn is_paid(cost: Size, costs: [Cost]) -> Bool { cost < costs.size and costs[cost].unpaid == 0 }
+
+spec fn are_paid_up(paid_up: [Size], costs: [Cost], payable: [List<Size>]) -> Bool {
+  paid_up.size == payable.size and every payer, count in paid_up {
+    count <= payable[payer].size and every at in 0..count { is_paid(payable[payer][at], costs) }
   }
 }
 
-proof fn leave_different_costs(chain: [Move], reached: [Move?], earlier: Int, later: Int) {
-  require 0 <= earlier < later < chain.size
-  require chain[chain.size - 1].leaves is none and follows(chain, reached)
-  decreases chain.size - later
-  claim chain[earlier].leaves != chain[later].leaves
+spec fn has_only_paid_costs(payer: Size, costs: [Cost], payable: [List<Size>]) -> Bool {
+  payer < payable.size and every cost in payable[payer] { is_paid(cost, costs) }
+}
 
-  prove chain[earlier + 1] == chain[earlier + 1]
+spec fn closed_in(costs: [Cost]) -> Subset { Subset { picked: costs.map(cost => cost.is_closed) } }
 
-  if later + 1 < chain.size {
-    leave_different_costs(chain, reached, earlier + 1, later + 1)
+spec fn are_rightly_closed(costs: [Cost], payable: [List<Size>]) -> Bool {
+  are_closed_to_others(costs, payable) and every cost in costs {
+    if cost.is_closed { cost.unpaid == 0 }
   }
+}
+
+// Those who pay a closed cost may pay only closed costs.
+spec fn are_closed_to_others(costs: [Cost], payable: [List<Size>]) -> Bool {
+  every cost in costs {
+    every payer, paid in cost.paid_by {
+      if cost.is_closed and paid > 0 { confined_to(closed_in(costs), payable).has(payer) }
+    }
+  }
+}
+
+proof fn closed_have_no_room(costs: [Cost], payable: [List<Size>]) {
+  require are_allowed(costs, payable) and are_rightly_closed(costs, payable)
+  claim room_in(costs, payable, closed_in(costs)) == 0
+}
+
+spec fn is_open(chain: [Move], costs: [Cost]) -> Bool {
+  every move in chain { move.cost < costs.size and not costs[move.cost].is_closed }
+}
+
+spec fn is_explored(positions: [Size], reached: [Move?], costs: [Cost]) -> Bool {
+  reached.size == costs.size and every at in positions {
+    at < costs.size and (reached[at] is not none or costs[at].is_closed)
+  }
+}
+
+// A search has been through every cost of the first `count` payers, and queued all who pay those.
+spec fn has_explored(
+  count: Int,
+  reached: [Move?],
+  queue: Map<Size, Size?>,
+  costs: [Cost],
+  payable: [List<Size>],
+) -> Bool {
+  0 <= count <= queue.size
+    and reached.size == costs.size
+    and (every at in 0..count {
+      queue.key_at(at) < payable.size and is_explored(payable[queue.key_at(at)], reached, costs)
+    })
+    and every at, cost in costs {
+      if reached[at] is not none {
+        cost.unpaid == 0
+          and not cost.is_closed
+          and every payer, _ in cost.paid_by { queue.has(payer) }
+      }
+    }
+}
+
+spec fn has_grown(queue: Map<Size, Size?>, before: Map<Size, Size?>) -> Bool {
+  before.size <= queue.size
+    and (every at in 0..before.size { queue.key_at(at) == before.key_at(at) })
+    and every payer, _ in before { queue.has(payer) }
+}
+
+// Scaling.
+
+spec fn is_scaled(cost: Cost, before: Cost, factor: Int) -> Bool {
+  cost.unpaid == factor * before.unpaid
+    and cost.is_closed == before.is_closed
+    and cost.paid_by.size == before.paid_by.size
+    and every at, entry in cost.paid_by.entry_list() {
+      entry.key == before.paid_by.entry_list()[at].key
+        and entry.value == factor * before.paid_by.entry_list()[at].value
+    }
+}
+
+proof fn after_scaling(before: [Cost], costs: [Cost], payable: [List<Size>], factor: Int) {
+  require factor >= 0 and costs.size == before.size
+  require every at in 0..costs.size { is_scaled(costs[at], before[at], factor) }
+  require are_allowed(before, payable) and are_rightly_closed(before, payable)
+  claim are_allowed(costs, payable) and are_rightly_closed(costs, payable)
+  claim every subset: Subset {
+    room_in(costs, payable, subset) == factor * room_in(before, payable, subset)
+  }
+
+  prove closed_in(costs) == closed_in(before)
+  prove every subset: Subset {
+    room_in(costs, payable, subset) == factor * room_in(before, payable, subset)
+  } by {
+    payers = confined_to(subset, payable)
+    left = costs.map(cost => cost.left_by(payers))
+    left_before = before.map(cost => cost.left_by(payers))
+    prove every at in 0..costs.size { left[at] == factor * left_before[at] } by {
+      entries = costs[at].paid_by.entry_list()
+      entries_before = before[at].paid_by.entry_list()
+      sum_of_multiples(
+        entries.map(entry => if payers.has(entry.key) { 0 } else { entry.value }),
+        entries_before.map(entry => if payers.has(entry.key) { 0 } else { entry.value }),
+        factor,
+      )
+    }
+
+    sum_scaled(
+      range_list(0, costs.size),
+      factor,
+      at => if subset.has(at) { left_before[at] } else { 0 },
+      at => if subset.has(at) { left[at] } else { 0 },
+    )
+  }
+}
+
+proof fn sum_of_multiples(multiples: [Int], amounts: [Int], factor: Int) {
+  require multiples.size == amounts.size,
+    every at in 0..amounts.size { multiples[at] == factor * amounts[at] }
+  claim multiples.sum() == factor * amounts.sum()
+
+  if amounts.size > 0 { sum_of_multiples(multiples[1..], amounts[1..], factor) }
 }
