@@ -28,19 +28,22 @@ pub fn share(costs: [Money], offers: [Offer], earlier: [Offer] = []) -> List<Mon
   // The order doesn't change any share, but few payments have to be moved if the pools with the
   // least choice go first.
   everyone = pools.values().sorted_by(pool => payable[pool.payer].size)
-  var groups: List<List<Pool>> = if everyone.is_empty() { [] } else { [everyone] }
-  while groups.pop() is some(group) {
-    fraction = average_fraction(network, group)
-    if split_at(fraction, network, group) is some((lighter, heavier)) {
-      // The lighter pools are charged first, since their costs are all that they can pay.
-      groups.push(heavier)
-      groups.push(lighter)
-    } else {
-      charge(edit network, group, fraction, edit shares)
-    }
-  }
-
+  share_among(edit network, everyone, edit shares)
   shares
+}
+
+// Charges a group evenly if it can, and otherwise divides it in two.
+fn share_among(edit network: Network, group: [Pool], edit shares: List<Money>) {
+  if group.is_empty() { return }
+
+  fraction = average_fraction(network, group)
+  if split_at(fraction, network, group) is some((lighter, heavier)) {
+    // The lighter pools are charged first, since their costs are all that they can pay.
+    share_among(edit network, lighter, edit shares)
+    share_among(edit network, heavier, edit shares)
+  } else {
+    charge(edit network, group, fraction, edit shares)
+  }
 }
 
 // Returns how much of each cost the offers can pay. If they fall short, every cost is paid the same
@@ -104,30 +107,52 @@ data Remainder { size: i128, position: Size, payer: Size }
 fn charge(edit network: Network, group: [Pool], fraction: Fraction, edit shares: List<Money>) {
   var odd_cents = fraction.used, remainders = List<Remainder>()
   for pool in group {
-    var due = 0
-    for member in pool.members {
-      exact = i128(member.cents) * fraction.used
-      cents = Int(exact / fraction.offered)
-      shares[member.position] = money.from_cents(cents)
-      due += cents
-      size = exact % fraction.offered
-      if size > 0 {
-        remainders.push(Remainder { size, position: member.position, payer: pool.payer })
-      }
-    }
-
+    due = round_down(pool, fraction, edit shares, edit remainders)
     if network.pay(pool.payer, due) < due { panic("the exact shares fit, so smaller ones do") }
     odd_cents -= due
   }
 
-  // An offer is passed over if the costs that it may pay have no room for another cent.
   remainders.sort_by(remainder => (-remainder.size, remainder.position))
-  for remainder in remainders {
-    if odd_cents > 0 and network.pay(remainder.payer, 1) == 1 {
-      shares[remainder.position] += 0.01
-      odd_cents -= 1
+  round_up(edit network, remainders, odd_cents, edit shares)
+}
+
+// Sets each member's share to the whole cents in its fraction, and returns their total.
+fn round_down(
+  pool: Pool,
+  fraction: Fraction,
+  edit shares: List<Money>,
+  edit remainders: List<Remainder>,
+) -> Int {
+  var due = 0
+  for member in pool.members {
+    exact = i128(member.cents) * fraction.used
+    cents = Int(exact / fraction.offered)
+    shares[member.position] = money.from_cents(cents)
+    due += cents
+    size = exact % fraction.offered
+    if size > 0 {
+      remainders.push(Remainder { size, position: member.position, payer: pool.payer })
     }
   }
 
-  if odd_cents > 0 { panic("the exact shares fit, so some rounding of them does") }
+  due
+}
+
+// Hands out the odd cents in order. An offer is passed over if the costs that it may pay have no
+// room for another cent.
+fn round_up(
+  edit network: Network,
+  remainders: [Remainder],
+  odd_cents: Int,
+  edit shares: List<Money>,
+) {
+  var left = odd_cents
+  for remainder in remainders {
+    if left > 0 and network.pay(remainder.payer, 1) == 1 {
+      shares[remainder.position] += 0.01
+      left -= 1
+    }
+  }
+
+  if left > 0 { panic("the exact shares fit, so some rounding of them does") }
 }

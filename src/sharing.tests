@@ -46,6 +46,12 @@ test "the largest amounts don't overflow" {
   expect share([half], [offer(half, [0]), offer(half, [0])]).sum() == half
 }
 
+test "offers that all bear different fractions are divided again and again" {
+  costs = List.filled_by(50, at => money.from_cents(at + 1))
+  offers = List.filled_by(50, at => offer(money.from_cents(1 << (8 + at)), [at]))
+  expect share(costs, offers) == costs
+}
+
 // The model tries every subset of the offers, and uses no network. A subset is a number's bits.
 
 fn is_in(subset: Int, at: Int) -> Bool { (subset >> at) % 2 == 1 }
