@@ -9,7 +9,7 @@ part proofs/network
 // Payers and costs are known by their positions.
 pub type Network {
   // For each payer, the costs that it may pay.
-  payable: [List<Size>],
+  pub readonly payable: [List<Size>],
   // For each payer, how many of its first costs are known to be paid in full. They stay that way.
   paid_up: List<Size>,
   costs: List<Cost>,
@@ -51,16 +51,14 @@ pub spec fn Network.closed(self) -> Subset {
   closed_in(@costs)
 }
 
-pub spec fn Network.has_payers(self, payable: [List<Size>]) -> Bool { @payable == payable }
-
 // Whether the payer may pay no costs but these.
 pub spec fn Network.confines(self, payer: Int, subset: Subset) -> Bool {
-  confined_to(subset, @payable).has(payer)
+  0 <= payer < @payable.size and subset.has_all(@payable[payer])
 }
 
 pub fn Network.new(costs: [Int], payable: [List<Size>]) -> Network {
   proved require every cost in costs { cost >= 0 }
-  claim result.has_payers(payable)
+  claim result.payable == payable
   claim every subset: Subset { result.room(subset) == subset.total(costs) }
 
   Network {

@@ -1,13 +1,26 @@
 // Shares costs fairly among offers of money, when each offer may pay only some of the costs.
 import ./money { Money }
 import ./network { Network }
+import ./subsets { Subset }
+
+part proofs/sharing
 
 // `payable` holds the positions of the costs that this money may pay.
 pub data Offer { amount: Money, payable: List<Size> }
 
 // Offers that may pay the same costs. They act as one payer, and bear the same fraction.
-data Pool { payer: Size, cents: Int, members: List<Member> }
+data Pool { payer: Size, payable: ProofOnly<List<Size>>, cents: Int, members: List<Member> }
 data Member { position: Size, cents: Int }
+
+// The total of the shares of those offers that may pay no costs but these.
+pub spec fn taken_within(subset: Subset, offers: [Offer], shares: [Money]) -> Int {
+  range_list(0, min(offers.size, shares.size))
+    .sum(at => if subset.has_all(offers[at].payable) { shares[at].units } else { 0 })
+}
+
+pub spec fn total_of(subset: Subset, costs: [Money]) -> Int {
+  subset.total(costs.map(cost => cost.units))
+}
 
 // Returns how much is taken from each offer, for what the `earlier` offers can't pay.
 //
@@ -17,32 +30,55 @@ data Member { position: Size, cents: Int }
 //
 // The offers' total, in cents, has to fit in an Int.
 pub fn share(costs: [Money], offers: [Offer], earlier: [Offer] = []) -> List<Money> {
+  claim result.size == offers.size
+
+  // The shares can all be paid at once, with no cost paid twice or by an offer that may not pay it.
+  claim every subset: Subset {
+    taken_within(subset, offers, result) <= total_of(subset, costs)
+  }
+
   first = pools_of(earlier, 0)
   pools = pools_of(offers, first.size)
   payable = first.keys() + pools.keys()
   var network = Network.new(costs.map(cost => cost.units), payable)
-  for _, pool in first { _ = network.pay(pool.payer, pool.cents) }
+  for _, pool in first {
+    invariant network.payable == payable
+    invariant every subset: Subset { network.room(subset) <= total_of(subset, costs) }
+
+    _ = network.pay(pool.payer, pool.cents)
+  }
 
   var shares = List.filled(offers.size, money.from_cents(0))
 
   // The order doesn't change any share, but few payments have to be moved if the pools with the
   // least choice go first.
   everyone = pools.values().sorted_by(pool => payable[pool.payer].size)
-  share_among(edit network, everyone, edit shares)
+  prove is_group(pools.values(), offers, network)
+  proof after_sorting(everyone, pools.values(), offers, network)
+  prove every subset: Subset { taken_within(subset, offers, shares) == 0 }
+  share_among(edit network, everyone, proof_only(offers), edit shares)
   shares
 }
 
 // Charges a group evenly if it can, and otherwise divides it in two.
-fn share_among(edit network: Network, group: [Pool], edit shares: List<Money>) {
+fn share_among(
+  edit network: Network,
+  group: [Pool],
+  offers: ProofOnly<List<Offer>>,
+  edit shares: List<Money>,
+) {
+  proved require is_group(group, offers, network) and is_uncharged(group, offers, shares)
+  claim is_charged(group, offers, old network, network, old shares, shares)
+
   if group.is_empty() { return }
 
   fraction = average_fraction(network, group)
   if split_at(fraction, network, group) is some((lighter, heavier)) {
     // The lighter pools are charged first, since their costs are all that they can pay.
-    share_among(edit network, lighter, edit shares)
-    share_among(edit network, heavier, edit shares)
+    share_among(edit network, lighter, offers, edit shares)
+    share_among(edit network, heavier, offers, edit shares)
   } else {
-    charge(edit network, group, fraction, edit shares)
+    charge(edit network, group, fraction, offers, edit shares)
   }
 }
 
@@ -61,11 +97,21 @@ pub fn coverage(costs: [Money], offers: [Offer]) -> List<Money> {
 
 // Groups the offers by the costs that they may pay, and numbers the groups from `first_payer`.
 fn pools_of(offers: [Offer], first_payer: Size) -> Map<List<Size>, Pool> {
+  claim are_pools(result, offers, offers.size, first_payer)
+
   var pools = Map<List<Size>, Pool>()
   for position, offer in offers {
+    invariant are_pools(pools, offers, position, first_payer)
+
     if offer.amount == 0 { continue }
     payer = first_payer + pools.size
-    edit pool = pools.get_or_insert(offer.payable, Pool { payer, cents: 0, members: [] })
+    edit pool = pools.get_or_insert(offer.payable, Pool {
+      payer,
+      payable: proof_only(offer.payable),
+      cents: 0,
+      members: [],
+    })
+
     pool.cents += offer.amount.units
     pool.members.push(Member { position, cents: offer.amount.units })
   }
@@ -85,6 +131,10 @@ fn average_fraction(network: Network, group: [Pool]) -> Fraction {
 // Returns none if every pool can bear the group's average fraction. Otherwise it returns the pools
 // that run out of costs by then, and the pools that therefore have to bear more.
 fn split_at(fraction: Fraction, network: Network, group: [Pool]) -> (List<Pool>, List<Pool>)? {
+  claim if result is some((lighter, heavier)) and group.all_distinct(pool => pool.payable) {
+    is_division(lighter, heavier, group)
+  }
+
   var trial = network.scaled(fraction.offered), is_even = true
   for pool in group {
     due = i128(pool.cents) * fraction.used
@@ -94,7 +144,11 @@ fn split_at(fraction: Fraction, network: Network, group: [Pool]) -> (List<Pool>,
   if is_even { return none }
 
   var lighter = List<Pool>(), heavier = List<Pool>()
-  for pool in group {
+  for at, pool in group {
+    invariant if group.all_distinct(each => each.payable) {
+      is_division(lighter, heavier, group[..at])
+    }
+
     if trial.has_room_for(pool.payer) { heavier.push(pool) } else { lighter.push(pool) }
   }
 
@@ -104,30 +158,75 @@ fn split_at(fraction: Fraction, network: Network, group: [Pool]) -> (List<Pool>,
 data Remainder { size: i128, position: Size, payer: Size }
 
 // Takes the same fraction from every offer in the group, in whole cents.
-fn charge(edit network: Network, group: [Pool], fraction: Fraction, edit shares: List<Money>) {
+fn charge(
+  edit network: Network,
+  group: [Pool],
+  fraction: Fraction,
+  offers: ProofOnly<List<Offer>>,
+  edit shares: List<Money>,
+) {
+  proved require is_group(group, offers, network) and is_uncharged(group, offers, shares)
+  claim is_charged(group, offers, old network, network, old shares, shares)
+
   var odd_cents = fraction.used, remainders = List<Remainder>()
-  for pool in group {
-    due = round_down(pool, fraction, edit shares, edit remainders)
+  for at, pool in group {
+    invariant is_charged(group[..at], offers, old network, network, old shares, shares)
+    invariant every remainder in remainders {
+      is_remainder(remainder, group[..at], offers, network)
+    }
+
+    due = round_down(pool, fraction, offers, edit shares, edit remainders)
     if network.pay(pool.payer, due) < due { panic("the exact shares fit, so smaller ones do") }
     odd_cents -= due
   }
 
   remainders.sort_by(remainder => (-remainder.size, remainder.position))
-  round_up(edit network, remainders, odd_cents, edit shares)
+  round_up(edit network, remainders, odd_cents, proof_only(group), offers, edit shares)
 }
 
 // Sets each member's share to the whole cents in its fraction, and returns their total.
 fn round_down(
   pool: Pool,
   fraction: Fraction,
+  offers: ProofOnly<List<Offer>>,
   edit shares: List<Money>,
   edit remainders: List<Remainder>,
 ) -> Int {
+  proved require is_pool(pool, offers, offers.size) and shares.size == offers.size
+  proved require every member in pool.members { shares[member.position] == 0 }
+  claim shares.size == offers.size and result >= 0
+  claim every at, offer in offers {
+    if not pool.has(offer) { shares[at] == (old shares)[at] }
+  }
+
+  claim every subset: Subset {
+    taken_within(subset, offers, shares)
+      == taken_within(subset, offers, old shares)
+        + if subset.has_all(pool.payable) { result } else { 0 }
+  }
+
+  claim every remainder in remainders {
+    (old remainders).has(remainder)
+      or (remainder.payer == pool.payer
+        and remainder.position < offers.size
+        and pool.has(offers[remainder.position]))
+  }
+
   var due = 0
-  for member in pool.members {
+  for done, member in pool.members {
+    invariant shares.size == offers.size and due >= 0
+    invariant every later in done..pool.members.size { shares[pool.members[later].position] == 0 }
+    invariant every subset: Subset {
+      taken_within(subset, offers, shares)
+        == taken_within(subset, offers, old shares)
+          + if subset.has_all(pool.payable) { due } else { 0 }
+    }
+
+    spec before = shares
     exact = i128(member.cents) * fraction.used
     cents = Int(exact / fraction.offered)
     shares[member.position] = money.from_cents(cents)
+    proof after_raising(offers, before, shares, member.position)
     due += cents
     size = exact % fraction.offered
     if size > 0 {
@@ -144,12 +243,22 @@ fn round_up(
   edit network: Network,
   remainders: [Remainder],
   odd_cents: Int,
+  group: ProofOnly<List<Pool>>,
+  offers: ProofOnly<List<Offer>>,
   edit shares: List<Money>,
 ) {
+  proved require shares.size == offers.size
+  proved require every remainder in remainders { is_remainder(remainder, group, offers, network) }
+  claim is_charged(group, offers, old network, network, old shares, shares)
+
   var left = odd_cents
   for remainder in remainders {
+    invariant is_charged(group, offers, old network, network, old shares, shares)
+
     if left > 0 and network.pay(remainder.payer, 1) == 1 {
+      spec before = shares
       shares[remainder.position] += 0.01
+      proof after_raising(offers, before, shares, remainder.position)
       left -= 1
     }
   }

@@ -1,0 +1,119 @@
+// Terms and lemmas for the proofs in sharing.stet.
+part of sharing
+
+spec fn Pool.has(self, offer: Offer) -> Bool { offer.amount > 0 and offer.payable == @payable }
+
+spec fn is_in(offer: Offer, group: [Pool]) -> Bool {
+  any pool in group { pool.has(offer) }
+}
+
+// Its members are just those of the first `count` offers that may pay its costs.
+spec fn is_pool(pool: Pool, offers: [Offer], count: Int) -> Bool {
+  0 <= count <= offers.size
+    and pool.cents > 0
+    and pool.cents == pool.members.sum(member => member.cents)
+    and pool.members.all_distinct(member => member.position)
+    and (every member in pool.members {
+      member.position < count
+        and pool.has(offers[member.position])
+        and member.cents == offers[member.position].amount.units
+    })
+    and every at in 0..count {
+      if pool.has(offers[at]) {
+        any member in pool.members { member.position == at }
+      }
+    }
+}
+
+spec fn are_pools(
+  pools: Map<List<Size>, Pool>,
+  offers: [Offer],
+  count: Int,
+  first_payer: Int,
+) -> Bool {
+  0 <= count <= offers.size
+    and (every at, entry in pools.entry_list() {
+      entry.value.payer == first_payer + at
+        and entry.value.payable == entry.key
+        and is_pool(entry.value, offers, count)
+    })
+    and every at in 0..count {
+      if offers[at].amount > 0 { pools.has(offers[at].payable) }
+    }
+}
+
+spec fn is_payer(pool: Pool, network: Network) -> Bool {
+  pool.payer < network.payable.size and network.payable[pool.payer] == pool.payable
+}
+
+spec fn is_group(group: [Pool], offers: [Offer], network: Network) -> Bool {
+  group.all_distinct(pool => pool.payable) and every pool in group {
+    is_pool(pool, offers, offers.size) and is_payer(pool, network)
+  }
+}
+
+proof fn after_sorting(sorted: [Pool], group: [Pool], offers: [Offer], network: Network) {
+  require is_permutation(sorted, group) and is_group(group, offers, network)
+  claim is_group(sorted, offers, network)
+}
+
+spec fn is_division(lighter: [Pool], heavier: [Pool], group: [Pool]) -> Bool {
+  lighter.all_distinct(pool => pool.payable)
+    and heavier.all_distinct(pool => pool.payable)
+    and (every pool in lighter { group.has(pool) })
+    and (every pool in heavier { group.has(pool) })
+    and every a in lighter {
+      every b in heavier { a.payable != b.payable }
+    }
+}
+
+spec fn is_uncharged(group: [Pool], offers: [Offer], shares: [Money]) -> Bool {
+  shares.size == offers.size and every at, offer in offers {
+    if is_in(offer, group) { shares[at] == 0 }
+  }
+}
+
+// Only the group's shares have changed, and the network has paid just what they went up by.
+spec fn is_charged(
+  group: [Pool],
+  offers: [Offer],
+  before: Network,
+  after: Network,
+  had: [Money],
+  shares: [Money],
+) -> Bool {
+  after.payable == before.payable
+    and shares.size == offers.size
+    and had.size == offers.size
+    and (every at, offer in offers {
+      if not is_in(offer, group) { shares[at] == had[at] }
+    })
+    and every subset: Subset {
+      after.room(subset) + taken_within(subset, offers, shares)
+        == before.room(subset) + taken_within(subset, offers, had)
+    }
+}
+
+spec fn is_remainder(
+  remainder: Remainder,
+  group: [Pool],
+  offers: [Offer],
+  network: Network,
+) -> Bool {
+  remainder.position < offers.size
+    and is_in(offers[remainder.position], group)
+    and remainder.payer < network.payable.size
+    and network.payable[remainder.payer] == offers[remainder.position].payable
+}
+
+proof fn after_raising(offers: [Offer], had: [Money], shares: [Money], at: Size) {
+  require at < offers.size
+    and had.size == offers.size
+    and shares.size == offers.size
+    and shares == had.with_item_at(at, shares[at])
+  claim every subset: Subset {
+    taken_within(subset, offers, shares)
+      == taken_within(subset, offers, had)
+        + if subset.has_all(offers[at].payable) { shares[at].units - had[at].units } else { 0 }
+  }
+}
