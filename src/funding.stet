@@ -1,9 +1,11 @@
 // Works out how the remaining work will be paid for. Reserved gifts are used first, then transfers,
 // and then pledges, which are reduced to what's left.
 import ./books { Books, Pledge, Purpose }
+import ./charges { pledging }
 import ./fates { Transfer }
 import ./money { Money }
 import ./sharing { Offer }
+import ./soundness { has_unique_names }
 import ./usage { Usage, offer_for_work }
 
 // Both lists are in the order of the books.
@@ -27,6 +29,17 @@ pub fn work_out(books: Books, used: Usage, transfers: [Transfer]) -> Funding {
     outcome.pledge == books.pledges[at] and outcome.due + outcome.released == outcome.pledge.amount
   }
 
+  claim result.purposes.size == books.purposes.size
+  claim every at, outcome in result.purposes {
+    outcome.purpose == books.purposes[at]
+      and at < used.purposes.size
+      and outcome.spent_from_gifts == used.purposes[at].spent_from_gifts
+  }
+
+  claim if has_unique_names(books) {
+    pledging(books, used.needs(), result.pledges.map(each => each.due)).fits()
+  }
+
   needs = used.purposes.map(purpose => purpose.needed)
   reserved = List.filled_by(books.gifts.size, at => {
     offer_for_work(books, books.gifts[at].wording, used.gifts[at].reserved)
@@ -41,6 +54,10 @@ pub fn work_out(books: Books, used: Usage, transfers: [Transfer]) -> Funding {
 
   transfers_used = sharing.share(needs, transferred, earlier: reserved)
   due = sharing.share(needs, pledged, earlier: reserved + transferred)
+  prove if has_unique_names(books) {
+    pledging(books, used.needs(), due) == sharing.described(needs, pledged, due)
+  }
+
   covered = sharing.coverage(needs, reserved + transferred + pledged)
 
   pledges = List.filled_by(books.pledges.size, at => PledgeOutcome {
@@ -62,6 +79,7 @@ pub fn work_out(books: Books, used: Usage, transfers: [Transfer]) -> Funding {
     }
   })
 
+  prove pledges.map(each => each.due) == due
   Funding { pledges, purposes }
 }
 

@@ -1,7 +1,10 @@
-// What's promised to donors about replies. These are proved of `settle`, and never run.
+// What's promised to donors. These are proved of `settle`, and never run.
 import ./answers { answer_about, speaks_for }
 import ./books { Books, Gift, Reply }
+import ./charges { may_pay, names }
+import ./fairness { one_payer_fits }
 import ./settlement { GiftOutcome, settle }
+import ./subsets { Subset, total_of_picked }
 
 // Take two lists of replies that have the same ones from a gift's donor, in any order, and any at
 // all from other donors. The gift's outcome is the same with both.
@@ -24,6 +27,57 @@ pub proof fn what_waits_can_be_reclaimed(books: Books, early: [Reply], late: [Re
       and outcome_of(books, late, at) is some(second) {
     if first.fate.wait is some(wait) and wait.reason == :no_reply {
       second.returned() == wait.amount
+    }
+  }
+}
+
+// A gift is never charged more than the bills that it could have paid.
+pub proof fn charged_only_for_own_bills(books: Books, replies: [Reply], at: Size) {
+  require at < books.gifts.size
+  claim if settle(books, replies) returns settled {
+    settled.gifts[at].spent.units
+      <= books.bills
+        .filter(bill => may_pay(books.gifts[at], bill, books))
+        .sum(bill => bill.amount.units)
+  }
+
+  if settle(books, replies) returns settled {
+    gift = books.gifts[at]
+    own = Subset { picked: books.bills.map(bill => may_pay(gift, bill, books)) }
+    one_payer_fits(settled.spending(books), at, own)
+    total_of_picked(books.bills, bill => may_pay(gift, bill, books), bill => bill.amount.units)
+  }
+}
+
+// If none of a wording's work is going ahead, no gift under it is kept for the work, and no pledge
+// under it is asked for.
+pub proof fn canceled_work_gets_nothing(books: Books, replies: [Reply], wording: Str) {
+  require every purpose in books.purposes {
+    if names(wording, purpose.name, books) { purpose.plan == :canceled }
+  }
+
+  claim if settle(books, replies) returns settled {
+    (every at, gift in books.gifts {
+      if gift.wording == wording { settled.gifts[at].reserved == 0 }
+    })
+      and every at, pledge in books.pledges {
+        if pledge.wording == wording { settled.pledges[at].due == 0 }
+      }
+  }
+
+  if settle(books, replies) returns settled {
+    canceled = Subset { picked: books.purposes.map(purpose => purpose.plan == :canceled) }
+    prove canceled.total(settled.needs()) == 0
+    prove every at, gift in books.gifts {
+      if gift.wording == wording { settled.gifts[at].reserved == 0 }
+    } by {
+      one_payer_fits(settled.reserving(books), at, canceled)
+    }
+
+    prove every at, pledge in books.pledges {
+      if pledge.wording == wording { settled.pledges[at].due == 0 }
+    } by {
+      one_payer_fits(settled.pledging(books), at, canceled)
     }
   }
 }

@@ -1,7 +1,9 @@
 // The library's entry point: `settle` turns the books and the replies into what's to be done.
 import ./answers
 import ./books { Books, Gift, Reply }
+import ./charges { need_of, pledging, reserving, spending }
 import ./consent { choice_is_followed, refund_is_wanted, transfer_is_permitted, wording_is_kept }
+import ./fairness { Sharing }
 import ./fates { Fate }
 import ./funding { PledgeOutcome, PurposeOutcome }
 import ./mistakes { Mistake }
@@ -24,6 +26,22 @@ pub fn GiftOutcome.transferred(self) -> Money { @fate.transferred() }
 
 // What the parish keeps for now, either for the remaining work or until there's a decision.
 pub fn GiftOutcome.held(self) -> Money { @reserved + @fate.waiting() }
+
+pub spec fn Settlement.spending(self, books: Books) -> Sharing {
+  spending(books, @gifts.map(each => each.spent))
+}
+
+pub spec fn Settlement.reserving(self, books: Books) -> Sharing {
+  reserving(books, @needs(), @gifts.map(each => each.spent), @gifts.map(each => each.reserved))
+}
+
+pub spec fn Settlement.pledging(self, books: Books) -> Sharing {
+  pledging(books, @needs(), @pledges.map(each => each.due))
+}
+
+pub spec fn Settlement.needs(self) -> [Int] {
+  @purposes.map(each => need_of(each.purpose, each.spent_from_gifts))
+}
 
 pub fn settle(books: Books, replies: [Reply]) -> Settlement fails Mistake {
   claim succeeds == (are_sound(books) and every reply in replies { is_sound(reply, books) })
@@ -59,6 +77,11 @@ pub fn settle(books: Books, replies: [Reply]) -> Settlement fails Mistake {
     }
   }
 
+  claim if succeeds { result.purposes.map(each => each.purpose) == books.purposes }
+  claim if succeeds { result.spending(books).fits() }
+  claim if succeeds { result.reserving(books).fits() }
+  claim if succeeds { result.pledging(books).fits() }
+
   // The lemmas in promises.stet rest on this: replies reach a gift only through its donor's answer.
   claim if succeeds {
     every at in 0..books.gifts.size {
@@ -83,5 +106,9 @@ pub fn settle(books: Books, replies: [Reply]) -> Settlement fails Mistake {
   })
 
   funded = funding.work_out(books, used, gifts.filter_map(outcome => outcome.fate.transfer))
-  Settlement { gifts, pledges: funded.pledges, purposes: funded.purposes }
+  settled = Settlement { gifts, pledges: funded.pledges, purposes: funded.purposes }
+  prove settled.gifts.map(each => each.spent) == used.spent()
+  prove settled.gifts.map(each => each.reserved) == used.reserved()
+  prove settled.needs() == used.needs()
+  settled
 }

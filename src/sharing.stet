@@ -1,4 +1,5 @@
 // Shares costs fairly among offers of money, when each offer may pay only some of the costs.
+import ./fairness { Sharing }
 import ./money { Money }
 import ./network { Network }
 import ./subsets { Subset }
@@ -12,14 +13,13 @@ pub data Offer { amount: Money, payable: List<Size> }
 data Pool { payer: Size, payable: ProofOnly<List<Size>>, cents: Int, members: List<Member> }
 data Member { position: Size, cents: Int }
 
-// The total of the shares of those offers that may pay no costs but these.
-pub spec fn taken_within(subset: Subset, offers: [Offer], shares: [Money]) -> Int {
-  range_list(0, min(offers.size, shares.size))
-    .sum(at => if subset.has_all(offers[at].payable) { shares[at].units } else { 0 })
-}
-
-pub spec fn total_of(subset: Subset, costs: [Money]) -> Int {
-  subset.total(costs.map(cost => cost.units))
+pub spec fn described(costs: [Money], offers: [Offer], shares: [Money]) -> Sharing {
+  Sharing {
+    costs: costs.map(cost => cost.units),
+    payable: offers.map(offer => offer.payable),
+    offered: offers.map(offer => offer.amount.units),
+    taken: shares.map(amount => amount.units),
+  }
 }
 
 // Returns how much is taken from each offer, for what the `earlier` offers can't pay.
@@ -32,10 +32,7 @@ pub spec fn total_of(subset: Subset, costs: [Money]) -> Int {
 pub fn share(costs: [Money], offers: [Offer], earlier: [Offer] = []) -> List<Money> {
   claim result.size == offers.size
 
-  // The shares can all be paid at once, with no cost paid twice or by an offer that may not pay it.
-  claim every subset: Subset {
-    taken_within(subset, offers, result) <= total_of(subset, costs)
-  }
+  claim described(costs, offers, result).fits() by { as_described(costs, offers, result) }
 
   first = pools_of(earlier, 0)
   pools = pools_of(offers, first.size)

@@ -1,8 +1,10 @@
 // Works out how much of each gift is spent, how much the remaining work needs, and how much is
 // unused. It never sees a reply, so no reply can change anyone's unused part.
 import ./books { Bill, Books, Gift, Wording }
+import ./charges { bills_payable, need_of, purposes_payable, reserving, spending }
 import ./money { Money }
 import ./sharing { Offer }
+import ./soundness { has_unique_names }
 
 // `gifts` and `purposes` are in the order of the books.
 pub data Usage { gifts: List<GiftUsage>, purposes: List<PurposeUsage> }
@@ -13,11 +15,25 @@ pub data GiftUsage { spent: Money, reserved: Money, unused: Money }
 // that the parish had to pay from other money.
 pub data PurposeUsage { spent_from_gifts: Money, needed: Money }
 
+pub spec fn Usage.spent(self) -> [Money] { @gifts.map(part => part.spent) }
+pub spec fn Usage.reserved(self) -> [Money] { @gifts.map(part => part.reserved) }
+pub spec fn Usage.needs(self) -> [Int] { @purposes.map(purpose => purpose.needed.units) }
+
 // The books have to have passed `mistakes.check`.
 pub fn work_out(books: Books) -> Usage {
   claim result.gifts.size == books.gifts.size
   claim every at, part in result.gifts {
     part.spent + part.reserved + part.unused == books.gifts[at].amount
+  }
+
+  claim result.purposes.size == books.purposes.size
+  claim every at, part in result.purposes {
+    part.needed.units == need_of(books.purposes[at], part.spent_from_gifts)
+  }
+
+  claim if has_unique_names(books) {
+    spending(books, result.spent()).fits()
+      and reserving(books, result.needs(), result.spent(), result.reserved()).fits()
   }
 
   bills = books.bills.map(bill => bill.amount)
@@ -29,7 +45,8 @@ pub fn work_out(books: Books) -> Usage {
     offer_for_work(books, books.gifts[at].wording, books.gifts[at].amount - spent[at])
   })
 
-  reserved = sharing.share(purposes.map(purpose => purpose.needed), for_work)
+  needs = purposes.map(purpose => purpose.needed)
+  reserved = sharing.share(needs, for_work)
 
   gifts = List.filled_by(books.gifts.size, at => GiftUsage {
     spent: spent[at],
@@ -37,11 +54,24 @@ pub fn work_out(books: Books) -> Usage {
     unused: books.gifts[at].amount - spent[at] - reserved[at],
   })
 
-  Usage { gifts, purposes }
+  used = Usage { gifts, purposes }
+  prove used.spent() == spent and used.reserved() == reserved
+  prove if has_unique_names(books) {
+    spending(books, spent) == sharing.described(bills, for_bills, spent)
+  }
+
+  prove if has_unique_names(books) {
+    reserving(books, used.needs(), spent, reserved) == sharing.described(needs, for_work, reserved)
+  }
+
+  used
 }
 
 // Offers an amount toward what the purposes of its wording still need.
 pub fn offer_for_work(books: Books, wording_name: Str, amount: Money) -> Offer {
+  claim result.amount == amount
+  claim if has_unique_names(books) { result.payable == purposes_payable(wording_name, books) }
+
   wording = books.wording_named(wording_name)
   Offer {
     amount,
@@ -50,6 +80,9 @@ pub fn offer_for_work(books: Books, wording_name: Str, amount: Money) -> Offer {
 }
 
 fn offer_for_bills(books: Books, gift: Gift) -> Offer {
+  claim result.amount == gift.amount
+  claim if has_unique_names(books) { result.payable == bills_payable(gift, books) }
+
   wording = books.wording_named(gift.wording)
   Offer {
     amount: gift.amount,
@@ -77,6 +110,8 @@ fn usage_by_purpose(books: Books, covered: [Money]) -> List<PurposeUsage> {
 }
 
 fn positions<T>(items: [T], is_wanted: fn(T) -> Bool) -> List<Size> {
+  claim result == range_list(0, items.size).filter(at => is_wanted(items[at]))
+
   var found = List<Size>()
   for at, item in items {
     if is_wanted(item) { found.push(at) }

@@ -1,6 +1,16 @@
 // Terms and lemmas for the proofs in sharing.stet.
 part of sharing
 
+// The total of the shares of those offers that may pay no costs but these.
+spec fn taken_within(subset: Subset, offers: [Offer], shares: [Money]) -> Int {
+  range_list(0, min(offers.size, shares.size))
+    .sum(at => if subset.has_all(offers[at].payable) { shares[at].units } else { 0 })
+}
+
+spec fn total_of(subset: Subset, costs: [Money]) -> Int {
+  subset.total(costs.map(cost => cost.units))
+}
+
 spec fn Pool.has(self, offer: Offer) -> Bool { offer.amount > 0 and offer.payable == @payable }
 
 spec fn is_in(offer: Offer, group: [Pool]) -> Bool {
@@ -115,5 +125,12 @@ proof fn after_raising(offers: [Offer], had: [Money], shares: [Money], at: Size)
     taken_within(subset, offers, shares)
       == taken_within(subset, offers, had)
         + if subset.has_all(offers[at].payable) { shares[at].units - had[at].units } else { 0 }
+  }
+}
+
+proof fn as_described(costs: [Money], offers: [Offer], shares: [Money]) {
+  require shares.size == offers.size
+  claim every subset: Subset {
+    described(costs, offers, shares).taken_within(subset) == taken_within(subset, offers, shares)
   }
 }

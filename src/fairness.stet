@@ -1,0 +1,33 @@
+// Says what it means for costs to be shared rightly. These are terms for claims, and never run.
+import ./subsets { Subset }
+
+// Amounts are in cents. For each payer, `payable` has the positions of the costs that it may pay.
+pub spec data Sharing {
+  costs: List<Int>,
+  payable: List<List<Int>>,
+  offered: List<Int>,
+  taken: List<Int>,
+}
+
+// Pick any of the costs. The payers who may pay no others are charged no more than those come to.
+// So nothing is charged for a cost that it may not pay, and no cost is charged twice.
+pub spec fn Sharing.fits(self) -> Bool {
+  every subset: Subset { @taken_within(subset) <= subset.total(@costs) }
+}
+
+pub spec fn Sharing.taken_within(self, subset: Subset) -> Int {
+  range_list(0, @taken.size).sum(payer => if @is_within(payer, subset) { @taken[payer] } else { 0 })
+}
+
+// Whether the payer may pay no costs but these.
+pub spec fn Sharing.is_within(self, payer: Int, subset: Subset) -> Bool {
+  0 <= payer < @payable.size and every cost in @payable[payer] { subset.has(cost) }
+}
+
+pub proof fn one_payer_fits(sharing: Sharing, payer: Int, subset: Subset) {
+  require sharing.fits(), every cents in sharing.taken { cents >= 0 }
+  require 0 <= payer < sharing.taken.size and sharing.is_within(payer, subset)
+  claim sharing.taken[payer] <= subset.total(sharing.costs)
+
+  prove sharing.taken[payer] <= sharing.taken_within(subset)
+}
