@@ -15,6 +15,20 @@ pub spec fn Sharing.fits(self) -> Bool {
   every subset: Subset { @taken_within(subset) <= subset.total(@costs) }
 }
 
+// A payer keeps some of its money only if every cost that it may pay is paid in full, by payers who
+// couldn't pay any other cost instead. So no rearranging would let it pay more.
+pub spec fn Sharing.covers(self) -> Bool {
+  @taken.size == @offered.size and every payer in 0..@taken.size {
+    if @taken[payer] < @offered[payer] {
+      any full: Subset { @is_within(payer, full) and @fills(full) }
+    }
+  }
+}
+
+pub spec fn Sharing.fills(self, subset: Subset) -> Bool {
+  @taken_within(subset) == subset.total(@costs)
+}
+
 pub spec fn Sharing.taken_within(self, subset: Subset) -> Int {
   range_list(0, @taken.size).sum(payer => if @is_within(payer, subset) { @taken[payer] } else { 0 })
 }

@@ -78,8 +78,14 @@ pub fn settle(books: Books, replies: [Reply]) -> Settlement fails Mistake {
   }
 
   claim if succeeds { result.purposes.map(each => each.purpose) == books.purposes }
-  claim if succeeds { result.spending(books).fits() }
-  claim if succeeds { result.reserving(books).fits() }
+  claim if succeeds {
+    result.spending(books).fits() and result.spending(books).covers()
+  }
+
+  claim if succeeds {
+    result.reserving(books).fits() and result.reserving(books).covers()
+  }
+
   claim if succeeds { result.pledging(books).fits() }
 
   // The lemmas in promises.stet rest on this: replies reach a gift only through its donor's answer.

@@ -33,6 +33,9 @@ pub fn share(costs: [Money], offers: [Offer], earlier: [Offer] = []) -> List<Mon
   claim result.size == offers.size
 
   claim described(costs, offers, result).fits() by { as_described(costs, offers, result) }
+  claim if earlier.is_empty() { described(costs, offers, result).covers() } by {
+    as_described(costs, offers, result)
+  }
 
   first = pools_of(earlier, 0)
   pools = pools_of(offers, first.size)
@@ -40,6 +43,10 @@ pub fn share(costs: [Money], offers: [Offer], earlier: [Offer] = []) -> List<Mon
   var network = Network.new(costs.map(cost => cost.units), payable)
   for _, pool in first {
     invariant network.payable == payable
+    invariant every subset: Subset {
+      if first.is_empty() { network.room(subset) == total_of(subset, costs) }
+    }
+
     invariant every subset: Subset { network.room(subset) <= total_of(subset, costs) }
 
     _ = network.pay(pool.payer, pool.cents)
@@ -53,6 +60,14 @@ pub fn share(costs: [Money], offers: [Offer], earlier: [Offer] = []) -> List<Mon
   prove is_group(pools.values(), offers, network)
   proof after_sorting(everyone, pools.values(), offers, network)
   prove every subset: Subset { taken_within(subset, offers, shares) == 0 }
+  prove if earlier.is_empty() {
+    every subset: Subset { network.room(subset) == total_of(subset, costs) }
+  }
+
+  prove every offer in offers {
+    if offer.amount > 0 { is_in(offer, everyone) }
+  }
+
   share_among(edit network, everyone, proof_only(offers), edit shares)
   shares
 }
@@ -66,6 +81,7 @@ fn share_among(
 ) {
   proved require is_group(group, offers, network) and is_uncharged(group, offers, shares)
   claim is_charged(group, offers, old network, network, old shares, shares)
+  claim leaves_no_room(group, offers, network, shares)
 
   if group.is_empty() { return }
 
@@ -73,9 +89,13 @@ fn share_among(
   if split_at(fraction, network, group) is some((lighter, heavier)) {
     // The lighter pools are charged first, since their costs are all that they can pay.
     share_among(edit network, lighter, offers, edit shares)
+    spec between = network
+    spec had = shares
     share_among(edit network, heavier, offers, edit shares)
+    proof room_only_falls(heavier, offers, between, network, had, shares)
   } else {
     charge(edit network, group, fraction, offers, edit shares)
+    proof even_group_fills_its_costs(fraction, group, old network, network)
   }
 }
 
@@ -94,7 +114,7 @@ pub fn coverage(costs: [Money], offers: [Offer]) -> List<Money> {
 
 // Groups the offers by the costs that they may pay, and numbers the groups from `first_payer`.
 fn pools_of(offers: [Offer], first_payer: Size) -> Map<List<Size>, Pool> {
-  claim are_pools(result, offers, offers.size, first_payer)
+  claim are_pools(result, offers, offers.size, first_payer) and result.size <= offers.size
 
   var pools = Map<List<Size>, Pool>()
   for position, offer in offers {
@@ -120,20 +140,45 @@ fn pools_of(offers: [Offer], first_payer: Size) -> Map<List<Size>, Pool> {
 data Fraction { used: Int, offered: Int }
 
 fn average_fraction(network: Network, group: [Pool]) -> Fraction {
+  proved require every pool in group { pool.cents > 0 and is_payer(pool, network) }
+  claim is_average(result, group, network)
+
   var trial = copy network, used = 0
-  for pool in group { used += Int(trial.pay(pool.payer, pool.cents)) }
+  for at, pool in group {
+    invariant trial.payable == network.payable and 0 <= used <= group[..at].sum(each => each.cents)
+    invariant every subset: Subset {
+      most = network.room(subset) - trial.room(subset) + cents_outside(subset, group[..at])
+      used <= most and if subset.includes(trial.closed()) { used == most }
+    }
+
+    used += Int(trial.pay(pool.payer, pool.cents))
+  }
+
+  prove used == network.room(trial.closed()) + cents_outside(trial.closed(), group)
   Fraction { used, offered: group.sum(pool => pool.cents) }
 }
 
 // Returns none if every pool can bear the group's average fraction. Otherwise it returns the pools
 // that run out of costs by then, and the pools that therefore have to bear more.
 fn split_at(fraction: Fraction, network: Network, group: [Pool]) -> (List<Pool>, List<Pool>)? {
+  proved require every pool in group { pool.cents > 0 and is_payer(pool, network) }
+  proved require fraction.is_proper()
+  claim if result is none { can_bear(fraction, group, network) }
   claim if result is some((lighter, heavier)) and group.all_distinct(pool => pool.payable) {
     is_division(lighter, heavier, group)
   }
 
   var trial = network.scaled(fraction.offered), is_even = true
-  for pool in group {
+  for at, pool in group {
+    invariant trial.payable == network.payable
+    invariant every subset: Subset {
+      if is_even {
+        trial.room(subset)
+          == fraction.offered * network.room(subset)
+            - fraction.used * cents_within(subset, group[..at])
+      }
+    }
+
     due = i128(pool.cents) * fraction.used
     if trial.pay(pool.payer, due) < due { is_even = false }
   }
@@ -163,11 +208,16 @@ fn charge(
   edit shares: List<Money>,
 ) {
   proved require is_group(group, offers, network) and is_uncharged(group, offers, shares)
+  proved require fraction.is_proper()
   claim is_charged(group, offers, old network, network, old shares, shares)
+  claim bear_at_least(fraction, group, offers, shares)
+  claim has_paid(fraction.used, group, old network, network)
 
   var odd_cents = fraction.used, remainders = List<Remainder>()
   for at, pool in group {
     invariant is_charged(group[..at], offers, old network, network, old shares, shares)
+    invariant bear_at_least(fraction, group[..at], offers, shares)
+    invariant has_paid(fraction.used - odd_cents, group, old network, network)
     invariant every remainder in remainders {
       is_remainder(remainder, group[..at], offers, network)
     }
@@ -191,7 +241,12 @@ fn round_down(
 ) -> Int {
   proved require is_pool(pool, offers, offers.size) and shares.size == offers.size
   proved require every member in pool.members { shares[member.position] == 0 }
+  proved require fraction.is_proper()
   claim shares.size == offers.size and result >= 0
+  claim every at, offer in offers {
+    if pool.has(offer) { is_at_least(fraction, shares[at], offer) }
+  }
+
   claim every at, offer in offers {
     if not pool.has(offer) { shares[at] == (old shares)[at] }
   }
@@ -212,6 +267,10 @@ fn round_down(
   var due = 0
   for done, member in pool.members {
     invariant shares.size == offers.size and due >= 0
+    invariant every earlier in pool.members[..done] {
+      is_at_least(fraction, shares[earlier.position], offers[earlier.position])
+    }
+
     invariant every later in done..pool.members.size { shares[pool.members[later].position] == 0 }
     invariant every subset: Subset {
       taken_within(subset, offers, shares)
@@ -247,9 +306,12 @@ fn round_up(
   proved require shares.size == offers.size
   proved require every remainder in remainders { is_remainder(remainder, group, offers, network) }
   claim is_charged(group, offers, old network, network, old shares, shares)
+  claim every at in 0..shares.size { shares[at] >= (old shares)[at] }
+  claim has_paid(odd_cents, group, old network, network)
 
   var left = odd_cents
   for remainder in remainders {
+    invariant has_paid(odd_cents - left, group, old network, network)
     invariant is_charged(group, offers, old network, network, old shares, shares)
 
     if left > 0 and network.pay(remainder.payer, 1) == 1 {

@@ -36,6 +36,11 @@ pub fn work_out(books: Books) -> Usage {
       and reserving(books, result.needs(), result.spent(), result.reserved()).fits()
   }
 
+  claim if has_unique_names(books) {
+    spending(books, result.spent()).covers()
+      and reserving(books, result.needs(), result.spent(), result.reserved()).covers()
+  }
+
   bills = books.bills.map(bill => bill.amount)
   for_bills = books.gifts.map(gift => offer_for_bills(books, gift))
   spent = sharing.share(bills, for_bills)

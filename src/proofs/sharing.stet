@@ -72,6 +72,7 @@ spec fn is_division(lighter: [Pool], heavier: [Pool], group: [Pool]) -> Bool {
     and heavier.all_distinct(pool => pool.payable)
     and (every pool in lighter { group.has(pool) })
     and (every pool in heavier { group.has(pool) })
+    and (every pool in group { lighter.has(pool) or heavier.has(pool) })
     and every a in lighter {
       every b in heavier { a.payable != b.payable }
     }
@@ -132,5 +133,109 @@ proof fn as_described(costs: [Money], offers: [Offer], shares: [Money]) {
   require shares.size == offers.size
   claim every subset: Subset {
     described(costs, offers, shares).taken_within(subset) == taken_within(subset, offers, shares)
+  }
+}
+
+// Why as much is paid as can be.
+
+spec fn cents_within(subset: Subset, group: [Pool]) -> Int {
+  group.sum(pool => if subset.has_all(pool.payable) { pool.cents } else { 0 })
+}
+
+spec fn cents_outside(subset: Subset, group: [Pool]) -> Int {
+  group.sum(pool => if subset.has_all(pool.payable) { 0 } else { pool.cents })
+}
+
+spec fn is_within(group: [Pool], subset: Subset) -> Bool {
+  every pool in group { subset.has_all(pool.payable) }
+}
+
+spec fn Fraction.is_proper(self) -> Bool { 0 <= @used <= @offered and @offered > 0 }
+
+// The group can use as much as its narrowest bottleneck: the room in some of the costs, plus all
+// that's held by the pools that may pay any other.
+spec fn is_average(fraction: Fraction, group: [Pool], network: Network) -> Bool {
+  0 <= fraction.used <= fraction.offered
+    and fraction.offered == group.sum(pool => pool.cents)
+    and (every subset: Subset {
+      fraction.used <= network.room(subset) + cents_outside(subset, group)
+    })
+    and any subset: Subset {
+      fraction.used == network.room(subset) + cents_outside(subset, group)
+    }
+}
+
+// There's room for every pool to pay this fraction of itself at once.
+spec fn can_bear(fraction: Fraction, group: [Pool], network: Network) -> Bool {
+  every subset: Subset {
+    fraction.used * cents_within(subset, group) <= fraction.offered * network.room(subset)
+  }
+}
+
+// The share is less than a cent below this fraction of the offer, if it's below it at all.
+spec fn is_at_least(fraction: Fraction, share: Money, offer: Offer) -> Bool {
+  (share.units + 1) * fraction.offered > offer.amount.units * fraction.used
+}
+
+spec fn bear_at_least(fraction: Fraction, group: [Pool], offers: [Offer], shares: [Money]) -> Bool {
+  shares.size == offers.size and every at, offer in offers {
+    if is_in(offer, group) { is_at_least(fraction, shares[at], offer) }
+  }
+}
+
+spec fn has_paid(cents: Int, group: [Pool], before: Network, after: Network) -> Bool {
+  every subset: Subset {
+    if is_within(group, subset) { after.room(subset) <= before.room(subset) - cents }
+  }
+}
+
+// Each offer is used up, unless there's no room for it.
+spec fn leaves_no_room(group: [Pool], offers: [Offer], network: Network, shares: [Money]) -> Bool {
+  shares.size == offers.size and every at, offer in offers {
+    if is_in(offer, group) and shares[at] < offer.amount {
+      any full: Subset { full.has_all(offer.payable) and network.room(full) == 0 }
+    }
+  }
+}
+
+proof fn room_only_falls(
+  group: [Pool],
+  offers: [Offer],
+  before: Network,
+  after: Network,
+  had: [Money],
+  shares: [Money],
+) {
+  require is_uncharged(group, offers, had) and is_charged(group, offers, before, after, had, shares)
+  claim every subset: Subset { after.room(subset) <= before.room(subset) }
+
+  prove every subset: Subset {
+    taken_within(subset, offers, had) <= taken_within(subset, offers, shares)
+  }
+}
+
+// If every pool can bear the average, and that isn't all of it, they share one bottleneck.
+proof fn even_group_fills_its_costs(
+  fraction: Fraction,
+  group: [Pool],
+  before: Network,
+  after: Network,
+) {
+  require every pool in group { pool.cents > 0 }
+  require is_average(fraction, group, before) and can_bear(fraction, group, before)
+  require has_paid(fraction.used, group, before, after)
+  claim fraction.used == fraction.offered
+    or any full: Subset { is_within(group, full) and after.room(full) == 0 }
+
+  prove every subset: Subset {
+    if fraction.used < fraction.offered
+        and fraction.used == before.room(subset) + cents_outside(subset, group) {
+      is_within(group, subset) and after.room(subset) == 0
+    }
+  } by {
+    prove cents_within(subset, group) + cents_outside(subset, group) == fraction.offered
+    prove cents_outside(subset, group) >= 0
+    prove cents_outside(subset, group) == 0
+    prove is_within(group, subset)
   }
 }
