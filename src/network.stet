@@ -56,6 +56,15 @@ pub spec fn Network.confines(self, payer: Int, subset: Subset) -> Bool {
   0 <= payer < @payable.size and subset.has_all(@payable[payer])
 }
 
+pub proof fn empty_has_no_room(network: Network) { claim network.room(Subset { picked: [] }) == 0 }
+
+pub proof fn full_costs_add_no_room(network: Network, subset: Subset, full: Subset) {
+  require network.room(full) == 0
+  claim network.room(subset.union(full)) <= network.room(subset)
+
+  room_of_union(network.costs, network.payable, subset, full)
+}
+
 pub fn Network.new(costs: [Int], payable: [List<Size>]) -> Network {
   proved require every cost in costs { cost >= 0 }
   claim result.payable == payable
@@ -97,11 +106,25 @@ pub fn Network.pay(edit self, payer: Size, amount: i128) -> i128 {
   amount - left
 }
 
-pub fn Network.has_room_for(edit self, payer: Size) -> Bool { @find_chain(payer) is not none }
+pub fn Network.has_room_for(edit self, payer: Size) -> Bool {
+  claim @payable == old @payable and @closed().includes((old self).closed())
+  claim every subset: Subset { @room(subset) == (old self).room(subset) }
+  claim if result {
+    every subset: Subset {
+      if @confines(payer, subset) { @room(subset) > 0 }
+    }
+  } else {
+    @confines(payer, @closed())
+  }
+
+  chain = @find_chain(payer) else return false
+  proof chain_finds_room(chain, payer, @costs, @payable)
+  true
+}
 
 // The same payments in a unit that's `factor` times smaller, so that fractions can be paid exactly.
 pub fn Network.scaled(self, factor: Int) -> Network {
-  require factor >= 0
+  require factor > 0
   claim result.payable == @payable
   claim every subset: Subset { result.room(subset) == factor * @room(subset) }
 
@@ -129,6 +152,7 @@ fn Cost.scale(edit self, factor: Int) {
 fn Network.find_chain(edit self, first: Size) -> List<Move>? {
   claim @payable == old @payable and have_same_payments(@costs, old @costs)
   claim if result is some(chain) { is_chain(chain, first, @payable) and is_open(chain, @costs) }
+  claim if result is some(chain) { has_capacity(chain, @costs) }
   claim if result is none { @confines(first, @closed()) }
   claim @closed().includes((old self).closed())
 

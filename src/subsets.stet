@@ -19,6 +19,18 @@ pub spec fn Subset.includes(self, other: Subset) -> Bool {
   }
 }
 
+pub spec fn Subset.union(self, other: Subset) -> Subset {
+  opaque
+
+  claim result.includes(self) and result.includes(other)
+  claim every at in 0..result.picked.size { result.has(at) == (@has(at) or other.has(at)) }
+
+  Subset {
+    picked: range_list(0, max(@picked.size, other.picked.size))
+      .map(at => @has(at) or other.has(at)),
+  }
+}
+
 pub proof fn total_of_picked<T: Exact>(items: [T], is_picked: fn(T) -> Bool, amount: fn(T) -> Int) {
   claim Subset { picked: items.map(is_picked) }.total(items.map(amount))
     == items.filter(is_picked).sum(amount)

@@ -7,7 +7,7 @@ spec fn may_pay(payer: Int, cost: Size, payable: [List<Size>]) -> Bool {
 
 spec fn are_allowed(costs: [Cost], payable: [List<Size>]) -> Bool {
   every at, cost in costs {
-    every payer, paid in cost.paid_by { paid >= 0 and may_pay(payer, at, payable) }
+    every payer, paid in cost.paid_by { paid > 0 and may_pay(payer, at, payable) }
   }
 }
 
@@ -36,6 +36,7 @@ spec fn Cost.paid(self, payer: Size) -> Int { @paid_by.get(payer) else 0 }
 spec fn is_paid_more(cost: Cost, before: Cost, payer: Size, amount: Int) -> Bool {
   cost.unpaid == before.unpaid - amount
     and cost.is_closed == before.is_closed
+    and cost.paid_by.get(payer) != some(0)
     and cost.paid(payer) == before.paid(payer) + amount
     and (every other: Size {
       other == payer or cost.paid_by.get(other) == before.paid_by.get(other)
@@ -64,6 +65,12 @@ proof fn after_payment(
     room_in(costs, payable, subset)
       == room_in(before, payable, subset)
         - if confined_to(subset, payable).has(payer) { amount } else { 0 }
+  } by {
+    // Only one term of the sum has changed.
+    payers = confined_to(subset, payable)
+    left = costs.map(cost => cost.left_by(payers))
+    prove left == before.map(cost => cost.left_by(payers)).with_item_at(at, left[at])
+    prove if payers.has(payer) { subset.has(at) }
   }
 }
 
@@ -96,15 +103,22 @@ spec fn is_search(
   reached.size == costs.size
     and queue.has(first)
     and (every payer, leaves in queue {
-      has_only_paid_costs(payer, costs, payable) and (leaves is not none or payer == first)
+      has_only_paid_costs(payer, costs, payable) and came_from(payer, leaves, first, costs)
     })
     and every cost, found in reached {
       if found is some(move) {
         move.cost == cost
           and may_pay(move.payer, move.cost, payable)
-          and (move.leaves is not none or move.payer == first)
+          and came_from(move.payer, move.leaves, first, costs)
       }
     }
+}
+
+spec fn came_from(payer: Size, leaves: Size?, first: Size, costs: [Cost]) -> Bool {
+  match leaves {
+    some(cost) => cost < costs.size and costs[cost].paid_by.has(payer)
+    none => payer == first
+  }
 }
 
 spec fn follows(chain: [Move], reached: [Move?]) -> Bool {
@@ -193,6 +207,64 @@ spec fn has_grown(queue: Map<Size, Size?>, before: Map<Size, Size?>) -> Bool {
     and every payer, _ in before { queue.has(payer) }
 }
 
+// Why a chain shows that there's room.
+
+spec fn has_capacity(chain: [Move], costs: [Cost]) -> Bool {
+  chain.size > 0
+    and chain[0].cost < costs.size
+    and costs[chain[0].cost].unpaid > 0
+    and every move in chain {
+      if move.leaves is some(cost) { cost < costs.size and costs[cost].paid_by.has(move.payer) }
+    }
+}
+
+// Costs with no room are paid in full by payers who may pay no others, so no chain leads out of
+// them.
+proof fn chain_finds_room(chain: [Move], first: Size, costs: [Cost], payable: [List<Size>]) {
+  require are_allowed(costs, payable), every cost in costs { cost.unpaid >= 0 }
+  require is_chain(chain, first, payable) and has_capacity(chain, costs)
+  claim every subset: Subset {
+    if confined_to(subset, payable).has(first) { room_in(costs, payable, subset) > 0 }
+  }
+
+  prove every subset: Subset {
+    if confined_to(subset, payable).has(first) { room_in(costs, payable, subset) > 0 }
+  } by {
+    payers = confined_to(subset, payable)
+    if room_in(costs, payable, subset) <= 0 {
+      prove every cost in costs { cost.left_by(payers) >= 0 }
+      prove every at, cost in costs {
+        if subset.has(at) { cost.left_by(payers) == 0 }
+      }
+
+      prove every at, cost in costs {
+        if subset.has(at) {
+          cost.unpaid == 0 and every payer, _ in cost.paid_by { payers.has(payer) }
+        }
+      }
+
+      prove every back in 0..chain.size { payers.has(chain[chain.size - 1 - back].payer) }
+      prove payers.has(chain[chain.size - 1 - (chain.size - 1)].payer)
+    }
+  }
+}
+
+proof fn room_of_union(costs: [Cost], payable: [List<Size>], a: Subset, b: Subset) {
+  require are_allowed(costs, payable), every cost in costs { cost.unpaid >= 0 }
+  claim room_in(costs, payable, a.union(b))
+    <= room_in(costs, payable, a) + room_in(costs, payable, b)
+
+  payers = confined_to(a.union(b), payable)
+  prove payers.includes(confined_to(a, payable)) and payers.includes(confined_to(b, payable))
+  prove every cost in costs {
+    0 <= cost.left_by(payers) <= cost.left_by(confined_to(a, payable))
+  }
+
+  prove every cost in costs {
+    cost.left_by(payers) <= cost.left_by(confined_to(b, payable))
+  }
+}
+
 // Scaling.
 
 spec fn is_scaled(cost: Cost, before: Cost, factor: Int) -> Bool {
@@ -206,7 +278,7 @@ spec fn is_scaled(cost: Cost, before: Cost, factor: Int) -> Bool {
 }
 
 proof fn after_scaling(before: [Cost], costs: [Cost], payable: [List<Size>], factor: Int) {
-  require factor >= 0 and costs.size == before.size
+  require factor > 0 and costs.size == before.size
   require every at in 0..costs.size { is_scaled(costs[at], before[at], factor) }
   require are_allowed(before, payable) and are_rightly_closed(before, payable)
   claim are_allowed(costs, payable) and are_rightly_closed(costs, payable)
