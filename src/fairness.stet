@@ -25,6 +25,33 @@ pub spec fn Sharing.covers(self) -> Bool {
   }
 }
 
+// One payer bears a larger fraction than another only if the other couldn't take over even a cent.
+pub spec fn Sharing.is_even(self) -> Bool {
+  every a in 0..@taken.size {
+    every b in 0..@taken.size {
+      if @bears_more(a, b) { @is_cut_off(b, a) }
+    }
+  }
+}
+
+// Every cost that the payer may pay is paid in full, by payers who couldn't pay any other cost
+// instead, and `other` isn't one of them.
+pub spec fn Sharing.is_cut_off(self, payer: Int, other: Int) -> Bool {
+  any full: Subset {
+    @is_within(payer, full) and not @is_within(other, full) and @fills(full)
+  }
+}
+
+// The first payer's fraction is larger, and rounding each share to a cent can't account for that.
+pub spec fn Sharing.bears_more(self, a: Int, b: Int) -> Bool {
+  @taken.size == @offered.size
+    and 0 <= a < @taken.size
+    and 0 <= b < @taken.size
+    and @offered[a] > 0
+    and @offered[b] > 0
+    and (@taken[a] - 1) * @offered[b] >= (@taken[b] + 1) * @offered[a]
+}
+
 pub spec fn Sharing.fills(self, subset: Subset) -> Bool {
   @taken_within(subset) == subset.total(@costs)
 }

@@ -86,6 +86,10 @@ pub fn settle(books: Books, replies: [Reply]) -> Settlement fails Mistake {
     result.reserving(books).fits() and result.reserving(books).covers()
   }
 
+  claim if succeeds {
+    result.spending(books).is_even() and result.reserving(books).is_even()
+  }
+
   claim if succeeds { result.pledging(books).fits() }
 
   // The lemmas in promises.stet rest on this: replies reach a gift only through its donor's answer.

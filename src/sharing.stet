@@ -1,10 +1,10 @@
 // Shares costs fairly among offers of money, when each offer may pay only some of the costs.
 import ./fairness { Sharing }
 import ./money { Money }
-import ./network { Network }
+import ./network { Network, empty_has_no_room, full_costs_add_no_room }
 import ./subsets { Subset }
 
-part proofs/sharing
+part proofs/sharing, proofs/evenness
 
 // `payable` holds the positions of the costs that this money may pay.
 pub data Offer { amount: Money, payable: List<Size> }
@@ -33,7 +33,9 @@ pub fn share(costs: [Money], offers: [Offer], earlier: [Offer] = []) -> List<Mon
   claim result.size == offers.size
 
   claim described(costs, offers, result).fits() by { as_described(costs, offers, result) }
-  claim if earlier.is_empty() { described(costs, offers, result).covers() } by {
+  claim if earlier.is_empty() {
+    described(costs, offers, result).covers() and described(costs, offers, result).is_even()
+  } by {
     as_described(costs, offers, result)
   }
 
@@ -69,6 +71,7 @@ pub fn share(costs: [Money], offers: [Offer], earlier: [Offer] = []) -> List<Mon
   }
 
   share_among(edit network, everyone, proof_only(offers), edit shares)
+  proof evenly_described(costs, offers, everyone, network, shares)
   shares
 }
 
@@ -82,10 +85,14 @@ fn share_among(
   proved require is_group(group, offers, network) and is_uncharged(group, offers, shares)
   claim is_charged(group, offers, old network, network, old shares, shares)
   claim leaves_no_room(group, offers, network, shares)
+  claim is_bounded(group, offers, old network, network, shares)
+  claim is_evenly_charged(group, offers, network, shares)
 
+  proof empty_has_no_room(network)
   if group.is_empty() { return }
 
   fraction = average_fraction(network, group)
+  proof average_is_bounded(fraction, group, network)
   if split_at(fraction, network, group) is some((lighter, heavier)) {
     // The lighter pools are charged first, since their costs are all that they can pay.
     share_among(edit network, lighter, offers, edit shares)
@@ -93,9 +100,36 @@ fn share_among(
     spec had = shares
     share_among(edit network, heavier, offers, edit shares)
     proof room_only_falls(heavier, offers, between, network, had, shares)
+    proof halves_are_bounded(
+      fraction,
+      lighter,
+      heavier,
+      group,
+      offers,
+      old network,
+      between,
+      network,
+      old shares,
+      had,
+      shares,
+    )
+    proof halves_are_even(
+      fraction,
+      lighter,
+      heavier,
+      group,
+      offers,
+      old network,
+      between,
+      network,
+      had,
+      shares,
+    )
   } else {
     charge(edit network, group, fraction, offers, edit shares)
     proof even_group_fills_its_costs(fraction, group, old network, network)
+    proof bounds_carry_over(fraction, group, offers, shares)
+    proof fraction_separates(fraction, offers, shares)
   }
 }
 
@@ -164,13 +198,18 @@ fn split_at(fraction: Fraction, network: Network, group: [Pool]) -> (List<Pool>,
   proved require every pool in group { pool.cents > 0 and is_payer(pool, network) }
   proved require fraction.is_proper()
   claim if result is none { can_bear(fraction, group, network) }
+  claim if result is some((lighter, heavier)) {
+    adds_up(lighter, heavier, group)
+      and any full: Subset { is_split(fraction, full, lighter, heavier, network) }
+  }
+
   claim if result is some((lighter, heavier)) and group.all_distinct(pool => pool.payable) {
     is_division(lighter, heavier, group)
   }
 
   var trial = network.scaled(fraction.offered), is_even = true
   for at, pool in group {
-    invariant trial.payable == network.payable
+    invariant trial.payable == network.payable and has_tried(fraction, group[..at], network, trial)
     invariant every subset: Subset {
       if is_even {
         trial.room(subset)
@@ -185,8 +224,18 @@ fn split_at(fraction: Fraction, network: Network, group: [Pool]) -> (List<Pool>,
 
   if is_even { return none }
 
+  spec tried = trial
   var lighter = List<Pool>(), heavier = List<Pool>()
   for at, pool in group {
+    invariant trial.payable == network.payable and trial.closed().includes(tried.closed())
+    invariant every subset: Subset { trial.room(subset) == tried.room(subset) }
+    invariant every subset: Subset {
+      if subset.includes(trial.closed()) and tried.room(subset) == 0 {
+        lighter == group[..at].filter(each => subset.has_all(each.payable))
+          and heavier == group[..at].filter(each => not subset.has_all(each.payable))
+      }
+    }
+
     invariant if group.all_distinct(each => each.payable) {
       is_division(lighter, heavier, group[..at])
     }
@@ -194,6 +243,7 @@ fn split_at(fraction: Fraction, network: Network, group: [Pool]) -> (List<Pool>,
     if trial.has_room_for(pool.payer) { heavier.push(pool) } else { lighter.push(pool) }
   }
 
+  proof after_trying(fraction, lighter, heavier, group, network, trial)
   (lighter, heavier)
 }
 
@@ -211,12 +261,15 @@ fn charge(
   proved require fraction.is_proper()
   claim is_charged(group, offers, old network, network, old shares, shares)
   claim bear_at_least(fraction, group, offers, shares)
+    and bear_at_most(fraction, group, offers, shares)
   claim has_paid(fraction.used, group, old network, network)
 
   var odd_cents = fraction.used, remainders = List<Remainder>()
   for at, pool in group {
     invariant is_charged(group[..at], offers, old network, network, old shares, shares)
-    invariant bear_at_least(fraction, group[..at], offers, shares)
+    invariant are_rounded_down(fraction, group[..at], offers, shares)
+    invariant remainders.all_distinct(remainder => remainder.position)
+    invariant every remainder in remainders { is_left_over(remainder, fraction, offers) }
     invariant has_paid(fraction.used - odd_cents, group, old network, network)
     invariant every remainder in remainders {
       is_remainder(remainder, group[..at], offers, network)
@@ -227,7 +280,9 @@ fn charge(
     odd_cents -= due
   }
 
+  spec unsorted = remainders
   remainders.sort_by(remainder => (-remainder.size, remainder.position))
+  prove is_permutation(remainders, unsorted)
   round_up(edit network, remainders, odd_cents, proof_only(group), offers, edit shares)
 }
 
@@ -244,7 +299,7 @@ fn round_down(
   proved require fraction.is_proper()
   claim shares.size == offers.size and result >= 0
   claim every at, offer in offers {
-    if pool.has(offer) { is_at_least(fraction, shares[at], offer) }
+    if pool.has(offer) { is_rounded_down(fraction, shares[at], offer) }
   }
 
   claim every at, offer in offers {
@@ -257,18 +312,21 @@ fn round_down(
         + if subset.has_all(pool.payable) { result } else { 0 }
   }
 
-  claim every remainder in remainders {
-    (old remainders).has(remainder)
-      or (remainder.payer == pool.payer
-        and remainder.position < offers.size
-        and pool.has(offers[remainder.position]))
-  }
+  claim (old remainders).is_prefix_of(remainders)
+  claim are_remainders_of(
+    pool,
+    pool.members.size,
+    remainders[old remainders.size..],
+    fraction,
+    offers,
+  )
 
   var due = 0
   for done, member in pool.members {
-    invariant shares.size == offers.size and due >= 0
+    invariant shares.size == offers.size and due >= 0 and (old remainders).is_prefix_of(remainders)
+    invariant are_remainders_of(pool, done, remainders[old remainders.size..], fraction, offers)
     invariant every earlier in pool.members[..done] {
-      is_at_least(fraction, shares[earlier.position], offers[earlier.position])
+      is_rounded_down(fraction, shares[earlier.position], offers[earlier.position])
     }
 
     invariant every later in done..pool.members.size { shares[pool.members[later].position] == 0 }
@@ -306,11 +364,13 @@ fn round_up(
   proved require shares.size == offers.size
   proved require every remainder in remainders { is_remainder(remainder, group, offers, network) }
   claim is_charged(group, offers, old network, network, old shares, shares)
-  claim every at in 0..shares.size { shares[at] >= (old shares)[at] }
+  proved require remainders.all_distinct(remainder => remainder.position)
+  claim are_rounded_up(remainders, old shares, shares)
   claim has_paid(odd_cents, group, old network, network)
 
   var left = odd_cents
-  for remainder in remainders {
+  for at, remainder in remainders {
+    invariant are_rounded_up(remainders[..at], old shares, shares)
     invariant has_paid(odd_cents - left, group, old network, network)
     invariant is_charged(group, offers, old network, network, old shares, shares)
 

@@ -41,6 +41,11 @@ pub fn work_out(books: Books) -> Usage {
       and reserving(books, result.needs(), result.spent(), result.reserved()).covers()
   }
 
+  claim if has_unique_names(books) {
+    spending(books, result.spent()).is_even()
+      and reserving(books, result.needs(), result.spent(), result.reserved()).is_even()
+  }
+
   bills = books.bills.map(bill => bill.amount)
   for_bills = books.gifts.map(gift => offer_for_bills(books, gift))
   spent = sharing.share(bills, for_bills)

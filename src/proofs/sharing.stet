@@ -239,3 +239,52 @@ proof fn even_group_fills_its_costs(
     prove is_within(group, subset)
   }
 }
+
+// Rounding.
+
+spec fn is_rounded_down(fraction: Fraction, share: Money, offer: Offer) -> Bool {
+  is_at_least(fraction, share, offer)
+    and share.units * fraction.offered <= offer.amount.units * fraction.used
+}
+
+spec fn are_rounded_down(
+  fraction: Fraction,
+  group: [Pool],
+  offers: [Offer],
+  shares: [Money],
+) -> Bool {
+  shares.size == offers.size and every at, offer in offers {
+    if is_in(offer, group) { is_rounded_down(fraction, shares[at], offer) }
+  }
+}
+
+spec fn is_left_over(remainder: Remainder, fraction: Fraction, offers: [Offer]) -> Bool {
+  remainder.position < offers.size
+    and 0 < remainder.size < fraction.offered
+    and remainder.size == offers[remainder.position].amount.units * fraction.used % fraction.offered
+}
+
+// They belong to different ones of the pool's first `count` members.
+spec fn are_remainders_of(
+  pool: Pool,
+  count: Int,
+  remainders: [Remainder],
+  fraction: Fraction,
+  offers: [Offer],
+) -> Bool {
+  0 <= count <= pool.members.size
+    and remainders.all_distinct(remainder => remainder.position)
+    and every remainder in remainders {
+      remainder.payer == pool.payer
+        and is_left_over(remainder, fraction, offers)
+        and any at in 0..count { pool.members[at].position == remainder.position }
+    }
+}
+
+spec fn are_rounded_up(remainders: [Remainder], had: [Money], shares: [Money]) -> Bool {
+  shares.size == had.size and every at, share in shares {
+    share == had[at]
+      or (share.units == had[at].units + 1
+        and any remainder in remainders { remainder.position == at })
+  }
+}
