@@ -258,7 +258,8 @@ fn charge(
   edit shares: List<Money>,
 ) {
   proved require is_group(group, offers, network) and is_uncharged(group, offers, shares)
-  proved require fraction.is_proper()
+  proved require fraction.is_proper() and fraction.offered == group.sum(pool => pool.cents)
+  proved require can_bear(fraction, group, network)
   claim is_charged(group, offers, old network, network, old shares, shares)
   claim bear_at_least(fraction, group, offers, shares)
     and bear_at_most(fraction, group, offers, shares)
@@ -275,11 +276,20 @@ fn charge(
       is_remainder(remainder, group[..at], offers, network)
     }
 
+    invariant exact_shares_fit(fraction, group[at..], remainders, offers, network)
+    invariant odd_cents * fraction.offered
+      == fraction.used * group[at..].sum(each => each.cents) + remainders.sum(each => each.size)
+
+    spec before = network
+    spec earlier = remainders
     due = round_down(pool, fraction, offers, edit shares, edit remainders)
-    if network.pay(pool.payer, due) < due { panic("the exact shares fit, so smaller ones do") }
+    proof rounding_down_fits(fraction, group[at..], due, earlier, remainders, offers, before)
+    _paid = network.pay(pool.payer, due)
+    prove _paid == due  // The exact shares fit, so smaller ones do.
     odd_cents -= due
   }
 
+  proof odd_cents_fit(fraction, odd_cents, remainders, offers, network)
   spec unsorted = remainders
   remainders.sort_by(remainder => (-remainder.size, remainder.position))
   prove is_permutation(remainders, unsorted)
@@ -321,10 +331,15 @@ fn round_down(
     offers,
   )
 
+  claim result * fraction.offered + remainders[old remainders.size..].sum(each => each.size)
+    == fraction.used * pool.cents
+
   var due = 0
   for done, member in pool.members {
     invariant shares.size == offers.size and due >= 0 and (old remainders).is_prefix_of(remainders)
     invariant are_remainders_of(pool, done, remainders[old remainders.size..], fraction, offers)
+    invariant due * fraction.offered + remainders[old remainders.size..].sum(each => each.size)
+      == fraction.used * pool.members[..done].sum(each => each.cents)
     invariant every earlier in pool.members[..done] {
       is_rounded_down(fraction, shares[earlier.position], offers[earlier.position])
     }
@@ -363,8 +378,12 @@ fn round_up(
 ) {
   proved require shares.size == offers.size
   proved require every remainder in remainders { is_remainder(remainder, group, offers, network) }
-  claim is_charged(group, offers, old network, network, old shares, shares)
   proved require remainders.all_distinct(remainder => remainder.position)
+  proved require every subset: Subset {
+    odd_cents <= network.room(subset) + count_outside(subset, remainders, offers)
+  }
+
+  claim is_charged(group, offers, old network, network, old shares, shares)
   claim are_rounded_up(remainders, old shares, shares)
   claim has_paid(odd_cents, group, old network, network)
 
@@ -373,6 +392,11 @@ fn round_up(
     invariant are_rounded_up(remainders[..at], old shares, shares)
     invariant has_paid(odd_cents - left, group, old network, network)
     invariant is_charged(group, offers, old network, network, old shares, shares)
+    invariant every subset: Subset {
+      if subset.includes(network.closed()) {
+        left <= network.room(subset) + count_outside(subset, remainders[at..], offers)
+      }
+    }
 
     if left > 0 and network.pay(remainder.payer, 1) == 1 {
       spec before = shares
@@ -382,5 +406,6 @@ fn round_up(
     }
   }
 
-  if left > 0 { panic("the exact shares fit, so some rounding of them does") }
+  // The exact shares fit, so some rounding of them does.
+  prove left <= network.room(network.closed())
 }
