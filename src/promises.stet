@@ -29,6 +29,9 @@ pub proof fn what_waits_can_be_reclaimed(books: Books, early: [Reply], late: [Re
       second.returned() == wait.amount
     }
   }
+
+  // Naming the answer keeps this proof quick.
+  prove answer_about(books.gifts[at], late) == :chose(:refund)
 }
 
 // A gift is never charged more than the bills that it could have paid.

@@ -15,6 +15,17 @@ test "no group of gifts is charged more than the bills that it could have paid" 
     == settled.purposes.sum(each => each.spent_from_gifts)
 }
 
+test "what gifts are said to have paid for some purposes came from gifts for them" (drawn: Drawn) {
+  settled = drawn.settled()
+  for subset in 0..1 << 3 {
+    purposes = [0, 1, 2].filter(at => (subset >> at) % 2 == 1)
+    bills = drawn.bills.filter(bill => purposes.has(bill.purpose))
+    group = [0, 1, 2, 3, 4].filter(at => bills.any(bill => drawn.could_pay(drawn.gifts[at], bill)))
+    expect purposes.sum(at => settled.purposes[at].spent_from_gifts)
+      <= group.sum(at => settled.gifts[at].spent)
+  }
+}
+
 test "no group of gifts has more reserved than its own purposes still need" (drawn: Drawn) {
   settled = drawn.settled()
   for subset in 0..1 << 5 {

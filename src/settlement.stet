@@ -8,7 +8,7 @@ import ./fates { Fate }
 import ./funding { PledgeOutcome, PurposeOutcome }
 import ./mistakes { Mistake }
 import ./money { Money }
-import ./soundness { are_sound, is_sound }
+import ./soundness { are_sound, billed_cents, is_sound }
 import ./usage
 
 // Each list is in the order of the books.
@@ -92,6 +92,18 @@ pub fn settle(books: Books, replies: [Reply]) -> Settlement fails Mistake {
 
   claim if succeeds { result.pledging(books).fits() }
 
+  // What the work needs is reckoned from `spent_from_gifts`.
+  claim if succeeds {
+    every each in result.purposes {
+      each.spent_from_gifts.units <= billed_cents(each.purpose.name, books)
+    }
+  }
+
+  claim if succeeds {
+    result.purposes.sum(each => each.spent_from_gifts.units)
+      == result.gifts.sum(each => each.spent.units)
+  }
+
   // The lemmas in promises.stet rest on this: replies reach a gift only through its donor's answer.
   claim if succeeds {
     every at in 0..books.gifts.size {
@@ -119,6 +131,8 @@ pub fn settle(books: Books, replies: [Reply]) -> Settlement fails Mistake {
   settled = Settlement { gifts, pledges: funded.pledges, purposes: funded.purposes }
   prove settled.gifts.map(each => each.spent) == used.spent()
   prove settled.gifts.map(each => each.reserved) == used.reserved()
+  prove settled.purposes.map(each => each.spent_from_gifts.units)
+    == used.purposes.map(each => each.spent_from_gifts.units)
   prove settled.needs() == used.needs()
   settled
 }

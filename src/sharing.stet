@@ -30,7 +30,7 @@ pub spec fn described(costs: [Money], offers: [Offer], shares: [Money]) -> Shari
 //
 // The offers' total, in cents, has to fit in an Int.
 pub fn share(costs: [Money], offers: [Offer], earlier: [Offer] = []) -> List<Money> {
-  claim result.size == offers.size
+  claim result.size == offers.size and every at, offer in offers { result[at] <= offer.amount }
 
   claim described(costs, offers, result).fits() by { as_described(costs, offers, result) }
   claim if earlier.is_empty() {
@@ -84,6 +84,10 @@ fn share_among(
 ) {
   proved require is_group(group, offers, network) and is_uncharged(group, offers, shares)
   claim is_charged(group, offers, old network, network, old shares, shares)
+  claim every at, offer in offers {
+    if is_in(offer, group) { shares[at] <= offer.amount }
+  }
+
   claim leaves_no_room(group, offers, network, shares)
   claim is_bounded(group, offers, old network, network, shares)
   claim is_evenly_charged(group, offers, network, shares)
@@ -136,6 +140,8 @@ fn share_among(
 // Returns how much of each cost the offers can pay. If they fall short, every cost is paid the same
 // fraction of itself, as nearly as the offers allow.
 pub fn coverage(costs: [Money], offers: [Offer]) -> List<Money> {
+  claim result.size == costs.size and every at, cost in costs { result[at] <= cost }
+
   // This is the same problem the other way around: the pools are shared out among the costs.
   pools = pools_of(offers, 0)
   var reversed = costs.map(amount => Offer { amount, payable: [] })

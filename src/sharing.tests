@@ -160,3 +160,19 @@ test "the costs that are covered can be paid by the shares that are taken" (
   for at, cost in costs { expect covered[at] <= cost }
   expect is_payable(shares.map(amount => amount.units), covered, offers)
 }
+
+test "a shortfall is spread as the model spreads it, to the cent" (
+  amounts: [Small; 3],
+  samples: [Sample; 5],
+) {
+  costs = amounts.map(cents => money.from_cents(cents))
+  offers = offers_from(samples)
+  reversed = List.filled_by(3, cost => {
+    payers: List<Size> = [0, 1, 2, 3, 4]
+    offer(costs[cost], payers.filter(at => samples[at].may_pay[cost]))
+  })
+
+  var expected = List.filled(3, 0)
+  raise_evenly((1 << 3) - 1, offers.map(each => each.amount), reversed, edit expected)
+  expect coverage(costs, offers).map(amount => amount.units) == expected
+}

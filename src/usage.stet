@@ -4,7 +4,7 @@ import ./books { Bill, Books, Gift, Wording }
 import ./charges { bills_payable, need_of, purposes_payable, reserving, spending }
 import ./money { Money }
 import ./sharing { Offer }
-import ./soundness { has_unique_names }
+import ./soundness { billed_cents, has_unique_names }
 
 // `gifts` and `purposes` are in the order of the books.
 pub data Usage { gifts: List<GiftUsage>, purposes: List<PurposeUsage> }
@@ -29,7 +29,11 @@ pub fn work_out(books: Books) -> Usage {
   claim result.purposes.size == books.purposes.size
   claim every at, part in result.purposes {
     part.needed.units == need_of(books.purposes[at], part.spent_from_gifts)
+      and part.spent_from_gifts.units <= billed_cents(books.purposes[at].name, books)
   }
+
+  claim result.purposes.sum(part => part.spent_from_gifts.units)
+    == result.spent().sum(amount => amount.units)
 
   claim if has_unique_names(books) {
     spending(books, result.spent()).fits()
@@ -50,6 +54,11 @@ pub fn work_out(books: Books) -> Usage {
   for_bills = books.gifts.map(gift => offer_for_bills(books, gift))
   spent = sharing.share(bills, for_bills)
   purposes = usage_by_purpose(books, sharing.coverage(bills, for_bills))
+
+  // Otherwise a bill would be reserved for again, or one that the parish paid would be forgotten.
+  if purposes.sum(purpose => purpose.spent_from_gifts) != spent.sum() {
+    panic("the gifts pay the same total, whether it's counted by gift or by purpose")
+  }
 
   for_work = List.filled_by(books.gifts.size, at => {
     offer_for_work(books, books.gifts[at].wording, books.gifts[at].amount - spent[at])
@@ -107,9 +116,29 @@ fn could_have_paid(gift: Gift, wording: Wording, bill: Bill) -> Bool {
 
 // `covered` is how much of each bill the gifts paid.
 fn usage_by_purpose(books: Books, covered: [Money]) -> List<PurposeUsage> {
+  proved require covered.size == books.bills.size
+  proved require every at, bill in books.bills { covered[at] <= bill.amount }
+  claim result.size == books.purposes.size and every at, part in result {
+    part.needed.units == need_of(books.purposes[at], part.spent_from_gifts)
+      and part.spent_from_gifts.units <= billed_cents(books.purposes[at].name, books)
+  }
+
   books.purposes.map(purpose => {
     spent_from_gifts =
       positions(books.bills, bill => bill.purpose == purpose.name).sum(at => covered[at])
+    prove spent_from_gifts.units <= billed_cents(purpose.name, books) by {
+      prove every count in 0..=books.bills.size {
+        range_list(0, count)
+            .filter(at => books.bills[at].purpose == purpose.name)
+            .sum(at => covered[at].units)
+          <= books.bills[..count]
+            .filter(bill => bill.purpose == purpose.name)
+            .sum(bill => bill.amount.units)
+      }
+
+      prove books.bills[..books.bills.size] == books.bills
+    }
+
     needed: Money = match purpose.plan {
       :going_ahead(cost) => cost - spent_from_gifts
       :canceled | :other_fund => 0
