@@ -1,3 +1,4 @@
+import ./appeals { Drawn }
 import ./samples { parish }
 
 const kitchen: [u8] = embed "../examples/kitchen.csv"
@@ -70,4 +71,62 @@ test "a mistake is traced to its line" {
   mistake = Mistake { kind: :bill, position: 1, problem: :unknown_purpose("x") }
   expect parse("bill,roof,5\n\npurpose,roof,9\nbill,x,5").locate(mistake)
     == BadLine { line: 4, message: `there's no purpose named "x"` }
+}
+
+fn date_cell(date: time.Date?) -> Text {
+  if date is some(day) { "{day}" } else { "" }
+}
+
+fn written(books: Books, replies: [Reply]) -> Text {
+  var rows = List<Text>()
+  for purpose in books.purposes {
+    plan = match purpose.plan {
+      :going_ahead(cost) => cost.text()
+      :canceled => "canceled"
+      :other_fund => "fund"
+    }
+
+    rows.push("purpose,{purpose.name},{plan}")
+  }
+
+  for wording in books.wordings {
+    clause: Text = match wording.if_unused {
+      :ask_donor => "ask"
+      :refund => "refund"
+      :transfer(to) => "transfer,{to}"
+    }
+
+    rows.push("wording,{wording.name},{wording.purposes.join(";")},{clause}")
+  }
+
+  for gift in books.gifts {
+    donor = gift.donor else ""
+    rows.push("gift,{gift.id},{donor},{gift.amount},{gift.wording},{date_cell(gift.received)}")
+  }
+
+  for bill in books.bills {
+    rows.push("bill,{bill.purpose},{bill.amount},{date_cell(bill.paid)}")
+  }
+
+  for each in books.pledges {
+    rows.push("pledge,{each.donor},{each.amount},{each.wording}")
+  }
+
+  for reply in replies {
+    choice: Text = match reply.choice {
+      :refund => "refund"
+      :transfer(to) => "transfer,{to}"
+      :split(to, up_to) => "split,{to},{up_to}"
+    }
+
+    rows.push("reply,{reply.donor},{reply.gift else ""},{choice}")
+  }
+
+  rows.join("\n")
+}
+
+test "an appeal reads back as it was written" (drawn: Drawn) {
+  sheet = parse(written(drawn.books(), drawn.all_replies()))
+  expect sheet.books == drawn.books()
+  expect sheet.replies == drawn.all_replies()
 }

@@ -1,0 +1,60 @@
+// The treasurer acts on what's printed, so these tests read the report back.
+import ./appeals { Drawn }
+import ./refunds { RefundPaid }
+
+// The first `count` words of each row under a title.
+fn rows_under(title: Str, count: Size, report: Str) -> List<Text> {
+  section = report.split_text("\n\n").first_where(part => part.starts_with(title))
+    else panic("the report has every section")
+  section.lines()[min(2, section.lines().size)..]
+    .map(row => row.words().list().first_items(count).join(" "))
+}
+
+test "each amount is printed beside its own gift, in the right section" (
+  drawn: Drawn,
+  is_paid: [Bool; 5],
+) {
+  settled = drawn.settled()
+  var paid = List<RefundPaid>(), gifts = List<Text>()
+  var returned = List<Text>(), moved = List<Text>(), waiting = List<Text>()
+  for at, each in settled.gifts {
+    whose = "{each.gift.id} {each.gift.donor else "(anonymous)"}"
+    gifts.push(
+      "{whose} {each.gift.amount} {each.spent} {each.returned()} {each.transferred()} {each.held()}"
+    )
+    if each.fate.transfer is some(transfer) {
+      moved.push("{whose} {transfer.amount} {transfer.to} the {transfer.allowed_by.name}")
+    }
+
+    if each.fate.wait is some(wait) { waiting.push("{whose} {wait.amount}") }
+    if each.returned() > 0 {
+      returned.push("{whose} {each.returned()} {if is_paid[at] { "paid" } else { "to pay" }}")
+      if is_paid[at] {
+        paid.push(RefundPaid { gift: each.gift.id, amount: each.returned() })
+      }
+    }
+  }
+
+  report = text(settled, refunds.list(settled, paid))
+  expect rows_under("Gifts", 7, report)[..gifts.size] == gifts
+  expect rows_under("Refunds", 5, report) == returned
+  expect rows_under("Transfers", 6, report) == moved
+  expect rows_under("Waiting", 3, report) == waiting
+}
+
+test "each pledge and purpose is printed with its own figures" (drawn: Drawn) {
+  settled = drawn.settled()
+  report = text(settled, [])
+  expect rows_under("Pledges", 5, report) == settled.pledges.map(each => {
+    "P {each.pledge.wording} {each.pledge.amount} {each.released} {each.due}"
+  })
+
+  rows = rows_under("Purposes", 8, report)
+  expect rows.size == settled.purposes.size
+  for at, each in settled.purposes {
+    expect rows[at].starts_with(each.purpose.name)
+      and rows[at].ends_with(
+        " {each.billed} {each.spent_from_gifts} {each.transferred_in} {each.shortfall} {each.surplus}"
+      )
+  }
+}
