@@ -162,3 +162,20 @@ test "all of a donor's gifts together move no more than the donor allowed" (draw
     expect moved.sum(transfer => transfer.amount.units) <= allowed
   }
 }
+
+// The proofs say nothing of a call that panics, as one would if a number overflowed.
+test "an appeal near the largest total is settled like a small one" (drawn: Drawn) {
+  factor = Int.max_value() / 3200  // No drawn appeal comes to more than 3,200 cents.
+  var books = drawn.books()
+  for edit gift in books.gifts { gift.amount *= factor }
+  for edit bill in books.bills { bill.amount *= factor }
+  for edit pledge in books.pledges { pledge.amount *= factor }
+  for edit purpose in books.purposes {
+    if purpose.plan is :going_ahead(cost) { purpose.plan = :going_ahead(cost * factor) }
+  }
+
+  small = drawn.settled()
+  for at, large in settle(books, drawn.all_replies()).gifts {
+    expect (large.spent.units - small.gifts[at].spent.units * factor).abs() <= factor
+  }
+}
