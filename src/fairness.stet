@@ -9,6 +9,8 @@ pub spec data Sharing {
   taken: List<Int>,
 }
 
+pub spec fn Sharing.is_fair(self) -> Bool { @fits() and @covers() and @is_even() }
+
 // Pick any of the costs. The payers who may pay no others are charged no more than those come to.
 // So nothing is charged for a cost that it may not pay, and no cost is charged twice.
 pub spec fn Sharing.fits(self) -> Bool {

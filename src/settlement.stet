@@ -47,6 +47,9 @@ pub fn settle(books: Books, replies: [Reply]) -> Settlement fails Mistake {
   claim succeeds == (are_sound(books) and every reply in replies { is_sound(reply, books) })
   claim if succeeds { result.gifts.size == books.gifts.size }
   claim if succeeds { result.gifts.all_distinct(outcome => outcome.gift.id) }
+  claim if succeeds { result.purposes.map(each => each.purpose) == books.purposes }
+
+  // The rules are numbered as in NOTES.md. This is rule 1.
   claim if succeeds {
     every at, outcome in result.gifts {
       outcome.gift == books.gifts[at]
@@ -55,42 +58,30 @@ pub fn settle(books: Books, replies: [Reply]) -> Settlement fails Mistake {
     }
   }
 
+  // Rule 2, and where else the unused part has to go.
   claim if succeeds {
-    every outcome in result.gifts { transfer_is_permitted(outcome, books, replies) }
-  }
-
-  claim if succeeds {
-    every outcome in result.gifts { wording_is_kept(outcome, books, replies) }
-  }
-
-  claim if succeeds {
-    every outcome in result.gifts { choice_is_followed(outcome, books, replies) }
-  }
-
-  claim if succeeds {
-    every outcome in result.gifts { refund_is_wanted(outcome, books, replies) }
-  }
-
-  claim if succeeds {
-    result.pledges.size == books.pledges.size and every at, outcome in result.pledges {
-      outcome.pledge == books.pledges[at] and outcome.due <= books.pledges[at].amount
+    every outcome in result.gifts {
+      transfer_is_permitted(outcome, books, replies)
+        and wording_is_kept(outcome, books, replies)
+        and choice_is_followed(outcome, books, replies)
+        and refund_is_wanted(outcome, books, replies)
     }
   }
 
-  claim if succeeds { result.purposes.map(each => each.purpose) == books.purposes }
+  // Rules 4, 5 and 6.
   claim if succeeds {
-    result.spending(books).fits() and result.spending(books).covers()
+    result.spending(books).is_fair() and result.reserving(books).is_fair()
   }
 
-  claim if succeeds {
-    result.reserving(books).fits() and result.reserving(books).covers()
-  }
-
-  claim if succeeds {
-    result.spending(books).is_even() and result.reserving(books).is_even()
-  }
-
+  // Rule 7.
   claim if succeeds { result.pledging(books).fits() }
+  claim if succeeds {
+    result.pledges.size == books.pledges.size and every at, outcome in result.pledges {
+      outcome.pledge == books.pledges[at]
+        and outcome.due <= books.pledges[at].amount
+        and outcome.due + outcome.released == books.pledges[at].amount
+    }
+  }
 
   // What the work needs is reckoned from `spent_from_gifts`.
   claim if succeeds {
@@ -104,7 +95,8 @@ pub fn settle(books: Books, replies: [Reply]) -> Settlement fails Mistake {
       == result.gifts.sum(each => each.spent.units)
   }
 
-  // The lemmas in promises.stet rest on this: replies reach a gift only through its donor's answer.
+  // Rule 3 is in promises.stet, and rests on this: replies reach a gift only through its donor's
+  // answer.
   claim if succeeds {
     every at in 0..books.gifts.size {
       result.gifts[at].spent == usage.work_out(books).gifts[at].spent

@@ -36,18 +36,8 @@ pub fn work_out(books: Books) -> Usage {
     == result.spent().sum(amount => amount.units)
 
   claim if has_unique_names(books) {
-    spending(books, result.spent()).fits()
-      and reserving(books, result.needs(), result.spent(), result.reserved()).fits()
-  }
-
-  claim if has_unique_names(books) {
-    spending(books, result.spent()).covers()
-      and reserving(books, result.needs(), result.spent(), result.reserved()).covers()
-  }
-
-  claim if has_unique_names(books) {
-    spending(books, result.spent()).is_even()
-      and reserving(books, result.needs(), result.spent(), result.reserved()).is_even()
+    spending(books, result.spent()).is_fair()
+      and reserving(books, result.needs(), result.spent(), result.reserved()).is_fair()
   }
 
   bills = books.bills.map(bill => bill.amount)
@@ -126,19 +116,7 @@ fn usage_by_purpose(books: Books, covered: [Money]) -> List<PurposeUsage> {
   books.purposes.map(purpose => {
     spent_from_gifts =
       positions(books.bills, bill => bill.purpose == purpose.name).sum(at => covered[at])
-    prove spent_from_gifts.units <= billed_cents(purpose.name, books) by {
-      prove every count in 0..=books.bills.size {
-        range_list(0, count)
-            .filter(at => books.bills[at].purpose == purpose.name)
-            .sum(at => covered[at].units)
-          <= books.bills[..count]
-            .filter(bill => bill.purpose == purpose.name)
-            .sum(bill => bill.amount.units)
-      }
-
-      prove books.bills[..books.bills.size] == books.bills
-    }
-
+    proof covered_is_within_bills(books.bills, covered, purpose.name)
     needed: Money = match purpose.plan {
       :going_ahead(cost) => cost - spent_from_gifts
       :canceled | :other_fund => 0
@@ -157,4 +135,19 @@ fn positions<T>(items: [T], is_wanted: fn(T) -> Bool) -> List<Size> {
   }
 
   found
+}
+
+proof fn covered_is_within_bills(bills: [Bill], covered: [Money], purpose: Str) {
+  require covered.size == bills.size, every at, bill in bills { covered[at] <= bill.amount }
+  claim range_list(0, bills.size)
+      .filter(at => bills[at].purpose == purpose)
+      .sum(at => covered[at].units)
+    <= bills.filter(bill => bill.purpose == purpose).sum(bill => bill.amount.units)
+
+  prove every count in 0..=bills.size {
+    range_list(0, count).filter(at => bills[at].purpose == purpose).sum(at => covered[at].units)
+      <= bills[..count].filter(bill => bill.purpose == purpose).sum(bill => bill.amount.units)
+  }
+
+  prove bills[..bills.size] == bills
 }

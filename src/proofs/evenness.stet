@@ -282,67 +282,67 @@ proof fn halves_are_bounded(
   heavier: [Pool],
   group: [Pool],
   offers: [Offer],
-  before: Network,
-  between: Network,
-  after: Network,
-  at_first: [Money],
-  had: [Money],
-  shares: [Money],
+  start: Stage,
+  middle: Stage,
+  end: Stage,
 ) {
-  require fraction.is_proper() and is_average(fraction, group, before)
-  require is_group(group, offers, before)
+  require fraction.is_proper() and is_average(fraction, group, start.network)
+  require is_group(group, offers, start.network)
     and is_division(lighter, heavier, group)
     and adds_up(lighter, heavier, group)
-  require any full: Subset { is_split(fraction, full, lighter, heavier, before) }
-  require is_charged(lighter, offers, before, between, at_first, had)
-  require is_charged(heavier, offers, between, after, had, shares)
-  require is_bounded(lighter, offers, before, between, had)
-  require is_bounded(heavier, offers, between, after, shares)
-  claim bear_at_most(fraction, lighter, offers, shares)
-    and bear_at_least(fraction, heavier, offers, shares)
-  claim is_bounded(group, offers, before, after, shares)
+  require any full: Subset { is_split(fraction, full, lighter, heavier, start.network) }
+  require is_charged(lighter, offers, start.network, middle.network, start.shares, middle.shares)
+  require is_charged(heavier, offers, middle.network, end.network, middle.shares, end.shares)
+  require is_bounded(lighter, offers, start.network, middle.network, middle.shares)
+  require is_bounded(heavier, offers, middle.network, end.network, end.shares)
+  claim bear_at_most(fraction, lighter, offers, end.shares)
+    and bear_at_least(fraction, heavier, offers, end.shares)
+  claim is_bounded(group, offers, start.network, end.network, end.shares)
 
   prove every full: Subset {
-    if is_split(fraction, full, lighter, heavier, before) {
-      bear_at_most(fraction, lighter, offers, shares)
-        and bear_at_least(fraction, heavier, offers, shares)
-        and is_bounded(group, offers, before, after, shares)
+    if is_split(fraction, full, lighter, heavier, start.network) {
+      bear_at_most(fraction, lighter, offers, end.shares)
+        and bear_at_least(fraction, heavier, offers, end.shares)
+        and is_bounded(group, offers, start.network, end.network, end.shares)
     }
   } by {
-    prove between.room(full) == 0 and bear_at_most(fraction, lighter, offers, shares)
-    after_lighter(fraction, full, lighter, heavier, group, offers, before, between, at_first, had)
-    prove bear_at_least(fraction, heavier, offers, shares)
-    average_is_bounded(fraction, group, before)
-    bounds_carry_over(fraction, lighter, offers, shares)
-    bounds_carry_over(fraction, heavier, offers, shares)
+    prove middle.network.room(full) == 0 and bear_at_most(fraction, lighter, offers, end.shares)
+    after_lighter(
+      fraction, full, lighter, heavier, group, offers, start.network, middle.network, start.shares,
+      middle.shares,
+    )
+    prove bear_at_least(fraction, heavier, offers, end.shares)
+    average_is_bounded(fraction, group, start.network)
+    bounds_carry_over(fraction, lighter, offers, end.shares)
+    bounds_carry_over(fraction, heavier, offers, end.shares)
     prove every offer in offers {
       is_in(offer, group) == (is_in(offer, lighter) or is_in(offer, heavier))
     }
 
     prove every at, offer in offers {
-      if is_in(offer, lighter) { shares[at] == had[at] }
+      if is_in(offer, lighter) { end.shares[at] == middle.shares[at] }
     }
 
     prove every low: Fraction {
-      if low.is_proper() and can_bear(low, group, before) {
-        bear_at_least(low, group, offers, shares)
+      if low.is_proper() and can_bear(low, group, start.network) {
+        bear_at_least(low, group, offers, end.shares)
       }
     } by {
       prove every subset: Subset { cents_within(subset, lighter) <= cents_within(subset, group) }
-      prove can_bear(low, lighter, before)
-      prove bear_at_least(low, lighter, offers, had)
-      prove bear_at_least(low, heavier, offers, shares)
+      prove can_bear(low, lighter, start.network)
+      prove bear_at_least(low, lighter, offers, middle.shares)
+      prove bear_at_least(low, heavier, offers, end.shares)
     }
 
     prove every high: Fraction {
       every whole: Subset {
-        if high.is_proper() and can_fill(high, whole, group, before) {
-          bear_at_most(high, group, offers, shares) and after.room(whole) == 0
+        if high.is_proper() and can_fill(high, whole, group, start.network) {
+          bear_at_most(high, group, offers, end.shares) and end.network.room(whole) == 0
         }
       }
     } by {
-      prove bear_at_most(high, lighter, offers, shares)
-      prove bear_at_most(high, heavier, offers, shares)
+      prove bear_at_most(high, lighter, offers, end.shares)
+      prove bear_at_most(high, heavier, offers, end.shares)
     }
   }
 }
@@ -353,28 +353,26 @@ proof fn halves_are_even(
   heavier: [Pool],
   group: [Pool],
   offers: [Offer],
-  before: Network,
-  between: Network,
-  after: Network,
-  had: [Money],
-  shares: [Money],
+  start: Stage,
+  middle: Stage,
+  end: Stage,
 ) {
   require fraction.is_proper() and is_division(lighter, heavier, group)
-  require any full: Subset { is_split(fraction, full, lighter, heavier, before) }
-  require is_bounded(lighter, offers, before, between, had)
-  require is_charged(heavier, offers, between, after, had, shares)
-  require every subset: Subset { after.room(subset) <= between.room(subset) }
-  require bear_at_most(fraction, lighter, offers, shares)
-    and bear_at_least(fraction, heavier, offers, shares)
-  require is_evenly_charged(lighter, offers, between, had)
-    and is_evenly_charged(heavier, offers, after, shares)
-  claim is_evenly_charged(group, offers, after, shares)
+  require any full: Subset { is_split(fraction, full, lighter, heavier, start.network) }
+  require is_bounded(lighter, offers, start.network, middle.network, middle.shares)
+  require is_charged(heavier, offers, middle.network, end.network, middle.shares, end.shares)
+  require every subset: Subset { end.network.room(subset) <= middle.network.room(subset) }
+  require bear_at_most(fraction, lighter, offers, end.shares)
+    and bear_at_least(fraction, heavier, offers, end.shares)
+  require is_evenly_charged(lighter, offers, middle.network, middle.shares)
+    and is_evenly_charged(heavier, offers, end.network, end.shares)
+  claim is_evenly_charged(group, offers, end.network, end.shares)
 
-  fraction_separates(fraction, offers, shares)
+  fraction_separates(fraction, offers, end.shares)
   prove every a in 0..offers.size {
     every b in 0..offers.size {
       if is_in(offers[a], heavier) and is_in(offers[b], lighter) {
-        is_cut_off(offers[b], offers[a], after)
+        is_cut_off(offers[b], offers[a], end.network)
       }
     }
   }
@@ -383,13 +381,13 @@ proof fn halves_are_even(
     every b in 0..offers.size {
       if is_in(offers[a], lighter)
           and is_in(offers[b], lighter)
-          and bears_more(a, b, offers, shares) {
-        is_cut_off(offers[b], offers[a], after)
+          and bears_more(a, b, offers, end.shares) {
+        is_cut_off(offers[b], offers[a], end.network)
       }
     }
   } by {
-    prove bears_more(a, b, offers, had)
-    prove is_cut_off(offers[b], offers[a], between)
+    prove bears_more(a, b, offers, middle.shares)
+    prove is_cut_off(offers[b], offers[a], middle.network)
   }
 }
 
@@ -428,4 +426,63 @@ proof fn evenly_described(
       }
     }
   }
+}
+
+// The induction that `share_among` makes, and its two cases.
+
+spec data Stage { network: Network, shares: List<Money> }
+
+spec fn stage(network: Network, shares: [Money]) -> Stage { Stage { network, shares } }
+
+spec fn is_shared(group: [Pool], offers: [Offer], start: Stage, end: Stage) -> Bool {
+  is_charged(group, offers, start.network, end.network, start.shares, end.shares)
+    and (every at, offer in offers {
+      if is_in(offer, group) { end.shares[at] <= offer.amount }
+    })
+    and leaves_no_room(group, offers, end.network, end.shares)
+    and is_bounded(group, offers, start.network, end.network, end.shares)
+    and is_evenly_charged(group, offers, end.network, end.shares)
+}
+
+proof fn even_group_is_shared(
+  fraction: Fraction,
+  group: [Pool],
+  offers: [Offer],
+  start: Stage,
+  end: Stage,
+) {
+  require is_group(group, offers, start.network) and fraction.is_proper()
+  require is_average(fraction, group, start.network) and can_bear(fraction, group, start.network)
+  require is_charged(group, offers, start.network, end.network, start.shares, end.shares)
+  require has_paid(fraction.used, group, start.network, end.network)
+  require bear_at_least(fraction, group, offers, end.shares)
+  require bear_at_most(fraction, group, offers, end.shares)
+  claim is_shared(group, offers, start, end)
+
+  average_is_bounded(fraction, group, start.network)
+  even_group_fills_its_costs(fraction, group, start.network, end.network)
+  bounds_carry_over(fraction, group, offers, end.shares)
+  fraction_separates(fraction, offers, end.shares)
+}
+
+proof fn halves_are_shared(
+  fraction: Fraction,
+  lighter: [Pool],
+  heavier: [Pool],
+  group: [Pool],
+  offers: [Offer],
+  start: Stage,
+  middle: Stage,
+  end: Stage,
+) {
+  require is_group(group, offers, start.network) and is_uncharged(group, offers, start.shares)
+  require fraction.is_proper() and is_average(fraction, group, start.network)
+  require is_division(lighter, heavier, group) and adds_up(lighter, heavier, group)
+  require any full: Subset { is_split(fraction, full, lighter, heavier, start.network) }
+  require is_shared(lighter, offers, start, middle) and is_shared(heavier, offers, middle, end)
+  claim is_shared(group, offers, start, end)
+
+  room_only_falls(heavier, offers, middle.network, end.network, middle.shares, end.shares)
+  halves_are_bounded(fraction, lighter, heavier, group, offers, start, middle, end)
+  halves_are_even(fraction, lighter, heavier, group, offers, start, middle, end)
 }
