@@ -71,6 +71,4 @@ pub proof fn one_payer_fits(sharing: Sharing, payer: Int, subset: Subset) {
   require sharing.fits(), every cents in sharing.taken { cents >= 0 }
   require 0 <= payer < sharing.taken.size and sharing.is_within(payer, subset)
   claim sharing.taken[payer] <= subset.total(sharing.costs)
-
-  prove sharing.taken[payer] <= sharing.taken_within(subset)
 }

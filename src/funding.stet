@@ -79,7 +79,6 @@ pub fn work_out(books: Books, used: Usage, transfers: [Transfer]) -> Funding {
     }
   })
 
-  prove pledges.map(each => each.due) == due
   Funding { pledges, purposes }
 }
 

@@ -92,8 +92,6 @@ pub fn Network.pay(edit self, payer: Size, amount: i128) -> i128 {
 
   var left = amount
   while left > 0 {
-    invariant @closed().includes((old self).closed())
-    invariant @payable == old @payable and left <= amount and (amount < 0 or left >= 0)
     invariant every subset: Subset {
       @room(subset)
         == (old self).room(subset) - if @confines(payer, subset) { amount - left } else { 0 }
@@ -130,7 +128,6 @@ pub fn Network.scaled(self, factor: Int) -> Network {
 
   var network = copy self
   for at, edit cost in network.costs {
-    invariant every done in 0..at { is_scaled(network.costs[done], @costs[done], factor) }
     invariant every later in at..@costs.size { identical(network.costs[later], @costs[later]) }
 
     cost.scale(factor)
@@ -225,7 +222,7 @@ fn Network.unpaid_cost_of(edit self, payer: Size) -> Size? {
 fn chain_ending_in(last: Move, reached: [Move?]) -> List<Move> {
   claim result.size > 0 and result[0] == last and result[result.size - 1].leaves is none
   claim follows(result, reached)
-  claim result.all_distinct(move => move.leaves) by { never_doubles_back(result, reached) }
+  claim result.all_distinct(move => move.leaves)
 
   var chain: List<Move> = [last]
   while chain[chain.size - 1].leaves is some(cost) {

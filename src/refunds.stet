@@ -43,19 +43,13 @@ fn check_paid(settled: Settlement, paid: [RefundPaid]) -> Set<Text> {
   claim if has_distinct_ids(settled) { succeeds == all_stand(paid, settled) }
 
   returned = Map.of(settled.gifts, outcome => (outcome.gift.id, outcome.returned()))
-  prove if has_distinct_ids(settled) {
-    every outcome in settled.gifts { returned.get(outcome.gift.id) == some(outcome.fate.returned) }
-  }
 
   var paid_gifts = Set<Text>()
   spec var done = 0
   mistakes.check_each(:refunded, paid, record => {
-    invariant 0 <= done <= paid.size
     invariant every id: Text {
       paid_gifts.has(id) == paid[..done].any(each => each.gift == id)
     }
-
-    invariant all_stand(paid[..done], settled)
 
     spec done += 1
     due = returned.get(record.gift) else fail Problem.unknown_gift(record.gift)

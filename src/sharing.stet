@@ -158,6 +158,7 @@ fn average_fraction(network: Network, group: [Pool]) -> Fraction {
     used += Int(trial.pay(pool.payer, pool.cents))
   }
 
+  // The costs that the trial has closed are the group's narrowest bottleneck.
   prove used == network.room(trial.closed()) + cents_outside(trial.closed(), group)
   Fraction { used, offered: group.sum(pool => pool.cents) }
 }

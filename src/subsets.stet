@@ -34,9 +34,4 @@ pub spec fn Subset.union(self, other: Subset) -> Subset {
 pub proof fn total_of_picked<T: Exact>(items: [T], is_picked: fn(T) -> Bool, amount: fn(T) -> Int) {
   claim Subset { picked: items.map(is_picked) }.total(items.map(amount))
     == items.filter(is_picked).sum(amount)
-
-  subset = Subset { picked: items.map(is_picked) }
-  amounts = items.map(amount)
-  prove range_list(0, items.size).map(at => if subset.has(at) { amounts[at] } else { 0 })
-    == items.map(item => if is_picked(item) { amount(item) } else { 0 })
 }

@@ -116,7 +116,6 @@ fn usage_by_purpose(books: Books, covered: [Money]) -> List<PurposeUsage> {
   books.purposes.map(purpose => {
     spent_from_gifts =
       positions(books.bills, bill => bill.purpose == purpose.name).sum(at => covered[at])
-    proof covered_is_within_bills(books.bills, covered, purpose.name)
     needed: Money = match purpose.plan {
       :going_ahead(cost) => cost - spent_from_gifts
       :canceled | :other_fund => 0
@@ -135,19 +134,4 @@ fn positions<T>(items: [T], is_wanted: fn(T) -> Bool) -> List<Size> {
   }
 
   found
-}
-
-proof fn covered_is_within_bills(bills: [Bill], covered: [Money], purpose: Str) {
-  require covered.size == bills.size, every at, bill in bills { covered[at] <= bill.amount }
-  claim range_list(0, bills.size)
-      .filter(at => bills[at].purpose == purpose)
-      .sum(at => covered[at].units)
-    <= bills.filter(bill => bill.purpose == purpose).sum(bill => bill.amount.units)
-
-  prove every count in 0..=bills.size {
-    range_list(0, count).filter(at => bills[at].purpose == purpose).sum(at => covered[at].units)
-      <= bills[..count].filter(bill => bill.purpose == purpose).sum(bill => bill.amount.units)
-  }
-
-  prove bills[..bills.size] == bills
 }

@@ -162,7 +162,6 @@ proof fn average_is_bounded(average: Fraction, group: [Pool], network: Network) 
       }
     } by {
       prove cents_within(subset, group) + cents_outside(subset, group) == average.offered
-      prove low.used * cents_outside(subset, group) <= low.offered * cents_outside(subset, group)
     }
   }
 
@@ -200,20 +199,6 @@ proof fn bounds_carry_over(fraction: Fraction, group: [Pool], offers: [Offer], s
         and fraction.is_up_to(high)
         and bear_at_most(fraction, group, offers, shares) {
       bear_at_most(high, group, offers, shares)
-    }
-  }
-}
-
-proof fn fraction_separates(fraction: Fraction, offers: [Offer], shares: [Money]) {
-  require fraction.is_proper() and shares.size == offers.size
-  claim every a in 0..offers.size {
-    every b in 0..offers.size {
-      if offers[a].amount > 0
-          and offers[b].amount > 0
-          and is_at_most(fraction, shares[a], offers[a])
-          and is_at_least(fraction, shares[b], offers[b]) {
-        not bears_more(a, b, offers, shares)
-      }
     }
   }
 }
@@ -271,7 +256,6 @@ proof fn after_lighter(
   } by {
     wider = subset.union(full)
     full_costs_add_no_room(after, subset, full)
-    prove is_within(lighter, wider)
     prove cents_within(subset, heavier) <= cents_within(wider, heavier)
   }
 }
@@ -313,14 +297,8 @@ proof fn halves_are_bounded(
     )
     prove bear_at_least(fraction, heavier, offers, end.shares)
     average_is_bounded(fraction, group, start.network)
-    bounds_carry_over(fraction, lighter, offers, end.shares)
-    bounds_carry_over(fraction, heavier, offers, end.shares)
     prove every offer in offers {
       is_in(offer, group) == (is_in(offer, lighter) or is_in(offer, heavier))
-    }
-
-    prove every at, offer in offers {
-      if is_in(offer, lighter) { end.shares[at] == middle.shares[at] }
     }
 
     prove every low: Fraction {
@@ -328,7 +306,6 @@ proof fn halves_are_bounded(
         bear_at_least(low, group, offers, end.shares)
       }
     } by {
-      prove every subset: Subset { cents_within(subset, lighter) <= cents_within(subset, group) }
       prove can_bear(low, lighter, start.network)
       prove bear_at_least(low, lighter, offers, middle.shares)
       prove bear_at_least(low, heavier, offers, end.shares)
@@ -368,7 +345,6 @@ proof fn halves_are_even(
     and is_evenly_charged(heavier, offers, end.network, end.shares)
   claim is_evenly_charged(group, offers, end.network, end.shares)
 
-  fraction_separates(fraction, offers, end.shares)
   prove every a in 0..offers.size {
     every b in 0..offers.size {
       if is_in(offers[a], heavier) and is_in(offers[b], lighter) {
@@ -385,9 +361,6 @@ proof fn halves_are_even(
         is_cut_off(offers[b], offers[a], end.network)
       }
     }
-  } by {
-    prove bears_more(a, b, offers, middle.shares)
-    prove is_cut_off(offers[b], offers[a], middle.network)
   }
 }
 
@@ -410,21 +383,6 @@ proof fn evenly_described(
     sharing.is_even()
   } by {
     as_described(costs, offers, shares)
-    prove every a in 0..offers.size {
-      every b in 0..offers.size {
-        if sharing.bears_more(a, b) { sharing.is_cut_off(b, a) }
-      }
-    } by {
-      prove bears_more(a, b, offers, shares)
-      prove is_cut_off(offers[b], offers[a], network)
-      prove every full: Subset {
-        if full.has_all(offers[b].payable)
-            and not full.has_all(offers[a].payable)
-            and network.room(full) == 0 {
-          sharing.is_within(b, full) and not sharing.is_within(a, full) and sharing.fills(full)
-        }
-      }
-    }
   }
 }
 
@@ -462,7 +420,6 @@ proof fn even_group_is_shared(
   average_is_bounded(fraction, group, start.network)
   even_group_fills_its_costs(fraction, group, start.network, end.network)
   bounds_carry_over(fraction, group, offers, end.shares)
-  fraction_separates(fraction, offers, end.shares)
 }
 
 proof fn halves_are_shared(

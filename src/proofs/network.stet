@@ -127,12 +127,6 @@ spec fn follows(chain: [Move], reached: [Move?]) -> Bool {
   }
 }
 
-// A chain that left a cost twice would go round forever.
-proof fn never_doubles_back(chain: [Move], reached: [Move?]) {
-  require chain.size > 0 and chain[chain.size - 1].leaves is none and follows(chain, reached)
-  claim chain.all_distinct(move => move.leaves)
-}
-
 // Why searches may skip what they do.
 
 spec fn is_paid(cost: Size, costs: [Cost]) -> Bool { cost < costs.size and costs[cost].unpaid == 0 }

@@ -100,15 +100,12 @@ proof fn rounding_down_fits(
       and fraction.used * cents_within(subset, pools[1..]) + left_within(subset, remainders, offers)
         <= fraction.offered * (network.room(subset) - paid)
   } by {
-    prove remainders == earlier + added
     prove every remainder in added {
       remainder.is_within(subset, offers) == subset.has_all(pools[0].payable)
     }
 
     prove left_within(subset, added, offers)
       == if subset.has_all(pools[0].payable) { added.sum(each => each.size) } else { 0 }
-    prove left_within(subset, remainders, offers)
-      == left_within(subset, earlier, offers) + left_within(subset, added, offers)
     prove left_within(subset, remainders, offers) >= 0 and cents_within(subset, pools[1..]) >= 0
   }
 }
@@ -133,7 +130,6 @@ proof fn odd_cents_fit(
           + fraction.offered * count_outside(subset, remainders[..count], offers)
     }
 
-    prove remainders[..remainders.size] == remainders
     prove remainders.sum(each => each.size)
       <= left_within(subset, remainders, offers)
         + fraction.offered * count_outside(subset, remainders, offers)

@@ -207,10 +207,6 @@ proof fn room_only_falls(
 ) {
   require is_uncharged(group, offers, had) and is_charged(group, offers, before, after, had, shares)
   claim every subset: Subset { after.room(subset) <= before.room(subset) }
-
-  prove every subset: Subset {
-    taken_within(subset, offers, had) <= taken_within(subset, offers, shares)
-  }
 }
 
 // If every pool can bear the average, and that isn't all of it, they share one bottleneck.
@@ -233,8 +229,8 @@ proof fn even_group_fills_its_costs(
     }
   } by {
     prove cents_within(subset, group) + cents_outside(subset, group) == fraction.offered
-    prove cents_outside(subset, group) >= 0
+
+    // A pool outside the bottleneck would be used up, so those inside would bear less than average.
     prove cents_outside(subset, group) == 0
-    prove is_within(group, subset)
   }
 }
