@@ -77,21 +77,55 @@ eight purposes and two dozen overlapping wordings, they can take half a minute.
 
 ## What's proved, and what's tested
 
-**Proved,** whenever `settle` gives an answer:
+The proofs are about `settle` and `refunds.list`, for any entries, and cover every call that
+returns. They begin after the sheet is read, and end before the report is printed.
+
+**Proved of the entries** (src/soundness.stet)
+- `settle` refuses them exactly when they have a mistake, such as an unknown or repeated name, or a
+  cost that's less than its bills. It refuses nothing else.
+
+**Proved of the shares** (src/fairness.stet and src/charges.stet)
 - Each gift's spent, returned, transferred and held parts add up to the gift.
-- Money is transferred only to a purpose that the gift's wording or its own donor named for that,
-  and by no more than the donor's limit.
+- Gifts are charged only for bills that their wordings and dates allow, and no bill is charged
+  twice. No bill is left to the parish while a gift could have paid it.
+- Gifts are reserved only for work that their wordings name and that's going ahead, and for no more
+  than it needs. No part of a gift is unused while work that it may pay for needs more than has been
+  reserved. What a purpose needs is its cost, less what gifts have paid of its bills. That's never
+  less than its cost less all of its bills, but the exact figure is only checked and tested, as below.
+- No gift bears a larger fraction of the bills than one that could have taken its place, apart from
+  rounding each share to a cent. The same holds for what's reserved from the rest of each gift.
+- No pledge goes up. Pledges are due only for work that their wordings name and that's going ahead,
+  and for no more than it needed before anything was reserved or transferred.
+
+**Proved of the unused part** (src/consent.stet and src/promises.stet)
+- It's transferred only where the wording says, or where the donor says and by no more than their
+  limit. A general reply doesn't count where one about the gift takes its place, and nor do replies
+  that disagree. Nothing is transferred to canceled work.
+- A wording's transfer is made in full, whatever the replies, unless it's to canceled work.
+- Otherwise a donor gets the refund, transfer or split that they chose. A known donor who hasn't
+  replied gets all of a refund that the wording promised. Nothing else is returned.
 - With the same books, a gift's outcome doesn't depend on the order of the replies, or on anything
-  that other donors reply. Replies have no dates.
-- With the same books, money that waits for a donor's reply is all refunded when they ask for it.
-- No pledge goes up.
+  that other donors reply, and money that waits for a reply is all refunded when the donor asks.
+  Replies have no dates.
 
-**Checked on every call:** no part of a gift or a pledge is negative.
+**Proved of the list of refunds** (src/refunds.stet)
+- It has each returned part once, with its gift, donor and amount, and nothing else. A refund is
+  marked as paid exactly when it has been recorded.
+- The records are refused exactly when one is repeated, or isn't its gift's returned part. Nothing
+  can notice a refund that was paid and never recorded.
 
-**Only tested:**
-- The size of each share, against a slow model, to the cent.
-- On generated appeals: gifts are charged and reserved only for what their wordings allow, no bill
-  is charged twice, nobody bears more than their share, nothing that the work needs is given back,
-  and nothing is kept, moved or asked for on behalf of canceled work.
-- That sound books are accepted and mistakes are refused, the check on refunds that were paid,
-  reading the sheet, and printing the report.
+**Checked on every call,** which panics if it's false
+- What the purposes are said to have had from gifts adds up to what the gifts spent.
+- No amount is negative, and no sum overflows.
+
+**Only tested,** mostly on generated appeals
+- That sound entries never cause a panic or run forever, even near the largest total.
+- Who gets the odd cents, and which bills go unpaid when gifts can't cover them all. Both are
+  compared with a slow model, to the cent. The second decides what each purpose needs.
+- How far pledges fall once gifts and transfers are counted, that they fall evenly, and that none is
+  released while its work is short.
+- Each purpose's transfers, shortfall and surplus, the reason that's given for money that waits, and
+  which mistake is named.
+- Reading the sheet, printing the report, and the command that joins them to the library.
+
+The terms and lemmas in src/proofs/ only serve these proofs, and never run.
