@@ -117,9 +117,9 @@ spec fn is_bounded(
     }
 }
 
-spec fn bears_more(a: Size, b: Size, offers: [Offer], shares: [Money]) -> Bool {
-  a < offers.size
-    and b < offers.size
+spec fn bears_more(a: Int, b: Int, offers: [Offer], shares: [Money]) -> Bool {
+  0 <= a < offers.size
+    and 0 <= b < offers.size
     and shares.size == offers.size
     and (shares[a].units - 1) * offers[b].amount.units
       >= (shares[b].units + 1) * offers[a].amount.units
