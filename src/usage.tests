@@ -62,3 +62,22 @@ test "spending beyond a purpose's gifts isn't charged to other gifts" {
   expect parts(books) == [(100, 0, 0), (1000, 0, 4000)]
   expect work_out(books).purposes[0] == PurposeUsage { spent_from_gifts: 100, needed: 8900 }
 }
+
+test "odd cents don't pile up on the purpose whose bills are listed first" {
+  var books = parish()
+  books.wordings.push(Wording { name: "roof card", purposes: ["roof"] })
+  books.gifts = [
+    Gift { ..gift("A", "Ann", 1001, "leaflet"), received: march(1) },
+    Gift { ..gift("B", "Bo", 20000, "roof card"), received: march(31) },
+  ]
+  books.bills = []
+  purposes: List<Text> = each(["roof", "kitchen"], ["kitchen", "roof"])
+  for purpose in purposes {
+    for at in 0..100 {
+      books.bills.push(Bill { purpose, amount: 50, paid: march(2 + at / 4) })
+    }
+  }
+
+  // Ann pays 500.50 of each purpose's bills, so the roof needs the other 8,499.50 from Bo.
+  expect parts(books) == [(1001, 0, 0), (0, 8499.50, 11500.50)]
+}
