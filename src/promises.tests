@@ -1,6 +1,6 @@
 // Settles generated appeals, and looks for harm in the result without asking how it was reached.
-import ./appeals { Drawn }
-import ./books { Choice }
+import ./appeals { Drawn, Five }
+import ./books { Bill, Choice }
 import ./money { Money }
 
 test "no group of gifts is charged more than the bills that it could have paid" (drawn: Drawn) {
@@ -110,6 +110,33 @@ test "a donor gets the same as the first to reply and as the last" (drawn: Drawn
     last = replies.filter(reply => not own.has(reply)) + own.reversed()
     expect settle(books, own).gifts[at] == settle(books, last).gifts[at]
   }
+}
+
+test "it doesn't matter in what order, or in how many bills, the spending is entered" (
+  drawn: Drawn,
+  extra_bills: [Five; 3],
+  is_reversed: Bool,
+) {
+  var books = drawn.books()
+  for at, count in extra_bills {
+    part = money.from_cents(books.bills[at].amount.units / (count + 1))
+    for _ in 0..count {
+      books.bills[at].amount -= part
+      books.bills.push(Bill { ..books.bills[at], amount: part })
+    }
+  }
+
+  if is_reversed {
+    books.bills.reverse()
+    books.purposes.reverse()
+    books.wordings.reverse()
+  }
+
+  before = drawn.settled()
+  after = settle(books, drawn.all_replies())
+  expect after.gifts == before.gifts and after.pledges == before.pledges
+  expect Map.of(after.purposes, each => (each.purpose.name, each.spent_from_gifts))
+    == Map.of(before.purposes, each => (each.purpose.name, each.spent_from_gifts))
 }
 
 // The choices that count for a gift: those that name it, or else its donor's general ones.
