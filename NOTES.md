@@ -30,6 +30,8 @@
   repay them. If it's canceled, they don't.
 - When gifts can't cover every bill, or every purpose, each falls short by the same fraction, as
   nearly as the wordings allow.
+- A purpose's bills that the same gifts could have paid are rounded as one, so the order of the
+  bills changes nobody's share. On a tie, the odd cent pays the purpose that's first by name.
 - A purpose's cost can't be less than its bills so far.
 - A donor may have a refund transferred instead, even if the wording promised it back.
 - If a wording's transfer is to canceled work, the donor is asked instead. If a donor's is, that

@@ -43,7 +43,7 @@ pub fn work_out(books: Books) -> Usage {
   bills = books.bills.map(bill => bill.amount)
   for_bills = books.gifts.map(gift => offer_for_bills(books, gift))
   spent = sharing.share(bills, for_bills)
-  purposes = usage_by_purpose(books, sharing.coverage(bills, for_bills))
+  purposes = usage_by_purpose(with_bills_combined(books, for_bills))
 
   // Otherwise a bill would be reserved for again, or one that the parish paid would be forgotten.
   if purposes.sum(purpose => purpose.spent_from_gifts) != spent.sum() {
@@ -104,15 +104,45 @@ fn could_have_paid(gift: Gift, wording: Wording, bill: Bill) -> Bool {
   not came_too_late and wording.purposes.has(bill.purpose)
 }
 
-// `covered` is how much of each bill the gifts paid.
-fn usage_by_purpose(books: Books, covered: [Money]) -> List<PurposeUsage> {
-  proved require covered.size == books.bills.size
-  proved require every at, bill in books.bills { covered[at] <= bill.amount }
+// Makes one bill of those for a purpose that the same gifts could have paid, and puts them in a
+// fixed order. What gifts pay of each bill is rounded to a cent, so otherwise what the work needs
+// would depend on how the spending was entered. `offers` are the gifts' offers for the bills.
+fn with_bills_combined(books: Books, offers: [Offer]) -> Books {
+  claim result.purposes == books.purposes
+  claim every name: Text { billed_cents(name, result) == billed_cents(name, books) }
+
+  // A later bill can be paid by all of an earlier one's gifts, so it's enough to count them.
+  var payers = List.filled(books.bills.size, 0)
+  for offer in offers {
+    for at in offer.payable { payers[at] += 1 }
+  }
+
+  var combined = Map<(Text, Int), Bill>()
+  for at, bill in books.bills {
+    invariant every key, each in combined { each.purpose == key.0 }
+    invariant every name: Text {
+      cents_for(name, combined.values()) == cents_for(name, books.bills[..at])
+    }
+
+    edit alike = combined.get_or_insert((bill.purpose, payers[at]), Bill { ..bill, amount: 0 })
+    alike.amount += bill.amount
+  }
+
+  Books { ..books, bills: combined.keys().sorted().map(key => combined[key]) }
+}
+
+spec fn cents_for(purpose: Str, bills: [Bill]) -> Int {
+  bills.filter(bill => bill.purpose == purpose).sum(bill => bill.amount.units)
+}
+
+fn usage_by_purpose(books: Books) -> List<PurposeUsage> {
   claim result.size == books.purposes.size and every at, part in result {
     part.needed.units == need_of(books.purposes[at], part.spent_from_gifts)
       and part.spent_from_gifts.units <= billed_cents(books.purposes[at].name, books)
   }
 
+  offers = books.gifts.map(gift => offer_for_bills(books, gift))
+  covered = sharing.coverage(books.bills.map(bill => bill.amount), offers)
   books.purposes.map(purpose => {
     spent_from_gifts =
       positions(books.bills, bill => bill.purpose == purpose.name).sum(at => covered[at])
