@@ -67,6 +67,16 @@ test "no row is silently skipped" {
   expect refusal("\nbill,\"roof,5") == "2: a quote isn't closed"
 }
 
+test "a comment may quote a donor" {
+  comment = each(`# Bo wrote, "keep it".`, "# Bo wrote, \"keep it\n# for the roof\"")
+  expect parse("{comment}\nbill,roof,5").books.bills == [Bill { purpose: "roof", amount: 5 }]
+}
+
+test "a comment can't hide the rows after a lone CR" {
+  expect refusal(each("# so,\"far\rbill,roof,5\r# good\"", "# so far\rbill,roof,5"))
+    == "1: a CR isn't followed by an LF"
+}
+
 test "a mistake is traced to its line" {
   mistake = Mistake { kind: :bill, position: 1, problem: :unknown_purpose("x") }
   expect parse("bill,roof,5\n\npurpose,roof,9\nbill,x,5").locate(mistake)
