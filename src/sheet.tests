@@ -140,3 +140,23 @@ test "an appeal reads back as it was written" (drawn: Drawn) {
   expect sheet.books == drawn.books()
   expect sheet.replies == drawn.all_replies()
 }
+
+table Piece | text: Str {
+  word      | "roof"
+  space     | " "
+  comma     | ","
+  quote     | "\""
+  hash      | "#"
+  entry     | "bill,roof,5"
+}
+
+test "no comment changes what's read, whatever it says" (drawn: Drawn, comments: [List<Piece>; 3]) {
+  var rows = written(drawn.books(), drawn.all_replies()).lines().map(row => Text(row))
+  for at, pieces in comments {
+    rows.insert(at * 5, "#" + pieces.map(piece => piece.text).join(""))
+  }
+
+  sheet = parse(rows.join(each("\n", "\r\n")))
+  expect sheet.books == drawn.books()
+  expect sheet.replies == drawn.all_replies()
+}
