@@ -46,3 +46,4 @@
 - An anonymous gift's unused part waits, unless its wording transfers it.
 - Names have to match exactly, and two donors with the same name are one donor.
 - All the amounts together can't exceed 92,233,720,368,547,758.07.
+- Each line of the sheet is one row, so a cell can't hold a line break.

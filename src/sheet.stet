@@ -28,13 +28,12 @@ table layout(kind: EntryKind) -> Str {
   :refunded => "refunded,GIFT,AMOUNT"
 }
 
+// Each line is read by itself, so that a stray quote can't swallow the entries below it.
 pub fn parse(text: Str) -> Sheet fails BadLine {
-  strict = csv.repair(text, ',', csv.Leniency { quotes: :allow_bare, trim_around_quotes: true })
-  var sheet = Sheet {}, reader = csv.reader(strict, ',')
-  while next_row(edit reader) {
-    sheet.add_row(reader.row, reader.line) catch e {
-      fail BadLine { line: reader.line, message: e.message }
-    }
+  var sheet = Sheet {}
+  for at, row in text.lines() {
+    line = at + 1
+    sheet.add_row(cells_in(row), line) catch e { fail BadLine { line, message: e.message } }
   }
 
   sheet
@@ -45,19 +44,25 @@ pub fn Sheet.locate(self, mistake: Mistake) -> BadLine {
   BadLine { line: @lines[mistake.kind][mistake.position], message: mistake.problem.message() }
 }
 
-fn next_row(edit reader: csv.Reader) -> Bool {
-  reader.next() catch e { fail BadLine { line: e.line, message: "{e.kind.message()}" } }
+// A comment has no cells, since it needn't be valid CSV.
+fn cells_in(row: Str) -> List<Text> fails BadRow {
+  // An editor may show this as the end of a line, and then entries could be lost in a comment.
+  if row.has('\r') { fail BadRow { message: "a CR isn't followed by an LF" } }
+  if is_comment(row) { return [] }
+
+  strict = csv.repair(row, ',', csv.Leniency { quotes: :allow_bare, trim_around_quotes: true })
+  rows = csv.rows(strict, ',') catch e { fail BadRow { message: "{e.kind.message()}" } }
+  rows.first() else []
 }
 
-fn Sheet.add_row(edit self, row: [Text], line: Size) {
-  // Otherwise a stray quote in a comment could swallow the entries below it.
-  if row.any(cell => cell.has('\n')) { fail BadRow { message: "a quoted cell runs past its line" } }
+fn is_comment(text: Str) -> Bool { unicode.trim(text).starts_with("#") }
 
+fn Sheet.add_row(edit self, row: [Text], line: Size) {
   // A spreadsheet pads every row with empty cells, to the width of the longest.
   var cells = row.map(cell => unicode.trim(cell))
   while cells.last() is some("") { _ = cells.pop() }
   first = cells.first() else return
-  if first.starts_with("#") { return }
+  if is_comment(first) { return }  // A spreadsheet may have put it in quotes.
 
   kinds = EntryKind.all.map(kind => kind.name).join(", ")
   kind = EntryKind.from_name(first.lower_ascii())

@@ -63,12 +63,18 @@ test "a row with the wrong cells is shown its layout" {
 test "no row is silently skipped" {
   expect refusal(each("gifts,G1,Ann,5,card", ",gift,G1,Ann,5,card"))
     == "1: a row has to begin with # or one of: purpose, wording, gift, bill, pledge, reply, refunded"
-  expect refusal("# so,\"far\nbill,roof,5\n# good\"") == "1: a quoted cell runs past its line"
+  expect parse("# so,\"far\nbill,roof,5\n# good\"").books.bills
+    == [Bill { purpose: "roof", amount: 5 }]
+  expect refusal("gift,G1,\"Ann\nbill,roof,5\nLee\",5,card") == "1: a quote isn't closed"
   expect refusal("\nbill,\"roof,5") == "2: a quote isn't closed"
 }
 
 test "a comment may quote a donor" {
-  comment = each(`# Bo wrote, "keep it".`, "# Bo wrote, \"keep it\n# for the roof\"")
+  comment = each(
+    `# Bo wrote, "keep it".`,
+    `"# Bo wrote, ""keep it"".",,`,
+    "# Bo wrote, \"keep it\n# for the roof\"",
+  )
   expect parse("{comment}\nbill,roof,5").books.bills == [Bill { purpose: "roof", amount: 5 }]
 }
 
