@@ -41,9 +41,16 @@ The sheet is a CSV file, with rows in any order. A row that begins with `#` is a
 | `refunded,G1,200.50` | This gift's refund has been paid. |
 
 **Once you start paying refunds, add only `reply` and `refunded` rows.** Other changes can alter the
-shares, so that late repliers get more or less than early ones did. If a refund that you've recorded
-no longer matches, the sheet is refused. If a donor changes their mind, replace their reply, since
-money waits while two replies disagree.
+shares, so that late repliers get more or less than early ones did. Even a bill that the cost
+allowed for can do that, and sorting the gifts can move an odd cent. If a refund that you've
+recorded no longer matches, the sheet is refused. A change that alters only unpaid refunds isn't
+noticed.
+
+If a donor changes their mind, replace their reply, since money waits while two replies disagree.
+Don't do that once you've made their transfer, or told others that it has reduced their pledges. The
+sheet has no record of either.
+
+Give each donor a name of their own, since a reply covers every gift under its name.
 
 ## The library
 
@@ -90,12 +97,15 @@ returns. They begin after the sheet is read, and end before the report is printe
   twice. No bill is left to the parish while a gift could have paid it.
 - Gifts are reserved only for work that their wordings name and that's going ahead, and for no more
   than it needs. No part of a gift is unused while work that it may pay for needs more than has been
-  reserved. What a purpose needs is its cost, less what gifts have paid of its bills. That's never
-  less than its cost less all of its bills, but the exact figure is only checked and tested, as below.
+  reserved.
+- What a purpose needs is its cost, less what gifts have paid of its bills. So a later gift can be
+  reserved to repay the parish for an earlier bill. The need is never less than the cost less all of
+  the bills, but the exact figure is only checked and tested, as below.
 - No gift bears a larger fraction of the bills than one that could have taken its place, apart from
   rounding each share to a cent. The same holds for what's reserved from the rest of each gift.
-- No pledge goes up. Pledges are due only for work that their wordings name and that's going ahead,
-  and for no more than it needed before anything was reserved or transferred.
+  It doesn't hold for the two together, so an earlier gift can bear more in all.
+- Nobody is asked for more than they pledged. Pledges are due only for work that their wordings name
+  and that's going ahead, and for no more than it needed before anything was reserved or transferred.
 
 **Proved of the unused part** (src/consent.stet and src/promises.stet)
 - It's transferred only where the wording says, or where the donor says and by no more than their
@@ -122,6 +132,7 @@ returns. They begin after the sheet is read, and end before the report is printe
 - That sound entries never cause a panic or run forever, even near the largest total.
 - Who gets the odd cents, and which bills go unpaid when gifts can't cover them all. Both are
   compared with a slow model, to the cent. The second decides what each purpose needs.
+- That nobody's share depends on the order of the bills, or on whether one is entered in parts.
 - How far pledges fall once gifts and transfers are counted, that they fall evenly, and that none is
   released while its work is short.
 - Each purpose's transfers, shortfall and surplus, the reason that's given for money that waits, and

@@ -81,3 +81,19 @@ test "odd cents don't pile up on the purpose whose bills are listed first" {
   // Ann pays 500.50 of each purpose's bills, so the roof needs the other 8,499.50 from Bo.
   expect parts(books) == [(1001, 0, 0), (0, 8499.50, 11500.50)]
 }
+
+// This is the example in NOTES.md's question 6.
+test "remaining work is shared over what's left of the gifts, so billing it can change them" {
+  var books = parish()
+  books.purposes[0].plan = :going_ahead(1250)
+  books.wordings.push(Wording { name: "roof card", purposes: ["roof"] })
+  books.gifts = [
+    Gift { ..gift("A", "Ann", 1000, "roof card"), received: march(1) },
+    Gift { ..gift("B", "Bo", 1000, "roof card"), received: march(3) },
+  ]
+  books.bills = [Bill { purpose: "roof", amount: 500, paid: march(2) }]
+  expect parts(books) == [(500, 250, 250), (0, 500, 500)]
+
+  books.bills.push(Bill { purpose: "roof", amount: 750, paid: march(4) })
+  expect parts(books) == [(625, 0, 375), (625, 0, 375)]
+}
