@@ -301,6 +301,7 @@ proof fn halves_are_bounded(
       is_in(offer, group) == (is_in(offer, lighter) or is_in(offer, heavier))
     }
 
+    // Each bound on the group, from below and then from above, holds because both halves meet it.
     prove every low: Fraction {
       if low.is_proper() and can_bear(low, group, start.network) {
         bear_at_least(low, group, offers, end.shares)
