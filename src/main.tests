@@ -59,3 +59,54 @@ test "an empty sheet has nothing to list" {
 test "a name can't send commands to the terminal" {
   expect not report_on(kitchen_sheet.utf8_lossy().replace("Ann", "\u{1b}[2J")).has('\u{1b}')
 }
+
+test "a late replier keeps their refund when a planned bill is entered" {
+  sheet = """
+    purpose,roof,1000
+    purpose,kitchen,canceled
+    purpose,organ,canceled
+    wording,leaflet,roof;kitchen,ask
+    wording,card,kitchen,ask
+    wording,pipes,organ,ask
+    gift,G1,Ann,1000,leaflet,2026-03-01
+    gift,G2,Cy,1000,card,2026-03-01
+    gift,G3,Bo,200,pipes,2026-03-01
+    bill,kitchen,1000,2026-04-01
+    closed,2026-06-30
+    reply,Bo,,refund
+    refunded,G3,200
+    bill,roof,1000,2026-09-01
+    reply,Cy,,refund
+
+    """
+  expect report_on(sheet) == """
+    Gifts
+    Gift   Donor    Amount     Spent  Returned  Transferred    Held
+    G1     Ann    1,000.00    500.00      0.00         0.00  500.00
+    G2     Cy     1,000.00    500.00    500.00         0.00    0.00
+    G3     Bo       200.00      0.00    200.00         0.00    0.00
+    Total         2,200.00  1,000.00    700.00         0.00  500.00
+
+    Refunds
+    Gift  Donor  Amount  Status
+    G2    Cy     500.00  to pay
+    G3    Bo     200.00  paid
+
+    Transfers: none
+
+    Waiting for a decision: none
+
+    Pledges: none
+
+    Purposes
+    Purpose      Cost     Bills  Paid by gifts  Transfers in  Shortfall  Surplus
+    roof     1,000.00      0.00           0.00          0.00     500.00     0.00
+    kitchen  canceled  1,000.00       1,000.00          0.00       0.00     0.00
+    organ    canceled      0.00           0.00          0.00       0.00     0.00
+
+    Bills after closing
+    Purpose  Date          Amount
+    roof     2026-09-01  1,000.00
+
+    """
+}
