@@ -50,12 +50,23 @@ fn DrawnWording.wording(self, name: Str) -> Wording {
   }
 }
 
+fn DrawnGift.gift(self, id: Str) -> Gift {
+  Gift {
+    id,
+    donor: @donor.map(donor => "D{donor}"),
+    amount: money.from_cents(@cents),
+    wording: "W{@wording}",
+    received: date_of(@day),
+  }
+}
+
+fn DrawnBill.bill(self) -> Bill {
+  Bill { purpose: purpose_name(@purpose), amount: money.from_cents(@cents), paid: date_of(@day) }
+}
+
 pub fn Drawn.books(self) -> Books {
   var books = Books { purposes: [], wordings: [], gifts: [] }
-  for bill in @bills {
-    amount = money.from_cents(bill.cents)
-    books.bills.push(Bill { purpose: purpose_name(bill.purpose), amount, paid: date_of(bill.day) })
-  }
+  for drawn in @bills { books.bills.push(drawn.bill()) }
 
   for at, to_finish in @to_finish {
     name = purpose_name(at)
@@ -69,15 +80,7 @@ pub fn Drawn.books(self) -> Books {
 
   books.purposes.push(Purpose { name: "general", plan: :other_fund })
   for at, drawn in @wordings { books.wordings.push(drawn.wording("W{at}")) }
-  for at, gift in @gifts {
-    books.gifts.push(Gift {
-      id: "G{at}",
-      donor: gift.donor.map(donor => "D{donor}"),
-      amount: money.from_cents(gift.cents),
-      wording: "W{gift.wording}",
-      received: date_of(gift.day),
-    })
-  }
+  for at, drawn in @gifts { books.gifts.push(drawn.gift("G{at}")) }
 
   for (cents, wording) in @pledges {
     books.pledges.push(Pledge {
@@ -120,4 +123,37 @@ pub fn Drawn.allows(self, wording: Three, purpose: Int) -> Bool {
 
 pub fn Drawn.could_pay(self, gift: DrawnGift, bill: DrawnBill) -> Bool {
   @allows(gift.wording, bill.purpose) and (gift.day else 0) <= (bill.day else 2)
+}
+
+// An appeal whose books are closed on its last day, and the entries that came after that. Each of
+// those has the place at which it's inserted in its list.
+pub data DrawnClosed {
+  appeal: Drawn,
+  later_gifts: [(DrawnGift, Five)?; 3],
+  later_bills: [(DrawnBill, Three)?; 3],
+}
+
+fn later_date_of(day: Three?) -> time.Date? { time.Date.of(2026, 3, 4 + (day else 0)) }
+
+// The books as they stood just before they were closed, with a date on every entry.
+pub fn DrawnClosed.open_books(self) -> Books {
+  var books = @appeal.books()
+  for edit gift in books.gifts { gift.received = gift.received else date_of(0) }
+  for edit bill in books.bills { bill.paid = bill.paid else date_of(2) }
+  books
+}
+
+pub fn DrawnClosed.books(self) -> Books {
+  var books = Books { ..@open_books(), closed: date_of(2) }
+  for at, drawn in @later_gifts {
+    (gift, place) = drawn else continue
+    books.gifts.insert(place, Gift { ..gift.gift("L{at}"), received: later_date_of(gift.day) })
+  }
+
+  for drawn in @later_bills {
+    (bill, place) = drawn else continue
+    books.bills.insert(place, Bill { ..bill.bill(), paid: later_date_of(bill.day) })
+  }
+
+  books
 }

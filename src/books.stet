@@ -9,6 +9,7 @@ pub data Books {
   gifts: List<Gift>,
   bills: List<Bill> = [],
   pledges: List<Pledge> = [],
+  closed: time.Date? = none,  // The last day whose gifts and bills count. It's none in open books.
 }
 
 pub data Purpose { name: Text, plan: Plan }

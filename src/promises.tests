@@ -1,5 +1,5 @@
 // Settles generated appeals, and looks for harm in the result without asking how it was reached.
-import ./appeals { Drawn, Five }
+import ./appeals { Drawn, DrawnClosed, Five }
 import ./books { Bill, Choice }
 import ./money { Money }
 
@@ -110,6 +110,23 @@ test "a donor gets the same as the first to reply and as the last" (drawn: Drawn
     last = replies.filter(reply => not own.has(reply)) + own.reversed()
     expect settle(books, own).gifts[at] == settle(books, last).gifts[at]
   }
+}
+
+test "a donor gets the same on the closing day as after any later entries and replies" (
+  drawn: DrawnClosed,
+) {
+  replies = drawn.appeal.all_replies()
+  late = settle(drawn.books(), replies)
+  for at, gift in drawn.open_books().gifts {
+    own = replies.filter(reply => gift.donor == some(reply.donor))
+    expect late.gifts.has(settle(drawn.open_books(), own).gifts[at])
+  }
+}
+
+test "later entries change no pledge and no purpose's figures" (drawn: DrawnClosed) {
+  before = settle(drawn.open_books(), drawn.appeal.all_replies())
+  after = settle(drawn.books(), drawn.appeal.all_replies())
+  expect after.pledges == before.pledges and after.purposes == before.purposes
 }
 
 test "it doesn't matter in what order, or in how many bills, the spending is entered" (

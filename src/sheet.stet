@@ -26,6 +26,7 @@ table layout(kind: EntryKind) -> Str {
   :pledge   => "pledge,DONOR,AMOUNT,WORDING"
   :reply    => "reply,DONOR,[GIFT],refund|transfer|split[,PURPOSE[,AMOUNT]]"
   :refunded => "refunded,GIFT,AMOUNT"
+  :closed   => "closed,DATE"
 }
 
 // Each line is read by itself, so that a stray quote can't swallow the entries below it.
@@ -100,6 +101,13 @@ fn Sheet.add_entry(edit self, kind: EntryKind, cells: [Str]) {
       @replies.push(Reply { donor, gift: unless_blank(gift), choice: choice_in(cells[2..]) })
     (:refunded, [gift, amount]) =>
       @refunds_paid.push(RefundPaid { gift, amount: amount_in(amount) })
+    (:closed, [day]) => {
+      if @books.closed is some(first) {
+        fail BadRow { message: "the books have been closed already, on {first}" }
+      }
+
+      @books.closed = date_in(day)
+    }
     else => fail wrong_layout(kind)
   }
 }

@@ -56,17 +56,26 @@ test "a row with the wrong cells is shown its layout" {
     (:reply, "Bo,refund"),
     (:reply, "Bo,,refund,5"),
     (:refunded, "G1"),
+    (:closed, ""),
+    (:closed, "2026-06-30,2026-07-31"),
   )
   expect refusal("\n{kind.name},{cells}") == "2: expected {layout(kind)}"
 }
 
 test "no row is silently skipped" {
   expect refusal(each("gifts,G1,Ann,5,card", ",gift,G1,Ann,5,card"))
-    == "1: a row has to begin with # or one of: purpose, wording, gift, bill, pledge, reply, refunded"
+    == "1: a row has to begin with # or one of: purpose, wording, gift, bill, pledge, reply, refunded, closed"
   expect parse("# so,\"far\nbill,roof,5\n# good\"").books.bills
     == [Bill { purpose: "roof", amount: 5 }]
   expect refusal("gift,G1,\"Ann\nbill,roof,5\nLee\",5,card") == "1: a quote isn't closed"
   expect refusal("\nbill,\"roof,5") == "2: a quote isn't closed"
+}
+
+test "the books are closed once, on a real day" {
+  expect parse("bill,roof,5\nClosed,2026-06-30").books.closed == time.Date.of(2026, 6, 30)
+  expect refusal("closed,2026-06-31") == `1: "2026-06-31" isn't a date such as 2026-03-31`
+  expect refusal("closed,2026-06-30\n\nclosed,{each("2026-06-30", "2026-07-31")}")
+    == "3: the books have been closed already, on 2026-06-30"
 }
 
 test "a comment may quote a donor" {
