@@ -1,26 +1,22 @@
 # Notes
 
 ## Open questions about the spec
-6. **Should a refund change when a planned bill is entered?** Here it can, since bills are shared
-   first, and the remaining work is shared over what's left of the gifts. Say that a roof costs
-   1,250. Ann gives 1,000, then 500 is spent, and then Bo gives 1,000. Ann can reclaim 250 and Bo
-   500, but once the other 750 is billed, each can reclaim 375. So the books have to be frozen at
-   the first refund, or early and late repliers are treated differently. Sharing bills and remaining
-   work together would give 375 from the start. But then a kitchen donor could bear all of the
-   kitchen's bills, to free general gifts for the roof.
-7. **Is a transfer final?** Here it isn't, as only refunds are recorded. If a donor replaces their
+1. **Does a later gift make its donor's split ambiguous?** Here it doesn't. A split has to name its
+   gift if the donor has several, but gifts after the closing day aren't counted, since no reply
+   touches them. Otherwise entering one would get the sheet refused, for a reply that had been good.
+2. **Is a transfer final?** Here it isn't, as only refunds are recorded. If a donor replaces their
    reply, money that has been moved is listed as a refund to pay, and a pledge that it had reduced
    is due again. The alternative is to record transfers too, and refuse a reply that undoes one.
 
 ## Rules that must always hold
 1. Each gift's spent, returned, transferred and held parts add up to the gift, to the cent.
 2. My money moves to another purpose only if the wording that I gave under, or I, allowed it.
-3. My refund is the same however early or late I reply, and whatever anyone else replies, as long
-   as the books are the same (question 6).
+3. Once the books are closed, my refund is the same whenever I reply, whatever anyone else replies,
+   and whatever later gifts and bills are entered.
 4. My gift is charged only for what it could have paid for, and no bill is charged twice.
 5. I never bear a larger fraction than someone whose gift could have taken my place, apart from
-   rounding to a cent. That goes for the bills and for the remaining work, each by itself
-   (question 6).
+   rounding to a cent. That goes for the bills and for the remaining work, each by itself, among the
+   gifts that came before the books were closed.
 6. Money that the remaining work needs, and may use, isn't given back.
 7. I'm never asked for more than I pledged, or to pay it for work that was canceled.
 
@@ -42,7 +38,8 @@
 - A purpose's bills that the same gifts could have paid are rounded as one, so the order of the
   bills changes nobody's share. On a tie, the odd cent pays the purpose that's first by name.
   What a purpose needs can be out by up to a cent for each such group of bills.
-- A purpose's cost can't be less than its bills so far.
+- A purpose's cost can't be less than its bills so far, leaving out any after the closing day.
+- A later gift of 0.00 isn't listed as waiting.
 - A donor can't reclaim money that the wording lets the parish move.
 - A donor may have a refund transferred instead, even if the wording promised it back.
 - If a wording's transfer is to canceled work, the donor is asked instead. If a donor's is, that

@@ -1,5 +1,6 @@
 // What the treasurer enters. Entries refer to each other by name, and names have to match exactly.
 import time
+import ./closing { as_closed }
 import ./money { Money }
 
 // The figures on which the appeal is settled. Replies are kept apart, since they go on arriving.
@@ -42,6 +43,27 @@ pub type Choice =
   | refund
   | transfer(to: Text)
   | split(to: Text, up_to: Money)  // Transfer up to this much, and refund the rest.
+
+pub fn Books.is_after_closing(self, date: time.Date?) -> Bool {
+  @closed is some(last_day) and date is some(day) and day > last_day
+}
+
+// The entries from which the appeal is settled. In open books, that's all of them.
+pub fn Books.at_closing(self) -> Books {
+  claim result == as_closed(self)
+
+  Books {
+    ..self,
+    gifts: @gifts.filter(gift => not @is_after_closing(gift.received)),
+    bills: @bills.filter(bill => not @is_after_closing(bill.paid)),
+  }
+}
+
+// This is none if the books are open.
+pub fn Books.later_bills(self) -> List<Bill>? {
+  if @closed is none { return none }
+  @bills.filter(bill => @is_after_closing(bill.paid))
+}
 
 pub fn Books.plan_of(self, purpose: Str) -> Plan? {
   @purposes.first_where(each => each.name == purpose)?.plan

@@ -9,7 +9,13 @@ pub data Transfer { amount: Money, to: Text, allowed_by: Authority }
 pub type Authority = wording | donor
 
 pub data Wait { amount: Money, reason: Reason }
-pub type Reason = no_reply | donor_unknown | replies_disagree | destination_canceled(Text)
+
+pub type Reason =
+  | no_reply
+  | donor_unknown
+  | replies_disagree
+  | destination_canceled(Text)
+  | after_closing
 
 pub fn Fate.transferred(self) -> Money { @transfer?.amount else 0 }
 pub fn Fate.waiting(self) -> Money { @wait?.amount else 0 }
@@ -31,6 +37,11 @@ pub fn decide(books: Books, gift: Gift, unused: Money, answer: Answer) -> Fate {
     :disagreeing => waits(unused, :replies_disagree)
     :silent => if clause is :refund { Fate { returned: unused } } else { waits(unused, :no_reply) }
   }
+}
+
+// All of a gift that came after the books were closed waits, whatever its wording or donor says.
+pub fn after_closing(gift: Gift) -> Fate {
+  if gift.amount == 0 { Fate {} } else { waits(gift.amount, :after_closing) }
 }
 
 fn follow(books: Books, choice: Choice, unused: Money) -> Fate {

@@ -66,10 +66,12 @@ pub fn check(books: Books, replies: [Reply]) fails Mistake {
 
   prove every bill in books.bills { is_in_appeal(bill.purpose, books) }
 
-  // A cost that's out of date would have money refunded that the work still needs.
+  // A cost that's out of date would have money refunded that the work still needs. Later bills may
+  // exceed it, since raising it would change the shares.
+  counted = books.at_closing()
   check_each(:purpose, books.purposes, purpose => {
-    billed = books.billed_for(purpose.name)
-    prove billed.units == billed_cents(purpose.name, books)
+    billed = counted.billed_for(purpose.name)
+    prove billed.units == billed_cents(purpose.name, counted)
     if purpose.plan is :going_ahead(cost) and cost < billed {
       fail Problem.cost_below_bills(billed)
     }
@@ -149,8 +151,11 @@ fn check_reply(books: Books, gifts: [Gift], reply: Reply) {
     :split(to, _) => {
       check_purpose(books, to)
 
-      // Otherwise the amount would be taken from each of their gifts.
-      if reply.gift is none and gifts.size > 1 { fail Problem.split_needs_gift }
+      // Otherwise the amount would be taken from each of their gifts. None is taken from a later
+      // one.
+      if reply.gift is none and gifts.count(gift => not books.is_after_closing(gift.received)) > 1 {
+        fail Problem.split_needs_gift
+      }
     }
   }
 }

@@ -129,6 +129,28 @@ test "later entries change no pledge and no purpose's figures" (drawn: DrawnClos
   expect after.pledges == before.pledges and after.purposes == before.purposes
 }
 
+test "all of a later gift waits in its place, and every later bill is listed" (drawn: DrawnClosed) {
+  books = drawn.books()
+  var replies = drawn.appeal.all_replies()
+  later = books.gifts.filter(gift => not drawn.open_books().gifts.has(gift))
+  for gift in later {
+    if gift.donor is some(donor) {
+      replies.push(Reply { donor, choice: :refund, gift: gift.id })
+    }
+  }
+
+  settled = settle(books, replies)
+  expect settled.gifts.map(outcome => outcome.gift) == books.gifts
+  for outcome in settled.gifts.filter(each => later.has(each.gift)) {
+    expect outcome.spent + outcome.reserved + outcome.returned() + outcome.transferred() == 0
+    expect outcome.fate.wait.map(wait => (wait.amount, wait.reason))
+      == if outcome.gift.amount > 0 { some((outcome.gift.amount, :after_closing)) } else { none }
+  }
+
+  expect settled.later_bills
+    == some(books.bills.filter(bill => not drawn.open_books().bills.has(bill)))
+}
+
 test "it doesn't matter in what order, or in how many bills, the spending is entered" (
   drawn: Drawn,
   extra_bills: [Five; 3],

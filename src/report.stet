@@ -1,6 +1,6 @@
 // Lays a settlement out as plain text, for the treasurer to act on.
 import unicode { Align }
-import ./books { Gift }
+import ./books { Bill, Gift }
 import ./fates { Authority, Reason }
 import ./funding { PledgeOutcome, PurposeOutcome }
 import ./money { Money }
@@ -8,7 +8,7 @@ import ./refunds { Refund }
 import ./settlement { GiftOutcome, Settlement }
 
 pub fn text(settled: Settlement, refunds: [Refund]) -> Text {
-  sections: List<Text> = [
+  var sections: List<Text> = [
     section("Gifts", gift_columns, gift_rows(settled.gifts)),
     section("Refunds", refund_columns, refunds.map(refund_row)),
     section("Transfers", transfer_columns, settled.gifts.filter_map(transfer_row)),
@@ -16,6 +16,10 @@ pub fn text(settled: Settlement, refunds: [Refund]) -> Text {
     section("Pledges", pledge_columns, settled.pledges.map(pledge_row)),
     section("Purposes", purpose_columns, settled.purposes.map(purpose_row)),
   ]
+  if settled.later_bills is some(bills) {
+    sections.push(section("Bills after closing", bill_columns, bills.map(bill_row)))
+  }
+
   sections.join("\n")
 }
 
@@ -88,6 +92,7 @@ fn explanation(reason: Reason) -> Text {
     :donor_unknown => "the donor isn't known"
     :replies_disagree => "the donor's replies disagree"
     :destination_canceled(purpose) => "the donor chose {purpose}, which is canceled"
+    :after_closing => "it came after the books were closed"
   }
 }
 
@@ -117,4 +122,11 @@ fn purpose_row(outcome: PurposeOutcome) -> List<Text> {
     outcome.surplus,
   ]
   [outcome.purpose.name, plan] + amounts.map(shown)
+}
+
+const bill_columns = [words("Purpose"), words("Date"), figures("Amount")]
+
+fn bill_row(bill: Bill) -> List<Text> {
+  paid = bill.paid else panic("only its date makes a bill a later one")
+  [bill.purpose, "{paid}", shown(bill.amount)]
 }

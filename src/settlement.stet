@@ -1,7 +1,8 @@
 // The library's entry point: `settle` turns the books and the replies into what's to be done.
 import ./answers
-import ./books { Books, Gift, Reply }
+import ./books { Bill, Books, Gift, Reply }
 import ./charges { need_of, pledging, reserving, spending }
+import ./closing { as_closed, is_later, is_set_aside }
 import ./consent { choice_is_followed, refund_is_wanted, transfer_is_permitted, wording_is_kept }
 import ./fairness { Sharing }
 import ./fates { Fate }
@@ -16,6 +17,7 @@ pub data Settlement {
   gifts: List<GiftOutcome>,
   pledges: List<PledgeOutcome>,
   purposes: List<PurposeOutcome>,
+  later_bills: List<Bill>?,  // Those after the closing day. It's none if the books are open.
 }
 
 // `reserved` is kept for the work that's going ahead, and `fate` covers the unused part.
@@ -27,16 +29,27 @@ pub fn GiftOutcome.transferred(self) -> Money { @fate.transferred() }
 // What the parish keeps for now, either for the remaining work or until there's a decision.
 pub fn GiftOutcome.held(self) -> Money { @reserved + @fate.waiting() }
 
+// The outcomes of all but the later gifts.
+pub spec fn Settlement.counted(self, books: Books) -> [GiftOutcome] {
+  @gifts.filter(each => not is_later(each.gift.received, books))
+}
+
 pub spec fn Settlement.spending(self, books: Books) -> Sharing {
-  spending(books, @gifts.map(each => each.spent))
+  spending(as_closed(books), @counted(books).map(each => each.spent))
 }
 
 pub spec fn Settlement.reserving(self, books: Books) -> Sharing {
-  reserving(books, @needs(), @gifts.map(each => each.spent), @gifts.map(each => each.reserved))
+  gifts = @counted(books)
+  reserving(
+    as_closed(books),
+    @needs(),
+    gifts.map(each => each.spent),
+    gifts.map(each => each.reserved),
+  )
 }
 
 pub spec fn Settlement.pledging(self, books: Books) -> Sharing {
-  pledging(books, @needs(), @pledges.map(each => each.due))
+  pledging(as_closed(books), @needs(), @pledges.map(each => each.due))
 }
 
 pub spec fn Settlement.needs(self) -> [Int] {
@@ -62,9 +75,12 @@ pub fn settle(books: Books, replies: [Reply]) -> Settlement fails Mistake {
   claim if succeeds {
     every outcome in result.gifts {
       transfer_is_permitted(outcome, books, replies)
-        and wording_is_kept(outcome, books, replies)
-        and choice_is_followed(outcome, books, replies)
         and refund_is_wanted(outcome, books, replies)
+        and if is_later(outcome.gift.received, books) {
+          is_set_aside(outcome)
+        } else {
+          wording_is_kept(outcome, books, replies) and choice_is_followed(outcome, books, replies)
+        }
     }
   }
 
@@ -86,7 +102,7 @@ pub fn settle(books: Books, replies: [Reply]) -> Settlement fails Mistake {
   // What the work needs is reckoned from `spent_from_gifts`.
   claim if succeeds {
     every each in result.purposes {
-      each.spent_from_gifts.units <= billed_cents(each.purpose.name, books)
+      each.spent_from_gifts.units <= billed_cents(each.purpose.name, as_closed(books))
     }
   }
 
@@ -95,36 +111,69 @@ pub fn settle(books: Books, replies: [Reply]) -> Settlement fails Mistake {
       == result.gifts.sum(each => each.spent.units)
   }
 
-  // Rule 3 is in promises.stet, and rests on this: replies reach a gift only through its donor's
-  // answer.
   claim if succeeds {
-    every at in 0..books.gifts.size {
-      result.gifts[at].spent == usage.work_out(books).gifts[at].spent
-        and result.gifts[at].reserved == usage.work_out(books).gifts[at].reserved
-        and result.gifts[at].fate == fates.decide(
-          books,
-          books.gifts[at],
-          usage.work_out(books).gifts[at].unused,
-          answers.answer_about(books.gifts[at], replies),
+    match result.later_bills {
+      some(bills) =>
+        books.closed is not none and bills == books.bills.filter(bill => is_later(bill.paid, books))
+      none => books.closed is none
+    }
+  }
+
+  // Rule 3 is in promises.stet, and rests on this: later entries reach no other gift, and replies
+  // reach a gift only through its donor's answer.
+  spec kept = as_closed(books)
+  claim if succeeds {
+    outcomes = result.counted(books)
+    outcomes.size == kept.gifts.size and every at in 0..kept.gifts.size {
+      outcomes[at].gift == kept.gifts[at]
+        and outcomes[at].spent == usage.work_out(kept).gifts[at].spent
+        and outcomes[at].reserved == usage.work_out(kept).gifts[at].reserved
+        and outcomes[at].fate == fates.decide(
+          kept,
+          kept.gifts[at],
+          usage.work_out(kept).gifts[at].unused,
+          answers.answer_about(kept.gifts[at], replies),
         )
     }
   }
 
   mistakes.check(books, replies)
-  used = usage.work_out(books)
-  gifts = List.filled_by(books.gifts.size, at => {
-    gift = books.gifts[at]
+  counted = books.at_closing()
+  used = usage.work_out(counted)
+  gifts = List.filled_by(counted.gifts.size, at => {
+    gift = counted.gifts[at]
     part = used.gifts[at]
-    fate = fates.decide(books, gift, part.unused, answers.answer_about(gift, replies))
+    fate = fates.decide(counted, gift, part.unused, answers.answer_about(gift, replies))
     GiftOutcome { gift, spent: part.spent, reserved: part.reserved, fate }
   })
 
-  funded = funding.work_out(books, used, gifts.filter_map(outcome => outcome.fate.transfer))
-  settled = Settlement { gifts, pledges: funded.pledges, purposes: funded.purposes }
-  prove settled.gifts.map(each => each.spent) == used.spent()
-  prove settled.gifts.map(each => each.reserved) == used.reserved()
+  funded = funding.work_out(counted, used, gifts.filter_map(outcome => outcome.fate.transfer))
+  settled = Settlement {
+    gifts: with_later_gifts(books, gifts),
+    pledges: funded.pledges,
+    purposes: funded.purposes,
+    later_bills: books.later_bills(),
+  }
+
+  prove gifts.map(each => each.spent) == used.spent()
+  prove gifts.map(each => each.reserved) == used.reserved()
   prove settled.purposes.map(each => each.spent_from_gifts.units)
     == used.purposes.map(each => each.spent_from_gifts.units)
   prove settled.needs() == used.needs()
   settled
+}
+
+// Puts each gift that came after the books were closed in its place among the others' outcomes.
+fn with_later_gifts(books: Books, counted: [GiftOutcome]) -> List<GiftOutcome> {
+  var outcomes = List<GiftOutcome>(), next = 0
+  for gift in books.gifts {
+    if books.is_after_closing(gift.received) {
+      outcomes.push(GiftOutcome { gift, spent: 0, reserved: 0, fate: fates.after_closing(gift) })
+    } else {
+      outcomes.push(counted[next])
+      next += 1
+    }
+  }
+
+  outcomes
 }

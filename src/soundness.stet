@@ -1,5 +1,6 @@
 // Says which entries can be settled. These are terms for claims, and never run.
 import ./books { Books, Reply, Wording }
+import ./closing { as_closed, is_later }
 
 pub spec fn are_sound(books: Books) -> Bool {
   has_unique_names(books)
@@ -9,7 +10,9 @@ pub spec fn are_sound(books: Books) -> Bool {
     and (every pledge in books.pledges { is_wording(pledge.wording, books) })
     and (every bill in books.bills { is_in_appeal(bill.purpose, books) })
     and every purpose in books.purposes {
-      if purpose.plan is :going_ahead(cost) { cost.units >= billed_cents(purpose.name, books) }
+      if purpose.plan is :going_ahead(cost) {
+        cost.units >= billed_cents(purpose.name, as_closed(books))
+      }
     }
 }
 
@@ -20,7 +23,8 @@ pub spec fn is_sound(reply: Reply, books: Books) -> Bool {
     and match reply.choice {
       :refund => true
       :transfer(to) => is_purpose(to, books)
-      :split(to, _) => is_purpose(to, books) and (reply.gift is not none or own.size == 1)
+      :split(to, _) => is_purpose(to, books)
+        and (reply.gift is not none or own.count(gift => not is_later(gift.received, books)) <= 1)
     }
 }
 

@@ -1,0 +1,31 @@
+// Says which entries came after the books were closed, and what becomes of such a gift. These are
+// terms for claims. They never run, and share no helper with the code.
+import time
+import ./books { Books }
+import ./settlement { GiftOutcome }
+
+// The closing day itself still counts, and nothing is later than open books.
+pub spec fn is_later(date: time.Date?, books: Books) -> Bool {
+  books.closed is some(last_day) and date is some(day) and last_day < day
+}
+
+// The books without their later gifts and bills.
+pub spec fn as_closed(books: Books) -> Books {
+  Books {
+    ..books,
+    gifts: books.gifts.filter(gift => not is_later(gift.received, books)),
+    bills: books.bills.filter(bill => not is_later(bill.paid, books)),
+  }
+}
+
+// None of the gift is used, returned or moved, and it waits because of its date.
+pub spec fn is_set_aside(outcome: GiftOutcome) -> Bool {
+  outcome.spent == 0
+    and outcome.reserved == 0
+    and outcome.fate.returned == 0
+    and outcome.fate.transfer is none
+    and match outcome.fate.wait {
+      some(wait) => wait.amount == outcome.gift.amount and wait.reason == :after_closing
+      none => outcome.gift.amount == 0
+    }
+}
