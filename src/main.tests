@@ -215,3 +215,13 @@ test "a later gift waits, whatever its wording or donor says" {
 
     """
 }
+
+test "a missing date and a second closing day are reported with their lines" with scenarios {
+  with_tool(() => {
+    sheet = "purpose,roof,1000\nwording,slate,roof,ask\ngift,G1,Ann,1200,slate,2026-03-01\n"
+    expect run_command("", input: sheet + "bill,roof,400\nclosed,2026-06-30\n")
+      == refused(1, "line 4: the books are closed, so every gift and bill needs a date")
+    expect run_command("", input: sheet + "closed,2026-06-30\nclosed,2026-06-30\n")
+      == refused(1, "line 5: the books have been closed already, on 2026-06-30")
+  })
+}

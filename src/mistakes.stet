@@ -17,6 +17,7 @@ pub type Problem =
   | unknown_wording(Text)
   | outside_appeal(purpose: Text)
   | no_purposes
+  | needs_date
   | cost_below_bills(billed: Money)
   | total_too_large
   | unknown_donor(Text)
@@ -32,6 +33,7 @@ pub fn Problem.message(self) -> Text {
     :unknown_wording(name) => "there's no wording named \"{name}\""
     :outside_appeal(name) => "\"{name}\" is outside the appeal, and can only receive transfers"
     :no_purposes => "a wording has to name a purpose"
+    :needs_date => "the books are closed, so every gift and bill needs a date"
     :cost_below_bills(billed) => "the whole cost can't be less than the bills so far, {billed}"
     :total_too_large => "the amounts add up to more than {Cents.units(Int.max_value())}"
     :unknown_donor(name) => "there's no gift from \"{name}\""
@@ -65,6 +67,11 @@ pub fn check(books: Books, replies: [Reply]) fails Mistake {
   check_each(:bill, books.bills, bill => check_in_appeal(books, bill.purpose))
 
   prove every bill in books.bills { is_in_appeal(bill.purpose, books) }
+
+  if books.closed is not none {
+    check_each(:gift, books.gifts, gift => if gift.received is none { fail Problem.needs_date })
+    check_each(:bill, books.bills, bill => if bill.paid is none { fail Problem.needs_date })
+  }
 
   // A cost that's out of date would have money refunded that the work still needs. Later bills may
   // exceed it, since raising it would change the shares.

@@ -1,4 +1,4 @@
-import ./samples { parish }
+import ./samples { closed_parish, parish }
 
 // Where the mistake is, and what it says, once the sample books have been changed.
 fn found_after(change: fn(edit Books)) -> Text {
@@ -71,5 +71,47 @@ test "a split has to be about just one gift" {
   expect found_in(Reply { donor: "Bo", choice: :split("roof", 5) }) == "nothing"
   expect found_in(Reply { donor: "Cy", choice: :split("roof", 5), gift: "G4" }) == "nothing"
   expect found_in(Reply { donor: "Cy", choice: :split("roof", 5) })
+    == "reply 0: this donor has several gifts, so a split has to name one"
+}
+
+fn found_when_closed(change: fn(edit Books)) -> Text {
+  var books = closed_parish()
+  change(edit books)
+  found(books, [])
+}
+
+test "in closed books, every gift and bill needs a date" {
+  message = "the books are closed, so every gift and bill needs a date"
+  expect found(closed_parish(), []) == "nothing"
+  expect found_when_closed(books => books.gifts[3].received = none) == "gift 3: {message}"
+  expect found_when_closed(books => books.bills[2].paid = none) == "bill 2: {message}"
+}
+
+test "later entries are checked like any others" {
+  expect found_when_closed(books => books.gifts[7].id = "G1")
+    == `gift 7: "G1" has been entered already`
+  expect found_when_closed(books => books.gifts[7].wording = "x")
+    == `gift 7: there's no wording named "x"`
+  expect found_when_closed(books => books.bills[2].purpose = "x")
+    == `bill 2: there's no purpose named "x"`
+  expect found_when_closed(books => books.bills[2].purpose = "general")
+    == `bill 2: "general" is outside the appeal, and can only receive transfers`
+  expect found_when_closed(books => books.bills[2].amount = money.from_cents(Int.max_value()))
+    == "bill 2: the amounts add up to more than 92233720368547758.07"
+}
+
+test "only a later bill may take a purpose past its cost" {
+  expect found_when_closed(books => books.bills[2].amount = 20000) == "nothing"
+  expect found_when_closed(books => books.bills[0].amount = 9000.01)
+    == "purpose 0: the whole cost can't be less than the bills so far, 9000.01"
+}
+
+test "a later gift doesn't spoil its donor's split" {
+  split = Reply { donor: "Ann", choice: :split("roof", 5) }
+  var books = closed_parish()
+  expect found(books, [split]) == "nothing"
+
+  books.gifts[7].received = books.closed
+  expect found(books, [split])
     == "reply 0: this donor has several gifts, so a split has to name one"
 }

@@ -1,4 +1,5 @@
 // Books for the other modules' tests.
+import time
 import ./books { Bill, Books, Gift, Pledge, Purpose, Wording }
 import ./money { Money }
 
@@ -37,4 +38,14 @@ pub fn parish() -> Books {
       Pledge { donor: "Bo", amount: 300, wording: "kitchen card" },
     ],
   }
+}
+
+// The same books, closed at the end of June. Ann's last gift and the last bill came after that.
+pub fn closed_parish() -> Books {
+  var books = Books { ..parish(), closed: time.Date.of(2026, 6, 30) }
+  for edit each in books.gifts { each.received = time.Date.of(2026, 3, 1) }
+  for edit each in books.bills { each.paid = time.Date.of(2026, 5, 1) }
+  books.gifts.push(Gift { ..gift("G8", "Ann", 100, "leaflet"), received: time.Date.of(2026, 8, 2) })
+  books.bills.push(Bill { purpose: "roof", amount: 2000, paid: time.Date.of(2026, 9, 1) })
+  books
 }
