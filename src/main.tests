@@ -225,3 +225,33 @@ test "a missing date and a second closing day are reported with their lines" wit
       == refused(1, "line 5: the books have been closed already, on 2026-06-30")
   })
 }
+
+test "a reply that would undo a recorded transfer is refused" with scenarios {
+  (reply, now) = each(
+    ("refund", "this gift now has no transfer"),
+    ("split,general,400", "this gift's transfer is now 400.00 to general"),
+  )
+  sheet = """
+    purpose,ramp,1500
+    purpose,kitchen,canceled
+    purpose,general,fund
+    wording,rail,ramp,ask
+    wording,card,kitchen,ask
+    wording,supper,kitchen,transfer,general
+    gift,G1,Cy,600,card,2026-03-01
+    gift,G2,Di,400,supper,2026-03-01
+    bill,kitchen,250,2026-04-01
+    pledge,Ed,1500,rail
+    reply,Cy,G1,{reply}
+    transferred,G1,400,ramp
+    closed,2026-06-30
+
+    """
+  with_tool(() => {
+    expect run_command("", input: sheet) == refused(
+      1,
+      "line 12: {now}. A transfer that has been made is final, so put back the entries that it was made on, "
+        + "or correct this row if it's wrong",
+    )
+  })
+}
