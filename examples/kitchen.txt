@@ -16,9 +16,9 @@ G3    Cy        50.00  to pay
 G5    Trust  1,200.00  to pay
 
 Transfers
-Gift  Donor  Amount  To       Why
-G3    Cy     400.00  ramp     the donor allows it
-G6    Di     300.00  general  the wording says so, whatever the donor replies
+Gift  Donor  Amount  To       Status   Why
+G3    Cy     400.00  ramp     to make  the donor allows it
+G6    Di     300.00  general  to make  the wording says so, whatever the donor replies
 
 Waiting for a decision
 Gift  Donor        Amount  Why

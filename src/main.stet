@@ -8,6 +8,7 @@ import ./refunds
 import ./report
 import ./settlement
 import ./sheet { BadLine }
+import ./transfers
 
 // Works out what donors can reclaim, from a CSV sheet of gifts, wordings, bills and replies.
 data Options { file: cli.File? }
@@ -18,7 +19,8 @@ fn report_on(text: Str) -> Text fails BadLine {
   entries = sheet.parse(text)
   {
     settled = settlement.settle(entries.books, entries.replies)
-    report.text(settled, refunds.list(settled, entries.refunds_paid))
+    moved = transfers.list(settled, entries.transfers_made)
+    report.text(settled, refunds.list(settled, entries.refunds_paid), moved)
   } catch mistake {
     fail entries.locate(mistake)
   }

@@ -6,7 +6,16 @@ import ./soundness {
   names_real_purposes, total_cents,
 }
 
-pub type EntryKind = purpose | wording | gift | bill | pledge | reply | refunded | closed
+pub type EntryKind =
+  | purpose
+  | wording
+  | gift
+  | bill
+  | pledge
+  | reply
+  | refunded
+  | transferred
+  | closed
 
 // `position` is the entry's place in the list of its kind, from 0.
 pub data Mistake { kind: EntryKind, position: Size, problem: Problem }

@@ -6,12 +6,13 @@ import ./funding { PledgeOutcome, PurposeOutcome }
 import ./money { Money }
 import ./refunds { Refund }
 import ./settlement { GiftOutcome, Settlement }
+import ./transfers { ListedTransfer }
 
-pub fn text(settled: Settlement, refunds: [Refund]) -> Text {
+pub fn text(settled: Settlement, refunds: [Refund], transfers: [ListedTransfer]) -> Text {
   var sections: List<Text> = [
     section("Gifts", gift_columns, gift_rows(settled.gifts)),
     section("Refunds", refund_columns, refunds.map(refund_row)),
-    section("Transfers", transfer_columns, settled.gifts.filter_map(transfer_row)),
+    section("Transfers", transfer_columns, transfers.map(transfer_row)),
     section("Waiting for a decision", wait_columns, settled.gifts.filter_map(wait_row)),
     section("Pledges", pledge_columns, settled.pledges.map(pledge_row)),
     section("Purposes", purpose_columns, settled.purposes.map(purpose_row)),
@@ -65,13 +66,15 @@ const transfer_columns = [
   words("Donor"),
   figures("Amount"),
   words("To"),
+  words("Status"),
   words("Why"),
 ]
 
-fn transfer_row(outcome: GiftOutcome) -> List<Text>? {
-  transfer = try outcome.fate.transfer
+fn transfer_row(listed: ListedTransfer) -> List<Text> {
+  transfer = listed.transfer
+  status = if listed.is_made { "made" } else { "to make" }
   why = permission(transfer.allowed_by)
-  [outcome.gift.id, donor_of(outcome.gift), shown(transfer.amount), transfer.to, why]
+  [listed.gift.id, donor_of(listed.gift), shown(transfer.amount), transfer.to, status, why]
 }
 
 table permission(authority: Authority) -> Str {

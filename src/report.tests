@@ -1,6 +1,7 @@
 // The treasurer acts on what's printed, so these tests read the report back.
 import ./appeals { Drawn }
 import ./refunds { RefundPaid }
+import ./transfers { TransferMade }
 
 // The first `count` words of each row under a title.
 fn rows_under(title: Str, count: Size, report: Str) -> List<Text> {
@@ -13,9 +14,10 @@ fn rows_under(title: Str, count: Size, report: Str) -> List<Text> {
 test "each amount is printed beside its own gift, in the right section" (
   drawn: Drawn,
   is_paid: [Bool; 5],
+  is_made: [Bool; 5],
 ) {
   settled = drawn.settled()
-  var paid = List<RefundPaid>(), gifts = List<Text>()
+  var paid = List<RefundPaid>(), made = List<TransferMade>(), gifts = List<Text>()
   var returned = List<Text>(), moved = List<Text>(), waiting = List<Text>()
   for at, each in settled.gifts {
     whose = "{each.gift.id} {each.gift.donor else "(anonymous)"}"
@@ -23,7 +25,11 @@ test "each amount is printed beside its own gift, in the right section" (
       "{whose} {each.gift.amount} {each.spent} {each.returned()} {each.transferred()} {each.held()}"
     )
     if each.fate.transfer is some(transfer) {
-      moved.push("{whose} {transfer.amount} {transfer.to} the {transfer.allowed_by.name}")
+      status = if is_made[at] { "made" } else { "to make" }
+      moved.push("{whose} {transfer.amount} {transfer.to} {status} the {transfer.allowed_by.name}")
+      if is_made[at] {
+        made.push(TransferMade { gift: each.gift.id, amount: transfer.amount, to: transfer.to })
+      }
     }
 
     if each.fate.wait is some(wait) { waiting.push("{whose} {wait.amount}") }
@@ -35,16 +41,18 @@ test "each amount is printed beside its own gift, in the right section" (
     }
   }
 
-  report = text(settled, refunds.list(settled, paid))
+  report = text(settled, refunds.list(settled, paid), transfers.list(settled, made))
   expect rows_under("Gifts", 7, report)[..gifts.size] == gifts
   expect rows_under("Refunds", 5, report) == returned
-  expect rows_under("Transfers", 6, report) == moved
+  transfer_rows = rows_under("Transfers", 8, report)
+  expect transfer_rows.size == moved.size
+  for at, row in transfer_rows { expect row.starts_with(moved[at]) }
   expect rows_under("Waiting", 3, report) == waiting
 }
 
 test "each pledge and purpose is printed with its own figures" (drawn: Drawn) {
   settled = drawn.settled()
-  report = text(settled, [])
+  report = text(settled, [], [])
   expect rows_under("Pledges", 5, report) == settled.pledges.map(each => {
     "P {each.pledge.wording} {each.pledge.amount} {each.released} {each.due}"
   })

@@ -6,11 +6,13 @@ import ./books { Bill, Books, Choice, Clause, Gift, Plan, Pledge, Purpose, Reply
 import ./mistakes { EntryKind, Mistake }
 import ./money { Cents, Money }
 import ./refunds { RefundPaid }
+import ./transfers { TransferMade }
 
 pub type Sheet {
   pub readonly books: Books = Books { purposes: [], wordings: [], gifts: [] },
   pub readonly replies: List<Reply> = [],
   pub readonly refunds_paid: List<RefundPaid> = [],
+  pub readonly transfers_made: List<TransferMade> = [],
   // The line that each entry came from.
   lines: Map<EntryKind, List<Size>> = Map(),
 }
@@ -19,14 +21,15 @@ pub data BadLine { line: Size, message: Text }
 data BadRow { message: Text }
 
 table layout(kind: EntryKind) -> Str {
-  :purpose  => "purpose,NAME,COST|canceled|fund"
-  :wording  => "wording,NAME,PURPOSE;PURPOSE...,ask|refund|transfer[,PURPOSE]"
-  :gift     => "gift,ID,[DONOR],AMOUNT,WORDING[,DATE]"
-  :bill     => "bill,PURPOSE,AMOUNT[,DATE]"
-  :pledge   => "pledge,DONOR,AMOUNT,WORDING"
-  :reply    => "reply,DONOR,[GIFT],refund|transfer|split[,PURPOSE[,AMOUNT]]"
-  :refunded => "refunded,GIFT,AMOUNT"
-  :closed   => "closed,DATE"
+  :purpose     => "purpose,NAME,COST|canceled|fund"
+  :wording     => "wording,NAME,PURPOSE;PURPOSE...,ask|refund|transfer[,PURPOSE]"
+  :gift        => "gift,ID,[DONOR],AMOUNT,WORDING[,DATE]"
+  :bill        => "bill,PURPOSE,AMOUNT[,DATE]"
+  :pledge      => "pledge,DONOR,AMOUNT,WORDING"
+  :reply       => "reply,DONOR,[GIFT],refund|transfer|split[,PURPOSE[,AMOUNT]]"
+  :refunded    => "refunded,GIFT,AMOUNT"
+  :transferred => "transferred,GIFT,AMOUNT,PURPOSE"
+  :closed      => "closed,DATE"
 }
 
 // Each line is read by itself, so that a stray quote can't swallow the entries below it.
@@ -101,6 +104,8 @@ fn Sheet.add_entry(edit self, kind: EntryKind, cells: [Str]) {
       @replies.push(Reply { donor, gift: unless_blank(gift), choice: choice_in(cells[2..]) })
     (:refunded, [gift, amount]) =>
       @refunds_paid.push(RefundPaid { gift, amount: amount_in(amount) })
+    (:transferred, [gift, amount, to]) =>
+      @transfers_made.push(TransferMade { gift, amount: amount_in(amount), to })
     (:closed, [day]) => {
       if @books.closed is some(first) {
         fail BadRow { message: "the books have been closed already, on {first}" }

@@ -56,6 +56,8 @@ test "a row with the wrong cells is shown its layout" {
     (:reply, "Bo,refund"),
     (:reply, "Bo,,refund,5"),
     (:refunded, "G1"),
+    (:transferred, "G1,400"),
+    (:transferred, "G1,1,400,ramp"),
     (:closed, ""),
     (:closed, "2026-06-30,2026-07-31"),
   )
@@ -64,7 +66,8 @@ test "a row with the wrong cells is shown its layout" {
 
 test "no row is silently skipped" {
   expect refusal(each("gifts,G1,Ann,5,card", ",gift,G1,Ann,5,card"))
-    == "1: a row has to begin with # or one of: purpose, wording, gift, bill, pledge, reply, refunded, closed"
+    == "1: a row has to begin with # or one of: purpose, wording, gift, bill, pledge, reply, "
+      + "refunded, transferred, closed"
   expect parse("# so,\"far\nbill,roof,5\n# good\"").books.bills
     == [Bill { purpose: "roof", amount: 5 }]
   expect refusal("gift,G1,\"Ann\nbill,roof,5\nLee\",5,card") == "1: a quote isn't closed"
