@@ -4,6 +4,7 @@
 // move it again, are refused.
 import ./books { Gift }
 import ./fates { Transfer }
+import ./mistakes { Mistake }
 import ./money { Money }
 import ./settlement { Settlement }
 
@@ -12,7 +13,7 @@ pub data TransferMade { gift: Text, amount: Money, to: Text }
 
 pub data ListedTransfer { gift: Gift, transfer: Transfer, is_made: Bool }
 
-pub fn list(settled: Settlement, made: [TransferMade] = []) -> List<ListedTransfer> {
+pub fn list(settled: Settlement, made: [TransferMade] = []) -> List<ListedTransfer> fails Mistake {
   made_gifts = Set.of(made.map(record => record.gift))
   settled.gifts.filter_map(outcome => ListedTransfer {
     gift: outcome.gift,

@@ -1,0 +1,68 @@
+import ./appeals { Drawn }
+import ./funding
+import ./usage
+
+// The treasurer's records, if they've made some of the transfers that were listed.
+fn records_of(settled: Settlement, is_made: [Bool]) -> List<TransferMade> {
+  var records = List<TransferMade>()
+  for at, outcome in settled.gifts {
+    if is_made[at] and outcome.fate.transfer is some(transfer) {
+      records.push(TransferMade { gift: outcome.gift.id, amount: transfer.amount, to: transfer.to })
+    }
+  }
+
+  records
+}
+
+fn is_accepted(settled: Settlement, records: [TransferMade]) -> Bool {
+  _ = list(settled, records) catch _ { return false }
+  true
+}
+
+test "any change to the entries is refused exactly if it alters a transfer that was made" (
+  drawn: Drawn,
+  other: Drawn,
+  is_made: [Bool; 5],
+) {
+  changed = each(
+    drawn,
+    Drawn { ..drawn, replies: other.replies },
+    Drawn { ..drawn, to_finish: other.to_finish },
+    Drawn { ..drawn, bills: other.bills },
+    Drawn { ..drawn, wordings: other.wordings },
+    Drawn { ..drawn, gifts: other.gifts },
+  )
+  records = records_of(drawn.settled(), is_made)
+  listed_now = records_of(changed.settled(), [true; 5])
+  expect is_accepted(changed.settled(), records) == records.all(record => listed_now.has(record))
+}
+
+test "whatever is replied later, money that was moved stays moved and keeps the pledges down" (
+  drawn: Drawn,
+  other: Drawn,
+  is_made: [Bool; 5],
+) {
+  before = drawn.settled()
+  after = Drawn { ..drawn, replies: other.replies }.settled()
+  if not is_accepted(after, records_of(before, is_made)) { return }
+
+  var moved = List<Transfer>()
+  for at, outcome in after.gifts {
+    transfer = before.gifts[at].fate.transfer else continue
+    if not is_made[at] { continue }
+    moved.push(transfer)
+    expect outcome.spent + outcome.returned() + outcome.held() + transfer.amount
+      == outcome.gift.amount
+  }
+
+  // This is what those who pledged can be told, on the strength of the transfers that were made.
+  told = funding.work_out(drawn.books(), usage.work_out(drawn.books()), moved)
+  for at, each in after.purposes {
+    expect each.transferred_in >= told.purposes[at].transferred_in
+  }
+
+  expect after.pledges.sum(each => each.due) <= told.pledges.sum(each => each.due)
+
+  // A further transfer can move an odd cent from one pledge to another.
+  for at, each in after.pledges { expect each.due <= told.pledges[at].due + 0.01 }
+}
