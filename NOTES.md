@@ -4,9 +4,6 @@
 1. **Does a later gift make its donor's split ambiguous?** Here it doesn't. A split has to name its
    gift if the donor has several, but gifts after the closing day aren't counted, since no reply
    touches them. Otherwise entering one would get the sheet refused, for a reply that had been good.
-2. **Is a transfer final?** Here it isn't, as only refunds are recorded. If a donor replaces their
-   reply, money that has been moved is listed as a refund to pay, and a pledge that it had reduced
-   is due again. The alternative is to record transfers too, and refuse a reply that undoes one.
 
 ## Rules that must always hold
 1. Each gift's spent, returned, transferred and held parts add up to the gift, to the cent.
@@ -19,6 +16,8 @@
    gifts that came before the books were closed.
 6. Money that the remaining work needs, and may use, isn't given back.
 7. I'm never asked for more than I pledged, or to pay it for work that was canceled.
+8. A recorded transfer is final. That money is never refunded or moved again, and goes on counting
+   against the pledges.
 
 ## Other rules
 - Where wordings overlap, every gift bears the same fraction of itself, as nearly as they allow. So
@@ -46,7 +45,8 @@
   money waits.
 - A transfer isn't limited to what its purpose needs, and never frees anyone else's gift, even if
   a wording makes it. Any excess is shown as that purpose's surplus, and isn't listed as waiting.
-- Transfers do reduce pledges, so what's due can change as replies come in.
+- Transfers do reduce pledges, so what's due can change as replies come in. A transfer that's still
+  to make can be undone, and then a pledge that it had reduced is due again.
 - A pledge is only ever reduced, and never moved. A donor who wants to pledge to something else
   makes a new pledge. A reply from someone with no gift is refused.
 - A reply that names a gift takes the place of the donor's general reply, for that gift.

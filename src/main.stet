@@ -19,6 +19,8 @@ fn report_on(text: Str) -> Text fails BadLine {
   entries = sheet.parse(text)
   {
     settled = settlement.settle(entries.books, entries.replies)
+
+    // Transfers are checked first, or a refund's mistake could advise paying money that has moved.
     moved = transfers.list(settled, entries.transfers_made)
     report.text(settled, refunds.list(settled, entries.refunds_paid), moved)
   } catch mistake {

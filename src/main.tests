@@ -255,3 +255,9 @@ test "a reply that would undo a recorded transfer is refused" with scenarios {
     )
   })
 }
+
+test "a refund's mistake doesn't advise paying money that has been moved" {
+  sheet = "purpose,kitchen,canceled\npurpose,general,fund\nwording,card,kitchen,ask\n"
+    + "gift,G1,Cy,450,card\nreply,Cy,,refund\nrefunded,G1,50\ntransferred,G1,400,general\n"
+  expect report_on(sheet) fails BadLine { line: 7, .. }
+}

@@ -1,5 +1,6 @@
 // Finds entries that can't be right, so that nothing is worked out from a slip of the pen.
 import ./books { Books, Gift, Reply }
+import ./fates { Transfer }
 import ./money { Cents, Money }
 import ./soundness {
   are_sound, billed_cents, has_unique_names, is_in_appeal, is_purpose, is_sound, is_wording,
@@ -34,6 +35,8 @@ pub type Problem =
   | split_needs_gift
   | unknown_gift(Text)
   | refund_changed(now: Money)
+  | transfer_repeated(Transfer)
+  | transfer_changed(now: Transfer?)
 
 pub fn Problem.message(self) -> Text {
   match self {
@@ -51,8 +54,21 @@ pub fn Problem.message(self) -> Text {
     :unknown_gift(id) => "there's no gift \"{id}\""
     :refund_changed(now) => "this gift's refund now comes to {now}. Put back the entries that it "
       + "was paid on, or settle the difference with the donor and correct this amount"
+    :transfer_repeated(transfer) =>
+      "this gift's transfer of {described(transfer)} has been entered already"
+    :transfer_changed(now) => {
+      change: Text = match now {
+        some(transfer) => "this gift's transfer is now {described(transfer)}"
+        none => "this gift now has no transfer"
+      }
+
+      "{change}. A transfer that has been made is final, so put back the entries that it was "
+        + "made on, or correct this row if it's wrong"
+    }
   }
 }
+
+fn described(transfer: Transfer) -> Text { "{transfer.amount} to {transfer.to}" }
 
 // Fails with the first mistake that it finds.
 pub fn check(books: Books, replies: [Reply]) fails Mistake {

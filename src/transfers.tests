@@ -1,6 +1,41 @@
 import ./appeals { Drawn }
+import ./books { Reply }
 import ./funding
+import ./samples { closed_parish }
+import ./settlement { settle }
 import ./usage
+
+fn made(gift: Str, amount: Money, to: Str) -> TransferMade { TransferMade { gift, amount, to } }
+
+// Where the mistake is, and what it says, once Cy has let 400 of G3 go to the ramp.
+fn found(records: [TransferMade]) -> Text {
+  settled =
+    settle(closed_parish(), [Reply { donor: "Cy", choice: :split("ramp", 400), gift: "G3" }])
+  _ = list(settled, records) catch e {
+    return "{e.kind.name} {e.position}: {e.problem.message().cut_text(". ").0}"
+  }
+
+  "nothing"
+}
+
+test "a transfer is made once, from a real gift" {
+  record = made("G3", 400, "ramp")
+  expect found([made("G6", 300, "general"), record]) == "nothing"
+  expect found([made("G9", 400, "ramp")]) == `transferred 0: there's no gift "G9"`
+  expect found([record, record])
+    == "transferred 1: this gift's transfer of 400.00 to ramp has been entered already"
+}
+
+test "a record has to have its transfer's exact amount and purpose" {
+  (amount, to): (Money, Str) = each((399.99, "ramp"), (400.01, "ramp"), (400, "roof"), (400, "x"))
+  expect found([made("G3", amount, to)])
+    == "transferred 0: this gift's transfer is now 400.00 to ramp"
+}
+
+test "a record permits nothing" {
+  (gift, amount): (Str, Money) = each(("G4", 150), ("G4", 0), ("G5", 1200), ("G8", 100))
+  expect found([made(gift, amount, "ramp")]) == "transferred 0: this gift now has no transfer"
+}
 
 // The treasurer's records, if they've made some of the transfers that were listed.
 fn records_of(settled: Settlement, is_made: [Bool]) -> List<TransferMade> {
