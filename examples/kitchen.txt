@@ -7,7 +7,8 @@ G4     Cy              200.00     50.00      0.00         0.00    150.00
 G5     Trust         1,600.00    400.00  1,200.00         0.00      0.00
 G6     Di              400.00    100.00      0.00       300.00      0.00
 G7     (anonymous)     200.00     50.00      0.00         0.00    150.00
-Total               10,000.00  5,500.00  2,000.00       700.00  1,800.00
+G8     Ann             100.00      0.00      0.00         0.00    100.00
+Total               10,100.00  5,500.00  2,000.00       700.00  1,900.00
 
 Refunds
 Gift  Donor    Amount  Status
@@ -17,13 +18,14 @@ G5    Trust  1,200.00  to pay
 
 Transfers
 Gift  Donor  Amount  To       Status   Why
-G3    Cy     400.00  ramp     to make  the donor allows it
+G3    Cy     400.00  ramp     made     the donor allows it
 G6    Di     300.00  general  to make  the wording says so, whatever the donor replies
 
 Waiting for a decision
 Gift  Donor        Amount  Why
 G4    Cy           150.00  the donor hasn't replied
 G7    (anonymous)  150.00  the donor isn't known
+G8    Ann          100.00  it came after the books were closed
 
 Pledges
 Donor  Wording        Pledged  Released  Still due
@@ -36,3 +38,7 @@ roof       9,000.00  4,500.00       4,500.00          0.00       0.00     0.00
 ramp       1,500.00      0.00           0.00        400.00       0.00     0.00
 kitchen    canceled  1,000.00       1,000.00          0.00       0.00     0.00
 general  other fund      0.00           0.00        300.00       0.00     0.00
+
+Bills after closing
+Purpose  Date          Amount
+roof     2026-09-01  2,000.00

@@ -4,6 +4,11 @@ import server/scenarios { CommandResult, run_command }
 const kitchen_sheet: [u8] = embed "../examples/kitchen.csv"
 const kitchen_report: [u8] = embed "../examples/kitchen.txt"
 
+// The example before Cy's transfer was made, so that it can still be changed.
+fn kitchen_before_transfer() -> Text {
+  kitchen_sheet.utf8_lossy().replace("transferred,G3,400,ramp", "")
+}
+
 fn with_tool(scene: fn()) { scenarios.run(main, autostart: false, scene) }
 
 fn refused(exit_code: u8, message: Str) -> CommandResult {
@@ -21,14 +26,14 @@ test "the example is settled, from a file or from standard input" with scenarios
 
 test "a mistake is reported with its line, and nothing is settled" with scenarios {
   with_tool(() => {
-    sheet = kitchen_sheet.utf8_lossy()
+    sheet = kitchen_before_transfer()
     expect run_command("", input: sheet + "bill,roof\n")
-      == refused(1, "line 29: expected bill,PURPOSE,AMOUNT[,DATE]")
+      == refused(1, "line 35: expected bill,PURPOSE,AMOUNT[,DATE]")
     expect run_command("", input: sheet + "reply,Cyd,,refund\n")
-      == refused(1, `line 29: there's no gift from "Cyd"`)
-    expect run_command("", input: sheet + "bill,kitchen,1000\n") == refused(
+      == refused(1, `line 35: there's no gift from "Cyd"`)
+    expect run_command("", input: sheet + "bill,kitchen,1000,2026-06-30\n") == refused(
       1,
-      "line 28: this gift's refund now comes to 500.00. Put back the entries that it was paid on, "
+      "line 30: this gift's refund now comes to 500.00. Put back the entries that it was paid on, "
         + "or settle the difference with the donor and correct this amount",
     )
   })
@@ -45,7 +50,7 @@ test "a sheet that can't be read" with scenarios {
 
 test "the report says why each amount waits" {
   output =
-    report_on(kitchen_sheet.utf8_lossy() + "reply,Cy,G4,transfer,kitchen\nreply,Cy,G3,refund\n")
+    report_on(kitchen_before_transfer() + "reply,Cy,G4,transfer,kitchen\nreply,Cy,G3,refund\n")
   expect output.contains("450.00  the donor's replies disagree")
   expect output.contains("150.00  the donor chose kitchen, which is canceled")
 }

@@ -1,5 +1,5 @@
 import ./appeals { Drawn }
-import ./samples { parish }
+import ./samples { closed_parish }
 
 const kitchen: [u8] = embed "../examples/kitchen.csv"
 
@@ -10,12 +10,13 @@ fn refusal(text: Str) -> Text {
 
 test "the example has every kind of row" {
   sheet = parse(kitchen.utf8_lossy())
-  expect sheet.books == parish()
+  expect sheet.books == closed_parish()
   expect sheet.replies == [
     Reply { donor: "Bo", choice: :refund },
     Reply { donor: "Cy", choice: :split("ramp", 400), gift: "G3" },
   ]
   expect sheet.refunds_paid == [RefundPaid { gift: "G2", amount: 750 }]
+  expect sheet.transfers_made == [TransferMade { gift: "G3", amount: 400, to: "ramp" }]
 }
 
 test "what a spreadsheet or a typist adds is accepted" {
