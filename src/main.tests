@@ -9,6 +9,8 @@ fn kitchen_before_transfer() -> Text {
   kitchen_sheet.utf8_lossy().replace("transferred,G3,400,ramp", "")
 }
 
+fn report_for(text: Str) -> Text { report_on(sheet.parse(text)) }
+
 fn with_tool(scene: fn()) { scenarios.run(main, autostart: false, scene) }
 
 fn refused(exit_code: u8, message: Str) -> CommandResult {
@@ -50,19 +52,19 @@ test "a sheet that can't be read" with scenarios {
 
 test "the report says why each amount waits" {
   output =
-    report_on(kitchen_before_transfer() + "reply,Cy,G4,transfer,kitchen\nreply,Cy,G3,refund\n")
+    report_for(kitchen_before_transfer() + "reply,Cy,G4,transfer,kitchen\nreply,Cy,G3,refund\n")
   expect output.contains("450.00  the donor's replies disagree")
   expect output.contains("150.00  the donor chose kitchen, which is canceled")
 }
 
 test "an empty sheet has nothing to list" {
-  expect report_on("")
+  expect report_for("")
     == "Gifts: none\n\nRefunds: none\n\nTransfers: none\n\n"
       + "Waiting for a decision: none\n\nPledges: none\n\nPurposes: none\n"
 }
 
 test "a name can't send commands to the terminal" {
-  expect not report_on(kitchen_sheet.utf8_lossy().replace("Ann", "\u{1b}[2J")).has('\u{1b}')
+  expect not report_for(kitchen_sheet.utf8_lossy().replace("Ann", "\u{1b}[2J")).has('\u{1b}')
 }
 
 test "a late replier keeps their refund when a planned bill is entered" {
@@ -84,7 +86,7 @@ test "a late replier keeps their refund when a planned bill is entered" {
     reply,Cy,,refund
 
     """
-  expect report_on(sheet) == """
+  expect report_for(sheet) == """
     Gifts
     Gift   Donor    Amount     Spent  Returned  Transferred    Held
     G1     Ann    1,000.00    500.00      0.00         0.00  500.00
@@ -131,7 +133,7 @@ test "the closing day counts, and later bills are listed even if they pass the c
     bill,kitchen,90,2026-07-01
 
     """
-  expect report_on(sheet) == """
+  expect report_for(sheet) == """
     Gifts
     Gift   Donor    Amount   Spent  Returned  Transferred    Held
     G1     Ann      600.00  300.00    120.00         0.00  180.00
@@ -184,7 +186,7 @@ test "a later gift waits, whatever its wording or donor says" {
     closed,2026-06-30
 
     """
-  expect report_on(sheet) == """
+  expect report_for(sheet) == """
     Gifts
     Gift   Donor          Amount   Spent  Returned  Transferred    Held
     G1     Ann             50.00    0.00      0.00         0.00   50.00
@@ -264,5 +266,74 @@ test "a reply that would undo a recorded transfer is refused" with scenarios {
 test "a refund's mistake doesn't advise paying money that has been moved" {
   sheet = "purpose,kitchen,canceled\npurpose,general,fund\nwording,card,kitchen,ask\n"
     + "gift,G1,Cy,450,card\nreply,Cy,,refund\nrefunded,G1,50\ntransferred,G1,400,general\n"
-  expect report_on(sheet) fails BadLine { line: 7, .. }
+  expect report_for(sheet) fails BadLine { line: 7, .. }
+}
+
+const warning = "reclaim: warning: the books aren't closed, so a new gift or bill can change the "
+  + "shares. Add a row such as closed,2026-06-30 before you pay or move anything more\n"
+
+test "a transfer from open books is listed as made, with a warning" with scenarios {
+  sheet = """
+    purpose,ramp,1500
+    purpose,kitchen,canceled
+    purpose,general,fund
+    wording,rail,ramp,ask
+    wording,card,kitchen,ask
+    wording,supper,kitchen,transfer,general
+    gift,G1,Cy,600,card
+    gift,G2,Di,400,supper
+    bill,kitchen,250
+    pledge,Ed,1500,rail
+    reply,Cy,G1,split,ramp,400
+    transferred,G1,400,ramp
+
+    """
+  stdout = """
+    Gifts
+    Gift   Donor    Amount   Spent  Returned  Transferred  Held
+    G1     Cy       600.00  150.00     50.00       400.00  0.00
+    G2     Di       400.00  100.00      0.00       300.00  0.00
+    Total         1,000.00  250.00     50.00       700.00  0.00
+
+    Refunds
+    Gift  Donor  Amount  Status
+    G1    Cy      50.00  to pay
+
+    Transfers
+    Gift  Donor  Amount  To       Status   Why
+    G1    Cy     400.00  ramp     made     the donor allows it
+    G2    Di     300.00  general  to make  the wording says so, whatever the donor replies
+
+    Waiting for a decision: none
+
+    Pledges
+    Donor  Wording   Pledged  Released  Still due
+    Ed     rail     1,500.00    400.00   1,100.00
+
+    Purposes
+    Purpose        Cost   Bills  Paid by gifts  Transfers in  Shortfall  Surplus
+    ramp       1,500.00    0.00           0.00        400.00       0.00     0.00
+    kitchen    canceled  250.00         250.00          0.00       0.00     0.00
+    general  other fund    0.00           0.00        300.00       0.00     0.00
+
+    """
+  with_tool(() => {
+    expect run_command("", input: sheet) == CommandResult { stdout, stderr: warning }
+  })
+}
+
+test "there's a warning only if something has been paid or moved, and the books are open"
+    with scenarios {
+  (rows, stderr): (Str, Str) = each(
+    ("", ""),
+    ("refunded,G1,50", warning),
+    ("transferred,G1,400,general", warning),
+    ("refunded,G1,50\ntransferred,G1,400,general", warning),
+    ("refunded,G1,50\ntransferred,G1,400,general\nclosed,2026-06-30", ""),
+  )
+  sheet = "purpose,kitchen,canceled\npurpose,general,fund\nwording,card,kitchen,ask\n"
+    + "gift,G1,Cy,450,card,2026-03-01\nreply,Cy,,split,general,400\n{rows}"
+  with_tool(() => {
+    expect run_command("", input: sheet) == CommandResult { stdout: report_for(sheet), stderr }
+  })
 }

@@ -48,6 +48,10 @@ pub fn Sheet.locate(self, mistake: Mistake) -> BadLine {
   BadLine { line: @lines[mistake.kind][mistake.position], message: mistake.problem.message() }
 }
 
+pub fn Sheet.pays_from_open_books(self) -> Bool {
+  @books.closed is none and not (@refunds_paid.is_empty() and @transfers_made.is_empty())
+}
+
 // A comment has no cells, since it needn't be valid CSV.
 fn cells_in(row: Str) -> List<Text> fails BadRow {
   // An editor may show this as the end of a line, and then entries could be lost in a comment.
