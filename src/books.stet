@@ -48,7 +48,7 @@ pub fn Books.is_after_closing(self, date: time.Date?) -> Bool {
   @closed is some(last_day) and date is some(day) and day > last_day
 }
 
-// The entries from which the appeal is settled. In open books, that's all of them.
+// The books as they stood just before they were closed, from which the appeal is settled.
 pub fn Books.at_closing(self) -> Books {
   claim result == as_closed(self)
 
@@ -56,6 +56,7 @@ pub fn Books.at_closing(self) -> Books {
     ..self,
     gifts: @gifts.filter(gift => not @is_after_closing(gift.received)),
     bills: @bills.filter(bill => not @is_after_closing(bill.paid)),
+    closed: none,
   }
 }
 

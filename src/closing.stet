@@ -9,12 +9,13 @@ pub spec fn is_later(date: time.Date?, books: Books) -> Bool {
   books.closed is some(last_day) and date is some(day) and last_day < day
 }
 
-// The books without their later gifts and bills.
+// Open books with the same entries, less the later gifts and bills.
 pub spec fn as_closed(books: Books) -> Books {
   Books {
     ..books,
     gifts: books.gifts.filter(gift => not is_later(gift.received, books)),
     bills: books.bills.filter(bill => not is_later(bill.paid, books)),
+    closed: none,
   }
 }
 
@@ -25,7 +26,8 @@ pub spec fn is_set_aside(outcome: GiftOutcome) -> Bool {
     and outcome.fate.returned == 0
     and outcome.fate.transfer is none
     and match outcome.fate.wait {
-      some(wait) => wait.amount == outcome.gift.amount and wait.reason == :after_closing
+      some(wait) =>
+        wait.amount > 0 and wait.amount == outcome.gift.amount and wait.reason == :after_closing
       none => outcome.gift.amount == 0
     }
 }

@@ -3,8 +3,8 @@ import ./books { Books, Gift, Reply }
 import ./fates { Transfer }
 import ./money { Cents, Money }
 import ./soundness {
-  are_sound, billed_cents, has_unique_names, is_in_appeal, is_purpose, is_sound, is_wording,
-  names_real_purposes, total_cents,
+  are_sound, billed_cents, costs_cover_bills, has_needed_dates, has_unique_names, is_in_appeal,
+  is_purpose, is_sound, is_wording, names_real_purposes, total_cents,
 }
 
 pub type EntryKind =
@@ -93,21 +93,10 @@ pub fn check(books: Books, replies: [Reply]) fails Mistake {
 
   prove every bill in books.bills { is_in_appeal(bill.purpose, books) }
 
-  if books.closed is not none {
-    check_each(:gift, books.gifts, gift => if gift.received is none { fail Problem.needs_date })
-    check_each(:bill, books.bills, bill => if bill.paid is none { fail Problem.needs_date })
-  }
+  check_dates(books)
 
-  // A cost that's out of date would have money refunded that the work still needs. Later bills may
-  // exceed it, since raising it would change the shares.
-  counted = books.at_closing()
-  check_each(:purpose, books.purposes, purpose => {
-    billed = counted.billed_for(purpose.name)
-    prove billed.units == billed_cents(purpose.name, counted)
-    if purpose.plan is :going_ahead(cost) and cost < billed {
-      fail Problem.cost_below_bills(billed)
-    }
-  })
+  // Later bills may exceed a cost, since raising it would change the shares.
+  check_costs(books.at_closing())
 
   prove are_sound(books)
   gifts_by_donor = books.gifts.group_by(gift => gift.donor)
@@ -146,6 +135,27 @@ fn check_total(books: Books) {
 
 fn add_to(edit total: Cents, amount: Cents) {
   total = total.checked_add(amount) else fail Problem.total_too_large
+}
+
+fn check_dates(books: Books) {
+  claim succeeds == has_needed_dates(books)
+
+  if books.closed is none { return }
+  check_each(:gift, books.gifts, gift => if gift.received is none { fail Problem.needs_date })
+  check_each(:bill, books.bills, bill => if bill.paid is none { fail Problem.needs_date })
+}
+
+// A cost that's out of date would have money refunded that the work still needs.
+fn check_costs(books: Books) {
+  claim succeeds == costs_cover_bills(books)
+
+  check_each(:purpose, books.purposes, purpose => {
+    billed = books.billed_for(purpose.name)
+    prove billed.units == billed_cents(purpose.name, books)
+    if purpose.plan is :going_ahead(cost) and cost < billed {
+      fail Problem.cost_below_bills(billed)
+    }
+  })
 }
 
 fn check_purpose(books: Books, name: Str) {

@@ -9,7 +9,7 @@ import ./fates { Fate }
 import ./funding { PledgeOutcome, PurposeOutcome }
 import ./mistakes { Mistake }
 import ./money { Money }
-import ./soundness { are_sound, billed_cents, is_sound }
+import ./soundness { are_sound, billed_cents, has_unique_names, is_sound }
 import ./usage
 
 // Each list is in the order of the books.
@@ -139,6 +139,7 @@ pub fn settle(books: Books, replies: [Reply]) -> Settlement fails Mistake {
 
   mistakes.check(books, replies)
   counted = books.at_closing()
+  prove has_unique_names(counted)
   used = usage.work_out(counted)
   gifts = List.filled_by(counted.gifts.size, at => {
     gift = counted.gifts[at]
@@ -146,6 +147,13 @@ pub fn settle(books: Books, replies: [Reply]) -> Settlement fails Mistake {
     fate = fates.decide(counted, gift, part.unused, answers.answer_about(gift, replies))
     GiftOutcome { gift, spent: part.spent, reserved: part.reserved, fate }
   })
+
+  prove every outcome in gifts {
+    transfer_is_permitted(outcome, books, replies)
+      and refund_is_wanted(outcome, books, replies)
+      and wording_is_kept(outcome, books, replies)
+      and choice_is_followed(outcome, books, replies)
+  }
 
   funded = funding.work_out(counted, used, gifts.filter_map(outcome => outcome.fate.transfer))
   settled = Settlement {
@@ -155,6 +163,7 @@ pub fn settle(books: Books, replies: [Reply]) -> Settlement fails Mistake {
     later_bills: books.later_bills(),
   }
 
+  prove settled.counted(books) == gifts
   prove gifts.map(each => each.spent) == used.spent()
   prove gifts.map(each => each.reserved) == used.reserved()
   prove settled.purposes.map(each => each.spent_from_gifts.units)
@@ -165,8 +174,26 @@ pub fn settle(books: Books, replies: [Reply]) -> Settlement fails Mistake {
 
 // Puts each gift that came after the books were closed in its place among the others' outcomes.
 fn with_later_gifts(books: Books, counted: [GiftOutcome]) -> List<GiftOutcome> {
+  proved require counted.map(each => each.gift) == as_closed(books).gifts
+  claim result.map(each => each.gift) == books.gifts
+  claim result.filter(each => not is_later(each.gift.received, books)) == counted
+  claim result.sum(each => each.spent.units) == counted.sum(each => each.spent.units)
+  claim every each in result {
+    if is_later(each.gift.received, books) { is_set_aside(each) } else { counted.has(each) }
+  }
+
   var outcomes = List<GiftOutcome>(), next = 0
-  for gift in books.gifts {
+  for at, gift in books.gifts {
+    invariant next == books.gifts[..at].filter(each => not is_later(each.received, books)).size
+    invariant 0 <= next <= counted.size
+    invariant outcomes.map(each => each.gift) == books.gifts[..at]
+    invariant outcomes.filter(each => not is_later(each.gift.received, books)) == counted[..next]
+    invariant outcomes.sum(each => each.spent.units)
+      == counted[..next].sum(each => each.spent.units)
+    invariant every each in outcomes {
+      if is_later(each.gift.received, books) { is_set_aside(each) } else { counted.has(each) }
+    }
+
     if books.is_after_closing(gift.received) {
       outcomes.push(GiftOutcome { gift, spent: 0, reserved: 0, fate: fates.after_closing(gift) })
     } else {

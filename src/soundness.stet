@@ -9,12 +9,8 @@ pub spec fn are_sound(books: Books) -> Bool {
     and (every gift in books.gifts { is_wording(gift.wording, books) })
     and (every pledge in books.pledges { is_wording(pledge.wording, books) })
     and (every bill in books.bills { is_in_appeal(bill.purpose, books) })
-    and (if books.closed is not none { is_all_dated(books) })
-    and every purpose in books.purposes {
-      if purpose.plan is :going_ahead(cost) {
-        cost.units >= billed_cents(purpose.name, as_closed(books))
-      }
-    }
+    and has_needed_dates(books)
+    and costs_cover_bills(as_closed(books))
 }
 
 pub spec fn is_sound(reply: Reply, books: Books) -> Bool {
@@ -35,9 +31,17 @@ pub spec fn has_unique_names(books: Books) -> Bool {
     and books.gifts.all_distinct(gift => gift.id)
 }
 
-spec fn is_all_dated(books: Books) -> Bool {
-  (every gift in books.gifts { gift.received is not none })
-    and every bill in books.bills { bill.paid is not none }
+pub spec fn has_needed_dates(books: Books) -> Bool {
+  if books.closed is not none {
+    (every gift in books.gifts { gift.received is not none })
+      and every bill in books.bills { bill.paid is not none }
+  }
+}
+
+pub spec fn costs_cover_bills(books: Books) -> Bool {
+  every purpose in books.purposes {
+    if purpose.plan is :going_ahead(cost) { cost.units >= billed_cents(purpose.name, books) }
+  }
 }
 
 pub spec fn total_cents(books: Books) -> Int {
