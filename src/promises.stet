@@ -9,38 +9,45 @@ import ./settlement { GiftOutcome, settle }
 import ./subsets { Subset, total_of_picked }
 import ./usage
 
-// Take two lists of replies that have the same ones from a gift's donor, in any order, and any at
-// all from other donors. The gift's outcome is the same with both.
-pub proof fn only_own_replies_matter(books: Books, early: [Reply], late: [Reply], at: Size) {
-  require at < books.gifts.size
-  require has_own_replies(books.gifts[at], early, late),
-    has_own_replies(books.gifts[at], late, early)
-  claim if outcome_of(books, early, at) is some(first)
-      and outcome_of(books, late, at) is some(second) {
+// The entries as they stand at some time, and where one gift is among them.
+pub data Snapshot { books: Books, replies: List<Reply>, at: Size } where at < books.gifts.size
+
+spec fn Snapshot.gift(self) -> Gift { @books.gifts[@at] }
+
+// Take two sets of books that are the same but for later gifts and bills, and two lists of replies
+// that have the same ones from a gift's donor, in any order, and any at all from other donors. The
+// gift's outcome is the same with both.
+pub proof fn only_own_replies_matter(early: Snapshot, late: Snapshot) {
+  require is_same_gift(early, late)
+  require has_own_replies(early.gift(), early.replies, late.replies),
+    has_own_replies(early.gift(), late.replies, early.replies)
+  claim if outcome_of(early.books, early.replies, early.at) is some(first)
+      and outcome_of(late.books, late.replies, late.at) is some(second) {
     first == second
   }
 
-  prove answer_about(books.gifts[at], early) == answer_about(books.gifts[at], late)
+  prove answer_about(early.gift(), early.replies) == answer_about(early.gift(), late.replies)
 
-  is_decided(books, early, at)
-  is_decided(books, late, at)
+  is_decided(early.books, early.replies, early.at)
+  is_decided(late.books, late.replies, late.at)
 }
 
-// Whatever waits for a donor's reply is all refunded when they ask for it.
-pub proof fn what_waits_can_be_reclaimed(books: Books, early: [Reply], late: [Reply], at: Size) {
-  require at < books.gifts.size, asks_for_refund(books.gifts[at], late)
-  claim if outcome_of(books, early, at) is some(first)
-      and outcome_of(books, late, at) is some(second) {
+// Whatever waits for a donor's reply is all refunded when they ask for it, whatever later gifts and
+// bills have been entered by then.
+pub proof fn what_waits_can_be_reclaimed(early: Snapshot, late: Snapshot) {
+  require is_same_gift(early, late), asks_for_refund(late.gift(), late.replies)
+  claim if outcome_of(early.books, early.replies, early.at) is some(first)
+      and outcome_of(late.books, late.replies, late.at) is some(second) {
     if first.fate.wait is some(wait) and wait.reason == :no_reply {
       second.returned() == wait.amount
     }
   }
 
   // Naming the answer keeps this proof quick.
-  prove answer_about(books.gifts[at], late) == :chose(:refund)
+  prove answer_about(late.gift(), late.replies) == :chose(:refund)
 
-  is_decided(books, early, at)
-  is_decided(books, late, at)
+  is_decided(early.books, early.replies, early.at)
+  is_decided(late.books, late.replies, late.at)
 }
 
 // A gift is never charged more than the bills that it could have paid.
@@ -144,6 +151,11 @@ proof fn is_decided(books: Books, replies: [Reply], at: Size) {
 
 // This is none for a later gift.
 spec fn place_of(gift: Gift, books: Books) -> Int? { as_closed(books).gifts.find(gift) }
+
+// Both are of one gift, in books that differ only in what came after they were closed.
+spec fn is_same_gift(early: Snapshot, late: Snapshot) -> Bool {
+  early.gift() == late.gift() and as_closed(early.books) == as_closed(late.books)
+}
 
 // Whether `replies` has every one of `others` that came from the gift's donor.
 spec fn has_own_replies(gift: Gift, replies: [Reply], others: [Reply]) -> Bool {
