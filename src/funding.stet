@@ -23,6 +23,10 @@ pub data PurposeOutcome {
   surplus: Money,    // What was transferred to work that's going ahead, beyond its need.
 }
 
+pub spec fn cents_moved_to(purpose: Str, transfers: [Transfer]) -> Int {
+  transfers.filter(transfer => transfer.to == purpose).sum(transfer => transfer.amount.units)
+}
+
 pub fn work_out(books: Books, used: Usage, transfers: [Transfer]) -> Funding {
   claim result.pledges.size == books.pledges.size
   claim every at, outcome in result.pledges {
@@ -34,6 +38,7 @@ pub fn work_out(books: Books, used: Usage, transfers: [Transfer]) -> Funding {
     outcome.purpose == books.purposes[at]
       and at < used.purposes.size
       and outcome.spent_from_gifts == used.purposes[at].spent_from_gifts
+      and outcome.transferred_in.units == cents_moved_to(outcome.purpose.name, transfers)
   }
 
   claim if has_unique_names(books) {
@@ -83,5 +88,7 @@ pub fn work_out(books: Books, used: Usage, transfers: [Transfer]) -> Funding {
 }
 
 fn total_moved_to(purpose: Purpose, transfers: [Transfer]) -> Money {
+  claim result.units == cents_moved_to(purpose.name, transfers)
+
   transfers.filter(transfer => transfer.to == purpose.name).sum(transfer => transfer.amount)
 }

@@ -7,6 +7,7 @@ import ./fairness { one_payer_fits }
 import ./fates
 import ./settlement { GiftOutcome, settle }
 import ./subsets { Subset, total_of_picked }
+import ./transfers { TransferMade }
 import ./usage
 
 // The entries as they stand at some time, and where one gift is among them.
@@ -48,6 +49,26 @@ pub proof fn what_waits_can_be_reclaimed(early: Snapshot, late: Snapshot) {
 
   is_decided(early.books, early.replies, early.at)
   is_decided(late.books, late.replies, late.at)
+}
+
+// Whatever the entries have become, if the records are accepted, money that was moved is still in
+// its gift's transfer, to the same purpose. Only the rest of the gift is spent, returned or held.
+pub proof fn made_transfers_are_final(
+  books: Books,
+  replies: [Reply],
+  made: [TransferMade],
+  record: TransferMade,
+) {
+  require made.has(record)
+  claim if settle(books, replies) returns settled and transfers.list(settled, made) returns _ {
+    (any gift in books.gifts { gift.id == record.gift }) and every outcome in settled.gifts {
+      if outcome.gift.id == record.gift {
+        outcome.fate.transfer?.to == some(record.to)
+          and outcome.spent + outcome.returned() + outcome.held()
+            == outcome.gift.amount - record.amount
+      }
+    }
+  }
 }
 
 // A gift is never charged more than the bills that it could have paid.

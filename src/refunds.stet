@@ -4,7 +4,7 @@
 // been paid, that would treat the ones who replied later differently, so it's refused.
 import ./mistakes { Mistake, Problem }
 import ./money { Money }
-import ./settlement { Settlement }
+import ./settlement { Settlement, has_distinct_ids }
 
 // The treasurer's record that a gift's whole refund has been paid.
 pub data RefundPaid { gift: Text, amount: Money }
@@ -67,9 +67,4 @@ spec fn all_stand(paid: [RefundPaid], settled: Settlement) -> Bool {
       outcome.gift.id == record.gift and outcome.fate.returned == record.amount
     }
   }
-}
-
-// `settle` claims this of every settlement.
-spec fn has_distinct_ids(settled: Settlement) -> Bool {
-  settled.gifts.all_distinct(outcome => outcome.gift.id)
 }

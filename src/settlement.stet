@@ -6,7 +6,7 @@ import ./closing { as_closed, is_later, is_set_aside }
 import ./consent { choice_is_followed, refund_is_wanted, transfer_is_permitted, wording_is_kept }
 import ./fairness { Sharing }
 import ./fates { Fate }
-import ./funding { PledgeOutcome, PurposeOutcome }
+import ./funding { PledgeOutcome, PurposeOutcome, cents_moved_to }
 import ./mistakes { Mistake }
 import ./money { Money }
 import ./soundness { are_sound, billed_cents, has_unique_names, is_sound }
@@ -54,6 +54,11 @@ pub spec fn Settlement.pledging(self, books: Books) -> Sharing {
 
 pub spec fn Settlement.needs(self) -> [Int] {
   @purposes.map(each => need_of(each.purpose, each.spent_from_gifts))
+}
+
+// `settle` claims this of every settlement.
+pub spec fn has_distinct_ids(settled: Settlement) -> Bool {
+  settled.gifts.all_distinct(outcome => outcome.gift.id)
 }
 
 pub fn settle(books: Books, replies: [Reply]) -> Settlement fails Mistake {
@@ -109,6 +114,16 @@ pub fn settle(books: Books, replies: [Reply]) -> Settlement fails Mistake {
   claim if succeeds {
     result.purposes.sum(each => each.spent_from_gifts.units)
       == result.gifts.sum(each => each.spent.units)
+  }
+
+  // Each purpose is credited with just what's transferred to it.
+  claim if succeeds {
+    every each in result.purposes {
+      each.transferred_in.units == cents_moved_to(
+        each.purpose.name,
+        result.counted(books).filter_map(outcome => outcome.fate.transfer),
+      )
+    }
   }
 
   claim if succeeds {
