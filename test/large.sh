@@ -25,3 +25,20 @@ sed '/^$/q' forward | tr -d ',.' | awk '
   NR > 2 && NF > 0 { if ($(NF-4) != $(NF-3) + $(NF-2) + $(NF-1) + $NF) wrong++; rows++ }
   $1 == "Total" { gifts = $2; spent = $3 }
   END { exit !(wrong == 0 && rows == 10001 && gifts == 499995000 && spent == 100000500) }'
+
+# Close those books, record every refund and transfer, and enter as many gifts and bills again, all
+# later. The records have to stand, and the pledges and purposes have to be as they were.
+tr -d , < forward | awk '
+  /^[A-Z][a-z]/ && !/^Gift / { section = $1 }
+  /^G[0-9]/ && section == "Refunds" { print "refunded," $1 "," $3 }
+  /^G[0-9]/ && section == "Transfers" { print "transferred," $1 "," $3 "," $4 }' > records
+grep -q '^refunded' records
+grep -q '^transferred' records
+grep -E '^(gift|bill),' books | sed 's/^gift,G/gift,L/; s/,2026-/,2027-/' > later
+echo closed,2026-12-31 | cat later books replies records - | "$PROGRAM" > closed
+
+sed -n '/^Pledges/,$p' forward > before
+sed -n '/^Pledges/,$p' closed | head -n "$(wc -l < before)" | cmp before -
+test "$(grep -cE '  (paid$|made  )' closed)" -eq "$(wc -l < records)"
+test "$(grep -c 'it came after the books were closed$' closed)" -eq 9990  # Ten gifts are of 0.00.
+test "$(grep -c '  2027-' closed)" -eq 500
