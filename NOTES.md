@@ -4,6 +4,14 @@
 1. **Does a later gift make its donor's split ambiguous?** Here it doesn't. A split has to name its
    gift if the donor has several, but gifts after the closing day aren't counted, since no reply
    touches them. Otherwise entering one would get the sheet refused, for a reply that had been good.
+2. **How is a pledge that's paid after the closing day entered?** Here it's a later gift, so it's
+   held, and the pledge's "Still due" doesn't fall. The treasurer has to leave the pledge's row as
+   it is, and take off what was paid by hand. Lowering the row would share the need out again, and
+   could raise other pledges. The alternative is a row for a payment toward a pledge.
+3. **May a pledge rise by an odd cent?** Here it may, when a further transfer lowers its exact share
+   by less than a cent. If pledges of 600, 600 and 200 share 700.11, the last owes 100.01, and if
+   they share 700.10, it owes 100.02. Ending that would take another way of rounding, which would
+   change today's figures.
 
 ## Rules that must always hold
 1. Each gift's spent, returned, transferred and held parts add up to the gift, to the cent.
@@ -15,7 +23,8 @@
    rounding to a cent. That goes for the bills and for the remaining work, each by itself, among the
    gifts that came before the books were closed.
 6. Money that the remaining work needs, and may use, isn't given back.
-7. I'm never asked for more than I pledged, or to pay it for work that was canceled.
+7. I'm never asked for more than I pledged, or to pay it for work that was canceled. No reply takes
+   my pledge back above what the recorded transfers reduced it to, but for an odd cent (question 3).
 8. A recorded transfer is final. That money is never refunded or moved again, and goes on counting
    against the pledges.
 

@@ -10,6 +10,8 @@ some of their money has been spent, and a small command that drives it.
    and until then it waits. A gift's *held* part is what's reserved plus what waits.
 4. **Pledges are reduced** to what the work still needs after that.
 
+Once the books are closed, all of that is worked out from the gifts and bills up to the closing day.
+
 NOTES.md has the choices that were made where the spec is silent.
 
 ## The command
@@ -18,9 +20,9 @@ NOTES.md has the choices that were made where the spec is silent.
     tmp/main examples/kitchen.csv
 
 That prints [examples/kitchen.txt](examples/kitchen.txt): each gift's parts, the refunds, transfers,
-money that waits and reduced pledges, and totals for each purpose. With no file, it reads standard
-input. It exits with 1 for a mistake in the sheet, and names the line. It exits with 2 if it can't
-read the sheet, and 3 if it can't write the report.
+money that waits and reduced pledges, totals for each purpose, and any bills after closing. With no
+file, it reads standard input. It exits with 1 for a mistake in the sheet, and names the line. It
+exits with 2 if it can't read the sheet, and 3 if it can't write the report.
 
 The sheet is a CSV file, with rows in any order. A row that begins with `#` is a comment.
 
@@ -32,31 +34,41 @@ The sheet is a CSV file, with rows in any order. A row that begins with `#` is a
 | `wording,leaflet,roof;ramp,ask` | A gift may pay for any of these. The donor decides about unused money. |
 | `wording,grant,kitchen,refund` | Unused money is promised back, with no reply needed. |
 | `wording,supper,kitchen,transfer,general` | Unused money goes there, whatever the donor replies. |
-| `gift,G1,Ann,600.50,leaflet,2026-03-01` | The date is optional. Leave the donor blank if they aren't known. |
-| `bill,roof,4500,2026-05-01` | Money spent. With no date, gifts that came later share it too. |
+| `gift,G1,Ann,600.50,leaflet,2026-03-01` | The date is optional in open books. Leave the donor blank if they aren't known. |
+| `bill,roof,4500,2026-05-01` | Money spent. Open books may leave out the date, and then gifts that came later share it too. |
 | `pledge,Ed,5000,leaflet` | Money still to come. Enter what has been paid as a gift. |
 | `reply,Ann,,refund` | A reply about all of a donor's gifts, or name one in the blank cell. |
 | `reply,Ann,,transfer,roof` | Move the unused part. |
 | `reply,Ann,G1,split,ramp,400` | Move up to 400, and refund the rest. |
 | `refunded,G1,200.50` | This gift's refund has been paid. |
+| `transferred,G1,400,ramp` | This gift's transfer has been made. |
+| `closed,2026-06-30` | The books are closed at the end of this day. There can be only one such row. |
 
-**Once you start paying refunds, add only `reply` and `refunded` rows.** Other changes can alter the
-shares, so that late repliers get more or less than early ones did. Even a bill that the cost
-allowed for can do that, and sorting the gifts can move an odd cent. If a refund that you've
-recorded no longer matches, the sheet is refused. A change that alters only unpaid refunds isn't
-noticed.
+**Close the books before you pay or move anything.** In open books, even a bill that the cost allowed
+for can alter the shares, so that late repliers get more or less than early ones did. If they have
+a `refunded` or `transferred` row, the command still settles them, but warns on standard error.
+
+In closed books, every gift and bill needs a date. Go on entering them as they come, since later
+ones change nobody's share, no pledge and no purpose's figures. All of a later gift is held, and
+waits for a decision. Later bills are listed last, and may take a purpose past its cost.
+
+**Closing has a limit.** Backdating or editing an entry, or moving the day, can still change the
+shares. That includes changing a cost, and even sorting the gifts can move an odd cent. It's noticed
+only if a recorded refund or transfer no longer matches, and then the sheet is refused.
 
 If a donor changes their mind, replace their reply, since money waits while two replies disagree.
-Don't do that once you've made their transfer, or told others that it has reduced their pledges. The
-sheet has no record of either.
+Record each transfer as you make it, and before you tell anyone that it has reduced their pledge. A
+record permits nothing and changes no figure, but a sheet that would undo it is refused.
 
 Give each donor a name of their own, since a reply covers every gift under its name.
 
 ## The library
 
 src/books.stet has what you enter, and `settle` in src/settlement.stet does the work. It fails with
-a `Mistake` that names the entry at fault. `refunds.list` lists the refunds, and checks those that
-have been paid. None of them reads or writes anything. From a file in src/:
+a `Mistake` that names the entry at fault. Set the books' `closed` to close them. `transfers.list`
+lists the transfers, and checks those that have been made, and `refunds.list` does the same for
+refunds. Call both before you pay anything, since `settle` doesn't see the records. None of them
+reads or writes anything. From a file in src/:
 
 ```stet
 import ./books { Bill, Books, Gift, Purpose, Reply, Wording }
@@ -84,12 +96,19 @@ eight purposes and two dozen overlapping wordings, they can take half a minute.
 
 ## What's proved, and what's tested
 
-The proofs are about `settle` and `refunds.list`, for any entries, and cover every call that
-returns. They begin after the sheet is read, and end before the report is printed.
+The proofs are about `settle`, `refunds.list` and `transfers.list`, for any entries, and cover every
+call that returns. They begin after the sheet is read, and end before the report is printed.
 
 **Proved of the entries** (src/soundness.stet)
-- `settle` refuses them exactly when they have a mistake, such as an unknown or repeated name, or a
-  cost that's less than its bills. It refuses nothing else.
+- `settle` refuses them exactly when they have a mistake, such as an unknown or repeated name, a
+  missing date in closed books, or a cost that's less than its bills up to the closing day. It
+  refuses nothing else.
+
+**Proved of closed books** (src/closing.stet and src/promises.stet)
+- Later gifts and bills don't change what any other gift has spent, returned, transferred or held.
+- A later gift keeps its place. None of it is spent, reserved, returned or
+  transferred, and all of it waits. Just the later bills are listed as such, in order.
+- In the next two lists, the gifts and bills are those up to the closing day.
 
 **Proved of the shares** (src/fairness.stet and src/charges.stet)
 - Each gift's spent, returned, transferred and held parts add up to the gift.
@@ -114,15 +133,24 @@ returns. They begin after the sheet is read, and end before the report is printe
 - A wording's transfer is made in full, whatever the replies, unless it's to canceled work.
 - Otherwise a donor gets the refund, transfer or split that they chose. A known donor who hasn't
   replied gets all of a refund that the wording promised. Nothing else is returned.
-- With the same books, a gift's outcome doesn't depend on the order of the replies, or on anything
-  that other donors reply, and money that waits for a reply is all refunded when the donor asks.
-  Replies have no dates.
+- With books that are the same but for later gifts and bills, a gift's outcome doesn't depend on the
+  order of the replies, or on anything that other donors reply, and money that waits for a reply is
+  all refunded when the donor asks. Replies have no dates.
 
 **Proved of the list of refunds** (src/refunds.stet)
 - It has each returned part once, with its gift, donor and amount, and nothing else. A refund is
   marked as paid exactly when it has been recorded.
 - The records are refused exactly when one is repeated, or isn't its gift's returned part. Nothing
   can notice a refund that was paid and never recorded.
+
+**Proved of the list of transfers** (src/transfers.stet and src/promises.stet)
+- It has each transfer once, as it was settled, and nothing else. A transfer is marked as made
+  exactly when it has been recorded.
+- The records are refused exactly when one is repeated, or isn't its gift's transfer in amount and
+  purpose. So while they're accepted, that money isn't spent, returned, held or moved elsewhere.
+  Nothing can notice a transfer that was made and never recorded.
+- Each purpose is credited with just what's transferred to it. That this keeps the pledges down is
+  only tested.
 
 **Checked on every call,** which panics if it's false
 - What the purposes are said to have had from gifts adds up to what the gifts spent.
@@ -135,8 +163,12 @@ returns. They begin after the sheet is read, and end before the report is printe
 - That nobody's share depends on the order of the bills, or on whether one is entered in parts.
 - How far pledges fall once gifts and transfers are counted, that they fall evenly, and that none is
   released while its work is short.
-- Each purpose's transfers, shortfall and surplus, the reason that's given for money that waits, and
-  which mistake is named.
-- Reading the sheet, printing the report, and the command that joins them to the library.
+- That later gifts and bills change no pledge and no purpose's figures.
+- That whatever is replied later, the pledges come to no more than the recorded transfers left them,
+  and none is more than a cent higher.
+- Each purpose's shortfall and surplus, the reason that's given for money that waits, and which
+  mistake is named.
+- Reading the sheet, printing the report, and the command that joins them to the library and warns
+  of open books.
 
 The terms and lemmas in src/proofs/ only serve these proofs, and never run.

@@ -82,7 +82,7 @@ test "odd cents don't pile up on the purpose whose bills are listed first" {
   expect parts(books) == [(1001, 0, 0), (0, 8499.50, 11500.50)]
 }
 
-// This is the example in NOTES.md's question 6.
+// This is why the books have to be closed before anything is paid.
 test "remaining work is shared over what's left of the gifts, so billing it can change them" {
   var books = parish()
   books.purposes[0].plan = :going_ahead(1250)
