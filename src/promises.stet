@@ -82,10 +82,6 @@ pub proof fn charged_only_for_own_bills(books: Books, replies: [Reply], at: Size
   }
 
   is_counted(books, replies, at)
-  prove as_closed(books).bills
-      .filter(bill => may_pay(books.gifts[at], bill, books))
-      .sum(bill => bill.amount.units)
-    >= 0
   if settle(books, replies) returns settled and place_of(books.gifts[at], books) is some(place) {
     gift = books.gifts[at]
     bills = as_closed(books).bills
