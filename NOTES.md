@@ -39,15 +39,15 @@
   books, entering a bill that the cost already allowed for can change refunds.
 - Those who pledged are let off before those who paid, so money that the work needs is never
   refunded on the strength of a promise.
-- Bills that no gift can pay fall on the parish. If their work goes ahead, later gifts and pledges
-  repay them. If it's canceled, they don't.
+- Bills that no gift can pay fall on the parish. If their work goes ahead, pledges and gifts that
+  came after those bills repay them. If it's canceled, they don't.
 - When gifts can't cover every bill, or every purpose, each falls short by the same fraction, as
   nearly as the wordings allow.
 - A purpose's bills that the same gifts could have paid are rounded as one, so the order of the
   bills changes nobody's share. On a tie, the odd cent pays the purpose that's first by name.
   What a purpose needs can be out by up to a cent for each such group of bills.
 - A purpose's cost can't be less than its bills so far, leaving out any after the closing day.
-- A later gift of 0.00 isn't listed as waiting.
+- A gift of 0.00 after the closing day isn't listed as waiting.
 - A donor can't reclaim money that the wording lets the parish move.
 - A donor may have a refund transferred instead, even if the wording promised it back.
 - If a wording's transfer is to canceled work, the donor is asked instead. If a donor's is, that
@@ -59,7 +59,7 @@
 - A pledge is only ever reduced, and never moved. A donor who wants to pledge to something else
   makes a new pledge. A reply from someone with no gift is refused.
 - A reply that names a gift takes the place of the donor's general reply, for that gift.
-- A split has to name its gift, if the donor has several.
+- A split has to name its gift, if the donor has several up to the closing day (question 1).
 - An anonymous gift's unused part waits, unless its wording transfers it.
 - Names have to match exactly. Two donors with the same name are one donor, so the treasurer has to
   tell them apart, as in "J Smith (Mill Lane)".

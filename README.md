@@ -108,7 +108,8 @@ call that returns. They begin after the sheet is read, and end before the report
 - Later gifts and bills don't change what any other gift has spent, returned, transferred or held.
 - A later gift keeps its place. None of it is spent, reserved, returned or
   transferred, and all of it waits. Just the later bills are listed as such, in order.
-- In the next two lists, the gifts and bills are those up to the closing day.
+- What's said below of the shares, and of following a wording or a reply, is of the gifts and bills
+  up to the closing day.
 
 **Proved of the shares** (src/fairness.stet and src/charges.stet)
 - Each gift's spent, returned, transferred and held parts add up to the gift.
@@ -117,9 +118,9 @@ call that returns. They begin after the sheet is read, and end before the report
 - Gifts are reserved only for work that their wordings name and that's going ahead, and for no more
   than it needs. No part of a gift is unused while work that it may pay for needs more than has been
   reserved.
-- What a purpose needs is its cost, less what gifts have paid of its bills. So a later gift can be
-  reserved to repay the parish for an earlier bill. The need is never less than the cost less all of
-  the bills, but the exact figure is only checked and tested, as below.
+- What a purpose needs is its cost, less what gifts have paid of its bills. So a gift can be reserved
+  to repay the parish for a bill from before it came. The need is never less than the cost less all
+  of the bills, but the exact figure is only checked and tested, as below.
 - No gift bears a larger fraction of the bills than one that could have taken its place, apart from
   rounding each share to a cent. The same holds for what's reserved from the rest of each gift.
   It doesn't hold for the two together, so an earlier gift can bear more in all.
