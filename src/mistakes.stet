@@ -91,6 +91,9 @@ pub fn check(books: Books, replies: [Reply]) fails Mistake {
   check_each(:pledge, books.pledges, pledge => check_wording(books, pledge.wording))
   check_each(:bill, books.bills, bill => check_in_appeal(books, bill.purpose))
 
+  // Summing up those loops keeps this proof quick.
+  prove every gift in books.gifts { is_wording(gift.wording, books) }
+  prove every pledge in books.pledges { is_wording(pledge.wording, books) }
   prove every bill in books.bills { is_in_appeal(bill.purpose, books) }
 
   check_dates(books)

@@ -1,7 +1,7 @@
 // What's promised to donors. These are proved of `settle`, and never run.
 import ./answers { answer_about, speaks_for }
 import ./books { Books, Gift, Reply }
-import ./charges { may_pay, names, purposes_payable }
+import ./charges { bills_payable, may_pay, names, purposes_payable }
 import ./closing { as_closed, is_set_aside }
 import ./fairness { one_payer_fits }
 import ./fates
@@ -86,6 +86,13 @@ pub proof fn charged_only_for_own_bills(books: Books, replies: [Reply], at: Size
     gift = books.gifts[at]
     bills = as_closed(books).bills
     own = Subset { picked: bills.map(bill => may_pay(gift, bill, books)) }
+
+    // Spelling out the gift's row keeps this proof quick.
+    prove settled.spending(books).payable[place] == bills_payable(gift, as_closed(books))
+    prove every bill in bills {
+      may_pay(gift, bill, as_closed(books)) == may_pay(gift, bill, books)
+    }
+
     prove settled.spending(books).taken[place] == settled.gifts[at].spent.units
     one_payer_fits(settled.spending(books), place, own)
     total_of_picked(bills, bill => may_pay(gift, bill, books), bill => bill.amount.units)
