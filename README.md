@@ -44,9 +44,9 @@ The sheet is a CSV file, with rows in any order. A row that begins with `#` is a
 | `transferred,G1,400,ramp` | This gift's transfer has been made. |
 | `closed,2026-06-30` | The books are closed at the end of this day. There can be only one such row. |
 
-**Close the books before you pay or move anything.** In open books, even a bill that the cost allowed
-for can alter the shares, so that late repliers get more or less than early ones did. If they have
-a `refunded` or `transferred` row, the command still settles them, but warns on standard error.
+**Close the books before you pay or move anything.** In open books, even a bill that the cost
+allowed for can alter the shares, so that late repliers get more or less than early ones did. An
+open sheet with a `refunded` or `transferred` row is still settled, but warns on standard error.
 
 In closed books, every gift and bill needs a date. Go on entering them as they come, since later
 ones change nobody's share, no pledge and no purpose's figures. All of a later gift is held, and
@@ -118,9 +118,9 @@ call that returns. They begin after the sheet is read, and end before the report
 - Gifts are reserved only for work that their wordings name and that's going ahead, and for no more
   than it needs. No part of a gift is unused while work that it may pay for needs more than has been
   reserved.
-- What a purpose needs is its cost, less what gifts have paid of its bills. So a gift can be reserved
-  to repay the parish for a bill from before it came. The need is never less than the cost less all
-  of the bills, but the exact figure is only checked and tested, as below.
+- What a purpose needs is its cost, less what gifts have paid of its bills. So a gift can be
+  reserved to repay the parish for a bill from before it came. The need is never less than the cost
+  less all of the bills, but the exact figure is only checked and tested, as below.
 - No gift bears a larger fraction of the bills than one that could have taken its place, apart from
   rounding each share to a cent. The same holds for what's reserved from the rest of each gift.
   It doesn't hold for the two together, so an earlier gift can bear more in all.

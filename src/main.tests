@@ -257,8 +257,8 @@ test "a reply that would undo a recorded transfer is refused" with scenarios {
   with_tool(() => {
     expect run_command("", input: sheet) == refused(
       1,
-      "line 12: {now}. A transfer that has been made is final, so put back the entries that it was made on, "
-        + "or correct this row if it's wrong",
+      "line 12: {now}. A transfer that has been made is final, so put back the entries that it "
+        + "was made on, or correct this row if it's wrong",
     )
   })
 }
