@@ -1,32 +1,35 @@
 # Notes
 
 ## Open questions about the spec
-1. **Does a later gift make its donor's split ambiguous?** Here it doesn't. A split has to name its
-   gift if the donor has several, but gifts after the closing day aren't counted, since no reply
-   touches them. Otherwise entering one would get the sheet refused, for a reply that had been good.
-2. **How is a pledge that's paid after the closing day entered?** Here it's a later gift, so it's
-   held, and the pledge's "Still due" doesn't fall. The treasurer has to leave the pledge's row as
-   it is, and take off what was paid by hand. Lowering the row would share the need out again, and
-   could raise other pledges. The alternative is a row for a payment toward a pledge.
-3. **May a pledge rise by an odd cent?** Here it may, when a further transfer lowers its exact share
-   by less than a cent. If pledges of 600, 600 and 200 share 700.11, the last owes 100.01, and if
-   they share 700.10, it owes 100.02. Ending that would take another way of rounding, which would
-   change today's figures.
+1. **In the finished report, may a gift for several purposes make way for a transfer?** Here it
+   does, as it does before finishing. Say that a gift of 100 is for the roof and the ramp, each has
+   bills of 100, and 100 is transferred to the roof. The gift is shown as paying for the ramp, and
+   nothing falls on the parish. The alternative is to show it as paying 50 of each, which leaves the
+   roof a surplus of 50 and the ramp a shortfall of 50. No gift's own figures depend on this.
 
 ## Rules that must always hold
-1. Each gift's spent, returned, transferred and held parts add up to the gift, to the cent.
-2. My money moves to another purpose only if the wording that I gave under, or I, allowed it.
-3. Once the books are closed, my refund is the same whenever I reply, whatever anyone else replies,
-   and whatever later gifts and bills are entered.
-4. My gift is charged only for what it could have paid for, and no bill is charged twice.
+1. Each gift's spent, returned, transferred and held parts add up to the gift, to the cent, over
+   both accounts.
+2. My money moves to another purpose only if the wording that I gave under, or I, allowed it. Over
+   both accounts, no more of it moves than was allowed.
+3. Once the books are closed, my first refund is the same whenever I reply, whatever anyone else
+   replies, and whatever later gifts and bills are entered. Once the appeal is finished, my final
+   refund is the same whenever I reply, whatever anyone else replies.
+4. My gift is charged only for what it could have paid for, and no bill is charged twice. In the
+   final account, that goes by its wording, whatever the dates.
 5. I never bear a larger fraction than someone whose gift could have taken my place, apart from
    rounding to a cent. That goes for the bills and for the remaining work, each by itself, among the
-   gifts that came before the books were closed.
-6. Money that the remaining work needs, and may use, isn't given back.
+   gifts that came before the books were closed. It also goes for the final account, among the
+   amounts that are carried into it.
+6. Money that the remaining work needs, and may use, isn't given back. Each account judges that by
+   its own needs.
 7. I'm never asked for more than I pledged, or to pay it for work that was canceled. No reply takes
-   my pledge back above what the recorded transfers reduced it to, but for an odd cent (question 3).
-8. A recorded transfer is final. That money is never refunded or moved again, and goes on counting
-   against the pledges.
+   my pledge back above what the recorded transfers reduced it to, but for an odd cent. Once the
+   appeal is finished, I'm asked for nothing.
+8. A recorded transfer is final. That money is never refunded or moved again, and one in the first
+   account goes on counting against the pledges.
+9. Finishing never changes what the first account returned, transferred or kept for my reply, even
+   if the work ran over its cost.
 
 ## Other rules
 - Where wordings overlap, every gift bears the same fraction of itself, as nearly as they allow. So
@@ -40,7 +43,7 @@
 - Those who pledged are let off before those who paid, so money that the work needs is never
   refunded on the strength of a promise.
 - Bills that no gift can pay fall on the parish. If their work goes ahead, pledges and gifts that
-  came after those bills repay them. If it's canceled, they don't.
+  came after those bills repay them. If it's canceled, they don't, in either account.
 - When gifts can't cover every bill, or every purpose, each falls short by the same fraction, as
   nearly as the wordings allow.
 - A purpose's bills that the same gifts could have paid are rounded as one, so the order of the
@@ -56,10 +59,21 @@
   a wording makes it. Any excess is shown as that purpose's surplus, and isn't listed as waiting.
 - Transfers do reduce pledges, so what's due can change as replies come in. A transfer that's still
   to make can be undone, and then a pledge that it had reduced is due again.
+- A further transfer can raise a pledge by an odd cent. If pledges of 600, 600 and 200 share 700.11,
+  the last owes 100.01, and if they share 700.10, it owes 100.02.
+- A later gift counts toward its donor's pledges under the same wording, in the sheet's order, up to
+  what's due on each. So a first-account transfer that reduces a pledge can lower its Paid figure,
+  even after finishing. A final transfer never does.
 - A pledge is only ever reduced, and never moved. A donor who wants to pledge to something else
   makes a new pledge. A reply from someone with no gift is refused.
 - A reply that names a gift takes the place of the donor's general reply, for that gift.
-- A split has to name its gift, if the donor has several up to the closing day (question 1).
+- A split has to name its gift, if the donor has several up to the closing day. Later gifts aren't
+  counted. A split that names no gift doesn't cover them, so for them it disagrees with no reply.
+- A split's limit covers both accounts, starting with the first. Money that waits because the split
+  is to canceled work uses up the limit too.
+- A final reply that names no gift covers all of its donor's gifts, even one that an ordinary reply
+  names. If final replies disagree, the money waits, and ordinary replies are still ignored.
+- The appeal may be finished on its closing day, and a gift or bill may be dated on the last day.
 - An anonymous gift's unused part waits, unless its wording transfers it.
 - Names have to match exactly. Two donors with the same name are one donor, so the treasurer has to
   tell them apart, as in "J Smith (Mill Lane)".
