@@ -28,9 +28,9 @@ G7    (anonymous)  150.00  the donor isn't known
 G8    Ann          100.00  it came after the books were closed
 
 Pledges
-Donor  Wording        Pledged  Released  Still due
-Ed     leaflet       5,000.00    900.00   4,100.00
-Bo     kitchen card    300.00    300.00       0.00
+Donor  Wording        Pledged  Released  Paid  Still due
+Ed     leaflet       5,000.00    900.00  0.00   4,100.00
+Bo     kitchen card    300.00    300.00  0.00       0.00
 
 Purposes
 Purpose        Cost     Bills  Paid by gifts  Transfers in  Shortfall  Surplus

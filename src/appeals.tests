@@ -29,6 +29,7 @@ pub data Drawn {
   gifts: [DrawnGift; 5],
   bills: [DrawnBill; 3],
   pledges: [(Small, Three); 2],
+  pledgers: [Three; 2],
   replies: [DrawnReply?; 8],
 }
 
@@ -82,9 +83,9 @@ pub fn Drawn.books(self) -> Books {
   for at, drawn in @wordings { books.wordings.push(drawn.wording("W{at}")) }
   for at, drawn in @gifts { books.gifts.push(drawn.gift("G{at}")) }
 
-  for (cents, wording) in @pledges {
+  for at, (cents, wording) in @pledges {
     books.pledges.push(Pledge {
-      donor: "P",
+      donor: "D{@pledgers[at]}",
       amount: money.from_cents(cents),
       wording: "W{wording}",
     })

@@ -32,7 +32,8 @@ pub data Gift { id: Text, donor: Text?, amount: Money, wording: Text, received: 
 // Money that has been spent.
 pub data Bill { purpose: Text, amount: Money, paid: time.Date? = none }
 
-// Money that's promised and still to come. What has been paid of a pledge is a Gift.
+// Money that's promised and still to come, or was when the books were closed. What has been paid of
+// a pledge is a Gift.
 pub data Pledge { donor: Text, amount: Money, wording: Text }
 
 // A donor's answer about one gift, or if it names none, about their other gifts. It has no date, so

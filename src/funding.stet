@@ -11,8 +11,9 @@ import ./usage { Usage, offer_for_work }
 // Both lists are in the order of the books.
 pub data Funding { pledges: List<PledgeOutcome>, purposes: List<PurposeOutcome> }
 
-// The donor is still asked for `due`, and is let off `released`.
-pub data PledgeOutcome { pledge: Pledge, due: Money, released: Money }
+// The donor is still asked for `due`, is let off `released`, and has `paid` the rest since the
+// books were closed.
+pub data PledgeOutcome { pledge: Pledge, due: Money, released: Money, paid: Money = 0 }
 
 pub data PurposeOutcome {
   purpose: Purpose,

@@ -209,8 +209,8 @@ test "a later gift waits, whatever its wording or donor says" {
     G5    Di           250.00  it came after the books were closed
 
     Pledges
-    Donor  Wording  Pledged  Released  Still due
-    Ed     slate     700.00    100.00     600.00
+    Donor  Wording  Pledged  Released  Paid  Still due
+    Ed     slate     700.00    100.00  0.00     600.00
 
     Purposes
     Purpose        Cost   Bills  Paid by gifts  Transfers in  Shortfall  Surplus
@@ -336,4 +336,58 @@ test "there's a warning only if something has been paid or moved, and the books 
   with_tool(() => {
     expect run_command("", input: sheet) == CommandResult { stdout: report_for(sheet), stderr }
   })
+}
+
+test "a later gift pays its donor's pledges under the same wording, in order" {
+  sheet = """
+    purpose,roof,2000
+    wording,slate,roof,ask
+    wording,leaflet,roof,ask
+    gift,G1,Ed,400,slate,2026-03-01
+    pledge,Ed,1000,slate
+    pledge,Ed,500,slate
+    pledge,Flo,250,slate
+    pledge,Gus,250,slate
+    closed,2026-06-30
+    gift,G2,Ed,600,slate,2026-08-01
+    gift,G3,Ed,300,slate,2026-09-01
+    gift,G4,Flo,250,slate,2026-09-01
+    gift,G5,Gus,50,leaflet,2026-09-01
+
+    """
+  expect report_for(sheet) == """
+    Gifts
+    Gift   Donor    Amount  Spent  Returned  Transferred      Held
+    G1     Ed       400.00   0.00      0.00         0.00    400.00
+    G2     Ed       600.00   0.00      0.00         0.00    600.00
+    G3     Ed       300.00   0.00      0.00         0.00    300.00
+    G4     Flo      250.00   0.00      0.00         0.00    250.00
+    G5     Gus       50.00   0.00      0.00         0.00     50.00
+    Total         1,600.00   0.00      0.00         0.00  1,600.00
+
+    Refunds: none
+
+    Transfers: none
+
+    Waiting for a decision
+    Gift  Donor  Amount  Why
+    G2    Ed     600.00  it came after the books were closed
+    G3    Ed     300.00  it came after the books were closed
+    G4    Flo    250.00  it came after the books were closed
+    G5    Gus     50.00  it came after the books were closed
+
+    Pledges
+    Donor  Wording   Pledged  Released    Paid  Still due
+    Ed     slate    1,000.00    200.00  800.00       0.00
+    Ed     slate      500.00    100.00  100.00     300.00
+    Flo    slate      250.00     50.00  200.00       0.00
+    Gus    slate      250.00     50.00    0.00     200.00
+
+    Purposes
+    Purpose      Cost  Bills  Paid by gifts  Transfers in  Shortfall  Surplus
+    roof     2,000.00   0.00           0.00          0.00       0.00     0.00
+
+    Bills after closing: none
+
+    """
 }

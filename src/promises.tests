@@ -123,10 +123,14 @@ test "a donor gets the same on the closing day as after any later entries and re
   }
 }
 
-test "later entries change no pledge and no purpose's figures" (drawn: DrawnClosed) {
+test "later entries only pay what's due on pledges, and change no purpose's figures" (
+  drawn: DrawnClosed,
+) {
   before = settle(drawn.open_books(), drawn.appeal.all_replies())
   after = settle(drawn.books(), drawn.appeal.all_replies())
-  expect after.pledges == before.pledges and after.purposes == before.purposes
+  expect after.pledges.map(each => (each.pledge, each.released, Money(each.paid + each.due)))
+    == before.pledges.map(each => (each.pledge, each.released, each.due))
+  expect after.purposes == before.purposes
 }
 
 test "all of a later gift waits in its place, and every later bill is listed" (drawn: DrawnClosed) {

@@ -14,7 +14,7 @@ pub fn text(settled: Settlement, refunds: [Refund], transfers: [ListedTransfer])
     section("Refunds", refund_columns, refunds.map(refund_row)),
     section("Transfers", transfer_columns, transfers.map(transfer_row)),
     section("Waiting for a decision", wait_columns, settled.gifts.filter_map(wait_row)),
-    section("Pledges", pledge_columns, settled.pledges.map(pledge_row)),
+    pledge_section(settled),
     section("Purposes", purpose_columns, settled.purposes.map(purpose_row)),
   ]
   if settled.later_bills is some(bills) {
@@ -100,11 +100,25 @@ fn explanation(reason: Reason) -> Text {
 }
 
 const pledge_columns =
-  [words("Donor"), words("Wording")] + ["Pledged", "Released", "Still due"].map(figures)
+  [words("Donor"), words("Wording")] + ["Pledged", "Released", "Paid", "Still due"].map(figures)
+
+fn pledge_section(settled: Settlement) -> Text {
+  var columns = copy pledge_columns, rows = settled.pledges.map(pledge_row)
+
+  // Only a later gift is counted as a payment, and open books have none.
+  if not settled.is_closed() {
+    paid_at = columns.find(figures("Paid")) else panic("pledges have that column")
+    _ = columns.remove(paid_at)
+    for edit row in rows { _ = row.remove(paid_at) }
+  }
+
+  section("Pledges", columns, rows)
+}
 
 fn pledge_row(outcome: PledgeOutcome) -> List<Text> {
   pledge = outcome.pledge
-  [pledge.donor, pledge.wording] + [pledge.amount, outcome.released, outcome.due].map(shown)
+  amounts = [pledge.amount, outcome.released, outcome.paid, outcome.due]
+  [pledge.donor, pledge.wording] + amounts.map(shown)
 }
 
 const purpose_columns = [words("Purpose")]

@@ -54,7 +54,7 @@ test "each pledge and purpose is printed with its own figures" (drawn: Drawn) {
   settled = drawn.settled()
   report = text(settled, [], [])
   expect rows_under("Pledges", 5, report) == settled.pledges.map(each => {
-    "P {each.pledge.wording} {each.pledge.amount} {each.released} {each.due}"
+    "{each.pledge.donor} {each.pledge.wording} {each.pledge.amount} {each.released} {each.due}"
   })
 
   rows = rows_under("Purposes", 8, report)

@@ -9,6 +9,7 @@ import ./fates { Fate }
 import ./funding { PledgeOutcome, PurposeOutcome, cents_moved_to }
 import ./mistakes { Mistake }
 import ./money { Money }
+import ./payments
 import ./soundness { are_sound, billed_cents, has_unique_names, is_sound }
 import ./usage
 
@@ -28,6 +29,8 @@ pub fn GiftOutcome.transferred(self) -> Money { @fate.transferred() }
 
 // What the parish keeps for now, either for the remaining work or until there's a decision.
 pub fn GiftOutcome.held(self) -> Money { @reserved + @fate.waiting() }
+
+pub fn Settlement.is_closed(self) -> Bool { @later_bills is not none }
 
 // The outcomes of all but the later gifts.
 pub spec fn Settlement.counted(self, books: Books) -> [GiftOutcome] {
@@ -49,7 +52,7 @@ pub spec fn Settlement.reserving(self, books: Books) -> Sharing {
 }
 
 pub spec fn Settlement.pledging(self, books: Books) -> Sharing {
-  pledging(as_closed(books), @needs(), @pledges.map(each => each.due))
+  pledging(as_closed(books), @needs(), @pledges.map(each => each.pledge.amount - each.released))
 }
 
 pub spec fn Settlement.needs(self) -> [Int] {
@@ -100,7 +103,7 @@ pub fn settle(books: Books, replies: [Reply]) -> Settlement fails Mistake {
     result.pledges.size == books.pledges.size and every at, outcome in result.pledges {
       outcome.pledge == books.pledges[at]
         and outcome.due <= books.pledges[at].amount
-        and outcome.due + outcome.released == books.pledges[at].amount
+        and outcome.due + outcome.paid + outcome.released == books.pledges[at].amount
     }
   }
 
@@ -173,7 +176,7 @@ pub fn settle(books: Books, replies: [Reply]) -> Settlement fails Mistake {
   funded = funding.work_out(counted, used, gifts.filter_map(outcome => outcome.fate.transfer))
   settled = Settlement {
     gifts: with_later_gifts(books, gifts),
-    pledges: funded.pledges,
+    pledges: payments.apply(books, funded.pledges),
     purposes: funded.purposes,
     later_bills: books.later_bills(),
   }

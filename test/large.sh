@@ -37,7 +37,9 @@ grep -q '^transferred' records
 grep -E '^(gift|bill),' books | sed 's/^gift,G/gift,L/; s/,2026-/,2027-/' > later
 echo closed,2026-12-31 | cat later books replies records - | "$PROGRAM" > closed
 
-sed -n '/^Pledges/,$p' forward > before
+# Closing adds the Paid column, but none of those who pledged has given.
+sed -n '/^Pledges/,$p' forward |
+  sed -E 's/Released  /&Paid  /; s/^(P[0-9]+ +W[0-9] +[0-9.]+ +[0-9.]+)/\1  0.00/' > before
 sed -n '/^Pledges/,$p' closed | head -n "$(wc -l < before)" | cmp before -
 test "$(grep -cE '  (paid$|made  )' closed)" -eq "$(wc -l < records)"
 test "$(grep -c 'it came after the books were closed$' closed)" -eq 9990  # Ten gifts are of 0.00.
