@@ -11,6 +11,7 @@ pub data Books {
   bills: List<Bill> = [],
   pledges: List<Pledge> = [],
   closed: time.Date? = none,  // The last day whose gifts and bills count. It's none in open books.
+  finished: time.Date? = none,  // The day by which the last gift and bill were in.
 }
 
 pub data Purpose { name: Text, plan: Plan }
@@ -58,6 +59,7 @@ pub fn Books.at_closing(self) -> Books {
     gifts: @gifts.filter(gift => not @is_after_closing(gift.received)),
     bills: @bills.filter(bill => not @is_after_closing(bill.paid)),
     closed: none,
+    finished: none,
   }
 }
 

@@ -16,6 +16,7 @@ pub spec fn as_closed(books: Books) -> Books {
     gifts: books.gifts.filter(gift => not is_later(gift.received, books)),
     bills: books.bills.filter(bill => not is_later(bill.paid, books)),
     closed: none,
+    finished: none,
   }
 }
 

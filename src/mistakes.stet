@@ -1,10 +1,11 @@
 // Finds entries that can't be right, so that nothing is worked out from a slip of the pen.
+import time
 import ./books { Books, Gift, Reply }
 import ./fates { Transfer }
 import ./money { Cents, Money }
 import ./soundness {
-  are_sound, billed_cents, costs_cover_bills, has_needed_dates, has_unique_names, is_in_appeal,
-  is_purpose, is_sound, is_wording, names_real_purposes, total_cents,
+  are_sound, billed_cents, costs_cover_bills, ends_in_order, has_needed_dates, has_unique_names,
+  is_in_appeal, is_purpose, is_sound, is_wording, names_real_purposes, total_cents,
 }
 
 pub type EntryKind =
@@ -17,6 +18,7 @@ pub type EntryKind =
   | refunded
   | transferred
   | closed
+  | finished
 
 // `position` is the entry's place in the list of its kind, from 0.
 pub data Mistake { kind: EntryKind, position: Size, problem: Problem }
@@ -28,6 +30,9 @@ pub type Problem =
   | outside_appeal(purpose: Text)
   | no_purposes
   | needs_date
+  | finished_while_open
+  | finished_before_closing(closed: time.Date)
+  | after_finishing(finished: time.Date)
   | cost_below_bills(billed: Money)
   | total_too_large
   | unknown_donor(Text)
@@ -46,6 +51,9 @@ pub fn Problem.message(self) -> Text {
     :outside_appeal(name) => "\"{name}\" is outside the appeal, and can only receive transfers"
     :no_purposes => "a wording has to name a purpose"
     :needs_date => "the books are closed, so every gift and bill needs a date"
+    :finished_while_open => "the books have to be closed before the appeal is finished"
+    :finished_before_closing(day) => "the appeal can't finish before the closing day, {day}"
+    :after_finishing(day) => "this is dated after the appeal was finished, on {day}"
     :cost_below_bills(billed) => "the whole cost can't be less than the bills so far, {billed}"
     :total_too_large => "the amounts add up to more than {Cents.units(Int.max_value())}"
     :unknown_donor(name) => "there's no gift from \"{name}\""
@@ -97,6 +105,7 @@ pub fn check(books: Books, replies: [Reply]) fails Mistake {
   prove every bill in books.bills { is_in_appeal(bill.purpose, books) }
 
   check_dates(books)
+  check_finishing(books)
 
   // Later bills may exceed a cost, since raising it would change the shares.
   check_costs(books.at_closing())
@@ -147,6 +156,23 @@ fn check_dates(books: Books) {
   if books.closed is none { return }
   check_each(:gift, books.gifts, gift => if gift.received is none { fail Problem.needs_date })
   check_each(:bill, books.bills, bill => if bill.paid is none { fail Problem.needs_date })
+}
+
+fn check_finishing(books: Books) {
+  claim succeeds == ends_in_order(books)
+
+  last_day = books.finished else return
+  check_each(:finished, [last_day], day => {
+    closed = books.closed else fail Problem.finished_while_open
+    if day < closed { fail Problem.finished_before_closing(closed) }
+  })
+
+  check_each(:gift, books.gifts, gift => check_in_time(gift.received, last_day))
+  check_each(:bill, books.bills, bill => check_in_time(bill.paid, last_day))
+}
+
+fn check_in_time(date: time.Date?, last_day: time.Date) {
+  if date is some(day) and day > last_day { fail Problem.after_finishing(last_day) }
 }
 
 // A cost that's out of date would have money refunded that the work still needs.

@@ -115,3 +115,24 @@ test "a later gift doesn't spoil its donor's split" {
   expect found(books, [split])
     == "reply 0: this donor has several gifts, so a split has to name one"
 }
+
+test "an appeal can't finish in open books, or before its closing day" {
+  expect found_after(books => books.finished = time.Date.of(2027, 3, 31))
+    == "finished 0: the books have to be closed before the appeal is finished"
+  expect found_when_closed(books => books.finished = time.Date.of(2026, 6, 29))
+    == "finished 0: the appeal can't finish before the closing day, 2026-06-30"
+}
+
+test "an appeal may finish on its closing day" {
+  closed = closed_parish().closed
+  expect found(Books { ..closed_parish().at_closing(), closed, finished: closed }, []) == "nothing"
+}
+
+test "a gift or bill may be dated on the last day, but not after it" {
+  message = "this is dated after the appeal was finished, on"
+  expect found_when_closed(books => books.finished = time.Date.of(2026, 9, 1)) == "nothing"
+  expect found_when_closed(books => books.finished = time.Date.of(2026, 8, 31))
+    == "bill 2: {message} 2026-08-31"
+  expect found_when_closed(books => books.finished = time.Date.of(2026, 8, 1))
+    == "gift 7: {message} 2026-08-01"
+}

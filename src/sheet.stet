@@ -30,6 +30,7 @@ table layout(kind: EntryKind) -> Str {
   :refunded    => "refunded,GIFT,AMOUNT"
   :transferred => "transferred,GIFT,AMOUNT,PURPOSE"
   :closed      => "closed,DATE"
+  :finished    => "finished,DATE"
 }
 
 // Each line is read by itself, so that a stray quote can't swallow the entries below it.
@@ -116,6 +117,13 @@ fn Sheet.add_entry(edit self, kind: EntryKind, cells: [Str]) {
       }
 
       @books.closed = date_in(day)
+    }
+    (:finished, [day]) => {
+      if @books.finished is some(first) {
+        fail BadRow { message: "the appeal has been finished already, on {first}" }
+      }
+
+      @books.finished = date_in(day)
     }
     else => fail wrong_layout(kind)
   }

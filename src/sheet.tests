@@ -61,6 +61,8 @@ test "a row with the wrong cells is shown its layout" {
     (:transferred, "G1,1,400,ramp"),
     (:closed, ""),
     (:closed, "2026-06-30,2026-07-31"),
+    (:finished, ""),
+    (:finished, "2027-03-31,2027-04-30"),
   )
   expect refusal("\n{kind.name},{cells}") == "2: expected {layout(kind)}"
 }
@@ -68,7 +70,7 @@ test "a row with the wrong cells is shown its layout" {
 test "no row is silently skipped" {
   expect refusal(each("gifts,G1,Ann,5,card", ",gift,G1,Ann,5,card"))
     == "1: a row has to begin with # or one of: purpose, wording, gift, bill, pledge, reply, "
-      + "refunded, transferred, closed"
+      + "refunded, transferred, closed, finished"
   expect parse("# so,\"far\nbill,roof,5\n# good\"").books.bills
     == [Bill { purpose: "roof", amount: 5 }]
   expect refusal("gift,G1,\"Ann\nbill,roof,5\nLee\",5,card") == "1: a quote isn't closed"
@@ -80,6 +82,13 @@ test "the books are closed once, on a real day" {
   expect refusal("closed,2026-06-31") == `1: "2026-06-31" isn't a date such as 2026-03-31`
   expect refusal("closed,2026-06-30\n\nclosed,{each("2026-06-30", "2026-07-31")}")
     == "3: the books have been closed already, on 2026-06-30"
+}
+
+test "the appeal is finished once, on a real day" {
+  expect parse("Finished,2027-03-31\nbill,roof,5").books.finished == time.Date.of(2027, 3, 31)
+  expect refusal("finished,2027-02-29") == `1: "2027-02-29" isn't a date such as 2026-03-31`
+  expect refusal("finished,2027-03-31\n\nfinished,{each("2027-03-31", "2027-04-30")}")
+    == "3: the appeal has been finished already, on 2027-03-31"
 }
 
 test "a comment may quote a donor" {

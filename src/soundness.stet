@@ -10,6 +10,7 @@ pub spec fn are_sound(books: Books) -> Bool {
     and (every pledge in books.pledges { is_wording(pledge.wording, books) })
     and (every bill in books.bills { is_in_appeal(bill.purpose, books) })
     and has_needed_dates(books)
+    and ends_in_order(books)
     and costs_cover_bills(as_closed(books))
 }
 
@@ -35,6 +36,19 @@ pub spec fn has_needed_dates(books: Books) -> Bool {
   if books.closed is not none {
     (every gift in books.gifts { gift.received is not none })
       and every bill in books.bills { bill.paid is not none }
+  }
+}
+
+// An appeal is finished no earlier than its closing day, or any gift or bill.
+pub spec fn ends_in_order(books: Books) -> Bool {
+  if books.finished is some(last_day) {
+    (books.closed is some(closed) and closed <= last_day)
+      and (every gift in books.gifts {
+        if gift.received is some(day) { day <= last_day }
+      })
+      and every bill in books.bills {
+        if bill.paid is some(day) { day <= last_day }
+      }
   }
 }
 
