@@ -1,5 +1,6 @@
 // Finds what a donor has said about one gift.
 import ./books { Choice, Gift, Reply }
+import ./money { Money }
 
 // Replies that disagree aren't settled by which came last, since then their timing would matter.
 pub type Answer = silent | chose(Choice) | disagreeing
@@ -38,4 +39,24 @@ pub fn answer_about(gift: Gift, replies: [Reply]) -> Answer {
   } else {
     :disagreeing
   }
+}
+
+// The replies, sorted once for all of the final account's gifts.
+pub type FinalReplies { ordinary: List<Reply>, for_later_gifts: List<Reply> }
+
+pub fn FinalReplies.of(replies: [Reply]) -> FinalReplies {
+  FinalReplies {
+    ordinary: replies,
+    for_later_gifts: replies.filter(
+      reply => reply.gift is not none or reply.choice is not :split(_, _)
+    ),
+  }
+}
+
+// `unused_before` is what the first account left unused of the gift. A split's limit covers that
+// first.
+pub fn FinalReplies.answer_about(self, gift: Gift, is_later: Bool, unused_before: Money) -> Answer {
+  answer = answer_about(gift, if is_later { @for_later_gifts } else { @ordinary })
+  :chose(:split(to, up_to)) = answer else return answer
+  :chose(:split(to, up_to - min(up_to, unused_before)))
 }

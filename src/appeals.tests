@@ -158,3 +158,32 @@ pub fn DrawnClosed.books(self) -> Books {
 
   books
 }
+
+// A reply from the donor of any gift, which may be a later one.
+pub data DrawnLateReply { reply: DrawnReply, later_gift: Three? }
+
+// A closed appeal that's finished on the last day that it can have an entry.
+pub data DrawnFinished { closed: DrawnClosed, late_replies: [DrawnLateReply?; 5] }
+
+pub fn DrawnFinished.books(self) -> Books {
+  Books { ..@closed.books(), finished: later_date_of(2) }
+}
+
+pub fn DrawnFinished.replies(self) -> List<Reply> {
+  var replies = @closed.appeal.all_replies()
+  for drawn in @late_replies {
+    DrawnLateReply { reply, later_gift } = drawn else continue
+    id = if later_gift is some(at) { "L{at}" } else { "G{reply.gift}" }
+    donor = @books().gifts.first_where(gift => gift.id == id)?.donor else continue
+    has_several = @closed.open_books().gifts.count(gift => gift.donor == some(donor)) > 1
+    is_named = reply.names_gift or (has_several and reply.choice() is :split(_, _))
+    replies.push(Reply { donor, choice: reply.choice(), gift: if is_named { id } else { none } })
+  }
+
+  replies
+}
+
+pub fn DrawnFinished.settled(self) -> Settlement { settle(@books(), @replies()) }
+
+// The settlement just before the appeal was finished.
+pub fn DrawnFinished.unfinished(self) -> Settlement { settle(@closed.books(), @replies()) }

@@ -19,6 +19,7 @@ pub type Reason =
 
 pub fn Fate.transferred(self) -> Money { @transfer?.amount else 0 }
 pub fn Fate.waiting(self) -> Money { @wait?.amount else 0 }
+pub fn Fate.total(self) -> Money { @returned + @transferred() + @waiting() }
 
 pub fn decide(books: Books, gift: Gift, unused: Money, answer: Answer) -> Fate {
   claim result.returned + result.transferred() + result.waiting() == unused

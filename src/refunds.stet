@@ -13,7 +13,7 @@ pub data Refund { gift: Text, donor: Text, amount: Money, is_paid: Bool }
 
 pub fn list(settled: Settlement, paid: [RefundPaid] = []) -> List<Refund> fails Mistake {
   // Every returned part is listed once, for its own donor, and nothing else is.
-  spec owed = settled.gifts.filter(outcome => outcome.returned() > 0)
+  spec owed = settled.gifts.filter(outcome => outcome.fate.returned > 0)
   claim if succeeds {
     result.size == owed.size and every at, refund in result {
       refund.gift == owed[at].gift.id
@@ -26,10 +26,10 @@ pub fn list(settled: Settlement, paid: [RefundPaid] = []) -> List<Refund> fails 
   claim if has_distinct_ids(settled) { succeeds == all_stand(paid, settled) }
 
   paid_gifts = check_paid(settled, paid)
-  settled.gifts.filter(outcome => outcome.returned() > 0).map(outcome => Refund {
+  settled.gifts.filter(outcome => outcome.fate.returned > 0).map(outcome => Refund {
     gift: outcome.gift.id,
     donor: outcome.gift.donor else panic("an anonymous gift is never returned"),
-    amount: outcome.returned(),
+    amount: outcome.fate.returned,
     is_paid: paid_gifts.has(outcome.gift.id),
   })
 }
@@ -42,7 +42,7 @@ fn check_paid(settled: Settlement, paid: [RefundPaid]) -> Set<Text> {
 
   claim if has_distinct_ids(settled) { succeeds == all_stand(paid, settled) }
 
-  returned = Map.of(settled.gifts, outcome => (outcome.gift.id, outcome.returned()))
+  returned = Map.of(settled.gifts, outcome => (outcome.gift.id, outcome.fate.returned))
 
   var paid_gifts = Set<Text>()
   spec var done = 0

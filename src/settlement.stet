@@ -6,6 +6,7 @@ import ./closing { as_closed, is_later, is_set_aside }
 import ./consent { choice_is_followed, refund_is_wanted, transfer_is_permitted, wording_is_kept }
 import ./fairness { Sharing }
 import ./fates { Fate }
+import ./finishing
 import ./funding { PledgeOutcome, PurposeOutcome, cents_moved_to }
 import ./mistakes { Mistake }
 import ./money { Money }
@@ -13,22 +14,28 @@ import ./payments
 import ./soundness { are_sound, billed_cents, has_unique_names, is_sound }
 import ./usage
 
-// Each list is in the order of the books.
+// Each list is in the order of the books. Once the appeal is finished, they cover both accounts.
 pub data Settlement {
   gifts: List<GiftOutcome>,
   pledges: List<PledgeOutcome>,
   purposes: List<PurposeOutcome>,
   later_bills: List<Bill>?,  // Those after the closing day. It's none if the books are open.
+  is_finished: Bool = false,
 }
 
-// `reserved` is kept for the work that's going ahead, and `fate` covers the unused part.
-pub data GiftOutcome { gift: Gift, spent: Money, reserved: Money, fate: Fate }
+pub data GiftOutcome {
+  gift: Gift,
+  spent: Money,
+  reserved: Money,  // It's kept for the work that's going ahead, until the appeal is finished.
+  fate: Fate,       // This covers what the first account left unused.
+  final_fate: Fate = Fate {},
+}
 
-pub fn GiftOutcome.returned(self) -> Money { @fate.returned }
-pub fn GiftOutcome.transferred(self) -> Money { @fate.transferred() }
+pub fn GiftOutcome.returned(self) -> Money { @fate.returned + @final_fate.returned }
+pub fn GiftOutcome.transferred(self) -> Money { @fate.transferred() + @final_fate.transferred() }
 
 // What the parish keeps for now, either for the remaining work or until there's a decision.
-pub fn GiftOutcome.held(self) -> Money { @reserved + @fate.waiting() }
+pub fn GiftOutcome.held(self) -> Money { @reserved + @fate.waiting() + @final_fate.waiting() }
 
 pub fn Settlement.is_closed(self) -> Bool { @later_bills is not none }
 
@@ -65,6 +72,12 @@ pub spec fn has_distinct_ids(settled: Settlement) -> Bool {
 }
 
 pub fn settle(books: Books, replies: [Reply]) -> Settlement fails Mistake {
+  first = first_account(books, replies)
+  if books.finished is none { first } else { finishing.finish(books, first, replies) }
+}
+
+// The settlement as it stands until the appeal is finished.
+pub fn first_account(books: Books, replies: [Reply]) -> Settlement fails Mistake {
   claim succeeds == (are_sound(books) and every reply in replies { is_sound(reply, books) })
   claim if succeeds { result.gifts.size == books.gifts.size }
   claim if succeeds { result.gifts.all_distinct(outcome => outcome.gift.id) }

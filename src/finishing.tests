@@ -1,0 +1,112 @@
+// Compares the final account with a model that's written from the treasurer's words.
+import ./appeals { DrawnFinished }
+import ./books { Choice, Gift, Purpose }
+import ./settlement { settle }
+
+fn is_later(gift: Gift) -> Bool { gift.id.starts_with("L") }
+
+// Open books whose remaining work is the final account's needs, and whose gifts are what's carried.
+fn carried_books(drawn: DrawnFinished) -> Books {
+  first = drawn.unfinished()
+  Books {
+    wordings: drawn.books().wordings,
+    gifts: first.gifts.map(each => {
+      Gift {
+        ..each.gift,
+        amount: if is_later(each.gift) { each.gift.amount } else { each.reserved },
+      }
+    }),
+    purposes: first.purposes.map(each => {
+      :going_ahead(_) = each.purpose.plan else return each.purpose
+      bills = drawn.books().bills.filter(bill => bill.purpose == each.purpose.name)
+      Purpose {
+        ..each.purpose,
+        plan: :going_ahead(bills.sum(bill => bill.amount) - each.spent_from_gifts),
+      }
+    }),
+  }
+}
+
+// The choices of the replies that name the gift, or if there are none, of the general ones.
+fn choices_about(gift: Gift, replies: [Reply]) -> List<Choice> {
+  var named = List<Choice>(), general = List<Choice>()
+  for reply in replies {
+    if gift.donor != some(reply.donor) { continue }
+    if reply.gift == some(gift.id) { named.push_unique(reply.choice) }
+    if reply.gift is none and not (is_later(gift) and reply.choice is :split(_, _)) {
+      general.push_unique(reply.choice)
+    }
+  }
+
+  if named.is_empty() { general } else { named }
+}
+
+// Replies to the carried books, each of which names its gift.
+fn carried_replies(drawn: DrawnFinished) -> List<Reply> {
+  var replies = List<Reply>()
+  for first in drawn.unfinished().gifts {
+    donor = first.gift.donor else continue
+    var choices = choices_about(first.gift, drawn.replies())
+    if choices is [:split(to, up_to)] and not is_later(first.gift) {
+      choices = [:split(to, max(up_to - first.transferred() - first.fate.waiting(), 0))]
+    }
+
+    for choice in choices { replies.push(Reply { donor, choice, gift: first.gift.id }) }
+  }
+
+  replies
+}
+
+test "the final account is settled as open books of what's carried would be" (
+  drawn: DrawnFinished,
+) {
+  first = drawn.unfinished()
+  model = settle(carried_books(drawn), carried_replies(drawn))
+  for at, outcome in drawn.settled().gifts {
+    expect outcome.spent == first.gifts[at].spent + model.gifts[at].reserved
+    expect outcome.final_fate == model.gifts[at].fate
+  }
+}
+
+test "finishing leaves the first account alone, and every gift adds up" (drawn: DrawnFinished) {
+  first = drawn.unfinished()
+  for at, each in drawn.settled().gifts {
+    expect each.fate == if is_later(each.gift) { Fate {} } else { first.gifts[at].fate }
+    expect each.spent + each.returned() + each.transferred() + each.held() == each.gift.amount
+    expect each.held() == each.fate.waiting() + each.final_fate.waiting()
+  }
+}
+
+test "whatever is still due on a pledge is released" (drawn: DrawnFinished) {
+  first = drawn.unfinished()
+  for at, each in drawn.settled().pledges {
+    expect each.due == 0 and each.paid == first.pledges[at].paid
+    expect each.released == each.pledge.amount - each.paid
+  }
+}
+
+test "a donor gets the same in the end as the first to reply and as the last" (
+  drawn: DrawnFinished,
+) {
+  books = drawn.books()
+  for at, gift in books.gifts {
+    own = drawn.replies().filter(reply => gift.donor == some(reply.donor))
+    last = drawn.replies().filter(reply => not own.has(reply)) + own.reversed()
+    expect settle(books, own).gifts[at] == settle(books, last).gifts[at]
+  }
+}
+
+test "over both accounts, a donor's gifts move no more than the donor allowed" (
+  drawn: DrawnFinished,
+) {
+  settled = drawn.settled()
+  for donor in settled.gifts.filter_map(each => each.gift.donor) {
+    replies = drawn.replies().filter(reply => reply.donor == donor)
+    if replies.any(reply => reply.choice is :transfer(_)) { continue }
+    allowed = replies.sum(reply => if reply.choice is :split(_, up_to) { up_to.units } else { 0 })
+    own = settled.gifts.filter(each => each.gift.donor == some(donor))
+    moved =
+      own.filter_map(each => each.fate.transfer) + own.filter_map(each => each.final_fate.transfer)
+    expect moved.filter(each => each.allowed_by == :donor).sum(each => each.amount.units) <= allowed
+  }
+}
