@@ -5,7 +5,7 @@ import ./fates { Fate }
 import ./funding { PledgeOutcome, PurposeOutcome }
 import ./money { Money }
 import ./settlement { GiftOutcome, Settlement }
-import ./sharing
+import ./sharing { Offer }
 import ./usage { offer_for_work }
 
 // `first` is the books' first account.
@@ -20,7 +20,17 @@ pub fn finish(books: Books, first: Settlement, replies: [Reply]) -> Settlement {
     finish_gift(books, first.gifts[at], taken[at], standing)
   })
 
-  Settlement { ..first, gifts, pledges: first.pledges.map(released), is_finished: true }
+  spent = List.filled_by(offers.size, at => Offer { ..offers[at], amount: taken[at] })
+  transfers = gifts.filter_map(each => each.fate.transfer)
+    + gifts.filter_map(each => each.final_fate.transfer)
+  purposes = funding.in_the_end(books, first.purposes, needs, spent, transfers)
+
+  // Otherwise the parish would be told that it bears more or less than it does.
+  if purposes.sum(each => each.spent_from_gifts) != gifts.sum(each => each.spent) {
+    panic("the gifts pay the same total, whether it's counted by gift or by purpose")
+  }
+
+  Settlement { ..first, gifts, pledges: first.pledges.map(released), purposes, is_finished: true }
 }
 
 fn final_need(books: Books, first: PurposeOutcome) -> Money {

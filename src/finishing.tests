@@ -1,7 +1,10 @@
 // Compares the final account with a model that's written from the treasurer's words.
+import time
 import ./appeals { DrawnFinished }
-import ./books { Choice, Gift, Purpose }
+import ./books { Bill, Choice, Gift, Purpose }
+import ./samples { closed_parish }
 import ./settlement { settle }
+import ./usage
 
 fn is_later(gift: Gift) -> Bool { gift.id.starts_with("L") }
 
@@ -108,5 +111,91 @@ test "over both accounts, a donor's gifts move no more than the donor allowed" (
     moved =
       own.filter_map(each => each.fate.transfer) + own.filter_map(each => each.final_fate.transfer)
     expect moved.filter(each => each.allowed_by == :donor).sum(each => each.amount.units) <= allowed
+  }
+}
+
+test "each purpose's bills are paid by gifts, then by transfers, and then by the parish" (
+  drawn: DrawnFinished,
+) {
+  settled = drawn.settled()
+  transfers =
+    settled.gifts.flat_map(each => [each.fate, each.final_fate].filter_map(fate => fate.transfer))
+  for each in settled.purposes {
+    name = each.purpose.name
+    expect each.billed
+      == drawn.books().bills.filter(bill => bill.purpose == name).sum(bill => bill.amount)
+    expect each.transferred_in
+      == transfers.filter(moved => moved.to == name).sum(moved => moved.amount)
+
+    unpaid: Money = each.billed - each.spent_from_gifts
+    expect each.shortfall == max(unpaid - each.transferred_in, 0)
+    expect each.surplus
+      == if each.purpose.plan is :other_fund { 0 } else { max(each.transferred_in - unpaid, 0) }
+  }
+}
+
+test "shortfalls and surpluses are those of open books of what's carried" (drawn: DrawnFinished) {
+  settled = drawn.settled()
+  transfers =
+    settled.gifts.flat_map(each => [each.fate, each.final_fate].filter_map(fate => fate.transfer))
+  books = carried_books(drawn)
+  model = funding.work_out(books, usage.work_out(books), transfers).purposes
+  for at, each in settled.purposes {
+    if each.purpose.plan is :canceled {
+      expect each.spent_from_gifts == drawn.unfinished().purposes[at].spent_from_gifts
+    } else {
+      expect each.shortfall == model[at].shortfall and each.surplus == model[at].surplus
+    }
+  }
+}
+
+test "what some purposes had in the final account came from gifts for them" (drawn: DrawnFinished) {
+  first = drawn.unfinished()
+  settled = drawn.settled()
+  for subset in 0..1 << 3 {
+    purposes = [0, 1, 2].filter(at => (subset >> at) % 2 == 1)
+    names = purposes.map(at => first.purposes[at].purpose.name)
+    var given: Money = 0
+    for at, each in settled.gifts {
+      if drawn.books().wording_named(each.gift.wording).purposes.any(name => names.has(name)) {
+        given += each.spent - first.gifts[at].spent
+      }
+    }
+
+    expect purposes.sum(
+      at => settled.purposes[at].spent_from_gifts - first.purposes[at].spent_from_gifts
+    ) <= given
+  }
+}
+
+test "a gift for two purposes still makes way for a transfer to one of them" {
+  var books = Books { ..closed_parish(), finished: time.Date.of(2027, 3, 31) }
+  books.bills[2].amount = 750
+  books.bills.push(Bill { purpose: "ramp", amount: 1600, paid: books.finished })
+
+  // Ann's 1,600 pays for the ramp, since Bo's 750 can only pay for the roof.
+  settled = settle(books, [Reply { donor: "Bo", choice: :transfer("roof") }])
+  expect settled.purposes[..2].map(each => (each.spent_from_gifts, each.shortfall, each.surplus))
+    == [(4500, 0, 0), (1600, 0, 0)]
+}
+
+// The proofs say nothing of a call that panics, as one would if a number overflowed.
+test "an appeal near the largest total is finished, and adds up" (drawn: DrawnFinished) {
+  var books = drawn.books()
+  costs = books.purposes.sum(each => if each.plan is :going_ahead(cost) { cost.units } else { 0 })
+  total = books.gifts.sum(each => each.amount.units)
+    + books.bills.sum(each => each.amount.units)
+    + books.pledges.sum(each => each.amount.units)
+    + costs
+  factor = Int.max_value() / max(total, 1)
+  for edit gift in books.gifts { gift.amount *= factor }
+  for edit bill in books.bills { bill.amount *= factor }
+  for edit pledge in books.pledges { pledge.amount *= factor }
+  for edit purpose in books.purposes {
+    if purpose.plan is :going_ahead(cost) { purpose.plan = :going_ahead(cost * factor) }
+  }
+
+  for each in settle(books, drawn.replies()).gifts {
+    expect each.spent + each.returned() + each.transferred() + each.held() == each.gift.amount
   }
 }

@@ -15,6 +15,7 @@ pub data Funding { pledges: List<PledgeOutcome>, purposes: List<PurposeOutcome> 
 // books were closed.
 pub data PledgeOutcome { pledge: Pledge, due: Money, released: Money, paid: Money = 0 }
 
+// Once the appeal is finished, `shortfall` is what falls on the parish, even for canceled work.
 pub data PurposeOutcome {
   purpose: Purpose,
   billed: Money,
@@ -51,11 +52,7 @@ pub fn work_out(books: Books, used: Usage, transfers: [Transfer]) -> Funding {
     offer_for_work(books, books.gifts[at].wording, used.gifts[at].reserved)
   })
 
-  transferred = List.filled_by(books.purposes.size, at => Offer {
-    amount: total_moved_to(books.purposes[at], transfers),
-    payable: [at],
-  })
-
+  transferred = offers_from(books, transfers)
   pledged = books.pledges.map(pledge => offer_for_work(books, pledge.wording, pledge.amount))
 
   transfers_used = sharing.share(needs, transferred, earlier: reserved)
@@ -86,6 +83,43 @@ pub fn work_out(books: Books, used: Usage, transfers: [Transfer]) -> Funding {
   })
 
   Funding { pledges, purposes }
+}
+
+// The purposes' figures once the appeal is finished. `needs` and `spent` are the final account's,
+// and `transfers` are those of both accounts.
+pub fn in_the_end(
+  books: Books,
+  first: [PurposeOutcome],
+  needs: [Money],
+  spent: [Offer],
+  transfers: [Transfer],
+) -> List<PurposeOutcome> {
+  // As before finishing, a gift for several purposes makes way for a transfer to one of them.
+  transferred = offers_from(books, transfers)
+  transfers_used = sharing.share(needs, transferred, earlier: spent)
+  covered = sharing.coverage(needs, spent + transferred)
+
+  List.filled_by(books.purposes.size, at => {
+    purpose = books.purposes[at]
+    billed = books.billed_for(purpose.name)
+    is_fund = purpose.plan is :other_fund
+    PurposeOutcome {
+      purpose,
+      billed,
+      spent_from_gifts: first[at].spent_from_gifts + covered[at] - transfers_used[at],
+      transferred_in: transferred[at].amount,
+      shortfall: billed - first[at].spent_from_gifts - covered[at],
+      surplus: if is_fund { 0 } else { transferred[at].amount - transfers_used[at] },
+    }
+  })
+}
+
+// Makes one offer for each purpose, of all that's transferred to it.
+fn offers_from(books: Books, transfers: [Transfer]) -> List<Offer> {
+  List.filled_by(books.purposes.size, at => Offer {
+    amount: total_moved_to(books.purposes[at], transfers),
+    payable: [at],
+  })
 }
 
 fn total_moved_to(purpose: Purpose, transfers: [Transfer]) -> Money {
