@@ -391,3 +391,147 @@ test "a later gift pays its donor's pledges under the same wording, in order" {
 
     """
 }
+
+test "an overrun falls on the parish, and later gifts follow their wordings" {
+  sheet = """
+    finished,2026-12-31
+    purpose,roof,1000
+    purpose,ramp,500
+    purpose,kitchen,canceled
+    purpose,general,fund
+    wording,slate,roof,ask
+    wording,rail,ramp,ask
+    wording,grant,kitchen,refund
+    wording,supper,kitchen,transfer,general
+    gift,G1,Ann,900,slate,2026-03-01
+    gift,G2,Bo,600,slate,2026-03-01
+    gift,G3,Trust,200,grant,2026-03-01
+    bill,ramp,200,2026-04-01
+    pledge,Ed,500,rail
+    closed,2026-06-30
+    reply,Ann,,refund
+    gift,G4,Ed,350,rail,2026-08-01
+    gift,G5,Trust,70,grant,2026-08-01
+    gift,G6,,30,supper,2026-08-01
+    gift,G7,,20,grant,2026-08-01
+    bill,roof,1400,2026-10-01
+    bill,ramp,300,2026-10-01
+    bill,kitchen,90,2026-12-31
+
+    """
+  expect report_for(sheet) == """
+    Gifts
+    Gift   Donor          Amount     Spent  Returned  Transferred    Held
+    G1     Ann            900.00    600.00    300.00         0.00    0.00
+    G2     Bo             600.00    400.00      0.00         0.00  200.00
+    G3     Trust          200.00      0.00    200.00         0.00    0.00
+    G4     Ed             350.00    350.00      0.00         0.00    0.00
+    G5     Trust           70.00      0.00     70.00         0.00    0.00
+    G6     (anonymous)     30.00      0.00      0.00        30.00    0.00
+    G7     (anonymous)     20.00      0.00      0.00         0.00   20.00
+    Total               2,170.00  1,350.00    570.00        30.00  220.00
+
+    Refunds
+    Gift  Donor  Amount  Status
+    G1    Ann    300.00  to pay
+    G3    Trust  200.00  to pay
+
+    Transfers: none
+
+    Waiting for a decision
+    Gift  Donor  Amount  Why
+    G2    Bo     200.00  the donor hasn't replied
+
+    Pledges
+    Donor  Wording  Pledged  Released    Paid  Still due
+    Ed     rail      500.00    150.00  350.00       0.00
+
+    Purposes
+    Purpose        Cost     Bills  Paid by gifts  Transfers in  Shortfall  Surplus
+    roof       1,000.00  1,400.00       1,000.00          0.00     400.00     0.00
+    ramp         500.00    500.00         350.00          0.00     150.00     0.00
+    kitchen    canceled     90.00           0.00          0.00      90.00     0.00
+    general  other fund      0.00           0.00         30.00       0.00     0.00
+
+    Bills after closing
+    Purpose  Date          Amount
+    roof     2026-10-01  1,400.00
+    ramp     2026-10-01    300.00
+    kitchen  2026-12-31     90.00
+
+    Final refunds
+    Gift  Donor  Amount  Status
+    G5    Trust   70.00  to pay
+
+    Final transfers
+    Gift  Donor        Amount  To       Status   Why
+    G6    (anonymous)   30.00  general  to make  the wording says so, whatever the donor replies
+
+    Waiting for a final decision
+    Gift  Donor        Amount  Why
+    G7    (anonymous)   20.00  the donor isn't known
+
+    """
+}
+
+test "a split's limit covers both accounts, and a general one skips later gifts" {
+  sheet = """
+    purpose,roof,900
+    purpose,general,fund
+    wording,slate,roof,ask
+    gift,G1,Ann,600,slate,2026-03-01
+    gift,G2,Bo,600,slate,2026-03-01
+    closed,2026-06-30
+    reply,Ann,,split,general,200
+    reply,Bo,G2,split,general,100
+    transferred,G1,150,general
+    gift,G3,Ann,450,slate,2026-08-01
+    bill,roof,1000,2026-09-01
+    finished,2026-12-31
+
+    """
+  expect report_for(sheet) == """
+    Gifts
+    Gift   Donor    Amount     Spent  Returned  Transferred    Held
+    G1     Ann      600.00    333.34     66.66       200.00    0.00
+    G2     Bo       600.00    333.33    166.67       100.00    0.00
+    G3     Ann      450.00    333.33      0.00         0.00  116.67
+    Total         1,650.00  1,000.00    233.33       300.00  116.67
+
+    Refunds
+    Gift  Donor  Amount  Status
+    G2    Bo      50.00  to pay
+
+    Transfers
+    Gift  Donor  Amount  To       Status   Why
+    G1    Ann    150.00  general  made     the donor allows it
+    G2    Bo     100.00  general  to make  the donor allows it
+
+    Waiting for a decision: none
+
+    Pledges: none
+
+    Purposes
+    Purpose        Cost     Bills  Paid by gifts  Transfers in  Shortfall  Surplus
+    roof         900.00  1,000.00       1,000.00          0.00       0.00     0.00
+    general  other fund      0.00           0.00        300.00       0.00     0.00
+
+    Bills after closing
+    Purpose  Date          Amount
+    roof     2026-09-01  1,000.00
+
+    Final refunds
+    Gift  Donor  Amount  Status
+    G1    Ann     66.66  to pay
+    G2    Bo     116.67  to pay
+
+    Final transfers
+    Gift  Donor  Amount  To       Status   Why
+    G1    Ann     50.00  general  to make  the donor allows it
+
+    Waiting for a final decision
+    Gift  Donor  Amount  Why
+    G3    Ann    116.67  the donor hasn't replied
+
+    """
+}

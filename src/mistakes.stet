@@ -38,6 +38,7 @@ pub type Problem =
   | unknown_donor(Text)
   | not_donors_gift(Text)
   | split_needs_gift
+  | not_finished
   | unknown_gift(Text)
   | refund_changed(now: Money)
   | transfer_repeated(Transfer)
@@ -59,6 +60,7 @@ pub fn Problem.message(self) -> Text {
     :unknown_donor(name) => "there's no gift from \"{name}\""
     :not_donors_gift(id) => "this donor has no gift \"{id}\""
     :split_needs_gift => "this donor has several gifts, so a split has to name one"
+    :not_finished => "the appeal isn't finished, so there's no final account yet"
     :unknown_gift(id) => "there's no gift \"{id}\""
     :refund_changed(now) => "this gift's refund now comes to {now}. Put back the entries that it "
       + "was paid on, or settle the difference with the donor and correct this amount"

@@ -4,67 +4,92 @@
 // been paid, that would treat the ones who replied later differently, so it's refused.
 import ./mistakes { Mistake, Problem }
 import ./money { Money }
-import ./settlement { Settlement, has_distinct_ids }
+import ./settlement { Account, Settlement, has_distinct_ids }
 
-// The treasurer's record that a gift's whole refund has been paid.
-pub data RefundPaid { gift: Text, amount: Money }
+// The treasurer's record that a gift's whole refund from one account has been paid.
+pub data RefundPaid { gift: Text, amount: Money, account: Account = :first }
 
-pub data Refund { gift: Text, donor: Text, amount: Money, is_paid: Bool }
+pub data Refund { gift: Text, donor: Text, amount: Money, is_paid: Bool, account: Account = :first }
 
+// Lists the first account's refunds, and then the final account's.
 pub fn list(settled: Settlement, paid: [RefundPaid] = []) -> List<Refund> fails Mistake {
-  // Every returned part is listed once, for its own donor, and nothing else is.
-  spec owed = settled.gifts.filter(outcome => outcome.fate.returned > 0)
   claim if succeeds {
-    result.size == owed.size and every at, refund in result {
-      refund.gift == owed[at].gift.id
-        and some(refund.donor) == owed[at].gift.donor
-        and refund.amount == owed[at].fate.returned
-        and refund.is_paid == paid.any(record => record.gift == refund.gift)
+    every account: Account {
+      are_listed(result.filter(refund => refund.account == account), account, settled, paid)
     }
   }
 
   claim if has_distinct_ids(settled) { succeeds == all_stand(paid, settled) }
 
-  paid_gifts = check_paid(settled, paid)
-  settled.gifts.filter(outcome => outcome.fate.returned > 0).map(outcome => Refund {
+  paid_refunds = check_paid(settled, paid)
+  list_in(:first, settled, paid_refunds) + list_in(:final, settled, paid_refunds)
+}
+
+fn list_in(account: Account, settled: Settlement, paid: Set<(Account, Text)>) -> List<Refund> {
+  settled.gifts.filter(outcome => outcome.fate_in(account).returned > 0).map(outcome => Refund {
     gift: outcome.gift.id,
     donor: outcome.gift.donor else panic("an anonymous gift is never returned"),
-    amount: outcome.fate.returned,
-    is_paid: paid_gifts.has(outcome.gift.id),
+    amount: outcome.fate_in(account).returned,
+    is_paid: paid.has((account, outcome.gift.id)),
+    account,
   })
 }
 
-// Returns the ids of the gifts whose refunds have been paid.
-fn check_paid(settled: Settlement, paid: [RefundPaid]) -> Set<Text> {
+// Returns the account and the gift's id of each refund that has been paid.
+fn check_paid(settled: Settlement, paid: [RefundPaid]) -> Set<(Account, Text)> {
   claim if succeeds {
-    every id: Text { result.has(id) == paid.any(record => record.gift == id) }
+    every key: (Account, Text) {
+      result.has(key) == paid.any(record => (record.account, record.gift) == key)
+    }
   }
 
   claim if has_distinct_ids(settled) { succeeds == all_stand(paid, settled) }
 
-  returned = Map.of(settled.gifts, outcome => (outcome.gift.id, outcome.fate.returned))
+  outcomes = Map.of(settled.gifts, outcome => (outcome.gift.id, outcome))
 
-  var paid_gifts = Set<Text>()
+  var paid_refunds = Set<(Account, Text)>()
   spec var done = 0
   mistakes.check_each(:refunded, paid, record => {
-    invariant every id: Text {
-      paid_gifts.has(id) == paid[..done].any(each => each.gift == id)
+    invariant every key: (Account, Text) {
+      paid_refunds.has(key) == paid[..done].any(each => (each.account, each.gift) == key)
     }
 
     spec done += 1
-    due = returned.get(record.gift) else fail Problem.unknown_gift(record.gift)
-    if not paid_gifts.add(record.gift) { fail Problem.repeated_name(record.gift) }
+    if record.account is :final and not settled.is_finished { fail Problem.not_finished }
+    outcome = outcomes.get(record.gift) else fail Problem.unknown_gift(record.gift)
+    due = outcome.fate_in(record.account).returned
+    if not paid_refunds.add((record.account, record.gift)) {
+      fail Problem.repeated_name(record.gift)
+    }
+
     if record.amount != due { fail Problem.refund_changed(due) }
   })
 
-  paid_gifts
+  paid_refunds
 }
 
-// No refund was paid twice, and each that was paid is still exactly its gift's returned part.
+// Every part that the account returns is listed once, for its own donor, and nothing else is.
+spec fn are_listed(
+  refunds: [Refund],
+  account: Account,
+  settled: Settlement,
+  paid: [RefundPaid],
+) -> Bool {
+  owed = settled.gifts.filter(outcome => outcome.fate_in(account).returned > 0)
+  refunds.size == owed.size and every at, refund in refunds {
+    refund.gift == owed[at].gift.id
+      and some(refund.donor) == owed[at].gift.donor
+      and refund.amount == owed[at].fate_in(account).returned
+      and refund.is_paid
+        == paid.any(record => record.account == account and record.gift == refund.gift)
+  }
+}
+
+// No refund was paid twice, and each that was paid is still exactly what its account returns.
 spec fn all_stand(paid: [RefundPaid], settled: Settlement) -> Bool {
-  paid.all_distinct(record => record.gift) and every record in paid {
-    any outcome in settled.gifts {
-      outcome.gift.id == record.gift and outcome.fate.returned == record.amount
+  paid.all_distinct(record => (record.account, record.gift)) and every record in paid {
+    (record.account == :first or settled.is_finished) and any outcome in settled.gifts {
+      outcome.gift.id == record.gift and outcome.fate_in(record.account).returned == record.amount
     }
   }
 }

@@ -1,6 +1,6 @@
 import ./appeals { Drawn }
 import ./books { Reply }
-import ./samples { parish }
+import ./samples { closed_parish, finished_parish, parish }
 import ./settlement { settle }
 
 fn refund_for(donor: Str) -> Reply { Reply { donor, choice: :refund } }
@@ -65,5 +65,43 @@ test "a paid refund is refused if its donor changes their mind, or if it's out b
   expect list(settle(parish(), replies), [paid("G5", each(1199.99, 1200.01))]) fails Mistake {
     problem: :refund_changed(1200),
     ..,
+  }
+}
+
+fn paid_finally(gift: Str, amount: Money) -> RefundPaid {
+  RefundPaid { gift, amount, account: :final }
+}
+
+test "a final refund is listed after the first ones, with its own record" {
+  expect list(settle(finished_parish(), [refund_for("Ann")]), [
+    paid_finally("G1", 750),
+    paid("G8", 0),
+  ])
+    == [
+      Refund { gift: "G5", donor: "Trust", amount: 1200, is_paid: false },
+      Refund { gift: "G1", donor: "Ann", amount: 750, is_paid: true, account: :final },
+      Refund { gift: "G8", donor: "Ann", amount: 50, is_paid: false, account: :final },
+    ]
+}
+
+test "a record is checked against its own account" {
+  (record, problem): (RefundPaid, Problem) = each(
+    (paid("G1", 750), :refund_changed(0)),
+    (paid_finally("G5", 1200), :refund_changed(0)),
+    (paid_finally("G1", 750.01), :refund_changed(750)),
+    (paid_finally("G8", 50), :repeated_name("G8")),
+    (paid_finally("G9", 50), :unknown_gift("G9")),
+  )
+  expect list(settle(finished_parish(), [refund_for("Ann")]), [
+    paid_finally("G8", 50),
+    record,
+  ]) fails Mistake { kind: :refunded, position: 1, problem: problem }
+}
+
+test "no final refund is recorded before the appeal is finished" {
+  expect list(settle(each(parish(), closed_parish()), []), [paid_finally("G1", 0)]) fails Mistake {
+    kind: :refunded,
+    position: 0,
+    problem: :not_finished,
   }
 }

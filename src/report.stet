@@ -5,23 +5,42 @@ import ./fates { Authority, Reason }
 import ./funding { PledgeOutcome, PurposeOutcome }
 import ./money { Money }
 import ./refunds { Refund }
-import ./settlement { GiftOutcome, Settlement }
+import ./settlement { Account, GiftOutcome, Settlement }
 import ./transfers { ListedTransfer }
 
 pub fn text(settled: Settlement, refunds: [Refund], transfers: [ListedTransfer]) -> Text {
-  var sections: List<Text> = [
-    section("Gifts", gift_columns, gift_rows(settled.gifts)),
-    section("Refunds", refund_columns, refunds.map(refund_row)),
-    section("Transfers", transfer_columns, transfers.map(transfer_row)),
-    section("Waiting for a decision", wait_columns, settled.gifts.filter_map(wait_row)),
-    pledge_section(settled),
-    section("Purposes", purpose_columns, settled.purposes.map(purpose_row)),
-  ]
+  var sections: List<Text> = [section("Gifts", gift_columns, gift_rows(settled.gifts))]
+  sections += lists_for(:first, settled, refunds, transfers)
+  sections.push(pledge_section(settled))
+  sections.push(section("Purposes", purpose_columns, settled.purposes.map(purpose_row)))
   if settled.later_bills is some(bills) {
     sections.push(section("Bills after closing", bill_columns, bills.map(bill_row)))
   }
 
+  if settled.is_finished { sections += lists_for(:final, settled, refunds, transfers) }
   sections.join("\n")
+}
+
+table list_titles(account: Account) -> (Str, Str, Str) {
+  :first => ("Refunds", "Transfers", "Waiting for a decision")
+  :final => ("Final refunds", "Final transfers", "Waiting for a final decision")
+}
+
+fn lists_for(
+  account: Account,
+  settled: Settlement,
+  refunds: [Refund],
+  transfers: [ListedTransfer],
+) -> List<Text> {
+  (refunds_title, transfers_title, waits_title) = list_titles(account)
+  refund_rows = refunds.filter(each => each.account == account).map(refund_row)
+  transfer_rows = transfers.filter(each => each.account == account).map(transfer_row)
+  wait_rows = settled.gifts.filter_map(each => wait_row(each, account))
+  [
+    section(refunds_title, refund_columns, refund_rows),
+    section(transfers_title, transfer_columns, transfer_rows),
+    section(waits_title, wait_columns, wait_rows),
+  ]
 }
 
 data Column { heading: Text, align: Align }
@@ -84,8 +103,8 @@ table permission(authority: Authority) -> Str {
 
 const wait_columns = [words("Gift"), words("Donor"), figures("Amount"), words("Why")]
 
-fn wait_row(outcome: GiftOutcome) -> List<Text>? {
-  wait = try outcome.fate.wait
+fn wait_row(outcome: GiftOutcome, account: Account) -> List<Text>? {
+  wait = try outcome.fate_in(account).wait
   [outcome.gift.id, donor_of(outcome.gift), shown(wait.amount), explanation(wait.reason)]
 }
 

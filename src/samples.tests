@@ -49,3 +49,10 @@ pub fn closed_parish() -> Books {
   books.bills.push(Bill { purpose: "roof", amount: 2000, paid: time.Date.of(2026, 9, 1) })
   books
 }
+
+// The same books, finished with a last bill that needs only half of what Ann's gifts carry.
+pub fn finished_parish() -> Books {
+  var books = Books { ..closed_parish(), finished: time.Date.of(2027, 3, 31) }
+  books.bills[2].amount = 800
+  books
+}

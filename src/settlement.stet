@@ -31,6 +31,15 @@ pub data GiftOutcome {
   final_fate: Fate = Fate {},
 }
 
+pub type Account = first | final
+
+pub fn GiftOutcome.fate_in(self, account: Account) -> read Fate {
+  match account {
+    :first => @fate
+    :final => @final_fate
+  }
+}
+
 pub fn GiftOutcome.returned(self) -> Money { @fate.returned + @final_fate.returned }
 pub fn GiftOutcome.transferred(self) -> Money { @fate.transferred() + @final_fate.transferred() }
 

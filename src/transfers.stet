@@ -6,67 +6,92 @@ import ./books { Gift }
 import ./fates { Transfer }
 import ./mistakes { Mistake, Problem }
 import ./money { Money }
-import ./settlement { Settlement, has_distinct_ids }
+import ./settlement { Account, Settlement, has_distinct_ids }
 
-// The treasurer's record that a gift's whole transfer has been made.
-pub data TransferMade { gift: Text, amount: Money, to: Text }
+// The treasurer's record that a gift's whole transfer from one account has been made.
+pub data TransferMade { gift: Text, amount: Money, to: Text, account: Account = :first }
 
-pub data ListedTransfer { gift: Gift, transfer: Transfer, is_made: Bool }
+pub data ListedTransfer { gift: Gift, transfer: Transfer, is_made: Bool, account: Account = :first }
 
+// Lists the first account's transfers, and then the final account's.
 pub fn list(settled: Settlement, made: [TransferMade] = []) -> List<ListedTransfer> fails Mistake {
-  // Every transfer is listed once, just as it was settled, and nothing else is.
-  spec moving = settled.gifts.filter(outcome => outcome.fate.transfer is not none)
   claim if succeeds {
-    result.size == moving.size and every at, listed in result {
-      listed.gift == moving[at].gift
-        and some(listed.transfer) == moving[at].fate.transfer
-        and listed.is_made == made.any(record => record.gift == listed.gift.id)
+    every account: Account {
+      are_listed(result.filter(listed => listed.account == account), account, settled, made)
     }
   }
 
   claim if has_distinct_ids(settled) { succeeds == all_stand(made, settled) }
 
-  made_gifts = check_made(settled, made)
+  made_transfers = check_made(settled, made)
+  list_in(:first, settled, made_transfers) + list_in(:final, settled, made_transfers)
+}
+
+fn list_in(
+  account: Account,
+  settled: Settlement,
+  made: Set<(Account, Text)>,
+) -> List<ListedTransfer> {
   settled.gifts.filter_map(outcome => ListedTransfer {
     gift: outcome.gift,
-    transfer: try outcome.fate.transfer,
-    is_made: made_gifts.has(outcome.gift.id),
+    transfer: try outcome.fate_in(account).transfer,
+    is_made: made.has((account, outcome.gift.id)),
+    account,
   })
 }
 
-// Returns the ids of the gifts whose transfers have been made.
-fn check_made(settled: Settlement, made: [TransferMade]) -> Set<Text> {
+// Returns the account and the gift's id of each transfer that has been made.
+fn check_made(settled: Settlement, made: [TransferMade]) -> Set<(Account, Text)> {
   claim if succeeds {
-    every id: Text { result.has(id) == made.any(record => record.gift == id) }
+    every key: (Account, Text) {
+      result.has(key) == made.any(record => (record.account, record.gift) == key)
+    }
   }
 
   claim if has_distinct_ids(settled) { succeeds == all_stand(made, settled) }
 
-  fates = Map.of(settled.gifts, outcome => (outcome.gift.id, outcome.fate))
+  outcomes = Map.of(settled.gifts, outcome => (outcome.gift.id, outcome))
 
-  var made_gifts = Set<Text>()
+  var made_transfers = Set<(Account, Text)>()
   spec var done = 0
   mistakes.check_each(:transferred, made, record => {
-    invariant every id: Text {
-      made_gifts.has(id) == made[..done].any(each => each.gift == id)
+    invariant every key: (Account, Text) {
+      made_transfers.has(key) == made[..done].any(each => (each.account, each.gift) == key)
     }
 
     spec done += 1
-    fate = fates.get(record.gift) else fail Problem.unknown_gift(record.gift)
-    now = fate.transfer else fail Problem.transfer_changed(none)
-    if not made_gifts.add(record.gift) { fail Problem.transfer_repeated(now) }
+    if record.account is :final and not settled.is_finished { fail Problem.not_finished }
+    outcome = outcomes.get(record.gift) else fail Problem.unknown_gift(record.gift)
+    now = outcome.fate_in(record.account).transfer else fail Problem.transfer_changed(none)
+    if not made_transfers.add((record.account, record.gift)) { fail Problem.transfer_repeated(now) }
     if now.amount != record.amount or now.to != record.to { fail Problem.transfer_changed(now) }
   })
 
-  made_gifts
+  made_transfers
 }
 
-// No transfer was made twice, and each that was made is still exactly its gift's transfer.
+// Every transfer in the account is listed once, just as it was settled, and nothing else is.
+spec fn are_listed(
+  transfers: [ListedTransfer],
+  account: Account,
+  settled: Settlement,
+  made: [TransferMade],
+) -> Bool {
+  moving = settled.gifts.filter(outcome => outcome.fate_in(account).transfer is not none)
+  transfers.size == moving.size and every at, listed in transfers {
+    listed.gift == moving[at].gift
+      and some(listed.transfer) == moving[at].fate_in(account).transfer
+      and listed.is_made
+        == made.any(record => record.account == account and record.gift == listed.gift.id)
+  }
+}
+
+// No transfer was made twice, and each that was made is still exactly its gift's in that account.
 spec fn all_stand(made: [TransferMade], settled: Settlement) -> Bool {
-  made.all_distinct(record => record.gift) and every record in made {
-    any outcome in settled.gifts {
+  made.all_distinct(record => (record.account, record.gift)) and every record in made {
+    (record.account == :first or settled.is_finished) and any outcome in settled.gifts {
       outcome.gift.id == record.gift
-        and outcome.fate.transfer is some(transfer)
+        and outcome.fate_in(record.account).transfer is some(transfer)
         and transfer.amount == record.amount
         and transfer.to == record.to
     }

@@ -1,7 +1,7 @@
 import ./appeals { Drawn }
 import ./books { Reply }
 import ./funding
-import ./samples { closed_parish }
+import ./samples { closed_parish, finished_parish }
 import ./settlement { settle }
 import ./usage
 
@@ -100,4 +100,40 @@ test "whatever is replied later, money that was moved stays moved and keeps the 
 
   // A further transfer can move an odd cent from one pledge to another.
   for at, each in after.pledges { expect each.due <= told.pledges[at].due + 0.01 }
+}
+
+fn made_finally(gift: Str, amount: Money, to: Str) -> TransferMade {
+  TransferMade { gift, amount, to, account: :final }
+}
+
+// Ann lets what's left of her gifts go to the general fund.
+fn finished() -> Settlement {
+  settle(finished_parish(), [Reply { donor: "Ann", choice: :transfer("general") }])
+}
+
+test "a final transfer is listed after the first ones, with its own record" {
+  listed = list(finished(), [made_finally("G1", 750, "general")])
+  expect listed.map(each => (each.gift.id, each.account, each.transfer.amount, each.is_made))
+    == [("G6", :first, 300, false), ("G1", :final, 750, true), ("G8", :final, 50, false)]
+}
+
+test "a record is checked against its own account" {
+  record = each(
+    made("G1", 750, "general"),
+    made_finally("G6", 300, "general"),
+    made_finally("G1", 750.01, "general"),
+    made_finally("G1", 750, "roof"),
+    made_finally("G8", 50, "general"),
+    made_finally("G9", 50, "general"),
+  )
+  expect list(finished(), [made_finally("G8", 50, "general"), record]) fails Mistake {
+    kind: :transferred,
+    position: 1,
+    ..,
+  }
+}
+
+test "no final transfer is recorded before the appeal is finished" {
+  expect found([made_finally("G3", 400, "ramp")])
+    == "transferred 0: the appeal isn't finished, so there's no final account yet"
 }
