@@ -42,20 +42,25 @@ pub fn answer_about(gift: Gift, replies: [Reply]) -> Answer {
 }
 
 // The replies, sorted once for all of the final account's gifts.
-pub type FinalReplies { ordinary: List<Reply>, for_later_gifts: List<Reply> }
+pub type FinalReplies { final: List<Reply>, ordinary: List<Reply>, for_later_gifts: List<Reply> }
 
 pub fn FinalReplies.of(replies: [Reply]) -> FinalReplies {
+  ordinary = replies.filter(reply => not reply.is_final)
   FinalReplies {
-    ordinary: replies,
-    for_later_gifts: replies.filter(
+    final: replies.filter(reply => reply.is_final),
+    ordinary,
+    for_later_gifts: ordinary.filter(
       reply => reply.gift is not none or reply.choice is not :split(_, _)
     ),
   }
 }
 
-// `unused_before` is what the first account left unused of the gift. A split's limit covers that
-// first.
+// `unused_before` is what the first account left unused of the gift. An ordinary split's limit
+// covers that first, and a final split's limit is its own.
 pub fn FinalReplies.answer_about(self, gift: Gift, is_later: Bool, unused_before: Money) -> Answer {
+  final = answer_about(gift, @final)
+  if final is not :silent { return final }
+
   answer = answer_about(gift, if is_later { @for_later_gifts } else { @ordinary })
   :chose(:split(to, up_to)) = answer else return answer
   :chose(:split(to, up_to - min(up_to, unused_before)))

@@ -160,10 +160,10 @@ pub fn DrawnClosed.books(self) -> Books {
 }
 
 // A reply from the donor of any gift, which may be a later one.
-pub data DrawnLateReply { reply: DrawnReply, later_gift: Three? }
+pub data DrawnLateReply { reply: DrawnReply, later_gift: Three?, is_final: Bool }
 
 // A closed appeal that's finished on the last day that it can have an entry.
-pub data DrawnFinished { closed: DrawnClosed, late_replies: [DrawnLateReply?; 5] }
+pub data DrawnFinished { closed: DrawnClosed, late_replies: [DrawnLateReply?; 8] }
 
 pub fn DrawnFinished.books(self) -> Books {
   Books { ..@closed.books(), finished: later_date_of(2) }
@@ -172,12 +172,17 @@ pub fn DrawnFinished.books(self) -> Books {
 pub fn DrawnFinished.replies(self) -> List<Reply> {
   var replies = @closed.appeal.all_replies()
   for drawn in @late_replies {
-    DrawnLateReply { reply, later_gift } = drawn else continue
+    DrawnLateReply { reply, later_gift, is_final } = drawn else continue
     id = if later_gift is some(at) { "L{at}" } else { "G{reply.gift}" }
     donor = @books().gifts.first_where(gift => gift.id == id)?.donor else continue
     has_several = @closed.open_books().gifts.count(gift => gift.donor == some(donor)) > 1
-    is_named = reply.names_gift or (has_several and reply.choice() is :split(_, _))
-    replies.push(Reply { donor, choice: reply.choice(), gift: if is_named { id } else { none } })
+    is_named = reply.names_gift or ((has_several or is_final) and reply.choice() is :split(_, _))
+    replies.push(Reply {
+      donor,
+      choice: reply.choice(),
+      gift: if is_named { id } else { none },
+      is_final,
+    })
   }
 
   replies
@@ -186,4 +191,6 @@ pub fn DrawnFinished.replies(self) -> List<Reply> {
 pub fn DrawnFinished.settled(self) -> Settlement { settle(@books(), @replies()) }
 
 // The settlement just before the appeal was finished.
-pub fn DrawnFinished.unfinished(self) -> Settlement { settle(@closed.books(), @replies()) }
+pub fn DrawnFinished.unfinished(self) -> Settlement {
+  settle(@closed.books(), @replies().filter(reply => not reply.is_final))
+}

@@ -38,8 +38,9 @@ pub data Bill { purpose: Text, amount: Money, paid: time.Date? = none }
 pub data Pledge { donor: Text, amount: Money, wording: Text }
 
 // A donor's answer about one gift, or if it names none, about their other gifts. It has no date, so
-// nothing can depend on one.
-pub data Reply { donor: Text, choice: Choice, gift: Text? = none }
+// nothing can depend on one. An ordinary reply serves both accounts, and a final one only the
+// final.
+pub data Reply { donor: Text, choice: Choice, gift: Text? = none, is_final: Bool = false }
 
 pub type Choice =
   | refund

@@ -49,11 +49,13 @@ fn carried_replies(drawn: DrawnFinished) -> List<Reply> {
   var replies = List<Reply>()
   for first in drawn.unfinished().gifts {
     donor = first.gift.donor else continue
-    var choices = choices_about(first.gift, drawn.replies())
+    var choices = choices_about(first.gift, drawn.replies().filter(reply => not reply.is_final))
     if choices is [:split(to, up_to)] and not is_later(first.gift) {
       choices = [:split(to, max(up_to - first.transferred() - first.fate.waiting(), 0))]
     }
 
+    final_choices = choices_about(first.gift, drawn.replies().filter(reply => reply.is_final))
+    if not final_choices.is_empty() { choices = final_choices }
     for choice in choices { replies.push(Reply { donor, choice, gift: first.gift.id }) }
   }
 

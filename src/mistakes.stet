@@ -38,6 +38,7 @@ pub type Problem =
   | unknown_donor(Text)
   | not_donors_gift(Text)
   | split_needs_gift
+  | final_split_needs_gift
   | not_finished
   | unknown_gift(Text)
   | refund_changed(now: Money)
@@ -60,6 +61,7 @@ pub fn Problem.message(self) -> Text {
     :unknown_donor(name) => "there's no gift from \"{name}\""
     :not_donors_gift(id) => "this donor has no gift \"{id}\""
     :split_needs_gift => "this donor has several gifts, so a split has to name one"
+    :final_split_needs_gift => "a final split has to name its gift"
     :not_finished => "the appeal isn't finished, so there's no final account yet"
     :unknown_gift(id) => "there's no gift \"{id}\""
     :refund_changed(now) => "this gift's refund now comes to {now}. Put back the entries that it "
@@ -116,6 +118,7 @@ pub fn check(books: Books, replies: [Reply]) fails Mistake {
   prove are_sound(books)
   gifts_by_donor = books.gifts.group_by(gift => gift.donor)
   check_each(:reply, replies, reply => {
+    if reply.is_final and books.finished is none { fail Problem.not_finished }
     gifts = gifts_by_donor.get(some(reply.donor)) else fail Problem.unknown_donor(reply.donor)
     check_reply(books, gifts, reply)
   })
@@ -211,7 +214,7 @@ fn check_wording(books: Books, name: Str) {
 // `gifts` are those of the donor who replied.
 fn check_reply(books: Books, gifts: [Gift], reply: Reply) {
   proved require gifts == books.gifts.filter(gift => gift.donor == some(reply.donor))
-  proved require gifts.size > 0
+  proved require gifts.size > 0 and (not reply.is_final or books.finished is not none)
   claim succeeds == is_sound(reply, books)
 
   if reply.gift is some(id) and not gifts.any(gift => gift.id == id) {
@@ -223,6 +226,7 @@ fn check_reply(books: Books, gifts: [Gift], reply: Reply) {
     :transfer(to) => check_purpose(books, to)
     :split(to, _) => {
       check_purpose(books, to)
+      if reply.gift is none and reply.is_final { fail Problem.final_split_needs_gift }
 
       // Otherwise the amount would be taken from each of their gifts. None is taken from a later
       // one.

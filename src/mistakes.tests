@@ -1,4 +1,4 @@
-import ./samples { closed_parish, parish }
+import ./samples { closed_parish, finished_parish, parish }
 
 // Where the mistake is, and what it says, once the sample books have been changed.
 fn found_after(change: fn(edit Books)) -> Text {
@@ -135,4 +135,19 @@ test "a gift or bill may be dated on the last day, but not after it" {
     == "bill 2: {message} 2026-08-31"
   expect found_when_closed(books => books.finished = time.Date.of(2026, 8, 1))
     == "gift 7: {message} 2026-08-01"
+}
+
+test "a final reply needs a finished appeal, and is checked like any other" {
+  reply = Reply { donor: "Bo", choice: :refund, is_final: true }
+  expect found(finished_parish(), [reply]) == "nothing"
+  expect found(each(parish(), closed_parish()), [reply])
+    == "reply 0: the appeal isn't finished, so there's no final account yet"
+  expect found(finished_parish(), [Reply { ..reply, gift: "G1" }])
+    == `reply 0: this donor has no gift "G1"`
+}
+
+test "a final split has to name its gift, even if the donor has only one" {
+  split = Reply { donor: "Bo", choice: :split("roof", 5), is_final: true }
+  expect found(finished_parish(), [split]) == "reply 0: a final split has to name its gift"
+  expect found(finished_parish(), [Reply { ..split, gift: "G2" }]) == "nothing"
 }

@@ -181,10 +181,11 @@ pub fn first_account(books: Books, replies: [Reply]) -> Settlement fails Mistake
   counted = books.at_closing()
   prove has_unique_names(counted)
   used = usage.work_out(counted)
+  ordinary = replies.filter(reply => not reply.is_final)
   gifts = List.filled_by(counted.gifts.size, at => {
     gift = counted.gifts[at]
     part = used.gifts[at]
-    fate = fates.decide(counted, gift, part.unused, answers.answer_about(gift, replies))
+    fate = fates.decide(counted, gift, part.unused, answers.answer_about(gift, ordinary))
     GiftOutcome { gift, spent: part.spent, reserved: part.reserved, fate }
   })
 

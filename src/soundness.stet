@@ -17,12 +17,15 @@ pub spec fn are_sound(books: Books) -> Bool {
 pub spec fn is_sound(reply: Reply, books: Books) -> Bool {
   own = books.gifts.filter(gift => gift.donor == some(reply.donor))
   own.size > 0
+    and (if reply.is_final { books.finished is not none })
     and (if reply.gift is some(id) { own.any(gift => gift.id == id) })
     and match reply.choice {
       :refund => true
       :transfer(to) => is_purpose(to, books)
       :split(to, _) => is_purpose(to, books)
-        and (reply.gift is not none or own.count(gift => not is_later(gift.received, books)) <= 1)
+        and if reply.gift is none {
+          not reply.is_final and own.count(gift => not is_later(gift.received, books)) <= 1
+        }
     }
 }
 
