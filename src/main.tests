@@ -535,3 +535,167 @@ test "a split's limit covers both accounts, and a general one skips later gifts"
 
     """
 }
+
+const under_cost = """
+    purpose,roof,2000
+    purpose,kitchen,canceled
+    wording,slate,roof,ask
+    wording,card,kitchen,ask
+    gift,G1,Ann,1200,slate,2026-03-01
+    gift,G2,Bo,300,slate,2026-03-01
+    gift,G3,Cy,400,card,2026-03-01
+    bill,roof,500,2026-05-01
+    bill,kitchen,100,2026-05-01
+    pledge,Ed,800,slate
+    closed,2026-06-30
+    reply,Cy,,refund
+    refunded,G3,300
+    bill,roof,1200,2026-09-01
+    gift,G4,Ed,500,slate,2027-03-31
+    finished,2027-03-31
+    reply,Ann,,refund
+    reply,Ed,,refund
+    final,refunded,G1,160
+
+    """
+
+test "work that ends under its cost leaves final refunds" {
+  expect report_for(under_cost) == """
+    Gifts
+    Gift   Donor    Amount     Spent  Returned  Transferred   Held
+    G1     Ann    1,200.00  1,040.00    160.00         0.00   0.00
+    G2     Bo       300.00    260.00      0.00         0.00  40.00
+    G3     Cy       400.00    100.00    300.00         0.00   0.00
+    G4     Ed       500.00    400.00    100.00         0.00   0.00
+    Total         2,400.00  1,800.00    560.00         0.00  40.00
+
+    Refunds
+    Gift  Donor  Amount  Status
+    G3    Cy     300.00  paid
+
+    Transfers: none
+
+    Waiting for a decision: none
+
+    Pledges
+    Donor  Wording  Pledged  Released    Paid  Still due
+    Ed     slate     800.00    300.00  500.00       0.00
+
+    Purposes
+    Purpose      Cost     Bills  Paid by gifts  Transfers in  Shortfall  Surplus
+    roof     2,000.00  1,700.00       1,700.00          0.00       0.00     0.00
+    kitchen  canceled    100.00         100.00          0.00       0.00     0.00
+
+    Bills after closing
+    Purpose  Date          Amount
+    roof     2026-09-01  1,200.00
+
+    Final refunds
+    Gift  Donor  Amount  Status
+    G1    Ann    160.00  paid
+    G4    Ed     100.00  to pay
+
+    Final transfers: none
+
+    Waiting for a final decision
+    Gift  Donor  Amount  Why
+    G2    Bo      40.00  the donor hasn't replied
+
+    """
+}
+
+test "a gift after the last day, and a final row too soon, are reported with their lines"
+    with scenarios {
+  with_tool(() => {
+    expect run_command("", input: under_cost.replace("finished,2027-03-31", "finished,2027-03-30"))
+      == refused(1, "line 15: this is dated after the appeal was finished, on 2027-03-30")
+    expect run_command("", input: under_cost.replace("finished,2027-03-31\n", ""))
+      == refused(1, "line 18: the appeal isn't finished, so there's no final account yet")
+    expect run_command("", input: under_cost.replace("closed,2026-06-30", ""))
+      == refused(1, "line 16: the books have to be closed before the appeal is finished")
+  })
+}
+
+const with_final_replies = """
+    purpose,roof,1000
+    purpose,ramp,600
+    purpose,general,fund
+    wording,slate,roof,ask
+    wording,rail,ramp,ask
+    gift,G1,Ann,1000,slate,2026-03-01
+    gift,G2,Bo,500,rail,2026-03-01
+    gift,G3,Bo,250,rail,2026-03-01
+    gift,G4,Cy,250,rail,2026-03-01
+    closed,2026-06-30
+    reply,Bo,,refund
+    reply,Cy,,split,roof,100
+    refunded,G2,200
+    transferred,G4,100,roof
+    bill,roof,1150,2026-09-01
+    bill,ramp,400,2026-09-01
+    finished,2026-12-31
+    final,reply,Bo,G2,transfer,roof
+    final,reply,Cy,G4,split,general,20
+    final,transferred,G2,100,roof
+
+    """
+
+test "final replies decide the final account, and leave the first alone" {
+  expect report_for(with_final_replies) == """
+    Gifts
+    Gift   Donor    Amount     Spent  Returned  Transferred  Held
+    G1     Ann    1,000.00  1,000.00      0.00         0.00  0.00
+    G2     Bo       500.00    200.00    200.00       100.00  0.00
+    G3     Bo       250.00    100.00    150.00         0.00  0.00
+    G4     Cy       250.00    100.00     30.00       120.00  0.00
+    Total         2,000.00  1,400.00    380.00       220.00  0.00
+
+    Refunds
+    Gift  Donor  Amount  Status
+    G2    Bo     200.00  paid
+    G3    Bo     100.00  to pay
+
+    Transfers
+    Gift  Donor  Amount  To    Status  Why
+    G4    Cy     100.00  roof  made    the donor allows it
+
+    Waiting for a decision: none
+
+    Pledges: none
+
+    Purposes
+    Purpose        Cost     Bills  Paid by gifts  Transfers in  Shortfall  Surplus
+    roof       1,000.00  1,150.00       1,000.00        200.00       0.00    50.00
+    ramp         600.00    400.00         400.00          0.00       0.00     0.00
+    general  other fund      0.00           0.00         20.00       0.00     0.00
+
+    Bills after closing
+    Purpose  Date          Amount
+    roof     2026-09-01  1,150.00
+    ramp     2026-09-01    400.00
+
+    Final refunds
+    Gift  Donor  Amount  Status
+    G3    Bo      50.00  to pay
+    G4    Cy      30.00  to pay
+
+    Final transfers
+    Gift  Donor  Amount  To       Status   Why
+    G2    Bo     100.00  roof     made     the donor allows it
+    G4    Cy      20.00  general  to make  the donor allows it
+
+    Waiting for a final decision: none
+
+    """
+}
+
+test "a recorded final transfer can't be undone" with scenarios {
+  sheet = with_final_replies.replace("final,reply,Bo,G2,transfer,roof\n", "")
+  with_tool(() => {
+    expect run_command("", input: sheet) == refused(
+      1,
+      "line 19: this gift now has no transfer. A transfer that has been made is final, so put back "
+        + "the entries that it was made on, or correct this row if it's wrong",
+    )
+  })
+}

@@ -6,6 +6,7 @@ import ./books { Bill, Books, Choice, Clause, Gift, Plan, Pledge, Purpose, Reply
 import ./mistakes { EntryKind, Mistake }
 import ./money { Cents, Money }
 import ./refunds { RefundPaid }
+import ./settlement { Account }
 import ./transfers { TransferMade }
 
 pub type Sheet {
@@ -73,14 +74,26 @@ fn Sheet.add_row(edit self, row: [Text], line: Size) {
   first = cells.first() else return
   if is_comment(first) { return }  // A spreadsheet may have put it in quotes.
 
-  kinds = EntryKind.all.map(kind => kind.name).join(", ")
-  kind = EntryKind.from_name(first.lower_ascii())
-    else fail BadRow { message: "a row has to begin with # or one of: {kinds}" }
-  @add_entry(kind, cells[1..])
+  is_final = first.lower_ascii() == "final"
+  kind = if is_final { final_kind_in(cells.get(1) else "") } else { kind_in(first) }
+  if is_final { @add_entry(kind, cells[2..], :final) } else { @add_entry(kind, cells[1..], :first) }
   @lines.get_or_insert(kind, []).push(line)
 }
 
-fn Sheet.add_entry(edit self, kind: EntryKind, cells: [Str]) {
+fn kind_in(cell: Str) -> EntryKind {
+  kinds = EntryKind.all.map(kind => kind.name).join(", ")
+  EntryKind.from_name(cell.lower_ascii())
+    else fail BadRow { message: "a row has to begin with # or one of: {kinds}, final" }
+}
+
+fn final_kind_in(cell: Str) -> EntryKind {
+  match EntryKind.from_name(cell.lower_ascii()) {
+    some(kind) if kind is :reply | :refunded | :transferred => kind
+    else => fail BadRow { message: "only a reply, refunded or transferred row may follow final" }
+  }
+}
+
+fn Sheet.add_entry(edit self, kind: EntryKind, cells: [Str], account: Account) {
   match (kind, cells) {
     (:purpose, [name, plan]) if name != "" =>
       @books.purposes.push(Purpose { name, plan: plan_in(plan) })
@@ -105,12 +118,16 @@ fn Sheet.add_entry(edit self, kind: EntryKind, cells: [Str]) {
     })
     (:pledge, [donor, amount, wording]) if donor != "" =>
       @books.pledges.push(Pledge { donor, amount: amount_in(amount), wording })
-    (:reply, [donor, gift, _, ..]) =>
-      @replies.push(Reply { donor, gift: unless_blank(gift), choice: choice_in(cells[2..]) })
+    (:reply, [donor, gift, _, ..]) => @replies.push(Reply {
+      donor,
+      gift: unless_blank(gift),
+      choice: choice_in(cells[2..]),
+      is_final: account is :final,
+    })
     (:refunded, [gift, amount]) =>
-      @refunds_paid.push(RefundPaid { gift, amount: amount_in(amount) })
+      @refunds_paid.push(RefundPaid { gift, amount: amount_in(amount), account })
     (:transferred, [gift, amount, to]) =>
-      @transfers_made.push(TransferMade { gift, amount: amount_in(amount), to })
+      @transfers_made.push(TransferMade { gift, amount: amount_in(amount), to, account })
     (:closed, [day]) => {
       if @books.closed is some(first) {
         fail BadRow { message: "the books have been closed already, on {first}" }

@@ -70,7 +70,7 @@ test "a row with the wrong cells is shown its layout" {
 test "no row is silently skipped" {
   expect refusal(each("gifts,G1,Ann,5,card", ",gift,G1,Ann,5,card"))
     == "1: a row has to begin with # or one of: purpose, wording, gift, bill, pledge, reply, "
-      + "refunded, transferred, closed, finished"
+      + "refunded, transferred, closed, finished, final"
   expect parse("# so,\"far\nbill,roof,5\n# good\"").books.bills
     == [Bill { purpose: "roof", amount: 5 }]
   expect refusal("gift,G1,\"Ann\nbill,roof,5\nLee\",5,card") == "1: a quote isn't closed"
@@ -89,6 +89,20 @@ test "the appeal is finished once, on a real day" {
   expect refusal("finished,2027-02-29") == `1: "2027-02-29" isn't a date such as 2026-03-31`
   expect refusal("finished,2027-03-31\n\nfinished,{each("2027-03-31", "2027-04-30")}")
     == "3: the appeal has been finished already, on 2027-03-31"
+}
+
+test "a reply or a record may be final" {
+  sheet = parse("Final,Reply,Ann,,refund\nfinal,refunded,G1,150,,\nfinal,transferred,G2,5,roof")
+  expect sheet.replies == [Reply { donor: "Ann", choice: :refund, is_final: true }]
+  expect sheet.refunds_paid == [RefundPaid { gift: "G1", amount: 150, account: :final }]
+  expect sheet.transfers_made
+    == [TransferMade { gift: "G2", amount: 5, to: "roof", account: :final }]
+  expect refusal("final,refunded,G1") == "1: expected refunded,GIFT,AMOUNT"
+}
+
+test "no other row may be final" {
+  rest = each("", ",bill,roof,5", ",finished,2027-03-31", ",final,refunded,G1,5", ",,refunded,G1,5")
+  expect refusal("final{rest}") == "1: only a reply, refunded or transferred row may follow final"
 }
 
 test "a comment may quote a donor" {
