@@ -44,3 +44,29 @@ sed -n '/^Pledges/,$p' closed | head -n "$(wc -l < before)" | cmp before -
 test "$(grep -cE '  (paid$|made  )' closed)" -eq "$(wc -l < records)"
 test "$(grep -c 'it came after the books were closed$' closed)" -eq 9990  # Ten gifts are of 0.00.
 test "$(grep -c '  2027-' closed)" -eq 500
+
+# Finish that appeal, with a final reply from every other donor. The first account's lists have to
+# be as they were, and every row has to add up. Gifts pay every bill but the kitchen's 166 later
+# ones, which is 1,668,008.34.
+awk 'BEGIN { print "finished,2027-12-31"
+  for (i = 0; i < 10000; i += 2) print "final,reply,D" i ",," (i % 3 ? "refund" : "transfer,ramp") }' \
+  | cat later books replies records - > sheet
+echo closed,2026-12-31 >> sheet
+"$PROGRAM" sheet > finished
+
+sed -n '/^Refunds/,/^Waiting/p' closed | sed '$d' > before
+sed -n '/^Refunds/,/^Waiting/p' finished | sed '$d' | cmp before -
+sed '/^$/q' finished | tr -d ',.' | awk '
+  NR > 2 && NF > 0 { if ($(NF-4) != $(NF-3) + $(NF-2) + $(NF-1) + $NF) wrong++; rows++ }
+  $1 == "Total" { spent = $3; held = $NF }
+  END { exit !(wrong == 0 && rows == 20001 && spent == 166800834 && held == 0) }'
+
+# Every final refund and transfer can be recorded.
+tr -d , < finished | awk '
+  /^Final/ { section = $2 }
+  /^[GL][0-9]/ && section == "refunds" { print "final,refunded," $1 "," $3 }
+  /^[GL][0-9]/ && section == "transfers" { print "final,transferred," $1 "," $3 "," $4 }' > final
+grep -q '^final,refunded' final
+grep -q '^final,transferred' final
+cat sheet final | "$PROGRAM" > recorded
+test "$(grep -cE '  (paid$|made  )' recorded)" -eq "$(cat records final | wc -l)"

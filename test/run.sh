@@ -5,5 +5,7 @@ set -eu
 examples=$(dirname "$0")/../examples
 "$PROGRAM" "$examples/kitchen.csv" > out
 diff "$examples/kitchen.txt" out
+cat "$examples/kitchen.csv" "$examples/ending.csv" | "$PROGRAM" > out
+diff "$examples/ending.txt" out
 
 "$PROGRAM" --help | grep -q usage
