@@ -5,6 +5,9 @@ import ./money { Money }
 // Replies that disagree aren't settled by which came last, since then their timing would matter.
 pub type Answer = silent | chose(Choice) | disagreeing
 
+// The replies that the first account follows.
+pub spec fn ordinary_of(replies: [Reply]) -> [Reply] { replies.filter(reply => not reply.is_final) }
+
 // Whether a reply is the donor's own, and speaks for this gift. One that names the gift takes the
 // place of any that name none.
 pub spec fn speaks_for(reply: Reply, gift: Gift, replies: [Reply]) -> Bool {

@@ -2,6 +2,7 @@
 // terms for claims. They never run, and share no helper with the code.
 import time
 import ./books { Books }
+import ./fates { Fate }
 import ./settlement { GiftOutcome }
 
 // The closing day itself still counts, and nothing is later than open books.
@@ -24,6 +25,7 @@ pub spec fn as_closed(books: Books) -> Books {
 pub spec fn is_set_aside(outcome: GiftOutcome) -> Bool {
   outcome.spent == 0
     and outcome.reserved == 0
+    and outcome.final_fate == Fate {}
     and outcome.fate.returned == 0
     and outcome.fate.transfer is none
     and match outcome.fate.wait {

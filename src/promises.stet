@@ -1,11 +1,11 @@
 // What's promised to donors. These are proved of `settle`, and never run.
-import ./answers { answer_about, speaks_for }
+import ./answers { answer_about, ordinary_of, speaks_for }
 import ./books { Books, Gift, Reply }
 import ./charges { bills_payable, may_pay, names, purposes_payable }
 import ./closing { as_closed, is_set_aside }
 import ./fairness { one_payer_fits }
 import ./fates
-import ./settlement { GiftOutcome, settle }
+import ./settlement { GiftOutcome, first_account, settle }
 import ./subsets { Subset, total_of_picked }
 import ./transfers { TransferMade }
 import ./usage
@@ -20,14 +20,15 @@ spec fn Snapshot.gift(self) -> Gift { @books.gifts[@at] }
 // gift's outcome is the same with both.
 pub proof fn only_own_replies_matter(early: Snapshot, late: Snapshot) {
   require is_same_gift(early, late)
-  require has_own_replies(early.gift(), early.replies, late.replies),
-    has_own_replies(early.gift(), late.replies, early.replies)
+  require has_own_replies(early.gift(), ordinary_of(early.replies), ordinary_of(late.replies)),
+    has_own_replies(early.gift(), ordinary_of(late.replies), ordinary_of(early.replies))
   claim if outcome_of(early.books, early.replies, early.at) is some(first)
       and outcome_of(late.books, late.replies, late.at) is some(second) {
     first == second
   }
 
-  prove answer_about(early.gift(), early.replies) == answer_about(early.gift(), late.replies)
+  prove answer_about(early.gift(), ordinary_of(early.replies))
+    == answer_about(early.gift(), ordinary_of(late.replies))
 
   is_decided(early.books, early.replies, early.at)
   is_decided(late.books, late.replies, late.at)
@@ -36,7 +37,7 @@ pub proof fn only_own_replies_matter(early: Snapshot, late: Snapshot) {
 // Whatever waits for a donor's reply is all refunded when they ask for it, whatever later gifts and
 // bills have been entered by then.
 pub proof fn what_waits_can_be_reclaimed(early: Snapshot, late: Snapshot) {
-  require is_same_gift(early, late), asks_for_refund(late.gift(), late.replies)
+  require is_same_gift(early, late), asks_for_refund(late.gift(), ordinary_of(late.replies))
   claim if outcome_of(early.books, early.replies, early.at) is some(first)
       and outcome_of(late.books, late.replies, late.at) is some(second) {
     if first.fate.wait is some(wait) and wait.reason == :no_reply {
@@ -45,7 +46,7 @@ pub proof fn what_waits_can_be_reclaimed(early: Snapshot, late: Snapshot) {
   }
 
   // Naming the answer keeps this proof quick.
-  prove answer_about(late.gift(), late.replies) == :chose(:refund)
+  prove answer_about(late.gift(), ordinary_of(late.replies)) == :chose(:refund)
 
   is_decided(early.books, early.replies, early.at)
   is_decided(late.books, late.replies, late.at)
@@ -63,8 +64,13 @@ pub proof fn made_transfers_are_final(
   claim if settle(books, replies) returns settled and transfers.list(settled, made) returns _ {
     (any gift in books.gifts { gift.id == record.gift }) and every outcome in settled.gifts {
       if outcome.gift.id == record.gift {
-        outcome.fate.transfer?.to == some(record.to)
-          and outcome.spent + outcome.returned() + outcome.held()
+        outcome.fate_in(record.account).transfer?.to == some(record.to)
+          and outcome.fate_in(record.account).transferred() == record.amount
+          and outcome.spent
+              + outcome.returned()
+              + outcome.held()
+              + outcome.fate_in(if record.account is :first { :final } else { :first })
+                .transferred()
             == outcome.gift.amount - record.amount
       }
     }
@@ -74,7 +80,7 @@ pub proof fn made_transfers_are_final(
 // A gift is never charged more than the bills that it could have paid.
 pub proof fn charged_only_for_own_bills(books: Books, replies: [Reply], at: Size) {
   require at < books.gifts.size
-  claim if settle(books, replies) returns settled {
+  claim if first_account(books, replies) returns settled {
     settled.gifts[at].spent.units
       <= as_closed(books).bills
         .filter(bill => may_pay(books.gifts[at], bill, books))
@@ -82,7 +88,8 @@ pub proof fn charged_only_for_own_bills(books: Books, replies: [Reply], at: Size
   }
 
   is_counted(books, replies, at)
-  if settle(books, replies) returns settled and place_of(books.gifts[at], books) is some(place) {
+  if first_account(books, replies) returns settled
+      and place_of(books.gifts[at], books) is some(place) {
     gift = books.gifts[at]
     bills = as_closed(books).bills
     own = Subset { picked: bills.map(bill => may_pay(gift, bill, books)) }
@@ -106,7 +113,7 @@ pub proof fn canceled_work_gets_nothing(books: Books, replies: [Reply], wording:
     if names(wording, purpose.name, books) { purpose.plan == :canceled }
   }
 
-  claim if settle(books, replies) returns settled {
+  claim if first_account(books, replies) returns settled {
     (every at, gift in books.gifts {
       if gift.wording == wording { settled.gifts[at].reserved == 0 }
     })
@@ -115,7 +122,7 @@ pub proof fn canceled_work_gets_nothing(books: Books, replies: [Reply], wording:
       }
   }
 
-  if settle(books, replies) returns settled {
+  if first_account(books, replies) returns settled {
     canceled = Subset { picked: books.purposes.map(purpose => purpose.plan == :canceled) }
     prove canceled.total(settled.needs()) == 0
     prove every at in purposes_payable(wording, as_closed(books)) { canceled.has(at) }
@@ -143,7 +150,7 @@ pub proof fn canceled_work_gets_nothing(books: Books, replies: [Reply], wording:
 // books as they were closed.
 proof fn is_counted(books: Books, replies: [Reply], at: Size) {
   require at < books.gifts.size
-  claim if settle(books, replies) returns settled {
+  claim if first_account(books, replies) returns settled {
     match place_of(books.gifts[at], books) {
       some(place) =>
         place < settled.counted(books).size and settled.counted(books)[place] == settled.gifts[at]
@@ -164,7 +171,8 @@ proof fn is_decided(books: Books, replies: [Reply], at: Size) {
         part = usage.work_out(kept).gifts[place]
         outcome.spent == part.spent
           and outcome.reserved == part.reserved
-          and outcome.fate == fates.decide(kept, gift, part.unused, answer_about(gift, replies))
+          and outcome.fate
+            == fates.decide(kept, gift, part.unused, answer_about(gift, ordinary_of(replies)))
       }
       none => is_set_aside(outcome)
     }
@@ -196,6 +204,6 @@ spec fn asks_for_refund(gift: Gift, replies: [Reply]) -> Bool {
 
 // This is none if the entries have a mistake.
 fn outcome_of(books: Books, replies: [Reply], at: Size) -> GiftOutcome? {
-  settled = settle(books, replies) catch _ { return none }
+  settled = first_account(books, replies) catch _ { return none }
   settled.gifts[at]
 }

@@ -22,7 +22,14 @@ pub fn list(settled: Settlement, paid: [RefundPaid] = []) -> List<Refund> fails 
   claim if has_distinct_ids(settled) { succeeds == all_stand(paid, settled) }
 
   paid_refunds = check_paid(settled, paid)
-  list_in(:first, settled, paid_refunds) + list_in(:final, settled, paid_refunds)
+  first = list_in(:first, settled, paid_refunds)
+  final = list_in(:final, settled, paid_refunds)
+  prove are_listed(first, :first, settled, paid) and are_listed(final, :final, settled, paid)
+  prove first.filter(refund => refund.account == :final) == []
+  prove final.filter(refund => refund.account == :final) == final
+  prove (first + final).filter(refund => refund.account == :first) == first
+  prove (first + final).filter(refund => refund.account == :final) == final
+  first + final
 }
 
 fn list_in(account: Account, settled: Settlement, paid: Set<(Account, Text)>) -> List<Refund> {

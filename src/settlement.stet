@@ -1,5 +1,5 @@
 // The library's entry point: `settle` turns the books and the replies into what's to be done.
-import ./answers
+import ./answers { ordinary_of }
 import ./books { Bill, Books, Gift, Reply }
 import ./charges { need_of, pledging, reserving, spending }
 import ./closing { as_closed, is_later, is_set_aside }
@@ -10,7 +10,7 @@ import ./finishing
 import ./funding { PledgeOutcome, PurposeOutcome, cents_moved_to }
 import ./mistakes { Mistake }
 import ./money { Money }
-import ./payments
+import ./payments { is_paid_in_turn }
 import ./soundness { are_sound, billed_cents, has_unique_names, is_sound }
 import ./usage
 
@@ -81,6 +81,24 @@ pub spec fn has_distinct_ids(settled: Settlement) -> Bool {
 }
 
 pub fn settle(books: Books, replies: [Reply]) -> Settlement fails Mistake {
+  claim succeeds == (are_sound(books) and every reply in replies { is_sound(reply, books) })
+  claim if succeeds {
+    result.gifts.size == books.gifts.size and has_distinct_ids(result)
+  }
+
+  // Rule 1, over both accounts.
+  claim if succeeds {
+    every at, outcome in result.gifts {
+      outcome.gift == books.gifts[at]
+        and outcome.spent + outcome.returned() + outcome.transferred() + outcome.held()
+          == books.gifts[at].amount
+    }
+  }
+
+  claim if succeeds and books.finished is none {
+    first_account(books, replies) returns first and result == first
+  }
+
   first = first_account(books, replies)
   if books.finished is none { first } else { finishing.finish(books, first, replies) }
 }
@@ -91,6 +109,9 @@ pub fn first_account(books: Books, replies: [Reply]) -> Settlement fails Mistake
   claim if succeeds { result.gifts.size == books.gifts.size }
   claim if succeeds { result.gifts.all_distinct(outcome => outcome.gift.id) }
   claim if succeeds { result.purposes.map(each => each.purpose) == books.purposes }
+  claim if succeeds {
+    not result.is_finished and every outcome in result.gifts { outcome.final_fate == Fate {} }
+  }
 
   // The rules are numbered as in NOTES.md. This is rule 1.
   claim if succeeds {
@@ -104,12 +125,13 @@ pub fn first_account(books: Books, replies: [Reply]) -> Settlement fails Mistake
   // Rule 2, and where else the unused part has to go.
   claim if succeeds {
     every outcome in result.gifts {
-      transfer_is_permitted(outcome, books, replies)
-        and refund_is_wanted(outcome, books, replies)
+      transfer_is_permitted(outcome, books, ordinary_of(replies))
+        and refund_is_wanted(outcome, books, ordinary_of(replies))
         and if is_later(outcome.gift.received, books) {
           is_set_aside(outcome)
         } else {
-          wording_is_kept(outcome, books, replies) and choice_is_followed(outcome, books, replies)
+          wording_is_kept(outcome, books, ordinary_of(replies))
+            and choice_is_followed(outcome, books, ordinary_of(replies))
         }
     }
   }
@@ -126,6 +148,7 @@ pub fn first_account(books: Books, replies: [Reply]) -> Settlement fails Mistake
       outcome.pledge == books.pledges[at]
         and outcome.due <= books.pledges[at].amount
         and outcome.due + outcome.paid + outcome.released == books.pledges[at].amount
+        and is_paid_in_turn(at, result.pledges, books)
     }
   }
 
@@ -172,7 +195,7 @@ pub fn first_account(books: Books, replies: [Reply]) -> Settlement fails Mistake
           kept,
           kept.gifts[at],
           usage.work_out(kept).gifts[at].unused,
-          answers.answer_about(kept.gifts[at], replies),
+          answers.answer_about(kept.gifts[at], ordinary_of(replies)),
         )
     }
   }
@@ -182,6 +205,8 @@ pub fn first_account(books: Books, replies: [Reply]) -> Settlement fails Mistake
   prove has_unique_names(counted)
   used = usage.work_out(counted)
   ordinary = replies.filter(reply => not reply.is_final)
+  prove ordinary == ordinary_of(replies)
+  prove every reply in ordinary { is_sound(reply, books) }
   gifts = List.filled_by(counted.gifts.size, at => {
     gift = counted.gifts[at]
     part = used.gifts[at]
@@ -190,13 +215,14 @@ pub fn first_account(books: Books, replies: [Reply]) -> Settlement fails Mistake
   })
 
   prove every outcome in gifts {
-    transfer_is_permitted(outcome, books, replies)
-      and refund_is_wanted(outcome, books, replies)
-      and wording_is_kept(outcome, books, replies)
-      and choice_is_followed(outcome, books, replies)
+    transfer_is_permitted(outcome, books, ordinary)
+      and refund_is_wanted(outcome, books, ordinary)
+      and wording_is_kept(outcome, books, ordinary)
+      and choice_is_followed(outcome, books, ordinary)
   }
 
   funded = funding.work_out(counted, used, gifts.filter_map(outcome => outcome.fate.transfer))
+  spec due = funded.pledges.map(each => each.due)
   settled = Settlement {
     gifts: with_later_gifts(books, gifts),
     pledges: payments.apply(books, funded.pledges),
@@ -210,6 +236,7 @@ pub fn first_account(books: Books, replies: [Reply]) -> Settlement fails Mistake
   prove settled.purposes.map(each => each.spent_from_gifts.units)
     == used.purposes.map(each => each.spent_from_gifts.units)
   prove settled.needs() == used.needs()
+  prove settled.pledges.map(each => Money(each.pledge.amount - each.released)) == due
   settled
 }
 

@@ -24,7 +24,14 @@ pub fn list(settled: Settlement, made: [TransferMade] = []) -> List<ListedTransf
   claim if has_distinct_ids(settled) { succeeds == all_stand(made, settled) }
 
   made_transfers = check_made(settled, made)
-  list_in(:first, settled, made_transfers) + list_in(:final, settled, made_transfers)
+  first = list_in(:first, settled, made_transfers)
+  final = list_in(:final, settled, made_transfers)
+  prove are_listed(first, :first, settled, made) and are_listed(final, :final, settled, made)
+  prove first.filter(listed => listed.account == :final) == []
+  prove final.filter(listed => listed.account == :final) == final
+  prove (first + final).filter(listed => listed.account == :first) == first
+  prove (first + final).filter(listed => listed.account == :final) == final
+  first + final
 }
 
 fn list_in(
