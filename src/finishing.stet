@@ -1,15 +1,20 @@
 // Adds the final account to the first, once the last bill and gift are in.
 import ./answers { FinalReplies }
 import ./books { Books, Reply }
+import ./ending { final_spending, is_ending_of }
 import ./fates { Fate }
 import ./funding { PledgeOutcome, PurposeOutcome }
 import ./money { Money }
 import ./settlement { GiftOutcome, Settlement }
 import ./sharing { Offer }
+import ./soundness { has_unique_names }
 import ./usage { offer_for_work }
 
 // `first` is the books' first account.
 pub fn finish(books: Books, first: Settlement, replies: [Reply]) -> Settlement {
+  proved require has_unique_names(books)
+  claim is_ending_of(first, result, books)
+
   // The sharing sees no reply and no transfer, so nobody's reply can change another's refund.
   needs = first.purposes.map(outcome => final_need(books, outcome))
   offers = first.gifts.map(each => offer_for_work(books, each.gift.wording, carried(books, each)))
@@ -30,7 +35,16 @@ pub fn finish(books: Books, first: Settlement, replies: [Reply]) -> Settlement {
     panic("the gifts pay the same total, whether it's counted by gift or by purpose")
   }
 
-  Settlement { ..first, gifts, pledges: first.pledges.map(released), purposes, is_finished: true }
+  last = Settlement {
+    ..first,
+    gifts,
+    pledges: first.pledges.map(released),
+    purposes,
+    is_finished: true,
+  }
+
+  prove final_spending(first, last, books) == sharing.described(needs, offers, taken)
+  last
 }
 
 fn final_need(books: Books, first: PurposeOutcome) -> Money {

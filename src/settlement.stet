@@ -4,6 +4,7 @@ import ./books { Bill, Books, Gift, Reply }
 import ./charges { need_of, pledging, reserving, spending }
 import ./closing { as_closed, is_later, is_set_aside }
 import ./consent { choice_is_followed, refund_is_wanted, transfer_is_permitted, wording_is_kept }
+import ./ending { is_ending_of }
 import ./fairness { Sharing }
 import ./fates { Fate }
 import ./finishing
@@ -95,8 +96,9 @@ pub fn settle(books: Books, replies: [Reply]) -> Settlement fails Mistake {
     }
   }
 
-  claim if succeeds and books.finished is none {
-    first_account(books, replies) returns first and result == first
+  claim if succeeds {
+    first_account(books, replies) returns first
+      and if books.finished is none { result == first } else { is_ending_of(first, result, books) }
   }
 
   first = first_account(books, replies)
