@@ -45,7 +45,11 @@ pub fn answer_about(gift: Gift, replies: [Reply]) -> Answer {
 }
 
 // The replies, sorted once for all of the final account's gifts.
-pub type FinalReplies { final: List<Reply>, ordinary: List<Reply>, for_later_gifts: List<Reply> }
+pub type FinalReplies {
+  pub readonly final: List<Reply>,
+  pub readonly ordinary: List<Reply>,
+  pub readonly for_later_gifts: List<Reply>,
+}
 
 pub fn FinalReplies.of(replies: [Reply]) -> FinalReplies {
   ordinary = replies.filter(reply => not reply.is_final)
@@ -64,7 +68,11 @@ pub fn FinalReplies.answer_about(self, gift: Gift, is_later: Bool, unused_before
   final = answer_about(gift, @final)
   if final is not :silent { return final }
 
-  answer = answer_about(gift, if is_later { @for_later_gifts } else { @ordinary })
-  :chose(:split(to, up_to)) = answer else return answer
-  :chose(:split(to, up_to - min(up_to, unused_before)))
+  answer_about(gift, if is_later { @for_later_gifts } else { @ordinary }).after_using(unused_before)
+}
+
+// Takes an amount off a split's limit.
+pub fn Answer.after_using(self, amount: Money) -> Answer {
+  :chose(:split(to, up_to)) = self else return self
+  :chose(:split(to, up_to - min(up_to, amount)))
 }

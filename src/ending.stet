@@ -1,8 +1,9 @@
 // Says what the final account starts from, and what it leaves alone. These are terms for claims.
 // They never run, and share no helper with the code.
-import ./books { Books }
+import ./books { Books, Reply }
 import ./charges { purposes_payable }
 import ./closing { is_later }
+import ./consent { final_decision, heard_finally, is_rightly_decided }
 import ./fairness { Sharing }
 import ./fates { Fate }
 import ./funding { PledgeOutcome, PurposeOutcome, cents_moved_to }
@@ -39,6 +40,19 @@ pub spec fn keeps_first_account(first: GiftOutcome, last: GiftOutcome, books: Bo
     and last.fate == if is_later(first.gift.received, books) { Fate {} } else { first.fate }
 }
 
+pub spec fn is_finally_decided(
+  first: GiftOutcome,
+  last: GiftOutcome,
+  books: Books,
+  replies: [Reply],
+) -> Bool {
+  is_rightly_decided(
+    final_decision(first, last, books, replies),
+    books,
+    heard_finally(first.gift, books, replies),
+  )
+}
+
 pub spec fn is_released(first: PledgeOutcome, last: PledgeOutcome) -> Bool {
   last.pledge == first.pledge
     and last.paid == first.paid
@@ -62,12 +76,19 @@ pub spec fn is_accounted_for(each: PurposeOutcome, last: Settlement, books: Book
 }
 
 // `settle` claims this of every finished appeal. The rules are numbered as in NOTES.md.
-pub spec fn is_ending_of(first: Settlement, last: Settlement, books: Books) -> Bool {
+pub spec fn is_ending_of(
+  first: Settlement,
+  last: Settlement,
+  books: Books,
+  replies: [Reply],
+) -> Bool {
   last.is_finished
     and last.later_bills == first.later_bills
     // Rule 9.
     and last.gifts.size == first.gifts.size
     and (every at, each in last.gifts { keeps_first_account(first.gifts[at], each, books) })
+    // Rule 2, and where else the unused part has to go.
+    and (every at, each in last.gifts { is_finally_decided(first.gifts[at], each, books, replies) })
     // Rules 4, 5 and 6.
     and final_spending(first, last, books).is_fair()
     // Rule 7.

@@ -1,19 +1,23 @@
 // Adds the final account to the first, once the last bill and gift are in.
-import ./answers { FinalReplies }
+import ./answers { FinalReplies, is_answer }
 import ./books { Books, Reply }
-import ./ending { final_spending, is_ending_of }
+import ./closing
+import ./consent { has_final_reply, heard_finally }
+import ./ending { final_spending, is_ending_of, is_finally_decided }
 import ./fates { Fate }
 import ./funding { PledgeOutcome, PurposeOutcome }
 import ./money { Money }
+import ./proofs/decisions { decides_rightly }
 import ./settlement { GiftOutcome, Settlement }
 import ./sharing { Offer }
-import ./soundness { has_unique_names }
+import ./soundness { are_sound, is_sound }
 import ./usage { offer_for_work }
 
 // `first` is the books' first account.
 pub fn finish(books: Books, first: Settlement, replies: [Reply]) -> Settlement {
-  proved require has_unique_names(books)
-  claim is_ending_of(first, result, books)
+  proved require are_sound(books) and every reply in replies { is_sound(reply, books) }
+  proved require every each in first.gifts { adds_up(each) }
+  claim is_ending_of(first, result, books, replies)
 
   // The sharing sees no reply and no transfer, so nobody's reply can change another's refund.
   needs = first.purposes.map(outcome => final_need(books, outcome))
@@ -24,6 +28,10 @@ pub fn finish(books: Books, first: Settlement, replies: [Reply]) -> Settlement {
   gifts = List.filled_by(first.gifts.size, at => {
     finish_gift(books, first.gifts[at], taken[at], standing)
   })
+
+  prove every at, each in gifts { is_finally_decided(first.gifts[at], each, books, replies) } by {
+    follows_the_replies(books, first.gifts[at], taken[at], replies)
+  }
 
   spent = List.filled_by(offers.size, at => Offer { ..offers[at], amount: taken[at] })
   transfers = gifts.filter_map(each => each.fate.transfer)
@@ -63,12 +71,12 @@ fn finish_gift(
   books: Books,
   first: GiftOutcome,
   taken: Money,
-  replies: FinalReplies,
+  standing: FinalReplies,
 ) -> GiftOutcome {
   gift = first.gift
   is_later = books.is_after_closing(gift.received)
   fate = if is_later { Fate {} } else { first.fate }
-  answer = replies.answer_about(gift, is_later, unused_before: fate.total())
+  answer = standing.answer_about(gift, is_later, unused_before: fate.total())
   GiftOutcome {
     gift,
     spent: first.spent + taken,
@@ -80,4 +88,38 @@ fn finish_gift(
 
 fn released(first: PledgeOutcome) -> PledgeOutcome {
   PledgeOutcome { ..first, due: 0, released: first.released + first.due }
+}
+
+spec fn adds_up(first: GiftOutcome) -> Bool {
+  first.spent.units + first.reserved.units + first.fate.total().units == first.gift.amount.units
+}
+
+proof fn follows_the_replies(books: Books, first: GiftOutcome, taken: Money, replies: [Reply]) {
+  require are_sound(books), adds_up(first), every reply in replies { is_sound(reply, books) }
+  require taken <= carried(books, first)
+  claim if finish_gift(books, first, taken, FinalReplies.of(replies)) returns last {
+    is_finally_decided(first, last, books, replies)
+  }
+
+  gift = first.gift
+  heard = heard_finally(gift, books, replies)
+  prove every reply in heard { is_sound(reply, books) }
+  prove has_final_reply(gift, replies)
+    == not is_answer(:silent, gift, replies.filter(reply => reply.is_final))
+  if has_final_reply(gift, replies) {
+    prove heard == FinalReplies.of(replies).final
+  } else if closing.is_later(gift.received, books) {
+    prove heard == FinalReplies.of(replies).for_later_gifts
+  } else {
+    prove heard == FinalReplies.of(replies).ordinary
+  }
+
+  if finish_gift(books, first, taken, FinalReplies.of(replies)) returns last {
+    has_own_limit = has_final_reply(gift, replies) or closing.is_later(gift.received, books)
+    limit_used: Money = if has_own_limit { 0 } else { first.fate.total() }
+    answer = answers.answer_about(gift, heard)
+    unused: Money = carried(books, first) - taken
+    prove fates.decide(books, gift, unused, answer.after_using(limit_used)) == last.final_fate
+    decides_rightly(books, gift, unused, answer, heard, limit_used)
+  }
 }

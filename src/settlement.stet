@@ -3,7 +3,7 @@ import ./answers { ordinary_of }
 import ./books { Bill, Books, Gift, Reply }
 import ./charges { need_of, pledging, reserving, spending }
 import ./closing { as_closed, is_later, is_set_aside }
-import ./consent { choice_is_followed, refund_is_wanted, transfer_is_permitted, wording_is_kept }
+import ./consent { first_decision, is_rightly_decided }
 import ./ending { is_ending_of }
 import ./fairness { Sharing }
 import ./fates { Fate }
@@ -12,6 +12,7 @@ import ./funding { PledgeOutcome, PurposeOutcome, cents_moved_to }
 import ./mistakes { Mistake }
 import ./money { Money }
 import ./payments { is_paid_in_turn }
+import ./proofs/decisions { decides_rightly }
 import ./soundness { are_sound, billed_cents, has_unique_names, is_sound }
 import ./usage
 
@@ -98,7 +99,11 @@ pub fn settle(books: Books, replies: [Reply]) -> Settlement fails Mistake {
 
   claim if succeeds {
     first_account(books, replies) returns first
-      and if books.finished is none { result == first } else { is_ending_of(first, result, books) }
+      and if books.finished is none {
+        result == first
+      } else {
+        is_ending_of(first, result, books, replies)
+      }
   }
 
   first = first_account(books, replies)
@@ -127,14 +132,11 @@ pub fn first_account(books: Books, replies: [Reply]) -> Settlement fails Mistake
   // Rule 2, and where else the unused part has to go.
   claim if succeeds {
     every outcome in result.gifts {
-      transfer_is_permitted(outcome, books, ordinary_of(replies))
-        and refund_is_wanted(outcome, books, ordinary_of(replies))
-        and if is_later(outcome.gift.received, books) {
-          is_set_aside(outcome)
-        } else {
-          wording_is_kept(outcome, books, ordinary_of(replies))
-            and choice_is_followed(outcome, books, ordinary_of(replies))
-        }
+      if is_later(outcome.gift.received, books) {
+        is_set_aside(outcome)
+      } else {
+        is_rightly_decided(first_decision(outcome), books, ordinary_of(replies))
+      }
     }
   }
 
@@ -216,11 +218,13 @@ pub fn first_account(books: Books, replies: [Reply]) -> Settlement fails Mistake
     GiftOutcome { gift, spent: part.spent, reserved: part.reserved, fate }
   })
 
-  prove every outcome in gifts {
-    transfer_is_permitted(outcome, books, ordinary)
-      and refund_is_wanted(outcome, books, ordinary)
-      and wording_is_kept(outcome, books, ordinary)
-      and choice_is_followed(outcome, books, ordinary)
+  prove every at, outcome in gifts {
+    is_rightly_decided(first_decision(outcome), books, ordinary)
+  } by {
+    spec answer = answers.answer_about(outcome.gift, ordinary)
+    prove outcome.fate
+      == fates.decide(books, outcome.gift, used.gifts[at].unused, answer.after_using(0))
+    decides_rightly(books, outcome.gift, used.gifts[at].unused, answer, ordinary, 0)
   }
 
   funded = funding.work_out(counted, used, gifts.filter_map(outcome => outcome.fate.transfer))

@@ -1,0 +1,31 @@
+// Shows that `fates.decide` keeps the rules in consent.stet, in either account.
+import ../answers { Answer, is_answer }
+import ../books { Books, Gift, Reply }
+import ../consent { Decision, is_rightly_decided }
+import ../fates
+import ../money { Money }
+import ../soundness { are_sound, is_sound }
+
+pub proof fn decides_rightly(
+  books: Books,
+  gift: Gift,
+  unused: Money,
+  answer: Answer,
+  replies: [Reply],
+  limit_used: Money,
+) {
+  require are_sound(books), every reply in replies { is_sound(reply, books) }
+  require is_answer(answer, gift, replies)
+  claim if fates.decide(books, gift, unused, answer.after_using(limit_used)) returns fate {
+    is_rightly_decided(
+      Decision { gift, unused: unused.units, fate, limit_used: limit_used.units },
+      books,
+      replies,
+    )
+  }
+
+  if fates.decide(books, gift, unused, answer.after_using(limit_used)) returns fate {
+    decision = Decision { gift, unused: unused.units, fate, limit_used: limit_used.units }
+    prove is_rightly_decided(decision, books, replies) by { cases answer }
+  }
+}
