@@ -1,16 +1,17 @@
 // Adds the final account to the first, once the last bill and gift are in.
 import ./answers { FinalReplies, is_answer }
 import ./books { Books, Reply }
+import ./charges { purposes_payable }
 import ./closing
 import ./consent { has_final_reply, heard_finally }
-import ./ending { final_spending, is_ending_of, is_finally_decided }
+import ./ending { carried_cents, final_spending, is_ending_of, is_finally_decided, needed_cents }
 import ./fates { Fate }
 import ./funding { PledgeOutcome, PurposeOutcome }
 import ./money { Money }
 import ./proofs/decisions { decides_rightly }
 import ./settlement { GiftOutcome, Settlement }
 import ./sharing { Offer }
-import ./soundness { are_sound, is_sound }
+import ./soundness { are_sound, has_unique_names, is_sound }
 import ./usage { offer_for_work }
 
 // `first` is the books' first account.
@@ -19,9 +20,18 @@ pub fn finish(books: Books, first: Settlement, replies: [Reply]) -> Settlement {
   proved require every each in first.gifts { adds_up(each) }
   claim is_ending_of(first, result, books, replies)
 
+  // Replies reach a gift only through its own answer.
+  claim final_needs(books, first) returns _ and final_offers(books, first) returns _
+  spec shares = sharing.share(final_needs(books, first), final_offers(books, first))
+  claim sharing.share(final_needs(books, first), final_offers(books, first)) returns _
+  claim every at, outcome in result.gifts {
+    finish_gift(books, first.gifts[at], shares[at], FinalReplies.of(replies)) returns _
+      and outcome == finish_gift(books, first.gifts[at], shares[at], FinalReplies.of(replies))
+  }
+
   // The sharing sees no reply and no transfer, so nobody's reply can change another's refund.
-  needs = first.purposes.map(outcome => final_need(books, outcome))
-  offers = first.gifts.map(each => offer_for_work(books, each.gift.wording, carried(books, each)))
+  needs = final_needs(books, first)
+  offers = final_offers(books, first)
   taken = sharing.share(needs, offers)
 
   standing = FinalReplies.of(replies)
@@ -55,6 +65,13 @@ pub fn finish(books: Books, first: Settlement, replies: [Reply]) -> Settlement {
   last
 }
 
+pub fn final_needs(books: Books, first: Settlement) -> List<Money> {
+  claim result.size == first.purposes.size
+    and every at, need in result { need.units == needed_cents(first.purposes[at], books) }
+
+  first.purposes.map(each => final_need(books, each))
+}
+
 fn final_need(books: Books, first: PurposeOutcome) -> Money {
   match first.purpose.plan {
     :going_ahead(_) => books.billed_for(first.purpose.name) - first.spent_from_gifts
@@ -62,12 +79,23 @@ fn final_need(books: Books, first: PurposeOutcome) -> Money {
   }
 }
 
+pub fn final_offers(books: Books, first: Settlement) -> List<Offer> {
+  claim result.size == first.gifts.size and every at, offer in result {
+    offer.amount.units == carried_cents(first.gifts[at], books)
+      and if has_unique_names(books) {
+        offer.payable == purposes_payable(first.gifts[at].gift.wording, books)
+      }
+  }
+
+  first.gifts.map(each => offer_for_work(books, each.gift.wording, carried(books, each)))
+}
+
 // What waits for a reply in the first account isn't carried, even if the work ran over its cost.
 fn carried(books: Books, first: GiftOutcome) -> Money {
   if books.is_after_closing(first.gift.received) { first.gift.amount } else { first.reserved }
 }
 
-fn finish_gift(
+pub fn finish_gift(
   books: Books,
   first: GiftOutcome,
   taken: Money,

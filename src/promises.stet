@@ -1,11 +1,15 @@
 // What's promised to donors. These are proved of `settle`, and never run.
-import ./answers { answer_about, ordinary_of, speaks_for }
+import ./answers { FinalReplies, answer_about, is_answer, ordinary_of, speaks_for }
 import ./books { Books, Gift, Reply }
 import ./charges { bills_payable, may_pay, names, purposes_payable }
-import ./closing { as_closed, is_set_aside }
+import ./closing { as_closed, is_later, is_set_aside }
+import ./consent { has_final_reply }
 import ./fairness { one_payer_fits }
-import ./fates
+import ./fates { Fate }
+import ./finishing { final_needs, final_offers, finish, finish_gift }
+import ./money { Money }
 import ./settlement { GiftOutcome, first_account, settle }
+import ./sharing
 import ./subsets { Subset, total_of_picked }
 import ./transfers { TransferMade }
 import ./usage
@@ -17,7 +21,7 @@ spec fn Snapshot.gift(self) -> Gift { @books.gifts[@at] }
 
 // Take two sets of books that are the same but for later gifts and bills, and two lists of replies
 // that have the same ones from a gift's donor, in any order, and any at all from other donors. The
-// gift's outcome is the same with both.
+// gift's outcome in the first account is the same with both.
 pub proof fn only_own_replies_matter(early: Snapshot, late: Snapshot) {
   require is_same_gift(early, late)
   require has_own_replies(early.gift(), ordinary_of(early.replies), ordinary_of(late.replies)),
@@ -50,6 +54,89 @@ pub proof fn what_waits_can_be_reclaimed(early: Snapshot, late: Snapshot) {
 
   is_decided(early.books, early.replies, early.at)
   is_decided(late.books, late.replies, late.at)
+}
+
+// What the first account returned, transferred or kept for a reply stays as it was, whether or not
+// the appeal is finished, and whatever the later bills and the final replies are.
+pub proof fn finishing_keeps_first_account(early: Snapshot, late: Snapshot) {
+  require is_same_gift(early, late), ordinary_of(early.replies) == ordinary_of(late.replies)
+  require not is_later(early.gift().received, early.books),
+    not is_later(late.gift().received, late.books)
+  claim if settle(early.books, early.replies) returns before
+      and settle(late.books, late.replies) returns after {
+    before.gifts[early.at].fate == after.gifts[late.at].fate
+  }
+
+  only_own_replies_matter(early, late)
+}
+
+// In finished books, a gift's outcome in both accounts is the same with any two lists of replies
+// that have the same ones from its donor, in any order.
+pub proof fn only_own_replies_matter_finally(
+  books: Books,
+  early: [Reply],
+  late: [Reply],
+  at: Size,
+) {
+  require books.finished is not none, at < books.gifts.size
+  require has_own_replies(books.gifts[at], early, late),
+    has_own_replies(books.gifts[at], late, early)
+  claim if settle(books, early) returns before and settle(books, late) returns after {
+    before.gifts[at] == after.gifts[at]
+  }
+
+  if first_account(books, early) returns one and first_account(books, late) returns two {
+    same_answer(books.gifts[at], ordinary_of(early), ordinary_of(late))
+    is_decided(books, early, at)
+    is_decided(books, late, at)
+    prove one.gifts[at] == two.gifts[at]
+
+    // Replies change nothing that the final account starts from.
+    prove every other in 0..books.gifts.size {
+      one.gifts[other].reserved == two.gifts[other].reserved
+    } by {
+      is_decided(books, early, other)
+      is_decided(books, late, other)
+    }
+
+    prove one.purposes.size == books.purposes.size and two.purposes.size == books.purposes.size
+    prove every other in 0..books.purposes.size {
+      one.purposes[other].purpose == two.purposes[other].purpose
+        and one.purposes[other].spent_from_gifts == two.purposes[other].spent_from_gifts
+    }
+
+    if finish(books, one, early) returns before
+        and finish(books, two, late) returns after
+        and final_needs(books, one) returns needs
+        and final_needs(books, two) returns needs_too
+        and final_offers(books, one) returns offers
+        and final_offers(books, two) returns offers_too {
+      prove needs == needs_too
+      prove offers == offers_too
+      if sharing.share(needs, offers) returns taken {
+        same_finish(books, one.gifts[at], taken[at], early, late)
+        prove before.gifts[at] == after.gifts[at]
+      }
+    }
+  }
+}
+
+// Unless a final reply takes its place, a split moves no more than its limit in both accounts
+// together.
+pub proof fn limit_covers_both_accounts(
+  books: Books,
+  replies: [Reply],
+  at: Size,
+  to: Text,
+  up_to: Money,
+) {
+  require at < books.gifts.size, not has_final_reply(books.gifts[at], replies)
+  require not is_later(books.gifts[at].received, books)
+  require is_answer(:chose(:split(to, up_to)), books.gifts[at], ordinary_of(replies))
+  claim if settle(books, replies) returns settled {
+    moved_by_donor(settled.gifts[at].fate) + moved_by_donor(settled.gifts[at].final_fate)
+      <= up_to.units
+  }
 }
 
 // Whatever the entries have become, if the records are accepted, money that was moved is still in
@@ -146,6 +233,33 @@ pub proof fn canceled_work_gets_nothing(books: Books, replies: [Reply], wording:
   }
 }
 
+proof fn same_answer(gift: Gift, early: [Reply], late: [Reply]) {
+  require has_own_replies(gift, early, late), has_own_replies(gift, late, early)
+  claim answer_about(gift, early) == answer_about(gift, late)
+}
+
+proof fn same_finish(
+  books: Books,
+  first: GiftOutcome,
+  taken: Money,
+  early: [Reply],
+  late: [Reply],
+) {
+  require has_own_replies(first.gift, early, late), has_own_replies(first.gift, late, early)
+  claim if finish_gift(books, first, taken, FinalReplies.of(early)) returns before
+      and finish_gift(books, first, taken, FinalReplies.of(late)) returns after {
+    before == after
+  }
+
+  same_answer(first.gift, FinalReplies.of(early).final, FinalReplies.of(late).final)
+  same_answer(first.gift, FinalReplies.of(early).ordinary, FinalReplies.of(late).ordinary)
+  same_answer(
+    first.gift,
+    FinalReplies.of(early).for_later_gifts,
+    FinalReplies.of(late).for_later_gifts,
+  )
+}
+
 // A gift is either set aside, or has the same place among the outcomes that count as it has in the
 // books as they were closed.
 proof fn is_counted(books: Books, replies: [Reply], at: Size) {
@@ -179,6 +293,14 @@ proof fn is_decided(books: Books, replies: [Reply], at: Size) {
   }
 
   is_counted(books, replies, at)
+}
+
+spec fn moved_by_donor(fate: Fate) -> Int {
+  if fate.transfer is some(transfer) and transfer.allowed_by == :donor {
+    transfer.amount.units
+  } else {
+    0
+  }
 }
 
 // This is none for a later gift.

@@ -106,6 +106,12 @@ pub fn settle(books: Books, replies: [Reply]) -> Settlement fails Mistake {
       }
   }
 
+  // Rule 3 for the final account is in promises.stet, and rests on what `finish` claims.
+  claim if succeeds and books.finished is not none {
+    first_account(books, replies) returns first
+      and result == finishing.finish(books, first, replies)
+  }
+
   first = first_account(books, replies)
   if books.finished is none { first } else { finishing.finish(books, first, replies) }
 }
@@ -202,6 +208,11 @@ pub fn first_account(books: Books, replies: [Reply]) -> Settlement fails Mistake
           answers.answer_about(kept.gifts[at], ordinary_of(replies)),
         )
     }
+  }
+
+  claim if succeeds {
+    result.purposes.map(each => each.spent_from_gifts)
+      == usage.work_out(kept).purposes.map(each => each.spent_from_gifts)
   }
 
   mistakes.check(books, replies)
