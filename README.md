@@ -11,6 +11,8 @@ some of their money has been spent, and a small command that drives it.
 4. **Pledges are reduced** to what the work still needs after that.
 
 Once the books are closed, all of that is worked out from the gifts and bills up to the closing day.
+That's the *first account*. When the appeal is finished, a *final account* shares the last bills
+among the reserved money and the later gifts, and what's left of those is unused too.
 
 NOTES.md has the choices that were made where the spec is silent.
 
@@ -36,21 +38,25 @@ The sheet is a CSV file, with rows in any order. A row that begins with `#` is a
 | `wording,supper,kitchen,transfer,general` | Unused money goes there, whatever the donor replies. |
 | `gift,G1,Ann,600.50,leaflet,2026-03-01` | The date is optional in open books. Leave the donor blank if they aren't known. |
 | `bill,roof,4500,2026-05-01` | Money spent. Open books may leave out the date, and then gifts that came later share it too. |
-| `pledge,Ed,5000,leaflet` | Money still to come. Enter what has been paid as a gift. |
+| `pledge,Ed,5000,leaflet` | Money still to come. Enter what has been paid as a gift, and after closing, leave this row as it is. |
 | `reply,Ann,,refund` | A reply about all of a donor's gifts, or name one in the blank cell. |
 | `reply,Ann,,transfer,roof` | Move the unused part. |
 | `reply,Ann,G1,split,ramp,400` | Move up to 400, and refund the rest. |
 | `refunded,G1,200.50` | This gift's refund has been paid. |
 | `transferred,G1,400,ramp` | This gift's transfer has been made. |
 | `closed,2026-06-30` | The books are closed at the end of this day. There can be only one such row. |
+| `finished,2027-03-31` | The last gift and bill are in, and none is dated after this day. It can't be repeated, in open books, or before the closing day. |
+| `final,reply,Ann,,refund` | In a finished appeal, a `reply`, `refunded` or `transferred` row may begin with `final`. It's then only about the final account. |
 
 **Close the books before you pay or move anything.** In open books, even a bill that the cost
 allowed for can alter the shares, so that late repliers get more or less than early ones did. An
 open sheet with a `refunded` or `transferred` row is still settled, but warns on standard error.
 
 In closed books, every gift and bill needs a date. Go on entering them as they come, since later
-ones change nobody's share, no pledge and no purpose's figures. All of a later gift is held, and
-waits for a decision. Later bills are listed last, and may take a purpose past its cost.
+ones change nobody's share and no purpose's figures until the appeal is finished. Until then, all
+of a later gift is held. It counts toward its donor's pledges under the same wording, in the sheet's
+order, and moves what's due on them to the Paid column. Later bills have their own list, and may
+take a purpose past its cost.
 
 **Closing has a limit.** Backdating or editing an entry, or moving the day, can still change the
 shares. That includes changing a cost, and even sorting the gifts can move an odd cent. It's noticed
@@ -62,13 +68,50 @@ record permits nothing and changes no figure, but a sheet that would undo it is 
 
 Give each donor a name of their own, since a reply covers every gift under its name.
 
+## From closing to finishing
+
+    cat examples/kitchen.csv examples/ending.csv | tmp/main
+
+1. **Close the books.** In [examples/kitchen.csv](examples/kitchen.csv) that's on 30 June. The
+   kitchen's donors can be paid, 1,500 of Ann's gift is reserved, and 4,100 is due on Ed's pledge.
+2. **Go on entering gifts and bills.** Ann gives 100 more. In
+   [examples/ending.csv](examples/ending.csv), Ed pays 4,000, which leaves 100 due, and the later
+   bills reach 4,200.
+3. **Finish** with `finished,2027-03-31`. Ann's 1,500 and 100 and Ed's 4,000 are carried into the
+   final account, and each bears three quarters of itself. Ed's last 100 is released.
+4. **Settle what's left.** Ann asks for a refund, but `final,reply,Ann,G8,transfer,general` lets the
+   25 from her second gift go to the fund. `final,refunded,G1,375` records her payment. Ed's 1,000
+   waits for his reply.
+
+That prints [examples/ending.txt](examples/ending.txt). Gifts and Purposes count both accounts.
+Refunds, Transfers and Waiting for a decision keep to the first, and the final account's three lists
+come last.
+
+Work that went ahead needs all of its bills, less what gifts paid in the first account, whatever its
+planned cost. That's shared by wording, whatever the dates. Transfers then pay what gifts left
+unpaid, and any excess is a surplus, as the ramp's 400 is. The shortfall is what falls on the
+parish, including later bills for canceled work. An overrun never touches what the first account
+returned, transferred or kept for a reply.
+
+An ordinary reply serves both accounts, unless a final reply covers the gift. A split's limit is for
+both together, starting with the first, and a split that names no gift doesn't cover later gifts. A
+final split has to name its gift, and has its own limit. Ordinary records are of the first account.
+
+**Finishing has the same limit as closing.** Adding, backdating or editing an entry, or moving the
+closing day, can still change the final shares. It's noticed only if a recorded refund or transfer
+no longer matches. So finish only when everything is in, and record each final payment.
+
 ## The library
 
 src/books.stet has what you enter, and `settle` in src/settlement.stet does the work. It fails with
-a `Mistake` that names the entry at fault. Set the books' `closed` to close them. `transfers.list`
-lists the transfers, and checks those that have been made, and `refunds.list` does the same for
-refunds. Call both before you pay anything, since `settle` doesn't see the records. None of them
-reads or writes anything. From a file in src/:
+a `Mistake` that names the entry at fault. Set the books' `closed` to close them, and `finished` to
+finish the appeal. A gift's `fate` is then the first account's, its `final_fate` is the final
+account's, and its other figures cover both. `first_account` gives the first by itself.
+
+`transfers.list` lists the transfers, and checks those that have been made, and `refunds.list` does
+the same for refunds. Call both before you pay anything, since `settle` doesn't see the records.
+Each item and record has an `account`, and a reply has `is_final`. None of these functions reads or
+writes anything. From a file in src/:
 
 ```stet
 import ./books { Bill, Books, Gift, Purpose, Reply, Wording }
@@ -92,7 +135,8 @@ test "Ann reclaims what the architect didn't get" {
 ```
 
 10,000 dated gifts with 500 bills for three purposes take about half a second. With 1,000 bills,
-eight purposes and two dozen overlapping wordings, they can take half a minute.
+eight purposes and two dozen overlapping wordings, they can take half a minute. A finished appeal of
+20,000 gifts, half of them later ones, with 15,000 replies takes under a second.
 
 ## What's proved, and what's tested
 
@@ -101,13 +145,18 @@ call that returns. They begin after the sheet is read, and end before the report
 
 **Proved of the entries** (src/soundness.stet)
 - `settle` refuses them exactly when they have a mistake, such as an unknown or repeated name, a
-  missing date in closed books, or a cost that's less than its bills up to the closing day. It
-  refuses nothing else.
+  missing date in closed books, a date after the last day, a final reply before finishing, or a cost
+  that's less than its bills up to the closing day. It refuses nothing else.
 
-**Proved of closed books** (src/closing.stet and src/promises.stet)
+The next three lists are of the first account, which is all that `settle` returns until the appeal
+is finished. Only ordinary replies count there.
+
+**Proved of closed books** (src/closing.stet, src/payments.stet and src/promises.stet)
 - Later gifts and bills don't change what any other gift has spent, returned, transferred or held.
 - A later gift keeps its place. None of it is spent, reserved, returned or
   transferred, and all of it waits. Just the later bills are listed as such, in order.
+- Later gifts pay their donor's pledges under the same wording, in order, up to what's due on each.
+  A pledge's released, paid and due parts add up to it.
 - What's said below of the shares, and of following a wording or a reply, is of the gifts and bills
   up to the closing day.
 
@@ -138,18 +187,37 @@ call that returns. They begin after the sheet is read, and end before the report
   order of the replies, or on anything that other donors reply, and money that waits for a reply is
   all refunded when the donor asks. Replies have no dates.
 
-**Proved of the list of refunds** (src/refunds.stet)
+**Proved of a finished appeal** (src/ending.stet, src/consent.stet and src/promises.stet)
+- What the first account returned, transferred or kept for a reply is as it was, whatever the later
+  bills and the final replies are.
+- Each gift's parts add up over both accounts, and nothing is still reserved.
+- What was reserved, and all of each later gift, shares the bills that gifts hadn't paid of the work
+  that went ahead. It's charged only as its wording allows, and for no more than those come to. None
+  is unused while a bill that it may pay is short, and none bears a larger fraction than an amount
+  that could have taken its place, apart from rounding.
+- The rest follows its wording or its donor, by the first three rules of the list above. A final
+  reply that covers a gift takes the place of the ordinary ones, and a split that names no gift
+  doesn't cover a later one.
+- An ordinary split moves no more than its limit in both accounts together.
+- A gift's outcome doesn't depend on the order of the replies, or on anything that other donors
+  reply.
+- Nothing is due on any pledge. What was paid stays paid, and the rest is released.
+- Each purpose counts all of its bills and transfers. For all but funds, Bills = Paid by gifts +
+  Transfers in - Surplus + Shortfall. How the bills divide among those is only checked and tested.
+
+**Proved of the list of refunds,** in each account (src/refunds.stet)
 - It has each returned part once, with its gift, donor and amount, and nothing else. A refund is
   marked as paid exactly when it has been recorded.
-- The records are refused exactly when one is repeated, or isn't its gift's returned part. Nothing
-  can notice a refund that was paid and never recorded.
+- The records are refused exactly when one is repeated, isn't its gift's returned part, or is final
+  before the appeal is finished. Nothing can notice a refund that was paid and never recorded.
 
-**Proved of the list of transfers** (src/transfers.stet and src/promises.stet)
+**Proved of the list of transfers,** in each account (src/transfers.stet and src/promises.stet)
 - It has each transfer once, as it was settled, and nothing else. A transfer is marked as made
   exactly when it has been recorded.
-- The records are refused exactly when one is repeated, or isn't its gift's transfer in amount and
-  purpose. So while they're accepted, that money isn't spent, returned, held or moved elsewhere.
-  Nothing can notice a transfer that was made and never recorded.
+- The records are refused exactly when one is repeated, isn't its gift's transfer in amount and
+  purpose, or is final before the appeal is finished. So while they're accepted, that money isn't
+  spent, returned, held or moved elsewhere. Nothing can notice a transfer that was made and never
+  recorded.
 - Each purpose is credited with just what's transferred to it. That this keeps the pledges down is
   only tested.
 
@@ -164,7 +232,8 @@ call that returns. They begin after the sheet is read, and end before the report
 - That nobody's share depends on the order of the bills, or on whether one is entered in parts.
 - How far pledges fall once gifts and transfers are counted, that they fall evenly, and that none is
   released while its work is short.
-- That later gifts and bills change no pledge and no purpose's figures.
+- That until the appeal is finished, later gifts and bills change no purpose's figures, and nothing
+  that's released of a pledge.
 - That whatever is replied later, the pledges come to no more than the recorded transfers left them,
   and none is more than a cent higher.
 - Each purpose's shortfall and surplus, the reason that's given for money that waits, and which
