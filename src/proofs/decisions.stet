@@ -26,6 +26,6 @@ pub proof fn decides_rightly(
 
   if fates.decide(books, gift, unused, answer.after_using(limit_used)) returns fate {
     decision = Decision { gift, unused: unused.units, fate, limit_used: limit_used.units }
-    prove is_rightly_decided(decision, books, replies) by { cases answer }
+    prove is_rightly_decided(decision, books, replies)
   }
 }
