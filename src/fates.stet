@@ -23,6 +23,7 @@ pub fn Fate.total(self) -> Money { @returned + @transferred() + @waiting() }
 
 pub fn decide(books: Books, gift: Gift, unused: Money, answer: Answer) -> Fate {
   claim result.returned + result.transferred() + result.waiting() == unused
+  claim if result.wait is some(wait) and wait.reason == :no_reply { wait.amount == unused }
 
   if unused == 0 { return Fate {} }
 

@@ -14,6 +14,8 @@ import ./sharing { Offer }
 import ./soundness { are_sound, has_unique_names, is_sound }
 import ./usage { offer_for_work }
 
+part proofs/finishing
+
 // `first` is the books' first account.
 pub fn finish(books: Books, first: Settlement, replies: [Reply]) -> Settlement {
   proved require are_sound(books) and every reply in replies { is_sound(reply, books) }
@@ -120,34 +122,4 @@ fn released(first: PledgeOutcome) -> PledgeOutcome {
 
 spec fn adds_up(first: GiftOutcome) -> Bool {
   first.spent.units + first.reserved.units + first.fate.total().units == first.gift.amount.units
-}
-
-proof fn follows_the_replies(books: Books, first: GiftOutcome, taken: Money, replies: [Reply]) {
-  require are_sound(books), adds_up(first), every reply in replies { is_sound(reply, books) }
-  require taken <= carried(books, first)
-  claim if finish_gift(books, first, taken, FinalReplies.of(replies)) returns last {
-    is_finally_decided(first, last, books, replies)
-  }
-
-  gift = first.gift
-  heard = heard_finally(gift, books, replies)
-  prove every reply in heard { is_sound(reply, books) }
-  prove has_final_reply(gift, replies)
-    == not is_answer(:silent, gift, replies.filter(reply => reply.is_final))
-  if has_final_reply(gift, replies) {
-    prove heard == FinalReplies.of(replies).final
-  } else if closing.is_later(gift.received, books) {
-    prove heard == FinalReplies.of(replies).for_later_gifts
-  } else {
-    prove heard == FinalReplies.of(replies).ordinary
-  }
-
-  if finish_gift(books, first, taken, FinalReplies.of(replies)) returns last {
-    has_own_limit = has_final_reply(gift, replies) or closing.is_later(gift.received, books)
-    limit_used: Money = if has_own_limit { 0 } else { first.fate.total() }
-    answer = answers.answer_about(gift, heard)
-    unused: Money = carried(books, first) - taken
-    prove fates.decide(books, gift, unused, answer.after_using(limit_used)) == last.final_fate
-    decides_rightly(books, gift, unused, answer, heard, limit_used)
-  }
 }

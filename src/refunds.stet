@@ -61,6 +61,8 @@ fn check_paid(settled: Settlement, paid: [RefundPaid]) -> Set<(Account, Text)> {
       paid_refunds.has(key) == paid[..done].any(each => (each.account, each.gift) == key)
     }
 
+    // Naming the record's place keeps this proof quick.
+    prove paid[..done + 1] == paid[..done] + [record]
     spec done += 1
     if record.account is :final and not settled.is_finished { fail Problem.not_finished }
     outcome = outcomes.get(record.gift) else fail Problem.unknown_gift(record.gift)
