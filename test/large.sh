@@ -49,7 +49,8 @@ test "$(grep -c '  2027-' closed)" -eq 500
 # be as they were, and every row has to add up. Gifts pay every bill but the kitchen's 166 later
 # ones, which is 1,668,008.34.
 awk 'BEGIN { print "finished,2027-12-31"
-  for (i = 0; i < 10000; i += 2) print "final,reply,D" i ",," (i % 3 ? "refund" : "transfer,ramp") }' \
+  for (i = 0; i < 10000; i += 2)
+    print "final,reply,D" i ",," (i % 3 ? "refund" : "transfer,ramp") }' \
   | cat later books replies records - > sheet
 echo closed,2026-12-31 >> sheet
 "$PROGRAM" sheet > finished
