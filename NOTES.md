@@ -1,11 +1,13 @@
 # Notes
 
 ## Open questions about the spec
-1. **In the finished report, may a gift for several purposes make way for a transfer?** Here it
-   does, as it does before finishing. Say that a gift of 100 is for the roof and the ramp, each has
-   bills of 100, and 100 is transferred to the roof. The gift is shown as paying for the ramp, and
-   nothing falls on the parish. The alternative is to show it as paying 50 of each, which leaves the
-   roof a surplus of 50 and the ramp a shortfall of 50. No gift's own figures depend on this.
+1. **Should a top-up count what other donors' replies transfer?** Here it doesn't, although the
+   Shortfall in Purposes does. The ticket asks for that Shortfall, but then my refund would depend
+   on who had replied before I was paid, which SPEC.md and rule 3 forbid. Say that the roof is 300
+   short, and Ann tops it up. She moves 300 whether Bo is silent, transfers 100 to the roof or tops
+   it up too. So top-ups can still end in a surplus, or reduce pledges, when several donors give to
+   one purpose. Counting Bo's reply would mean giving up rule 3 for top-ups, or holding them until
+   everyone has replied.
 
 ## Rules that must always hold
 1. Each gift's spent, returned, transferred and held parts add up to the gift, to the cent, over
@@ -30,6 +32,8 @@
    account goes on counting against the pledges.
 9. Finishing never changes what the first account returned, transferred or kept for my reply, even
    if the work ran over its cost.
+10. My top-up moves no more than its purpose is short, and the rest of my unused money comes back to
+    me. Because of rule 3, what's short leaves out other donors' replies (question 1).
 
 ## Other rules
 - Where wordings overlap, every gift bears the same fraction of itself, as nearly as they allow. So
@@ -54,9 +58,12 @@
 - A donor can't reclaim money that the wording lets the parish move.
 - A donor may have a refund transferred instead, even if the wording promised it back.
 - If a wording's transfer is to canceled work, the donor is asked instead. If a donor's is, that
-  money waits.
-- A transfer isn't limited to what its purpose needs, and never frees anyone else's gift, even if
-  a wording makes it. Any excess is shown as that purpose's surplus, and isn't listed as waiting.
+  money waits, but a top-up to canceled work is refunded.
+- Only a top-up is limited to what its purpose needs. No transfer frees anyone else's reserved gift,
+  even if a wording makes it. Any excess is that purpose's surplus, and isn't listed as waiting.
+- A gift for several purposes makes way for a transfer to one of them, before and after finishing.
+  If 100 is given for the roof and the ramp, each has bills of 100, and 100 is transferred to the
+  roof, the finished report shows the gift as paying for the ramp.
 - Transfers do reduce pledges, so what's due can change as replies come in. A transfer that's still
   to make can be undone, and then a pledge that it had reduced is due again.
 - A further transfer can raise a pledge by an odd cent. If pledges of 600, 600 and 200 share 700.11,
@@ -71,6 +78,12 @@
   counted. A split that names no gift doesn't cover them, so for them it disagrees with no reply.
 - A split's limit covers both accounts, starting with the first. Money that waits because the split
   is to canceled work uses up the limit too.
+- A top-up counts what its donor's other gifts transfer, by a transfer or a split. In the final
+  account it counts all that they moved in the first, too.
+- A donor's top-ups in one account go by the shortfalls as they'd be if all of those were refunded.
+  Several to one purpose share its shortfall, in the order of the gifts.
+- Where gifts or pledges for several purposes spread a shortfall over them, a top-up moves only its
+  own purpose's part. The rest is then spread again, so that purpose can still show a shortfall.
 - A final reply that names no gift covers all of its donor's gifts, even one that an ordinary reply
   names. If final replies disagree, the money waits, and ordinary replies are still ignored.
 - The appeal may be finished on its closing day, and a gift or bill may be dated on the last day.
