@@ -1,12 +1,13 @@
 // Works out how the remaining work will be paid for. Reserved gifts are used first, then transfers,
 // and then pledges, which are reduced to what's left.
 import ./books { Books, Pledge, Purpose }
+import ./budget { Budget, moved_offers, pledged_offers, reserved_offers }
 import ./charges { pledging }
 import ./fates { Transfer }
 import ./money { Money }
 import ./sharing { Offer }
 import ./soundness { has_unique_names }
-import ./usage { Usage, offer_for_work }
+import ./usage { Usage }
 
 // Both lists are in the order of the books.
 pub data Funding { pledges: List<PledgeOutcome>, purposes: List<PurposeOutcome> }
@@ -48,12 +49,10 @@ pub fn work_out(books: Books, used: Usage, transfers: [Transfer]) -> Funding {
   }
 
   needs = used.purposes.map(purpose => purpose.needed)
-  reserved = List.filled_by(books.gifts.size, at => {
-    offer_for_work(books, books.gifts[at].wording, used.gifts[at].reserved)
-  })
-
-  transferred = offers_from(books, transfers)
-  pledged = books.pledges.map(pledge => offer_for_work(books, pledge.wording, pledge.amount))
+  moved = totals_moved(books, transfers)
+  reserved = reserved_offers(books, used)
+  transferred = moved_offers(moved)
+  pledged = pledged_offers(books)
 
   transfers_used = sharing.share(needs, transferred, earlier: reserved)
   due = sharing.share(needs, pledged, earlier: reserved + transferred)
@@ -61,7 +60,7 @@ pub fn work_out(books: Books, used: Usage, transfers: [Transfer]) -> Funding {
     pledging(books, used.needs(), due) == sharing.described(needs, pledged, due)
   }
 
-  covered = sharing.coverage(needs, reserved + transferred + pledged)
+  shortfalls = Budget.at_closing(books, used).shortfalls(moved)
 
   pledges = List.filled_by(books.pledges.size, at => PledgeOutcome {
     pledge: books.pledges[at],
@@ -76,9 +75,9 @@ pub fn work_out(books: Books, used: Usage, transfers: [Transfer]) -> Funding {
       purpose,
       billed: books.billed_for(purpose.name),
       spent_from_gifts: used.purposes[at].spent_from_gifts,
-      transferred_in: transferred[at].amount,
-      shortfall: needs[at] - covered[at],
-      surplus: if is_going_ahead { transferred[at].amount - transfers_used[at] } else { 0 },
+      transferred_in: moved[at],
+      shortfall: shortfalls[at],
+      surplus: if is_going_ahead { moved[at] - transfers_used[at] } else { 0 },
     }
   })
 
@@ -95,31 +94,29 @@ pub fn in_the_end(
   transfers: [Transfer],
 ) -> List<PurposeOutcome> {
   // As before finishing, a gift for several purposes makes way for a transfer to one of them.
-  transferred = offers_from(books, transfers)
-  transfers_used = sharing.share(needs, transferred, earlier: spent)
-  covered = sharing.coverage(needs, spent + transferred)
+  moved = totals_moved(books, transfers)
+  transfers_used = sharing.share(needs, moved_offers(moved), earlier: spent)
+  shortfalls = Budget.new(needs, spent).shortfalls(moved)
 
   List.filled_by(books.purposes.size, at => {
     purpose = books.purposes[at]
     billed = books.billed_for(purpose.name)
+    covered = needs[at] - shortfalls[at]
     is_fund = purpose.plan is :other_fund
     PurposeOutcome {
       purpose,
       billed,
-      spent_from_gifts: first[at].spent_from_gifts + covered[at] - transfers_used[at],
-      transferred_in: transferred[at].amount,
-      shortfall: billed - first[at].spent_from_gifts - covered[at],
-      surplus: if is_fund { 0 } else { transferred[at].amount - transfers_used[at] },
+      spent_from_gifts: first[at].spent_from_gifts + covered - transfers_used[at],
+      transferred_in: moved[at],
+      shortfall: billed - first[at].spent_from_gifts - covered,
+      surplus: if is_fund { 0 } else { moved[at] - transfers_used[at] },
     }
   })
 }
 
-// Makes one offer for each purpose, of all that's transferred to it.
-fn offers_from(books: Books, transfers: [Transfer]) -> List<Offer> {
-  List.filled_by(books.purposes.size, at => Offer {
-    amount: total_moved_to(books.purposes[at], transfers),
-    payable: [at],
-  })
+// All that's transferred to each purpose.
+pub fn totals_moved(books: Books, transfers: [Transfer]) -> List<Money> {
+  books.purposes.map(purpose => total_moved_to(purpose, transfers))
 }
 
 fn total_moved_to(purpose: Purpose, transfers: [Transfer]) -> Money {

@@ -116,6 +116,12 @@ pub fn coverage(costs: [Money], offers: [Offer]) -> List<Money> {
   share(pools.map((_, pool) => money.from_cents(pool.cents)), reversed)
 }
 
+// Makes one offer of all those that may pay the same costs, which changes no cost's coverage.
+pub fn combined(offers: [Offer]) -> List<Offer> {
+  pools_of(offers, 0)
+    .map((payable, pool) => Offer { amount: money.from_cents(pool.cents), payable })
+}
+
 // Groups the offers by the costs that they may pay, and numbers the groups from `first_payer`.
 fn pools_of(offers: [Offer], first_payer: Size) -> Map<List<Size>, Pool> {
   claim are_pools(result, offers, offers.size, first_payer) and result.size <= offers.size

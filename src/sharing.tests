@@ -176,3 +176,13 @@ test "a shortfall is spread as the model spreads it, to the cent" (
   raise_evenly((1 << 3) - 1, offers.map(each => each.amount), reversed, edit expected)
   expect coverage(costs, offers).map(amount => amount.units) == expected
 }
+
+test "combining offers, or putting them in another order, changes no coverage" (
+  amounts: [Small; 3],
+  first: [Sample; 5],
+  second: [Sample; 3],
+) {
+  costs = amounts.map(cents => money.from_cents(cents))
+  expect coverage(costs, combined(offers_from(first)) + offers_from(second))
+    == coverage(costs, offers_from(second) + offers_from(first))
+}
