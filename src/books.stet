@@ -46,6 +46,7 @@ pub type Choice =
   | refund
   | transfer(to: Text)
   | split(to: Text, up_to: Money)  // Transfer up to this much, and refund the rest.
+  | top_up(to: Text)  // Transfer as much as that purpose is short, and refund the rest.
 
 pub fn Books.is_after_closing(self, date: time.Date?) -> Bool {
   @closed is some(last_day) and date is some(day) and day > last_day

@@ -97,6 +97,8 @@ spec fn choice_is_followed(decision: Decision, books: Books, replies: [Reply]) -
           to,
           books,
         )
+        // All that doesn't move is returned, even if the work is canceled.
+        :top_up(to) => is_divided(decision, decision.fate.transferred().units, to, books)
       }
     }
   }
@@ -114,7 +116,7 @@ spec fn refund_is_wanted(decision: Decision, books: Books, replies: [Reply]) -> 
 spec fn allows(choice: Choice, transfer: Transfer, limit_used: Int) -> Bool {
   match choice {
     :refund => false
-    :transfer(to) => to == transfer.to
+    :transfer(to) | :top_up(to) => to == transfer.to
     :split(to, up_to) => to == transfer.to and transfer.amount.units + limit_used <= up_to.units
   }
 }

@@ -21,7 +21,8 @@ pub fn Fate.transferred(self) -> Money { @transfer?.amount else 0 }
 pub fn Fate.waiting(self) -> Money { @wait?.amount else 0 }
 pub fn Fate.total(self) -> Money { @returned + @transferred() + @waiting() }
 
-pub fn decide(books: Books, gift: Gift, unused: Money, answer: Answer) -> Fate {
+// `short` is the most that a top-up may move.
+pub fn decide(books: Books, gift: Gift, unused: Money, answer: Answer, short: Money = 0) -> Fate {
   claim result.returned + result.transferred() + result.waiting() == unused
   claim if result.wait is some(wait) and wait.reason == :no_reply { wait.amount == unused }
 
@@ -35,7 +36,7 @@ pub fn decide(books: Books, gift: Gift, unused: Money, answer: Answer) -> Fate {
 
   if gift.donor is none { return waits(unused, :donor_unknown) }
   match answer {
-    :chose(choice) => follow(books, choice, unused)
+    :chose(choice) => follow(books, choice, unused, short)
     :disagreeing => waits(unused, :replies_disagree)
     :silent => if clause is :refund { Fate { returned: unused } } else { waits(unused, :no_reply) }
   }
@@ -46,18 +47,21 @@ pub fn after_closing(gift: Gift) -> Fate {
   if gift.amount == 0 { Fate {} } else { waits(gift.amount, :after_closing) }
 }
 
-fn follow(books: Books, choice: Choice, unused: Money) -> Fate {
+fn follow(books: Books, choice: Choice, unused: Money, short: Money) -> Fate {
   match choice {
     :refund => Fate { returned: unused }
     :transfer(to) => moves(books, unused, to)
-    :split(to, up_to) => {
-      moved = min(up_to, unused)
-      Fate { ..moves(books, moved, to), returned: unused - moved }
-    }
+    :split(to, up_to) => divides(books, unused, to, up_to)
+    :top_up(to) => divides(books, unused, to, short)
   }
 }
 
-// A transfer isn't limited to what its purpose needs, or donors would race for the room.
+fn divides(books: Books, unused: Money, to: Str, up_to: Money) -> Fate {
+  moved = min(up_to, unused)
+  Fate { ..moves(books, moved, to), returned: unused - moved }
+}
+
+// No transfer is limited by what other donors have moved, or they would race for the room.
 fn moves(books: Books, amount: Money, to: Str) -> Fate {
   if amount == 0 { return Fate {} }
   if is_canceled(books, to) { return waits(amount, :destination_canceled(to)) }

@@ -39,6 +39,8 @@ pub type Problem =
   | not_donors_gift(Text)
   | split_needs_gift
   | final_split_needs_gift
+  | top_up_needs_gift
+  | top_up_to_fund(purpose: Text)
   | not_finished
   | unknown_gift(Text)
   | refund_changed(now: Money)
@@ -62,6 +64,8 @@ pub fn Problem.message(self) -> Text {
     :not_donors_gift(id) => "this donor has no gift \"{id}\""
     :split_needs_gift => "this donor has several gifts, so a split has to name one"
     :final_split_needs_gift => "a final split has to name its gift"
+    :top_up_needs_gift => "a top-up has to name its gift"
+    :top_up_to_fund(name) => "\"{name}\" is a fund, so it has no shortfall to top up"
     :not_finished => "the appeal isn't finished, so there's no final account yet"
     :unknown_gift(id) => "there's no gift \"{id}\""
     :refund_changed(now) => "this gift's refund now comes to {now}. Put back the entries that it "
@@ -215,6 +219,7 @@ fn check_wording(books: Books, name: Str) {
 fn check_reply(books: Books, gifts: [Gift], reply: Reply) {
   proved require gifts == books.gifts.filter(gift => gift.donor == some(reply.donor))
   proved require gifts.size > 0 and (not reply.is_final or books.finished is not none)
+  proved require has_unique_names(books)
   claim succeeds == is_sound(reply, books)
 
   if reply.gift is some(id) and not gifts.any(gift => gift.id == id) {
@@ -233,6 +238,11 @@ fn check_reply(books: Books, gifts: [Gift], reply: Reply) {
       if reply.gift is none and gifts.count(gift => not books.is_after_closing(gift.received)) > 1 {
         fail Problem.split_needs_gift
       }
+    }
+    :top_up(to) => {
+      check_purpose(books, to)
+      if books.plan_of(to) is some(:other_fund) { fail Problem.top_up_to_fund(to) }
+      if reply.gift is none { fail Problem.top_up_needs_gift }
     }
   }
 }

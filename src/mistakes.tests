@@ -151,3 +151,13 @@ test "a final split has to name its gift, even if the donor has only one" {
   expect found(finished_parish(), [split]) == "reply 0: a final split has to name its gift"
   expect found(finished_parish(), [Reply { ..split, gift: "G2" }]) == "nothing"
 }
+
+test "a top-up has to name its gift, and a purpose that isn't a fund" {
+  top_up = Reply { donor: "Bo", choice: :top_up(each("roof", "kitchen")), gift: "G2" }
+  expect found_in(top_up) == "nothing"
+  expect found_in(Reply { ..top_up, gift: none }) == "reply 0: a top-up has to name its gift"
+  expect found_in(Reply { ..top_up, choice: :top_up("general") })
+    == `reply 0: "general" is a fund, so it has no shortfall to top up`
+  expect found_in(Reply { ..top_up, choice: :top_up("spire") })
+    == `reply 0: there's no purpose named "spire"`
+}

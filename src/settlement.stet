@@ -1,6 +1,7 @@
 // The library's entry point: `settle` turns the books and the replies into what's to be done.
 import ./answers { ordinary_of }
 import ./books { Bill, Books, Gift, Reply }
+import ./budget { Budget }
 import ./charges { need_of, pledging, reserving, spending }
 import ./closing { as_closed, is_later, is_set_aside }
 import ./consent { first_decision, is_rightly_decided }
@@ -14,7 +15,8 @@ import ./money { Money }
 import ./payments { is_paid_in_turn }
 import ./proofs/decisions { decides_rightly }
 import ./soundness { are_sound, billed_cents, has_unique_names, is_sound }
-import ./usage
+import ./topups { Draft }
+import ./usage { Usage }
 
 // Each list is in the order of the books. Once the appeal is finished, they cover both accounts.
 pub data Settlement {
@@ -193,7 +195,7 @@ pub fn first_account(books: Books, replies: [Reply]) -> Settlement fails Mistake
   }
 
   // Rule 3 is in promises.stet, and rests on this: later entries reach no other gift, and replies
-  // reach a gift only through its donor's answer.
+  // reach a gift only through `first_fates`.
   spec kept = as_closed(books)
   claim if succeeds {
     outcomes = result.counted(books)
@@ -201,12 +203,7 @@ pub fn first_account(books: Books, replies: [Reply]) -> Settlement fails Mistake
       outcomes[at].gift == kept.gifts[at]
         and outcomes[at].spent == usage.work_out(kept).gifts[at].spent
         and outcomes[at].reserved == usage.work_out(kept).gifts[at].reserved
-        and outcomes[at].fate == fates.decide(
-          kept,
-          kept.gifts[at],
-          usage.work_out(kept).gifts[at].unused,
-          answers.answer_about(kept.gifts[at], ordinary_of(replies)),
-        )
+        and outcomes[at].fate == first_fates(kept, usage.work_out(kept), ordinary_of(replies))[at]
     }
   }
 
@@ -222,11 +219,12 @@ pub fn first_account(books: Books, replies: [Reply]) -> Settlement fails Mistake
   ordinary = replies.filter(reply => not reply.is_final)
   prove ordinary == ordinary_of(replies)
   prove every reply in ordinary { is_sound(reply, books) }
-  gifts = List.filled_by(counted.gifts.size, at => {
-    gift = counted.gifts[at]
-    part = used.gifts[at]
-    fate = fates.decide(counted, gift, part.unused, answers.answer_about(gift, ordinary))
-    GiftOutcome { gift, spent: part.spent, reserved: part.reserved, fate }
+  decided = first_fates(counted, used, ordinary)
+  gifts = List.filled_by(counted.gifts.size, at => GiftOutcome {
+    gift: counted.gifts[at],
+    spent: used.gifts[at].spent,
+    reserved: used.gifts[at].reserved,
+    fate: decided[at],
   })
 
   prove every at, outcome in gifts {
@@ -255,6 +253,18 @@ pub fn first_account(books: Books, replies: [Reply]) -> Settlement fails Mistake
   prove settled.needs() == used.needs()
   prove settled.pledges.map(each => Money(each.pledge.amount - each.released)) == due
   settled
+}
+
+// What becomes of each gift's unused part, in the books as they were closed.
+pub fn first_fates(books: Books, used: Usage, replies: [Reply]) -> List<Fate> {
+  topups.decide_all(books, Budget.at_closing(books, used), first_drafts(books, used, replies))
+}
+
+pub fn first_drafts(books: Books, used: Usage, replies: [Reply]) -> List<Draft> {
+  List.filled_by(books.gifts.size, at => {
+    gift = books.gifts[at]
+    Draft.new(books, gift, used.gifts[at].unused, answers.answer_about(gift, replies))
+  })
 }
 
 // Puts each gift that came after the books were closed in its place among the others' outcomes.

@@ -169,6 +169,7 @@ fn written(books: Books, replies: [Reply]) -> Text {
       :refund => "refund"
       :transfer(to) => "transfer,{to}"
       :split(to, up_to) => "split,{to},{up_to}"
+      :top_up(to) => "topup,{to}"
     }
 
     rows.push("reply,{reply.donor},{reply.gift else ""},{choice}")

@@ -1,0 +1,53 @@
+// Decides all the gifts of one account together, since a top-up depends on what others move.
+//
+// A top-up counts the transfers that wordings make, and its own donor's. It never counts another
+// donor's reply, or its refund would depend on who had replied first.
+import ./answers { Answer }
+import ./books { Books, Gift }
+import ./budget { Budget }
+import ./fates { Authority, Fate }
+import ./money { Money }
+
+// One gift's unused part. `fate` is what would become of it if every top-up were refunded.
+pub data Draft { gift: Gift, unused: Money, answer: Answer, fate: Fate }
+
+pub fn Draft.new(books: Books, gift: Gift, unused: Money, answer: Answer) -> Draft {
+  Draft { gift, unused, answer, fate: fates.decide(books, gift, unused, answer) }
+}
+
+// Returns each draft's fate, once the top-ups have moved what's short.
+pub fn decide_all(books: Books, budget: Budget, drafts: [Draft]) -> List<Fate> {
+  by_wordings = totals_moved(books, drafts, :wording)
+  drafts_by_donor = drafts.group_by(draft => draft.gift.donor)
+  drafts.map(draft => {
+    :chose(:top_up(to)) = draft.answer else return draft.fate
+    own = drafts_by_donor[draft.gift.donor]
+    short = shortfall(books, budget, by_wordings, own, to)
+    left = short - min(short, offered_before(draft, own))
+    fates.decide(books, draft.gift, draft.unused, draft.answer, left)
+  })
+}
+
+// How short a purpose is, for the donor whose drafts are `own`.
+fn shortfall(books: Books, budget: Budget, by_wordings: [Money], own: [Draft], to: Str) -> Money {
+  by_donor = totals_moved(books, own, :donor)
+  moved = List.filled_by(books.purposes.size, at => Money(by_wordings[at] + by_donor[at]))
+  place = books.purposes.find_where(each => each.name == to) else panic("replies have been checked")
+  budget.shortfalls(moved)[place]
+}
+
+// A donor's top-ups to one purpose fill it in the order of the gifts.
+fn offered_before(draft: Draft, own: [Draft]) -> Money {
+  place = own.find(draft) else panic("it's one of its donor's drafts")
+  own[..place].filter(each => each.answer == draft.answer).sum(each => each.fate.returned)
+}
+
+// What the drafts move to each purpose, on that authority.
+fn totals_moved(books: Books, drafts: [Draft], authority: Authority) -> List<Money> {
+  books.purposes.map(purpose => drafts.sum(draft => moved_to(purpose.name, draft.fate, authority)))
+}
+
+fn moved_to(purpose: Str, fate: Fate, authority: Authority) -> Money {
+  transfer = fate.transfer else return 0
+  if transfer.to == purpose and transfer.allowed_by == authority { transfer.amount } else { 0 }
+}
