@@ -1,6 +1,7 @@
 // Adds the final account to the first, once the last bill and gift are in.
 import ./answers { FinalReplies, is_answer }
 import ./books { Books, Reply }
+import ./budget { Budget }
 import ./charges { purposes_payable }
 import ./closing
 import ./consent { has_final_reply, heard_finally }
@@ -12,6 +13,7 @@ import ./proofs/decisions { decides_rightly }
 import ./settlement { GiftOutcome, Settlement }
 import ./sharing { Offer }
 import ./soundness { are_sound, has_unique_names, is_sound }
+import ./topups { Draft }
 import ./usage { offer_for_work }
 
 part proofs/finishing
@@ -22,13 +24,14 @@ pub fn finish(books: Books, first: Settlement, replies: [Reply]) -> Settlement {
   proved require every each in first.gifts { adds_up(each) }
   claim is_ending_of(first, result, books, replies)
 
-  // Replies reach a gift only through its own answer.
+  // Replies reach a gift only through `final_fates`.
   claim final_needs(books, first) returns _ and final_offers(books, first) returns _
   spec shares = sharing.share(final_needs(books, first), final_offers(books, first))
   claim sharing.share(final_needs(books, first), final_offers(books, first)) returns _
+  claim final_fates(books, first, shares, replies) returns _
   claim every at, outcome in result.gifts {
-    finish_gift(books, first.gifts[at], shares[at], FinalReplies.of(replies)) returns _
-      and outcome == finish_gift(books, first.gifts[at], shares[at], FinalReplies.of(replies))
+    outcome.spent == first.gifts[at].spent + shares[at]
+      and outcome.final_fate == final_fates(books, first, shares, replies)[at]
   }
 
   // The sharing sees no reply and no transfer, so nobody's reply can change another's refund.
@@ -36,16 +39,20 @@ pub fn finish(books: Books, first: Settlement, replies: [Reply]) -> Settlement {
   offers = final_offers(books, first)
   taken = sharing.share(needs, offers)
 
-  standing = FinalReplies.of(replies)
-  gifts = List.filled_by(first.gifts.size, at => {
-    finish_gift(books, first.gifts[at], taken[at], standing)
+  decided = final_fates(books, first, taken, replies)
+  gifts = List.filled_by(first.gifts.size, at => GiftOutcome {
+    gift: first.gifts[at].gift,
+    spent: first.gifts[at].spent + taken[at],
+    reserved: 0,
+    fate: kept_fate(books, first.gifts[at]),
+    final_fate: decided[at],
   })
 
   prove every at, each in gifts { is_finally_decided(first.gifts[at], each, books, replies) } by {
-    follows_the_replies(books, first.gifts[at], taken[at], replies)
+    follows_the_replies(books, first.gifts[at], each, taken[at], 0, replies)
   }
 
-  spent = List.filled_by(offers.size, at => Offer { ..offers[at], amount: taken[at] })
+  spent = spent_offers(offers, taken)
   transfers = gifts.filter_map(each => each.fate.transfer)
     + gifts.filter_map(each => each.final_fate.transfer)
   purposes = funding.in_the_end(books, first.purposes, needs, spent, transfers)
@@ -97,23 +104,42 @@ fn carried(books: Books, first: GiftOutcome) -> Money {
   if books.is_after_closing(first.gift.received) { first.gift.amount } else { first.reserved }
 }
 
-pub fn finish_gift(
+// A later gift only waited in the first account, and doesn't any more.
+fn kept_fate(books: Books, first: GiftOutcome) -> Fate {
+  if books.is_after_closing(first.gift.received) { Fate {} } else { first.fate }
+}
+
+fn spent_offers(offers: [Offer], taken: [Money]) -> List<Offer> {
+  List.filled_by(offers.size, at => Offer { ..offers[at], amount: taken[at] })
+}
+
+// What becomes of the rest of each amount that's carried, once the last bills have `taken` theirs.
+pub fn final_fates(
+  books: Books,
+  first: Settlement,
+  taken: [Money],
+  replies: [Reply],
+) -> List<Fate> {
+  budget = Budget.new(final_needs(books, first), spent_offers(final_offers(books, first), taken))
+  standing = FinalReplies.of(replies)
+  drafts = List.filled_by(first.gifts.size, at => {
+    final_draft(books, first.gifts[at], taken[at], standing)
+  })
+
+  topups.decide_all(books, budget, drafts)
+}
+
+pub fn final_draft(
   books: Books,
   first: GiftOutcome,
   taken: Money,
   standing: FinalReplies,
-) -> GiftOutcome {
+) -> Draft {
   gift = first.gift
+  earlier = kept_fate(books, first)
   is_later = books.is_after_closing(gift.received)
-  fate = if is_later { Fate {} } else { first.fate }
-  answer = standing.answer_about(gift, is_later, unused_before: fate.total())
-  GiftOutcome {
-    gift,
-    spent: first.spent + taken,
-    reserved: 0,
-    fate,
-    final_fate: fates.decide(books, gift, carried(books, first) - taken, answer),
-  }
+  answer = standing.answer_about(gift, is_later, unused_before: earlier.total())
+  Draft { ..Draft.new(books, gift, carried(books, first) - taken, answer), earlier }
 }
 
 fn released(first: PledgeOutcome) -> PledgeOutcome {

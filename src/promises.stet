@@ -6,7 +6,7 @@ import ./closing { as_closed, is_later, is_set_aside }
 import ./consent { has_final_reply }
 import ./fairness { one_payer_fits }
 import ./fates { Fate }
-import ./finishing { final_needs, final_offers, finish, finish_gift }
+import ./finishing { final_needs, final_offers, finish, final_draft }
 import ./money { Money }
 import ./settlement { GiftOutcome, first_account, settle }
 import ./sharing
@@ -114,7 +114,7 @@ pub proof fn only_own_replies_matter_finally(
       prove needs == needs_too
       prove offers == offers_too
       if sharing.share(needs, offers) returns taken {
-        same_finish(books, one.gifts[at], taken[at], early, late)
+        same_final_draft(books, one.gifts[at], taken[at], early, late)
         prove before.gifts[at] == after.gifts[at]
       }
     }
@@ -238,7 +238,7 @@ proof fn same_answer(gift: Gift, early: [Reply], late: [Reply]) {
   claim answer_about(gift, early) == answer_about(gift, late)
 }
 
-proof fn same_finish(
+proof fn same_final_draft(
   books: Books,
   first: GiftOutcome,
   taken: Money,
@@ -246,8 +246,8 @@ proof fn same_finish(
   late: [Reply],
 ) {
   require has_own_replies(first.gift, early, late), has_own_replies(first.gift, late, early)
-  claim if finish_gift(books, first, taken, FinalReplies.of(early)) returns before
-      and finish_gift(books, first, taken, FinalReplies.of(late)) returns after {
+  claim if final_draft(books, first, taken, FinalReplies.of(early)) returns before
+      and final_draft(books, first, taken, FinalReplies.of(late)) returns after {
     before == after
   }
 

@@ -8,8 +8,14 @@ import ./budget { Budget }
 import ./fates { Authority, Fate }
 import ./money { Money }
 
-// One gift's unused part. `fate` is what would become of it if every top-up were refunded.
-pub data Draft { gift: Gift, unused: Money, answer: Answer, fate: Fate }
+// One gift's unused part, in the account that's being decided.
+pub data Draft {
+  gift: Gift,
+  unused: Money,
+  answer: Answer,
+  fate: Fate,  // This is what would become of it if the account's top-ups were refunded.
+  earlier: Fate = Fate {},  // In the final account, this is what the first did with the gift.
+}
 
 pub fn Draft.new(books: Books, gift: Gift, unused: Money, answer: Answer) -> Draft {
   Draft { gift, unused, answer, fate: fates.decide(books, gift, unused, answer) }
@@ -42,9 +48,11 @@ fn offered_before(draft: Draft, own: [Draft]) -> Money {
   own[..place].filter(each => each.answer == draft.answer).sum(each => each.fate.returned)
 }
 
-// What the drafts move to each purpose, on that authority.
+// What the drafts' gifts move to each purpose on that authority, in either account.
 fn totals_moved(books: Books, drafts: [Draft], authority: Authority) -> List<Money> {
-  books.purposes.map(purpose => drafts.sum(draft => moved_to(purpose.name, draft.fate, authority)))
+  books.purposes.map(purpose => drafts.sum(draft => {
+    moved_to(purpose.name, draft.earlier, authority) + moved_to(purpose.name, draft.fate, authority)
+  }))
 }
 
 fn moved_to(purpose: Str, fate: Fate, authority: Authority) -> Money {

@@ -1,3 +1,4 @@
+import time
 import ./books { Bill, Choice, Pledge, Purpose, Reply, Wording }
 import ./samples { gift }
 import ./settlement { settle }
@@ -83,4 +84,51 @@ test "a top-up moves only its purpose's part of a shortfall that's spread over s
   expect anns_parts(books, [ann("A2", :top_up("roof"))]) == [(0, 0), (333.33, 166.67)]
   expect anns_parts(books, [ann("A1", :top_up("ramp")), ann("A2", :top_up("roof"))])
     == [(16.67, 183.33), (333.33, 166.67)]
+}
+
+// Ann gives 600 more after closing, and then the roof's one bill comes in.
+fn finished_with(roof_bill: Money) -> Books {
+  var books = short_parish()
+  books.closed = time.Date.of(2026, 6, 30)
+  books.finished = time.Date.of(2027, 3, 31)
+  for edit each in books.gifts { each.received = books.closed }
+  books.gifts.push(Gift { ..gift("A3", "Ann", 600, "card"), received: books.finished })
+  books.bills = [Bill { purpose: "roof", amount: roof_bill, paid: books.finished }]
+  books
+}
+
+// What the final account transfers and returns of Ann's later gift.
+fn final_parts(books: Books, replies: [Reply]) -> (Money, Money) {
+  fate = settle(books, replies).gifts[4].final_fate
+  (fate.transferred(), fate.returned)
+}
+
+test "the final account goes by the finished shortfall, after what its donor moved in the first" {
+  top_up = Reply { ..ann("A3", :top_up("roof")), is_final: each(false, true) }
+  expect final_parts(finished_with(1150), [top_up]) == (450, 150)
+  expect final_parts(finished_with(1150), [top_up, ann("A2", :top_up("roof"))]) == (150, 450)
+  expect final_parts(finished_with(900), [top_up, ann("A2", :top_up("roof"))]) == (0, 600)
+}
+
+test "the first account goes by the shortfall before finishing" {
+  expect anns_parts(finished_with(each(0, 1150)), [ann("A2", :top_up("roof"))])
+    == [(0, 0), (300, 200)]
+}
+
+test "a pledge that was never paid doesn't count in the final account" {
+  var books = finished_with(1000)
+  books.pledges = [Pledge { donor: "Ed", amount: 300, wording: "slate" }]
+  expect final_parts(books, [ann("A2", :top_up("roof")), ann("A3", :top_up("roof"))]) == (300, 300)
+}
+
+test "another donor's transfer in the first account doesn't change a final top-up" {
+  replies = [Reply { donor: "Cy", choice: :transfer("roof") }, ann("A3", :top_up("roof"))]
+  expect final_parts(finished_with(1150), replies) == (450, 150)
+}
+
+test "canceled work is never short, even if the finished report shows a shortfall" {
+  var books = finished_with(1000)
+  books.bills.push(Bill { purpose: "kitchen", amount: 80, paid: books.finished })
+  expect settle(books, []).purposes[2].shortfall == 80
+  expect final_parts(books, [ann("A3", :top_up("kitchen"))]) == (0, 600)
 }

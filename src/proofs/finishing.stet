@@ -1,10 +1,20 @@
 // Shows that the final account hears the right replies about each gift.
 part of finishing
 
-proof fn follows_the_replies(books: Books, first: GiftOutcome, taken: Money, replies: [Reply]) {
+proof fn follows_the_replies(
+  books: Books,
+  first: GiftOutcome,
+  last: GiftOutcome,
+  taken: Money,
+  short: Money,
+  replies: [Reply],
+) {
   require are_sound(books), adds_up(first), every reply in replies { is_sound(reply, books) }
   require taken <= carried(books, first)
-  claim if finish_gift(books, first, taken, FinalReplies.of(replies)) returns last {
+  require last.spent == first.spent + taken
+  claim if final_draft(books, first, taken, FinalReplies.of(replies)) returns draft
+      and fates.decide(books, draft.gift, draft.unused, draft.answer, short) returns fate
+      and last.final_fate == fate {
     is_finally_decided(first, last, books, replies)
   }
 
@@ -21,12 +31,12 @@ proof fn follows_the_replies(books: Books, first: GiftOutcome, taken: Money, rep
     prove heard == FinalReplies.of(replies).ordinary
   }
 
-  if finish_gift(books, first, taken, FinalReplies.of(replies)) returns last {
+  if final_draft(books, first, taken, FinalReplies.of(replies)) returns draft {
     has_own_limit = has_final_reply(gift, replies) or closing.is_later(gift.received, books)
     limit_used: Money = if has_own_limit { 0 } else { first.fate.total() }
     answer = answers.answer_about(gift, heard)
     unused: Money = carried(books, first) - taken
-    prove fates.decide(books, gift, unused, answer.after_using(limit_used)) == last.final_fate
+    prove draft.answer == answer.after_using(limit_used)
     decides_rightly(books, gift, unused, answer, heard, limit_used)
   }
 }
