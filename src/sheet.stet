@@ -27,7 +27,7 @@ table layout(kind: EntryKind) -> Str {
   :gift        => "gift,ID,[DONOR],AMOUNT,WORDING[,DATE]"
   :bill        => "bill,PURPOSE,AMOUNT[,DATE]"
   :pledge      => "pledge,DONOR,AMOUNT,WORDING"
-  :reply       => "reply,DONOR,[GIFT],refund|transfer|split[,PURPOSE[,AMOUNT]]"
+  :reply       => "reply,DONOR,[GIFT],refund|transfer|split|topup[,PURPOSE[,AMOUNT]]"
   :refunded    => "refunded,GIFT,AMOUNT"
   :transferred => "transferred,GIFT,AMOUNT,PURPOSE"
   :closed      => "closed,DATE"
@@ -178,6 +178,7 @@ fn choice_in(cells: [Str]) -> Choice {
     ("refund", []) => :refund
     ("transfer", [to]) => :transfer(to)
     ("split", [to, up_to]) => :split(to, amount_in(up_to))
+    ("topup", [to]) => :top_up(to)
     else => fail wrong_layout(:reply)
   }
 }

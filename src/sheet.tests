@@ -56,6 +56,8 @@ test "a row with the wrong cells is shown its layout" {
     (:pledge, "Ed,5,000,card"),
     (:reply, "Bo,refund"),
     (:reply, "Bo,,refund,5"),
+    (:reply, "Bo,G1,topup"),
+    (:reply, "Bo,G1,topup,roof,5"),
     (:refunded, "G1"),
     (:transferred, "G1,400"),
     (:transferred, "G1,1,400,ramp"),
