@@ -7,6 +7,7 @@ import ./settlement { Settlement, settle }
 pub type Small = Int where 0 <= it <= 200
 pub type Three = Int where 0 <= it < 3
 pub type Five = Int where 0 <= it < 5
+pub type Eight = Int where 0 <= it < 8
 pub type Destination = roof | ramp | kitchen | general
 
 pub data DrawnWording {
@@ -193,4 +194,23 @@ pub fn DrawnFinished.settled(self) -> Settlement { settle(@books(), @replies()) 
 // The settlement just before the appeal was finished.
 pub fn DrawnFinished.unfinished(self) -> Settlement {
   settle(@closed.books(), @replies().filter(reply => not reply.is_final))
+}
+
+// A top-up of the gift at that place in the books, if there is one and its donor is known.
+pub data DrawnTopUp { gift: Eight, purpose: Three, is_final: Bool }
+
+// A finished appeal with top-ups, each of which replaces its account's replies that name its gift.
+pub data DrawnToppedUp { appeal: DrawnFinished, top_ups: [DrawnTopUp; 8] }
+
+pub fn DrawnToppedUp.replies(self) -> List<Reply> {
+  books = @appeal.books()
+  var replies = @appeal.replies()
+  for DrawnTopUp { gift: at, purpose, is_final } in @top_ups {
+    gift = books.gifts.get(at) else continue
+    donor = gift.donor else continue
+    replies.retain(reply => reply.gift != some(gift.id) or reply.is_final != is_final)
+    replies.push(Reply { donor, choice: :top_up(purpose_name(purpose)), gift: gift.id, is_final })
+  }
+
+  replies
 }

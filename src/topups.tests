@@ -1,7 +1,9 @@
 import time
+import ./appeals { DrawnToppedUp }
 import ./books { Bill, Choice, Pledge, Purpose, Reply, Wording }
+import ./fates { Transfer }
 import ./samples { gift }
-import ./settlement { settle }
+import ./settlement { Account, settle }
 
 // The roof is 300 short, and the ramp 50. Ann and Cy gave for the kitchen, which is canceled.
 fn short_parish() -> Books {
@@ -131,4 +133,101 @@ test "canceled work is never short, even if the finished report shows a shortfal
   books.bills.push(Bill { purpose: "kitchen", amount: 80, paid: books.finished })
   expect settle(books, []).purposes[2].shortfall == 80
   expect final_parts(books, [ann("A3", :top_up("kitchen"))]) == (0, 600)
+}
+
+// The purpose that a drawn gift tops up in one account, if any.
+fn topped_up(gift: Gift, account: Account, replies: [Reply]) -> Text? {
+  covering = replies.filter(reply => {
+    gift.donor == some(reply.donor) and (reply.gift is none or reply.gift == some(gift.id))
+  })
+
+  is_final = account is :final and covering.any(reply => reply.is_final)
+  for reply in covering {
+    if reply.is_final == is_final and reply.choice is :top_up(to) { return to }
+  }
+
+  none
+}
+
+// Does what the treasurer used to. It enters one donor's replies with a refund for each top-up,
+// looks up the shortfalls, and divides those refunds by hand.
+fn expect_as_by_hand(books: Books, account: Account, replies: [Reply]) {
+  settled = settle(books, replies)
+  is_final = account is :final
+  for donor, own in replies.group_by(reply => reply.donor) {
+    var instead = copy own
+    for gift in books.gifts {
+      if topped_up(gift, account, own) is none { continue }
+      instead.retain(reply => reply.gift != some(gift.id) or reply.is_final != is_final)
+      instead.push(Reply { donor, choice: :refund, gift: gift.id, is_final })
+    }
+
+    refunded = settle(books, instead)
+    var short = Map.of(refunded.purposes, each => {
+      (each.purpose.name, if each.purpose.plan is :canceled { Money(0) } else { each.shortfall })
+    })
+
+    for at, gift in books.gifts {
+      if gift.donor != some(donor) { continue }
+      var expected = copy refunded.gifts[at].fate_in(account)
+      if topped_up(gift, account, own) is some(to) and min(expected.returned, short[to]) > 0 {
+        amount = min(expected.returned, short[to])
+        short[to] -= amount
+        expected.returned -= amount
+        expected.transfer = Transfer { amount, to, allowed_by: :donor }
+      }
+
+      expect settled.gifts[at].fate_in(account) == expected
+    }
+  }
+}
+
+test "top-ups match the shortfalls in the report, before finishing" (drawn: DrawnToppedUp) {
+  ordinary = drawn.replies().filter(reply => not reply.is_final)
+  expect_as_by_hand(drawn.appeal.closed.books(), :first, ordinary)
+}
+
+test "top-ups match the shortfalls in the finished report" (drawn: DrawnToppedUp) {
+  expect_as_by_hand(drawn.appeal.books(), :final, drawn.replies())
+}
+
+test "with top-ups, a donor gets the same as the first to reply and as the last" (
+  drawn: DrawnToppedUp,
+) {
+  books = drawn.appeal.books()
+  replies = drawn.replies()
+  for at, gift in books.gifts {
+    own = replies.filter(reply => gift.donor == some(reply.donor))
+    last = replies.filter(reply => not own.has(reply)) + own.reversed()
+    expect settle(books, own).gifts[at] == settle(books, last).gifts[at]
+  }
+}
+
+test "later entries and finishing change no top-up in the first account" (drawn: DrawnToppedUp) {
+  open = drawn.appeal.closed.open_books()
+  early = drawn.replies().filter(reply => {
+    not reply.is_final and open.gifts.any(gift => {
+      gift.donor == some(reply.donor) and (reply.gift is none or reply.gift == some(gift.id))
+    })
+  })
+
+  finished = settle(drawn.appeal.books(), drawn.replies())
+  for before in settle(open, early).gifts {
+    expect finished.gifts.any(after => after.gift == before.gift and after.fate == before.fate)
+  }
+}
+
+test "one donor's top-ups add to no surplus, and let no pledge off" (drawn: DrawnToppedUp) {
+  books = drawn.appeal.closed.books()
+  ordinary = drawn.replies().filter(reply => not reply.is_final)
+  for _, own in ordinary.group_by(reply => reply.donor) {
+    refunds = own.map(reply => {
+      if reply.choice is :top_up(_) { Reply { ..reply, choice: :refund } } else { reply }
+    })
+
+    before = settle(books, refunds)
+    after = settle(books, own)
+    expect after.purposes.sum(each => each.surplus) == before.purposes.sum(each => each.surplus)
+    expect after.pledges == before.pledges
+  }
 }
