@@ -200,11 +200,31 @@ pub fn DrawnFinished.unfinished(self) -> Settlement {
 pub data DrawnTopUp { gift: Eight, purpose: Three, is_final: Bool }
 
 // A finished appeal with top-ups, each of which replaces its account's replies that name its gift.
-pub data DrawnToppedUp { appeal: DrawnFinished, top_ups: [DrawnTopUp; 8] }
+pub data DrawnToppedUp { drawn: DrawnFinished, top_ups: [DrawnTopUp; 8], is_as_drawn: Bool }
+
+// Few appeals have both a shortfall and a donor with several unused gifts, so half are given them.
+pub fn DrawnToppedUp.appeal(self) -> DrawnFinished {
+  var finished = @drawn
+  if @is_as_drawn { return finished }
+
+  edit appeal = finished.closed.appeal
+  appeal.to_finish = [some(100), appeal.to_finish[1], none]
+  appeal.wordings[1] = DrawnWording { ..appeal.wordings[1], names: [false; 3], first: 2 }
+  appeal.wordings[2] = DrawnWording { ..appeal.wordings[1], moves_to: none }
+  appeal.wordings[1].moves_to = :roof
+  for at in 0..3 {
+    appeal.gifts[at] = DrawnGift { ..appeal.gifts[at], wording: 2, donor: 0 }
+    appeal.gifts[at].cents = 40 + appeal.gifts[at].cents / 2
+  }
+
+  finished.closed.later_gifts[0] = (DrawnGift { ..appeal.gifts[0], cents: 200 }, 4)
+  finished.closed.later_bills[0] = (DrawnBill { cents: 200, purpose: 0, day: none }, 0)
+  finished
+}
 
 pub fn DrawnToppedUp.replies(self) -> List<Reply> {
-  books = @appeal.books()
-  var replies = @appeal.replies()
+  books = @appeal().books()
+  var replies = @appeal().replies()
   for DrawnTopUp { gift: at, purpose, is_final } in @top_ups {
     gift = books.gifts.get(at) else continue
     donor = gift.donor else continue

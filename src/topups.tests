@@ -184,17 +184,17 @@ fn expect_as_by_hand(books: Books, account: Account, replies: [Reply]) {
 
 test "top-ups match the shortfalls in the report, before finishing" (drawn: DrawnToppedUp) {
   ordinary = drawn.replies().filter(reply => not reply.is_final)
-  expect_as_by_hand(drawn.appeal.closed.books(), :first, ordinary)
+  expect_as_by_hand(drawn.appeal().closed.books(), :first, ordinary)
 }
 
 test "top-ups match the shortfalls in the finished report" (drawn: DrawnToppedUp) {
-  expect_as_by_hand(drawn.appeal.books(), :final, drawn.replies())
+  expect_as_by_hand(drawn.appeal().books(), :final, drawn.replies())
 }
 
 test "with top-ups, a donor gets the same as the first to reply and as the last" (
   drawn: DrawnToppedUp,
 ) {
-  books = drawn.appeal.books()
+  books = drawn.appeal().books()
   replies = drawn.replies()
   for at, gift in books.gifts {
     own = replies.filter(reply => gift.donor == some(reply.donor))
@@ -204,21 +204,21 @@ test "with top-ups, a donor gets the same as the first to reply and as the last"
 }
 
 test "later entries and finishing change no top-up in the first account" (drawn: DrawnToppedUp) {
-  open = drawn.appeal.closed.open_books()
+  open = drawn.appeal().closed.open_books()
   early = drawn.replies().filter(reply => {
     not reply.is_final and open.gifts.any(gift => {
       gift.donor == some(reply.donor) and (reply.gift is none or reply.gift == some(gift.id))
     })
   })
 
-  finished = settle(drawn.appeal.books(), drawn.replies())
+  finished = settle(drawn.appeal().books(), drawn.replies())
   for before in settle(open, early).gifts {
     expect finished.gifts.any(after => after.gift == before.gift and after.fate == before.fate)
   }
 }
 
 test "one donor's top-ups add to no surplus, and let no pledge off" (drawn: DrawnToppedUp) {
-  books = drawn.appeal.closed.books()
+  books = drawn.appeal().closed.books()
   ordinary = drawn.replies().filter(reply => not reply.is_final)
   for _, own in ordinary.group_by(reply => reply.donor) {
     refunds = own.map(reply => {
