@@ -23,6 +23,8 @@ pub fn Budget.at_closing(books: Books, used: Usage) -> Budget {
 // `moved` has the total that's transferred to each purpose. Canceled work and funds need nothing,
 // so they're never short.
 pub fn Budget.shortfalls(self, moved: [Money]) -> List<Money> {
+  claim result.size == @needs.size and every at, need in @needs { result[at] <= need }
+
   covered = sharing.coverage(@needs, @offers + moved_offers(moved))
   List.filled_by(@needs.size, at => @needs[at] - covered[at])
 }

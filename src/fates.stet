@@ -21,6 +21,10 @@ pub fn Fate.transferred(self) -> Money { @transfer?.amount else 0 }
 pub fn Fate.waiting(self) -> Money { @wait?.amount else 0 }
 pub fn Fate.total(self) -> Money { @returned + @transferred() + @waiting() }
 
+pub spec fn Fate.moved_by_wording(self) -> Transfer? {
+  if @transfer?.allowed_by == some(:wording) { @transfer } else { none }
+}
+
 // `short` is the most that a top-up may move.
 pub fn decide(books: Books, gift: Gift, unused: Money, answer: Answer, short: Money = 0) -> Fate {
   claim result.returned + result.transferred() + result.waiting() == unused

@@ -22,6 +22,7 @@ part proofs/finishing
 pub fn finish(books: Books, first: Settlement, replies: [Reply]) -> Settlement {
   proved require are_sound(books) and every reply in replies { is_sound(reply, books) }
   proved require every each in first.gifts { adds_up(each) }
+  proved require first.purposes.map(each => each.purpose) == books.purposes
   claim is_ending_of(first, result, books, replies)
 
   // Replies reach a gift only through `final_fates`.
@@ -49,7 +50,7 @@ pub fn finish(books: Books, first: Settlement, replies: [Reply]) -> Settlement {
   })
 
   prove every at, each in gifts { is_finally_decided(first.gifts[at], each, books, replies) } by {
-    follows_the_replies(books, first.gifts[at], each, taken[at], 0, replies)
+    follows_the_replies(books, first.gifts[at], each, taken[at], replies)
   }
 
   spent = spent_offers(offers, taken)
@@ -120,13 +121,34 @@ pub fn final_fates(
   taken: [Money],
   replies: [Reply],
 ) -> List<Fate> {
-  budget = Budget.new(final_needs(books, first), spent_offers(final_offers(books, first), taken))
-  standing = FinalReplies.of(replies)
-  drafts = List.filled_by(first.gifts.size, at => {
-    final_draft(books, first.gifts[at], taken[at], standing)
-  })
+  proved require first.purposes.map(each => each.purpose) == books.purposes
+  claim result.size == first.gifts.size and every at, fate in result {
+    at < taken.size
+      and final_draft(books, first.gifts[at], taken[at], FinalReplies.of(replies)) returns _
+      and {
+        draft = final_draft(books, first.gifts[at], taken[at], FinalReplies.of(replies))
+        fates.decide(books, draft.gift, draft.unused, draft.answer, fate.transferred()) returns _
+          and fate
+            == fates.decide(books, draft.gift, draft.unused, draft.answer, fate.transferred())
+      }
+  }
 
-  topups.decide_all(books, budget, drafts)
+  drafts = final_drafts(books, first, taken, replies)
+  topups.decide_all(books, final_budget(books, first, taken), drafts)
+}
+
+pub fn final_budget(books: Books, first: Settlement, taken: [Money]) -> Budget {
+  Budget.new(final_needs(books, first), spent_offers(final_offers(books, first), taken))
+}
+
+pub fn final_drafts(
+  books: Books,
+  first: Settlement,
+  taken: [Money],
+  replies: [Reply],
+) -> List<Draft> {
+  standing = FinalReplies.of(replies)
+  List.filled_by(first.gifts.size, at => final_draft(books, first.gifts[at], taken[at], standing))
 }
 
 pub fn final_draft(

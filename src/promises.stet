@@ -1,14 +1,15 @@
 // What's promised to donors. These are proved of `settle`, and never run.
-import ./answers { FinalReplies, answer_about, is_answer, ordinary_of, speaks_for }
+import ./answers { answer_about, is_answer, ordinary_of, speaks_for }
 import ./books { Books, Gift, Reply }
 import ./charges { bills_payable, may_pay, names, purposes_payable }
 import ./closing { as_closed, is_later, is_set_aside }
 import ./consent { has_final_reply }
 import ./fairness { one_payer_fits }
 import ./fates { Fate }
-import ./finishing { final_needs, final_offers, finish, final_draft }
+import ./finishing { final_needs, final_offers, finish }
 import ./money { Money }
-import ./settlement { GiftOutcome, first_account, settle }
+import ./proofs/independence { has_own_replies, same_final_fate, same_first_fate, start_alike }
+import ./settlement { GiftOutcome, first_account, first_fates, settle }
 import ./sharing
 import ./subsets { Subset, total_of_picked }
 import ./transfers { TransferMade }
@@ -31,11 +32,19 @@ pub proof fn only_own_replies_matter(early: Snapshot, late: Snapshot) {
     first == second
   }
 
-  prove answer_about(early.gift(), ordinary_of(early.replies))
-    == answer_about(early.gift(), ordinary_of(late.replies))
-
   is_decided(early.books, early.replies, early.at)
   is_decided(late.books, late.replies, late.at)
+  kept = as_closed(early.books)
+  if first_account(early.books, early.replies) returns _
+      and place_of(early.gift(), early.books) is some(place) {
+    same_first_fate(
+      kept,
+      usage.work_out(kept),
+      ordinary_of(early.replies),
+      ordinary_of(late.replies),
+      place,
+    )
+  }
 }
 
 // Whatever waits for a donor's reply is all refunded when they ask for it, whatever later gifts and
@@ -86,17 +95,11 @@ pub proof fn only_own_replies_matter_finally(
   }
 
   if first_account(books, early) returns one and first_account(books, late) returns two {
-    same_answer(books.gifts[at], ordinary_of(early), ordinary_of(late))
-    is_decided(books, early, at)
-    is_decided(books, late, at)
-    prove one.gifts[at] == two.gifts[at]
-
-    // Replies change nothing that the final account starts from.
+    // Other donors' replies change nothing that the final account starts from, for this donor.
     prove every other in 0..books.gifts.size {
-      one.gifts[other].reserved == two.gifts[other].reserved
+      start_alike(books.gifts[at].donor, one.gifts[other], two.gifts[other])
     } by {
-      is_decided(books, early, other)
-      is_decided(books, late, other)
+      first_outcomes_are_alike(books, early, late, books.gifts[at], other)
     }
 
     prove one.purposes.size == books.purposes.size and two.purposes.size == books.purposes.size
@@ -114,7 +117,7 @@ pub proof fn only_own_replies_matter_finally(
       prove needs == needs_too
       prove offers == offers_too
       if sharing.share(needs, offers) returns taken {
-        same_final_draft(books, one.gifts[at], taken[at], early, late)
+        same_final_fate(books, one, two, taken, early, late, at)
         prove before.gifts[at] == after.gifts[at]
       }
     }
@@ -233,31 +236,36 @@ pub proof fn canceled_work_gets_nothing(books: Books, replies: [Reply], wording:
   }
 }
 
-proof fn same_answer(gift: Gift, early: [Reply], late: [Reply]) {
-  require has_own_replies(gift, early, late), has_own_replies(gift, late, early)
-  claim answer_about(gift, early) == answer_about(gift, late)
-}
-
-proof fn same_final_draft(
+proof fn first_outcomes_are_alike(
   books: Books,
-  first: GiftOutcome,
-  taken: Money,
   early: [Reply],
   late: [Reply],
+  gift: Gift,
+  at: Size,
 ) {
-  require has_own_replies(first.gift, early, late), has_own_replies(first.gift, late, early)
-  claim if final_draft(books, first, taken, FinalReplies.of(early)) returns before
-      and final_draft(books, first, taken, FinalReplies.of(late)) returns after {
-    before == after
+  require at < books.gifts.size,
+    has_own_replies(gift, early, late),
+    has_own_replies(gift, late, early)
+  claim if first_account(books, early) returns one and first_account(books, late) returns two {
+    start_alike(gift.donor, one.gifts[at], two.gifts[at])
   }
 
-  same_answer(first.gift, FinalReplies.of(early).final, FinalReplies.of(late).final)
-  same_answer(first.gift, FinalReplies.of(early).ordinary, FinalReplies.of(late).ordinary)
-  same_answer(
-    first.gift,
-    FinalReplies.of(early).for_later_gifts,
-    FinalReplies.of(late).for_later_gifts,
-  )
+  is_decided(books, early, at)
+  is_decided(books, late, at)
+  kept = as_closed(books)
+  if first_account(books, early) returns _
+      and books.gifts[at].donor == gift.donor
+      and place_of(books.gifts[at], books) is some(place) {
+    prove kept.gifts[place] == books.gifts[at]
+    same_ordinary_replies(books.gifts[at], early, late)
+    same_ordinary_replies(books.gifts[at], late, early)
+    same_first_fate(kept, usage.work_out(kept), ordinary_of(early), ordinary_of(late), place)
+  }
+}
+
+proof fn same_ordinary_replies(gift: Gift, replies: [Reply], others: [Reply]) {
+  require has_own_replies(gift, replies, others)
+  claim has_own_replies(gift, ordinary_of(replies), ordinary_of(others))
 }
 
 // A gift is either set aside, or has the same place among the outcomes that count as it has in the
@@ -273,7 +281,7 @@ proof fn is_counted(books: Books, replies: [Reply], at: Size) {
   }
 }
 
-// A gift's outcome follows from the books as they were closed, and from its donor's answer.
+// A gift's outcome follows from the books as they were closed, and from the ordinary replies.
 proof fn is_decided(books: Books, replies: [Reply], at: Size) {
   require at < books.gifts.size
 
@@ -285,8 +293,7 @@ proof fn is_decided(books: Books, replies: [Reply], at: Size) {
         part = usage.work_out(kept).gifts[place]
         outcome.spent == part.spent
           and outcome.reserved == part.reserved
-          and outcome.fate
-            == fates.decide(kept, gift, part.unused, answer_about(gift, ordinary_of(replies)))
+          and outcome.fate == first_fates(kept, usage.work_out(kept), ordinary_of(replies))[place]
       }
       none => is_set_aside(outcome)
     }
@@ -309,13 +316,6 @@ spec fn place_of(gift: Gift, books: Books) -> Int? { as_closed(books).gifts.find
 // Both are of one gift, in books that differ only in what came after they were closed.
 spec fn is_same_gift(early: Snapshot, late: Snapshot) -> Bool {
   early.gift() == late.gift() and as_closed(early.books) == as_closed(late.books)
-}
-
-// Whether `replies` has every one of `others` that came from the gift's donor.
-spec fn has_own_replies(gift: Gift, replies: [Reply], others: [Reply]) -> Bool {
-  every reply in others {
-    if gift.donor == some(reply.donor) { replies.has(reply) }
-  }
 }
 
 spec fn asks_for_refund(gift: Gift, replies: [Reply]) -> Bool {

@@ -16,7 +16,7 @@ import ./payments { is_paid_in_turn }
 import ./proofs/decisions { decides_rightly }
 import ./soundness { are_sound, billed_cents, has_unique_names, is_sound }
 import ./topups { Draft }
-import ./usage { Usage }
+import ./usage { Usage, has_needs_of }
 
 // Each list is in the order of the books. Once the appeal is finished, they cover both accounts.
 pub data Settlement {
@@ -231,9 +231,14 @@ pub fn first_account(books: Books, replies: [Reply]) -> Settlement fails Mistake
     is_rightly_decided(first_decision(outcome), books, ordinary)
   } by {
     spec answer = answers.answer_about(outcome.gift, ordinary)
-    prove outcome.fate
-      == fates.decide(books, outcome.gift, used.gifts[at].unused, answer.after_using(0))
-    decides_rightly(books, outcome.gift, used.gifts[at].unused, answer, ordinary, 0)
+    prove outcome.fate == fates.decide(
+      books,
+      outcome.gift,
+      used.gifts[at].unused,
+      answer.after_using(0),
+      outcome.fate.transferred(),
+    )
+    decides_rightly(books, outcome.gift, used.gifts[at].unused, answer, ordinary, 0, outcome.fate)
   }
 
   funded = funding.work_out(counted, used, gifts.filter_map(outcome => outcome.fate.transfer))
@@ -257,6 +262,21 @@ pub fn first_account(books: Books, replies: [Reply]) -> Settlement fails Mistake
 
 // What becomes of each gift's unused part, in the books as they were closed.
 pub fn first_fates(books: Books, used: Usage, replies: [Reply]) -> List<Fate> {
+  proved require has_needs_of(used, books)
+  claim result.size == books.gifts.size and every at, gift in books.gifts {
+    answer = answers.answer_about(gift, replies)
+    at < used.gifts.size
+      and fates.decide(
+        books,
+        gift,
+        used.gifts[at].unused,
+        answer,
+        result[at].transferred(),
+      ) returns _
+      and result[at]
+        == fates.decide(books, gift, used.gifts[at].unused, answer, result[at].transferred())
+  }
+
   topups.decide_all(books, Budget.at_closing(books, used), first_drafts(books, used, replies))
 }
 

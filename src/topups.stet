@@ -8,6 +8,8 @@ import ./budget { Budget }
 import ./fates { Authority, Fate }
 import ./money { Money }
 
+part proofs/topups
+
 // One gift's unused part, in the account that's being decided.
 pub data Draft {
   gift: Gift,
@@ -23,15 +25,47 @@ pub fn Draft.new(books: Books, gift: Gift, unused: Money, answer: Answer) -> Dra
 
 // Returns each draft's fate, once the top-ups have moved what's short.
 pub fn decide_all(books: Books, budget: Budget, drafts: [Draft]) -> List<Fate> {
+  claim result.size == drafts.size and totals_moved(books, drafts, :wording) returns _
+  claim every at, draft in drafts {
+    by_all = totals_moved(books, drafts, :wording)
+    decide(books, budget, by_all, own_drafts(draft, drafts), draft) returns _
+      and result[at] == decide(books, budget, by_all, own_drafts(draft, drafts), draft)
+  }
+
+  claim if has_no_canceled_needs(budget, books) {
+    every at, draft in drafts {
+      fates.decide(
+        books,
+        draft.gift,
+        draft.unused,
+        draft.answer,
+        result[at].transferred(),
+      ) returns _
+        and result[at]
+          == fates.decide(books, draft.gift, draft.unused, draft.answer, result[at].transferred())
+    }
+  }
+
   by_wordings = totals_moved(books, drafts, :wording)
-  drafts_by_donor = drafts.group_by(draft => draft.gift.donor)
-  drafts.map(draft => {
-    :chose(:top_up(to)) = draft.answer else return draft.fate
-    own = drafts_by_donor[draft.gift.donor]
+  by_donor = drafts.group_by(draft => draft.gift.donor)
+  drafts.map(draft => decide(books, budget, by_wordings, by_donor[draft.gift.donor], draft))
+}
+
+// `own` has the drafts of all of this donor's gifts.
+fn decide(books: Books, budget: Budget, by_wordings: [Money], own: [Draft], draft: Draft) -> Fate {
+  claim if has_no_canceled_needs(budget, books) {
+    fates.decide(books, draft.gift, draft.unused, draft.answer, result.transferred()) returns _
+      and result
+        == fates.decide(books, draft.gift, draft.unused, draft.answer, result.transferred())
+  }
+
+  var left: Money = 0
+  if draft.answer is :chose(:top_up(to)) {
     short = shortfall(books, budget, by_wordings, own, to)
     left = short - min(short, offered_before(draft, own))
-    fates.decide(books, draft.gift, draft.unused, draft.answer, left)
-  })
+  }
+
+  fates.decide(books, draft.gift, draft.unused, draft.answer, left)
 }
 
 // How short a purpose is, for the donor whose drafts are `own`.
@@ -50,6 +84,10 @@ fn offered_before(draft: Draft, own: [Draft]) -> Money {
 
 // What the drafts' gifts move to each purpose on that authority, in either account.
 fn totals_moved(books: Books, drafts: [Draft], authority: Authority) -> List<Money> {
+  claim result.size == books.purposes.size and every at, purpose in books.purposes {
+    result[at].units == drafts.sum(draft => draft.cents_by(authority, purpose.name))
+  }
+
   books.purposes.map(purpose => drafts.sum(draft => {
     moved_to(purpose.name, draft.earlier, authority) + moved_to(purpose.name, draft.fate, authority)
   }))

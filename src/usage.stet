@@ -19,6 +19,12 @@ pub spec fn Usage.spent(self) -> [Money] { @gifts.map(part => part.spent) }
 pub spec fn Usage.reserved(self) -> [Money] { @gifts.map(part => part.reserved) }
 pub spec fn Usage.needs(self) -> [Int] { @purposes.map(purpose => purpose.needed.units) }
 
+pub spec fn has_needs_of(used: Usage, books: Books) -> Bool {
+  used.purposes.size == books.purposes.size and every at, part in used.purposes {
+    part.needed.units == need_of(books.purposes[at], part.spent_from_gifts)
+  }
+}
+
 // The books have to have passed `mistakes.check`.
 pub fn work_out(books: Books) -> Usage {
   claim result.gifts.size == books.gifts.size

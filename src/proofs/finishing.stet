@@ -6,14 +6,19 @@ proof fn follows_the_replies(
   first: GiftOutcome,
   last: GiftOutcome,
   taken: Money,
-  short: Money,
   replies: [Reply],
 ) {
   require are_sound(books), adds_up(first), every reply in replies { is_sound(reply, books) }
   require taken <= carried(books, first)
   require last.spent == first.spent + taken
   claim if final_draft(books, first, taken, FinalReplies.of(replies)) returns draft
-      and fates.decide(books, draft.gift, draft.unused, draft.answer, short) returns fate
+      and fates.decide(
+        books,
+        draft.gift,
+        draft.unused,
+        draft.answer,
+        last.final_fate.transferred(),
+      ) returns fate
       and last.final_fate == fate {
     is_finally_decided(first, last, books, replies)
   }
@@ -37,6 +42,6 @@ proof fn follows_the_replies(
     answer = answers.answer_about(gift, heard)
     unused: Money = carried(books, first) - taken
     prove draft.answer == answer.after_using(limit_used)
-    decides_rightly(books, gift, unused, answer, heard, limit_used)
+    decides_rightly(books, gift, unused, answer, heard, limit_used, last.final_fate)
   }
 }
