@@ -58,6 +58,16 @@ pub spec fn is_rightly_decided(decision: Decision, books: Books, replies: [Reply
     and choice_is_followed(decision, books, replies)
 }
 
+// Up to `short` cents have moved on the donor's word, out of what would otherwise be `refunded`.
+// The rest of that is returned. If the wording moves the money, there was no refund to take them
+// from.
+pub spec fn is_topped_up(fate: Fate, refunded: Fate, short: Int) -> Bool {
+  cents = min(refunded.returned.units, short)
+  fate.returned.units == refunded.returned.units - cents
+    and fate.transferred().units == refunded.transferred().units + cents
+    and fate.wait == refunded.wait
+}
+
 // Money moves only where the wording says, or where every reply that speaks for the gift says. It
 // never moves to canceled work.
 spec fn transfer_is_permitted(decision: Decision, books: Books, replies: [Reply]) -> Bool {
@@ -97,7 +107,7 @@ spec fn choice_is_followed(decision: Decision, books: Books, replies: [Reply]) -
           to,
           books,
         )
-        // All that doesn't move is returned, even if the work is canceled.
+        // The rest is returned, even if the work is canceled. shortfalls.stet says what moves.
         :top_up(to) => is_divided(decision, decision.fate.transferred().units, to, books)
       }
     }

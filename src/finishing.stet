@@ -7,7 +7,7 @@ import ./closing
 import ./consent { has_final_reply, heard_finally }
 import ./ending { carried_cents, final_spending, is_ending_of, is_finally_decided, needed_cents }
 import ./fates { Fate }
-import ./funding { PledgeOutcome, PurposeOutcome }
+import ./funding { PledgeOutcome, PurposeOutcome, has_shortfalls }
 import ./money { Money }
 import ./proofs/decisions { decides_rightly }
 import ./settlement { GiftOutcome, Settlement }
@@ -34,6 +34,10 @@ pub fn finish(books: Books, first: Settlement, replies: [Reply]) -> Settlement {
     outcome.spent == first.gifts[at].spent + shares[at]
       and outcome.final_fate == final_fates(books, first, shares, replies)[at]
   }
+
+  // The report and the top-ups have one budget.
+  claim final_budget(books, first, shares) returns _
+    and has_shortfalls(result.purposes, final_budget(books, first, shares))
 
   // The sharing sees no reply and no transfer, so nobody's reply can change another's refund.
   needs = final_needs(books, first)
@@ -71,6 +75,7 @@ pub fn finish(books: Books, first: Settlement, replies: [Reply]) -> Settlement {
     is_finished: true,
   }
 
+  prove last.purposes.map(each => each.transferred_in) == funding.totals_moved(books, transfers)
   prove final_spending(first, last, books) == sharing.described(needs, offers, taken)
   last
 }

@@ -7,7 +7,7 @@ import ./fates { Transfer }
 import ./money { Money }
 import ./sharing { Offer }
 import ./soundness { has_unique_names }
-import ./usage { Usage }
+import ./usage { Usage, has_needs_of }
 
 // Both lists are in the order of the books.
 pub data Funding { pledges: List<PledgeOutcome>, purposes: List<PurposeOutcome> }
@@ -30,6 +30,19 @@ pub spec fn cents_moved_to(purpose: Str, transfers: [Transfer]) -> Int {
   transfers.filter(transfer => transfer.to == purpose).sum(transfer => transfer.amount.units)
 }
 
+// Work that's going ahead shows the budget's shortfall, given the transfers that are shown.
+pub spec fn has_shortfalls(purposes: [PurposeOutcome], budget: Budget) -> Bool {
+  moved = purposes.map(each => each.transferred_in)
+  budget.needs.size == purposes.size
+    and budget.shortfalls(moved) returns _
+    and every at, each in purposes { budget.shortfalls(moved)[at].units == short_cents(each) }
+}
+
+// Canceled work is never short, whatever falls on the parish.
+pub spec fn short_cents(outcome: PurposeOutcome) -> Int {
+  if outcome.purpose.plan is :going_ahead(_) { outcome.shortfall.units } else { 0 }
+}
+
 pub fn work_out(books: Books, used: Usage, transfers: [Transfer]) -> Funding {
   claim result.pledges.size == books.pledges.size
   claim every at, outcome in result.pledges {
@@ -42,6 +55,11 @@ pub fn work_out(books: Books, used: Usage, transfers: [Transfer]) -> Funding {
       and at < used.purposes.size
       and outcome.spent_from_gifts == used.purposes[at].spent_from_gifts
       and outcome.transferred_in.units == cents_moved_to(outcome.purpose.name, transfers)
+  }
+
+  claim if has_needs_of(used, books) {
+    Budget.at_closing(books, used) returns _
+      and has_shortfalls(result.purposes, Budget.at_closing(books, used))
   }
 
   claim if has_unique_names(books) {
@@ -81,6 +99,7 @@ pub fn work_out(books: Books, used: Usage, transfers: [Transfer]) -> Funding {
     }
   })
 
+  prove purposes.map(each => each.transferred_in) == moved
   Funding { pledges, purposes }
 }
 

@@ -95,7 +95,8 @@ pub proof fn only_own_replies_matter_finally(
   }
 
   if first_account(books, early) returns one and first_account(books, late) returns two {
-    // Other donors' replies change nothing that the final account starts from, for this donor.
+    same_ordinary_replies(books.gifts[at], early, late)
+    same_ordinary_replies(books.gifts[at], late, early)
     prove every other in 0..books.gifts.size {
       start_alike(books.gifts[at].donor, one.gifts[other], two.gifts[other])
     } by {
@@ -236,7 +237,8 @@ pub proof fn canceled_work_gets_nothing(books: Books, replies: [Reply], wording:
   }
 }
 
-proof fn first_outcomes_are_alike(
+// Other donors' replies change nothing that the final account starts from, for this gift's donor.
+pub proof fn first_outcomes_are_alike(
   books: Books,
   early: [Reply],
   late: [Reply],
@@ -244,8 +246,8 @@ proof fn first_outcomes_are_alike(
   at: Size,
 ) {
   require at < books.gifts.size,
-    has_own_replies(gift, early, late),
-    has_own_replies(gift, late, early)
+    has_own_replies(gift, ordinary_of(early), ordinary_of(late)),
+    has_own_replies(gift, ordinary_of(late), ordinary_of(early))
   claim if first_account(books, early) returns one and first_account(books, late) returns two {
     start_alike(gift.donor, one.gifts[at], two.gifts[at])
   }
@@ -257,8 +259,6 @@ proof fn first_outcomes_are_alike(
       and books.gifts[at].donor == gift.donor
       and place_of(books.gifts[at], books) is some(place) {
     prove kept.gifts[place] == books.gifts[at]
-    same_ordinary_replies(books.gifts[at], early, late)
-    same_ordinary_replies(books.gifts[at], late, early)
     same_first_fate(kept, usage.work_out(kept), ordinary_of(early), ordinary_of(late), place)
   }
 }

@@ -9,7 +9,7 @@ import ./ending { is_ending_of }
 import ./fairness { Sharing }
 import ./fates { Fate }
 import ./finishing
-import ./funding { PledgeOutcome, PurposeOutcome, cents_moved_to }
+import ./funding { PledgeOutcome, PurposeOutcome, cents_moved_to, has_shortfalls }
 import ./mistakes { Mistake }
 import ./money { Money }
 import ./payments { is_paid_in_turn }
@@ -210,6 +210,14 @@ pub fn first_account(books: Books, replies: [Reply]) -> Settlement fails Mistake
   claim if succeeds {
     result.purposes.map(each => each.spent_from_gifts)
       == usage.work_out(kept).purposes.map(each => each.spent_from_gifts)
+  }
+
+  claim if succeeds { has_unique_names(kept) }
+
+  // Rule 10 is in shortfalls.stet, and rests on the report and the top-ups having one budget.
+  claim if succeeds {
+    Budget.at_closing(kept, usage.work_out(kept)) returns _
+      and has_shortfalls(result.purposes, Budget.at_closing(kept, usage.work_out(kept)))
   }
 
   mistakes.check(books, replies)

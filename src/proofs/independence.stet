@@ -7,6 +7,7 @@ import ../finishing {
 }
 import ../money { Money }
 import ../settlement { GiftOutcome, Settlement, first_drafts, first_fates }
+import ../soundness { has_unique_names }
 import ../topups { look_alike, others_are_ignored }
 import ../usage { Usage, has_needs_of }
 
@@ -44,6 +45,25 @@ pub proof fn same_first_fate(books: Books, used: Usage, early: [Reply], late: [R
     }
 
     others_are_ignored(books, budget, one, two, at)
+  }
+}
+
+pub proof fn same_start(books: Books, one: Settlement, two: Settlement, donor: Text?) {
+  require one.gifts.size == two.gifts.size, one.purposes.size == two.purposes.size
+  require every at in 0..one.gifts.size { start_alike(donor, one.gifts[at], two.gifts[at]) }
+  require every at, each in one.purposes {
+    each.purpose == two.purposes[at].purpose
+      and each.spent_from_gifts == two.purposes[at].spent_from_gifts
+  }
+
+  claim if final_needs(books, one) returns needs and final_needs(books, two) returns needs_too {
+    needs == needs_too
+  }
+
+  claim if has_unique_names(books)
+      and final_offers(books, one) returns offers
+      and final_offers(books, two) returns offers_too {
+    offers == offers_too
   }
 }
 

@@ -65,3 +65,108 @@ pub proof fn others_are_ignored(
     prove one == two
   }
 }
+
+// `moved` has what the wordings and this donor move to each purpose, and nothing else.
+pub spec fn counts_for(donor: Text?, moved: [Money], books: Books, drafts: [Draft]) -> Bool {
+  moved.size == books.purposes.size and every at, purpose in books.purposes {
+    moved[at].units == drafts.sum(draft => draft.cents_for(donor, purpose.name))
+  }
+}
+
+pub spec fn Draft.cents_for(self, donor: Text?, purpose: Str) -> Int {
+  @cents_by(:wording, purpose) + if @gift.donor == donor { @cents_by(:donor, purpose) } else { 0 }
+}
+
+// What the same donor's earlier gifts offer, by the same answer.
+pub spec fn cents_ahead(at: Int, drafts: [Draft]) -> Int {
+  if not (0 <= at < drafts.size) { return 0 }
+  drafts[..at].sum(each => {
+    if each.gift.donor == drafts[at].gift.donor and each.answer == drafts[at].answer {
+      each.fate.returned.units
+    } else {
+      0
+    }
+  })
+}
+
+pub proof fn moves_what_is_short(
+  books: Books,
+  budget: Budget,
+  drafts: [Draft],
+  at: Size,
+  place: Size,
+  moved: [Money],
+) {
+  require at < drafts.size, place < books.purposes.size, drafts.all_distinct(draft => draft.gift.id)
+  require has_unique_names(books), has_no_canceled_needs(budget, books)
+  require drafts[at].answer is :chose(:top_up(to)) and to == books.purposes[place].name
+  require counts_for(drafts[at].gift.donor, moved, books, drafts)
+  claim if decide_all(books, budget, drafts) returns decided
+      and budget.shortfalls(moved) returns short
+      and fates.decide(
+        books,
+        drafts[at].gift,
+        drafts[at].unused,
+        drafts[at].answer,
+      ) returns refunded {
+    is_topped_up(decided[at], refunded, max(short[place].units - cents_ahead(at, drafts), 0))
+  }
+
+  draft = drafts[at]
+  own = own_drafts(draft, drafts)
+  offers_are_ahead(drafts, at)
+  if totals_moved(books, drafts, :wording) returns by_wordings {
+    same_shortfall(books, budget, drafts, draft, place, moved, by_wordings)
+  }
+}
+
+proof fn same_shortfall(
+  books: Books,
+  budget: Budget,
+  drafts: [Draft],
+  draft: Draft,
+  place: Size,
+  moved: [Money],
+  by_wordings: [Money],
+) {
+  require place < books.purposes.size, has_unique_names(books), has_no_canceled_needs(budget, books)
+  require counts_for(draft.gift.donor, moved, books, drafts)
+  require by_wordings == totals_moved(books, drafts, :wording)
+  claim if shortfall(
+    books,
+    budget,
+    by_wordings,
+    own_drafts(draft, drafts),
+    books.purposes[place].name,
+  ) returns short and budget.shortfalls(moved) returns all {
+    short == all[place]
+  }
+
+  if totals_moved(books, own_drafts(draft, drafts), :donor) returns by_donor {
+    prove every at, purpose in books.purposes {
+      moved[at].units == by_wordings[at].units + by_donor[at].units
+    } by {
+      counted_in_two(draft, drafts, purpose.name)
+    }
+  }
+}
+
+proof fn counted_in_two(draft: Draft, drafts: [Draft], purpose: Str) {
+  claim drafts.sum(each => each.cents_for(draft.gift.donor, purpose))
+    == drafts.sum(each => each.cents_by(:wording, purpose))
+      + own_drafts(draft, drafts).sum(each => each.cents_by(:donor, purpose))
+}
+
+proof fn offers_are_ahead(drafts: [Draft], at: Size) {
+  require at < drafts.size, drafts.all_distinct(draft => draft.gift.id)
+  claim if offered_before(drafts[at], own_drafts(drafts[at], drafts)) returns offered {
+    offered.units == cents_ahead(at, drafts)
+  }
+
+  draft = drafts[at]
+  ahead = own_drafts(draft, drafts[..at])
+  prove own_drafts(draft, drafts) == ahead + [draft] + own_drafts(draft, drafts[at + 1..])
+  prove not ahead.has(draft)
+  prove own_drafts(draft, drafts).find(draft) == some(ahead.size)
+  prove own_drafts(draft, drafts)[..ahead.size] == ahead
+}
