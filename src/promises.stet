@@ -3,7 +3,7 @@ import ./answers { answer_about, is_answer, ordinary_of, speaks_for }
 import ./books { Books, Gift, Reply }
 import ./charges { bills_payable, may_pay, names, purposes_payable }
 import ./closing { as_closed, is_later, is_set_aside }
-import ./consent { has_final_reply }
+import ./consent { Decision, final_decision, first_decision, has_final_reply, is_rightly_decided }
 import ./fairness { one_payer_fits }
 import ./fates { Fate }
 import ./finishing { final_needs, final_offers, finish }
@@ -95,6 +95,7 @@ pub proof fn only_own_replies_matter_finally(
   }
 
   if first_account(books, early) returns one and first_account(books, late) returns two {
+    // The first account hears the same replies from this donor, in both directions.
     same_ordinary_replies(books.gifts[at], early, late)
     same_ordinary_replies(books.gifts[at], late, early)
     prove every other in 0..books.gifts.size {
@@ -141,6 +142,27 @@ pub proof fn limit_covers_both_accounts(
     moved_by_donor(settled.gifts[at].fate) + moved_by_donor(settled.gifts[at].final_fate)
       <= up_to.units
   }
+
+  // Taking one account at a time keeps this proof quick.
+  if first_account(books, replies) returns first and settle(books, replies) returns settled {
+    keeps_to_limit(first_decision(first.gifts[at]), books, ordinary_of(replies), to, up_to)
+    if books.finished is not none {
+      decision = final_decision(first.gifts[at], settled.gifts[at], books, replies)
+      keeps_to_limit(decision, books, ordinary_of(replies), to, up_to)
+    }
+  }
+}
+
+proof fn keeps_to_limit(
+  decision: Decision,
+  books: Books,
+  replies: [Reply],
+  to: Text,
+  up_to: Money,
+) {
+  require is_rightly_decided(decision, books, replies),
+    is_answer(:chose(:split(to, up_to)), decision.gift, replies)
+  claim moved_by_donor(decision.fate) <= max(up_to.units - decision.limit_used, 0)
 }
 
 // Whatever the entries have become, if the records are accepted, money that was moved is still in

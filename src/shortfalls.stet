@@ -103,9 +103,6 @@ pub proof fn first_top_up_moves_what_is_short(
       and first_fates(kept, used, ordinary_of(instead)) returns _
     prove settled.counted(books)[top_up.at].fate
       == first_fates(kept, used, ordinary_of(replies))[top_up.at]
-    prove every at, each in outcomes {
-      each.fate == first_fates(kept, used, ordinary_of(instead))[at]
-    }
 
     follows_first(
       kept,
@@ -113,14 +110,6 @@ pub proof fn first_top_up_moves_what_is_short(
       ordinary_of(replies),
       ordinary_of(instead),
       top_up,
-      outcomes,
-      refunded.purposes,
-    )
-    prove Budget.at_closing(kept, used) returns _
-      and has_shortfalls(refunded.purposes, Budget.at_closing(kept, used))
-    prove top_up.is_followed(
-      first_fates(kept, used, ordinary_of(replies))[top_up.at],
-      :first,
       outcomes,
       refunded.purposes,
     )

@@ -66,11 +66,6 @@ proof fn counted_as_shown(
     every at, draft in drafts { shows(outcomes[at], draft, account, donor) }
   claim outcomes.sum(each => cents_to(purpose, each.fate) + cents_to(purpose, each.final_fate))
     == drafts.sum(draft => draft.cents_for(donor, purpose))
-
-  prove every at, draft in drafts {
-    cents_to(purpose, outcomes[at].fate) + cents_to(purpose, outcomes[at].final_fate)
-      == draft.cents_for(donor, purpose)
-  }
 }
 
 proof fn follows(

@@ -61,8 +61,6 @@ pub proof fn others_are_ignored(
           == late[other].cents_by(:wording, purpose.name)
       }
     }
-
-    prove one == two
   }
 }
 
@@ -166,7 +164,6 @@ proof fn offers_are_ahead(drafts: [Draft], at: Size) {
   draft = drafts[at]
   ahead = own_drafts(draft, drafts[..at])
   prove own_drafts(draft, drafts) == ahead + [draft] + own_drafts(draft, drafts[at + 1..])
-  prove not ahead.has(draft)
   prove own_drafts(draft, drafts).find(draft) == some(ahead.size)
   prove own_drafts(draft, drafts)[..ahead.size] == ahead
 }
