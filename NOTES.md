@@ -8,6 +8,11 @@
    it up too. So top-ups can still end in a surplus, or reduce pledges, when several donors give to
    one purpose. Counting Bo's reply would mean giving up rule 3 for top-ups, or holding them until
    everyone has replied.
+2. **What's short when one donor has several top-ups?** By the ticket, each would depend on the
+   others. Here they all go by the shortfalls as they'd be if all of them were refunded, in that
+   account. Several to one purpose share its shortfall, in the order of the gifts. So if a gift for
+   the roof and the ramp leaves each 50 short, Ann's top-ups to the two move 50 each, although with
+   just one of them refunded, Purposes would show 25.
 
 ## Rules that must always hold
 1. Each gift's spent, returned, transferred and held parts add up to the gift, to the cent, over
@@ -78,10 +83,8 @@
   counted. A split that names no gift doesn't cover them, so for them it disagrees with no reply.
 - A split's limit covers both accounts, starting with the first. Money that waits because the split
   is to canceled work uses up the limit too.
-- A top-up counts what its donor's other gifts transfer, by a transfer or a split. In the final
-  account it counts all that they moved in the first, too.
-- A donor's top-ups in one account go by the shortfalls as they'd be if all of those were refunded.
-  Several to one purpose share its shortfall, in the order of the gifts.
+- A top-up leaves out another donor's transfer even once it's recorded, and in the final account
+  even if it was made in the first.
 - Where gifts or pledges for several purposes spread a shortfall over them, a top-up moves only its
   own purpose's part. The rest is then spread again, so that purpose can still show a shortfall.
 - A final reply that names no gift covers all of its donor's gifts, even one that an ordinary reply

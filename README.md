@@ -42,6 +42,7 @@ The sheet is a CSV file, with rows in any order. A row that begins with `#` is a
 | `reply,Ann,,refund` | A reply about all of a donor's gifts, or name one in the blank cell. |
 | `reply,Ann,,transfer,roof` | Move the unused part. |
 | `reply,Ann,G1,split,ramp,400` | Move up to 400, and refund the rest. |
+| `reply,Ann,G1,topup,roof` | Move as much as the roof is short, and refund the rest. It has to name its gift, and can't be to a fund. |
 | `refunded,G1,200.50` | This gift's refund has been paid. |
 | `transferred,G1,400,ramp` | This gift's transfer has been made. |
 | `closed,2026-06-30` | The books are closed at the end of this day. There can be only one such row. |
@@ -101,6 +102,24 @@ final split has to name its gift, and has its own limit. Ordinary records are of
 closing day, can still change the final shares. It's noticed only if a recorded refund or transfer
 no longer matches. So finish only when everything is in, and record each final payment.
 
+## Top-ups
+
+A donor may write, "Put mine toward the roof if it's needed, and send me back the rest." Enter that
+as `reply,Ann,G1,topup,roof`. If 800 of G1 is unused and the roof is 300 short, 300 is transferred
+and 500 is refunded. Those are listed and recorded as a split's are. If nothing is short, or the
+work is canceled, it's all refunded. A wording's transfer still overrides it.
+
+What's short is the Shortfall that Purposes would show if the donor's top-ups were refunded, **and
+no other donor had replied.** So pledges count first, and so do the transfers that wordings make and
+the donor's own. Other donors' replies don't, since nobody's refund may depend on who replied first.
+If Ann and Bo each top up a roof that's 300 short, each moves up to 300, and the excess reduces
+pledges or is a surplus. One donor's top-ups to a purpose share its shortfall, in the order of the
+gifts. Enter all of a donor's replies before you pay them, since one can change another's top-up.
+
+A top-up serves both accounts, and may begin with `final`. The first account goes by the shortfall
+before finishing. The final account goes by the finished shortfall, which counts what the donor's
+gifts moved in the first.
+
 ## The library
 
 src/books.stet has what you enter, and `settle` in src/settlement.stet does the work. It fails with
@@ -110,8 +129,8 @@ account's, and its other figures cover both. `first_account` gives the first by 
 
 `transfers.list` lists the transfers, and checks those that have been made, and `refunds.list` does
 the same for refunds. Call both before you pay anything, since `settle` doesn't see the records.
-Each item and record has an `account`, and a reply has `is_final`. None of these functions reads or
-writes anything. From a file in src/:
+Each item and record has an `account`, and a reply has `is_final`. A top-up is the choice
+`:top_up("roof")`. None of these functions reads or writes anything. From a file in src/:
 
 ```stet
 import ./books { Bill, Books, Gift, Purpose, Reply, Wording }
@@ -136,7 +155,8 @@ test "Ann reclaims what the architect didn't get" {
 
 10,000 dated gifts with 500 bills for three purposes take about half a second. With 1,000 bills,
 eight purposes and two dozen overlapping wordings, they can take half a minute. A finished appeal of
-20,000 gifts, half of them later ones, with 15,000 replies takes under a second.
+20,000 gifts, half of them later ones, with 15,000 replies takes under a second. With a top-up for
+every gift it takes about three, or a minute if they're all from one donor.
 
 ## What's proved, and what's tested
 
@@ -145,8 +165,9 @@ call that returns. They begin after the sheet is read, and end before the report
 
 **Proved of the entries** (src/soundness.stet)
 - `settle` refuses them exactly when they have a mistake, such as an unknown or repeated name, a
-  missing date in closed books, a date after the last day, a final reply before finishing, or a cost
-  that's less than its bills up to the closing day. It refuses nothing else.
+  missing date in closed books, a date after the last day, a final reply before finishing, a top-up
+  that names no gift or is to a fund, or a cost that's less than its bills up to the closing day. It
+  refuses nothing else.
 
 The next three lists are of the first account, which is all that `settle` returns until the appeal
 is finished. Only ordinary replies count there.
@@ -181,8 +202,9 @@ is finished. Only ordinary replies count there.
   limit. A general reply doesn't count where one about the gift takes its place, and nor do replies
   that disagree. Nothing is transferred to canceled work.
 - A wording's transfer is made in full, whatever the replies, unless it's to canceled work.
-- Otherwise a donor gets the refund, transfer or split that they chose. A known donor who hasn't
-  replied gets all of a refund that the wording promised. Nothing else is returned.
+- Otherwise a donor gets the refund, transfer or split that they chose, and all that a top-up
+  doesn't move. A known donor who hasn't replied gets all of a refund that the wording promised.
+  Nothing else is returned.
 - With books that are the same but for later gifts and bills, a gift's outcome doesn't depend on the
   order of the replies, or on anything that other donors reply, and money that waits for a reply is
   all refunded when the donor asks. Replies have no dates.
@@ -204,6 +226,12 @@ is finished. Only ordinary replies count there.
 - Nothing is due on any pledge. What was paid stays paid, and the rest is released.
 - Each purpose counts all of its bills and transfers. For all but funds, Bills = Paid by gifts +
   Transfers in - Surplus + Shortfall. How the bills divide among those is only checked and tested.
+
+**Proved of a top-up,** in each account (src/shortfalls.stet)
+- Settle the books again with only its donor's replies, and with refunds for their top-ups in that
+  account. The top-up moves as much of its refund as its purpose's Shortfall there, less the refunds
+  of the donor's earlier gifts that top up the same purpose. The rest is returned. Canceled work
+  counts as not short. That the Shortfall itself is right is only tested.
 
 **Proved of the list of refunds,** in each account (src/refunds.stet)
 - It has each returned part once, with its gift, donor and amount, and nothing else. A refund is
@@ -236,6 +264,7 @@ is finished. Only ordinary replies count there.
   that's released of a pledge.
 - That whatever is replied later, the pledges come to no more than the recorded transfers left them,
   and none is more than a cent higher.
+- That before finishing, one donor's top-ups add to no surplus and reduce no pledge.
 - Each purpose's shortfall and surplus, the reason that's given for money that waits, and which
   mistake is named.
 - Reading the sheet, printing the report, and the command that joins them to the library and warns
