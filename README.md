@@ -169,17 +169,16 @@ call that returns. They begin after the sheet is read, and end before the report
   that names no gift or is to a fund, or a cost that's less than its bills up to the closing day. It
   refuses nothing else.
 
-The next three lists are of the first account, which is all that `settle` returns until the appeal
-is finished. Only ordinary replies count there.
-
-**Proved of closed books** (src/closing.stet, src/payments.stet and src/promises.stet)
+**Proved of closed books,** until the appeal is finished (src/closing.stet, src/payments.stet and
+src/promises.stet)
 - Later gifts and bills don't change what any other gift has spent, returned, transferred or held.
-- A later gift keeps its place. None of it is spent, reserved, returned or
-  transferred, and all of it waits. Just the later bills are listed as such, in order.
+- All of a later gift waits. None of it is spent, reserved, returned or transferred.
+- The list of later bills has just those after the closing day, in order.
 - Later gifts pay their donor's pledges under the same wording, in order, up to what's due on each.
   A pledge's released, paid and due parts add up to it.
-- What's said below of the shares, and of following a wording or a reply, is of the gifts and bills
-  up to the closing day.
+
+The next two lists are of the first account, so they count only ordinary replies, and the gifts and
+bills up to the closing day. In open books, that's all of them.
 
 **Proved of the shares** (src/fairness.stet and src/charges.stet)
 - Each gift's spent, returned, transferred and held parts add up to the gift.
@@ -189,65 +188,71 @@ is finished. Only ordinary replies count there.
   than it needs. No part of a gift is unused while work that it may pay for needs more than has been
   reserved.
 - What a purpose needs is its cost, less what gifts have paid of its bills. So a gift can be
-  reserved to repay the parish for a bill from before it came. The need is never less than the cost
-  less all of the bills, but the exact figure is only checked and tested, as below.
+  reserved to repay the parish for a bill from before it came.
 - No gift bears a larger fraction of the bills than one that could have taken its place, apart from
   rounding each share to a cent. The same holds for what's reserved from the rest of each gift.
   It doesn't hold for the two together, so an earlier gift can bear more in all.
 - Nobody is asked for more than they pledged. Pledges are due only for work that their wordings name
   and that's going ahead, and for no more than it needed before anything was reserved or transferred.
 
+When gifts can't cover every bill, it's only tested how much they count as paying for each purpose,
+though it's proved to be no more than its bills. That figure decides what the purpose needs, so the
+rules about needs rest on it, in both accounts.
+
 **Proved of the unused part** (src/consent.stet and src/promises.stet)
 - It's transferred only where the wording says, or where the donor says and by no more than their
   limit. A general reply doesn't count where one about the gift takes its place, and nor do replies
   that disagree. Nothing is transferred to canceled work.
 - A wording's transfer is made in full, whatever the replies, unless it's to canceled work.
-- Otherwise a donor gets the refund, transfer or split that they chose, and all that a top-up
-  doesn't move. A known donor who hasn't replied gets all of a refund that the wording promised.
-  Nothing else is returned.
-- With books that are the same but for later gifts and bills, a gift's outcome doesn't depend on the
-  order of the replies, or on anything that other donors reply, and money that waits for a reply is
-  all refunded when the donor asks. Replies have no dates.
+- Otherwise a donor gets the refund, transfer or split that they chose, except that money they send
+  to canceled work waits. They get back all that a top-up doesn't move. A known donor who hasn't
+  replied gets all of a refund that the wording promised. Nothing else is returned.
+- A gift's outcome doesn't depend on the order of the replies, or on anything that other donors
+  reply. Replies have no dates.
+- Money that waits for a reply is all refunded when the donor asks, as long as nothing in the books
+  has changed but later gifts and bills.
 
 **Proved of a finished appeal** (src/ending.stet, src/consent.stet and src/promises.stet)
 - What the first account returned, transferred or kept for a reply is as it was, whatever the later
   bills and the final replies are.
 - Each gift's parts add up over both accounts, and nothing is still reserved.
-- What was reserved, and all of each later gift, shares the bills that gifts hadn't paid of the work
-  that went ahead. It's charged only as its wording allows, and for no more than those come to. None
-  is unused while a bill that it may pay is short, and none bears a larger fraction than an amount
-  that could have taken its place, apart from rounding.
-- The rest follows its wording or its donor, by the first three rules of the list above. A final
-  reply that covers a gift takes the place of the ordinary ones, and a split that names no gift
-  doesn't cover a later one.
+- Reserved money and later gifts share what's still unpaid of the bills for work that went ahead.
+  Each is charged only as its wording allows, and no bill is charged twice. None is unused while a
+  bill that it may pay is short. None bears a larger fraction than one that could have taken its
+  place, apart from rounding.
+- What's left of them is returned, is transferred or waits, by the first three rules under "Proved
+  of the unused part". A final reply that covers a gift takes the place of the ordinary ones, and a
+  split that names no gift doesn't cover a later one.
 - An ordinary split moves no more than its limit in both accounts together.
 - A gift's outcome doesn't depend on the order of the replies, or on anything that other donors
   reply.
-- Nothing is due on any pledge. What was paid stays paid, and the rest is released.
+- Finishing releases all that's still due on each pledge, and doesn't change its Paid figure. A
+  transfer in the first account can still lower that figure, even once the pledge has been paid.
 - Each purpose counts all of its bills and transfers. For all but funds, Bills = Paid by gifts +
   Transfers in - Surplus + Shortfall. How the bills divide among those is only checked and tested.
 
 **Proved of a top-up,** in each account (src/shortfalls.stet)
-- Settle the books again with only its donor's replies, and with refunds for their top-ups in that
-  account. The top-up moves as much of its refund as its purpose's Shortfall there, less the refunds
-  of the donor's earlier gifts that top up the same purpose. The rest is returned. Canceled work
-  counts as not short. That the Shortfall itself is right is only tested.
+- It moves as much of the unused part as its purpose is short, and the rest is returned, unless the
+  wording transfers the money. Canceled work is never short.
+- "Short" is the Shortfall that Purposes would show if no other donor had replied, and this donor's
+  top-ups in that account were refunded. So a top-up can move more than the real report leaves
+  short.
+- One donor's top-ups to a purpose share that Shortfall, in the order of the gifts.
 
-**Proved of the list of refunds,** in each account (src/refunds.stet)
-- It has each returned part once, with its gift, donor and amount, and nothing else. A refund is
-  marked as paid exactly when it has been recorded.
-- The records are refused exactly when one is repeated, isn't its gift's returned part, or is final
-  before the appeal is finished. Nothing can notice a refund that was paid and never recorded.
+It's only tested that the Shortfall itself is right, and that the final account never takes a top-up
+for a plain refund.
 
-**Proved of the list of transfers,** in each account (src/transfers.stet and src/promises.stet)
-- It has each transfer once, as it was settled, and nothing else. A transfer is marked as made
-  exactly when it has been recorded.
-- The records are refused exactly when one is repeated, isn't its gift's transfer in amount and
-  purpose, or is final before the appeal is finished. So while they're accepted, that money isn't
-  spent, returned, held or moved elsewhere. Nothing can notice a transfer that was made and never
-  recorded.
+**Proved of the lists of refunds and transfers,** in each account (src/refunds.stet,
+src/transfers.stet and src/promises.stet)
+- They have each refund and transfer once, just as it was settled, and nothing else. Each is marked
+  as paid or made exactly when it has been recorded.
+- A record is refused exactly when it's repeated, doesn't match its gift's refund or transfer, or is
+  final before the appeal is finished. So while a transfer's record is accepted, that money isn't
+  spent, returned, held or moved elsewhere.
 - Each purpose is credited with just what's transferred to it. That this keeps the pledges down is
   only tested.
+
+Nothing can notice a refund or a transfer that was made and never recorded.
 
 **Checked on every call,** which panics if it's false
 - What the purposes are said to have had from gifts adds up to what the gifts spent.
@@ -256,7 +261,7 @@ is finished. Only ordinary replies count there.
 **Only tested,** mostly on generated appeals
 - That sound entries never cause a panic or run forever, even near the largest total.
 - Who gets the odd cents, and which bills go unpaid when gifts can't cover them all. Both are
-  compared with a slow model, to the cent. The second decides what each purpose needs.
+  compared with a slow model, to the cent.
 - That nobody's share depends on the order of the bills, or on whether one is entered in parts.
 - How far pledges fall once gifts and transfers are counted, that they fall evenly, and that none is
   released while its work is short.
