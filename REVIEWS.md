@@ -1,5 +1,63 @@
 # Reviews
 
+## 2027-01-09, second review, at 289c736
+
+**One bug was found.** This review looked where the first, below, didn't. Its cases add their rows
+to that review's sheet, in which the books are closed and the roof is 300 short.
+
+### Bug: a new pledge after closing makes a top-up's refund depend on when the donor replied
+Add `pledge,Bo,300,card`, which is released, since the kitchen is canceled. After closing, Bo offers
+it to the roof instead. NOTES.md says that he "makes a new pledge", which is `pledge,Bo,300,slate`.
+Ann's reply is `reply,Ann,G1,topup,roof`.
+
+**The right answer** is the same refund for Ann whether her letter or Bo's comes first. SPEC.md says
+so, and so does NOTES.md's rule 3: "Once the books are closed, my first refund is the same whenever
+I reply". On the books as they were closed, she gets 200 back and moves 300.
+
+**What the program did:**
+- If Ann is first, she gets 200 back and moves 300, and `refunded,G1,200` and
+  `transferred,G1,300,roof` are accepted. Entering Bo's new pledge then has the whole sheet refused,
+  with "this gift now has no transfer", on the transfer's line.
+- If Bo is first, she gets all 500 back, with no warning, and `refunded,G1,500` is accepted.
+
+The ticket does count pledges first, but doesn't speak of one that's made after closing. Nothing in
+README.md or NOTES.md forbids one. Nothing was backdated or edited, so "Closing has a limit" doesn't
+cover it. With `reply,Ann,G1,split,roof,300`, the new pledge is accepted, and she still gets 200.
+
+### What was tried
+- 45,000 shuffled sheets with no top-up, open, closed and finished, against a build from before the
+  ticket (83b7928). The output and the exit code were always the same.
+- 15,000 appeals from closing to finishing, in which donors reply one at a time and are paid at
+  once. Every record stood, and no pledge rose by more than a cent. With no other donor's reply, a
+  lone top-up moved just what the ticket says, to the cent, in each account.
+- Comments with cells of several lines, mistyped years, a folder, a link, a pipe, empty input and
+  UTF-16, and adding the library to another project.
+- Up to 5,000 gifts, each with a top-up, with up to 600 bills or 30 purposes, in several orders and
+  with the money nearly all spent. None took three seconds.
+
+### For the owner to decide
+1. **An old reply can move a later gift whose wording promised it back.** Add
+   `reply,Ann,,transfer,roof`, written about her kitchen gift, and then
+   `wording,promise,roof,refund`, `gift,G4,Ann,2000,promise,2026-09-01`,
+   `bill,roof,1000,2026-10-01` and `finished,2026-12-31`. The 1,259.26 that's left of G4 is moved to
+   the finished roof as surplus, because "the donor allows it". Naming G1 in the reply avoids that.
+2. **A split can be accepted and then ignored.** Add `wording,promise,kitchen,refund`,
+   `gift,G4,Di,400,promise,2026-09-01`, `reply,Di,,split,roof,300`, and case 1's bill and last day.
+   G4 is Di's only gift, but it's a later one, so the split covers nothing. She's refunded all 400,
+   with no warning, and 300 falls on the parish.
+3. **A mistyped year changes refunds without warning.** With `bill,kitchen,400,2026-05-01` and
+   `reply,Ann,,refund`, Ann gets 300. With 2025 for the year, she gets 500, and the parish bears the
+   bill. Until finishing, the kitchen's Shortfall is still 0.00, and only Paid by gifts shows it.
+4. **Work can't be canceled once a transfer to it is recorded.** Add `reply,Ann,G1,transfer,roof`
+   and `transferred,G1,500,roof`. Changing the roof to `canceled` has the sheet refused. Finishing
+   with no bills frees Cy's 700, but Ann's 500 stays as the surplus of a roof that was never built.
+5. **Odd cents can add up in one donor's favor** (NOTES.md, "Other rules"). The ramp and the roof
+   cost 3,000 each. On each of 200 days, 10.01 is given for both, and each has a bill of 10. Later,
+   Ann gives 3,000 for the ramp, and Bo 3,000 for the roof. She can reclaim 1,002 and he 1,000,
+   where 1,001 each is exact. Renaming the ramp to "steps" swaps them.
+6. **Another project can't add the library.** `stet add` refuses the folder, and no module is a
+   `pub module`. A caller has to be a file in this project, as in README.md's example.
+
 ## 2027-01-09, at 802584d
 
 **No bug was found.** The cases under "For the owner to decide" could hurt a user, but most are
