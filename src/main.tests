@@ -1023,3 +1023,68 @@ test "a top-up's mistake is reported on its line" with scenarios {
     )
   })
 }
+
+// The books are closed, and the roof is 300 short.
+const short_roof = """
+    purpose,roof,1000
+    purpose,kitchen,canceled
+    wording,slate,roof,ask
+    wording,card,kitchen,ask
+    gift,G1,Ann,500,card,2026-03-01
+    gift,G2,Bo,500,card,2026-03-01
+    gift,G3,Cy,700,slate,2026-03-01
+    closed,2026-06-30
+
+    """
+
+test "a general transfer leaves a later gift to its wording, if its donor gave before closing" {
+  rows = """
+    reply,Ann,,transfer,roof
+    wording,promise,roof,refund
+    gift,G4,Ann,2000,promise,2026-09-01
+    bill,roof,1000,2026-10-01
+    finished,2026-12-31
+
+    """
+  expect report_for(short_roof + rows) == """
+    Gifts
+    Gift   Donor    Amount     Spent  Returned  Transferred    Held
+    G1     Ann      500.00      0.00      0.00       500.00    0.00
+    G2     Bo       500.00      0.00      0.00         0.00  500.00
+    G3     Cy       700.00    259.26      0.00         0.00  440.74
+    G4     Ann    2,000.00    740.74  1,259.26         0.00    0.00
+    Total         3,700.00  1,000.00  1,259.26       500.00  940.74
+
+    Refunds: none
+
+    Transfers
+    Gift  Donor  Amount  To    Status   Why
+    G1    Ann    500.00  roof  to make  the donor allows it
+
+    Waiting for a decision
+    Gift  Donor  Amount  Why
+    G2    Bo     500.00  the donor hasn't replied
+
+    Pledges: none
+
+    Purposes
+    Purpose      Cost     Bills  Paid by gifts  Transfers in  Shortfall  Surplus
+    roof     1,000.00  1,000.00       1,000.00        500.00       0.00   500.00
+    kitchen  canceled      0.00           0.00          0.00       0.00     0.00
+
+    Bills after closing
+    Purpose  Date          Amount
+    roof     2026-10-01  1,000.00
+
+    Final refunds
+    Gift  Donor    Amount  Status
+    G4    Ann    1,259.26  to pay
+
+    Final transfers: none
+
+    Waiting for a final decision
+    Gift  Donor  Amount  Why
+    G3    Cy     440.74  the donor hasn't replied
+
+    """
+}
