@@ -189,6 +189,21 @@ pub fn DrawnFinished.replies(self) -> List<Reply> {
   replies
 }
 
+// Few appeals have a later gift that's left to its donor's general transfer, so this adds both.
+// That donor may or may not have given before closing.
+pub fn DrawnFinished.with_general_transfer(self, donor: Five) -> DrawnFinished {
+  var drawn = self
+  drawn.closed.appeal.wordings[0].moves_to = none
+  drawn.closed.later_gifts[0] = (DrawnGift { cents: 200, wording: 0, day: none, donor }, 0)
+  drawn.late_replies[0] = DrawnLateReply {
+    reply: DrawnReply { gift: 0, names_gift: false, moves_to: :general, up_to: none },
+    later_gift: 0,
+    is_final: false,
+  }
+
+  drawn
+}
+
 pub fn DrawnFinished.settled(self) -> Settlement { settle(@books(), @replies()) }
 
 // The settlement just before the appeal was finished.

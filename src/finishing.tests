@@ -1,6 +1,6 @@
 // Compares the final account with a model that's written from the treasurer's words.
 import time
-import ./appeals { DrawnFinished }
+import ./appeals { DrawnFinished, Five }
 import ./books { Bill, Choice, Gift, Purpose }
 import ./samples { closed_parish }
 import ./settlement { settle }
@@ -31,12 +31,19 @@ fn carried_books(drawn: DrawnFinished) -> Books {
 }
 
 // The choices of the replies that name the gift, or if there are none, of the general ones.
-fn choices_about(gift: Gift, replies: [Reply]) -> List<Choice> {
+fn choices_about(gift: Gift, books: Books, replies: [Reply]) -> List<Choice> {
+  gave_before = books.gifts.any(each => each.donor == gift.donor and not is_later(each))
   var named = List<Choice>(), general = List<Choice>()
   for reply in replies {
     if gift.donor != some(reply.donor) { continue }
     if reply.gift == some(gift.id) { named.push_unique(reply.choice) }
-    if reply.gift is none and not (is_later(gift) and reply.choice is :split(_, _)) {
+    skips_later_gifts = match reply.choice {
+      :split(_, _) => true
+      :transfer(_) => gave_before and not reply.is_final
+      else => false
+    }
+
+    if reply.gift is none and not (is_later(gift) and skips_later_gifts) {
       general.push_unique(reply.choice)
     }
   }
@@ -46,15 +53,19 @@ fn choices_about(gift: Gift, replies: [Reply]) -> List<Choice> {
 
 // Replies to the carried books, each of which names its gift.
 fn carried_replies(drawn: DrawnFinished) -> List<Reply> {
+  books = drawn.books()
+  ordinary = drawn.replies().filter(reply => not reply.is_final)
+  final = drawn.replies().filter(reply => reply.is_final)
+
   var replies = List<Reply>()
   for first in drawn.unfinished().gifts {
     donor = first.gift.donor else continue
-    var choices = choices_about(first.gift, drawn.replies().filter(reply => not reply.is_final))
+    var choices = choices_about(first.gift, books, ordinary)
     if choices is [:split(to, up_to)] and not is_later(first.gift) {
       choices = [:split(to, max(up_to - first.transferred() - first.fate.waiting(), 0))]
     }
 
-    final_choices = choices_about(first.gift, drawn.replies().filter(reply => reply.is_final))
+    final_choices = choices_about(first.gift, books, final)
     if not final_choices.is_empty() { choices = final_choices }
     for choice in choices { replies.push(Reply { donor, choice, gift: first.gift.id }) }
   }
@@ -63,8 +74,10 @@ fn carried_replies(drawn: DrawnFinished) -> List<Reply> {
 }
 
 test "the final account is settled as open books of what's carried would be" (
-  drawn: DrawnFinished,
+  appeal: DrawnFinished,
+  donor: Five,
 ) {
+  drawn = each(appeal, appeal.with_general_transfer(donor))
   first = drawn.unfinished()
   model = settle(carried_books(drawn), carried_replies(drawn))
   for at, outcome in drawn.settled().gifts {

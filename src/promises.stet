@@ -165,6 +165,30 @@ proof fn keeps_to_limit(
   claim moved_by_donor(decision.fate) <= max(up_to.units - decision.limit_used, 0)
 }
 
+// A donor who gave before closing may have replied before they made a later gift. So that gift
+// moves on their word only if a reply that allows it names the gift, or is final.
+pub proof fn old_reply_moves_no_later_gift(
+  books: Books,
+  replies: [Reply],
+  earlier: Gift,
+  at: Size,
+) {
+  require books.gifts.has(earlier), not is_later(earlier.received, books)
+  require at < books.gifts.size, books.gifts[at].donor == earlier.donor
+  require is_later(books.gifts[at].received, books)
+  claim if settle(books, replies) returns settled {
+    outcome = settled.gifts[at]
+    outcome.fate.transfer is none
+      and if moved_by_donor(outcome.final_fate) > 0 {
+        any reply in replies {
+          earlier.donor == some(reply.donor)
+            and reply.choice != :refund
+            and (reply.is_final or reply.gift == some(outcome.gift.id))
+        }
+      }
+  }
+}
+
 // Whatever the entries have become, if the records are accepted, money that was moved is still in
 // its gift's transfer, to the same purpose. Only the rest of the gift is spent, returned or held.
 pub proof fn made_transfers_are_final(
