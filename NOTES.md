@@ -18,7 +18,8 @@
 1. Each gift's spent, returned, transferred and held parts add up to the gift, to the cent, over
    both accounts.
 2. My money moves to another purpose only if the wording that I gave under, or I, allowed it. Over
-   both accounts, no more of it moves than was allowed.
+   both accounts, no more of it moves than was allowed. My reply about "all my gifts" never moves a
+   later gift if I also gave before closing, unless it's a final reply.
 3. Once the books are closed, my first refund is the same whenever I reply, whatever anyone else
    replies, and whatever later gifts and bills are entered. Once the appeal is finished, my final
    refund is the same whenever I reply, whatever anyone else replies.
@@ -81,6 +82,8 @@
 - A reply that names a gift takes the place of the donor's general reply, for that gift.
 - A split has to name its gift, if the donor has several up to the closing day. Later gifts aren't
   counted. A split that names no gift doesn't cover them, so for them it disagrees with no reply.
+- The same goes for an ordinary transfer that names no gift, if its donor has a gift up to the
+  closing day, even one of 0.00.
 - A split's limit covers both accounts, starting with the first. Money that waits because the split
   is to canceled work uses up the limit too.
 - A top-up leaves out another donor's transfer even once it's recorded, and in the final account

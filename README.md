@@ -95,8 +95,13 @@ parish, including later bills for canceled work. An overrun never touches what t
 returned, transferred or kept for a reply.
 
 An ordinary reply serves both accounts, unless a final reply covers the gift. A split's limit is for
-both together, starting with the first, and a split that names no gift doesn't cover later gifts. A
-final split has to name its gift, and has its own limit. Ordinary records are of the first account.
+both together, starting with the first. A final split has to name its gift, and has its own limit.
+Ordinary records are of the first account.
+
+If a donor gave up to the closing day, their ordinary transfer or split that names no gift doesn't
+cover their later gifts. If they have only later gifts, such a transfer covers them all. **Replies
+have no dates,** so nothing can tell which gifts a donor had made when they wrote. Name the gift
+when in doubt.
 
 **Finishing has the same limit as closing.** Adding, backdating or editing an entry, or moving the
 closing day, can still change the final shares. It's noticed only if a recorded refund or transfer
@@ -221,8 +226,11 @@ rules about needs rest on it, in both accounts.
   bill that it may pay is short. None bears a larger fraction than one that could have taken its
   place, apart from rounding.
 - What's left of them is returned, is transferred or waits, by the first three rules under "Proved
-  of the unused part". A final reply that covers a gift takes the place of the ordinary ones, and a
-  split that names no gift doesn't cover a later one.
+  of the unused part". A final reply that covers a gift takes the place of the ordinary ones. An
+  ordinary split that names no gift doesn't cover a later one, and nor does such a transfer if its
+  donor gave before closing.
+- If a donor gave before closing, a later gift of theirs moves only by its wording, by a reply that
+  names it, or by a final reply.
 - An ordinary split moves no more than its limit in both accounts together.
 - A gift's outcome doesn't depend on the order of the replies, or on anything that other donors
   reply.

@@ -1,5 +1,6 @@
 // Finds what a donor has said about one gift.
-import ./books { Choice, Gift, Reply }
+import ./books { Books, Choice, Gift, Reply }
+import ./closing
 import ./money { Money }
 
 // Replies that disagree aren't settled by which came last, since then their timing would matter.
@@ -13,6 +14,16 @@ pub spec fn ordinary_of(replies: [Reply]) -> [Reply] { replies.filter(reply => n
 pub spec fn speaks_for(reply: Reply, gift: Gift, replies: [Reply]) -> Bool {
   is_named = any other in replies { other.donor == reply.donor and other.gift == some(gift.id) }
   gift.donor == some(reply.donor) and reply.gift == if is_named { some(gift.id) } else { none }
+}
+
+// A split that names no gift does, and so does such a transfer if its donor gave before closing.
+pub spec fn skips_later_gifts(reply: Reply, books: Books) -> Bool {
+  gave_before = any gift in books.gifts {
+    gift.donor == some(reply.donor) and not closing.is_later(gift.received, books)
+  }
+
+  reply.gift is none
+    and (reply.choice is :split(_, _) or (reply.choice is :transfer(_) and gave_before))
 }
 
 pub spec fn is_answer(answer: Answer, gift: Gift, replies: [Reply]) -> Bool {
@@ -51,14 +62,33 @@ pub type FinalReplies {
   pub readonly for_later_gifts: List<Reply>,
 }
 
-pub fn FinalReplies.of(replies: [Reply]) -> FinalReplies {
+pub fn FinalReplies.of(books: Books, replies: [Reply]) -> FinalReplies {
+  claim result.for_later_gifts
+    == ordinary_of(replies).filter(reply => not skips_later_gifts(reply, books))
+
+  gave_before = Set.of(books.at_closing().gifts.map(gift => gift.donor))
   ordinary = replies.filter(reply => not reply.is_final)
+  prove every reply in ordinary {
+    reaches_later_gifts(reply, gave_before.has(some(reply.donor)))
+      == not skips_later_gifts(reply, books)
+  }
+
   FinalReplies {
     final: replies.filter(reply => reply.is_final),
     ordinary,
     for_later_gifts: ordinary.filter(
-      reply => reply.gift is not none or reply.choice is not :split(_, _)
+      reply => reaches_later_gifts(reply, gave_before.has(some(reply.donor)))
     ),
+  }
+}
+
+// A general reply from someone who gave before closing may be older than their later gifts, so it
+// can't give those away.
+fn reaches_later_gifts(reply: Reply, gave_before: Bool) -> Bool {
+  reply.gift is not none or match reply.choice {
+    :transfer(_) => not gave_before
+    :split(_, _) => false
+    :refund | :top_up(_) => true
   }
 }
 

@@ -1,4 +1,4 @@
-import ./samples { gift }
+import ./samples { closed_parish, gift }
 
 fn about_g1(replies: [Reply]) -> Answer { answer_about(gift("G1", "Ann", 100, "leaflet"), replies) }
 
@@ -21,8 +21,10 @@ test "a donor may repeat a reply, but not contradict it" {
   expect about_g1([refund("Ann"), to_roof()]) == :disagreeing
 }
 
-fn finally_about_g1(replies: [Reply], is_later: Bool = false) -> Answer {
-  FinalReplies.of(replies).answer_about(
+fn finally_about_g1(replies: [Reply], is_later: Bool = false, gave_before: Bool = true) -> Answer {
+  var books = closed_parish()
+  if not gave_before { books.gifts[0].donor = "Bo" }
+  FinalReplies.of(books, replies).answer_about(
     gift("G1", "Ann", 100, "leaflet"),
     is_later,
     unused_before: if is_later { 0 } else { 30 },
@@ -56,6 +58,14 @@ test "a split covers a later gift only if it names it" {
   expect finally_about_g1([split(50)], is_later: true) == :silent
   expect finally_about_g1([split(50), refund("Ann")], is_later: true) == :chose(:refund)
   expect finally_about_g1([split(50, "G1")], is_later: true) == :chose(:split("roof", 50))
+}
+
+test "if its donor gave before closing, an ordinary transfer has to name a later gift" {
+  moved: Answer = :chose(:transfer("roof"))
+  expect finally_about_g1([to_roof()], is_later: true) == :silent
+  expect finally_about_g1([to_roof(), refund("Ann")], is_later: true) == :chose(:refund)
+  expect finally_about_g1([each(to_roof("G1"), as_final(to_roof()))], is_later: true) == moved
+  expect finally_about_g1([to_roof()], is_later: true, gave_before: false) == moved
 }
 
 test "nobody speaks for an anonymous gift" {

@@ -39,7 +39,7 @@ pub data Pledge { donor: Text, amount: Money, wording: Text }
 
 // A donor's answer about one gift, or if it names none, about their other gifts. It has no date, so
 // nothing can depend on one. An ordinary reply serves both accounts, and a final one only the
-// final.
+// final. If the donor gave before closing, an ordinary reply has to name a later gift to move it.
 pub data Reply { donor: Text, choice: Choice, gift: Text? = none, is_final: Bool = false }
 
 pub type Choice =

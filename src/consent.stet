@@ -1,6 +1,6 @@
 // Says where a gift's unused part may go, and where it has to. `settle` claims these rules of every
 // gift. They never run, and they share no helper with the code that decides.
-import ./answers { is_answer, ordinary_of }
+import ./answers { is_answer, ordinary_of, skips_later_gifts }
 import ./books { Books, Choice, Clause, Gift, Reply }
 import ./closing { is_later }
 import ./ending { carried_cents }
@@ -40,7 +40,7 @@ pub spec fn final_decision(
 pub spec fn heard_finally(gift: Gift, books: Books, replies: [Reply]) -> [Reply] {
   if has_final_reply(gift, replies) { return replies.filter(reply => reply.is_final) }
   if not is_later(gift.received, books) { return ordinary_of(replies) }
-  ordinary_of(replies).filter(reply => not (reply.gift is none and reply.choice is :split(_, _)))
+  ordinary_of(replies).filter(reply => not skips_later_gifts(reply, books))
 }
 
 pub spec fn has_final_reply(gift: Gift, replies: [Reply]) -> Bool {

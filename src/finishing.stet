@@ -129,9 +129,9 @@ pub fn final_fates(
   proved require first.purposes.map(each => each.purpose) == books.purposes
   claim result.size == first.gifts.size and every at, fate in result {
     at < taken.size
-      and final_draft(books, first.gifts[at], taken[at], FinalReplies.of(replies)) returns _
+      and final_draft(books, first.gifts[at], taken[at], FinalReplies.of(books, replies)) returns _
       and {
-        draft = final_draft(books, first.gifts[at], taken[at], FinalReplies.of(replies))
+        draft = final_draft(books, first.gifts[at], taken[at], FinalReplies.of(books, replies))
         fates.decide(books, draft.gift, draft.unused, draft.answer, fate.transferred()) returns _
           and fate
             == fates.decide(books, draft.gift, draft.unused, draft.answer, fate.transferred())
@@ -152,7 +152,7 @@ pub fn final_drafts(
   taken: [Money],
   replies: [Reply],
 ) -> List<Draft> {
-  standing = FinalReplies.of(replies)
+  standing = FinalReplies.of(books, replies)
   List.filled_by(first.gifts.size, at => final_draft(books, first.gifts[at], taken[at], standing))
 }
 

@@ -3,7 +3,9 @@ import ./answers { answer_about, is_answer, ordinary_of, speaks_for }
 import ./books { Books, Gift, Reply }
 import ./charges { bills_payable, may_pay, names, purposes_payable }
 import ./closing { as_closed, is_later, is_set_aside }
-import ./consent { Decision, final_decision, first_decision, has_final_reply, is_rightly_decided }
+import ./consent {
+  Decision, final_decision, first_decision, has_final_reply, heard_finally, is_rightly_decided,
+}
 import ./fairness { one_payer_fits }
 import ./fates { Fate }
 import ./finishing { final_needs, final_offers, finish }
@@ -186,6 +188,31 @@ pub proof fn old_reply_moves_no_later_gift(
             and (reply.is_final or reply.gift == some(outcome.gift.id))
         }
       }
+  }
+
+  if first_account(books, replies) returns first
+      and settle(books, replies) returns settled
+      and books.finished is not none {
+    gift = books.gifts[at]
+    heard = heard_finally(gift, books, replies)
+    prove every reply in heard {
+      replies.has(reply)
+        and if reply.gift is none and gift.donor == some(reply.donor) {
+          reply.is_final or reply.choice == :refund
+        }
+    }
+
+    decision = final_decision(first.gifts[at], settled.gifts[at], books, replies)
+    moves_on_a_reply(decision, books, heard)
+  }
+}
+
+proof fn moves_on_a_reply(decision: Decision, books: Books, replies: [Reply]) {
+  require is_rightly_decided(decision, books, replies)
+  claim if moved_by_donor(decision.fate) > 0 {
+    any reply in replies {
+      speaks_for(reply, decision.gift, replies) and reply.choice != :refund
+    }
   }
 }
 

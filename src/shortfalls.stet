@@ -186,8 +186,8 @@ spec fn is_finally_refunded(
   instead: [Reply],
 ) -> Bool {
   later = is_later(gift.received, books)
-  FinalReplies.of(replies).answer_about(gift, later, 0) == answer and every used: Money {
-    FinalReplies.of(instead).answer_about(gift, later, used)
-      == as_refund(FinalReplies.of(replies).answer_about(gift, later, used))
+  FinalReplies.of(books, replies).answer_about(gift, later, 0) == answer and every used: Money {
+    FinalReplies.of(books, instead).answer_about(gift, later, used)
+      == as_refund(FinalReplies.of(books, replies).answer_about(gift, later, used))
   }
 }

@@ -108,7 +108,8 @@ fn made_finally(gift: Str, amount: Money, to: Str) -> TransferMade {
 
 // Ann lets what's left of her gifts go to the general fund.
 fn finished() -> Settlement {
-  settle(finished_parish(), [Reply { donor: "Ann", choice: :transfer("general") }])
+  reply = Reply { donor: "Ann", choice: :transfer("general") }
+  settle(finished_parish(), [reply, Reply { ..reply, gift: "G8" }])
 }
 
 test "a final transfer is listed after the first ones, with its own record" {

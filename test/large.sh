@@ -45,10 +45,11 @@ test "$(grep -cE '  (paid$|made  )' closed)" -eq "$(wc -l < records)"
 test "$(grep -c 'it came after the books were closed$' closed)" -eq 9990  # Ten gifts are of 0.00.
 test "$(grep -c '  2027-' closed)" -eq 500
 
-# Finish that appeal, with a final reply from every other donor. The first account's lists have to
-# be as they were, and every row has to add up. Gifts pay every bill but the kitchen's 166 later
-# ones, which is 1,668,008.34.
+# Finish that appeal, with a final reply from every other donor. Of the rest, those who chose a
+# transfer name their later gift too. The first account's lists have to be as they were, and every
+# row has to add up. Gifts pay every bill but the kitchen's 166 later ones, which is 1,668,008.34.
 awk 'BEGIN { print "finished,2027-12-31"
+  for (i = 5; i < 10000; i += 10) print "reply,D" i ",L" i ",transfer,roof"
   for (i = 0; i < 10000; i += 2)
     print "final,reply,D" i ",," (i % 3 ? "refund" : "transfer,ramp") }' \
   | cat later books replies records - > sheet

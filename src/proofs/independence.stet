@@ -121,16 +121,20 @@ proof fn same_final_draft(
   late: [Reply],
 ) {
   require has_own_replies(first.gift, early, late), has_own_replies(first.gift, late, early)
-  claim if final_draft(books, first, taken, FinalReplies.of(early)) returns before
-      and final_draft(books, first, taken, FinalReplies.of(late)) returns after {
+  claim if final_draft(books, first, taken, FinalReplies.of(books, early)) returns before
+      and final_draft(books, first, taken, FinalReplies.of(books, late)) returns after {
     before == after
   }
 
-  same_answer(first.gift, FinalReplies.of(early).final, FinalReplies.of(late).final)
-  same_answer(first.gift, FinalReplies.of(early).ordinary, FinalReplies.of(late).ordinary)
+  same_answer(first.gift, FinalReplies.of(books, early).final, FinalReplies.of(books, late).final)
   same_answer(
     first.gift,
-    FinalReplies.of(early).for_later_gifts,
-    FinalReplies.of(late).for_later_gifts,
+    FinalReplies.of(books, early).ordinary,
+    FinalReplies.of(books, late).ordinary,
+  )
+  same_answer(
+    first.gift,
+    FinalReplies.of(books, early).for_later_gifts,
+    FinalReplies.of(books, late).for_later_gifts,
   )
 }
