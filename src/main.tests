@@ -1088,3 +1088,114 @@ test "a general transfer leaves a later gift to its wording, if its donor gave b
 
     """
 }
+
+test "a pledge that's dated after closing leaves a paid top-up alone" {
+  rows = """
+    reply,Ann,G1,topup,roof
+    transferred,G1,300,roof
+    refunded,G1,200
+    pledge,Bo,300,slate,2026-07-10
+
+    """
+  expect report_for(short_roof + rows) == """
+    Gifts
+    Gift   Donor    Amount  Spent  Returned  Transferred      Held
+    G1     Ann      500.00   0.00    200.00       300.00      0.00
+    G2     Bo       500.00   0.00      0.00         0.00    500.00
+    G3     Cy       700.00   0.00      0.00         0.00    700.00
+    Total         1,700.00   0.00    200.00       300.00  1,200.00
+
+    Refunds
+    Gift  Donor  Amount  Status
+    G1    Ann    200.00  paid
+
+    Transfers
+    Gift  Donor  Amount  To    Status  Why
+    G1    Ann    300.00  roof  made    the donor allows it
+
+    Waiting for a decision
+    Gift  Donor  Amount  Why
+    G2    Bo     500.00  the donor hasn't replied
+
+    Pledges
+    Donor  Wording  Pledged  Released  Paid  Still due
+    Bo     slate     300.00      0.00  0.00     300.00
+
+    Purposes
+    Purpose      Cost  Bills  Paid by gifts  Transfers in  Shortfall  Surplus
+    roof     1,000.00   0.00           0.00        300.00       0.00     0.00
+    kitchen  canceled   0.00           0.00          0.00       0.00     0.00
+
+    Bills after closing: none
+
+    """
+}
+
+test "a top-up's refund is the same if the new pledge came first" {
+  rows = "pledge,Bo,300,slate,2026-07-10\nreply,Ann,G1,topup,roof\n"
+  expect report_for(short_roof + rows).contains("G1    Ann    200.00  to pay")
+}
+
+test "a later pledge is released on finishing, and general transfers reach the right gifts" {
+  rows = """
+    purpose,general,fund
+    gift,G4,Ann,100,slate,2026-07-01
+    gift,G5,Bo,100,slate,2026-07-01
+    gift,G6,Ed,100,slate,2026-07-01
+    pledge,Ed,250,slate,2026-07-01
+    reply,Ann,,transfer,general
+    reply,Bo,,transfer,general
+    final,reply,Bo,,transfer,general
+    reply,Ed,,transfer,general
+    bill,roof,800,2026-08-01
+    finished,2026-12-31
+
+    """
+  expect report_for(short_roof + rows) == """
+    Gifts
+    Gift   Donor    Amount   Spent  Returned  Transferred    Held
+    G1     Ann      500.00    0.00      0.00       500.00    0.00
+    G2     Bo       500.00    0.00      0.00       500.00    0.00
+    G3     Cy       700.00  560.00      0.00         0.00  140.00
+    G4     Ann      100.00   80.00      0.00         0.00   20.00
+    G5     Bo       100.00   80.00      0.00        20.00    0.00
+    G6     Ed       100.00   80.00      0.00        20.00    0.00
+    Total         2,000.00  800.00      0.00     1,040.00  160.00
+
+    Refunds: none
+
+    Transfers
+    Gift  Donor  Amount  To       Status   Why
+    G1    Ann    500.00  general  to make  the donor allows it
+    G2    Bo     500.00  general  to make  the donor allows it
+
+    Waiting for a decision: none
+
+    Pledges
+    Donor  Wording  Pledged  Released    Paid  Still due
+    Ed     slate     250.00    150.00  100.00       0.00
+
+    Purposes
+    Purpose        Cost   Bills  Paid by gifts  Transfers in  Shortfall  Surplus
+    roof       1,000.00  800.00         800.00          0.00       0.00     0.00
+    kitchen    canceled    0.00           0.00          0.00       0.00     0.00
+    general  other fund    0.00           0.00      1,040.00       0.00     0.00
+
+    Bills after closing
+    Purpose  Date        Amount
+    roof     2026-08-01  800.00
+
+    Final refunds: none
+
+    Final transfers
+    Gift  Donor  Amount  To       Status   Why
+    G5    Bo      20.00  general  to make  the donor allows it
+    G6    Ed      20.00  general  to make  the donor allows it
+
+    Waiting for a final decision
+    Gift  Donor  Amount  Why
+    G3    Cy     140.00  the donor hasn't replied
+    G4    Ann     20.00  the donor hasn't replied
+
+    """
+}
