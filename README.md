@@ -38,7 +38,7 @@ The sheet is a CSV file, with rows in any order. A row that begins with `#` is a
 | `wording,supper,kitchen,transfer,general` | Unused money goes there, whatever the donor replies. |
 | `gift,G1,Ann,600.50,leaflet,2026-03-01` | The date is optional in open books. Leave the donor blank if they aren't known. |
 | `bill,roof,4500,2026-05-01` | Money spent. Open books may leave out the date, and then gifts that came later share it too. |
-| `pledge,Ed,5000,leaflet` | Money still to come. Enter what has been paid as a gift, and after closing, leave this row as it is. |
+| `pledge,Ed,5000,leaflet,2026-03-01` | Money still to come. The date is optional. Enter what has been paid as a gift, and after closing, leave this row as it is. |
 | `reply,Ann,,refund` | A reply about all of a donor's gifts, or name one in the blank cell. |
 | `reply,Ann,,transfer,roof` | Move the unused part. |
 | `reply,Ann,G1,split,ramp,400` | Move up to 400, and refund the rest. |
@@ -46,7 +46,7 @@ The sheet is a CSV file, with rows in any order. A row that begins with `#` is a
 | `refunded,G1,200.50` | This gift's refund has been paid. |
 | `transferred,G1,400,ramp` | This gift's transfer has been made. |
 | `closed,2026-06-30` | The books are closed at the end of this day. There can be only one such row. |
-| `finished,2027-03-31` | The last gift and bill are in, and none is dated after this day. It can't be repeated, in open books, or before the closing day. |
+| `finished,2027-03-31` | The last gift and bill are in, and no gift, bill or pledge is dated after this day. It can't be repeated, in open books, or before the closing day. |
 | `final,reply,Ann,,refund` | In a finished appeal, a `reply`, `refunded` or `transferred` row may begin with `final`. It's then only about the final account. |
 
 **Close the books before you pay or move anything.** In open books, even a bill that the cost

@@ -31,6 +31,7 @@ pub data Drawn {
   bills: [DrawnBill; 3],
   pledges: [(Small, Three); 2],
   pledgers: [Three; 2],
+  pledge_days: [Three?; 2],
   replies: [DrawnReply?; 8],
 }
 
@@ -89,6 +90,7 @@ pub fn Drawn.books(self) -> Books {
       donor: "D{@pledgers[at]}",
       amount: money.from_cents(cents),
       wording: "W{wording}",
+      made: date_of(@pledge_days[at]),
     })
   }
 

@@ -34,8 +34,8 @@ pub data Gift { id: Text, donor: Text?, amount: Money, wording: Text, received: 
 pub data Bill { purpose: Text, amount: Money, paid: time.Date? = none }
 
 // Money that's promised and still to come, or was when the books were closed. What has been paid of
-// a pledge is a Gift.
-pub data Pledge { donor: Text, amount: Money, wording: Text }
+// a pledge is a Gift. One with no date counts as made before closing.
+pub data Pledge { donor: Text, amount: Money, wording: Text, made: time.Date? = none }
 
 // A donor's answer about one gift, or if it names none, about their other gifts. It has no date, so
 // nothing can depend on one. An ordinary reply serves both accounts, and a final one only the

@@ -1199,3 +1199,9 @@ test "a later pledge is released on finishing, and general transfers reach the r
 
     """
 }
+
+test "a pledge after the last day is reported with its line" {
+  expect report_for(
+    short_roof + "pledge,Bo,300,slate,2027-01-01\nfinished,2026-12-31\n"
+  ) fails BadLine { line: 9, message: "this is dated after the appeal was finished, on 2026-12-31" }
+}

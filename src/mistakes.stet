@@ -178,6 +178,7 @@ fn check_finishing(books: Books) {
 
   check_each(:gift, books.gifts, gift => check_in_time(gift.received, last_day))
   check_each(:bill, books.bills, bill => check_in_time(bill.paid, last_day))
+  check_each(:pledge, books.pledges, pledge => check_in_time(pledge.made, last_day))
 }
 
 fn check_in_time(date: time.Date?, last_day: time.Date) {

@@ -137,6 +137,15 @@ test "a gift or bill may be dated on the last day, but not after it" {
     == "gift 7: {message} 2026-08-01"
 }
 
+test "a pledge may be dated on the last day, but not after it" {
+  var books = finished_parish()
+  books.pledges[1].made = books.finished
+  expect found(books, []) == "nothing"
+
+  books.pledges[1].made = time.Date.of(2027, 4, 1)
+  expect found(books, []) == "pledge 1: this is dated after the appeal was finished, on 2027-03-31"
+}
+
 test "a final reply needs a finished appeal, and is checked like any other" {
   reply = Reply { donor: "Bo", choice: :refund, is_final: true }
   expect found(finished_parish(), [reply]) == "nothing"

@@ -26,7 +26,7 @@ table layout(kind: EntryKind) -> Str {
   :wording     => "wording,NAME,PURPOSE;PURPOSE...,ask|refund|transfer[,PURPOSE]"
   :gift        => "gift,ID,[DONOR],AMOUNT,WORDING[,DATE]"
   :bill        => "bill,PURPOSE,AMOUNT[,DATE]"
-  :pledge      => "pledge,DONOR,AMOUNT,WORDING"
+  :pledge      => "pledge,DONOR,AMOUNT,WORDING[,DATE]"
   :reply       => "reply,DONOR,[GIFT],refund|transfer|split|topup[,PURPOSE[,AMOUNT]]"
   :refunded    => "refunded,GIFT,AMOUNT"
   :transferred => "transferred,GIFT,AMOUNT,PURPOSE"
@@ -116,8 +116,13 @@ fn Sheet.add_entry(edit self, kind: EntryKind, cells: [Str], account: Account) {
       amount: amount_in(amount),
       paid: cells.get(2).map(date_in),
     })
-    (:pledge, [donor, amount, wording]) if donor != "" =>
-      @books.pledges.push(Pledge { donor, amount: amount_in(amount), wording })
+    (:pledge, [donor, amount, wording, ..]) if donor != "" and cells.size <= 4 =>
+      @books.pledges.push(Pledge {
+        donor,
+        amount: amount_in(amount),
+        wording,
+        made: cells.get(3).map(date_in),
+      })
     (:reply, [donor, gift, _, ..]) => @replies.push(Reply {
       donor,
       gift: unless_blank(gift),

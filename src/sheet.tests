@@ -41,6 +41,7 @@ test "an amount that could be misread is refused" {
 test "a comma in an amount can't shift the cells unnoticed" {
   expect refusal("bill,roof,4,500") == `1: "500" isn't a date such as 2026-03-31`
   expect refusal("gift,G1,Ann,1,000,card") == `1: "card" isn't a date such as 2026-03-31`
+  expect refusal("pledge,Ed,5,000,card") == `1: "card" isn't a date such as 2026-03-31`
 }
 
 test "a row with the wrong cells is shown its layout" {
@@ -53,7 +54,8 @@ test "a row with the wrong cells is shown its layout" {
     (:gift, ",Ann,5,card"),
     (:gift, "G1,Ann,5,card,2026-03-31,x"),
     (:bill, "roof"),
-    (:pledge, "Ed,5,000,card"),
+    (:pledge, "Ed,5"),
+    (:pledge, "Ed,5,000,card,2026-03-31"),
     (:reply, "Bo,refund"),
     (:reply, "Bo,,refund,5"),
     (:reply, "Bo,G1,topup"),
@@ -163,7 +165,7 @@ fn written(books: Books, replies: [Reply]) -> Text {
   }
 
   for each in books.pledges {
-    rows.push("pledge,{each.donor},{each.amount},{each.wording}")
+    rows.push("pledge,{each.donor},{each.amount},{each.wording},{date_cell(each.made)}")
   }
 
   for reply in replies {

@@ -43,15 +43,18 @@ pub spec fn has_needed_dates(books: Books) -> Bool {
   }
 }
 
-// An appeal is finished no earlier than its closing day, or any gift or bill.
+// An appeal is finished no earlier than its closing day, or any gift, bill or pledge.
 pub spec fn ends_in_order(books: Books) -> Bool {
   if books.finished is some(last_day) {
     (books.closed is some(closed) and closed <= last_day)
       and (every gift in books.gifts {
         if gift.received is some(day) { day <= last_day }
       })
-      and every bill in books.bills {
+      and (every bill in books.bills {
         if bill.paid is some(day) { day <= last_day }
+      })
+      and every pledge in books.pledges {
+        if pledge.made is some(day) { day <= last_day }
       }
   }
 }
