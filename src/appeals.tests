@@ -19,6 +19,7 @@ pub data DrawnWording {
 
 pub data DrawnGift { cents: Small, wording: Three, day: Three?, donor: Five? }
 pub data DrawnBill { cents: Small, purpose: Three, day: Three? }
+pub data DrawnPledge { cents: Small, wording: Three, day: Three?, donor: Three }
 
 // A reply from the donor of `gift`, which may name that gift or be about all of theirs.
 pub data DrawnReply { gift: Five, names_gift: Bool, moves_to: Destination?, up_to: Small? }
@@ -135,11 +136,12 @@ pub data DrawnClosed {
   appeal: Drawn,
   later_gifts: [(DrawnGift, Five)?; 3],
   later_bills: [(DrawnBill, Three)?; 3],
+  later_pledges: [(DrawnPledge, Three)?; 2],
 }
 
 fn later_date_of(day: Three?) -> time.Date? { time.Date.of(2026, 3, 4 + (day else 0)) }
 
-// The books as they stood just before they were closed, with a date on every entry.
+// The books as they stood just before they were closed, with a date on every gift and bill.
 pub fn DrawnClosed.open_books(self) -> Books {
   var books = @appeal.books()
   for edit gift in books.gifts { gift.received = gift.received else date_of(0) }
@@ -157,6 +159,16 @@ pub fn DrawnClosed.books(self) -> Books {
   for drawn in @later_bills {
     (bill, place) = drawn else continue
     books.bills.insert(place, Bill { ..bill.bill(), paid: later_date_of(bill.day) })
+  }
+
+  for drawn in @later_pledges {
+    (pledge, place) = drawn else continue
+    books.pledges.insert(place, Pledge {
+      donor: "D{pledge.donor}",
+      amount: money.from_cents(pledge.cents),
+      wording: "W{pledge.wording}",
+      made: later_date_of(pledge.day),
+    })
   }
 
   books

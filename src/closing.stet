@@ -10,12 +10,13 @@ pub spec fn is_later(date: time.Date?, books: Books) -> Bool {
   books.closed is some(last_day) and date is some(day) and last_day < day
 }
 
-// Open books with the same entries, less the later gifts and bills.
+// Open books with the same entries, less the later gifts, bills and pledges.
 pub spec fn as_closed(books: Books) -> Books {
   Books {
     ..books,
     gifts: books.gifts.filter(gift => not is_later(gift.received, books)),
     bills: books.bills.filter(bill => not is_later(bill.paid, books)),
+    pledges: books.pledges.filter(pledge => not is_later(pledge.made, books)),
     closed: none,
     finished: none,
   }

@@ -22,7 +22,7 @@ pub data Snapshot { books: Books, replies: List<Reply>, at: Size } where at < bo
 
 spec fn Snapshot.gift(self) -> Gift { @books.gifts[@at] }
 
-// Take two sets of books that are the same but for later gifts and bills, and two lists of replies
+// Take two sets of books that are the same but for later entries, and two lists of replies
 // that have the same ones from a gift's donor, in any order, and any at all from other donors. The
 // gift's outcome in the first account is the same with both.
 pub proof fn only_own_replies_matter(early: Snapshot, late: Snapshot) {
@@ -49,8 +49,8 @@ pub proof fn only_own_replies_matter(early: Snapshot, late: Snapshot) {
   }
 }
 
-// Whatever waits for a donor's reply is all refunded when they ask for it, whatever later gifts and
-// bills have been entered by then.
+// Whatever waits for a donor's reply is all refunded when they ask for it, whatever later entries
+// have been made by then.
 pub proof fn what_waits_can_be_reclaimed(early: Snapshot, late: Snapshot) {
   require is_same_gift(early, late), asks_for_refund(late.gift(), ordinary_of(late.replies))
   claim if outcome_of(early.books, early.replies, early.at) is some(first)
@@ -125,6 +125,14 @@ pub proof fn only_own_replies_matter_finally(
         prove before.gifts[at] == after.gifts[at]
       }
     }
+  }
+}
+
+// Pledges that are dated after closing change no gift's or purpose's figures, in either account.
+pub proof fn later_pledges_change_nothing(books: Books, other: Books, replies: [Reply]) {
+  require other == Books { ..books, pledges: other.pledges }, as_closed(other) == as_closed(books)
+  claim if settle(books, replies) returns one and settle(other, replies) returns two {
+    one.gifts == two.gifts and one.purposes == two.purposes
   }
 }
 

@@ -128,7 +128,8 @@ test "later entries only pay what's due on pledges, and change no purpose's figu
 ) {
   before = settle(drawn.open_books(), drawn.appeal.all_replies())
   after = settle(drawn.books(), drawn.appeal.all_replies())
-  expect after.pledges.map(each => (each.pledge, each.released, Money(each.paid + each.due)))
+  earlier = after.pledges.filter(each => drawn.open_books().pledges.has(each.pledge))
+  expect earlier.map(each => (each.pledge, each.released, Money(each.paid + each.due)))
     == before.pledges.map(each => (each.pledge, each.released, each.due))
   expect after.purposes == before.purposes
 }

@@ -231,3 +231,11 @@ test "one donor's top-ups add to no surplus, and let no pledge off" (drawn: Draw
     expect after.pledges == before.pledges
   }
 }
+
+test "later pledges change no top-up, and nothing in Purposes" (drawn: DrawnToppedUp) {
+  books = each(drawn.appeal().closed.books(), drawn.appeal().books())
+  replies = drawn.replies().filter(reply => not reply.is_final or books.finished is not none)
+  before = settle(Books { ..books, pledges: drawn.appeal().closed.open_books().pledges }, replies)
+  after = settle(books, replies)
+  expect after.gifts == before.gifts and after.purposes == before.purposes
+}
