@@ -22,7 +22,8 @@
    later gift if I also gave before closing, unless it's a final reply.
 3. Once the books are closed, my first refund is the same whenever I reply, whatever anyone else
    replies, and whatever later gifts and bills are entered. Once the appeal is finished, my final
-   refund is the same whenever I reply, whatever anyone else replies.
+   refund is the same whenever I reply, whatever anyone else replies. A pledge dated after closing
+   changes nobody's refund or transfer, in either account.
 4. My gift is charged only for what it could have paid for, and no bill is charged twice. In the
    final account, that goes by its wording, whatever the dates.
 5. I never bear a larger fraction than someone whose gift could have taken my place, apart from
@@ -78,7 +79,9 @@
   what's due on each. So a first-account transfer that reduces a pledge can lower its Paid figure,
   even after finishing. A final transfer never does.
 - A pledge is only ever reduced, and never moved. A donor who wants to pledge to something else
-  makes a new pledge. A reply from someone with no gift is refused.
+  makes a new pledge, with its date. A reply from someone with no gift is refused.
+- No transfer reduces a pledge that's dated after closing, and it's due even if its work needs
+  nothing more. A later gift pays it even if the gift has the earlier date.
 - A reply that names a gift takes the place of the donor's general reply, for that gift.
 - A split has to name its gift, if the donor has several up to the closing day. Later gifts aren't
   counted. A split that names no gift doesn't cover them, so for them it disagrees with no reply.

@@ -10,7 +10,7 @@ some of their money has been spent, and a small command that drives it.
    and until then it waits. A gift's *held* part is what's reserved plus what waits.
 4. **Pledges are reduced** to what the work still needs after that.
 
-Once the books are closed, all of that is worked out from the gifts and bills up to the closing day.
+Once the books are closed, all of that is worked out from the entries up to the closing day.
 That's the *first account*. When the appeal is finished, a *final account* shares the last bills
 among the reserved money and the later gifts, and what's left of those is unused too.
 
@@ -38,7 +38,7 @@ The sheet is a CSV file, with rows in any order. A row that begins with `#` is a
 | `wording,supper,kitchen,transfer,general` | Unused money goes there, whatever the donor replies. |
 | `gift,G1,Ann,600.50,leaflet,2026-03-01` | The date is optional in open books. Leave the donor blank if they aren't known. |
 | `bill,roof,4500,2026-05-01` | Money spent. Open books may leave out the date, and then gifts that came later share it too. |
-| `pledge,Ed,5000,leaflet,2026-03-01` | Money still to come. The date is optional. Enter what has been paid as a gift, and after closing, leave this row as it is. |
+| `pledge,Ed,5000,leaflet,2026-03-01` | Money still to come. Give the date if it's after closing. Enter what has been paid as a gift, and after closing, leave this row as it is. |
 | `reply,Ann,,refund` | A reply about all of a donor's gifts, or name one in the blank cell. |
 | `reply,Ann,,transfer,roof` | Move the unused part. |
 | `reply,Ann,G1,split,ramp,400` | Move up to 400, and refund the rest. |
@@ -58,6 +58,11 @@ ones change nobody's share and no purpose's figures until the appeal is finished
 of a later gift is held. It counts toward its donor's pledges under the same wording, in the sheet's
 order, and moves what's due on them to the Paid column. Later bills have their own list, and may
 take a purpose past its cost.
+
+A pledge that's dated after the closing day changes no gift's figures, nothing in Purposes, and no
+other pledge's share of the work. All of it is due, or it's released if all of its wording's
+purposes are canceled. Later gifts pay it, and finishing releases the rest, as with any pledge.
+**An undated pledge counts as made before closing,** so entering one afterward can change a top-up.
 
 **Closing has a limit.** Backdating or editing an entry, or moving the day, can still change the
 shares. That includes changing a cost, and even sorting the gifts can move an odd cent. It's noticed
@@ -115,8 +120,10 @@ and 500 is refunded. Those are listed and recorded as a split's are. If nothing 
 work is canceled, it's all refunded. A wording's transfer still overrides it.
 
 What's short is the Shortfall that Purposes would show if the donor's top-ups were refunded, **and
-no other donor had replied.** So pledges count first, and so do the transfers that wordings make and
-the donor's own. Other donors' replies don't, since nobody's refund may depend on who replied first.
+no other donor had replied.** So pledges count first, unless they're dated after closing, and so do
+the transfers that wordings make and the donor's own. Other donors' replies don't, since nobody's
+refund may depend on who replied first.
+
 If Ann and Bo each top up a roof that's 300 short, each moves up to 300, and the excess reduces
 pledges or is a surplus. One donor's top-ups to a purpose share its shortfall, in the order of the
 gifts. Enter all of a donor's replies before you pay them, since one can change another's top-up.
@@ -130,7 +137,8 @@ gifts moved in the first.
 src/books.stet has what you enter, and `settle` in src/settlement.stet does the work. It fails with
 a `Mistake` that names the entry at fault. Set the books' `closed` to close them, and `finished` to
 finish the appeal. A gift's `fate` is then the first account's, its `final_fate` is the final
-account's, and its other figures cover both. `first_account` gives the first by itself.
+account's, and its other figures cover both. `first_account` gives the first by itself. A pledge's
+date is `made`, and its outcome's `asked` is what was due before any later gift paid it.
 
 `transfers.list` lists the transfers, and checks those that have been made, and `refunds.list` does
 the same for refunds. Call both before you pay anything, since `settle` doesn't see the records.
@@ -174,16 +182,18 @@ call that returns. They begin after the sheet is read, and end before the report
   that names no gift or is to a fund, or a cost that's less than its bills up to the closing day. It
   refuses nothing else.
 
-**Proved of closed books,** until the appeal is finished (src/closing.stet, src/payments.stet and
-src/promises.stet)
+**Proved of closed books,** until the appeal is finished (src/closing.stet, src/pledges.stet,
+src/payments.stet and src/promises.stet)
 - Later gifts and bills don't change what any other gift has spent, returned, transferred or held.
+- Later pledges change no gift's or purpose's figures, even after finishing, and no other pledge's
+  share of the work. All of one is asked for, or none if all of its wording's work is canceled.
 - All of a later gift waits. None of it is spent, reserved, returned or transferred.
 - The list of later bills has just those after the closing day, in order.
 - Later gifts pay their donor's pledges under the same wording, in order, up to what's due on each.
   A pledge's released, paid and due parts add up to it.
 
-The next two lists are of the first account, so they count only ordinary replies, and the gifts and
-bills up to the closing day. In open books, that's all of them.
+The next two lists are of the first account, so they count only ordinary replies, and the gifts,
+bills and pledges up to the closing day. In open books, that's all of them.
 
 **Proved of the shares** (src/fairness.stet and src/charges.stet)
 - Each gift's spent, returned, transferred and held parts add up to the gift.
@@ -215,7 +225,7 @@ rules about needs rest on it, in both accounts.
 - A gift's outcome doesn't depend on the order of the replies, or on anything that other donors
   reply. Replies have no dates.
 - Money that waits for a reply is all refunded when the donor asks, as long as nothing in the books
-  has changed but later gifts and bills.
+  has changed but later gifts, bills and pledges.
 
 **Proved of a finished appeal** (src/ending.stet, src/consent.stet and src/promises.stet)
 - What the first account returned, transferred or kept for a reply is as it was, whatever the later

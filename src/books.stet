@@ -10,7 +10,7 @@ pub data Books {
   gifts: List<Gift>,
   bills: List<Bill> = [],
   pledges: List<Pledge> = [],
-  closed: time.Date? = none,  // The last day whose gifts and bills count. It's none in open books.
+  closed: time.Date? = none,    // The last day whose entries count. It's none in open books.
   finished: time.Date? = none,  // The day by which the last gift and bill were in.
 }
 
@@ -60,6 +60,7 @@ pub fn Books.at_closing(self) -> Books {
     ..self,
     gifts: @gifts.filter(gift => not @is_after_closing(gift.received)),
     bills: @bills.filter(bill => not @is_after_closing(bill.paid)),
+    pledges: @pledges.filter(pledge => not @is_after_closing(pledge.made)),
     closed: none,
     finished: none,
   }

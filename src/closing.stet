@@ -1,8 +1,10 @@
-// Says which entries came after the books were closed, and what becomes of such a gift. These are
-// terms for claims. They never run, and share no helper with the code.
+// Says which entries came after the books were closed, and what becomes of such a gift or pledge.
+// These are terms for claims. They never run, and share no helper with the code.
 import time
 import ./books { Books }
+import ./charges { names }
 import ./fates { Fate }
+import ./funding { PledgeOutcome }
 import ./settlement { GiftOutcome }
 
 // The closing day itself still counts, and nothing is later than open books.
@@ -34,4 +36,13 @@ pub spec fn is_set_aside(outcome: GiftOutcome) -> Bool {
         wait.amount > 0 and wait.amount == outcome.gift.amount and wait.reason == :after_closing
       none => outcome.gift.amount == 0
     }
+}
+
+// All of a later pledge is asked for, unless all of its wording's work is canceled.
+pub spec fn is_all_or_nothing(outcome: PledgeOutcome, books: Books) -> Bool {
+  is_canceled = every purpose in books.purposes {
+    if names(outcome.pledge.wording, purpose.name, books) { purpose.plan == :canceled }
+  }
+
+  outcome.asked == if is_canceled { 0 } else { outcome.pledge.amount }
 }

@@ -6,7 +6,7 @@ import ./charges { purposes_payable }
 import ./closing
 import ./consent { has_final_reply, heard_finally }
 import ./ending { carried_cents, final_spending, is_ending_of, is_finally_decided, needed_cents }
-import ./fates { Fate }
+import ./fates { Fate, Transfer }
 import ./funding { PledgeOutcome, PurposeOutcome, has_shortfalls }
 import ./money { Money }
 import ./proofs/decisions { decides_rightly }
@@ -39,6 +39,15 @@ pub fn finish(books: Books, first: Settlement, replies: [Reply]) -> Settlement {
   claim final_budget(books, first, shares) returns _
     and has_shortfalls(result.purposes, final_budget(books, first, shares))
 
+  // Pledges reach no purpose.
+  claim all_transfers(result.gifts) returns _ and {
+    needs = final_needs(books, first)
+    spent = spent_offers(final_offers(books, first), shares)
+    funding.in_the_end(books, first.purposes, needs, spent, all_transfers(result.gifts)) returns _
+      and result.purposes
+        == funding.in_the_end(books, first.purposes, needs, spent, all_transfers(result.gifts))
+  }
+
   // The sharing sees no reply and no transfer, so nobody's reply can change another's refund.
   needs = final_needs(books, first)
   offers = final_offers(books, first)
@@ -58,8 +67,7 @@ pub fn finish(books: Books, first: Settlement, replies: [Reply]) -> Settlement {
   }
 
   spent = spent_offers(offers, taken)
-  transfers = gifts.filter_map(each => each.fate.transfer)
-    + gifts.filter_map(each => each.final_fate.transfer)
+  transfers = all_transfers(gifts)
   purposes = funding.in_the_end(books, first.purposes, needs, spent, transfers)
 
   // Otherwise the parish would be told that it bears more or less than it does.
@@ -117,6 +125,10 @@ fn kept_fate(books: Books, first: GiftOutcome) -> Fate {
 
 fn spent_offers(offers: [Offer], taken: [Money]) -> List<Offer> {
   List.filled_by(offers.size, at => Offer { ..offers[at], amount: taken[at] })
+}
+
+fn all_transfers(gifts: [GiftOutcome]) -> List<Transfer> {
+  gifts.filter_map(each => each.fate.transfer) + gifts.filter_map(each => each.final_fate.transfer)
 }
 
 // What becomes of the rest of each amount that's carried, once the last bills have `taken` theirs.

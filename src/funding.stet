@@ -13,8 +13,22 @@ import ./usage { Usage, has_needs_of }
 pub data Funding { pledges: List<PledgeOutcome>, purposes: List<PurposeOutcome> }
 
 // The donor is still asked for `due`, is let off `released`, and has `paid` the rest since the
-// books were closed.
-pub data PledgeOutcome { pledge: Pledge, due: Money, released: Money, paid: Money = 0 }
+// books were closed. `asked` is what was due before any of it was paid.
+pub data PledgeOutcome {
+  pledge: Pledge,
+  asked: Money,
+  due: Money,
+  released: Money,
+  paid: Money = 0,
+}
+
+pub fn PledgeOutcome.unpaid(take pledge: Pledge, asked: Money) -> PledgeOutcome {
+  PledgeOutcome { asked, due: asked, released: pledge.amount - asked, pledge }
+}
+
+pub spec fn PledgeOutcome.is_unpaid(self) -> Bool {
+  @paid == 0 and @due == @asked and @asked.units + @released.units == @pledge.amount.units
+}
 
 // Once the appeal is finished, `shortfall` is what falls on the parish, even for canceled work.
 pub data PurposeOutcome {
@@ -46,7 +60,7 @@ pub spec fn short_cents(outcome: PurposeOutcome) -> Int {
 pub fn work_out(books: Books, used: Usage, transfers: [Transfer]) -> Funding {
   claim result.pledges.size == books.pledges.size
   claim every at, outcome in result.pledges {
-    outcome.pledge == books.pledges[at] and outcome.due + outcome.released == outcome.pledge.amount
+    outcome.pledge == books.pledges[at] and outcome.is_unpaid()
   }
 
   claim result.purposes.size == books.purposes.size
@@ -63,7 +77,7 @@ pub fn work_out(books: Books, used: Usage, transfers: [Transfer]) -> Funding {
   }
 
   claim if has_unique_names(books) {
-    pledging(books, used.needs(), result.pledges.map(each => each.due)).fits()
+    pledging(books, used.needs(), result.pledges.map(each => each.asked)).fits()
   }
 
   needs = used.purposes.map(purpose => purpose.needed)
@@ -80,11 +94,8 @@ pub fn work_out(books: Books, used: Usage, transfers: [Transfer]) -> Funding {
 
   shortfalls = Budget.at_closing(books, used).shortfalls(moved)
 
-  pledges = List.filled_by(books.pledges.size, at => PledgeOutcome {
-    pledge: books.pledges[at],
-    due: due[at],
-    released: books.pledges[at].amount - due[at],
-  })
+  pledges =
+    List.filled_by(books.pledges.size, at => PledgeOutcome.unpaid(books.pledges[at], due[at]))
 
   purposes = List.filled_by(books.purposes.size, at => {
     purpose = books.purposes[at]

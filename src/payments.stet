@@ -35,6 +35,7 @@ spec fn paid_on(key: (Text, Text), outcomes: [PledgeOutcome]) -> Int {
 pub fn apply(books: Books, pledges: [PledgeOutcome]) -> List<PledgeOutcome> {
   claim result.size == pledges.size and every at, each in result {
     each.pledge == pledges[at].pledge
+      and each.asked == pledges[at].asked
       and each.released == pledges[at].released
       and each.paid + each.due == pledges[at].due
       and is_paid_in_turn(at, result, books)
@@ -48,6 +49,7 @@ pub fn apply(books: Books, pledges: [PledgeOutcome]) -> List<PledgeOutcome> {
 
     invariant outcomes.size == done and every at, each in outcomes {
       each.pledge == pledges[at].pledge
+        and each.asked == pledges[at].asked
         and each.released == pledges[at].released
         and each.paid + each.due == pledges[at].due
         and is_paid_in_turn(at, outcomes, books)

@@ -8,10 +8,10 @@ fn before_payments(drawn: DrawnClosed) -> List<PledgeOutcome> {
   for at, pledge in books.pledges {
     if drawn.open_books().pledges.has(pledge) { continue }
 
-    var outcome = PledgeOutcome { pledge, due: 0, released: pledge.amount }
+    var outcome = PledgeOutcome { pledge, asked: 0, due: 0, released: pledge.amount }
     for name in books.wording_named(pledge.wording).purposes {
       if books.plan_of(name) is some(:going_ahead(_)) {
-        outcome = PledgeOutcome { pledge, due: pledge.amount, released: 0 }
+        outcome = PledgeOutcome { pledge, asked: pledge.amount, due: pledge.amount, released: 0 }
       }
     }
 

@@ -10,6 +10,7 @@ import ./fairness { one_payer_fits }
 import ./fates { Fate }
 import ./finishing { final_needs, final_offers, finish }
 import ./money { Money }
+import ./pledges { shares_of }
 import ./proofs/independence { has_own_replies, same_final_fate, same_first_fate, start_alike }
 import ./settlement { GiftOutcome, first_account, first_fates, settle }
 import ./sharing
@@ -133,6 +134,31 @@ pub proof fn later_pledges_change_nothing(books: Books, other: Books, replies: [
   require other == Books { ..books, pledges: other.pledges }, as_closed(other) == as_closed(books)
   claim if settle(books, replies) returns one and settle(other, replies) returns two {
     one.gifts == two.gifts and one.purposes == two.purposes
+  }
+
+  later_pledges_change_no_share(books, other, replies)
+  if first_account(books, replies) returns one and first_account(other, replies) returns two {
+    if books.finished is not none { finishing.ignores_pledges(books, other, one, two, replies) }
+  }
+}
+
+// In the first account, they don't change any other pledge's share of the work either.
+pub proof fn later_pledges_change_no_share(books: Books, other: Books, replies: [Reply]) {
+  require other == Books { ..books, pledges: other.pledges }, as_closed(other) == as_closed(books)
+  claim if first_account(books, replies) returns one and first_account(other, replies) returns two {
+    one.gifts == two.gifts
+      and one.purposes == two.purposes
+      and shares_of(one.pledges, books) == shares_of(two.pledges, other)
+  }
+
+  if first_account(books, replies) returns one and first_account(other, replies) returns two {
+    prove every at in 0..books.gifts.size { one.gifts[at] == two.gifts[at] } by {
+      is_decided(books, replies, at)
+      is_decided(other, replies, at)
+    }
+
+    prove one.gifts == two.gifts
+    prove one.counted(books) == two.counted(other)
   }
 }
 
@@ -312,8 +338,18 @@ pub proof fn canceled_work_gets_nothing(books: Books, replies: [Reply], wording:
     prove every at, pledge in books.pledges {
       if pledge.wording == wording { settled.pledges[at].due == 0 }
     } by {
-      prove settled.pledging(books).payable[at] == purposes_payable(wording, as_closed(books))
-      one_payer_fits(settled.pledging(books), at, canceled)
+      if not is_later(pledge.made, books) {
+        counted = settled.pledges.filter(each => not is_later(each.pledge.made, books))
+        prove settled.pledges.map(each => each.pledge) == books.pledges
+        prove counted.map(each => each.pledge) == as_closed(books).pledges
+        prove counted.has(settled.pledges[at])
+        if counted.find(settled.pledges[at]) is some(place) {
+          prove settled.pledging(books).payable[place]
+            == purposes_payable(wording, as_closed(books))
+          prove settled.pledging(books).taken[place] == settled.pledges[at].asked.units
+          one_payer_fits(settled.pledging(books), place, canceled)
+        }
+      }
     }
   }
 }

@@ -12,7 +12,7 @@ import ./finishing
 import ./funding { PledgeOutcome, PurposeOutcome, cents_moved_to, has_shortfalls }
 import ./mistakes { Mistake }
 import ./money { Money }
-import ./payments { is_paid_in_turn }
+import ./pledges { are_up_to_date, shares_of }
 import ./proofs/decisions { decides_rightly }
 import ./soundness { are_sound, billed_cents, has_unique_names, is_sound }
 import ./topups { Draft }
@@ -72,7 +72,7 @@ pub spec fn Settlement.reserving(self, books: Books) -> Sharing {
 }
 
 pub spec fn Settlement.pledging(self, books: Books) -> Sharing {
-  pledging(as_closed(books), @needs(), @pledges.map(each => each.pledge.amount - each.released))
+  pledging(as_closed(books), @needs(), shares_of(@pledges, books))
 }
 
 pub spec fn Settlement.needs(self) -> [Int] {
@@ -155,14 +155,7 @@ pub fn first_account(books: Books, replies: [Reply]) -> Settlement fails Mistake
 
   // Rule 7.
   claim if succeeds { result.pledging(books).fits() }
-  claim if succeeds {
-    result.pledges.size == books.pledges.size and every at, outcome in result.pledges {
-      outcome.pledge == books.pledges[at]
-        and outcome.due <= books.pledges[at].amount
-        and outcome.due + outcome.paid + outcome.released == books.pledges[at].amount
-        and is_paid_in_turn(at, result.pledges, books)
-    }
-  }
+  claim if succeeds { are_up_to_date(result.pledges, books) }
 
   // What the work needs is reckoned from `spent_from_gifts`.
   claim if succeeds {
@@ -212,6 +205,16 @@ pub fn first_account(books: Books, replies: [Reply]) -> Settlement fails Mistake
       == usage.work_out(kept).purposes.map(each => each.spent_from_gifts)
   }
 
+  // Nor do they reach a purpose, or another pledge's share of the work.
+  claim if succeeds {
+    transfers = result.counted(books).filter_map(outcome => outcome.fate.transfer)
+    funding.work_out(kept, usage.work_out(kept), transfers) returns _ and {
+      funded = funding.work_out(kept, usage.work_out(kept), transfers)
+      result.purposes == funded.purposes
+        and shares_of(result.pledges, books) == funded.pledges.map(each => each.asked)
+    }
+  }
+
   claim if succeeds { has_unique_names(kept) }
 
   // Rule 10 is in shortfalls.stet, and rests on the report and the top-ups having one budget.
@@ -250,10 +253,9 @@ pub fn first_account(books: Books, replies: [Reply]) -> Settlement fails Mistake
   }
 
   funded = funding.work_out(counted, used, gifts.filter_map(outcome => outcome.fate.transfer))
-  spec due = funded.pledges.map(each => each.due)
   settled = Settlement {
     gifts: with_later_gifts(books, gifts),
-    pledges: payments.apply(books, funded.pledges),
+    pledges: pledges.up_to_date(books, funded.pledges),
     purposes: funded.purposes,
     later_bills: books.later_bills(),
   }
@@ -264,7 +266,6 @@ pub fn first_account(books: Books, replies: [Reply]) -> Settlement fails Mistake
   prove settled.purposes.map(each => each.spent_from_gifts.units)
     == used.purposes.map(each => each.spent_from_gifts.units)
   prove settled.needs() == used.needs()
-  prove settled.pledges.map(each => Money(each.pledge.amount - each.released)) == due
   settled
 }
 

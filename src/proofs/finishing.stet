@@ -1,4 +1,4 @@
-// Shows that the final account hears the right replies about each gift.
+// Shows that the final account hears the right replies about each gift, and ignores the pledges.
 part of finishing
 
 proof fn follows_the_replies(
@@ -43,5 +43,85 @@ proof fn follows_the_replies(
     unused: Money = carried(books, first) - taken
     prove draft.answer == answer.after_using(limit_used)
     decides_rightly(books, gift, unused, answer, heard, limit_used, last.final_fate)
+  }
+}
+
+pub proof fn ignores_pledges(
+  books: Books,
+  other: Books,
+  one: Settlement,
+  two: Settlement,
+  replies: [Reply],
+) {
+  require other == Books { ..books, pledges: other.pledges }
+  require one.gifts == two.gifts, one.purposes == two.purposes
+  require are_sound(books),
+    are_sound(other),
+    every reply in replies { is_sound(reply, books) and is_sound(reply, other) }
+  require every each in one.gifts { adds_up(each) }
+  require one.purposes.map(each => each.purpose) == books.purposes
+  claim if finish(books, one, replies) returns last
+      and finish(other, two, replies) returns last_too {
+    last.gifts == last_too.gifts and last.purposes == last_too.purposes
+  }
+
+  if finish(books, one, replies) returns last and finish(other, two, replies) returns last_too {
+    needs = final_needs(books, one)
+    offers = final_offers(books, one)
+    prove needs == final_needs(other, two)
+    prove offers == final_offers(other, two)
+    taken = sharing.share(needs, offers)
+    same_final_fates(books, other, one, two, taken, replies)
+    prove last.gifts == last_too.gifts
+    same_in_the_end(
+      books,
+      other,
+      one.purposes,
+      needs,
+      spent_offers(offers, taken),
+      all_transfers(last.gifts),
+    )
+  }
+}
+
+proof fn same_in_the_end(
+  books: Books,
+  other: Books,
+  first: [PurposeOutcome],
+  needs: [Money],
+  spent: [Offer],
+  transfers: [Transfer],
+) {
+  require other == Books { ..books, pledges: other.pledges }
+  claim if funding.in_the_end(books, first, needs, spent, transfers) returns one
+      and funding.in_the_end(other, first, needs, spent, transfers) returns two {
+    one == two
+  }
+}
+
+proof fn same_final_fates(
+  books: Books,
+  other: Books,
+  one: Settlement,
+  two: Settlement,
+  taken: [Money],
+  replies: [Reply],
+) {
+  require other == Books { ..books, pledges: other.pledges }
+  require one.gifts == two.gifts, one.purposes == two.purposes
+  require one.purposes.map(each => each.purpose) == books.purposes
+  claim if final_fates(books, one, taken, replies) returns decided
+      and final_fates(other, two, taken, replies) returns decided_too
+      and final_needs(books, one) == final_needs(other, two)
+      and final_offers(books, one) == final_offers(other, two) {
+    decided == decided_too
+  }
+
+  if final_drafts(books, one, taken, replies) returns drafts
+      and final_drafts(other, two, taken, replies) returns drafts_too
+      and final_budget(books, one, taken) returns budget {
+    prove FinalReplies.of(books, replies) == FinalReplies.of(other, replies)
+    prove drafts == drafts_too
+    topups.ignores_pledges(books, other, budget, drafts)
   }
 }

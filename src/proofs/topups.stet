@@ -167,3 +167,11 @@ proof fn offers_are_ahead(drafts: [Draft], at: Size) {
   prove own_drafts(draft, drafts).find(draft) == some(ahead.size)
   prove own_drafts(draft, drafts)[..ahead.size] == ahead
 }
+
+pub proof fn ignores_pledges(books: Books, other: Books, budget: Budget, drafts: [Draft]) {
+  require other == Books { ..books, pledges: other.pledges }
+  claim if decide_all(books, budget, drafts) returns one
+      and decide_all(other, budget, drafts) returns two {
+    one == two
+  }
+}
