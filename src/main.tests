@@ -1205,3 +1205,23 @@ test "a pledge after the last day is reported with its line" {
     short_roof + "pledge,Bo,300,slate,2027-01-01\nfinished,2026-12-31\n"
   ) fails BadLine { line: 9, message: "this is dated after the appeal was finished, on 2026-12-31" }
 }
+
+test "a split has to name its gift, if its donor has only later ones" {
+  rows = """
+    wording,promise,kitchen,refund
+    gift,G4,Di,400,promise,2026-09-01
+    reply,Di,,split,roof,300
+    bill,roof,1000,2026-08-01
+    finished,2026-12-31
+
+    """
+  expect report_for(
+    short_roof + each(rows, rows.replace("finished,2026-12-31", ""))
+  ) fails BadLine {
+    line: 11,
+    message: "this donor has only given since the books were closed, so a split has to name the gift",
+  }
+
+  expect report_for(short_roof + rows.replace("Di,,", "Di,G4,"))
+    .contains("G4     Di       400.00    0.00    100.00       300.00")
+}
