@@ -250,6 +250,16 @@ proof fn moves_on_a_reply(decision: Decision, books: Books, replies: [Reply]) {
   }
 }
 
+// No reply is accepted only to be ignored. Unless another takes its place, some gift follows it.
+pub proof fn accepted_reply_covers_a_gift(books: Books, replies: [Reply], reply: Reply) {
+  require replies.has(reply)
+  claim if settle(books, replies) returns _ {
+    any gift in books.gifts {
+      speaks_for(reply, gift, [reply]) and heard_finally(gift, books, [reply]).has(reply)
+    }
+  }
+}
+
 // Whatever the entries have become, if the records are accepted, money that was moved is still in
 // its gift's transfer, to the same purpose. Only the rest of the gift is spent, returned or held.
 pub proof fn made_transfers_are_final(
