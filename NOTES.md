@@ -83,8 +83,9 @@
 - No transfer reduces a pledge that's dated after closing, and it's due even if its work needs
   nothing more. A later gift pays it even if the gift has the earlier date.
 - A reply that names a gift takes the place of the donor's general reply, for that gift.
-- A split has to name its gift, if the donor has several up to the closing day. Later gifts aren't
-  counted. A split that names no gift doesn't cover them, so for them it disagrees with no reply.
+- A split has to name its gift, unless the donor has just one up to the closing day. Later gifts
+  aren't counted. A split that names no gift doesn't cover them, so for them it disagrees with no
+  reply.
 - The same goes for an ordinary transfer that names no gift, if its donor has a gift up to the
   closing day, even one of 0.00.
 - A split's limit covers both accounts, starting with the first. Money that waits because the split

@@ -104,9 +104,9 @@ both together, starting with the first. A final split has to name its gift, and 
 Ordinary records are of the first account.
 
 If a donor gave up to the closing day, their ordinary transfer or split that names no gift doesn't
-cover their later gifts. If they have only later gifts, such a transfer covers them all. **Replies
-have no dates,** so nothing can tell which gifts a donor had made when they wrote. Name the gift
-when in doubt.
+cover their later gifts. If they have only later gifts, such a transfer covers them all, and such a
+split is a mistake. **Replies have no dates,** so nothing can tell which gifts a donor had made when
+they wrote. Name the gift when in doubt.
 
 **Finishing has the same limit as closing.** Adding, backdating or editing an entry, or moving the
 closing day, can still change the final shares. It's noticed only if a recorded refund or transfer
@@ -181,6 +181,8 @@ call that returns. They begin after the sheet is read, and end before the report
   missing date in closed books, a date after the last day, a final reply before finishing, a top-up
   that names no gift or is to a fund, or a cost that's less than its bills up to the closing day. It
   refuses nothing else.
+- Every reply that it accepts covers at least one gift, unless another reply takes its place
+  (src/promises.stet).
 
 **Proved of closed books,** until the appeal is finished (src/closing.stet, src/pledges.stet,
 src/payments.stet and src/promises.stet)
@@ -208,7 +210,7 @@ bills and pledges up to the closing day. In open books, that's all of them.
   rounding each share to a cent. The same holds for what's reserved from the rest of each gift.
   It doesn't hold for the two together, so an earlier gift can bear more in all.
 - Nobody is asked for more than they pledged. Pledges are due only for work that their wordings name
-  and that's going ahead, and for no more than it needed before anything was reserved or transferred.
+  and that's going ahead, and for no more than it needed before anything was reserved or moved.
 
 When gifts can't cover every bill, it's only tested how much they count as paying for each purpose,
 though it's proved to be no more than its bills. That figure decides what the purpose needs, so the

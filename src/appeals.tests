@@ -190,8 +190,8 @@ pub fn DrawnFinished.replies(self) -> List<Reply> {
     DrawnLateReply { reply, later_gift, is_final } = drawn else continue
     id = if later_gift is some(at) { "L{at}" } else { "G{reply.gift}" }
     donor = @books().gifts.first_where(gift => gift.id == id)?.donor else continue
-    has_several = @closed.open_books().gifts.count(gift => gift.donor == some(donor)) > 1
-    is_named = reply.names_gift or ((has_several or is_final) and reply.choice() is :split(_, _))
+    has_one = @closed.open_books().gifts.count(gift => gift.donor == some(donor)) == 1
+    is_named = reply.names_gift or ((not has_one or is_final) and reply.choice() is :split(_, _))
     replies.push(Reply {
       donor,
       choice: reply.choice(),

@@ -38,6 +38,7 @@ pub type Problem =
   | unknown_donor(Text)
   | not_donors_gift(Text)
   | split_needs_gift
+  | later_split_needs_gift
   | final_split_needs_gift
   | top_up_needs_gift
   | top_up_to_fund(purpose: Text)
@@ -63,6 +64,8 @@ pub fn Problem.message(self) -> Text {
     :unknown_donor(name) => "there's no gift from \"{name}\""
     :not_donors_gift(id) => "this donor has no gift \"{id}\""
     :split_needs_gift => "this donor has several gifts, so a split has to name one"
+    :later_split_needs_gift =>
+      "this donor has only given since the books were closed, so a split has to name the gift"
     :final_split_needs_gift => "a final split has to name its gift"
     :top_up_needs_gift => "a top-up has to name its gift"
     :top_up_to_fund(name) => "\"{name}\" is a fund, so it has no shortfall to top up"
@@ -232,13 +235,13 @@ fn check_reply(books: Books, gifts: [Gift], reply: Reply) {
     :transfer(to) => check_purpose(books, to)
     :split(to, _) => {
       check_purpose(books, to)
-      if reply.gift is none and reply.is_final { fail Problem.final_split_needs_gift }
+      if reply.gift is not none { return }
+      if reply.is_final { fail Problem.final_split_needs_gift }
 
-      // Otherwise the amount would be taken from each of their gifts. None is taken from a later
-      // one.
-      if reply.gift is none and gifts.count(gift => not books.is_after_closing(gift.received)) > 1 {
-        fail Problem.split_needs_gift
-      }
+      // The amount would be taken from each gift up to the closing day, and from no later one.
+      covered = gifts.count(gift => not books.is_after_closing(gift.received))
+      if covered == 0 { fail Problem.later_split_needs_gift }
+      if covered > 1 { fail Problem.split_needs_gift }
     }
     :top_up(to) => {
       check_purpose(books, to)

@@ -116,6 +116,16 @@ test "a later gift doesn't spoil its donor's split" {
     == "reply 0: this donor has several gifts, so a split has to name one"
 }
 
+test "a split has to name one of its donor's gifts, if they're all later ones" {
+  split = Reply { donor: "Ann", choice: :split("roof", 5) }
+  var books = closed_parish()
+  books.gifts[0].received = books.gifts[7].received
+  expect found(books, [Reply { ..split, gift: "G8" }]) == "nothing"
+  expect found(books, [split])
+    == "reply 0: this donor has only given since the books were closed, so a split has to name the "
+      + "gift"
+}
+
 test "an appeal can't finish in open books, or before its closing day" {
   expect found_after(books => books.finished = time.Date.of(2027, 3, 31))
     == "finished 0: the books have to be closed before the appeal is finished"

@@ -14,6 +14,7 @@ import ./pledges { shares_of }
 import ./proofs/independence { has_own_replies, same_final_fate, same_first_fate, start_alike }
 import ./settlement { GiftOutcome, first_account, first_fates, settle }
 import ./sharing
+import ./soundness
 import ./subsets { Subset, total_of_picked }
 import ./transfers { TransferMade }
 import ./usage
@@ -257,6 +258,22 @@ pub proof fn accepted_reply_covers_a_gift(books: Books, replies: [Reply], reply:
     any gift in books.gifts {
       speaks_for(reply, gift, [reply]) and heard_finally(gift, books, [reply]).has(reply)
     }
+  }
+
+  // That's the gift that it names, or else one from before closing if there is one.
+  own = books.gifts.filter(gift => gift.donor == some(reply.donor))
+  covered = own.filter(gift => {
+    if reply.gift is some(id) { gift.id == id } else { not is_later(gift.received, books) }
+  })
+
+  if soundness.is_sound(reply, books) {
+    gift = if covered.size > 0 { covered[0] } else { own[0] }
+    prove books.gifts.has(gift) and speaks_for(reply, gift, [reply])
+    prove if is_later(gift.received, books) and not reply.is_final {
+      not answers.skips_later_gifts(reply, books)
+    }
+
+    prove heard_finally(gift, books, [reply]).has(reply)
   }
 }
 

@@ -24,7 +24,7 @@ pub spec fn is_sound(reply: Reply, books: Books) -> Bool {
       :transfer(to) => is_purpose(to, books)
       :split(to, _) => is_purpose(to, books)
         and if reply.gift is none {
-          not reply.is_final and own.count(gift => not is_later(gift.received, books)) <= 1
+          not reply.is_final and own.count(gift => not is_later(gift.received, books)) == 1
         }
       :top_up(to) => is_in_appeal(to, books) and reply.gift is not none
     }
