@@ -380,7 +380,7 @@ test "a later gift pays its donor's pledges under the same wording, in order" {
     Donor  Wording   Pledged  Released    Paid  Still due
     Ed     slate    1,000.00    200.00  800.00       0.00
     Ed     slate      500.00    100.00  100.00     300.00
-    Flo    slate      250.00     50.00  200.00       0.00
+    Flo    slate      250.00      0.00  250.00       0.00
     Gus    slate      250.00     50.00    0.00     200.00
 
     Purposes
@@ -1224,4 +1224,104 @@ test "a split has to name its gift, if its donor has only later ones" {
 
   expect report_for(short_roof + rows.replace("Di,,", "Di,G4,"))
     .contains("G4     Di       400.00    0.00    100.00       300.00")
+}
+
+test "a pledge that was paid stays paid when a transfer reduces it" {
+  rows = """
+    pledge,Ed,300,slate
+    gift,G4,Ed,300,slate,2026-07-01
+    reply,Bo,G2,split,roof,300
+    bill,roof,1000,2026-08-01
+    finished,2026-12-31
+
+    """
+  expect report_for(short_roof + rows) == """
+    Gifts
+    Gift   Donor    Amount     Spent  Returned  Transferred    Held
+    G1     Ann      500.00      0.00      0.00         0.00  500.00
+    G2     Bo       500.00      0.00    200.00       300.00    0.00
+    G3     Cy       700.00    700.00      0.00         0.00    0.00
+    G4     Ed       300.00    300.00      0.00         0.00    0.00
+    Total         2,000.00  1,000.00    200.00       300.00  500.00
+
+    Refunds
+    Gift  Donor  Amount  Status
+    G2    Bo     200.00  to pay
+
+    Transfers
+    Gift  Donor  Amount  To    Status   Why
+    G2    Bo     300.00  roof  to make  the donor allows it
+
+    Waiting for a decision
+    Gift  Donor  Amount  Why
+    G1    Ann    500.00  the donor hasn't replied
+
+    Pledges
+    Donor  Wording  Pledged  Released    Paid  Still due
+    Ed     slate     300.00      0.00  300.00       0.00
+
+    Purposes
+    Purpose      Cost     Bills  Paid by gifts  Transfers in  Shortfall  Surplus
+    roof     1,000.00  1,000.00       1,000.00        300.00       0.00   300.00
+    kitchen  canceled      0.00           0.00          0.00       0.00     0.00
+
+    Bills after closing
+    Purpose  Date          Amount
+    roof     2026-08-01  1,000.00
+
+    Final refunds: none
+
+    Final transfers: none
+
+    Waiting for a final decision: none
+
+    """
+}
+
+test "later gifts pay what's due on all of their donor's pledges before what's released" {
+  rows = """
+    pledge,Ed,400,slate,2026-06-30
+    pledge,Ed,200,slate
+    pledge,Flo,250,slate,2026-07-01
+    pledge,Gus,80,card,2026-07-01
+    gift,G4,Ed,350,slate,2026-08-01
+    gift,G5,Flo,100,slate,2026-08-01
+
+    """
+  expect report_for(short_roof + rows) == """
+    Gifts
+    Gift   Donor    Amount  Spent  Returned  Transferred      Held
+    G1     Ann      500.00   0.00      0.00         0.00    500.00
+    G2     Bo       500.00   0.00      0.00         0.00    500.00
+    G3     Cy       700.00   0.00      0.00         0.00    700.00
+    G4     Ed       350.00   0.00      0.00         0.00    350.00
+    G5     Flo      100.00   0.00      0.00         0.00    100.00
+    Total         2,150.00   0.00      0.00         0.00  2,150.00
+
+    Refunds: none
+
+    Transfers: none
+
+    Waiting for a decision
+    Gift  Donor  Amount  Why
+    G1    Ann    500.00  the donor hasn't replied
+    G2    Bo     500.00  the donor hasn't replied
+    G4    Ed     350.00  it came after the books were closed
+    G5    Flo    100.00  it came after the books were closed
+
+    Pledges
+    Donor  Wording  Pledged  Released    Paid  Still due
+    Ed     slate     400.00    150.00  250.00       0.00
+    Ed     slate     200.00    100.00  100.00       0.00
+    Flo    slate     250.00      0.00  100.00     150.00
+    Gus    card       80.00     80.00    0.00       0.00
+
+    Purposes
+    Purpose      Cost  Bills  Paid by gifts  Transfers in  Shortfall  Surplus
+    roof     1,000.00   0.00           0.00          0.00       0.00     0.00
+    kitchen  canceled   0.00           0.00          0.00       0.00     0.00
+
+    Bills after closing: none
+
+    """
 }
