@@ -17,7 +17,7 @@ pub spec fn is_paid_in_turn(at: Int, outcomes: [PledgeOutcome], books: Books) ->
 }
 
 // Each key is a donor and a wording.
-spec fn given_later(key: (Text, Text), gifts: [Gift], books: Books) -> Int {
+pub spec fn given_later(key: (Text, Text), gifts: [Gift], books: Books) -> Int {
   gifts
     .filter(
       gift => is_later(gift.received, books) and gift.donor == some(key.0) and gift.wording == key.1
@@ -25,7 +25,7 @@ spec fn given_later(key: (Text, Text), gifts: [Gift], books: Books) -> Int {
     .sum(gift => gift.amount.units)
 }
 
-spec fn paid_on(key: (Text, Text), outcomes: [PledgeOutcome]) -> Int {
+pub spec fn paid_on(key: (Text, Text), outcomes: [PledgeOutcome]) -> Int {
   outcomes
     .filter(each => (each.pledge.donor, each.pledge.wording) == key)
     .sum(each => each.paid.units)

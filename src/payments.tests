@@ -1,4 +1,4 @@
-import ./appeals { DrawnClosed }
+import ./appeals { DrawnClosed, DrawnGift, DrawnPledge }
 import ./settlement { settle }
 
 // The pledges as they stood on the closing day, and each later one in its place.
@@ -21,18 +21,40 @@ fn before_payments(drawn: DrawnClosed) -> List<PledgeOutcome> {
   outcomes
 }
 
-test "later gifts pay their donor's pledges as they would a cent at a time" (drawn: DrawnClosed) {
+// Few appeals have a later gift toward a pledge, let alone toward several.
+fn with_one_payer(appeal: DrawnClosed) -> DrawnClosed {
+  var drawn = appeal
+  drawn.appeal.pledgers = [0, 0]
+  for edit pledge in drawn.appeal.pledges { pledge.1 = 0 }
+  for edit later in drawn.later_pledges {
+    (pledge, place) = later else continue
+    later = (DrawnPledge { ..pledge, donor: 0, wording: 0 }, place)
+  }
+
+  for at in 0..2 {
+    drawn.later_gifts[at] = (DrawnGift { ..appeal.appeal.gifts[at], donor: 0, wording: 0 }, 0)
+  }
+
+  drawn
+}
+
+fn is_toward(gift: Gift, outcome: PledgeOutcome) -> Bool {
+  gift.donor == some(outcome.pledge.donor) and gift.wording == outcome.pledge.wording
+}
+
+test "later gifts pay their donor's pledges as they would a cent at a time" (appeal: DrawnClosed) {
+  drawn = each(appeal, with_one_payer(appeal))
   var expected = before_payments(drawn)
   for gift in drawn.books().gifts.filter(each => not drawn.open_books().gifts.has(each)) {
     for _ in 0..gift.amount.units {
-      at = expected.find_where(each => {
-        gift.donor == some(each.pledge.donor)
-          and gift.wording == each.pledge.wording
-          and each.due > 0
-      }) else break
-
-      expected[at].due -= 0.01
-      expected[at].paid += 0.01
+      if expected.find_where(each => is_toward(gift, each) and each.due > 0) is some(at) {
+        expected[at].due -= 0.01
+        expected[at].paid += 0.01
+      } else if expected.find_where(each => is_toward(gift, each) and each.released > 0)
+          is some(at) {
+        expected[at].released -= 0.01
+        expected[at].paid += 0.01
+      }
     }
   }
 

@@ -10,6 +10,7 @@ import ./fairness { one_payer_fits }
 import ./fates { Fate }
 import ./finishing { final_needs, final_offers, finish }
 import ./money { Money }
+import ./payments { given_later, paid_on }
 import ./pledges { shares_of }
 import ./proofs/independence { has_own_replies, same_final_fate, same_first_fate, start_alike }
 import ./settlement { GiftOutcome, first_account, first_fates, settle }
@@ -299,6 +300,18 @@ pub proof fn made_transfers_are_final(
             == outcome.gift.amount - record.amount
       }
     }
+  }
+}
+
+// A donor's pledges under a wording show as paid all that they've given under it since closing, up
+// to what they pledged, whatever anyone replies.
+pub proof fn payments_are_shown(books: Books, replies: [Reply], donor: Text, wording: Text) {
+  claim if settle(books, replies) returns settled {
+    pledged = books.pledges
+      .filter(pledge => pledge.donor == donor and pledge.wording == wording)
+      .sum(pledge => pledge.amount.units)
+    paid_on((donor, wording), settled.pledges)
+      == min(given_later((donor, wording), books.gifts, books), pledged)
   }
 }
 
