@@ -41,6 +41,8 @@
    if the work ran over its cost.
 10. My top-up moves no more than its purpose is short, and the rest of my unused money comes back to
     me. Because of rule 3, what's short leaves out other donors' replies (question 1).
+11. My pledges under a wording show as paid all that I've given under it since closing, up to what I
+    pledged.
 
 ## Other rules
 - Where wordings overlap, every gift bears the same fraction of itself, as nearly as they allow. So
@@ -75,9 +77,10 @@
   to make can be undone, and then a pledge that it had reduced is due again.
 - A further transfer can raise a pledge by an odd cent. If pledges of 600, 600 and 200 share 700.11,
   the last owes 100.01, and if they share 700.10, it owes 100.02.
-- A later gift counts toward its donor's pledges under the same wording, in the sheet's order, up to
-  what's due on each. So a first-account transfer that reduces a pledge can lower its Paid figure,
-  even after finishing. A final transfer never does.
+- Later gifts pay what's due on all of a donor's pledges under a wording before anything that's
+  released. So a first-account transfer can shift Paid from one of those pledges to another, even
+  after finishing. A final transfer never does.
+- A later gift shows as paying a pledge even if that work is canceled, or the gift is then refunded.
 - A pledge is only ever reduced, and never moved. A donor who wants to pledge to something else
   makes a new pledge, with its date. A reply from someone with no gift is refused.
 - No transfer reduces a pledge that's dated after closing, and it's due even if its work needs

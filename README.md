@@ -54,15 +54,16 @@ allowed for can alter the shares, so that late repliers get more or less than ea
 open sheet with a `refunded` or `transferred` row is still settled, but warns on standard error.
 
 In closed books, every gift and bill needs a date. Go on entering them as they come, since later
-ones change nobody's share and no purpose's figures until the appeal is finished. Until then, all
-of a later gift is held. It counts toward its donor's pledges under the same wording, in the sheet's
-order, and moves what's due on them to the Paid column. Later bills have their own list, and may
-take a purpose past its cost.
+ones change nobody's share and no purpose's figures until the appeal is finished. Until then, all of
+a later gift is held. It counts toward its donor's pledges under the same wording, in the sheet's
+order, and moves what's due on them to the Paid column. What's left of it then moves their released
+parts there, in the same order. Later bills have their own list, and may take a purpose past its
+cost.
 
 A pledge that's dated after the closing day changes no gift's figures, nothing in Purposes, and no
 other pledge's share of the work. All of it is due, or it's released if all of its wording's
-purposes are canceled. Later gifts pay it, and finishing releases the rest, as with any pledge.
-**An undated pledge counts as made before closing,** so entering one afterward can change a top-up.
+purposes are canceled. Later gifts pay it, and finishing releases the rest, as with any pledge. **An
+undated pledge counts as made before closing,** so entering one afterward can change a top-up.
 
 **Closing has a limit.** Backdating or editing an entry, or moving the day, can still change the
 shares. That includes changing a cost, and even sorting the gifts can move an odd cent. It's noticed
@@ -191,8 +192,11 @@ src/payments.stet and src/promises.stet)
   share of the work. All of one is asked for, or none if all of its wording's work is canceled.
 - All of a later gift waits. None of it is spent, reserved, returned or transferred.
 - The list of later bills has just those after the closing day, in order.
-- Later gifts pay their donor's pledges under the same wording, in order, up to what's due on each.
-  A pledge's released, paid and due parts add up to it.
+- Later gifts pay their donor's pledges under the same wording, in order, up to what's due on each,
+  and then in order up to what's released of each. A pledge's released, paid and due parts add up to
+  it.
+- A donor's pledges under a wording show as paid all that they've given under it since closing, up
+  to what they pledged. That holds after finishing too.
 
 The next two lists are of the first account, so they count only ordinary replies, and the gifts,
 bills and pledges up to the closing day. In open books, that's all of them.
@@ -246,8 +250,7 @@ rules about needs rest on it, in both accounts.
 - An ordinary split moves no more than its limit in both accounts together.
 - A gift's outcome doesn't depend on the order of the replies, or on anything that other donors
   reply.
-- Finishing releases all that's still due on each pledge, and doesn't change its Paid figure. A
-  transfer in the first account can still lower that figure, even once the pledge has been paid.
+- Finishing releases all that's still due on each pledge, and doesn't change its Paid figure.
 - Each purpose counts all of its bills and transfers. For all but funds, Bills = Paid by gifts +
   Transfers in - Surplus + Shortfall. How the bills divide among those is only checked and tested.
 
@@ -285,8 +288,8 @@ Nothing can notice a refund or a transfer that was made and never recorded.
 - That nobody's share depends on the order of the bills, or on whether one is entered in parts.
 - How far pledges fall once gifts and transfers are counted, that they fall evenly, and that none is
   released while its work is short.
-- That until the appeal is finished, later gifts and bills change no purpose's figures, and nothing
-  that's released of a pledge.
+- That until the appeal is finished, later gifts and bills change no purpose's figures, and no
+  pledge's share of the work.
 - That whatever is replied later, the pledges come to no more than the recorded transfers left them,
   and none is more than a cent higher.
 - That before finishing, one donor's top-ups add to no surplus and reduce no pledge.

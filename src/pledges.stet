@@ -14,8 +14,7 @@ pub spec fn shares_of(outcomes: [PledgeOutcome], books: Books) -> [Money] {
 pub spec fn are_up_to_date(outcomes: [PledgeOutcome], books: Books) -> Bool {
   outcomes.size == books.pledges.size and every at, outcome in outcomes {
     outcome.pledge == books.pledges[at]
-      and outcome.due <= books.pledges[at].amount
-      and outcome.due + outcome.paid == outcome.asked
+      and outcome.due <= outcome.asked <= books.pledges[at].amount
       and outcome.due + outcome.paid + outcome.released == books.pledges[at].amount
       and is_paid_in_turn(at, outcomes, books)
       and if is_later(outcome.pledge.made, books) { is_all_or_nothing(outcome, books) }

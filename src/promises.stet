@@ -313,6 +313,11 @@ pub proof fn payments_are_shown(books: Books, replies: [Reply], donor: Text, wor
     paid_on((donor, wording), settled.pledges)
       == min(given_later((donor, wording), books.gifts, books), pledged)
   }
+
+  if first_account(books, replies) returns first and settle(books, replies) returns settled {
+    payments.paid_so_far((donor, wording), first.pledges, first.pledges.size, books)
+    payments.same_paid((donor, wording), first.pledges, settled.pledges, books.pledges)
+  }
 }
 
 // A gift is never charged more than the bills that it could have paid.

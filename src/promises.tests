@@ -123,14 +123,14 @@ test "a donor gets the same on the closing day as after any later entries and re
   }
 }
 
-test "later entries only pay what's due on pledges, and change no purpose's figures" (
+test "later entries change no pledge's share of the work, and no purpose's figures" (
   drawn: DrawnClosed,
 ) {
   before = settle(drawn.open_books(), drawn.appeal.all_replies())
   after = settle(drawn.books(), drawn.appeal.all_replies())
   earlier = after.pledges.filter(each => drawn.open_books().pledges.has(each.pledge))
-  expect earlier.map(each => (each.pledge, each.released, Money(each.paid + each.due)))
-    == before.pledges.map(each => (each.pledge, each.released, each.due))
+  expect earlier.map(each => (each.pledge, each.asked))
+    == before.pledges.map(each => (each.pledge, each.due))
   expect after.purposes == before.purposes
 }
 
