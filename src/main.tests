@@ -1325,3 +1325,23 @@ test "later gifts pay what's due on all of their donor's pledges before what's r
 
     """
 }
+
+test "a paid top-up that its donor's next reply changes can be replaced with a split" {
+  rows = """
+    gift,G4,Ann,100,card,2026-03-01
+    reply,Ann,G1,topup,roof
+    transferred,G1,300,roof
+    refunded,G1,200
+    reply,Ann,G4,transfer,roof
+
+    """
+  expect report_for(short_roof + rows) fails BadLine {
+    line: 11,
+    message: "this gift's transfer is now 200.00 to roof. A transfer that has been made is final, "
+      + "so put back the entries that it was made on, or correct this row if it's wrong. You can "
+      + "also replace a paid top-up with a split of the amount that was moved",
+  }
+
+  expect report_for(short_roof + rows.replace("topup,roof", "split,roof,300"))
+    .contains("G1    Ann    300.00  roof  made")
+}
