@@ -129,6 +129,12 @@ If Ann and Bo each top up a roof that's 300 short, each moves up to 300, and the
 pledges or is a surplus. One donor's top-ups to a purpose share its shortfall, in the order of the
 gifts. Enter all of a donor's replies before you pay them, since one can change another's top-up.
 
+If a donor's next reply does change a top-up that you've paid, the sheet is refused. Keep the new
+reply, and **replace the paid top-up with a split of the amount that was moved,** as in
+`reply,Ann,G1,split,roof,300`. That split has nothing left for the final account, so if the top-up
+should still serve it, add `final,reply,Ann,G1,topup,roof` once the appeal is finished. For a top-up
+that was paid from the final account, enter the split as a final reply, and keep any ordinary one.
+
 A top-up serves both accounts, and may begin with `final`. The first account goes by the shortfall
 before finishing. The final account goes by the finished shortfall, which counts what the donor's
 gifts moved in the first.

@@ -31,6 +31,7 @@ pub spec fn is_set_aside(outcome: GiftOutcome) -> Bool {
     and outcome.final_fate == Fate {}
     and outcome.fate.returned == 0
     and outcome.fate.transfer is none
+    and not outcome.fate.is_top_up
     and match outcome.fate.wait {
       some(wait) =>
         wait.amount > 0 and wait.amount == outcome.gift.amount and wait.reason == :after_closing

@@ -3,7 +3,12 @@ import ./answers { Answer }
 import ./books { Books, Choice, Gift }
 import ./money { Money }
 
-pub data Fate { returned: Money = 0, transfer: Transfer? = none, wait: Wait? = none }
+pub data Fate {
+  returned: Money = 0,
+  transfer: Transfer? = none,
+  wait: Wait? = none,
+  is_top_up: Bool = false,  // A top-up decided it, so the donor's other replies can change it.
+}
 
 pub data Transfer { amount: Money, to: Text, allowed_by: Authority }
 pub type Authority = wording | donor
@@ -56,7 +61,7 @@ fn follow(books: Books, choice: Choice, unused: Money, short: Money) -> Fate {
     :refund => Fate { returned: unused }
     :transfer(to) => moves(books, unused, to)
     :split(to, up_to) => divides(books, unused, to, up_to)
-    :top_up(to) => divides(books, unused, to, short)
+    :top_up(to) => Fate { ..divides(books, unused, to, short), is_top_up: true }
   }
 }
 

@@ -1,8 +1,9 @@
 // Finds entries that can't be right, so that nothing is worked out from a slip of the pen.
 import time
 import ./books { Books, Gift, Reply }
-import ./fates { Transfer }
+import ./fates { Fate, Transfer }
 import ./money { Cents, Money }
+import ./settlement { Account }
 import ./soundness {
   are_sound, billed_cents, costs_cover_bills, ends_in_order, has_needed_dates, has_unique_names,
   is_in_appeal, is_purpose, is_sound, is_wording, names_real_purposes, total_cents,
@@ -47,6 +48,12 @@ pub type Problem =
   | refund_changed(now: Money)
   | transfer_repeated(Transfer)
   | transfer_changed(now: Transfer?)
+  | top_up_changed(change: Problem, account: Account)  // It wraps a changed refund or transfer.
+
+// A record no longer matches `fate`. If that's a top-up's, there's one more way to put it right.
+pub fn changed(take change: Problem, fate: Fate, account: Account) -> Problem {
+  if fate.is_top_up { :top_up_changed(change, account) } else { change }
+}
 
 pub fn Problem.message(self) -> Text {
   match self {
@@ -83,6 +90,16 @@ pub fn Problem.message(self) -> Text {
 
       "{change}. A transfer that has been made is final, so put back the entries that it was "
         + "made on, or correct this row if it's wrong"
+    }
+    :top_up_changed(change, account) => {
+      how = if account is :final {
+        ". Enter that as a final reply, and keep any ordinary one"
+      } else {
+        ""
+      }
+
+      "{change.message()}. You can also replace a paid top-up with a split of the amount that was "
+        + "moved{how}"
     }
   }
 }

@@ -12,7 +12,9 @@ import ./finishing { final_needs, final_offers, finish }
 import ./money { Money }
 import ./payments { given_later, paid_on }
 import ./pledges { shares_of }
-import ./proofs/independence { has_own_replies, same_final_fate, same_first_fate, start_alike }
+import ./proofs/independence {
+  has_own_replies, same_final_fate, same_first_fate, start_alike, wordings_move_the_same,
+}
 import ./settlement { GiftOutcome, first_account, first_fates, settle }
 import ./sharing
 import ./soundness
@@ -82,6 +84,16 @@ pub proof fn finishing_keeps_first_account(early: Snapshot, late: Snapshot) {
   }
 
   only_own_replies_matter(early, late)
+
+  // Taking one step at a time keeps this proof quick.
+  if first_account(early.books, early.replies) returns one
+      and first_account(late.books, late.replies) returns two
+      and settle(early.books, early.replies) returns before
+      and settle(late.books, late.replies) returns after {
+    prove one.gifts[early.at] == two.gifts[late.at]
+    prove before.gifts[early.at].fate == one.gifts[early.at].fate
+    prove after.gifts[late.at].fate == two.gifts[late.at].fate
+  }
 }
 
 // In finished books, a gift's outcome in both accounts is the same with any two lists of replies
@@ -414,14 +426,23 @@ pub proof fn first_outcomes_are_alike(
     start_alike(gift.donor, one.gifts[at], two.gifts[at])
   }
 
+  if books.gifts[at].donor == gift.donor {
+    only_own_replies_matter(
+      Snapshot { books, replies: early, at },
+      Snapshot { books, replies: late, at },
+    )
+  }
+
   is_decided(books, early, at)
   is_decided(books, late, at)
   kept = as_closed(books)
-  if first_account(books, early) returns _
-      and books.gifts[at].donor == gift.donor
+  if first_account(books, early) returns one
+      and first_account(books, late) returns two
       and place_of(books.gifts[at], books) is some(place) {
-    prove kept.gifts[place] == books.gifts[at]
-    same_first_fate(kept, usage.work_out(kept), ordinary_of(early), ordinary_of(late), place)
+    used = usage.work_out(kept)
+    prove one.gifts[at].fate == first_fates(kept, used, ordinary_of(early))[place]
+    prove two.gifts[at].fate == first_fates(kept, used, ordinary_of(late))[place]
+    wordings_move_the_same(kept, used, ordinary_of(early), ordinary_of(late), place)
   }
 }
 

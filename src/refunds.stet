@@ -66,12 +66,14 @@ fn check_paid(settled: Settlement, paid: [RefundPaid]) -> Set<(Account, Text)> {
     spec done += 1
     if record.account is :final and not settled.is_finished { fail Problem.not_finished }
     outcome = outcomes.get(record.gift) else fail Problem.unknown_gift(record.gift)
-    due = outcome.fate_in(record.account).returned
+    fate = outcome.fate_in(record.account)
     if not paid_refunds.add((record.account, record.gift)) {
       fail Problem.repeated_name(record.gift)
     }
 
-    if record.amount != due { fail Problem.refund_changed(due) }
+    if record.amount != fate.returned {
+      fail mistakes.changed(:refund_changed(fate.returned), fate, record.account)
+    }
   })
 
   paid_refunds

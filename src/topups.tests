@@ -170,6 +170,7 @@ fn expect_as_by_hand(books: Books, account: Account, replies: [Reply]) {
     for at, gift in books.gifts {
       if gift.donor != some(donor) { continue }
       var expected = copy refunded.gifts[at].fate_in(account)
+      expected.is_top_up = topped_up(gift, account, own) is not none and expected.returned > 0
       if topped_up(gift, account, own) is some(to) and min(expected.returned, short[to]) > 0 {
         amount = min(expected.returned, short[to])
         short[to] -= amount

@@ -69,9 +69,12 @@ fn check_made(settled: Settlement, made: [TransferMade]) -> Set<(Account, Text)>
     spec done += 1
     if record.account is :final and not settled.is_finished { fail Problem.not_finished }
     outcome = outcomes.get(record.gift) else fail Problem.unknown_gift(record.gift)
-    now = outcome.fate_in(record.account).transfer else fail Problem.transfer_changed(none)
+    fate = outcome.fate_in(record.account)
+    now = fate.transfer else fail mistakes.changed(:transfer_changed(none), fate, record.account)
     if not made_transfers.add((record.account, record.gift)) { fail Problem.transfer_repeated(now) }
-    if now.amount != record.amount or now.to != record.to { fail Problem.transfer_changed(now) }
+    if now.amount != record.amount or now.to != record.to {
+      fail mistakes.changed(:transfer_changed(now), fate, record.account)
+    }
   })
 
   made_transfers

@@ -48,6 +48,20 @@ pub proof fn same_first_fate(books: Books, used: Usage, early: [Reply], late: [R
   }
 }
 
+pub proof fn wordings_move_the_same(
+  books: Books,
+  used: Usage,
+  early: [Reply],
+  late: [Reply],
+  at: Size,
+) {
+  require at < books.gifts.size, has_needs_of(used, books)
+  claim if first_fates(books, used, early) returns before
+      and first_fates(books, used, late) returns after {
+    before[at].moved_by_wording() == after[at].moved_by_wording()
+  }
+}
+
 pub proof fn same_start(books: Books, one: Settlement, two: Settlement, donor: Text?) {
   require one.gifts.size == two.gifts.size, one.purposes.size == two.purposes.size
   require every at in 0..one.gifts.size { start_alike(donor, one.gifts[at], two.gifts[at]) }

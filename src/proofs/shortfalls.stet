@@ -20,7 +20,8 @@ spec fn shows(outcome: GiftOutcome, draft: Draft, account: Account, donor: Text?
   earlier = if account is :first { outcome.final_fate } else { outcome.fate }
   outcome.gift == draft.gift
     and if is_own {
-      outcome.fate_in(account) == draft.fate and earlier.transfer == draft.earlier.transfer
+      outcome.fate_in(account) == Fate { ..draft.fate, is_top_up: false }
+        and earlier.transfer == draft.earlier.transfer
     } else {
       outcome.fate_in(account).transfer == draft.fate.moved_by_wording()
         and earlier.transfer == draft.earlier.moved_by_wording()
