@@ -1345,3 +1345,27 @@ test "a paid top-up that its donor's next reply changes can be replaced with a s
   expect report_for(short_roof + rows.replace("topup,roof", "split,roof,300"))
     .contains("G1    Ann    300.00  roof  made")
 }
+
+test "a final refund that's recorded as an ordinary one is told to begin with final" {
+  rows = """
+    bill,roof,600,2026-08-01
+    finished,2026-12-31
+    reply,Cy,,refund
+    refunded,G3,100
+
+    """
+  expect report_for(short_roof + rows) fails BadLine {
+    line: 12,
+    message: "this matches the gift's final refund. To record that, begin the row with final",
+  }
+
+  expect report_for(short_roof + rows.replace("refunded", "final,refunded"))
+    .contains("G3    Cy     100.00  paid")
+}
+
+test "a final transfer gets that advice, even if the first account's has been recorded" {
+  expect report_for(with_final_replies + "transferred,G4,20,general\n") fails BadLine {
+    line: 21,
+    message: "this matches the gift's final transfer. To record that, begin the row with final",
+  }
+}
