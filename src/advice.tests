@@ -72,3 +72,52 @@ test "a paid top-up can be kept as a split, whatever else its donor replies" (
     expect refusal(settle(books, kept + [split]), records) is none
   }
 }
+
+fn Record.in_account(self, account: Account) -> Record {
+  match self {
+    :refunded(record) => :refunded(RefundPaid { ..record, account })
+    :transferred(record) => :transferred(TransferMade { ..record, account })
+  }
+}
+
+// The same row, and some that are nearly the same.
+fn Record.with_slips(self) -> List<Record> {
+  match self {
+    :refunded(record) => [
+      self,
+      :refunded(RefundPaid { ..record, amount: record.amount + 0.01 }),
+      :refunded(RefundPaid { ..record, amount: 0 }),
+    ]
+    :transferred(record) => [
+      self,
+      :transferred(TransferMade { ..record, amount: record.amount + 0.01 }),
+      :transferred(TransferMade { ..record, to: "kitchen" }),
+    ]
+  }
+}
+
+test "a refused row is told to begin with final exactly if that makes it a final payment's" (
+  drawn: DrawnToppedUp,
+  are_first_recorded: Bool,
+) {
+  settled = settle(drawn.appeal().books(), drawn.replies())
+  for outcome in settled.gifts {
+    first = records_of(outcome, :first)
+    final = records_of(outcome, :final)
+    earlier: List<Record> = if are_first_recorded { first } else { [] }
+    for record in (first + final).flat_map(each => each.with_slips()) {
+      message = refusal(settled, earlier + [record.in_account(:first)]) else continue
+      is_final = final.has(record.in_account(:final))
+      expect message.ends_with("begin the row with final") == is_final
+      if is_final {
+        expect refusal(settled, earlier + [record.in_account(:final)]) is none
+      }
+    }
+
+    // A row that begins with final already is just a repeat.
+    for record in final {
+      expect refusal(settled, [record, record]) is some(message)
+        and message.ends_with("has been entered already")
+    }
+  }
+}
