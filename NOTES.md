@@ -99,6 +99,9 @@
   own purpose's part. The rest is then spread again, so that purpose can still show a shortfall.
 - A final reply that names no gift covers all of its donor's gifts, even one that an ordinary reply
   names. If final replies disagree, the money waits, and ordinary replies are still ignored.
+- A refusal suggests a split only if a top-up decided that gift's money, in the record's account. If
+  the row matches the gift's final refund or transfer, it only suggests `final`, even for a top-up
+  or a repeated row.
 - The appeal may be finished on its closing day, and an entry may be dated on the last day.
 - An anonymous gift's unused part waits, unless its wording transfers it.
 - Names have to match exactly. Two donors with the same name are one donor, so the treasurer has to

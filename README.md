@@ -102,7 +102,8 @@ returned, transferred or kept for a reply.
 
 An ordinary reply serves both accounts, unless a final reply covers the gift. A split's limit is for
 both together, starting with the first. A final split has to name its gift, and has its own limit.
-Ordinary records are of the first account.
+Ordinary records are of the first account. If one is refused and it matches its gift's final refund
+or transfer, the message says to begin it with `final`.
 
 If a donor gave up to the closing day, their ordinary transfer or split that names no gift doesn't
 cover their later gifts. If they have only later gifts, such a transfer covers them all, and such a

@@ -49,6 +49,8 @@ pub type Problem =
   | transfer_repeated(Transfer)
   | transfer_changed(now: Transfer?)
   | top_up_changed(change: Problem, account: Account)  // It wraps a changed refund or transfer.
+  | matches_final_refund
+  | matches_final_transfer
 
 // A record no longer matches `fate`. If that's a top-up's, there's one more way to put it right.
 pub fn changed(take change: Problem, fate: Fate, account: Account) -> Problem {
@@ -101,6 +103,10 @@ pub fn Problem.message(self) -> Text {
       "{change.message()}. You can also replace a paid top-up with a split of the amount that was "
         + "moved{how}"
     }
+    :matches_final_refund =>
+      "this matches the gift's final refund. To record that, begin the row with final"
+    :matches_final_transfer =>
+      "this matches the gift's final transfer. To record that, begin the row with final"
   }
 }
 

@@ -67,13 +67,17 @@ fn check_paid(settled: Settlement, paid: [RefundPaid]) -> Set<(Account, Text)> {
     if record.account is :final and not settled.is_finished { fail Problem.not_finished }
     outcome = outcomes.get(record.gift) else fail Problem.unknown_gift(record.gift)
     fate = outcome.fate_in(record.account)
-    if not paid_refunds.add((record.account, record.gift)) {
-      fail Problem.repeated_name(record.gift)
+    is_new = paid_refunds.add((record.account, record.gift))
+    if is_new and record.amount == fate.returned { return }
+
+    if record.account is :first
+        and 0 < record.amount
+        and record.amount == outcome.final_fate.returned {
+      fail Problem.matches_final_refund
     }
 
-    if record.amount != fate.returned {
-      fail mistakes.changed(:refund_changed(fate.returned), fate, record.account)
-    }
+    if not is_new { fail Problem.repeated_name(record.gift) }
+    fail mistakes.changed(:refund_changed(fate.returned), fate, record.account)
   })
 
   paid_refunds

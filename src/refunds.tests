@@ -86,7 +86,8 @@ test "a final refund is listed after the first ones, with its own record" {
 
 test "a record is checked against its own account" {
   (record, problem): (RefundPaid, Problem) = each(
-    (paid("G1", 750), :refund_changed(0)),
+    (paid("G1", 750), :matches_final_refund),
+    (paid("G1", 750.01), :refund_changed(0)),
     (paid_finally("G5", 1200), :refund_changed(0)),
     (paid_finally("G1", 750.01), :refund_changed(750)),
     (paid_finally("G8", 50), :repeated_name("G8")),

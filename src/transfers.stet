@@ -3,7 +3,7 @@
 // A record permits nothing, and changes no figure. But entries that would refund that money, or
 // move it again, are refused.
 import ./books { Gift }
-import ./fates { Transfer }
+import ./fates { Fate, Transfer }
 import ./mistakes { Mistake, Problem }
 import ./money { Money }
 import ./settlement { Account, Settlement, has_distinct_ids }
@@ -70,14 +70,22 @@ fn check_made(settled: Settlement, made: [TransferMade]) -> Set<(Account, Text)>
     if record.account is :final and not settled.is_finished { fail Problem.not_finished }
     outcome = outcomes.get(record.gift) else fail Problem.unknown_gift(record.gift)
     fate = outcome.fate_in(record.account)
-    now = fate.transfer else fail mistakes.changed(:transfer_changed(none), fate, record.account)
-    if not made_transfers.add((record.account, record.gift)) { fail Problem.transfer_repeated(now) }
-    if now.amount != record.amount or now.to != record.to {
-      fail mistakes.changed(:transfer_changed(now), fate, record.account)
+    is_new = made_transfers.add((record.account, record.gift))
+    if is_new and record.matches(fate) { return }
+
+    if record.account is :first and record.matches(outcome.final_fate) {
+      fail Problem.matches_final_transfer
     }
+
+    if not is_new and fate.transfer is some(now) { fail Problem.transfer_repeated(now) }
+    fail mistakes.changed(:transfer_changed(fate.transfer), fate, record.account)
   })
 
   made_transfers
+}
+
+fn TransferMade.matches(self, fate: Fate) -> Bool {
+  fate.transfer is some(transfer) and transfer.amount == @amount and transfer.to == @to
 }
 
 // Every transfer in the account is listed once, just as it was settled, and nothing else is.
