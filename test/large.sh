@@ -73,6 +73,17 @@ grep -q '^final,transferred' final
 cat sheet final | "$PROGRAM" > recorded
 test "$(grep -cE '  (paid$|made  )' recorded)" -eq "$(cat records final | wc -l)"
 
+# Every donor makes two later pledges of 1,000.00, under their later gift's wording. Nothing but
+# Pledges may change, and those have to show all of the later gifts, 4,999,950.00, as paid.
+awk 'BEGIN { for (i = 0; i < 20000; i++)
+  print "pledge,D" i % 10000 ",1000,W" i % 10000 % 6 + 1 ",2027-06-01" }' |
+  cat sheet final - | "$PROGRAM" > pledged
+sed '/^Pledges/,/^$/d' recorded > before
+sed '/^Pledges/,/^$/d' pledged | cmp before -
+sed -n '/^Pledges/,/^$/p' pledged | tr -d ',.' | awk '
+  /^D[0-9]/ { rows++; paid += $5; if ($3 != $4 + $5) wrong++ }
+  END { exit !(wrong == 0 && rows == 20000 && paid == 499995000) }'
+
 # Leave the roof 100.00 short in each account, and have every gift top it up. Each donor moves up to
 # that much, whatever the others do, and nothing waits.
 awk 'BEGIN { print "purpose,roof,100"; print "purpose,kitchen,canceled"
