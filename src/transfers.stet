@@ -66,6 +66,8 @@ fn check_made(settled: Settlement, made: [TransferMade]) -> Set<(Account, Text)>
       made_transfers.has(key) == made[..done].any(each => (each.account, each.gift) == key)
     }
 
+    // Naming the record's place keeps this proof quick.
+    prove made[..done + 1] == made[..done] + [record]
     spec done += 1
     if record.account is :final and not settled.is_finished { fail Problem.not_finished }
     outcome = outcomes.get(record.gift) else fail Problem.unknown_gift(record.gift)
