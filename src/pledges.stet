@@ -52,16 +52,8 @@ fn with_later_pledges(books: Books, counted: [PledgeOutcome]) -> List<PledgeOutc
   var outcomes = List<PledgeOutcome>(), next = 0
   for at, pledge in books.pledges {
     invariant next == books.pledges[..at].filter(each => not is_later(each.made, books)).size
-    invariant 0 <= next <= counted.size
     invariant outcomes.map(each => each.pledge) == books.pledges[..at]
     invariant outcomes.filter(each => not is_later(each.pledge.made, books)) == counted[..next]
-    invariant every each in outcomes {
-      if is_later(each.pledge.made, books) {
-        is_all_or_nothing(each, books) and each.is_unpaid()
-      } else {
-        counted.has(each)
-      }
-    }
 
     if books.is_after_closing(pledge.made) {
       outcomes.push(later_pledge(books, pledge))

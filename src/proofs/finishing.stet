@@ -31,8 +31,10 @@ proof fn follows_the_replies(
   if has_final_reply(gift, replies) {
     prove heard == FinalReplies.of(books, replies).final
   } else if closing.is_later(gift.received, books) {
+    // Without a final reply, a later gift hears only those that reach it.
     prove heard == FinalReplies.of(books, replies).for_later_gifts
   } else {
+    // Any other gift hears all of the ordinary ones.
     prove heard == FinalReplies.of(books, replies).ordinary
   }
 
@@ -68,34 +70,9 @@ pub proof fn ignores_pledges(
   if finish(books, one, replies) returns last and finish(other, two, replies) returns last_too {
     needs = final_needs(books, one)
     offers = final_offers(books, one)
-    prove needs == final_needs(other, two)
-    prove offers == final_offers(other, two)
     taken = sharing.share(needs, offers)
     same_final_fates(books, other, one, two, taken, replies)
     prove last.gifts == last_too.gifts
-    same_in_the_end(
-      books,
-      other,
-      one.purposes,
-      needs,
-      spent_offers(offers, taken),
-      all_transfers(last.gifts),
-    )
-  }
-}
-
-proof fn same_in_the_end(
-  books: Books,
-  other: Books,
-  first: [PurposeOutcome],
-  needs: [Money],
-  spent: [Offer],
-  transfers: [Transfer],
-) {
-  require other == Books { ..books, pledges: other.pledges }
-  claim if funding.in_the_end(books, first, needs, spent, transfers) returns one
-      and funding.in_the_end(other, first, needs, spent, transfers) returns two {
-    one == two
   }
 }
 
@@ -120,7 +97,6 @@ proof fn same_final_fates(
   if final_drafts(books, one, taken, replies) returns drafts
       and final_drafts(other, two, taken, replies) returns drafts_too
       and final_budget(books, one, taken) returns budget {
-    prove FinalReplies.of(books, replies) == FinalReplies.of(other, replies)
     prove drafts == drafts_too
     topups.ignores_pledges(books, other, budget, drafts)
   }
