@@ -89,8 +89,8 @@
 - A split has to name its gift, unless the donor has just one up to the closing day. Later gifts
   aren't counted. A split that names no gift doesn't cover them, so for them it disagrees with no
   reply.
-- The same goes for an ordinary transfer that names no gift, if its donor has a gift up to the
-  closing day, even one of 0.00.
+- An ordinary transfer that names no gift doesn't cover later gifts either, if its donor has a gift
+  up to the closing day, even one of 0.00. For them it disagrees with no reply.
 - A split's limit covers both accounts, starting with the first. Money that waits because the split
   is to canceled work uses up the limit too.
 - A top-up leaves out another donor's transfer even once it's recorded, and in the final account

@@ -62,8 +62,8 @@ cost.
 
 A pledge that's dated after the closing day changes no gift's figures, nothing in Purposes, and no
 other pledge's share of the work. All of it is due, or it's released if all of its wording's
-purposes are canceled. Later gifts pay it, and finishing releases the rest, as with any pledge. **An
-undated pledge counts as made before closing,** so entering one afterward can change a top-up.
+purposes are canceled. Later gifts pay it, and finishing releases the rest, as with any pledge.
+**An undated pledge counts as made before closing,** so entering one afterward can change a top-up.
 
 **Closing has a limit.** Backdating or editing an entry, or moving the day, can still change the
 shares. That includes changing a cost, and even sorting the gifts can move an odd cent. It's noticed
@@ -302,6 +302,7 @@ Nothing can notice a refund or a transfer that was made and never recorded.
 - That before finishing, one donor's top-ups add to no surplus and reduce no pledge.
 - Each purpose's shortfall and surplus, the reason that's given for money that waits, and which
   mistake is named.
+- When a refusal suggests a split or `final`, and that following it makes the record stand.
 - Reading the sheet, printing the report, and the command that joins them to the library and warns
   of open books.
 

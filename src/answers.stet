@@ -16,7 +16,8 @@ pub spec fn speaks_for(reply: Reply, gift: Gift, replies: [Reply]) -> Bool {
   gift.donor == some(reply.donor) and reply.gift == if is_named { some(gift.id) } else { none }
 }
 
-// A split that names no gift does, and so does such a transfer if its donor gave before closing.
+// Whether an ordinary reply leaves its donor's later gifts out. A split that names no gift does,
+// and so does such a transfer if its donor gave before closing.
 pub spec fn skips_later_gifts(reply: Reply, books: Books) -> Bool {
   gave_before = any gift in books.gifts {
     gift.donor == some(reply.donor) and not closing.is_later(gift.received, books)

@@ -39,7 +39,7 @@ pub fn finish(books: Books, first: Settlement, replies: [Reply]) -> Settlement {
   claim final_budget(books, first, shares) returns _
     and has_shortfalls(result.purposes, final_budget(books, first, shares))
 
-  // Pledges reach no purpose.
+  // The purposes follow from these, and not from the first account's pledges.
   claim all_transfers(result.gifts) returns _ and {
     needs = final_needs(books, first)
     spent = spent_offers(final_offers(books, first), shares)

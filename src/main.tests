@@ -1219,7 +1219,8 @@ test "a split has to name its gift, if its donor has only later ones" {
     short_roof + each(rows, rows.replace("finished,2026-12-31", ""))
   ) fails BadLine {
     line: 11,
-    message: "this donor has only given since the books were closed, so a split has to name the gift",
+    message: "this donor has only given since the books were closed, so a split has to name the "
+      + "gift",
   }
 
   expect report_for(short_roof + rows.replace("Di,,", "Di,G4,"))
