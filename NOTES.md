@@ -90,8 +90,3 @@ These are the rules that neither SPEC.md nor README.md gives.
   even after finishing. A final transfer never does.
 - A later gift shows as paying a pledge even if that work is canceled, the gift is then refunded, or
   the gift has the earlier date.
-
-### The sheet
-- Names have to match exactly.
-- All the amounts together can't exceed 92,233,720,368,547,758.07.
-- Each line of the sheet is one row, so a cell can't hold a line break.

@@ -63,17 +63,10 @@ cost.
 A pledge that's dated after the closing day changes no gift's figures, nothing in Purposes, and no
 other pledge's share of the work. All of it is due, or it's released if all of its wording's
 purposes are canceled. Later gifts pay it, and finishing releases the rest, as with any pledge.
-**An undated pledge counts as made before closing,** so entering one afterward can change a top-up.
-
-**Closing has a limit.** Backdating or editing an entry, or moving the day, can still change the
-shares. That includes changing a cost, and even sorting the gifts can move an odd cent. It's noticed
-only if a recorded refund or transfer no longer matches, and then the sheet is refused.
 
 If a donor changes their mind, replace their reply, since money waits while two replies disagree.
 Record each transfer as you make it, and before you tell anyone that it has reduced their pledge. A
 record permits nothing and changes no figure, but a sheet that would undo it is refused.
-
-Give each donor a name of their own, since a reply covers every gift under its name.
 
 ## From closing to finishing
 
@@ -107,12 +100,7 @@ or transfer, the message says to begin it with `final`.
 
 If a donor gave up to the closing day, their ordinary transfer or split that names no gift doesn't
 cover their later gifts. If they have only later gifts, such a transfer covers them all, and such a
-split is a mistake. **Replies have no dates,** so nothing can tell which gifts a donor had made when
-they wrote. Name the gift when in doubt.
-
-**Finishing has the same limit as closing.** Adding, backdating or editing an entry, or moving the
-closing day, can still change the final shares. It's noticed only if a recorded refund or transfer
-no longer matches. So finish only when everything is in, and record each final payment.
+split is a mistake.
 
 ## Top-ups
 
@@ -174,10 +162,40 @@ test "Ann reclaims what the architect didn't get" {
 }
 ```
 
-10,000 dated gifts with 500 bills for three purposes take about half a second. With 1,000 bills,
-eight purposes and two dozen overlapping wordings, they can take half a minute. A finished appeal of
-20,000 gifts, half of them later ones, with 15,000 replies takes under a second. With a top-up for
-every gift it takes about three, or a minute if they're all from one donor.
+## Limits
+
+**What the program can't notice**
+- Backdating or editing an entry, or moving the closing day, can still change the shares in closed
+  books. That includes changing a cost. It's noticed only if a recorded refund or transfer no longer
+  matches, and then the sheet is refused.
+- The same goes for a finished appeal, where adding an entry can change the final shares too. So
+  finish only when everything is in, and record each final payment.
+- Sorting the gifts or the purposes can move an odd cent.
+- Nothing can notice a refund or a transfer that was made and never recorded.
+- A bill that's dated before every gift, as by a mistyped year, is charged to no gift when the bills
+  are shared. One that's entered twice counts twice.
+- An undated pledge counts as made before closing, so entering one afterward can change a top-up.
+- Replies have no dates, so nothing can tell which gifts a donor had made when they wrote. Name the
+  gift when in doubt.
+- Names have to match exactly, and two donors with the same name are one donor. A reply covers every
+  gift under its name, so tell them apart, as in "J Smith (Mill Lane)".
+
+**What it doesn't allow for**
+- A fee for canceling that's dated after closing falls on the parish, so wait for it before closing.
+- Work can't be canceled once a transfer to it is recorded. Finishing frees its reserved gifts, and
+  the unneeded transfer stays as surplus.
+- In the first account, a top-up ignores later gifts.
+- Each line of the sheet is one row, so a cell can't hold a line break.
+- The library isn't a package, so another project copies its files.
+
+**Size and speed**
+- All the amounts together can't exceed 92,233,720,368,547,758.07.
+- 10,000 dated gifts with 500 bills for three purposes take about half a second. With 1,000 bills,
+  eight purposes and two dozen overlapping wordings, they can take half a minute.
+- Thousands of bills are much faster when they're listed oldest first.
+- A finished appeal of 20,000 gifts, half of them later ones, with 15,000 replies takes under a
+  second. With a top-up for every gift it takes about three, or a minute if they're all from one
+  donor.
 
 ## What's proved, and what's tested
 
@@ -281,8 +299,6 @@ src/transfers.stet and src/promises.stet)
   spent, returned, held or moved elsewhere.
 - Each purpose is credited with just what's transferred to it. That this keeps the pledges down is
   only tested.
-
-Nothing can notice a refund or a transfer that was made and never recorded.
 
 **Checked on every call,** which panics if it's false
 - What the purposes are said to have had from gifts adds up to what the gifts spent.
