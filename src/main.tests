@@ -1370,3 +1370,270 @@ test "a final transfer gets that advice, even if the first account's has been re
     message: "this matches the gift's final transfer. To record that, begin the row with final",
   }
 }
+
+test "a sheet that a spreadsheet saved is settled" with scenarios {
+  rows = [
+    `"# Saved from a spreadsheet, with padding",,,,`,
+    "Purpose,kitchen,Cancelled,,",
+    "Wording,card,kitchen,Ask,",
+    ",,,,",
+    `Gift,G1,"Lee, Ann",100,card`,
+    "Gift, G2 , Bo ,100.0,card",
+    "Gift,G3,,100.00,card",
+    "Bill,kitchen,100,,",
+    `Reply,"Lee, Ann",,Refund,`,
+  ]
+  stdout = """
+    Gifts
+    Gift   Donor        Amount   Spent  Returned  Transferred    Held
+    G1     Lee, Ann     100.00   33.34     66.66         0.00    0.00
+    G2     Bo           100.00   33.33      0.00         0.00   66.67
+    G3     (anonymous)  100.00   33.33      0.00         0.00   66.67
+    Total               300.00  100.00     66.66         0.00  133.34
+
+    Refunds
+    Gift  Donor     Amount  Status
+    G1    Lee, Ann   66.66  to pay
+
+    Transfers: none
+
+    Waiting for a decision
+    Gift  Donor        Amount  Why
+    G2    Bo            66.67  the donor hasn't replied
+    G3    (anonymous)   66.67  the donor isn't known
+
+    Pledges: none
+
+    Purposes
+    Purpose      Cost   Bills  Paid by gifts  Transfers in  Shortfall  Surplus
+    kitchen  canceled  100.00         100.00          0.00       0.00     0.00
+
+    """
+  with_tool(() => {
+    scenarios.write_file("appeal.csv", "\u{feff}{rows.join("\r\n")}\r\n")
+    expect run_command("appeal.csv") == CommandResult { stdout }
+  })
+}
+
+test "a gift shares only the bills from after it came" {
+  sheet = """
+    purpose,roof,1000
+    purpose,kitchen,canceled
+    wording,leaflet,roof;kitchen,ask
+    wording,card,kitchen,ask
+    gift,G1,Ann,1000,leaflet,2026-03-01
+    gift,G2,Bo,400,card,2026-03-01
+    gift,G3,Cy,400,card,2026-05-01
+    bill,kitchen,50,2026-02-01
+    bill,roof,800,2026-04-01
+    bill,kitchen,100,2026-04-01
+    closed,2026-06-30
+    reply,Bo,,refund
+    reply,Cy,,refund
+
+    """
+  expect report_for(sheet) == """
+    Gifts
+    Gift   Donor    Amount   Spent  Returned  Transferred    Held
+    G1     Ann    1,000.00  800.00      0.00         0.00  200.00
+    G2     Bo       400.00  100.00    300.00         0.00    0.00
+    G3     Cy       400.00    0.00    400.00         0.00    0.00
+    Total         1,800.00  900.00    700.00         0.00  200.00
+
+    Refunds
+    Gift  Donor  Amount  Status
+    G2    Bo     300.00  to pay
+    G3    Cy     400.00  to pay
+
+    Transfers: none
+
+    Waiting for a decision: none
+
+    Pledges: none
+
+    Purposes
+    Purpose      Cost   Bills  Paid by gifts  Transfers in  Shortfall  Surplus
+    roof     1,000.00  800.00         800.00          0.00       0.00     0.00
+    kitchen  canceled  150.00         100.00          0.00       0.00     0.00
+
+    Bills after closing: none
+
+    """
+}
+
+test "one donor's top-ups share a shortfall, and another's doesn't count them" {
+  sheet = """
+    purpose,roof,1000
+    purpose,kitchen,canceled
+    wording,slate,roof,ask
+    wording,card,kitchen,ask
+    gift,G1,Ann,200,card,2026-03-01
+    gift,G2,Bo,500,card,2026-03-01
+    gift,G3,Cy,700,slate,2026-03-01
+    closed,2026-06-30
+    gift,G4,Ann,500,card,2026-03-01
+    reply,Ann,G4,topup,roof
+    reply,Ann,G1,topup,roof
+    reply,Bo,G2,topup,roof
+    transferred,G2,300,roof
+    refunded,G4,400
+    refunded,G1,0
+
+    """
+  expect report_for(sheet) == """
+    Gifts
+    Gift   Donor    Amount  Spent  Returned  Transferred    Held
+    G1     Ann      200.00   0.00      0.00       200.00    0.00
+    G2     Bo       500.00   0.00    200.00       300.00    0.00
+    G3     Cy       700.00   0.00      0.00         0.00  700.00
+    G4     Ann      500.00   0.00    400.00       100.00    0.00
+    Total         1,900.00   0.00    600.00       600.00  700.00
+
+    Refunds
+    Gift  Donor  Amount  Status
+    G2    Bo     200.00  to pay
+    G4    Ann    400.00  paid
+
+    Transfers
+    Gift  Donor  Amount  To    Status   Why
+    G1    Ann    200.00  roof  to make  the donor allows it
+    G2    Bo     300.00  roof  made     the donor allows it
+    G4    Ann    100.00  roof  to make  the donor allows it
+
+    Waiting for a decision: none
+
+    Pledges: none
+
+    Purposes
+    Purpose      Cost  Bills  Paid by gifts  Transfers in  Shortfall  Surplus
+    roof     1,000.00   0.00           0.00        600.00       0.00   300.00
+    kitchen  canceled   0.00           0.00          0.00       0.00     0.00
+
+    Bills after closing: none
+
+    """
+}
+
+test "money waits in each account for canceled work, and for final replies that disagree" {
+  sheet = """
+    purpose,roof,900
+    purpose,kitchen,canceled
+    purpose,organ,canceled
+    wording,slate,roof,ask
+    wording,supper,kitchen,transfer,organ
+    gift,G1,Ann,600,slate,2026-03-01
+    gift,G2,Bo,600,slate,2026-03-01
+    gift,G3,Cy,80,supper,2026-03-01
+    closed,2026-06-30
+    reply,Ann,G1,split,kitchen,200
+    reply,Bo,,refund
+    bill,roof,700,2026-09-01
+    finished,2026-12-31
+    final,reply,Bo,,refund
+    final,reply,Bo,,transfer,roof
+
+    """
+  expect report_for(sheet) == """
+    Gifts
+    Gift   Donor    Amount   Spent  Returned  Transferred    Held
+    G1     Ann      600.00  350.00     50.00         0.00  200.00
+    G2     Bo       600.00  350.00    150.00         0.00  100.00
+    G3     Cy        80.00    0.00      0.00         0.00   80.00
+    Total         1,280.00  700.00    200.00         0.00  380.00
+
+    Refunds
+    Gift  Donor  Amount  Status
+    G2    Bo     150.00  to pay
+
+    Transfers: none
+
+    Waiting for a decision
+    Gift  Donor  Amount  Why
+    G1    Ann    150.00  the donor chose kitchen, which is canceled
+    G3    Cy      80.00  the donor hasn't replied
+
+    Pledges: none
+
+    Purposes
+    Purpose      Cost   Bills  Paid by gifts  Transfers in  Shortfall  Surplus
+    roof       900.00  700.00         700.00          0.00       0.00     0.00
+    kitchen  canceled    0.00           0.00          0.00       0.00     0.00
+    organ    canceled    0.00           0.00          0.00       0.00     0.00
+
+    Bills after closing
+    Purpose  Date        Amount
+    roof     2026-09-01  700.00
+
+    Final refunds
+    Gift  Donor  Amount  Status
+    G1    Ann     50.00  to pay
+
+    Final transfers: none
+
+    Waiting for a final decision
+    Gift  Donor  Amount  Why
+    G1    Ann     50.00  the donor chose kitchen, which is canceled
+    G2    Bo     100.00  the donor's replies disagree
+
+    """
+}
+
+test "a refund that's recorded twice is refused" {
+  rows = """
+    reply,Ann,,refund
+    refunded,G1,500
+    refunded,G1,500
+
+    """
+  expect report_for(short_roof + rows) fails BadLine {
+    line: 11,
+    message: `"G1" has been entered already`,
+  }
+}
+
+test "a repeated transfer is named before a refund's mistake" {
+  rows = """
+    reply,Ann,,transfer,roof
+    refunded,G2,10
+    transferred,G1,500,roof
+    transferred,G1,200,roof
+
+    """
+  expect report_for(short_roof + rows) fails BadLine {
+    line: 12,
+    message: "this gift's transfer of 500.00 to roof has been entered already",
+  }
+}
+
+test "a paid final top-up that has changed is told to enter the split as a final reply" {
+  rows = """
+    gift,G4,Ann,400,card,2026-08-01
+    bill,roof,1000,2026-09-01
+    finished,2026-12-31
+    final,reply,Ann,G4,topup,roof
+    final,refunded,G4,100
+    reply,Ann,G1,split,roof,120
+
+    """
+  expect report_for(short_roof + rows) fails BadLine {
+    line: 13,
+    message: "this gift's refund now comes to 220.00. Put back the entries that it was paid on, or "
+      + "settle the difference with the donor and correct this amount. You can also replace a paid "
+      + "top-up with a split of the amount that was moved. Enter that as a final reply, and keep "
+      + "any ordinary one",
+  }
+}
+
+test "a final transfer that's recorded as an ordinary one is told to begin with final" {
+  rows = """
+    bill,roof,600,2026-09-01
+    finished,2026-12-31
+    reply,Cy,,transfer,roof
+    transferred,G3,100,roof
+
+    """
+  expect report_for(short_roof + rows) fails BadLine {
+    line: 12,
+    message: "this matches the gift's final transfer. To record that, begin the row with final",
+  }
+}
