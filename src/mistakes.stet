@@ -1,7 +1,7 @@
 // Finds entries that can't be right, so that nothing is worked out from a slip of the pen.
 import time
 import ./books { Books, Gift, Reply }
-import ./fates { Fate, Transfer }
+import ./fates { Transfer }
 import ./money { Cents, Money }
 import ./settlement { Account }
 import ./soundness {
@@ -48,14 +48,10 @@ pub type Problem =
   | refund_changed(now: Money)
   | transfer_repeated(Transfer)
   | transfer_changed(now: Transfer?)
-  | top_up_changed(change: Problem, account: Account)  // It wraps a changed refund or transfer.
+  | top_up_refund_changed(now: Money, account: Account)
+  | top_up_transfer_changed(now: Transfer?, account: Account)
   | matches_final_refund
   | matches_final_transfer
-
-// A record no longer matches `fate`. If that's a top-up's, there's one more way to put it right.
-pub fn changed(take change: Problem, fate: Fate, account: Account) -> Problem {
-  if fate.is_top_up { :top_up_changed(change, account) } else { change }
-}
 
 pub fn Problem.message(self) -> Text {
   match self {
@@ -80,33 +76,40 @@ pub fn Problem.message(self) -> Text {
     :top_up_to_fund(name) => "\"{name}\" is a fund, so it has no shortfall to top up"
     :not_finished => "the appeal isn't finished, so there's no final account yet"
     :unknown_gift(id) => "there's no gift \"{id}\""
-    :refund_changed(now) => "this gift's refund now comes to {now}. Put back the entries that it "
-      + "was paid on, or settle the difference with the donor and correct this amount"
+    :refund_changed(now) => refund_advice(now)
     :transfer_repeated(transfer) =>
       "this gift's transfer of {described(transfer)} has been entered already"
-    :transfer_changed(now) => {
-      change: Text = match now {
-        some(transfer) => "this gift's transfer is now {described(transfer)}"
-        none => "this gift now has no transfer"
-      }
-
-      "{change}. A transfer that has been made is final, so put back the entries that it was "
-        + "made on, or correct this row if it's wrong"
-    }
-    :top_up_changed(change, account) => {
-      how = if account is :final {
-        ". Enter that as a final reply, and keep any ordinary one"
-      } else {
-        ""
-      }
-
-      "{change.message()}. You can also replace a paid top-up with a split of the amount that was "
-        + "moved{how}"
-    }
+    :transfer_changed(now) => transfer_advice(now)
+    :top_up_refund_changed(now, account) => "{refund_advice(now)}. {split_advice(account)}"
+    :top_up_transfer_changed(now, account) => "{transfer_advice(now)}. {split_advice(account)}"
     :matches_final_refund =>
       "this matches the gift's final refund. To record that, begin the row with final"
     :matches_final_transfer =>
       "this matches the gift's final transfer. To record that, begin the row with final"
+  }
+}
+
+fn refund_advice(now: Money) -> Text {
+  "this gift's refund now comes to {now}. Put back the entries that it was paid on, or settle the "
+    + "difference with the donor and correct this amount"
+}
+
+fn transfer_advice(now: Transfer?) -> Text {
+  change: Text = match now {
+    some(transfer) => "this gift's transfer is now {described(transfer)}"
+    none => "this gift now has no transfer"
+  }
+
+  "{change}. A transfer that has been made is final, so put back the entries that it was made on, "
+    + "or correct this row if it's wrong"
+}
+
+// If a top-up decided the money, there's one more way to put its record right.
+fn split_advice(account: Account) -> Text {
+  advice = "You can also replace a paid top-up with a split of the amount that was moved"
+  match account {
+    :first => advice
+    :final => "{advice}. Enter that as a final reply, and keep any ordinary one"
   }
 }
 

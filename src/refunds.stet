@@ -2,8 +2,9 @@
 //
 // Replies can't change anyone else's refund, but a change to the books can. Once some donors have
 // been paid, that would treat the ones who replied later differently, so it's refused.
-import ./mistakes { Mistake, Problem }
+import ./mistakes { Mistake }
 import ./money { Money }
+import ./records { Record, accounts_stay_apart }
 import ./settlement { Account, Settlement, has_distinct_ids }
 
 // The treasurer's record that a gift's whole refund from one account has been paid.
@@ -21,15 +22,16 @@ pub fn list(settled: Settlement, paid: [RefundPaid] = []) -> List<Refund> fails 
 
   claim if has_distinct_ids(settled) { succeeds == all_stand(paid, settled) }
 
-  paid_refunds = check_paid(settled, paid)
+  paid_refunds = records.check(settled, :refunded, paid.map(as_record))
   first = list_in(:first, settled, paid_refunds)
   final = list_in(:final, settled, paid_refunds)
   prove are_listed(first, :first, settled, paid) and are_listed(final, :final, settled, paid)
-  prove first.filter(refund => refund.account == :final) == []
-  prove final.filter(refund => refund.account == :final) == final
-  prove (first + final).filter(refund => refund.account == :first) == first
-  prove (first + final).filter(refund => refund.account == :final) == final
+  proof accounts_stay_apart(first, final, refund => refund.account)
   first + final
+}
+
+fn as_record(paid: RefundPaid) -> Record {
+  Record { gift: paid.gift, account: paid.account, payout: :refund(paid.amount) }
 }
 
 fn list_in(account: Account, settled: Settlement, paid: Set<(Account, Text)>) -> List<Refund> {
@@ -40,47 +42,6 @@ fn list_in(account: Account, settled: Settlement, paid: Set<(Account, Text)>) ->
     is_paid: paid.has((account, outcome.gift.id)),
     account,
   })
-}
-
-// Returns the account and the gift's id of each refund that has been paid.
-fn check_paid(settled: Settlement, paid: [RefundPaid]) -> Set<(Account, Text)> {
-  claim if succeeds {
-    every key: (Account, Text) {
-      result.has(key) == paid.any(record => (record.account, record.gift) == key)
-    }
-  }
-
-  claim if has_distinct_ids(settled) { succeeds == all_stand(paid, settled) }
-
-  outcomes = Map.of(settled.gifts, outcome => (outcome.gift.id, outcome))
-
-  var paid_refunds = Set<(Account, Text)>()
-  spec var done = 0
-  mistakes.check_each(:refunded, paid, record => {
-    invariant every key: (Account, Text) {
-      paid_refunds.has(key) == paid[..done].any(each => (each.account, each.gift) == key)
-    }
-
-    // Naming the record's place keeps this proof quick.
-    prove paid[..done + 1] == paid[..done] + [record]
-    spec done += 1
-    if record.account is :final and not settled.is_finished { fail Problem.not_finished }
-    outcome = outcomes.get(record.gift) else fail Problem.unknown_gift(record.gift)
-    fate = outcome.fate_in(record.account)
-    is_new = paid_refunds.add((record.account, record.gift))
-    if is_new and record.amount == fate.returned { return }
-
-    if record.account is :first
-        and 0 < record.amount
-        and record.amount == outcome.final_fate.returned {
-      fail Problem.matches_final_refund
-    }
-
-    if not is_new { fail Problem.repeated_name(record.gift) }
-    fail mistakes.changed(:refund_changed(fate.returned), fate, record.account)
-  })
-
-  paid_refunds
 }
 
 // Every part that the account returns is listed once, for its own donor, and nothing else is.

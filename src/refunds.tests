@@ -1,5 +1,6 @@
 import ./appeals { Drawn }
 import ./books { Reply }
+import ./mistakes { Problem }
 import ./samples { closed_parish, finished_parish, parish }
 import ./settlement { settle }
 

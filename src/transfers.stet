@@ -3,9 +3,10 @@
 // A record permits nothing, and changes no figure. But entries that would refund that money, or
 // move it again, are refused.
 import ./books { Gift }
-import ./fates { Fate, Transfer }
-import ./mistakes { Mistake, Problem }
+import ./fates { Transfer }
+import ./mistakes { Mistake }
 import ./money { Money }
+import ./records { Record, accounts_stay_apart }
 import ./settlement { Account, Settlement, has_distinct_ids }
 
 // The treasurer's record that a gift's whole transfer from one account has been made.
@@ -23,15 +24,16 @@ pub fn list(settled: Settlement, made: [TransferMade] = []) -> List<ListedTransf
 
   claim if has_distinct_ids(settled) { succeeds == all_stand(made, settled) }
 
-  made_transfers = check_made(settled, made)
+  made_transfers = records.check(settled, :transferred, made.map(as_record))
   first = list_in(:first, settled, made_transfers)
   final = list_in(:final, settled, made_transfers)
   prove are_listed(first, :first, settled, made) and are_listed(final, :final, settled, made)
-  prove first.filter(listed => listed.account == :final) == []
-  prove final.filter(listed => listed.account == :final) == final
-  prove (first + final).filter(listed => listed.account == :first) == first
-  prove (first + final).filter(listed => listed.account == :final) == final
+  proof accounts_stay_apart(first, final, listed => listed.account)
   first + final
+}
+
+fn as_record(made: TransferMade) -> Record {
+  Record { gift: made.gift, account: made.account, payout: :transfer(made.amount, made.to) }
 }
 
 fn list_in(
@@ -45,49 +47,6 @@ fn list_in(
     is_made: made.has((account, outcome.gift.id)),
     account,
   })
-}
-
-// Returns the account and the gift's id of each transfer that has been made.
-fn check_made(settled: Settlement, made: [TransferMade]) -> Set<(Account, Text)> {
-  claim if succeeds {
-    every key: (Account, Text) {
-      result.has(key) == made.any(record => (record.account, record.gift) == key)
-    }
-  }
-
-  claim if has_distinct_ids(settled) { succeeds == all_stand(made, settled) }
-
-  outcomes = Map.of(settled.gifts, outcome => (outcome.gift.id, outcome))
-
-  var made_transfers = Set<(Account, Text)>()
-  spec var done = 0
-  mistakes.check_each(:transferred, made, record => {
-    invariant every key: (Account, Text) {
-      made_transfers.has(key) == made[..done].any(each => (each.account, each.gift) == key)
-    }
-
-    // Naming the record's place keeps this proof quick.
-    prove made[..done + 1] == made[..done] + [record]
-    spec done += 1
-    if record.account is :final and not settled.is_finished { fail Problem.not_finished }
-    outcome = outcomes.get(record.gift) else fail Problem.unknown_gift(record.gift)
-    fate = outcome.fate_in(record.account)
-    is_new = made_transfers.add((record.account, record.gift))
-    if is_new and record.matches(fate) { return }
-
-    if record.account is :first and record.matches(outcome.final_fate) {
-      fail Problem.matches_final_transfer
-    }
-
-    if not is_new and fate.transfer is some(now) { fail Problem.transfer_repeated(now) }
-    fail mistakes.changed(:transfer_changed(fate.transfer), fate, record.account)
-  })
-
-  made_transfers
-}
-
-fn TransferMade.matches(self, fate: Fate) -> Bool {
-  fate.transfer is some(transfer) and transfer.amount == @amount and transfer.to == @to
 }
 
 // Every transfer in the account is listed once, just as it was settled, and nothing else is.
