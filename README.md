@@ -202,7 +202,7 @@ test "Ann reclaims what the architect didn't get" {
 The proofs are about `settle`, `refunds.list` and `transfers.list`, for any entries, and cover every
 call that returns. They begin after the sheet is read, and end before the report is printed.
 
-**Proved of the entries** (src/soundness.stet)
+**Proved of the entries** (src/terms/soundness.stet)
 - `settle` refuses them exactly when they have a mistake, such as an unknown or repeated name, a
   missing date in closed books, a date after the last day, a final reply before finishing, a top-up
   that names no gift or is to a fund, or a cost that's less than its bills up to the closing day. It
@@ -210,7 +210,7 @@ call that returns. They begin after the sheet is read, and end before the report
 - Every reply that it accepts covers at least one gift, unless another reply takes its place
   (src/promises.stet).
 
-**Proved of closed books,** until the appeal is finished (src/closing.stet, src/pledges.stet,
+**Proved of closed books,** until the appeal is finished (src/terms/closing.stet, src/pledges.stet,
 src/payments.stet and src/promises.stet)
 - Later gifts and bills don't change what any other gift has spent, returned, transferred or held.
 - Later pledges change no gift's or purpose's figures, even after finishing, and no other pledge's
@@ -226,7 +226,7 @@ src/payments.stet and src/promises.stet)
 The next two lists are of the first account, so they count only ordinary replies, and the gifts,
 bills and pledges up to the closing day. In open books, that's all of them.
 
-**Proved of the shares** (src/fairness.stet and src/charges.stet)
+**Proved of the shares** (src/fairness.stet and src/terms/charges.stet)
 - Each gift's spent, returned, transferred and held parts add up to the gift.
 - Gifts are charged only for bills that their wordings and dates allow, and no bill is charged
   twice. No bill is left to the parish while a gift could have paid it.
@@ -245,7 +245,7 @@ When gifts can't cover every bill, it's only tested how much they count as payin
 though it's proved to be no more than its bills. That figure decides what the purpose needs, so the
 rules about needs rest on it, in both accounts.
 
-**Proved of the unused part** (src/consent.stet and src/promises.stet)
+**Proved of the unused part** (src/terms/consent.stet and src/promises.stet)
 - It's transferred only where the wording says, or where the donor says and by no more than their
   limit. A general reply doesn't count where one about the gift takes its place, and nor do replies
   that disagree. Nothing is transferred to canceled work.
@@ -258,7 +258,7 @@ rules about needs rest on it, in both accounts.
 - Money that waits for a reply is all refunded when the donor asks, as long as nothing in the books
   has changed but later gifts, bills and pledges.
 
-**Proved of a finished appeal** (src/ending.stet, src/consent.stet and src/promises.stet)
+**Proved of a finished appeal** (src/terms/final_account.stet, src/terms/consent.stet and src/promises.stet)
 - What the first account returned, transferred or kept for a reply is as it was, whatever the later
   bills and the final replies are.
 - Each gift's parts add up over both accounts, and nothing is still reserved.

@@ -1,7 +1,7 @@
 // Finds what a donor has said about one gift.
 import ./books { Books, Choice, Gift, Reply }
-import ./closing
 import ./money { Money }
+import ./terms/closing
 
 // Replies that disagree aren't settled by which came last, since then their timing would matter.
 pub type Answer = silent | chose(Choice) | disagreeing

@@ -1,7 +1,7 @@
 // What the treasurer enters. Entries refer to each other by name, and names have to match exactly.
 import time
-import ./closing { as_closed }
 import ./money { Money }
+import ./terms/closing { as_closed }
 
 // The figures on which the appeal is settled. Replies are kept apart, since they go on arriving.
 pub data Books {

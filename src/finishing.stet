@@ -2,17 +2,19 @@
 import ./answers { FinalReplies, is_answer }
 import ./books { Books, Reply }
 import ./budget { Budget }
-import ./charges { purposes_payable }
-import ./closing
-import ./consent { has_final_reply, heard_finally }
-import ./ending { carried_cents, final_spending, is_ending_of, is_finally_decided, needed_cents }
 import ./fates { Fate, Transfer }
 import ./funding { PledgeOutcome, PurposeOutcome, has_shortfalls }
 import ./money { Money }
 import ./proofs/decisions { decides_rightly }
 import ./settlement { GiftOutcome, Settlement }
 import ./sharing { Offer }
-import ./soundness { are_sound, has_unique_names, is_sound }
+import ./terms/charges { purposes_payable }
+import ./terms/closing
+import ./terms/consent { has_final_reply, heard_finally }
+import ./terms/final_account {
+  carried_cents, final_spending, is_ending_of, is_finally_decided, needed_cents,
+}
+import ./terms/soundness { are_sound, has_unique_names, is_sound }
 import ./topups { Draft }
 import ./usage { offer_for_work }
 

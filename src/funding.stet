@@ -1,12 +1,13 @@
-// Works out how the remaining work will be paid for. Reserved gifts are used first, then transfers,
-// and then pledges, which are reduced to what's left.
+// Works out how the work is paid for. `work_out` does that for the first account, where reserved
+// gifts are used first, then transfers, and then pledges, which are reduced to what's left.
+// `in_the_end` gives the purposes' figures once the appeal is finished.
 import ./books { Books, Pledge, Purpose }
 import ./budget { Budget, moved_offers, pledged_offers, reserved_offers }
-import ./charges { pledging }
 import ./fates { Transfer }
 import ./money { Money }
 import ./sharing { Offer }
-import ./soundness { has_unique_names }
+import ./terms/charges { pledging }
+import ./terms/soundness { has_unique_names }
 import ./usage { Usage, has_needs_of }
 
 // Both lists are in the order of the books.

@@ -1,8 +1,8 @@
 // Counts the gifts that came after the books were closed toward their donors' pledges.
 import ./books { Books, Gift, Pledge }
-import ./closing { is_later }
 import ./funding { PledgeOutcome }
 import ./money { Money }
+import ./terms/closing { is_later }
 
 part proofs/payments
 

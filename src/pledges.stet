@@ -1,10 +1,10 @@
 // Brings the pledges up to date with what came after the books were closed.
 import ./books { Books, Pledge }
-import ./closing { as_closed, is_all_or_nothing, is_later }
 import ./funding { PledgeOutcome }
 import ./money { Money }
 import ./payments { is_paid_in_turn }
-import ./soundness { are_sound }
+import ./terms/closing { as_closed, is_all_or_nothing, is_later }
+import ./terms/soundness { are_sound }
 
 // What was asked of each pledge that shares the work, before any payment.
 pub spec fn shares_of(outcomes: [PledgeOutcome], books: Books) -> [Money] {

@@ -1,11 +1,6 @@
 // What's promised to donors. These are proved of `settle`, and never run.
 import ./answers { answer_about, is_answer, ordinary_of, speaks_for }
 import ./books { Books, Gift, Reply }
-import ./charges { bills_payable, may_pay, names, purposes_payable }
-import ./closing { as_closed, is_later, is_set_aside }
-import ./consent {
-  Decision, final_decision, first_decision, has_final_reply, heard_finally, is_rightly_decided,
-}
 import ./fairness { one_payer_fits }
 import ./fates { Fate }
 import ./finishing { final_needs, final_offers, finish }
@@ -17,8 +12,13 @@ import ./proofs/independence {
 }
 import ./settlement { GiftOutcome, first_account, first_fates, settle }
 import ./sharing
-import ./soundness
 import ./subsets { Subset, total_of_picked }
+import ./terms/charges { bills_payable, may_pay, names, purposes_payable }
+import ./terms/closing { as_closed, is_later, is_set_aside }
+import ./terms/consent {
+  Decision, final_decision, first_decision, has_final_reply, heard_finally, is_rightly_decided,
+}
+import ./terms/soundness
 import ./transfers { TransferMade }
 import ./usage
 

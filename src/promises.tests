@@ -195,7 +195,7 @@ fn choices_about(gift: Gift, replies: [Reply]) -> List<Choice> {
   if named.is_empty() { general } else { named }
 }
 
-fn is_open(drawn: Drawn, purpose: Str) -> Bool {
+fn is_not_canceled(drawn: Drawn, purpose: Str) -> Bool {
   drawn.books().purposes.any(each => each.name == purpose and each.plan != :canceled)
 }
 
@@ -207,7 +207,7 @@ test "each unused part goes where its wording or its donor says" (drawn: Drawn) 
       clause,
       choices_about(outcome.gift, drawn.all_replies()),
     ) {
-      (:transfer(to), _) if is_open(drawn, to) => (0, unused, to)
+      (:transfer(to), _) if is_not_canceled(drawn, to) => (0, unused, to)
       (:refund, []) if outcome.gift.donor is not none => (unused, 0, "")
       (_, [:refund]) => (unused, 0, "")
       (_, [:transfer(to)]) => (0, unused, to)
@@ -217,7 +217,7 @@ test "each unused part goes where its wording or its donor says" (drawn: Drawn) 
 
     expect outcome.returned() == returned
     expect outcome.fate.transfer.map(transfer => (transfer.amount, transfer.to))
-      == if moved > 0 and is_open(drawn, to) { some((moved, to)) } else { none }
+      == if moved > 0 and is_not_canceled(drawn, to) { some((moved, to)) } else { none }
   }
 }
 

@@ -2,10 +2,6 @@
 import ./answers { ordinary_of }
 import ./books { Bill, Books, Gift, Reply }
 import ./budget { Budget }
-import ./charges { need_of, pledging, reserving, spending }
-import ./closing { as_closed, is_later, is_set_aside }
-import ./consent { first_decision, is_rightly_decided }
-import ./ending { is_ending_of }
 import ./fairness { Sharing }
 import ./fates { Fate }
 import ./finishing
@@ -14,7 +10,11 @@ import ./mistakes { Mistake }
 import ./money { Money }
 import ./pledges { are_up_to_date, shares_of }
 import ./proofs/decisions { decides_rightly }
-import ./soundness { are_sound, billed_cents, has_unique_names, is_sound }
+import ./terms/charges { need_of, pledging, reserving, spending }
+import ./terms/closing { as_closed, is_later, is_set_aside }
+import ./terms/consent { first_decision, is_rightly_decided }
+import ./terms/final_account { is_ending_of }
+import ./terms/soundness { are_sound, billed_cents, has_unique_names, is_sound }
 import ./topups { Draft }
 import ./usage { Usage, has_needs_of }
 

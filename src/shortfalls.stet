@@ -3,9 +3,6 @@
 import ./answers { Answer, FinalReplies, answer_about, ordinary_of }
 import ./books { Books, Gift, Reply }
 import ./budget { Budget }
-import ./closing { as_closed, is_later }
-import ./consent { Decision, first_decision, is_rightly_decided, is_topped_up }
-import ./ending { is_accounted_for, keeps_first_account }
 import ./fates { Fate }
 import ./finishing {
   final_budget, final_draft, final_drafts, final_fates, final_needs, final_offers, finish,
@@ -18,7 +15,10 @@ import ./settlement {
   Account, GiftOutcome, Settlement, first_account, first_drafts, first_fates, settle,
 }
 import ./sharing
-import ./soundness { has_unique_names }
+import ./terms/closing { as_closed, is_later }
+import ./terms/consent { Decision, first_decision, is_rightly_decided, is_topped_up }
+import ./terms/final_account { is_accounted_for, keeps_first_account }
+import ./terms/soundness { has_unique_names }
 import ./topups { Draft, cents_ahead, decide_all, has_no_canceled_needs, moves_what_is_short }
 import ./usage { Usage, has_needs_of }
 

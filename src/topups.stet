@@ -5,10 +5,10 @@
 import ./answers { Answer }
 import ./books { Books, Gift }
 import ./budget { Budget }
-import ./consent { is_topped_up }
 import ./fates { Authority, Fate }
 import ./money { Money }
-import ./soundness { has_unique_names }
+import ./terms/consent { is_topped_up }
+import ./terms/soundness { has_unique_names }
 
 part proofs/topups
 

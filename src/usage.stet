@@ -1,10 +1,10 @@
 // Works out how much of each gift is spent, how much the remaining work needs, and how much is
 // unused. It never sees a reply, so no reply can change anyone's unused part.
 import ./books { Bill, Books, Gift, Wording }
-import ./charges { bills_payable, need_of, purposes_payable, reserving, spending }
 import ./money { Money }
 import ./sharing { Offer }
-import ./soundness { billed_cents, has_unique_names }
+import ./terms/charges { bills_payable, need_of, purposes_payable, reserving, spending }
+import ./terms/soundness { billed_cents, has_unique_names }
 
 // `gifts` and `purposes` are in the order of the books.
 pub data Usage { gifts: List<GiftUsage>, purposes: List<PurposeUsage> }

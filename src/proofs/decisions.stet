@@ -1,10 +1,10 @@
 // Shows that `fates.decide` keeps the rules in consent.stet, in either account.
 import ../answers { Answer, is_answer }
 import ../books { Books, Gift, Reply }
-import ../consent { Decision, is_rightly_decided }
 import ../fates { Fate }
 import ../money { Money }
-import ../soundness { are_sound, is_sound }
+import ../terms/consent { Decision, is_rightly_decided }
+import ../terms/soundness { are_sound, is_sound }
 
 // A top-up is taken to have been short by just what it moved.
 pub proof fn decides_rightly(

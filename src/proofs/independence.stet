@@ -7,7 +7,7 @@ import ../finishing {
 }
 import ../money { Money }
 import ../settlement { GiftOutcome, Settlement, first_drafts, first_fates }
-import ../soundness { has_unique_names }
+import ../terms/soundness { has_unique_names }
 import ../topups { look_alike, others_are_ignored }
 import ../usage { Usage, has_needs_of }
 

@@ -1,5 +1,5 @@
 // Says which entries can be settled. These are terms for claims, and never run.
-import ./books { Books, Reply, Wording }
+import ../books { Books, Reply, Wording }
 import ./closing { as_closed, is_later }
 
 pub spec fn are_sound(books: Books) -> Bool {

@@ -1,11 +1,12 @@
-// Says where a gift's unused part may go, and where it has to. `settle` claims these rules of every
-// gift. They never run, and they share no helper with the code that decides.
-import ./answers { is_answer, ordinary_of, skips_later_gifts }
-import ./books { Books, Choice, Clause, Gift, Reply }
+// Says where a gift's unused part may go, and where it has to. `first_account` and `finish` each
+// claim these rules of their own account. They never run, and share no helper with the code that
+// decides.
+import ../answers { is_answer, ordinary_of, skips_later_gifts }
+import ../books { Books, Choice, Clause, Gift, Reply }
+import ../fates { Fate, Transfer }
+import ../settlement { GiftOutcome }
 import ./closing { is_later }
-import ./ending { carried_cents }
-import ./fates { Fate, Transfer }
-import ./settlement { GiftOutcome }
+import ./final_account { carried_cents }
 
 // What one account did with the cents that it left unused of a gift. `limit_used` is what an
 // earlier account may have taken toward a split's limit.
@@ -72,7 +73,7 @@ pub spec fn is_topped_up(fate: Fate, refunded: Fate, short: Int) -> Bool {
 // never moves to canceled work.
 spec fn transfer_is_permitted(decision: Decision, books: Books, replies: [Reply]) -> Bool {
   if decision.fate.transfer is some(transfer) {
-    is_open(transfer.to, books) and match transfer.allowed_by {
+    is_not_canceled(transfer.to, books) and match transfer.allowed_by {
       :wording => has_clause(decision.gift, :transfer(transfer.to), books)
       :donor => any reply in replies {
         is_answer(:chose(reply.choice), decision.gift, replies)
@@ -134,7 +135,7 @@ spec fn allows(choice: Choice, transfer: Transfer, limit_used: Int) -> Bool {
 // `cents` are transferred, or wait if their purpose is canceled, and the rest is returned.
 spec fn is_divided(decision: Decision, cents: Int, to: Str, books: Books) -> Bool {
   decision.fate.returned.units == decision.unused - cents
-    and if is_open(to, books) { decision.fate.transferred().units == cents }
+    and if is_not_canceled(to, books) { decision.fate.transferred().units == cents }
 }
 
 spec fn is_promised_back(gift: Gift, books: Books, replies: [Reply]) -> Bool {
@@ -143,7 +144,9 @@ spec fn is_promised_back(gift: Gift, books: Books, replies: [Reply]) -> Bool {
 
 spec fn is_moved_by_wording(gift: Gift, books: Books) -> Bool {
   any wording in books.wordings {
-    wording.name == gift.wording and wording.if_unused is :transfer(to) and is_open(to, books)
+    wording.name == gift.wording
+      and wording.if_unused is :transfer(to)
+      and is_not_canceled(to, books)
   }
 }
 
@@ -151,6 +154,6 @@ spec fn has_clause(gift: Gift, clause: Clause, books: Books) -> Bool {
   any wording in books.wordings { wording.name == gift.wording and wording.if_unused == clause }
 }
 
-spec fn is_open(name: Str, books: Books) -> Bool {
+spec fn is_not_canceled(name: Str, books: Books) -> Bool {
   any purpose in books.purposes { purpose.name == name and purpose.plan != :canceled }
 }

@@ -1,8 +1,8 @@
-// Says, from the books alone, which money may pay for what. `settle` claims the rules in
+// Says, from the books alone, which money may pay for what. `first_account` claims the rules in
 // fairness.stet of each Sharing here. These never run, and share no helper with the code.
-import ./books { Bill, Books, Gift, Purpose }
-import ./fairness { Sharing }
-import ./money { Money }
+import ../books { Bill, Books, Gift, Purpose }
+import ../fairness { Sharing }
+import ../money { Money }
 
 // The gifts share the bills.
 pub spec fn spending(books: Books, spent: [Money]) -> Sharing {

@@ -1,11 +1,11 @@
 // Says which entries came after the books were closed, and what becomes of such a gift or pledge.
 // These are terms for claims. They never run, and share no helper with the code.
 import time
-import ./books { Books }
+import ../books { Books }
+import ../fates { Fate }
+import ../funding { PledgeOutcome }
+import ../settlement { GiftOutcome }
 import ./charges { names }
-import ./fates { Fate }
-import ./funding { PledgeOutcome }
-import ./settlement { GiftOutcome }
 
 // The closing day itself still counts, and nothing is later than open books.
 pub spec fn is_later(date: time.Date?, books: Books) -> Bool {

@@ -1,13 +1,13 @@
 // Says what the final account starts from, and what it leaves alone. These are terms for claims.
 // They never run, and share no helper with the code.
-import ./books { Books, Reply }
+import ../books { Books, Reply }
+import ../fairness { Sharing }
+import ../fates { Fate }
+import ../funding { PledgeOutcome, PurposeOutcome, cents_moved_to }
+import ../settlement { GiftOutcome, Settlement }
 import ./charges { purposes_payable }
 import ./closing { is_later }
 import ./consent { final_decision, heard_finally, is_rightly_decided }
-import ./fairness { Sharing }
-import ./fates { Fate }
-import ./funding { PledgeOutcome, PurposeOutcome, cents_moved_to }
-import ./settlement { GiftOutcome, Settlement }
 import ./soundness { billed_cents }
 
 // In all of these, `first` is from the first account, and `last` is from both accounts together.
