@@ -56,14 +56,15 @@ pub fn answer_about(gift: Gift, replies: [Reply]) -> Answer {
   }
 }
 
-// The replies, sorted once for all of the final account's gifts.
-pub type FinalReplies {
+// All of the replies, grouped once for all of the final account's gifts. A later gift hears only
+// some of the ordinary ones.
+pub type GroupedReplies {
   pub readonly final: List<Reply>,
   pub readonly ordinary: List<Reply>,
   pub readonly for_later_gifts: List<Reply>,
 }
 
-pub fn FinalReplies.of(books: Books, replies: [Reply]) -> FinalReplies {
+pub fn GroupedReplies.of(books: Books, replies: [Reply]) -> GroupedReplies {
   claim result.for_later_gifts
     == ordinary_of(replies).filter(reply => not skips_later_gifts(reply, books))
 
@@ -74,7 +75,7 @@ pub fn FinalReplies.of(books: Books, replies: [Reply]) -> FinalReplies {
       == not skips_later_gifts(reply, books)
   }
 
-  FinalReplies {
+  GroupedReplies {
     final: replies.filter(reply => reply.is_final),
     ordinary,
     for_later_gifts: ordinary.filter(
@@ -95,7 +96,12 @@ fn reaches_later_gifts(reply: Reply, gave_before: Bool) -> Bool {
 
 // `unused_before` is what the first account left unused of the gift. An ordinary split's limit
 // covers that first, and a final split's limit is its own.
-pub fn FinalReplies.answer_about(self, gift: Gift, is_later: Bool, unused_before: Money) -> Answer {
+pub fn GroupedReplies.final_answer(
+  self,
+  gift: Gift,
+  is_later: Bool,
+  unused_before: Money,
+) -> Answer {
   final = answer_about(gift, @final)
   if final is not :silent { return final }
 

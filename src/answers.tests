@@ -24,7 +24,7 @@ test "a donor may repeat a reply, but not contradict it" {
 fn finally_about_g1(replies: [Reply], is_later: Bool = false, gave_before: Bool = true) -> Answer {
   var books = closed_parish()
   if not gave_before { books.gifts[0].donor = "Bo" }
-  FinalReplies.of(books, replies).answer_about(
+  GroupedReplies.of(books, replies).final_answer(
     gift("G1", "Ann", 100, "leaflet"),
     is_later,
     unused_before: if is_later { 0 } else { 30 },

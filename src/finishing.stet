@@ -1,5 +1,5 @@
 // Adds the final account to the first, once the last bill and gift are in.
-import ./answers { FinalReplies, is_answer }
+import ./answers { GroupedReplies, is_answer }
 import ./books { Books, Reply }
 import ./budget { Budget }
 import ./fates { Fate, Transfer }
@@ -143,9 +143,14 @@ pub fn final_fates(
   proved require first.purposes.map(each => each.purpose) == books.purposes
   claim result.size == first.gifts.size and every at, fate in result {
     at < taken.size
-      and final_draft(books, first.gifts[at], taken[at], FinalReplies.of(books, replies)) returns _
+      and final_draft(
+        books,
+        first.gifts[at],
+        taken[at],
+        GroupedReplies.of(books, replies),
+      ) returns _
       and {
-        draft = final_draft(books, first.gifts[at], taken[at], FinalReplies.of(books, replies))
+        draft = final_draft(books, first.gifts[at], taken[at], GroupedReplies.of(books, replies))
         fates.decide(books, draft.gift, draft.unused, draft.answer, fate.transferred()) returns _
           and fate
             == fates.decide(books, draft.gift, draft.unused, draft.answer, fate.transferred())
@@ -166,20 +171,20 @@ pub fn final_drafts(
   taken: [Money],
   replies: [Reply],
 ) -> List<Draft> {
-  standing = FinalReplies.of(books, replies)
-  List.filled_by(first.gifts.size, at => final_draft(books, first.gifts[at], taken[at], standing))
+  grouped = GroupedReplies.of(books, replies)
+  List.filled_by(first.gifts.size, at => final_draft(books, first.gifts[at], taken[at], grouped))
 }
 
 pub fn final_draft(
   books: Books,
   first: GiftOutcome,
   taken: Money,
-  standing: FinalReplies,
+  grouped: GroupedReplies,
 ) -> Draft {
   gift = first.gift
   earlier = kept_fate(books, first)
   is_later = books.is_after_closing(gift.received)
-  answer = standing.answer_about(gift, is_later, unused_before: earlier.total())
+  answer = grouped.final_answer(gift, is_later, unused_before: earlier.total())
   Draft { ..Draft.new(books, gift, carried(books, first) - taken, answer), earlier }
 }
 

@@ -1,6 +1,6 @@
 // What's promised of a top-up, in terms of the Shortfall that the report would show without it.
 // This is rule 10 in NOTES.md. It's proved of `settle`, and never runs.
-import ./answers { Answer, FinalReplies, answer_about, ordinary_of }
+import ./answers { Answer, GroupedReplies, answer_about, ordinary_of }
 import ./books { Books, Gift, Reply }
 import ./budget { Budget }
 import ./fates { Fate }
@@ -186,8 +186,8 @@ spec fn is_finally_refunded(
   instead: [Reply],
 ) -> Bool {
   later = is_later(gift.received, books)
-  FinalReplies.of(books, replies).answer_about(gift, later, 0) == answer and every used: Money {
-    FinalReplies.of(books, instead).answer_about(gift, later, used)
-      == as_refund(FinalReplies.of(books, replies).answer_about(gift, later, used))
+  GroupedReplies.of(books, replies).final_answer(gift, later, 0) == answer and every used: Money {
+    GroupedReplies.of(books, instead).final_answer(gift, later, used)
+      == as_refund(GroupedReplies.of(books, replies).final_answer(gift, later, used))
   }
 }

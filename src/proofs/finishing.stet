@@ -11,7 +11,7 @@ proof fn follows_the_replies(
   require are_sound(books), adds_up(first), every reply in replies { is_sound(reply, books) }
   require taken <= carried(books, first)
   require last.spent == first.spent + taken
-  claim if final_draft(books, first, taken, FinalReplies.of(books, replies)) returns draft
+  claim if final_draft(books, first, taken, GroupedReplies.of(books, replies)) returns draft
       and fates.decide(
         books,
         draft.gift,
@@ -29,16 +29,16 @@ proof fn follows_the_replies(
   prove has_final_reply(gift, replies)
     == not is_answer(:silent, gift, replies.filter(reply => reply.is_final))
   if has_final_reply(gift, replies) {
-    prove heard == FinalReplies.of(books, replies).final
+    prove heard == GroupedReplies.of(books, replies).final
   } else if closing.is_later(gift.received, books) {
     // Without a final reply, a later gift hears only those that reach it.
-    prove heard == FinalReplies.of(books, replies).for_later_gifts
+    prove heard == GroupedReplies.of(books, replies).for_later_gifts
   } else {
     // Any other gift hears all of the ordinary ones.
-    prove heard == FinalReplies.of(books, replies).ordinary
+    prove heard == GroupedReplies.of(books, replies).ordinary
   }
 
-  if final_draft(books, first, taken, FinalReplies.of(books, replies)) returns draft {
+  if final_draft(books, first, taken, GroupedReplies.of(books, replies)) returns draft {
     has_own_limit = has_final_reply(gift, replies) or closing.is_later(gift.received, books)
     limit_used: Money = if has_own_limit { 0 } else { first.fate.total() }
     answer = answers.answer_about(gift, heard)

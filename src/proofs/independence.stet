@@ -1,5 +1,5 @@
 // Shows that in each account, other donors' replies don't reach a gift's fate.
-import ../answers { FinalReplies, answer_about }
+import ../answers { GroupedReplies, answer_about }
 import ../books { Books, Gift, Reply }
 import ../budget { Budget }
 import ../finishing {
@@ -135,20 +135,24 @@ proof fn same_final_draft(
   late: [Reply],
 ) {
   require has_own_replies(first.gift, early, late), has_own_replies(first.gift, late, early)
-  claim if final_draft(books, first, taken, FinalReplies.of(books, early)) returns before
-      and final_draft(books, first, taken, FinalReplies.of(books, late)) returns after {
+  claim if final_draft(books, first, taken, GroupedReplies.of(books, early)) returns before
+      and final_draft(books, first, taken, GroupedReplies.of(books, late)) returns after {
     before == after
   }
 
-  same_answer(first.gift, FinalReplies.of(books, early).final, FinalReplies.of(books, late).final)
   same_answer(
     first.gift,
-    FinalReplies.of(books, early).ordinary,
-    FinalReplies.of(books, late).ordinary,
+    GroupedReplies.of(books, early).final,
+    GroupedReplies.of(books, late).final,
   )
   same_answer(
     first.gift,
-    FinalReplies.of(books, early).for_later_gifts,
-    FinalReplies.of(books, late).for_later_gifts,
+    GroupedReplies.of(books, early).ordinary,
+    GroupedReplies.of(books, late).ordinary,
+  )
+  same_answer(
+    first.gift,
+    GroupedReplies.of(books, early).for_later_gifts,
+    GroupedReplies.of(books, late).for_later_gifts,
   )
 }

@@ -294,8 +294,8 @@ proof fn shows_finally(
     two.fate.transfer == two.fate.moved_by_wording()
   }
 
-  claim if final_draft(books, one, taken, FinalReplies.of(books, replies)) returns draft
-      and final_draft(books, two, taken, FinalReplies.of(books, instead)) returns other
+  claim if final_draft(books, one, taken, GroupedReplies.of(books, replies)) returns draft
+      and final_draft(books, two, taken, GroupedReplies.of(books, instead)) returns other
       and fates.decide(
         books,
         other.gift,
