@@ -208,10 +208,10 @@ call that returns. They begin after the sheet is read, and end before the report
   that names no gift or is to a fund, or a cost that's less than its bills up to the closing day. It
   refuses nothing else.
 - Every reply that it accepts covers at least one gift, unless another reply takes its place
-  (src/promises.stet).
+  (src/promises/donors.stet).
 
 **Proved of closed books,** until the appeal is finished (src/terms/closing.stet, src/pledges.stet,
-src/payments.stet and src/promises.stet)
+src/payments.stet and src/promises/donors.stet)
 - Later gifts and bills don't change what any other gift has spent, returned, transferred or held.
 - Later pledges change no gift's or purpose's figures, even after finishing, and no other pledge's
   share of the work. All of one is asked for, or none if all of its wording's work is canceled.
@@ -245,7 +245,7 @@ When gifts can't cover every bill, it's only tested how much they count as payin
 though it's proved to be no more than its bills. That figure decides what the purpose needs, so the
 rules about needs rest on it, in both accounts.
 
-**Proved of the unused part** (src/terms/consent.stet and src/promises.stet)
+**Proved of the unused part** (src/terms/consent.stet and src/promises/donors.stet)
 - It's transferred only where the wording says, or where the donor says and by no more than their
   limit. A general reply doesn't count where one about the gift takes its place, and nor do replies
   that disagree. Nothing is transferred to canceled work.
@@ -258,7 +258,7 @@ rules about needs rest on it, in both accounts.
 - Money that waits for a reply is all refunded when the donor asks, as long as nothing in the books
   has changed but later gifts, bills and pledges.
 
-**Proved of a finished appeal** (src/terms/final_account.stet, src/terms/consent.stet and src/promises.stet)
+**Proved of a finished appeal** (src/terms/final_account.stet, src/terms/consent.stet and src/promises/donors.stet)
 - What the first account returned, transferred or kept for a reply is as it was, whatever the later
   bills and the final replies are.
 - Each gift's parts add up over both accounts, and nothing is still reserved.
@@ -279,7 +279,7 @@ rules about needs rest on it, in both accounts.
 - Each purpose counts all of its bills and transfers. For all but funds, Bills = Paid by gifts +
   Transfers in - Surplus + Shortfall. How the bills divide among those is only checked and tested.
 
-**Proved of a top-up,** in each account (src/shortfalls.stet)
+**Proved of a top-up,** in each account (src/promises/top_ups.stet)
 - It moves as much of the unused part as its purpose is short, and the rest is returned, unless the
   wording transfers the money. Canceled work is never short.
 - "Short" is the Shortfall that Purposes would show if no other donor had replied, and this donor's
@@ -291,7 +291,7 @@ It's only tested that the Shortfall itself is right, and that the final account 
 for a plain refund.
 
 **Proved of the lists of refunds and transfers,** in each account (src/refunds.stet,
-src/transfers.stet and src/promises.stet)
+src/transfers.stet and src/promises/donors.stet)
 - They have each refund and transfer once, just as it was settled, and nothing else. Each is marked
   as paid or made exactly when it has been recorded.
 - A record is refused exactly when it's repeated, doesn't match its gift's refund or transfer, or is

@@ -108,7 +108,7 @@ pub fn settle(books: Books, replies: [Reply]) -> Settlement fails Mistake {
       }
   }
 
-  // Rule 3 for the final account is in promises.stet, and rests on what `finish` claims.
+  // Rule 3 for the final account is in promises/donors.stet, and rests on what `finish` claims.
   claim if succeeds and books.finished is not none {
     first_account(books, replies) returns first
       and result == finishing.finish(books, first, replies)
@@ -187,8 +187,8 @@ pub fn first_account(books: Books, replies: [Reply]) -> Settlement fails Mistake
     }
   }
 
-  // Rule 3 is in promises.stet, and rests on this: later entries reach no other gift, and replies
-  // reach a gift only through `first_fates`.
+  // Rule 3 is in promises/donors.stet, and rests on this: later entries reach no other gift, and
+  // replies reach a gift only through `first_fates`.
   spec kept = as_closed(books)
   claim if succeeds {
     outcomes = result.counted(books)
@@ -217,7 +217,7 @@ pub fn first_account(books: Books, replies: [Reply]) -> Settlement fails Mistake
 
   claim if succeeds { has_unique_names(kept) }
 
-  // Rule 10 is in shortfalls.stet, and rests on the report and the top-ups having one budget.
+  // Rule 10 is in promises/top_ups.stet, and rests on the report and the top-ups having one budget.
   claim if succeeds {
     Budget.at_closing(kept, usage.work_out(kept)) returns _
       and has_shortfalls(result.purposes, Budget.at_closing(kept, usage.work_out(kept)))

@@ -108,7 +108,8 @@ spec fn choice_is_followed(decision: Decision, books: Books, replies: [Reply]) -
           to,
           books,
         )
-        // The rest is returned, even if the work is canceled. shortfalls.stet says what moves.
+        // The rest is returned, even if the work is canceled. promises/top_ups.stet says what
+        // moves.
         :top_up(to) => is_divided(decision, decision.fate.transferred().units, to, books)
       }
     }

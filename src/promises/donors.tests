@@ -1,7 +1,7 @@
 // Settles generated appeals, and looks for harm in the result without asking how it was reached.
-import ./appeals { Drawn, DrawnClosed, Five }
-import ./books { Bill, Choice }
-import ./money { Money }
+import ../appeals { Drawn, DrawnClosed, Five }
+import ../books { Bill, Choice }
+import ../money { Money }
 
 test "no group of gifts is charged more than the bills that it could have paid" (drawn: Drawn) {
   settled = drawn.settled()

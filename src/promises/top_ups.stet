@@ -1,28 +1,28 @@
 // What's promised of a top-up, in terms of the Shortfall that the report would show without it.
 // This is rule 10 in NOTES.md. It's proved of `settle`, and never runs.
-import ./answers { Answer, GroupedReplies, answer_about, ordinary_of }
-import ./books { Books, Gift, Reply }
-import ./budget { Budget }
-import ./fates { Fate }
-import ./finishing {
+import ../answers { Answer, GroupedReplies, answer_about, ordinary_of }
+import ../books { Books, Gift, Reply }
+import ../budget { Budget }
+import ../fates { Fate }
+import ../finishing {
   final_budget, final_draft, final_drafts, final_fates, final_needs, final_offers, finish,
 }
-import ./funding { PurposeOutcome, cents_moved_to, has_shortfalls, short_cents }
-import ./money { Money }
-import ./promises { first_outcomes_are_alike }
-import ./proofs/independence { has_own_replies, same_start, start_alike }
-import ./settlement {
+import ../funding { PurposeOutcome, cents_moved_to, has_shortfalls, short_cents }
+import ../money { Money }
+import ../proofs/independence { has_own_replies, same_start, start_alike }
+import ../settlement {
   Account, GiftOutcome, Settlement, first_account, first_drafts, first_fates, settle,
 }
-import ./sharing
-import ./terms/closing { as_closed, is_later }
-import ./terms/consent { Decision, first_decision, is_rightly_decided, is_topped_up }
-import ./terms/final_account { is_accounted_for, keeps_first_account }
-import ./terms/soundness { has_unique_names }
-import ./topups { Draft, cents_ahead, decide_all, has_no_canceled_needs, moves_what_is_short }
-import ./usage { Usage, has_needs_of }
+import ../sharing
+import ../terms/closing { as_closed, is_later }
+import ../terms/consent { Decision, first_decision, is_rightly_decided, is_topped_up }
+import ../terms/final_account { is_accounted_for, keeps_first_account }
+import ../terms/soundness { has_unique_names }
+import ../topups { Draft, cents_ahead, decide_all, has_no_canceled_needs, moves_what_is_short }
+import ../usage { Usage, has_needs_of }
+import ./donors { first_outcomes_are_alike }
 
-part proofs/shortfalls
+part proofs/top_ups
 
 // In one account, the gift `at` tops up the purpose at `place`. `answers` has each gift's answer.
 pub data TopUp { at: Size, place: Size, answers: List<Answer> }

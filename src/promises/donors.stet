@@ -1,26 +1,28 @@
-// What's promised to donors. These are proved of `settle`, and never run.
-import ./answers { answer_about, is_answer, ordinary_of, speaks_for }
-import ./books { Books, Gift, Reply }
-import ./fairness { one_payer_fits }
-import ./fates { Fate }
-import ./finishing { final_needs, final_offers, finish }
-import ./money { Money }
-import ./payments { given_later, paid_on }
-import ./pledges { shares_of }
-import ./proofs/independence {
+// What's promised to donors. These are proved of `settle` or `first_account`, and never run.
+import ../answers { answer_about, is_answer, ordinary_of, speaks_for }
+import ../books { Books, Gift, Reply }
+import ../fairness { one_payer_fits }
+import ../fates { Fate }
+import ../finishing { final_needs, final_offers, finish }
+import ../money { Money }
+import ../payments { given_later, paid_on }
+import ../pledges { shares_of }
+import ../proofs/independence {
   has_own_replies, same_final_fate, same_first_fate, start_alike, wordings_move_the_same,
 }
-import ./settlement { GiftOutcome, first_account, first_fates, settle }
-import ./sharing
-import ./subsets { Subset, total_of_picked }
-import ./terms/charges { bills_payable, may_pay, names, purposes_payable }
-import ./terms/closing { as_closed, is_later, is_set_aside }
-import ./terms/consent {
+import ../settlement { GiftOutcome, first_account, first_fates, settle }
+import ../sharing
+import ../subsets { Subset, total_of_picked }
+import ../terms/charges { bills_payable, may_pay, names, purposes_payable }
+import ../terms/closing { as_closed, is_later, is_set_aside }
+import ../terms/consent {
   Decision, final_decision, first_decision, has_final_reply, heard_finally, is_rightly_decided,
 }
-import ./terms/soundness
-import ./transfers { TransferMade }
-import ./usage
+import ../terms/soundness
+import ../transfers { TransferMade }
+import ../usage
+
+part proofs/donors
 
 // The entries as they stand at some time, and where one gift is among them.
 pub data Snapshot { books: Books, replies: List<Reply>, at: Size } where at < books.gifts.size
@@ -203,18 +205,6 @@ pub proof fn limit_covers_both_accounts(
   }
 }
 
-proof fn keeps_to_limit(
-  decision: Decision,
-  books: Books,
-  replies: [Reply],
-  to: Text,
-  up_to: Money,
-) {
-  require is_rightly_decided(decision, books, replies),
-    is_answer(:chose(:split(to, up_to)), decision.gift, replies)
-  claim moved_by_donor(decision.fate) <= max(up_to.units - decision.limit_used, 0)
-}
-
 // A donor who gave before closing may have replied before they made a later gift. So that gift
 // moves on their word only if a reply that allows it names the gift, or is final.
 pub proof fn old_reply_moves_no_later_gift(
@@ -252,15 +242,6 @@ pub proof fn old_reply_moves_no_later_gift(
 
     decision = final_decision(first.gifts[at], settled.gifts[at], books, replies)
     moves_on_a_reply(decision, books, heard)
-  }
-}
-
-proof fn moves_on_a_reply(decision: Decision, books: Books, replies: [Reply]) {
-  require is_rightly_decided(decision, books, replies)
-  claim if moved_by_donor(decision.fate) > 0 {
-    any reply in replies {
-      speaks_for(reply, decision.gift, replies) and reply.choice != :refund
-    }
   }
 }
 
@@ -411,80 +392,6 @@ pub proof fn canceled_work_gets_nothing(books: Books, replies: [Reply], wording:
   }
 }
 
-// Other donors' replies change nothing that the final account starts from, for this gift's donor.
-pub proof fn first_outcomes_are_alike(
-  books: Books,
-  early: [Reply],
-  late: [Reply],
-  gift: Gift,
-  at: Size,
-) {
-  require at < books.gifts.size,
-    has_own_replies(gift, ordinary_of(early), ordinary_of(late)),
-    has_own_replies(gift, ordinary_of(late), ordinary_of(early))
-  claim if first_account(books, early) returns one and first_account(books, late) returns two {
-    start_alike(gift.donor, one.gifts[at], two.gifts[at])
-  }
-
-  if books.gifts[at].donor == gift.donor {
-    only_own_replies_matter(
-      Snapshot { books, replies: early, at },
-      Snapshot { books, replies: late, at },
-    )
-  }
-
-  is_decided(books, early, at)
-  is_decided(books, late, at)
-  kept = as_closed(books)
-  if first_account(books, early) returns one
-      and first_account(books, late) returns two
-      and place_of(books.gifts[at], books) is some(place) {
-    used = usage.work_out(kept)
-    prove one.gifts[at].fate == first_fates(kept, used, ordinary_of(early))[place]
-    prove two.gifts[at].fate == first_fates(kept, used, ordinary_of(late))[place]
-    wordings_move_the_same(kept, used, ordinary_of(early), ordinary_of(late), place)
-  }
-}
-
-proof fn same_ordinary_replies(gift: Gift, replies: [Reply], others: [Reply]) {
-  require has_own_replies(gift, replies, others)
-  claim has_own_replies(gift, ordinary_of(replies), ordinary_of(others))
-}
-
-// A gift is either set aside, or has the same place among the outcomes that count as it has in the
-// books as they were closed.
-proof fn is_counted(books: Books, replies: [Reply], at: Size) {
-  require at < books.gifts.size
-  claim if first_account(books, replies) returns settled {
-    match place_of(books.gifts[at], books) {
-      some(place) =>
-        place < settled.counted(books).size and settled.counted(books)[place] == settled.gifts[at]
-      none => is_set_aside(settled.gifts[at])
-    }
-  }
-}
-
-// A gift's outcome follows from the books as they were closed, and from the ordinary replies.
-proof fn is_decided(books: Books, replies: [Reply], at: Size) {
-  require at < books.gifts.size
-
-  spec gift = books.gifts[at]
-  spec kept = as_closed(books)
-  claim if outcome_of(books, replies, at) is some(outcome) {
-    outcome.gift == gift and match place_of(gift, books) {
-      some(place) => {
-        part = usage.work_out(kept).gifts[place]
-        outcome.spent == part.spent
-          and outcome.reserved == part.reserved
-          and outcome.fate == first_fates(kept, usage.work_out(kept), ordinary_of(replies))[place]
-      }
-      none => is_set_aside(outcome)
-    }
-  }
-
-  is_counted(books, replies, at)
-}
-
 spec fn moved_by_donor(fate: Fate) -> Int {
   if fate.transfer is some(transfer) and transfer.allowed_by == :donor {
     transfer.amount.units
@@ -492,9 +399,6 @@ spec fn moved_by_donor(fate: Fate) -> Int {
     0
   }
 }
-
-// This is none for a later gift.
-spec fn place_of(gift: Gift, books: Books) -> Int? { as_closed(books).gifts.find(gift) }
 
 // Both are of one gift, in books that differ only in what came after they were closed.
 spec fn is_same_gift(early: Snapshot, late: Snapshot) -> Bool {

@@ -1,6 +1,6 @@
 // Shows that a top-up counts just the transfers that the report would, with its donor's replies
 // alone.
-part of shortfalls
+part of top_ups
 
 spec fn are_credited(purposes: [PurposeOutcome], outcomes: [GiftOutcome], books: Books) -> Bool {
   purposes.size == books.purposes.size and every at, purpose in books.purposes {
