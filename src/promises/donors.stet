@@ -8,7 +8,8 @@ import ../money { Money }
 import ../payments { given_later, paid_on }
 import ../pledges { shares_of }
 import ../proofs/independence {
-  has_own_replies, same_final_fate, same_first_fate, start_alike, wordings_move_the_same,
+  has_own_replies, same_final_fate, same_first_fate, same_start, start_alike,
+  wordings_move_the_same,
 }
 import ../settlement { GiftOutcome, first_account, first_fates, settle }
 import ../sharing
@@ -117,30 +118,11 @@ pub proof fn only_own_replies_matter_finally(
     // The first account hears the same replies from this donor, in both directions.
     same_ordinary_replies(books.gifts[at], early, late)
     same_ordinary_replies(books.gifts[at], late, early)
-    prove every other in 0..books.gifts.size {
-      start_alike(books.gifts[at].donor, one.gifts[other], two.gifts[other])
-    } by {
-      first_outcomes_are_alike(books, early, late, books.gifts[at], other)
-    }
-
-    prove one.purposes.size == books.purposes.size and two.purposes.size == books.purposes.size
-    prove every other in 0..books.purposes.size {
-      one.purposes[other].purpose == two.purposes[other].purpose
-        and one.purposes[other].spent_from_gifts == two.purposes[other].spent_from_gifts
-    }
-
-    if finish(books, one, early) returns before
-        and finish(books, two, late) returns after
-        and final_needs(books, one) returns needs
-        and final_needs(books, two) returns needs_too
-        and final_offers(books, one) returns offers
-        and final_offers(books, two) returns offers_too {
-      prove needs == needs_too
-      prove offers == offers_too
-      if sharing.share(needs, offers) returns taken {
-        same_final_fate(books, one, two, taken, early, late, at)
-        prove before.gifts[at] == after.gifts[at]
-      }
+    first_accounts_start_alike(books, early, late, books.gifts[at])
+    if finish(books, one, early) returns before and finish(books, two, late) returns after {
+      taken = sharing.share(final_needs(books, one), final_offers(books, one))
+      same_final_fate(books, one, two, taken, early, late, at)
+      prove before.gifts[at] == after.gifts[at]
     }
   }
 }

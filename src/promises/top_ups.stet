@@ -9,7 +9,7 @@ import ../finishing {
 }
 import ../funding { PurposeOutcome, cents_moved_to, has_shortfalls, short_cents }
 import ../money { Money }
-import ../proofs/independence { has_own_replies, same_start, start_alike }
+import ../proofs/independence { has_own_replies, start_alike }
 import ../settlement {
   Account, GiftOutcome, Settlement, first_account, first_drafts, first_fates, settle,
 }
@@ -20,7 +20,7 @@ import ../terms/final_account { is_accounted_for, keeps_first_account }
 import ../terms/soundness { has_unique_names }
 import ../topups { Draft, cents_ahead, decide_all, has_no_canceled_needs, moves_what_is_short }
 import ../usage { Usage, has_needs_of }
-import ./donors { first_outcomes_are_alike }
+import ./donors { first_accounts_start_alike }
 
 part proofs/top_ups
 
@@ -150,20 +150,8 @@ pub proof fn final_top_up_moves_what_is_short(
       and first_account(books, instead) returns two
       and finish(books, one, replies) returns settled
       and finish(books, two, instead) returns refunded {
-    prove every other in 0..books.gifts.size {
-      start_alike(own.donor, one.gifts[other], two.gifts[other])
-    } by {
-      first_outcomes_are_alike(books, replies, instead, own, other)
-    }
-
+    first_accounts_start_alike(books, replies, instead, own)
     others_are_silent(books, instead, own.donor)
-    prove one.purposes.size == books.purposes.size and two.purposes.size == books.purposes.size
-    prove every other in 0..books.purposes.size {
-      one.purposes[other].purpose == two.purposes[other].purpose
-        and one.purposes[other].spent_from_gifts == two.purposes[other].spent_from_gifts
-    }
-
-    same_start(books, one, two, own.donor)
     taken = sharing.share(final_needs(books, one), final_offers(books, one))
     credited_finally(books, refunded)
     follows_finally(books, one, two, taken, replies, instead, top_up, refunded)

@@ -23,7 +23,38 @@ proof fn moves_on_a_reply(decision: Decision, books: Books, replies: [Reply]) {
 }
 
 // Other donors' replies change nothing that the final account starts from, for this gift's donor.
-pub proof fn first_outcomes_are_alike(
+pub proof fn first_accounts_start_alike(books: Books, early: [Reply], late: [Reply], gift: Gift) {
+  require has_own_replies(gift, ordinary_of(early), ordinary_of(late)),
+    has_own_replies(gift, ordinary_of(late), ordinary_of(early))
+  claim if first_account(books, early) returns one and first_account(books, late) returns two {
+    (every at in 0..books.gifts.size { start_alike(gift.donor, one.gifts[at], two.gifts[at]) })
+      and (if final_needs(books, one) returns needs and final_needs(books, two) returns needs_too {
+        needs == needs_too
+      })
+      and if final_offers(books, one) returns offers
+          and final_offers(books, two) returns offers_too {
+            offers == offers_too
+          }
+  }
+
+  if first_account(books, early) returns one and first_account(books, late) returns two {
+    prove every at in 0..books.gifts.size {
+      start_alike(gift.donor, one.gifts[at], two.gifts[at])
+    } by {
+      first_outcomes_are_alike(books, early, late, gift, at)
+    }
+
+    prove one.purposes.size == books.purposes.size and two.purposes.size == books.purposes.size
+    prove every at in 0..books.purposes.size {
+      one.purposes[at].purpose == two.purposes[at].purpose
+        and one.purposes[at].spent_from_gifts == two.purposes[at].spent_from_gifts
+    }
+
+    same_start(books, one, two, gift.donor)
+  }
+}
+
+proof fn first_outcomes_are_alike(
   books: Books,
   early: [Reply],
   late: [Reply],
