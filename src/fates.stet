@@ -30,8 +30,8 @@ pub spec fn Fate.moved_by_wording(self) -> Transfer? {
   if @transfer?.allowed_by == some(:wording) { @transfer } else { none }
 }
 
-// `short` is the most that a top-up may move.
-pub fn decide(books: Books, gift: Gift, unused: Money, answer: Answer, short: Money = 0) -> Fate {
+// `short` is the most that a top-up may move, so with 0 it's all refunded.
+pub fn decide(books: Books, gift: Gift, unused: Money, answer: Answer, short: Money) -> Fate {
   claim result.returned + result.transferred() + result.waiting() == unused
   claim if result.wait is some(wait) and wait.reason == :no_reply { wait.amount == unused }
 

@@ -2,7 +2,7 @@ import ./samples { gift, parish }
 
 // The fate of 100.00 that was given under one of the sample wordings.
 fn fate(wording: Str, answer: Answer) -> Fate {
-  decide(parish(), gift("G", "Ann", 500, wording), 100, answer)
+  decide(parish(), gift("G", "Ann", 500, wording), 100, answer, short: 0)
 }
 
 fn by_donor(amount: Money, to: Str) -> Transfer { Transfer { amount, to, allowed_by: :donor } }
@@ -20,6 +20,10 @@ test "a split moves up to its amount, and refunds the rest" {
   expect fate("kitchen card", :chose(:split("ramp", 101)))
     == Fate { transfer: by_donor(100, "ramp") }
   expect fate("kitchen card", :chose(:split("ramp", 0))) == Fate { returned: 100 }
+}
+
+test "with nothing short, a top-up is refunded" {
+  expect fate("kitchen card", :chose(:top_up("roof"))) == Fate { returned: 100, is_top_up: true }
 }
 
 test "a promised refund needs no reply, but the donor may waive it" {
@@ -40,17 +44,19 @@ test "nothing moves to canceled work" {
   var books = parish()
   books.wordings[0].if_unused = :transfer("kitchen")
   ann = gift("G", "Ann", 500, "leaflet")
-  expect decide(books, ann, 100, :silent) == waits(100, :no_reply)
-  expect decide(books, ann, 100, :chose(:refund)) == Fate { returned: 100 }
+  expect decide(books, ann, 100, :silent, short: 0) == waits(100, :no_reply)
+  expect decide(books, ann, 100, :chose(:refund), short: 0) == Fate { returned: 100 }
 }
 
 test "an anonymous gift waits, unless its wording moves it" {
   anonymous = Gift { id: "G", donor: none, amount: 500, wording: "kitchen grant" }
-  expect decide(parish(), anonymous, 100, :silent) == waits(100, :donor_unknown)
-  expect decide(parish(), Gift { ..anonymous, wording: "supper" }, 100, :silent).transferred()
+  expect decide(parish(), anonymous, 100, :silent, short: 0) == waits(100, :donor_unknown)
+  expect decide(parish(), Gift { ..anonymous, wording: "supper" }, 100, :silent, short: 0)
+      .transferred()
     == 100
 }
 
 test "a gift with nothing unused has nothing to decide" {
-  expect decide(parish(), gift("G", "Ann", 500, each("supper", "leaflet")), 0, :silent) == Fate {}
+  expect decide(parish(), gift("G", "Ann", 500, each("supper", "leaflet")), 0, :silent, short: 0)
+    == Fate {}
 }

@@ -142,19 +142,10 @@ pub fn final_fates(
 ) -> List<Fate> {
   proved require first.purposes.map(each => each.purpose) == books.purposes
   claim result.size == first.gifts.size and every at, fate in result {
+    grouped = GroupedReplies.of(books, replies)
     at < taken.size
-      and final_draft(
-        books,
-        first.gifts[at],
-        taken[at],
-        GroupedReplies.of(books, replies),
-      ) returns _
-      and {
-        draft = final_draft(books, first.gifts[at], taken[at], GroupedReplies.of(books, replies))
-        fates.decide(books, draft.gift, draft.unused, draft.answer, fate.transferred()) returns _
-          and fate
-            == fates.decide(books, draft.gift, draft.unused, draft.answer, fate.transferred())
-      }
+      and final_draft(books, first.gifts[at], taken[at], grouped) returns _
+      and final_draft(books, first.gifts[at], taken[at], grouped).may_become(fate, books)
   }
 
   drafts = final_drafts(books, first, taken, replies)

@@ -9,7 +9,7 @@ import ./funding { PledgeOutcome, PurposeOutcome, cents_moved_to, has_shortfalls
 import ./mistakes { Mistake }
 import ./money { Money }
 import ./pledges { are_up_to_date, shares_of }
-import ./proofs/decisions { decides_rightly }
+import ./proofs/decisions { decides_rightly, is_possible_fate }
 import ./terms/charges { need_of, pledging, reserving, spending }
 import ./terms/closing { as_closed, is_later, is_set_aside }
 import ./terms/consent { first_decision, is_rightly_decided }
@@ -242,12 +242,12 @@ pub fn first_account(books: Books, replies: [Reply]) -> Settlement fails Mistake
     is_rightly_decided(first_decision(outcome), books, ordinary)
   } by {
     spec answer = answers.answer_about(outcome.gift, ordinary)
-    prove outcome.fate == fates.decide(
+    prove is_possible_fate(
+      outcome.fate,
       books,
       outcome.gift,
       used.gifts[at].unused,
       answer.after_using(0),
-      outcome.fate.transferred(),
     )
     decides_rightly(books, outcome.gift, used.gifts[at].unused, answer, ordinary, 0, outcome.fate)
   }
@@ -275,15 +275,7 @@ pub fn first_fates(books: Books, used: Usage, replies: [Reply]) -> List<Fate> {
   claim result.size == books.gifts.size and every at, gift in books.gifts {
     answer = answers.answer_about(gift, replies)
     at < used.gifts.size
-      and fates.decide(
-        books,
-        gift,
-        used.gifts[at].unused,
-        answer,
-        result[at].transferred(),
-      ) returns _
-      and result[at]
-        == fates.decide(books, gift, used.gifts[at].unused, answer, result[at].transferred())
+      and is_possible_fate(result[at], books, gift, used.gifts[at].unused, answer)
   }
 
   topups.decide_all(books, Budget.at_closing(books, used), first_drafts(books, used, replies))

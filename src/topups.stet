@@ -7,6 +7,7 @@ import ./books { Books, Gift }
 import ./budget { Budget }
 import ./fates { Authority, Fate }
 import ./money { Money }
+import ./proofs/decisions { is_possible_fate }
 import ./terms/consent { is_topped_up }
 import ./terms/soundness { has_unique_names }
 
@@ -22,7 +23,8 @@ pub data Draft {
 }
 
 pub fn Draft.new(books: Books, gift: Gift, unused: Money, answer: Answer) -> Draft {
-  Draft { gift, unused, answer, fate: fates.decide(books, gift, unused, answer) }
+  // What's short isn't known until every gift has a draft, so for now a top-up is refunded.
+  Draft { gift, unused, answer, fate: fates.decide(books, gift, unused, answer, short: 0) }
 }
 
 // Returns each draft's fate, once the top-ups have moved what's short.
@@ -35,17 +37,7 @@ pub fn decide_all(books: Books, budget: Budget, drafts: [Draft]) -> List<Fate> {
   }
 
   claim if has_no_canceled_needs(budget, books) {
-    every at, draft in drafts {
-      fates.decide(
-        books,
-        draft.gift,
-        draft.unused,
-        draft.answer,
-        result[at].transferred(),
-      ) returns _
-        and result[at]
-          == fates.decide(books, draft.gift, draft.unused, draft.answer, result[at].transferred())
-    }
+    every at, draft in drafts { draft.may_become(result[at], books) }
   }
 
   by_wordings = totals_moved(books, drafts, :wording)
@@ -55,11 +47,7 @@ pub fn decide_all(books: Books, budget: Budget, drafts: [Draft]) -> List<Fate> {
 
 // `own` has the drafts of all of this donor's gifts.
 fn decide(books: Books, budget: Budget, by_wordings: [Money], own: [Draft], draft: Draft) -> Fate {
-  claim if has_no_canceled_needs(budget, books) {
-    fates.decide(books, draft.gift, draft.unused, draft.answer, result.transferred()) returns _
-      and result
-        == fates.decide(books, draft.gift, draft.unused, draft.answer, result.transferred())
-  }
+  claim if has_no_canceled_needs(budget, books) { draft.may_become(result, books) }
 
   var left: Money = 0
   if draft.answer is :chose(:top_up(to)) {

@@ -7,6 +7,7 @@ import ../finishing { final_needs, final_offers, finish }
 import ../money { Money }
 import ../payments { given_later, paid_on }
 import ../pledges { shares_of }
+import ../proofs/decisions { refund_ends_the_wait }
 import ../proofs/independence {
   has_own_replies, same_final_fate, same_first_fate, same_start, start_alike,
   wordings_move_the_same,
@@ -73,6 +74,18 @@ pub proof fn what_waits_can_be_reclaimed(early: Snapshot, late: Snapshot) {
 
   is_decided(early.books, early.replies, early.at)
   is_decided(late.books, late.replies, late.at)
+  if outcome_of(early.books, early.replies, early.at) is some(first)
+      and outcome_of(late.books, late.replies, late.at) is some(second)
+      and place_of(early.gift(), early.books) is some(place) {
+    kept = as_closed(early.books)
+    unused = usage.work_out(kept).gifts[place].unused
+    answer = answer_about(early.gift(), ordinary_of(early.replies))
+    refund_ends_the_wait(kept, early.gift(), unused, answer, first.fate, second.fate)
+    prove second.returned() == second.fate.returned
+    prove if first.fate.wait is some(wait) and wait.reason == :no_reply {
+      second.fate.returned == wait.amount
+    }
+  }
 }
 
 // What the first account returned, transferred or kept for a reply stays as it was, whether or not

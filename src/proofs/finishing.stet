@@ -12,14 +12,7 @@ proof fn follows_the_replies(
   require taken <= carried(books, first)
   require last.spent == first.spent + taken
   claim if final_draft(books, first, taken, GroupedReplies.of(books, replies)) returns draft
-      and fates.decide(
-        books,
-        draft.gift,
-        draft.unused,
-        draft.answer,
-        last.final_fate.transferred(),
-      ) returns fate
-      and last.final_fate == fate {
+      and draft.may_become(last.final_fate, books) {
     is_finally_decided(first, last, books, replies)
   }
 

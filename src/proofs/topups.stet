@@ -7,6 +7,10 @@ pub spec fn has_no_canceled_needs(budget: Budget, books: Books) -> Bool {
   }
 }
 
+pub spec fn Draft.may_become(self, fate: Fate, books: Books) -> Bool {
+  is_possible_fate(fate, books, @gift, @unused, @answer)
+}
+
 spec fn own_drafts(draft: Draft, drafts: [Draft]) -> [Draft] {
   drafts.filter(each => each.gift.donor == draft.gift.donor)
 }
@@ -106,6 +110,7 @@ pub proof fn moves_what_is_short(
         drafts[at].gift,
         drafts[at].unused,
         drafts[at].answer,
+        short: 0,
       ) returns refunded {
     is_topped_up(decided[at], refunded, max(short[place].units - cents_ahead(at, drafts), 0))
   }

@@ -113,7 +113,7 @@ proof fn is_decided(books: Books, replies: [Reply], at: Size) {
   spec gift = books.gifts[at]
   spec kept = as_closed(books)
   claim if outcome_of(books, replies, at) is some(outcome) {
-    outcome.gift == gift and match place_of(gift, books) {
+    outcome.gift == gift and outcome.final_fate == Fate {} and match place_of(gift, books) {
       some(place) => {
         part = usage.work_out(kept).gifts[place]
         outcome.spent == part.spent

@@ -87,7 +87,7 @@ proof fn follows(
     has_shortfalls(purposes, budget),
     are_credited(purposes, outcomes, books)
   require own.answer == top_up.answers[top_up.at]
-  require own.fate == fates.decide(books, own.gift, own.unused, own.answer)
+  require own.fate == fates.decide(books, own.gift, own.unused, own.answer, short: 0)
   require every at, draft in drafts { shows(outcomes[at], draft, account, own.gift.donor) }
   require every at, draft in drafts {
     if draft.gift.donor == own.gift.donor {
@@ -296,14 +296,14 @@ proof fn shows_finally(
 
   claim if final_draft(books, one, taken, GroupedReplies.of(books, replies)) returns draft
       and final_draft(books, two, taken, GroupedReplies.of(books, instead)) returns other
-      and fates.decide(
-        books,
-        other.gift,
-        other.unused,
-        other.answer,
-        last.final_fate.transferred(),
-      ) returns fate
-      and fate == last.final_fate {
+      and other.may_become(last.final_fate, books) {
     shows(last, draft, :final, donor)
+  }
+
+  // Naming the answer that the gift has instead keeps this proof quick.
+  if final_draft(books, one, taken, GroupedReplies.of(books, replies)) returns draft
+      and final_draft(books, two, taken, GroupedReplies.of(books, instead)) returns other {
+    prove other.answer == if one.gift.donor == donor { as_refund(draft.answer) } else { :silent }
+    prove other.gift == draft.gift and other.unused == draft.unused
   }
 }
