@@ -5,18 +5,21 @@ import ./budget { Budget }
 import ./fairness { Sharing }
 import ./fates { Fate }
 import ./finishing
-import ./funding { PledgeOutcome, PurposeOutcome, cents_moved_to, has_shortfalls }
+import ./funding { PledgeOutcome, PurposeOutcome, has_shortfalls }
 import ./mistakes { Mistake }
 import ./money { Money }
-import ./pledges { are_up_to_date, shares_of }
+import ./pledges { shares_of }
 import ./proofs/decisions { decides_rightly, is_possible_fate }
 import ./terms/charges { need_of, pledging, reserving, spending }
 import ./terms/closing { as_closed, is_later, is_set_aside }
 import ./terms/consent { first_decision, is_rightly_decided }
 import ./terms/final_account { is_ending_of }
-import ./terms/soundness { are_sound, billed_cents, has_unique_names, is_sound }
+import ./terms/first_account { gifts_add_up, is_first_account_of }
+import ./terms/soundness { are_sound, has_unique_names, is_sound }
 import ./topups { Draft }
 import ./usage { Usage, has_needs_of }
+
+part proofs/settlement
 
 // Each list is in the order of the books. Once the appeal is finished, they cover both accounts.
 pub data Settlement {
@@ -86,19 +89,9 @@ pub spec fn has_distinct_ids(settled: Settlement) -> Bool {
 
 pub fn settle(books: Books, replies: [Reply]) -> Settlement fails Mistake {
   claim succeeds == (are_sound(books) and every reply in replies { is_sound(reply, books) })
-  claim if succeeds {
-    result.gifts.size == books.gifts.size and has_distinct_ids(result)
-  }
 
   // Rule 1, over both accounts.
-  claim if succeeds {
-    every at, outcome in result.gifts {
-      outcome.gift == books.gifts[at]
-        and outcome.spent + outcome.returned() + outcome.transferred() + outcome.held()
-          == books.gifts[at].amount
-    }
-  }
-
+  claim if succeeds { gifts_add_up(result, books) }
   claim if succeeds {
     first_account(books, replies) returns first
       and if books.finished is none {
@@ -121,107 +114,8 @@ pub fn settle(books: Books, replies: [Reply]) -> Settlement fails Mistake {
 // The settlement as it stands until the appeal is finished.
 pub fn first_account(books: Books, replies: [Reply]) -> Settlement fails Mistake {
   claim succeeds == (are_sound(books) and every reply in replies { is_sound(reply, books) })
-  claim if succeeds { result.gifts.size == books.gifts.size }
-  claim if succeeds { result.gifts.all_distinct(outcome => outcome.gift.id) }
-  claim if succeeds { result.purposes.map(each => each.purpose) == books.purposes }
-  claim if succeeds {
-    not result.is_finished and every outcome in result.gifts { outcome.final_fate == Fate {} }
-  }
-
-  // The rules are numbered as in NOTES.md. This is rule 1.
-  claim if succeeds {
-    every at, outcome in result.gifts {
-      outcome.gift == books.gifts[at]
-        and outcome.spent + outcome.returned() + outcome.transferred() + outcome.held()
-          == books.gifts[at].amount
-    }
-  }
-
-  // Rule 2, and where else the unused part has to go.
-  claim if succeeds {
-    every outcome in result.gifts {
-      if is_later(outcome.gift.received, books) {
-        is_set_aside(outcome)
-      } else {
-        is_rightly_decided(first_decision(outcome), books, ordinary_of(replies))
-      }
-    }
-  }
-
-  // Rules 4, 5 and 6.
-  claim if succeeds {
-    result.spending(books).is_fair() and result.reserving(books).is_fair()
-  }
-
-  // Rule 7.
-  claim if succeeds { result.pledging(books).fits() }
-  claim if succeeds { are_up_to_date(result.pledges, books) }
-
-  // What the work needs is reckoned from `spent_from_gifts`.
-  claim if succeeds {
-    every each in result.purposes {
-      each.spent_from_gifts.units <= billed_cents(each.purpose.name, as_closed(books))
-    }
-  }
-
-  claim if succeeds {
-    result.purposes.sum(each => each.spent_from_gifts.units)
-      == result.gifts.sum(each => each.spent.units)
-  }
-
-  // Each purpose is credited with just what's transferred to it.
-  claim if succeeds {
-    every each in result.purposes {
-      each.transferred_in.units == cents_moved_to(
-        each.purpose.name,
-        result.counted(books).filter_map(outcome => outcome.fate.transfer),
-      )
-    }
-  }
-
-  claim if succeeds {
-    match result.later_bills {
-      some(bills) =>
-        books.closed is not none and bills == books.bills.filter(bill => is_later(bill.paid, books))
-      none => books.closed is none
-    }
-  }
-
-  // Rule 3 is in promises/donors.stet, and rests on this: later entries reach no other gift, and
-  // replies reach a gift only through `first_fates`.
-  spec kept = as_closed(books)
-  claim if succeeds {
-    outcomes = result.counted(books)
-    outcomes.size == kept.gifts.size and every at in 0..kept.gifts.size {
-      outcomes[at].gift == kept.gifts[at]
-        and outcomes[at].spent == usage.work_out(kept).gifts[at].spent
-        and outcomes[at].reserved == usage.work_out(kept).gifts[at].reserved
-        and outcomes[at].fate == first_fates(kept, usage.work_out(kept), ordinary_of(replies))[at]
-    }
-  }
-
-  claim if succeeds {
-    result.purposes.map(each => each.spent_from_gifts)
-      == usage.work_out(kept).purposes.map(each => each.spent_from_gifts)
-  }
-
-  // Nor do they reach a purpose, or another pledge's share of the work.
-  claim if succeeds {
-    transfers = result.counted(books).filter_map(outcome => outcome.fate.transfer)
-    funding.work_out(kept, usage.work_out(kept), transfers) returns _ and {
-      funded = funding.work_out(kept, usage.work_out(kept), transfers)
-      result.purposes == funded.purposes
-        and shares_of(result.pledges, books) == funded.pledges.map(each => each.asked)
-    }
-  }
-
-  claim if succeeds { has_unique_names(kept) }
-
-  // Rule 10 is in promises/top_ups.stet, and rests on the report and the top-ups having one budget.
-  claim if succeeds {
-    Budget.at_closing(kept, usage.work_out(kept)) returns _
-      and has_shortfalls(result.purposes, Budget.at_closing(kept, usage.work_out(kept)))
-  }
+  claim if succeeds { is_first_account_of(result, books, replies) }
+  claim if succeeds { is_worked_out(result, books, replies) }
 
   mistakes.check(books, replies)
   counted = books.at_closing()

@@ -1,5 +1,5 @@
 // What's promised to donors. These are proved of `settle` or `first_account`, and never run.
-import ../answers { answer_about, is_answer, ordinary_of, speaks_for }
+import ../answers { Answer, answer_about, is_answer, ordinary_of, speaks_for }
 import ../books { Books, Gift, Reply }
 import ../fairness { one_payer_fits }
 import ../fates { Fate }
@@ -7,7 +7,7 @@ import ../finishing { final_needs, final_offers, finish }
 import ../money { Money }
 import ../payments { given_later, paid_on }
 import ../pledges { shares_of }
-import ../proofs/decisions { refund_ends_the_wait }
+import ../proofs/decisions { is_possible_fate, refund_ends_the_wait }
 import ../proofs/independence {
   has_own_replies, same_final_fate, same_first_fate, same_start, start_alike,
   wordings_move_the_same,
@@ -72,19 +72,15 @@ pub proof fn what_waits_can_be_reclaimed(early: Snapshot, late: Snapshot) {
   // Naming the answer keeps this proof quick.
   prove answer_about(late.gift(), ordinary_of(late.replies)) == :chose(:refund)
 
-  is_decided(early.books, early.replies, early.at)
-  is_decided(late.books, late.replies, late.at)
+  kept = as_closed(early.books)
+  answer = answer_about(early.gift(), ordinary_of(early.replies))
+  follows_its_answer(early, kept, early.gift(), answer)
+  follows_its_answer(late, kept, early.gift(), :chose(:refund))
   if outcome_of(early.books, early.replies, early.at) is some(first)
       and outcome_of(late.books, late.replies, late.at) is some(second)
-      and place_of(early.gift(), early.books) is some(place) {
-    kept = as_closed(early.books)
+      and kept.gifts.find(early.gift()) is some(place) {
     unused = usage.work_out(kept).gifts[place].unused
-    answer = answer_about(early.gift(), ordinary_of(early.replies))
     refund_ends_the_wait(kept, early.gift(), unused, answer, first.fate, second.fate)
-    prove second.returned() == second.fate.returned
-    prove if first.fate.wait is some(wait) and wait.reason == :no_reply {
-      second.fate.returned == wait.amount
-    }
   }
 }
 

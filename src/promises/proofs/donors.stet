@@ -113,7 +113,7 @@ proof fn is_decided(books: Books, replies: [Reply], at: Size) {
   spec gift = books.gifts[at]
   spec kept = as_closed(books)
   claim if outcome_of(books, replies, at) is some(outcome) {
-    outcome.gift == gift and outcome.final_fate == Fate {} and match place_of(gift, books) {
+    outcome.gift == gift and match place_of(gift, books) {
       some(place) => {
         part = usage.work_out(kept).gifts[place]
         outcome.spent == part.spent
@@ -125,6 +125,26 @@ proof fn is_decided(books: Books, replies: [Reply], at: Size) {
   }
 
   is_counted(books, replies, at)
+}
+
+// A gift is either set aside, or has a fate that its donor's answer can give.
+proof fn follows_its_answer(entries: Snapshot, kept: Books, gift: Gift, answer: Answer) {
+  require kept == as_closed(entries.books), gift == entries.gift()
+  require answer == answer_about(gift, ordinary_of(entries.replies))
+  claim if outcome_of(entries.books, entries.replies, entries.at) is some(outcome) {
+    outcome.final_fate == Fate {} and match kept.gifts.find(gift) {
+      some(place) =>
+        is_possible_fate(outcome.fate, kept, gift, usage.work_out(kept).gifts[place].unused, answer)
+      none => is_set_aside(outcome)
+    }
+  }
+
+  is_decided(entries.books, entries.replies, entries.at)
+  if first_account(entries.books, entries.replies) returns _
+      and kept.gifts.find(gift) is some(place) {
+    prove kept.gifts[place] == gift
+    prove first_fates(kept, usage.work_out(kept), ordinary_of(entries.replies)) returns _
+  }
 }
 
 // This is none for a later gift.
