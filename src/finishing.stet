@@ -26,29 +26,7 @@ pub fn finish(books: Books, first: Settlement, replies: [Reply]) -> Settlement {
   proved require every each in first.gifts { adds_up(each) }
   proved require first.purposes.map(each => each.purpose) == books.purposes
   claim is_ending_of(first, result, books, replies)
-
-  // Replies reach a gift only through `final_fates`.
-  claim final_needs(books, first) returns _ and final_offers(books, first) returns _
-  spec shares = sharing.share(final_needs(books, first), final_offers(books, first))
-  claim sharing.share(final_needs(books, first), final_offers(books, first)) returns _
-  claim final_fates(books, first, shares, replies) returns _
-  claim every at, outcome in result.gifts {
-    outcome.spent == first.gifts[at].spent + shares[at]
-      and outcome.final_fate == final_fates(books, first, shares, replies)[at]
-  }
-
-  // The report and the top-ups have one budget.
-  claim final_budget(books, first, shares) returns _
-    and has_shortfalls(result.purposes, final_budget(books, first, shares))
-
-  // The purposes follow from these, and not from the first account's pledges.
-  claim all_transfers(result.gifts) returns _ and {
-    needs = final_needs(books, first)
-    spent = spent_offers(final_offers(books, first), shares)
-    funding.in_the_end(books, first.purposes, needs, spent, all_transfers(result.gifts)) returns _
-      and result.purposes
-        == funding.in_the_end(books, first.purposes, needs, spent, all_transfers(result.gifts))
-  }
+  claim is_finished_from(first, result, books, replies)
 
   // The sharing sees no reply and no transfer, so nobody's reply can change another's refund.
   needs = final_needs(books, first)

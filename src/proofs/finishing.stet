@@ -1,5 +1,67 @@
-// Shows that the final account hears the right replies about each gift, and ignores the pledges.
+// Says how the final account is worked out, for the proofs in promises/ to rest on. Shows that it
+// hears the right replies about each gift, and ignores the pledges.
 part of finishing
+
+pub spec fn is_finished_from(
+  first: Settlement,
+  last: Settlement,
+  books: Books,
+  replies: [Reply],
+) -> Bool {
+  final_needs(books, first) returns _
+    and final_offers(books, first) returns _
+    and sharing.share(final_needs(books, first), final_offers(books, first)) returns _
+    and {
+      taken = sharing.share(final_needs(books, first), final_offers(books, first))
+      has_final_gifts(first, last, books, taken, replies)
+        and has_final_purposes(first, last, books, taken)
+        and has_final_budget(first, last, books, taken)
+    }
+}
+
+// For rule 3: replies reach a gift only through `final_fates`.
+spec fn has_final_gifts(
+  first: Settlement,
+  last: Settlement,
+  books: Books,
+  taken: [Money],
+  replies: [Reply],
+) -> Bool {
+  first.purposes.map(each => each.purpose) == books.purposes
+    and final_fates(books, first, taken, replies) returns _
+    and last.gifts.size == first.gifts.size
+    and taken.size == first.gifts.size
+    and every at, outcome in last.gifts {
+      outcome.spent == first.gifts[at].spent + taken[at]
+        and outcome.final_fate == final_fates(books, first, taken, replies)[at]
+    }
+}
+
+// The purposes follow from the gifts, and not from the first account's pledges.
+spec fn has_final_purposes(
+  first: Settlement,
+  last: Settlement,
+  books: Books,
+  taken: [Money],
+) -> Bool {
+  needs = final_needs(books, first)
+  spent = spent_offers(final_offers(books, first), taken)
+  all_transfers(last.gifts) returns _
+    and funding.in_the_end(books, first.purposes, needs, spent, all_transfers(last.gifts)) returns _
+    and last.purposes
+      == funding.in_the_end(books, first.purposes, needs, spent, all_transfers(last.gifts))
+}
+
+// For rule 10: the report and the top-ups have one budget.
+spec fn has_final_budget(
+  first: Settlement,
+  last: Settlement,
+  books: Books,
+  taken: [Money],
+) -> Bool {
+  final_budget(books, first, taken) returns _
+    and has_shortfalls(last.purposes, final_budget(books, first, taken))
+}
 
 proof fn follows_the_replies(
   books: Books,
