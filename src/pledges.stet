@@ -1,6 +1,7 @@
 // Brings the pledges up to date with what came after the books were closed.
 import ./books { Books, Pledge }
 import ./funding { PledgeOutcome }
+import ./later_entries
 import ./money { Money }
 import ./payments { is_paid_in_turn }
 import ./terms/closing { as_closed, is_all_or_nothing, is_later }
@@ -49,28 +50,20 @@ fn with_later_pledges(books: Books, counted: [PledgeOutcome]) -> List<PledgeOutc
     }
   }
 
-  var outcomes = List<PledgeOutcome>(), next = 0
-  for at, pledge in books.pledges {
-    invariant next == books.pledges[..at].filter(each => not is_later(each.made, books)).size
-    invariant outcomes.map(each => each.pledge) == books.pledges[..at]
-    invariant outcomes.filter(each => not is_later(each.pledge.made, books)) == counted[..next]
-
-    if books.is_after_closing(pledge.made) {
-      outcomes.push(later_pledge(books, pledge))
-    } else {
-      outcomes.push(counted[next])
-      next += 1
-    }
-  }
-
-  outcomes
+  later_entries.put_back(
+    books,
+    books.pledges,
+    counted,
+    date_of: pledge => pledge.made,
+    entry_of: outcome => outcome.pledge,
+    later_outcome: pledge => later_pledge(books, pledge),
+  )
 }
 
 // The work was shared out without this pledge, so it isn't reduced to a share.
 fn later_pledge(books: Books, pledge: Pledge) -> PledgeOutcome {
-  proved require are_sound(books)
   claim result.pledge == pledge and result.is_unpaid()
-  claim is_all_or_nothing(result, books)
+  claim if are_sound(books) { is_all_or_nothing(result, books) }
 
   purposes = books.wording_named(pledge.wording).purposes
   is_canceled = purposes.all(purpose => books.plan_of(purpose) is some(:canceled))

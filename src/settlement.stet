@@ -6,6 +6,7 @@ import ./fairness { Sharing }
 import ./fates { Fate }
 import ./finishing
 import ./funding { PledgeOutcome, PurposeOutcome, has_shortfalls }
+import ./later_entries
 import ./mistakes { Mistake }
 import ./money { Money }
 import ./pledges { shares_of }
@@ -192,25 +193,17 @@ fn with_later_gifts(books: Books, counted: [GiftOutcome]) -> List<GiftOutcome> {
     if is_later(each.gift.received, books) { is_set_aside(each) } else { counted.has(each) }
   }
 
-  var outcomes = List<GiftOutcome>(), next = 0
-  for at, gift in books.gifts {
-    invariant next == books.gifts[..at].filter(each => not is_later(each.received, books)).size
-    invariant 0 <= next <= counted.size
-    invariant outcomes.map(each => each.gift) == books.gifts[..at]
-    invariant outcomes.filter(each => not is_later(each.gift.received, books)) == counted[..next]
-    invariant outcomes.sum(each => each.spent.units)
-      == counted[..next].sum(each => each.spent.units)
-    invariant every each in outcomes {
-      if is_later(each.gift.received, books) { is_set_aside(each) } else { counted.has(each) }
-    }
-
-    if books.is_after_closing(gift.received) {
-      outcomes.push(GiftOutcome { gift, spent: 0, reserved: 0, fate: fates.after_closing(gift) })
-    } else {
-      outcomes.push(counted[next])
-      next += 1
-    }
-  }
-
-  outcomes
+  later_entries.put_back(
+    books,
+    books.gifts,
+    counted,
+    date_of: gift => gift.received,
+    entry_of: outcome => outcome.gift,
+    later_outcome: gift => GiftOutcome {
+      gift,
+      spent: 0,
+      reserved: 0,
+      fate: fates.after_closing(gift),
+    },
+  )
 }
