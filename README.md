@@ -210,8 +210,8 @@ call that returns. They begin after the sheet is read, and end before the report
 - Every reply that it accepts covers at least one gift, unless another reply takes its place
   (src/promises/donors.stet).
 
-**Proved of closed books,** until the appeal is finished (src/terms/closing.stet, src/pledges.stet,
-src/payments.stet and src/promises/donors.stet)
+**Proved of closed books,** until the appeal is finished (src/terms/closing.stet,
+src/terms/payments.stet and src/promises/donors.stet)
 - Later gifts and bills don't change what any other gift has spent, returned, transferred or held.
 - Later pledges change no gift's or purpose's figures, even after finishing, and no other pledge's
   share of the work. All of one is asked for, or none if all of its wording's work is canceled.

@@ -3,7 +3,7 @@ import ./answers { GroupedReplies, is_answer }
 import ./books { Books, Reply }
 import ./budget { Budget }
 import ./fates { Fate, Transfer }
-import ./funding { PledgeOutcome, PurposeOutcome, has_shortfalls }
+import ./funding { PurposeOutcome, has_shortfalls }
 import ./money { Money }
 import ./proofs/decisions { decides_rightly }
 import ./settlement { GiftOutcome, Settlement }
@@ -58,7 +58,7 @@ pub fn finish(books: Books, first: Settlement, replies: [Reply]) -> Settlement {
   last = Settlement {
     ..first,
     gifts,
-    pledges: first.pledges.map(released),
+    pledges: first.pledges.map(each => each.finished()),
     purposes,
     is_finished: true,
   }
@@ -155,10 +155,6 @@ pub fn final_draft(
   is_later = books.is_after_closing(gift.received)
   answer = grouped.final_answer(gift, is_later, unused_before: earlier.total())
   Draft { ..Draft.new(books, gift, carried(books, first) - taken, answer), earlier }
-}
-
-fn released(first: PledgeOutcome) -> PledgeOutcome {
-  PledgeOutcome { ..first, due: 0, released: first.released + first.due }
 }
 
 spec fn adds_up(first: GiftOutcome) -> Bool {

@@ -1,10 +1,11 @@
 // Works out how the work is paid for. `work_out` does that for the first account, where reserved
 // gifts are used first, then transfers, and then pledges, which are reduced to what's left.
 // `in_the_end` gives the purposes' figures once the appeal is finished.
-import ./books { Books, Pledge, Purpose }
+import ./books { Books, Purpose }
 import ./budget { Budget, moved_offers, pledged_offers, reserved_offers }
 import ./fates { Transfer }
 import ./money { Money }
+import ./pledges { PledgeOutcome }
 import ./sharing { Offer }
 import ./terms/charges { pledging }
 import ./terms/soundness { has_unique_names }
@@ -12,24 +13,6 @@ import ./usage { Usage, has_needs_of }
 
 // Both lists are in the order of the books.
 pub data Funding { pledges: List<PledgeOutcome>, purposes: List<PurposeOutcome> }
-
-// The donor is still asked for `due`, is let off `released`, and has `paid` the rest since the
-// books were closed. `asked` is what was due before any of it was paid.
-pub data PledgeOutcome {
-  pledge: Pledge,
-  asked: Money,
-  due: Money,
-  released: Money,
-  paid: Money = 0,
-}
-
-pub fn PledgeOutcome.unpaid(take pledge: Pledge, asked: Money) -> PledgeOutcome {
-  PledgeOutcome { asked, due: asked, released: pledge.amount - asked, pledge }
-}
-
-pub spec fn PledgeOutcome.is_unpaid(self) -> Bool {
-  @paid == 0 and @due == @asked and @asked.units + @released.units == @pledge.amount.units
-}
 
 // Once the appeal is finished, `shortfall` is what falls on the parish, even for canceled work.
 pub data PurposeOutcome {
@@ -88,15 +71,15 @@ pub fn work_out(books: Books, used: Usage, transfers: [Transfer]) -> Funding {
   pledged = pledged_offers(books)
 
   transfers_used = sharing.share(needs, transferred, earlier: reserved)
-  due = sharing.share(needs, pledged, earlier: reserved + transferred)
+  asked = sharing.share(needs, pledged, earlier: reserved + transferred)
   prove if has_unique_names(books) {
-    pledging(books, used.needs(), due) == sharing.described(needs, pledged, due)
+    pledging(books, used.needs(), asked) == sharing.described(needs, pledged, asked)
   }
 
   shortfalls = Budget.at_closing(books, used).shortfalls(moved)
 
   pledges =
-    List.filled_by(books.pledges.size, at => PledgeOutcome.unpaid(books.pledges[at], due[at]))
+    List.filled_by(books.pledges.size, at => PledgeOutcome.unpaid(books.pledges[at], asked[at]))
 
   purposes = List.filled_by(books.purposes.size, at => {
     purpose = books.purposes[at]

@@ -1,4 +1,4 @@
-import ./books { Wording }
+import ./books { Pledge, Wording }
 import ./samples { gift, parish }
 
 fn funded(books: Books, transfers: [Transfer] = []) -> Funding {

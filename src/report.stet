@@ -2,8 +2,9 @@
 import unicode { Align }
 import ./books { Bill, Gift }
 import ./fates { Authority, Reason }
-import ./funding { PledgeOutcome, PurposeOutcome }
+import ./funding { PurposeOutcome }
 import ./money { Money }
+import ./pledges { PledgeOutcome }
 import ./refunds { Refund }
 import ./settlement { Account, GiftOutcome, Settlement }
 import ./transfers { ListedTransfer }

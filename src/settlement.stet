@@ -5,17 +5,18 @@ import ./budget { Budget }
 import ./fairness { Sharing }
 import ./fates { Fate }
 import ./finishing
-import ./funding { PledgeOutcome, PurposeOutcome, has_shortfalls }
+import ./funding { PurposeOutcome, has_shortfalls }
 import ./later_entries
 import ./mistakes { Mistake }
 import ./money { Money }
-import ./pledges { shares_of }
+import ./pledges { PledgeOutcome }
 import ./proofs/decisions { decides_rightly, is_possible_fate }
 import ./terms/charges { need_of, pledging, reserving, spending }
 import ./terms/closing { as_closed, is_later, is_set_aside }
 import ./terms/consent { first_decision, is_rightly_decided }
 import ./terms/final_account { is_ending_of }
 import ./terms/first_account { gifts_add_up, is_first_account_of }
+import ./terms/payments { shares_of }
 import ./terms/soundness { are_sound, has_unique_names, is_sound }
 import ./topups { Draft }
 import ./usage { Usage, has_needs_of }

@@ -5,8 +5,7 @@ import ../fairness { one_payer_fits }
 import ../fates { Fate }
 import ../finishing { final_needs, final_offers, finish }
 import ../money { Money }
-import ../payments { given_later, paid_on }
-import ../pledges { shares_of }
+import ../pledges
 import ../proofs/decisions { is_possible_fate, refund_ends_the_wait }
 import ../proofs/independence {
   has_own_replies, same_final_fate, same_first_fate, same_start, start_alike,
@@ -20,6 +19,7 @@ import ../terms/closing { as_closed, is_later, is_set_aside }
 import ../terms/consent {
   Decision, final_decision, first_decision, has_final_reply, heard_finally, is_rightly_decided,
 }
+import ../terms/payments { given_later, paid_on, shares_of }
 import ../terms/soundness
 import ../transfers { TransferMade }
 import ../usage
@@ -299,8 +299,8 @@ pub proof fn payments_are_shown(books: Books, replies: [Reply], donor: Text, wor
   }
 
   if first_account(books, replies) returns first and settle(books, replies) returns settled {
-    payments.paid_so_far((donor, wording), first.pledges, first.pledges.size, books)
-    payments.same_paid((donor, wording), first.pledges, settled.pledges, books.pledges)
+    pledges.paid_so_far((donor, wording), first.pledges, first.pledges.size, books)
+    pledges.same_paid((donor, wording), first.pledges, settled.pledges, books.pledges)
   }
 }
 

@@ -26,12 +26,12 @@ pub spec fn reserving(books: Books, needs: [Int], spent: [Money], reserved: [Mon
 }
 
 // The pledges share it too.
-pub spec fn pledging(books: Books, needs: [Int], due: [Money]) -> Sharing {
+pub spec fn pledging(books: Books, needs: [Int], asked: [Money]) -> Sharing {
   Sharing {
     costs: needs,
     payable: books.pledges.map(pledge => purposes_payable(pledge.wording, books)),
     offered: books.pledges.map(pledge => pledge.amount.units),
-    taken: due.map(amount => amount.units),
+    taken: asked.map(amount => amount.units),
   }
 }
 

@@ -3,7 +3,7 @@
 import time
 import ../books { Books }
 import ../fates { Fate }
-import ../funding { PledgeOutcome }
+import ../pledges { PledgeOutcome }
 import ../settlement { GiftOutcome }
 import ./charges { names }
 

@@ -3,7 +3,8 @@
 import ../books { Books, Reply }
 import ../fairness { Sharing }
 import ../fates { Fate }
-import ../funding { PledgeOutcome, PurposeOutcome, cents_moved_to }
+import ../funding { PurposeOutcome, cents_moved_to }
+import ../pledges { PledgeOutcome }
 import ../settlement { GiftOutcome, Settlement }
 import ./charges { purposes_payable }
 import ./closing { is_later }

@@ -3,10 +3,10 @@ import ../answers { ordinary_of }
 import ../books { Books, Reply }
 import ../fates { Fate }
 import ../funding { cents_moved_to }
-import ../pledges { are_up_to_date }
 import ../settlement { Settlement, has_distinct_ids }
 import ./closing { as_closed, is_later, is_set_aside }
 import ./consent { first_decision, is_rightly_decided }
+import ./payments { are_up_to_date }
 import ./soundness { billed_cents }
 
 // `first_account` claims this of every settlement. The rules are numbered as in NOTES.md.

@@ -1,5 +1,5 @@
 // Shows that paying in turn uses all of a donor's later gifts, up to what they pledged.
-part of payments
+part of pledges
 
 // Each payment took as much of its pledge's `cents` as the earlier ones had left of `before`.
 spec fn has_taken(
@@ -82,4 +82,15 @@ pub proof fn same_paid(
   if size > 0 {
     same_paid(key, first[..size - 1], last[..size - 1], pledges[..size - 1])
   }
+}
+
+proof fn same_shares(one: [PledgeOutcome], two: [PledgeOutcome], books: Books) {
+  require one.size == two.size,
+    every at, each in one {
+      each.pledge == two[at].pledge and each.asked == two[at].asked
+    }
+
+  claim shares_of(one, books) == shares_of(two, books)
+
+  if one.size > 0 { same_shares(one[..one.size - 1], two[..two.size - 1], books) }
 }

@@ -1,4 +1,5 @@
 import ./appeals { DrawnClosed, DrawnGift, DrawnPledge }
+import ./books { Gift }
 import ./settlement { settle }
 
 // The pledges as they stood on the closing day, and each later one in its place.
