@@ -18,7 +18,7 @@ Options is cli.Cli { file as "FILE" }
 const open_books_warning = "the books aren't closed, so a new gift or bill can change the shares. "
   + "Add a row such as closed,2026-06-30 before you pay or move anything more"
 
-fn report_on(entries: Sheet) -> Text fails BadLine {
+pub fn report_on(entries: Sheet) -> Text fails BadLine {
   {
     settled = settlement.settle(entries.books, entries.replies)
 
