@@ -2,7 +2,8 @@
 // one and warns of open books. Those of what it reports are in reports/.
 import server/scenarios { CommandResult, run_command }
 import ./reports/sheets {
-  kitchen_before_transfer, kitchen_sheet, report_for, under_cost, with_final_replies,
+  kitchen_before_transfer, kitchen_sheet, one_unused_gift, report_for, roof_and_kitchen, under_cost,
+  with_final_replies,
 }
 
 const kitchen_report: [u8] = embed "../examples/kitchen.txt"
@@ -113,14 +114,7 @@ test "a gift after the last day, and a final row too soon, are reported with the
 }
 
 test "a top-up's mistake is reported on its line" with scenarios {
-  start = """
-    purpose,roof,1000
-    purpose,kitchen,canceled
-    purpose,general,fund
-    wording,slate,roof,ask
-    wording,card,kitchen,ask
-
-    """
+  start = roof_and_kitchen
   gift = "gift,G1,Ann,500,card\n"
   with_tool(() => {
     expect run_command("", input: start + gift + "reply,Ann,,topup,roof\n")
@@ -134,18 +128,22 @@ test "a top-up's mistake is reported on its line" with scenarios {
   })
 }
 
-test "a reply that would undo a recorded transfer is refused" with scenarios {
-  (reply, now) = each(
-    ("refund", "this gift now has no transfer"),
-    ("split,general,400", "this gift's transfer is now 400.00 to general"),
-  )
-  sheet = """
+const ramp_and_kitchen = """
     purpose,ramp,1500
     purpose,kitchen,canceled
     purpose,general,fund
     wording,rail,ramp,ask
     wording,card,kitchen,ask
     wording,supper,kitchen,transfer,general
+
+    """
+
+test "a reply that would undo a recorded transfer is refused" with scenarios {
+  (reply, now) = each(
+    ("refund", "this gift now has no transfer"),
+    ("split,general,400", "this gift's transfer is now 400.00 to general"),
+  )
+  sheet = ramp_and_kitchen + """
     gift,G1,Cy,600,card,2026-03-01
     gift,G2,Di,400,supper,2026-03-01
     bill,kitchen,250,2026-04-01
@@ -179,13 +177,7 @@ const warning = "reclaim: warning: the books aren't closed, so a new gift or bil
   + "shares. Add a row such as closed,2026-06-30 before you pay or move anything more\n"
 
 test "a transfer from open books is listed as made, with a warning" with scenarios {
-  sheet = """
-    purpose,ramp,1500
-    purpose,kitchen,canceled
-    purpose,general,fund
-    wording,rail,ramp,ask
-    wording,card,kitchen,ask
-    wording,supper,kitchen,transfer,general
+  sheet = ramp_and_kitchen + """
     gift,G1,Cy,600,card
     gift,G2,Di,400,supper
     bill,kitchen,250
@@ -237,8 +229,7 @@ test "there's a warning only if something has been paid or moved, and the books 
     ("refunded,G1,50\ntransferred,G1,400,general", warning),
     ("refunded,G1,50\ntransferred,G1,400,general\nclosed,2026-06-30", ""),
   )
-  sheet = "purpose,kitchen,canceled\npurpose,general,fund\nwording,card,kitchen,ask\n"
-    + "gift,G1,Cy,450,card,2026-03-01\nreply,Cy,,split,general,400\n{rows}"
+  sheet = one_unused_gift + "reply,Cy,,split,general,400\n{rows}"
   with_tool(() => {
     expect run_command("", input: sheet) == CommandResult { stdout: report_for(sheet), stderr }
   })

@@ -1,6 +1,6 @@
 // What the treasurer is told when a record is refused.
 import ../sheet { BadLine }
-import ./sheets { report_for, short_roof, with_final_replies }
+import ./sheets { one_unused_gift, report_for, short_roof, with_final_replies }
 
 test "a refund that's recorded twice is refused" {
   rows = """
@@ -16,9 +16,8 @@ test "a refund that's recorded twice is refused" {
 }
 
 test "a refund's mistake doesn't advise paying money that has been moved" {
-  sheet = "purpose,kitchen,canceled\npurpose,general,fund\nwording,card,kitchen,ask\n"
-    + "gift,G1,Cy,450,card\nreply,Cy,,refund\nrefunded,G1,50\ntransferred,G1,400,general\n"
-  expect report_for(sheet) fails BadLine { line: 7, .. }
+  rows = "reply,Cy,,refund\nrefunded,G1,50\ntransferred,G1,400,general\n"
+  expect report_for(one_unused_gift + rows) fails BadLine { line: 7, .. }
 }
 
 test "a repeated transfer is named before a refund's mistake" {

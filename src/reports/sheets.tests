@@ -11,7 +11,17 @@ pub fn kitchen_before_transfer() -> Text {
   kitchen_sheet.utf8_lossy().replace("transferred,G3,400,ramp", "")
 }
 
-// The books are closed, and the roof is 300 short.
+// Five rows of purposes and wordings, with no money yet.
+pub const roof_and_kitchen = """
+    purpose,roof,1000
+    purpose,kitchen,canceled
+    purpose,general,fund
+    wording,slate,roof,ask
+    wording,card,kitchen,ask
+
+    """
+
+// Eight rows, after which the books are closed, and the roof is 300 short.
 pub const short_roof = """
     purpose,roof,1000
     purpose,kitchen,canceled
@@ -70,5 +80,14 @@ pub const with_final_replies = """
     final,reply,Bo,G2,transfer,roof
     final,reply,Cy,G4,split,general,20
     final,transferred,G2,100,roof
+
+    """
+
+// Four rows of open books, in which all of Cy's 450 is unused.
+pub const one_unused_gift = """
+    purpose,kitchen,canceled
+    purpose,general,fund
+    wording,card,kitchen,ask
+    gift,G1,Cy,450,card,2026-03-01
 
     """

@@ -1,13 +1,8 @@
 // Whole reports on top-ups.
-import ./sheets { report_for, short_roof }
+import ./sheets { report_for, roof_and_kitchen, short_roof }
 
 test "a top-up is listed and recorded as a split is" {
-  entries = """
-    purpose,roof,1000
-    purpose,kitchen,canceled
-    purpose,general,fund
-    wording,slate,roof,ask
-    wording,card,kitchen,ask
+  rows = """
     gift,G1,Ann,1000,card,2026-03-01
     gift,G2,Bo,700,slate,2026-03-01
     bill,kitchen,200,2026-05-01
@@ -16,7 +11,7 @@ test "a top-up is listed and recorded as a split is" {
     transferred,G1,300,roof
     refunded,G1,500
     """
-  expect report_for(entries) == """
+  expect report_for(roof_and_kitchen + rows) == """
     Gifts
     Gift   Donor    Amount   Spent  Returned  Transferred    Held
     G1     Ann    1,000.00  200.00    500.00       300.00    0.00
@@ -47,12 +42,7 @@ test "a top-up is listed and recorded as a split is" {
 }
 
 test "a top-up that's less than the shortfall all moves" {
-  entries = """
-    purpose,roof,1000
-    purpose,kitchen,canceled
-    purpose,general,fund
-    wording,slate,roof,ask
-    wording,card,kitchen,ask
+  rows = """
     gift,G1,Ann,200,card
     gift,G2,Bo,700,slate
     gift,G3,Ann,600,card
@@ -60,7 +50,7 @@ test "a top-up that's less than the shortfall all moves" {
     reply,Ann,,refund
     reply,Ann,G1,topup,roof
     """
-  expect report_for(entries) == """
+  expect report_for(roof_and_kitchen + rows) == """
     Gifts
     Gift   Donor    Amount   Spent  Returned  Transferred    Held
     G1     Ann      200.00   50.00      0.00       150.00    0.00
@@ -90,12 +80,7 @@ test "a top-up that's less than the shortfall all moves" {
 }
 
 test "a top-up comes after pledges and a wording's transfers" {
-  entries = """
-    purpose,roof,1000
-    purpose,kitchen,canceled
-    purpose,general,fund
-    wording,slate,roof,ask
-    wording,card,kitchen,ask
+  rows = """
     wording,supper,kitchen,transfer,roof
     gift,G1,Ann,500,card
     gift,G2,Bo,400,slate
@@ -103,7 +88,7 @@ test "a top-up comes after pledges and a wording's transfers" {
     pledge,Ed,250,slate
     reply,Ann,G1,topup,roof
     """
-  expect report_for(entries) == """
+  expect report_for(roof_and_kitchen + rows) == """
     Gifts
     Gift   Donor    Amount  Spent  Returned  Transferred    Held
     G1     Ann      500.00   0.00    250.25       249.75    0.00
@@ -136,12 +121,7 @@ test "a top-up comes after pledges and a wording's transfers" {
 }
 
 test "a top-up is refunded if nothing is short, and is otherwise like any reply" {
-  entries = """
-    purpose,roof,1000
-    purpose,kitchen,canceled
-    purpose,general,fund
-    wording,slate,roof,ask
-    wording,card,kitchen,ask
+  rows = """
     wording,supper,kitchen,transfer,general
     gift,G1,Ann,500,card
     gift,G2,Bo,1000,slate
@@ -154,7 +134,7 @@ test "a top-up is refunded if nothing is short, and is otherwise like any reply"
     reply,Flo,G5,topup,roof
     reply,Flo,G5,refund
     """
-  expect report_for(entries) == """
+  expect report_for(roof_and_kitchen + rows) == """
     Gifts
     Gift   Donor    Amount  Spent  Returned  Transferred      Held
     G1     Ann      500.00   0.00    500.00         0.00      0.00
@@ -242,7 +222,7 @@ test "one donor's top-ups share a shortfall, and another's doesn't count them" {
 }
 
 test "a top-up serves both accounts" {
-  entries = """
+  sheet = """
     purpose,roof,1000
     purpose,ramp,1000
     wording,slate,roof,ask
@@ -256,7 +236,7 @@ test "a top-up serves both accounts" {
     bill,ramp,600,2026-11-01
     finished,2027-03-31
     """
-  expect report_for(entries) == """
+  expect report_for(sheet) == """
     Gifts
     Gift   Donor    Amount     Spent  Returned  Transferred  Held
     G1     Ann    2,000.00    600.00    950.00       450.00  0.00
@@ -299,12 +279,7 @@ test "a top-up serves both accounts" {
 }
 
 test "a top-up may be final" {
-  entries = """
-    purpose,roof,1000
-    purpose,kitchen,canceled
-    purpose,general,fund
-    wording,slate,roof,ask
-    wording,card,kitchen,ask
+  rows = """
     gift,G1,Ann,300,card,2026-03-01
     gift,G2,Bo,1000,slate,2026-03-01
     closed,2026-06-30
@@ -315,7 +290,7 @@ test "a top-up may be final" {
     final,reply,Ann,G3,topup,roof
     final,transferred,G3,80.50,roof
     """
-  expect report_for(entries) == """
+  expect report_for(roof_and_kitchen + rows) == """
     Gifts
     Gift   Donor    Amount     Spent  Returned  Transferred  Held
     G1     Ann      300.00      0.00    300.00         0.00  0.00
