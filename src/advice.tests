@@ -1,5 +1,5 @@
 // Follows the advice that's given when a record is refused, on generated appeals.
-import ./appeals { DrawnToppedUp }
+import ./appeals { Drawn }
 import ./books { Reply }
 import ./refunds { RefundPaid }
 import ./settlement { Account, GiftOutcome, Settlement, settle }
@@ -39,12 +39,13 @@ fn refusal(settled: Settlement, records: [Record]) -> Text? {
 }
 
 test "a paid top-up can be kept as a split, whatever else its donor replies" (
-  drawn: DrawnToppedUp,
+  appeal: Drawn,
   account: Account,
 ) {
+  drawn = each(appeal, appeal.with_shortfall())
   is_final = account is :final
-  books = if is_final { drawn.appeal().books() } else { drawn.appeal().closed.books() }
-  replies = drawn.replies().filter(reply => is_final or not reply.is_final)
+  books = if is_final { drawn.finished_books() } else { drawn.closed_books() }
+  replies = drawn.replies_with_top_ups().filter(reply => is_final or not reply.is_final)
   settled = settle(books, replies)
   for top_up in replies {
     :top_up(to) = top_up.choice else continue
@@ -97,10 +98,11 @@ fn Record.with_slips(self) -> List<Record> {
 }
 
 test "a refused row is told to begin with final exactly if that makes it a final payment's" (
-  drawn: DrawnToppedUp,
+  appeal: Drawn,
   are_first_recorded: Bool,
 ) {
-  settled = settle(drawn.appeal().books(), drawn.replies())
+  drawn = each(appeal, appeal.with_shortfall())
+  settled = settle(drawn.finished_books(), drawn.replies_with_top_ups())
   for outcome in settled.gifts {
     first = records_of(outcome, :first)
     final = records_of(outcome, :final)

@@ -1,6 +1,6 @@
 // Compares the final account with a model that's written from the treasurer's words.
 import time
-import ./appeals { DrawnFinished, Five }
+import ./appeals { Drawn, Five }
 import ./books { Bill, Choice, Gift, Purpose }
 import ./samples { closed_parish }
 import ./settlement { settle }
@@ -9,10 +9,10 @@ import ./usage
 fn is_later(gift: Gift) -> Bool { gift.id.starts_with("L") }
 
 // Open books whose remaining work is the final account's needs, and whose gifts are what's carried.
-fn carried_books(drawn: DrawnFinished) -> Books {
-  first = drawn.unfinished()
+fn carried_books(drawn: Drawn) -> Books {
+  first = drawn.settled_closed()
   Books {
-    wordings: drawn.books().wordings,
+    wordings: drawn.finished_books().wordings,
     gifts: first.gifts.map(each => {
       Gift {
         ..each.gift,
@@ -21,7 +21,7 @@ fn carried_books(drawn: DrawnFinished) -> Books {
     }),
     purposes: first.purposes.map(each => {
       :going_ahead(_) = each.purpose.plan else return each.purpose
-      bills = drawn.books().bills.filter(bill => bill.purpose == each.purpose.name)
+      bills = drawn.finished_books().bills.filter(bill => bill.purpose == each.purpose.name)
       Purpose {
         ..each.purpose,
         plan: :going_ahead(bills.sum(bill => bill.amount) - each.spent_from_gifts),
@@ -52,13 +52,13 @@ fn choices_about(gift: Gift, books: Books, replies: [Reply]) -> List<Choice> {
 }
 
 // Replies to the carried books, each of which names its gift.
-fn carried_replies(drawn: DrawnFinished) -> List<Reply> {
-  books = drawn.books()
-  ordinary = drawn.replies().filter(reply => not reply.is_final)
-  final = drawn.replies().filter(reply => reply.is_final)
+fn carried_replies(drawn: Drawn) -> List<Reply> {
+  books = drawn.finished_books()
+  ordinary = drawn.all_replies().filter(reply => not reply.is_final)
+  final = drawn.all_replies().filter(reply => reply.is_final)
 
   var replies = List<Reply>()
-  for first in drawn.unfinished().gifts {
+  for first in drawn.settled_closed().gifts {
     donor = first.gift.donor else continue
     var choices = choices_about(first.gift, books, ordinary)
     if choices is [:split(to, up_to)] and not is_later(first.gift) {
@@ -74,52 +74,48 @@ fn carried_replies(drawn: DrawnFinished) -> List<Reply> {
 }
 
 test "the final account is settled as open books of what's carried would be" (
-  appeal: DrawnFinished,
+  appeal: Drawn,
   donor: Five,
 ) {
   drawn = each(appeal, appeal.with_general_transfer(donor))
-  first = drawn.unfinished()
+  first = drawn.settled_closed()
   model = settle(carried_books(drawn), carried_replies(drawn))
-  for at, outcome in drawn.settled().gifts {
+  for at, outcome in drawn.settled_finished().gifts {
     expect outcome.spent == first.gifts[at].spent + model.gifts[at].reserved
     expect outcome.final_fate == model.gifts[at].fate
   }
 }
 
-test "finishing leaves the first account alone, and every gift adds up" (drawn: DrawnFinished) {
-  first = drawn.unfinished()
-  for at, each in drawn.settled().gifts {
+test "finishing leaves the first account alone, and every gift adds up" (drawn: Drawn) {
+  first = drawn.settled_closed()
+  for at, each in drawn.settled_finished().gifts {
     expect each.fate == if is_later(each.gift) { Fate {} } else { first.gifts[at].fate }
     expect each.spent + each.returned() + each.transferred() + each.held() == each.gift.amount
     expect each.held() == each.fate.waiting() + each.final_fate.waiting()
   }
 }
 
-test "whatever is still due on a pledge is released" (drawn: DrawnFinished) {
-  first = drawn.unfinished()
-  for at, each in drawn.settled().pledges {
+test "whatever is still due on a pledge is released" (drawn: Drawn) {
+  first = drawn.settled_closed()
+  for at, each in drawn.settled_finished().pledges {
     expect each.due == 0 and each.paid == first.pledges[at].paid
     expect each.released == each.pledge.amount - each.paid
   }
 }
 
-test "a donor gets the same in the end as the first to reply and as the last" (
-  drawn: DrawnFinished,
-) {
-  books = drawn.books()
+test "a donor gets the same in the end as the first to reply and as the last" (drawn: Drawn) {
+  books = drawn.finished_books()
   for at, gift in books.gifts {
-    own = drawn.replies().filter(reply => gift.donor == some(reply.donor))
-    last = drawn.replies().filter(reply => not own.has(reply)) + own.reversed()
+    own = drawn.all_replies().filter(reply => gift.donor == some(reply.donor))
+    last = drawn.all_replies().filter(reply => not own.has(reply)) + own.reversed()
     expect settle(books, own).gifts[at] == settle(books, last).gifts[at]
   }
 }
 
-test "over both accounts, a donor's gifts move no more than the donor allowed" (
-  drawn: DrawnFinished,
-) {
-  settled = drawn.settled()
+test "over both accounts, a donor's gifts move no more than the donor allowed" (drawn: Drawn) {
+  settled = drawn.settled_finished()
   for donor in settled.gifts.filter_map(each => each.gift.donor) {
-    replies = drawn.replies().filter(reply => reply.donor == donor)
+    replies = drawn.all_replies().filter(reply => reply.donor == donor)
     if replies.any(reply => reply.choice is :transfer(_)) { continue }
     allowed = replies.sum(reply => if reply.choice is :split(_, up_to) { up_to.units } else { 0 })
     own = settled.gifts.filter(each => each.gift.donor == some(donor))
@@ -130,15 +126,15 @@ test "over both accounts, a donor's gifts move no more than the donor allowed" (
 }
 
 test "each purpose's bills are paid by gifts, then by transfers, and then by the parish" (
-  drawn: DrawnFinished,
+  drawn: Drawn,
 ) {
-  settled = drawn.settled()
+  settled = drawn.settled_finished()
   transfers =
     settled.gifts.flat_map(each => [each.fate, each.final_fate].filter_map(fate => fate.transfer))
   for each in settled.purposes {
     name = each.purpose.name
     expect each.billed
-      == drawn.books().bills.filter(bill => bill.purpose == name).sum(bill => bill.amount)
+      == drawn.finished_books().bills.filter(bill => bill.purpose == name).sum(bill => bill.amount)
     expect each.transferred_in
       == transfers.filter(moved => moved.to == name).sum(moved => moved.amount)
 
@@ -149,30 +145,32 @@ test "each purpose's bills are paid by gifts, then by transfers, and then by the
   }
 }
 
-test "shortfalls and surpluses are those of open books of what's carried" (drawn: DrawnFinished) {
-  settled = drawn.settled()
+test "shortfalls and surpluses are those of open books of what's carried" (drawn: Drawn) {
+  settled = drawn.settled_finished()
   transfers =
     settled.gifts.flat_map(each => [each.fate, each.final_fate].filter_map(fate => fate.transfer))
   books = carried_books(drawn)
   model = funding.work_out(books, usage.work_out(books), transfers).purposes
   for at, each in settled.purposes {
     if each.purpose.plan is :canceled {
-      expect each.spent_from_gifts == drawn.unfinished().purposes[at].spent_from_gifts
+      expect each.spent_from_gifts == drawn.settled_closed().purposes[at].spent_from_gifts
     } else {
       expect each.shortfall == model[at].shortfall and each.surplus == model[at].surplus
     }
   }
 }
 
-test "what some purposes had in the final account came from gifts for them" (drawn: DrawnFinished) {
-  first = drawn.unfinished()
-  settled = drawn.settled()
+test "what some purposes had in the final account came from gifts for them" (drawn: Drawn) {
+  first = drawn.settled_closed()
+  settled = drawn.settled_finished()
   for subset in 0..1 << 3 {
     purposes = [0, 1, 2].filter(at => (subset >> at) % 2 == 1)
     names = purposes.map(at => first.purposes[at].purpose.name)
     var given: Money = 0
     for at, each in settled.gifts {
-      if drawn.books().wording_named(each.gift.wording).purposes.any(name => names.has(name)) {
+      if drawn.finished_books()
+          .wording_named(each.gift.wording).purposes
+          .any(name => names.has(name)) {
         given += each.spent - first.gifts[at].spent
       }
     }
@@ -195,8 +193,8 @@ test "a gift for two purposes still makes way for a transfer to one of them" {
 }
 
 // The proofs say nothing of a call that panics, as one would if a number overflowed.
-test "an appeal near the largest total is finished, and adds up" (drawn: DrawnFinished) {
-  var books = drawn.books()
+test "an appeal near the largest total is finished, and adds up" (drawn: Drawn) {
+  var books = drawn.finished_books()
   costs = books.purposes.sum(each => if each.plan is :going_ahead(cost) { cost.units } else { 0 })
   total = books.gifts.sum(each => each.amount.units)
     + books.bills.sum(each => each.amount.units)
@@ -210,7 +208,7 @@ test "an appeal near the largest total is finished, and adds up" (drawn: DrawnFi
     if purpose.plan is :going_ahead(cost) { purpose.plan = :going_ahead(cost * factor) }
   }
 
-  for each in settle(books, drawn.replies()).gifts {
+  for each in settle(books, drawn.all_replies()).gifts {
     expect each.spent + each.returned() + each.transferred() + each.held() == each.gift.amount
   }
 }

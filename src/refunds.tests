@@ -40,15 +40,15 @@ test "refunds that are paid as each donor replies come to just what's returned i
   drawn: Drawn,
 ) {
   var replies = List<Reply>(), records = List<RefundPaid>()
-  for _, own in drawn.all_replies().group_by(reply => reply.donor) {
+  for _, own in drawn.early_replies().group_by(reply => reply.donor) {
     replies.extend(own)
-    for refund in list(settle(drawn.books(), replies), records) {
+    for refund in list(settle(drawn.open_books(), replies), records) {
       if refund.donor == own[0].donor { records.push(paid(refund.gift, refund.amount)) }
     }
   }
 
   // What's left was promised by a wording, to donors who never replied.
-  settled = drawn.settled()
+  settled = drawn.settled_open()
   unpaid = list(settled, records).filter(refund => not refund.is_paid)
   expect not unpaid.any(refund => replies.any(reply => reply.donor == refund.donor))
   expect records.sum(record => record.amount) + unpaid.sum(refund => refund.amount)

@@ -16,7 +16,7 @@ test "each amount is printed beside its own gift, in the right section" (
   is_paid: [Bool; 5],
   is_made: [Bool; 5],
 ) {
-  settled = drawn.settled()
+  settled = drawn.settled_open()
   var paid = List<RefundPaid>(), made = List<TransferMade>(), gifts = List<Text>()
   var returned = List<Text>(), moved = List<Text>(), waiting = List<Text>()
   for at, each in settled.gifts {
@@ -51,7 +51,7 @@ test "each amount is printed beside its own gift, in the right section" (
 }
 
 test "each pledge and purpose is printed with its own figures" (drawn: Drawn) {
-  settled = drawn.settled()
+  settled = drawn.settled_open()
   report = text(settled, [], [])
   expect rows_under("Pledges", 5, report) == settled.pledges.map(each => {
     "{each.pledge.donor} {each.pledge.wording} {each.pledge.amount} {each.released} {each.due}"

@@ -183,9 +183,9 @@ fn written(books: Books, replies: [Reply]) -> Text {
 }
 
 test "an appeal reads back as it was written" (drawn: Drawn) {
-  sheet = parse(written(drawn.books(), drawn.all_replies()))
-  expect sheet.books == drawn.books()
-  expect sheet.replies == drawn.all_replies()
+  sheet = parse(written(drawn.open_books(), drawn.early_replies()))
+  expect sheet.books == drawn.open_books()
+  expect sheet.replies == drawn.early_replies()
 }
 
 table Piece | text: Str {
@@ -198,12 +198,12 @@ table Piece | text: Str {
 }
 
 test "no comment changes what's read, whatever it says" (drawn: Drawn, comments: [List<Piece>; 3]) {
-  var rows = written(drawn.books(), drawn.all_replies()).lines().map(row => Text(row))
+  var rows = written(drawn.open_books(), drawn.early_replies()).lines().map(row => Text(row))
   for at, pieces in comments {
     rows.insert(at * 5, "#" + pieces.map(piece => piece.text).join(""))
   }
 
   sheet = parse(rows.join(each("\n", "\r\n")))
-  expect sheet.books == drawn.books()
-  expect sheet.replies == drawn.all_replies()
+  expect sheet.books == drawn.open_books()
+  expect sheet.replies == drawn.early_replies()
 }

@@ -1,5 +1,5 @@
 import time
-import ./appeals { DrawnToppedUp }
+import ./appeals { Drawn }
 import ./books { Bill, Choice, Pledge, Purpose, Reply, Wording }
 import ./fates { Transfer }
 import ./samples { gift }
@@ -183,20 +183,21 @@ fn expect_as_by_hand(books: Books, account: Account, replies: [Reply]) {
   }
 }
 
-test "top-ups match the shortfalls in the report, before finishing" (drawn: DrawnToppedUp) {
-  ordinary = drawn.replies().filter(reply => not reply.is_final)
-  expect_as_by_hand(drawn.appeal().closed.books(), :first, ordinary)
+test "top-ups match the shortfalls in the report, before finishing" (appeal: Drawn) {
+  drawn = each(appeal, appeal.with_shortfall())
+  ordinary = drawn.replies_with_top_ups().filter(reply => not reply.is_final)
+  expect_as_by_hand(drawn.closed_books(), :first, ordinary)
 }
 
-test "top-ups match the shortfalls in the finished report" (drawn: DrawnToppedUp) {
-  expect_as_by_hand(drawn.appeal().books(), :final, drawn.replies())
+test "top-ups match the shortfalls in the finished report" (appeal: Drawn) {
+  drawn = each(appeal, appeal.with_shortfall())
+  expect_as_by_hand(drawn.finished_books(), :final, drawn.replies_with_top_ups())
 }
 
-test "with top-ups, a donor gets the same as the first to reply and as the last" (
-  drawn: DrawnToppedUp,
-) {
-  books = drawn.appeal().books()
-  replies = drawn.replies()
+test "with top-ups, a donor gets the same as the first to reply and as the last" (appeal: Drawn) {
+  drawn = each(appeal, appeal.with_shortfall())
+  books = drawn.finished_books()
+  replies = drawn.replies_with_top_ups()
   for at, gift in books.gifts {
     own = replies.filter(reply => gift.donor == some(reply.donor))
     last = replies.filter(reply => not own.has(reply)) + own.reversed()
@@ -204,23 +205,25 @@ test "with top-ups, a donor gets the same as the first to reply and as the last"
   }
 }
 
-test "later entries and finishing change no top-up in the first account" (drawn: DrawnToppedUp) {
-  open = drawn.appeal().closed.open_books()
-  early = drawn.replies().filter(reply => {
+test "later entries and finishing change no top-up in the first account" (appeal: Drawn) {
+  drawn = each(appeal, appeal.with_shortfall())
+  open = drawn.dated_books()
+  early = drawn.replies_with_top_ups().filter(reply => {
     not reply.is_final and open.gifts.any(gift => {
       gift.donor == some(reply.donor) and (reply.gift is none or reply.gift == some(gift.id))
     })
   })
 
-  finished = settle(drawn.appeal().books(), drawn.replies())
+  finished = settle(drawn.finished_books(), drawn.replies_with_top_ups())
   for before in settle(open, early).gifts {
     expect finished.gifts.any(after => after.gift == before.gift and after.fate == before.fate)
   }
 }
 
-test "one donor's top-ups add to no surplus, and let no pledge off" (drawn: DrawnToppedUp) {
-  books = drawn.appeal().closed.books()
-  ordinary = drawn.replies().filter(reply => not reply.is_final)
+test "one donor's top-ups add to no surplus, and let no pledge off" (appeal: Drawn) {
+  drawn = each(appeal, appeal.with_shortfall())
+  books = drawn.closed_books()
+  ordinary = drawn.replies_with_top_ups().filter(reply => not reply.is_final)
   for _, own in ordinary.group_by(reply => reply.donor) {
     refunds = own.map(reply => {
       if reply.choice is :top_up(_) { Reply { ..reply, choice: :refund } } else { reply }
@@ -233,10 +236,12 @@ test "one donor's top-ups add to no surplus, and let no pledge off" (drawn: Draw
   }
 }
 
-test "later pledges change no top-up, and nothing in Purposes" (drawn: DrawnToppedUp) {
-  books = each(drawn.appeal().closed.books(), drawn.appeal().books())
-  replies = drawn.replies().filter(reply => not reply.is_final or books.finished is not none)
-  before = settle(Books { ..books, pledges: drawn.appeal().closed.open_books().pledges }, replies)
+test "later pledges change no top-up, and nothing in Purposes" (appeal: Drawn) {
+  drawn = each(appeal, appeal.with_shortfall())
+  books = each(drawn.closed_books(), drawn.finished_books())
+  replies =
+    drawn.replies_with_top_ups().filter(reply => not reply.is_final or books.finished is not none)
+  before = settle(Books { ..books, pledges: drawn.dated_books().pledges }, replies)
   after = settle(books, replies)
   expect after.gifts == before.gifts and after.purposes == before.purposes
 }

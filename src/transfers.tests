@@ -67,9 +67,10 @@ test "any change to the entries is refused exactly if it alters a transfer that 
     Drawn { ..drawn, wordings: other.wordings },
     Drawn { ..drawn, gifts: other.gifts },
   )
-  records = records_of(drawn.settled(), is_made)
-  listed_now = records_of(changed.settled(), [true; 5])
-  expect is_accepted(changed.settled(), records) == records.all(record => listed_now.has(record))
+  records = records_of(drawn.settled_open(), is_made)
+  listed_now = records_of(changed.settled_open(), [true; 5])
+  expect is_accepted(changed.settled_open(), records)
+    == records.all(record => listed_now.has(record))
 }
 
 test "whatever is replied later, money that was moved stays moved and keeps the pledges down" (
@@ -77,8 +78,8 @@ test "whatever is replied later, money that was moved stays moved and keeps the 
   other: Drawn,
   is_made: [Bool; 5],
 ) {
-  before = drawn.settled()
-  after = Drawn { ..drawn, replies: other.replies }.settled()
+  before = drawn.settled_open()
+  after = Drawn { ..drawn, replies: other.replies }.settled_open()
   if not is_accepted(after, records_of(before, is_made)) { return }
 
   var moved = List<Transfer>()
@@ -91,7 +92,7 @@ test "whatever is replied later, money that was moved stays moved and keeps the 
   }
 
   // This is what those who pledged can be told, on the strength of the transfers that were made.
-  told = funding.work_out(drawn.books(), usage.work_out(drawn.books()), moved)
+  told = funding.work_out(drawn.open_books(), usage.work_out(drawn.open_books()), moved)
   for at, each in after.purposes {
     expect each.transferred_in >= told.purposes[at].transferred_in
   }

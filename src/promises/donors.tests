@@ -1,10 +1,10 @@
 // Settles generated appeals, and looks for harm in the result without asking how it was reached.
-import ../appeals { Drawn, DrawnClosed, Five }
+import ../appeals { Drawn, Five }
 import ../books { Bill, Choice }
 import ../money { Money }
 
 test "no group of gifts is charged more than the bills that it could have paid" (drawn: Drawn) {
-  settled = drawn.settled()
+  settled = drawn.settled_open()
   for subset in 0..1 << 5 {
     group = [0, 1, 2, 3, 4].filter(at => (subset >> at) % 2 == 1)
     bills = drawn.bills.filter(bill => group.any(at => drawn.could_pay(drawn.gifts[at], bill)))
@@ -16,7 +16,7 @@ test "no group of gifts is charged more than the bills that it could have paid" 
 }
 
 test "what gifts are said to have paid for some purposes came from gifts for them" (drawn: Drawn) {
-  settled = drawn.settled()
+  settled = drawn.settled_open()
   for subset in 0..1 << 3 {
     purposes = [0, 1, 2].filter(at => (subset >> at) % 2 == 1)
     bills = drawn.bills.filter(bill => purposes.has(bill.purpose))
@@ -27,7 +27,7 @@ test "what gifts are said to have paid for some purposes came from gifts for the
 }
 
 test "no group of gifts has more reserved than its own purposes still need" (drawn: Drawn) {
-  settled = drawn.settled()
+  settled = drawn.settled_open()
   for subset in 0..1 << 5 {
     group = [0, 1, 2, 3, 4].filter(at => (subset >> at) % 2 == 1)
     var needed: Money = 0
@@ -43,7 +43,7 @@ test "no group of gifts has more reserved than its own purposes still need" (dra
 }
 
 test "nobody bears more than a gift that could have taken their place" (drawn: Drawn) {
-  spent = drawn.settled().gifts.map(outcome => outcome.spent.units)
+  spent = drawn.settled_open().gifts.map(outcome => outcome.spent.units)
   for a, mine in drawn.gifts {
     for b, theirs in drawn.gifts {
       if drawn.bills.all(bill => drawn.could_pay(theirs, bill) or not drawn.could_pay(mine, bill)) {
@@ -54,7 +54,7 @@ test "nobody bears more than a gift that could have taken their place" (drawn: D
 }
 
 test "nothing is let go while work that it may pay for is short" (drawn: Drawn) {
-  settled = drawn.settled()
+  settled = drawn.settled_open()
   for purpose in 0..3 {
     if settled.purposes[purpose].shortfall == 0 { continue }
     for at, outcome in settled.gifts {
@@ -63,14 +63,14 @@ test "nothing is let go while work that it may pay for is short" (drawn: Drawn) 
       }
     }
 
-    for at, (_, wording) in drawn.pledges {
-      if drawn.allows(wording, purpose) { expect settled.pledges[at].released == 0 }
+    for at, pledge in drawn.pledges {
+      if drawn.allows(pledge.wording, purpose) { expect settled.pledges[at].released == 0 }
     }
   }
 }
 
 test "nothing is kept, moved or asked for on behalf of canceled work" (drawn: Drawn) {
-  settled = drawn.settled()
+  settled = drawn.settled_open()
   going_ahead = [0, 1, 2].filter(purpose => drawn.to_finish[purpose] is not none)
   for at, gift in drawn.gifts {
     if not going_ahead.any(purpose => drawn.allows(gift.wording, purpose)) {
@@ -78,8 +78,8 @@ test "nothing is kept, moved or asked for on behalf of canceled work" (drawn: Dr
     }
   }
 
-  for at, (_, wording) in drawn.pledges {
-    if not going_ahead.any(purpose => drawn.allows(wording, purpose)) {
+  for at, pledge in drawn.pledges {
+    if not going_ahead.any(purpose => drawn.allows(pledge.wording, purpose)) {
       expect settled.pledges[at].due == 0
     }
   }
@@ -90,7 +90,7 @@ test "nothing is kept, moved or asked for on behalf of canceled work" (drawn: Dr
 }
 
 test "what's set aside for the work, with its shortfall, is exactly its cost" (drawn: Drawn) {
-  settled = drawn.settled()
+  settled = drawn.settled_open()
   var costs: Money = 0
   var found = settled.gifts.sum(each => each.reserved) + settled.pledges.sum(each => each.due)
   for each in settled.purposes {
@@ -103,8 +103,8 @@ test "what's set aside for the work, with its shortfall, is exactly its cost" (d
 }
 
 test "a donor gets the same as the first to reply and as the last" (drawn: Drawn) {
-  books = drawn.books()
-  replies = drawn.all_replies()
+  books = drawn.open_books()
+  replies = drawn.early_replies()
   for at, gift in books.gifts {
     own = replies.filter(reply => gift.donor == some(reply.donor))
     last = replies.filter(reply => not own.has(reply)) + own.reversed()
@@ -113,31 +113,29 @@ test "a donor gets the same as the first to reply and as the last" (drawn: Drawn
 }
 
 test "a donor gets the same on the closing day as after any later entries and replies" (
-  drawn: DrawnClosed,
+  drawn: Drawn,
 ) {
-  replies = drawn.appeal.all_replies()
-  late = settle(drawn.books(), replies)
-  for at, gift in drawn.open_books().gifts {
+  replies = drawn.early_replies()
+  late = settle(drawn.closed_books(), replies)
+  for at, gift in drawn.dated_books().gifts {
     own = replies.filter(reply => gift.donor == some(reply.donor))
-    expect late.gifts.has(settle(drawn.open_books(), own).gifts[at])
+    expect late.gifts.has(settle(drawn.dated_books(), own).gifts[at])
   }
 }
 
-test "later entries change no pledge's share of the work, and no purpose's figures" (
-  drawn: DrawnClosed,
-) {
-  before = settle(drawn.open_books(), drawn.appeal.all_replies())
-  after = settle(drawn.books(), drawn.appeal.all_replies())
-  earlier = after.pledges.filter(each => drawn.open_books().pledges.has(each.pledge))
+test "later entries change no pledge's share of the work, and no purpose's figures" (drawn: Drawn) {
+  before = settle(drawn.dated_books(), drawn.early_replies())
+  after = settle(drawn.closed_books(), drawn.early_replies())
+  earlier = after.pledges.filter(each => drawn.dated_books().pledges.has(each.pledge))
   expect earlier.map(each => (each.pledge, each.asked))
     == before.pledges.map(each => (each.pledge, each.due))
   expect after.purposes == before.purposes
 }
 
-test "all of a later gift waits in its place, and every later bill is listed" (drawn: DrawnClosed) {
-  books = drawn.books()
-  var replies = drawn.appeal.all_replies()
-  later = books.gifts.filter(gift => not drawn.open_books().gifts.has(gift))
+test "all of a later gift waits in its place, and every later bill is listed" (drawn: Drawn) {
+  books = drawn.closed_books()
+  var replies = drawn.early_replies()
+  later = books.gifts.filter(gift => not drawn.dated_books().gifts.has(gift))
   for gift in later {
     if gift.donor is some(donor) {
       replies.push(Reply { donor, choice: :refund, gift: gift.id })
@@ -153,7 +151,7 @@ test "all of a later gift waits in its place, and every later bill is listed" (d
   }
 
   expect settled.later_bills
-    == some(books.bills.filter(bill => not drawn.open_books().bills.has(bill)))
+    == some(books.bills.filter(bill => not drawn.dated_books().bills.has(bill)))
 }
 
 test "it doesn't matter in what order, or in how many bills, the spending is entered" (
@@ -161,7 +159,7 @@ test "it doesn't matter in what order, or in how many bills, the spending is ent
   extra_bills: [Five; 3],
   is_reversed: Bool,
 ) {
-  var books = drawn.books()
+  var books = drawn.open_books()
   for at, count in extra_bills {
     part = money.from_cents(books.bills[at].amount.units / (count + 1))
     for _ in 0..count {
@@ -176,8 +174,8 @@ test "it doesn't matter in what order, or in how many bills, the spending is ent
     books.wordings.reverse()
   }
 
-  before = drawn.settled()
-  after = settle(books, drawn.all_replies())
+  before = drawn.settled_open()
+  after = settle(books, drawn.early_replies())
   expect after.gifts == before.gifts and after.pledges == before.pledges
   expect Map.of(after.purposes, each => (each.purpose.name, each.spent_from_gifts))
     == Map.of(before.purposes, each => (each.purpose.name, each.spent_from_gifts))
@@ -196,16 +194,16 @@ fn choices_about(gift: Gift, replies: [Reply]) -> List<Choice> {
 }
 
 fn is_not_canceled(drawn: Drawn, purpose: Str) -> Bool {
-  drawn.books().purposes.any(each => each.name == purpose and each.plan != :canceled)
+  drawn.open_books().purposes.any(each => each.name == purpose and each.plan != :canceled)
 }
 
 test "each unused part goes where its wording or its donor says" (drawn: Drawn) {
-  for at, outcome in drawn.settled().gifts {
+  for at, outcome in drawn.settled_open().gifts {
     unused: Money = outcome.gift.amount - outcome.spent - outcome.reserved
-    clause = drawn.books().wordings[drawn.gifts[at].wording].if_unused
+    clause = drawn.open_books().wordings[drawn.gifts[at].wording].if_unused
     (returned, moved, to): (Money, Money, Text) = match (
       clause,
-      choices_about(outcome.gift, drawn.all_replies()),
+      choices_about(outcome.gift, drawn.early_replies()),
     ) {
       (:transfer(to), _) if is_not_canceled(drawn, to) => (0, unused, to)
       (:refund, []) if outcome.gift.donor is not none => (unused, 0, "")
@@ -222,8 +220,8 @@ test "each unused part goes where its wording or its donor says" (drawn: Drawn) 
 }
 
 test "all of a donor's gifts together move no more than the donor allowed" (drawn: Drawn) {
-  settled = drawn.settled()
-  for donor, replies in drawn.all_replies().group_by(reply => reply.donor) {
+  settled = drawn.settled_open()
+  for donor, replies in drawn.early_replies().group_by(reply => reply.donor) {
     if replies.any(reply => reply.choice is :transfer(_)) { continue }
     allowed = replies.sum(reply => if reply.choice is :split(_, up_to) { up_to.units } else { 0 })
     moved = settled.gifts
@@ -237,7 +235,7 @@ test "all of a donor's gifts together move no more than the donor allowed" (draw
 // The proofs say nothing of a call that panics, as one would if a number overflowed.
 test "an appeal near the largest total is settled like a small one" (drawn: Drawn) {
   factor = Int.max_value() / 3200  // No drawn appeal comes to more than 3,200 cents.
-  var books = drawn.books()
+  var books = drawn.open_books()
   for edit gift in books.gifts { gift.amount *= factor }
   for edit bill in books.bills { bill.amount *= factor }
   for edit pledge in books.pledges { pledge.amount *= factor }
@@ -245,8 +243,8 @@ test "an appeal near the largest total is settled like a small one" (drawn: Draw
     if purpose.plan is :going_ahead(cost) { purpose.plan = :going_ahead(cost * factor) }
   }
 
-  small = drawn.settled()
-  for at, large in settle(books, drawn.all_replies()).gifts {
+  small = drawn.settled_open()
+  for at, large in settle(books, drawn.early_replies()).gifts {
     expect (large.spent.units - small.gifts[at].spent.units * factor).abs() <= factor
   }
 }
