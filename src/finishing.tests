@@ -103,15 +103,6 @@ test "whatever is still due on a pledge is released" (drawn: Drawn) {
   }
 }
 
-test "a donor gets the same in the end as the first to reply and as the last" (drawn: Drawn) {
-  books = drawn.finished_books()
-  for at, gift in books.gifts {
-    own = drawn.all_replies().filter(reply => gift.donor == some(reply.donor))
-    last = drawn.all_replies().filter(reply => not own.has(reply)) + own.reversed()
-    expect settle(books, own).gifts[at] == settle(books, last).gifts[at]
-  }
-}
-
 test "over both accounts, a donor's gifts move no more than the donor allowed" (drawn: Drawn) {
   settled = drawn.settled_finished()
   for donor in settled.gifts.filter_map(each => each.gift.donor) {
@@ -190,25 +181,4 @@ test "a gift for two purposes still makes way for a transfer to one of them" {
   settled = settle(books, [Reply { donor: "Bo", choice: :transfer("roof") }])
   expect settled.purposes[..2].map(each => (each.spent_from_gifts, each.shortfall, each.surplus))
     == [(4500, 0, 0), (1600, 0, 0)]
-}
-
-// The proofs say nothing of a call that panics, as one would if a number overflowed.
-test "an appeal near the largest total is finished, and adds up" (drawn: Drawn) {
-  var books = drawn.finished_books()
-  costs = books.purposes.sum(each => if each.plan is :going_ahead(cost) { cost.units } else { 0 })
-  total = books.gifts.sum(each => each.amount.units)
-    + books.bills.sum(each => each.amount.units)
-    + books.pledges.sum(each => each.amount.units)
-    + costs
-  factor = Int.max_value() / max(total, 1)
-  for edit gift in books.gifts { gift.amount *= factor }
-  for edit bill in books.bills { bill.amount *= factor }
-  for edit pledge in books.pledges { pledge.amount *= factor }
-  for edit purpose in books.purposes {
-    if purpose.plan is :going_ahead(cost) { purpose.plan = :going_ahead(cost * factor) }
-  }
-
-  for each in settle(books, drawn.all_replies()).gifts {
-    expect each.spent + each.returned() + each.transferred() + each.held() == each.gift.amount
-  }
 }

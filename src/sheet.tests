@@ -8,7 +8,7 @@ fn refusal(text: Str) -> Text {
   "none"
 }
 
-test "the example has every kind of row" {
+test "the example is read as the sample books, with its replies and records" {
   sheet = parse(kitchen.utf8_lossy())
   expect sheet.books == closed_parish()
   expect sheet.replies == [

@@ -194,17 +194,6 @@ test "top-ups match the shortfalls in the finished report" (appeal: Drawn) {
   expect_as_by_hand(drawn.finished_books(), :final, drawn.replies_with_top_ups())
 }
 
-test "with top-ups, a donor gets the same as the first to reply and as the last" (appeal: Drawn) {
-  drawn = each(appeal, appeal.with_shortfall())
-  books = drawn.finished_books()
-  replies = drawn.replies_with_top_ups()
-  for at, gift in books.gifts {
-    own = replies.filter(reply => gift.donor == some(reply.donor))
-    last = replies.filter(reply => not own.has(reply)) + own.reversed()
-    expect settle(books, own).gifts[at] == settle(books, last).gifts[at]
-  }
-}
-
 test "later entries and finishing change no top-up in the first account" (appeal: Drawn) {
   drawn = each(appeal, appeal.with_shortfall())
   open = drawn.dated_books()

@@ -102,14 +102,25 @@ test "what's set aside for the work, with its shortfall, is exactly its cost" (d
   expect found == costs
 }
 
-test "a donor gets the same as the first to reply and as the last" (drawn: Drawn) {
-  books = drawn.open_books()
-  replies = drawn.early_replies()
+fn expect_same_first_or_last(books: Books, replies: [Reply]) {
   for at, gift in books.gifts {
     own = replies.filter(reply => gift.donor == some(reply.donor))
     last = replies.filter(reply => not own.has(reply)) + own.reversed()
     expect settle(books, own).gifts[at] == settle(books, last).gifts[at]
   }
+}
+
+test "a donor gets the same as the first to reply and as the last" (drawn: Drawn) {
+  expect_same_first_or_last(drawn.open_books(), drawn.early_replies())
+}
+
+test "a donor gets the same in the end as the first to reply and as the last" (drawn: Drawn) {
+  expect_same_first_or_last(drawn.finished_books(), drawn.all_replies())
+}
+
+test "with top-ups, a donor gets the same as the first to reply and as the last" (appeal: Drawn) {
+  drawn = each(appeal, appeal.with_shortfall())
+  expect_same_first_or_last(drawn.finished_books(), drawn.replies_with_top_ups())
 }
 
 test "a donor gets the same on the closing day as after any later entries and replies" (
@@ -232,10 +243,15 @@ test "all of a donor's gifts together move no more than the donor allowed" (draw
   }
 }
 
-// The proofs say nothing of a call that panics, as one would if a number overflowed.
-test "an appeal near the largest total is settled like a small one" (drawn: Drawn) {
-  factor = Int.max_value() / 3200  // No drawn appeal comes to more than 3,200 cents.
-  var books = drawn.open_books()
+// Multiplies every amount by as much as the largest total allows, and returns that factor. The
+// proofs say nothing of a call that panics, as one would if a number overflowed.
+fn scale_to_largest_total(edit books: Books) -> Int {
+  costs = books.purposes.sum(each => if each.plan is :going_ahead(cost) { cost.units } else { 0 })
+  total = books.gifts.sum(each => each.amount.units)
+    + books.bills.sum(each => each.amount.units)
+    + books.pledges.sum(each => each.amount.units)
+    + costs
+  factor = Int.max_value() / max(total, 1)
   for edit gift in books.gifts { gift.amount *= factor }
   for edit bill in books.bills { bill.amount *= factor }
   for edit pledge in books.pledges { pledge.amount *= factor }
@@ -243,8 +259,22 @@ test "an appeal near the largest total is settled like a small one" (drawn: Draw
     if purpose.plan is :going_ahead(cost) { purpose.plan = :going_ahead(cost * factor) }
   }
 
+  factor
+}
+
+test "an appeal near the largest total is settled like a small one" (drawn: Drawn) {
+  var books = drawn.open_books()
+  factor = scale_to_largest_total(edit books)
   small = drawn.settled_open()
   for at, large in settle(books, drawn.early_replies()).gifts {
     expect (large.spent.units - small.gifts[at].spent.units * factor).abs() <= factor
+  }
+}
+
+test "an appeal near the largest total is finished, and adds up" (drawn: Drawn) {
+  var books = drawn.finished_books()
+  _ = scale_to_largest_total(edit books)
+  for each in settle(books, drawn.all_replies()).gifts {
+    expect each.spent + each.returned() + each.transferred() + each.held() == each.gift.amount
   }
 }
