@@ -1,7 +1,72 @@
 # Roof Appeal Scaled Back
 
-A library that works out what donors can reclaim when a parish project shrinks or is abandoned after
-some of their money has been spent, and a small command that drives it.
+This program works out what donors can reclaim when a parish project shrinks or is abandoned after
+some of their money has been spent. The treasurer enters the gifts, the bills and the donors'
+replies in a sheet, and gets a report of what to refund, what to transfer and what has to wait. It's
+a library, with a small command that drives it.
+
+## A first sheet
+
+A parish raised money for a roof and a kitchen, and canceled the kitchen after paying 250 to its
+architect. Each gift was given under a *wording*, which says what it may pay for. Both wordings here
+say to ask the donor about unused money. Ann has replied that 300 may go to the roof, and that she'd
+like the rest back. Save this as appeal.csv:
+
+```csv
+purpose,roof,1000
+purpose,kitchen,canceled
+wording,roof card,roof,ask
+wording,kitchen card,kitchen,ask
+gift,G1,Ann,600,kitchen card,2026-03-01
+gift,G2,Bo,400,kitchen card,2026-03-01
+gift,G3,Cy,700,roof card,2026-03-01
+bill,kitchen,250,2026-05-01
+closed,2026-06-30
+reply,Ann,G1,split,roof,300
+```
+
+Then build the command in this folder, and run it:
+
+    stet build
+    tmp/main appeal.csv
+
+It prints this report:
+
+```text
+Gifts
+Gift   Donor    Amount   Spent  Returned  Transferred      Held
+G1     Ann      600.00  150.00    150.00       300.00      0.00
+G2     Bo       400.00  100.00      0.00         0.00    300.00
+G3     Cy       700.00    0.00      0.00         0.00    700.00
+Total         1,700.00  250.00    150.00       300.00  1,000.00
+
+Refunds
+Gift  Donor  Amount  Status
+G1    Ann    150.00  to pay
+
+Transfers
+Gift  Donor  Amount  To    Status   Why
+G1    Ann    300.00  roof  to make  the donor allows it
+
+Waiting for a decision
+Gift  Donor  Amount  Why
+G2    Bo     300.00  the donor hasn't replied
+
+Pledges: none
+
+Purposes
+Purpose      Cost   Bills  Paid by gifts  Transfers in  Shortfall  Surplus
+roof     1,000.00    0.00           0.00        300.00       0.00     0.00
+kitchen  canceled  250.00         250.00          0.00       0.00     0.00
+
+Bills after closing: none
+```
+
+Ann and Bo share the architect's bill, so a quarter of each of their gifts is spent. The treasurer
+should refund 150 to Ann and move 300 to the roof. Bo's other 300 waits for his reply, and Cy's gift
+is held because the roof needs it.
+
+## How the money is shared
 
 1. **Spending is shared** among the gifts that could have paid for it. Each bears the same fraction
    of itself, as nearly as the wordings and dates allow.
@@ -14,32 +79,32 @@ Once the books are closed, all of that is worked out from the entries up to the 
 That's the *first account*. When the appeal is finished, a *final account* shares the last bills
 among the reserved money and the later gifts, and what's left of those is unused too.
 
-NOTES.md has the choices that were made where the spec is silent.
+NOTES.md has the rules that must always hold, and the finer ones that this page leaves out.
 
 ## The command
 
-    stet build
-    tmp/main examples/kitchen.csv
+The command reads the sheet that you name, or standard input if you name none. Its report has each
+gift's parts, the refunds, transfers, money that waits and reduced pledges, totals for each purpose,
+and any bills after closing. [examples/kitchen.csv](examples/kitchen.csv) is a fuller sheet, and
+[examples/kitchen.txt](examples/kitchen.txt) is its report.
 
-That prints [examples/kitchen.txt](examples/kitchen.txt): each gift's parts, the refunds, transfers,
-money that waits and reduced pledges, totals for each purpose, and any bills after closing. With no
-file, it reads standard input. It exits with 1 for a mistake in the sheet, and names the line. It
-exits with 2 if it can't read the sheet, and 3 if it can't write the report.
+It exits with 1 for a mistake in the sheet, and names the line. It exits with 2 if it can't read the
+sheet, and 3 if it can't write the report.
 
 The sheet is a CSV file, with rows in any order. A row that begins with `#` is a comment.
 
 | Row | Meaning |
 |-|-|
-| `purpose,roof,9000` | It's going ahead. This is its whole cost now, including the bills so far. |
-| `purpose,kitchen,canceled` | It's canceled. Enter any fees for canceling as bills. |
-| `purpose,general,fund` | A fund outside the appeal, which can receive transfers. |
+| `purpose,roof,9000` | The work is going ahead. This is its whole cost now, so it can't be less than its bills up to the closing day. |
+| `purpose,kitchen,canceled` | The work is canceled. Enter any fees for canceling as bills. |
+| `purpose,general,fund` | This fund is outside the appeal, and can receive transfers. |
 | `wording,leaflet,roof;ramp,ask` | A gift may pay for any of these. The donor decides about unused money. |
 | `wording,grant,kitchen,refund` | Unused money is promised back, with no reply needed. |
 | `wording,supper,kitchen,transfer,general` | Unused money goes there, whatever the donor replies. |
-| `gift,G1,Ann,600.50,leaflet,2026-03-01` | The date is optional in open books. Leave the donor blank if they aren't known. |
-| `bill,roof,4500,2026-05-01` | Money spent. Open books may leave out the date, and then gifts that came later share it too. |
-| `pledge,Ed,5000,leaflet,2026-03-01` | Money still to come. Give the date if it's after closing. Enter what has been paid as a gift, and after closing, leave this row as it is. |
-| `reply,Ann,,refund` | A reply about all of a donor's gifts, or name one in the blank cell. |
+| `gift,G1,Ann,600.50,leaflet,2026-03-01` | This money has been received. The date is optional in open books. Leave the donor blank if they aren't known. |
+| `bill,roof,4500,2026-05-01` | This money has been spent. Open books may leave out the date, and then gifts that came later share it too. |
+| `pledge,Ed,5000,leaflet,2026-03-01` | This money is still to come. Give the date if it's after closing. Enter what has been paid as a gift, and after closing, leave this row as it is. |
+| `reply,Ann,,refund` | Refund the unused part. A reply is about all of its donor's gifts, unless you name one in the blank cell. |
 | `reply,Ann,,transfer,roof` | Move the unused part. |
 | `reply,Ann,G1,split,ramp,400` | Move up to 400, and refund the rest. |
 | `reply,Ann,G1,topup,roof` | Move as much as the roof is short, and refund the rest. It has to name its gift, and can't be to a fund. |
@@ -199,6 +264,28 @@ test "Ann reclaims what the architect didn't get" {
 
 ## What's proved, and what's tested
 
+What's *proved* has been checked by the compiler for every possible appeal. What's only *tested* has
+been tried on examples, and on many appeals that were made up at random.
+
+**For the treasurer,** these are proved whenever the program works out an answer:
+- Every cent of a gift is accounted for, as spent, returned, transferred or held.
+- A gift is charged only for bills that it could have paid. In each account, no larger a fraction
+  of it goes on them than of another gift that could have taken its place, apart from rounding.
+- Money moves to another purpose only if its wording or its donor allows that.
+- What other donors reply, and who replies first, never changes a donor's refund.
+- Gifts, bills and pledges that are dated after closing never change a refund or a transfer in the
+  first account, and nor does finishing.
+- Nobody is asked for more than they pledged, and nothing is asked for once the appeal is finished.
+- Each refund and transfer is listed once. If one that you've recorded no longer matches, the
+  entries are refused.
+
+These are only tested: reading your sheet, printing the report, who gets an odd cent, how far
+pledges fall, each purpose's shortfall and surplus, and the advice in a refusal. So is how much the
+gifts count as paying for each purpose when they can't cover every bill, and that the program always
+reaches an answer. Nothing can check that the sheet itself is true, so read [Limits](#limits) too.
+
+### The details
+
 The proofs are about `settle`, `refunds.list` and `transfers.list`, for any entries, and cover every
 call that returns. They begin after the sheet is read, and end before the report is printed.
 
@@ -226,7 +313,8 @@ src/terms/payments.stet and src/promises/donors.stet)
 The next two lists are of the first account, so they count only ordinary replies, and the gifts,
 bills and pledges up to the closing day. In open books, that's all of them.
 
-**Proved of the shares** (src/fairness.stet and src/terms/charges.stet)
+**Proved of the shares** (src/terms/first_account.stet, src/terms/charges.stet and
+src/fairness.stet)
 - Each gift's spent, returned, transferred and held parts add up to the gift.
 - Gifts are charged only for bills that their wordings and dates allow, and no bill is charged
   twice. No bill is left to the parish while a gift could have paid it.
@@ -258,7 +346,8 @@ rules about needs rest on it, in both accounts.
 - Money that waits for a reply is all refunded when the donor asks, as long as nothing in the books
   has changed but later gifts, bills and pledges.
 
-**Proved of a finished appeal** (src/terms/final_account.stet, src/terms/consent.stet and src/promises/donors.stet)
+**Proved of a finished appeal** (src/terms/final_account.stet, src/terms/consent.stet and
+src/promises/donors.stet)
 - What the first account returned, transferred or kept for a reply is as it was, whatever the later
   bills and the final replies are.
 - Each gift's parts add up over both accounts, and nothing is still reserved.
@@ -322,4 +411,17 @@ src/transfers.stet and src/promises/donors.stet)
 - Reading the sheet, printing the report, and the command that joins them to the library and warns
   of open books.
 
-The terms and lemmas in src/proofs/ only serve these proofs, and never run.
+## Finding your way around the code
+
+Start with `settle` and `first_account` in src/settlement.stet, which call the other steps in order.
+
+| Where | What's there |
+|-|-|
+| src/ | This is the code that runs, with each module's tests beside it. Only fairness.stet and subsets.stet never run, since they're the terms for the sharing's claims. |
+| src/terms/ | These are the terms in which the other claims are written. first_account.stet and final_account.stet sum up what each account promises. |
+| src/promises/ | These are further promises to donors, such as those that compare two settlements. |
+| src/proofs/ and src/promises/proofs/ | These are lemmas, and facts that only other proofs need. |
+| src/reports/ | These tests compare whole reports, by subject. The generated appeals that other tests use are in src/appeals.tests. |
+| test/ | These scripts run the built command, on the examples and on very large appeals. |
+
+To check a change, run `stet prove --thorough` and then `stet test --thorough --scripts`.
