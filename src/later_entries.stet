@@ -29,17 +29,9 @@ pub fn put_back<Entry: Equal, Outcome: Copy + Equal>(
   var outcomes = List<Outcome>(), next = 0
   for at, entry in entries {
     invariant next == entries[..at].filter(each => not is_later(date_of(each), books)).size
-    invariant 0 <= next <= counted.size
     invariant outcomes.map(entry_of) == entries[..at]
     invariant outcomes.filter(each => not is_later(date_of(entry_of(each)), books))
       == counted[..next]
-    invariant every place, each in outcomes {
-      if is_later(date_of(entries[place]), books) {
-        each == later_outcome(entries[place])
-      } else {
-        counted.has(each)
-      }
-    }
 
     if books.is_after_closing(date_of(entry)) {
       outcomes.push(later_outcome(entry))

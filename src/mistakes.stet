@@ -5,8 +5,8 @@ import ./fates { Transfer }
 import ./money { Cents, Money }
 import ./settlement { Account }
 import ./terms/soundness {
-  are_sound, billed_cents, costs_cover_bills, ends_in_order, has_needed_dates, has_unique_names,
-  is_in_appeal, is_purpose, is_sound, is_wording, names_real_purposes, total_cents,
+  are_sound, costs_cover_bills, ends_in_order, has_needed_dates, has_unique_names, is_in_appeal,
+  is_purpose, is_sound, is_wording, names_real_purposes, total_cents,
 }
 
 pub type EntryKind =

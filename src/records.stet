@@ -77,7 +77,8 @@ fn Record.problem(self, outcome: GiftOutcome, is_new: Bool) -> Problem {
   }
 }
 
-// Nothing was paid out twice, and each payout is still exactly its gift's in that account.
+// Nothing was paid out twice, and each payout is still exactly its gift's in that account. This
+// shares `matches` with the code, so refunds.stet and transfers.stet claim it in their own terms.
 spec fn all_stand(records: [Record], settled: Settlement) -> Bool {
   records.all_distinct(record => (record.account, record.gift)) and every record in records {
     (record.account == :first or settled.is_finished) and any outcome in settled.gifts {

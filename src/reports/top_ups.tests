@@ -1,5 +1,5 @@
 // Whole reports on top-ups.
-import ./sheets { report_for, roof_and_kitchen, short_roof }
+import ./sheets { report_for, roof_and_kitchen }
 
 test "a top-up is listed and recorded as a split is" {
   rows = """

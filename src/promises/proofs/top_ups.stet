@@ -172,8 +172,6 @@ proof fn others_are_silent(books: Books, replies: [Reply], donor: Text?) {
     }
   }
 
-  ordinary_are_from(donor, replies)
-
   if first_account(books, replies) returns settled {
     prove every each in settled.gifts {
       if each.gift.donor != donor { each.fate.transfer == each.fate.moved_by_wording() }
